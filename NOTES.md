@@ -1,0 +1,24 @@
+# Notes
+
+## Open questions
+SPEC.md is a brief, so these were decided without the owner.
+
+- **What does the studio's log look like?** No format was given. Ours has one playthrough on each
+  line, with its events in the order that they happened. A choice is known by the passage that it
+  leads to or the flag that it sets.
+- **Can something that didn't happen be a suspect,** such as a flag that was never set? We say no.
+  A failing playthrough only counts up to its failure, so "never reached the epilogue" would be
+  blamed for every bug. For the same reason of counting only what happened, a flag that was set
+  stays set. To make a suspect of clearing one, log that as its own flag, such as `+lantern=off`.
+- **Does a playthrough pass a check that it never reached?** We say yes, since the log only lists
+  failures. So the passage that holds the check is often one of an explanation's conditions.
+- **Shortest by what measure?** We count the passages of the whole recorded playthrough, and not
+  only those before the failure.
+
+## Rules that must always hold
+1. Every passing and failing count is exactly what I'd get by reading the log line by line.
+2. Nothing that happened only after a failure is blamed for it.
+3. An explanation has no needless condition: leaving out any of them gives a lower score.
+4. The example fails the check, and meets every condition of its explanation before it does.
+5. No shorter recorded playthrough would do as the example.
+6. A log that can't be read in full gives an error, and never a report on part of it.
