@@ -31,3 +31,62 @@ pub fn counts(runs: [Run], check: Str, conditions: [Str]) -> (Int, Int) {
 
   (failing, passing)
 }
+
+pub data Row { words: List<Str>, failing: Int, passing: Int, score: Int }
+
+// Finds the score by bisection, with no square root and no division of the counts.
+fn row_for(runs: [Run], check: Str, words: [Str]) -> Row {
+  (all_failing, _) = counts(runs, check, [])
+  (failing, passing) = counts(runs, check, words)
+  var score = 0
+  for bit in reverse 0..14 {
+    level = score + (1 << bit)
+    if failing > 0 and level * level * all_failing * (failing + passing) <= (10_000 * failing).pow(2) {
+      score = level
+    }
+  }
+
+  Row { words: words.sorted(), failing, passing, score }
+}
+
+fn best_first(rows: [Row]) -> List<Row> {
+  rows.sorted_by(row => (-row.score, row.words.size, -row.failing, row.passing, row.words[..]))
+}
+
+// Whether the row scores higher than every smaller set of its conditions.
+fn beats_its_parts(runs: [Run], check: Str, row: Row) -> Bool {
+  for left_out in row.words {
+    if row_for(runs, check, [left_out]).score >= row.score { return false }
+    rest = row.words.filter(word => word != left_out)
+    if row_for(runs, check, rest).score >= row.score { return false }
+  }
+
+  true
+}
+
+fn suspects(runs: [Run], check: Str) -> List<Str> {
+  words = Set.of(runs.flat_map(run => run.words)).keys().sorted()
+  words.filter(word => not word.starts_with("!") and counts(runs, check, [word]).0 > 0)
+}
+
+// Scores every extension of the strongest `width` rows of each size, with no shortcuts.
+pub fn ranking(runs: [Run], check: Str, width: Int) -> List<Row> {
+  words = suspects(runs, check)
+  var rows = best_first(words.map(word => row_for(runs, check, [word])))
+  var strongest = copy rows.first_items(width)
+  for _ in 2..=3 {
+    var longer = List<Row>()
+    for seed in strongest {
+      for word in words.filter(word => not seed.words.has(word)) {
+        row = row_for(runs, check, seed.words + [word])
+        if beats_its_parts(runs, check, row) { longer.push_unique(row) }
+      }
+    }
+
+    strongest = copy best_first(longer).first_items(width)
+    rows.extend(strongest)
+  }
+
+  (failing, passing) = counts(runs, check, [])
+  best_first(rows.filter(row => row.failing * (passing - row.passing) > (failing - row.failing) * row.passing))
+}

@@ -1,0 +1,59 @@
+import ./archive { Archive, Bug }
+import ./model { Row }
+import ./samples { archive_of, random_log }
+
+fn rows_for(archive: Archive, bug: Bug, width: Width) -> List<Row> {
+  evidence = Evidence.gather(archive, bug)
+  search(evidence, width).map(finding => Row {
+    words: finding.conditions.map(id => archive.word(evidence.suspects[id].event)),
+    failing: finding.tally.failing,
+    passing: finding.tally.passing,
+    score: finding.score,
+  })
+}
+
+// Describes the findings for the log's commonest bug.
+fn findings_in(log: Str, width: Width = 64) -> List<Text> {
+  archive = archive_of(log)
+  rows_for(archive, archive.bugs()[0], width).map(row => "{row.words.join(" ")} {row.score}")
+}
+
+test "a pair is found when neither half is enough" {
+  expect findings_in("r +dead @wedding !ghost\nr +dead\nr @wedding\nr @wedding\nr")
+    == ["+dead @wedding 10000", "+dead 7071", "@wedding 5773"]
+}
+
+test "a triple is found from a single seed" {
+  expect findings_in("r +a +b +c !bug\nr +a +b\nr +a +c\nr +b +c", width: 1)[0] == "+a +b +c 10000"
+}
+
+test "a condition that leaves the score as it was is left out" {
+  expect findings_in("r @start +a +b !bug\nr @start +b\nr @start") == ["+a 10000", "+b 7071"]
+}
+
+test "a triple is left out if it only ties with a pair that wasn't its seed" {
+  log = "r +a +b +c !bug\nr +a +b\nr +a +c\nr +b\nr +b\nr +c\nr +c"
+  expect findings_in(log, width: 1).first_items(2) == ["+a +b 7071", "+a 5773"]
+}
+
+test "there are no findings if everyone fails, or if nothing came before the failure" {
+  expect findings_in("r +a !bug\nr +b !bug").is_empty()
+  expect findings_in("r !bug +a\nr +b").is_empty()
+}
+
+fn expect_plain_ranking(log: Str, width: Width) {
+  archive = archive_of(log)
+  runs = model.runs_of(log)
+  for bug in archive.bugs() {
+    expect rows_for(archive, bug, width) == model.ranking(runs, archive.word(bug.check), width)
+  }
+}
+
+test "the ranking matches a plain search" (seed: u32, line_count: u8, width: u8) {
+  set_time_limit(120s)
+  expect_plain_ranking(random_log(seed, line_count % 64), 1 + width % 12)
+}
+
+test "the ranking matches a plain search over several pages" {
+  expect_plain_ranking(random_log(2, 1200), 3)
+}
