@@ -1,20 +1,25 @@
-// suspects [LOG]
+// suspects [LOG] [--top N] [--beam N]
 //
 // Reads a log of playthroughs, and prints the likeliest explanations of each check that failed.
 import cli
 import io
+import parallel
 import system
 import ./batch { InvalidLine }
+import ./diagnosis { diagnose }
 import ./loading
 import ./report
+import ./search { Width }
 
 // Ranks the passages and flags most closely tied to each failed check in a log of playthroughs.
 // Each line of the log is an id, and then events in order: @passage, +flag or !failed_check.
 data Options {
   log: cli.FileOrDash?,  // the log to read, or else standard input
+  top: Width = 3,        // show up to N explanations of each bug
+  beam: Width = 64,      // keep the N strongest singles, pairs and triples
 }
 
-Options is cli.Cli { log as "LOG" }
+Options is cli.Cli { log as "LOG", top as "-n --top N", beam as "--beam N" }
 
 // Prints the message on standard error, with any control characters escaped, and returns the code.
 fn report_error(exit_code: u8, message: Str) -> u8 {
@@ -30,10 +35,10 @@ fn main() -> u8 {
     }
   }
 
-  bugs = archive.bugs()
+  diagnoses = parallel.map(archive.bugs(), bug => diagnose(archive, bug, options.top, options.beam))
   io.with_stdout(print => {
-    print(report.summary(archive, bugs.size))
-    for bug in bugs { print(report.section(archive, bug)) }
+    print(report.summary(archive, diagnoses.size))
+    for diagnosis in diagnoses { print(report.section(archive, diagnosis)) }
   }) catch e {
     return report_error(3, "the report is incomplete: {e}")
   }

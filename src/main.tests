@@ -3,14 +3,53 @@ import server/scenarios { CommandResult, run_command, start_command, write_file 
 
 fn with_tool(scene: fn()) { scenarios.run(main, autostart: false, scene) }
 
+const wedding_log: [u8] = embed "../samples/wedding.log"
+const wedding_report: [u8] = embed "../samples/wedding.report"
+
+test "the sample's whole report" with scenarios {
+  with_tool(() => {
+    write_file("log", wedding_log)
+    expect run_command("log") == CommandResult { stdout: wedding_report.utf8_lossy() }
+  })
+}
+
+test "--top limits the explanations, and --beam the search" with scenarios {
+  with_tool(() => {
+    write_file("log", wedding_log)
+    expect run_command("log --top 1").stdout.count("score") == 1
+    expect run_command("log --top 99 --beam 1").stdout.count(" and visited")
+      < run_command("log --top 99").stdout.count(" and visited")
+    expect run_command("log --top 0").exit_code == 2
+    expect run_command("log --beam 0").exit_code == 2
+  })
+}
+
+test "a bug with no suspects still gets an example" with scenarios {
+  with_tool(() => {
+    expect run_command("", input: "r1 @a @b !bug\nr2 @a !bug").stdout.lines()[4..] == [
+      "     No suspects: every playthrough fails, so there are none to compare with.",
+      "     shortest example: r2 (line 2, 1 passage)",
+      "       @a !bug",
+    ]
+    expect run_command("", input: "r1 @a !bug +x\nr2 @a").stdout.lines()[4..] == [
+      "     No suspects: nothing was found that makes this failure likelier.",
+      "     shortest example: r1 (line 1, 1 passage)",
+      "       @a !bug (and 1 later event)",
+    ]
+  })
+}
+
 test "bugs are counted once for each playthrough, and the commonest comes first" with scenarios {
   with_tool(() => {
     write_file("log", "r1 @a !rare !often !often\nr2 @a !often\nr3 @a !also_rare\nr4 @a")
-    expect run_command("log").stdout.lines().filter(line => line.contains(" failing, ")) == [
-      "often: 2 failing, 2 passing",
-      "also_rare: 1 failing, 3 passing",
-      "rare: 1 failing, 3 passing",
-    ]
+    expect run_command("log").stdout
+        .lines()
+        .filter(line => line.contains(" failing, ") and not line.contains("score"))
+      == [
+        "often: 2 failing, 2 passing",
+        "also_rare: 1 failing, 3 passing",
+        "rare: 1 failing, 3 passing",
+      ]
   })
 }
 

@@ -41,7 +41,8 @@ fn row_for(runs: [Run], check: Str, words: [Str]) -> Row {
   var score = 0
   for bit in reverse 0..14 {
     level = score + (1 << bit)
-    if failing > 0 and level * level * all_failing * (failing + passing) <= (10_000 * failing).pow(2) {
+    if failing > 0
+        and level * level * all_failing * (failing + passing) <= (10_000 * failing).pow(2) {
       score = level
     }
   }
@@ -88,5 +89,16 @@ pub fn ranking(runs: [Run], check: Str, width: Int) -> List<Row> {
   }
 
   (failing, passing) = counts(runs, check, [])
-  best_first(rows.filter(row => row.failing * (passing - row.passing) > (failing - row.failing) * row.passing))
+  best_first(
+    rows.filter(
+      row => row.failing * (passing - row.passing) > (failing - row.failing) * row.passing
+    )
+  )
+}
+
+pub fn example_line(runs: [Run], check: Str, conditions: [Str]) -> Int? {
+  runs
+    .filter(run => run.words.has(check) and run.meets(check, conditions))
+    .min_by(run => (run.words.count(word => word.starts_with("@")), run.words.size, run.line))
+    .map(run => run.line)
 }

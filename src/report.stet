@@ -1,16 +1,104 @@
 // Words the results for a writer.
-import ./archive { Archive, Bug }
+import ./archive { Archive }
+import ./batch { Playthrough }
+import ./diagnosis { Diagnosis, Explanation }
+import ./events { EventId }
+import ./scoring { Tally }
+import ./timeline
+
+const line_width = 100
+const indent = "     "
 
 pub fn summary(archive: Archive, bug_count: Size) -> Text {
   playthroughs = counted(archive.playthrough_count, "playthrough")
   "{playthroughs}, {archive.broken.size.with_commas()} broken, {counted(bug_count, "bug")}\n"
 }
 
-pub fn section(archive: Archive, bug: Bug) -> Text {
-  passing = archive.playthrough_count - bug.failing.size
-  "\n{archive.name(bug.check)}: {bug.failing.size.with_commas()} failing, {passing.with_commas()} passing\n"
+pub fn section(archive: Archive, diagnosis: Diagnosis) -> Text {
+  var text = "\n{archive.name(diagnosis.check)}: {tally_text(diagnosis.total)}\n"
+  for index, explanation in diagnosis.explanations {
+    text.add("\n{"{index + 1}.".pad_start(indent.size - 1)} ")
+    text.add(explanation_text(archive, diagnosis.check, explanation))
+  }
+
+  if diagnosis.explanations.is_empty() {
+    reason = if diagnosis.total.passing == 0 {
+      "every playthrough fails, so there are none to compare with"
+    } else {
+      "nothing was found that makes this failure likelier"
+    }
+
+    text.add("\n{indent}No suspects: {reason}.\n")
+    text.add(example_text(archive, archive.broken[diagnosis.shortest], diagnosis.check, []))
+  }
+
+  text
+}
+
+fn explanation_text(archive: Archive, check: EventId, explanation: Explanation) -> Text {
+  example = archive.broken[explanation.example]
+
+  // The conditions read best in the order that the example meets them.
+  conditions = explanation.conditions.sorted_by(
+    event => example.events.find(event) else panic("an example meets its conditions")
+  )
+  "{conditions.map(event => phrase(archive, event)).join(" and ")}\n"
+    + "{indent}score {scoring.format(explanation.score)}: {tally_text(explanation.tally)}\n"
+    + example_text(archive, example, check, conditions)
+}
+
+// Shows the route up to the failure, with the conditions in brackets.
+fn example_text(
+  archive: Archive,
+  example: Playthrough,
+  check: EventId,
+  conditions: [EventId],
+) -> Text {
+  before = timeline.lead_up(example.events, check)
+  var route = before.map(event => {
+    if conditions.has(event) { "[{archive.word(event)}]" } else { copy archive.word(event) }
+  })
+
+  route.push(archive.word(check))
+  later = example.events.size - route.size
+  if later > 0 { route.push("(and {counted(later, "later event")})") }
+
+  "{indent}shortest example: {example.id} (line {example.line}, {counted(example.passage_count, "passage")})\n"
+    + wrapped(route, "{indent}  ")
+}
+
+// An item that's too long for any line gets one to itself.
+fn wrapped(items: [Text], margin: Str) -> Text {
+  var text = copy margin, column = margin.size
+  for index, item in items {
+    if index > 0 and column + 1 + item.char_count() > line_width {
+      text.add("\n{margin}")
+      column = margin.size
+    } else if index > 0 {
+      text.push(' ')
+      column += 1
+    }
+
+    text.add(item)
+    column += item.char_count()
+  }
+
+  text + "\n"
+}
+
+fn phrase(archive: Archive, event: EventId) -> Text {
+  "{archive.kind(event).verb} {archive.name(event)}"
+}
+
+fn tally_text(tally: Tally) -> Text {
+  "{tally.failing.with_commas()} failing, {tally.passing.with_commas()} passing"
 }
 
 fn counted(count: Int, noun: Str) -> Text {
   "{count.with_commas()} {noun}{if count == 1 { "" } else { "s" }}"
+}
+
+test "a long route is wrapped between its items" {
+  (a, b) = ("a".repeat(48), "é".repeat(49))
+  expect wrapped([a, b, "c", a.repeat(3), "d"], "  ") == "  {a} {b}\n  c\n  {a.repeat(3)}\n  d\n"
 }

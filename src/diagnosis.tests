@@ -1,0 +1,20 @@
+import ./model
+import ./samples { archive_of, random_log }
+
+test "each example is the first of the shortest that a plain scan finds" (
+  seed: u32,
+  line_count: u8,
+) {
+  log = random_log(seed, line_count)
+  archive = archive_of(log)
+  runs = model.runs_of(log)
+  for bug in archive.bugs() {
+    check = archive.word(bug.check)
+    diagnosis = diagnose(archive, bug, 10, 8)
+    expect archive.broken[diagnosis.shortest].line == model.example_line(runs, check, [])
+    for explanation in diagnosis.explanations {
+      words = explanation.conditions.map(event => archive.word(event))
+      expect archive.broken[explanation.example].line == model.example_line(runs, check, words)
+    }
+  }
+}
