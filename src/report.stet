@@ -18,7 +18,7 @@ pub fn section(archive: Archive, diagnosis: Diagnosis) -> Text {
   var text = "\n{archive.name(diagnosis.check)}: {tally_text(diagnosis.total)}\n"
   for index, explanation in diagnosis.explanations {
     text.add("\n{"{index + 1}.".pad_start(indent.size - 1)} ")
-    text.add(explanation_text(archive, diagnosis.check, explanation))
+    text.add(explanation_text(archive, diagnosis, explanation))
   }
 
   if diagnosis.explanations.is_empty() {
@@ -35,16 +35,19 @@ pub fn section(archive: Archive, diagnosis: Diagnosis) -> Text {
   text
 }
 
-fn explanation_text(archive: Archive, check: EventId, explanation: Explanation) -> Text {
+fn explanation_text(archive: Archive, diagnosis: Diagnosis, explanation: Explanation) -> Text {
   example = archive.broken[explanation.example]
+  (met, total) = (explanation.tally, diagnosis.total)
+  rest = Tally { failing: total.failing - met.failing, passing: total.passing - met.passing }
 
   // The conditions read best in the order that the example meets them.
   conditions = explanation.conditions.sorted_by(
     event => example.events.find(event) else panic("an example meets its conditions")
   )
   "{conditions.map(event => phrase(archive, event)).join(" and ")}\n"
-    + "{indent}score {scoring.format(explanation.score)}: {tally_text(explanation.tally)}\n"
-    + example_text(archive, example, check, conditions)
+    + "{indent}score {scoring.format(explanation.score)}: {tally_text(met)}"
+    + " ({failure_rate(met)} fail, against {failure_rate(rest)} of the rest)\n"
+    + example_text(archive, example, diagnosis.check, conditions)
 }
 
 // Shows the route up to the failure, with the conditions in brackets.
@@ -94,8 +97,28 @@ fn tally_text(tally: Tally) -> Text {
   "{tally.failing.with_commas()} failing, {tally.passing.with_commas()} passing"
 }
 
+// Rounds to a tenth of a percent, but only says 0% or 100% when that's exact.
+fn failure_rate(tally: Tally) -> Text {
+  if tally.failing == 0 { return "0%" }
+  if tally.passing == 0 { return "100%" }
+  all = tally.failing + tally.passing
+  match (1000 * tally.failing + all / 2) / all {
+    0 => "under 0.1%"
+    1000 => "over 99.9%"
+    tenths => "{tenths / 10}.{tenths % 10}%"
+  }
+}
+
 fn counted(count: Int, noun: Str) -> Text {
   "{count.with_commas()} {noun}{if count == 1 { "" } else { "s" }}"
+}
+
+test failure_rate {
+  Tally { failing: 0, passing: 5 }    => "0%"
+  Tally { failing: 1, passing: 9999 } => "under 0.1%"
+  Tally { failing: 2, passing: 1 }    => "66.7%"
+  Tally { failing: 9999, passing: 1 } => "over 99.9%"
+  Tally { failing: 5, passing: 0 }    => "100%"
 }
 
 test "a long route is wrapped between its items" {
