@@ -22,3 +22,15 @@ SPEC.md is a brief, so these were decided without the owner.
 4. The example fails the check, and meets every condition of its explanation before it does.
 5. No shorter recorded playthrough would do as the example.
 6. A log that can't be read in full gives an error, and never a report on part of it.
+
+## Other rules
+- Bugs are listed with the commonest first, and ties by name.
+- Explanations with equal scores go by fewer conditions, more failing playthroughs, fewer passing
+  ones, and then the bytes of their words. Examples of equal length go by line.
+- Among events that count in exactly the same playthroughs, the explanation names the first flag by
+  name, or else the first passage.
+- A passage, a flag and a check may share a name, and are still different events.
+- Ids needn't be unique. Each line is a playthrough of its own.
+- Spaces, tabs and CRs separate words. A byte-order mark is skipped, and the last line needs no
+  line break.
+- A name or an id that isn't UTF-8, or has a control character, makes its line invalid.

@@ -15,13 +15,14 @@ pub inline fn set_bit(edit page: Page, bit: Int) {
   page[bit >> 6] |= u64(1) << (bit & 63)
 }
 
-// A set that leaves out its empty pages, so that a rare event takes little memory and time.
+// A set that leaves out its empty pages, so that a rare event takes little memory and time,
+// and equal sets compare as equal.
 // pages[i] holds the positions from page_numbers[i] * page_bits on.
 pub type Bitmap { page_numbers: List<u32>, pages: List<Page> } where page_numbers.size == pages.size
 
 pub fn Bitmap.new() -> Bitmap { Bitmap { page_numbers: [], pages: [] } }
 
-// Pages have to be added in rising order.
+// Pages have to be added in rising order, and not left empty.
 pub fn Bitmap.add_page(edit self, number: Size, page: Page) {
   require @page_numbers.is_empty() or @page_numbers[@page_numbers.size - 1] < number
 
@@ -34,6 +35,24 @@ pub inline fn Bitmap.add(edit self, position: Size) {
   number = position / page_bits
   if @page_numbers.last() != u32(number) { @add_page(number, empty_page) }
   set_bit(edit @pages[@pages.size - 1], position % page_bits)
+}
+
+pub fn Bitmap.first(self) -> Size? {
+  page = try @pages.first()
+  word = try page.find_where(bits => bits != 0)
+  Int(@page_numbers[0]) * page_bits + word * 64 + page[word].trailing_zeros()
+}
+
+// Returns the positions that are in the mask too.
+pub fn Bitmap.within(self, mask: Mask) -> Bitmap {
+  var kept = Bitmap.new()
+  for i, number in @page_numbers {
+    var page = @pages[i]
+    for k in 0..8 { page[k] &= mask.pages[number][k] }
+    if page != empty_page { kept.add_page(number, page) }
+  }
+
+  kept
 }
 
 // Returns how many positions are in both sets. The mask has to be long enough for them all.

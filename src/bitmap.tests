@@ -19,6 +19,8 @@ test "counts agree with the built-in Set" (
 
   kept = Set.of(first).difference(Set.of(removed))
   expect bitmap_of(first).count_in(mask) == kept.size
+  expect bitmap_of(first).first() == first.min().map(position => Int(position))
+  expect bitmap_of(first).within(mask) == bitmap_of(kept.keys())
   expect bitmap_of(second).count_in(mask.intersection(bitmap_of(first)))
     == kept.intersection(Set.of(second)).size
 }

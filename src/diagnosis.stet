@@ -6,8 +6,10 @@ import ./scoring { Score, Tally }
 import ./search { Width }
 import ./timeline
 
+pub data Condition { event: EventId, twins: List<EventId> }
+
 // An example is a position in the archive's broken playthroughs.
-pub data Explanation { conditions: List<EventId>, tally: Tally, score: Score, example: Size }
+pub data Explanation { conditions: List<Condition>, tally: Tally, score: Score, example: Size }
 
 // `shortest` shows the bug, whatever its cause.
 pub data Diagnosis { check: EventId, total: Tally, shortest: Size, explanations: List<Explanation> }
@@ -15,8 +17,11 @@ pub data Diagnosis { check: EventId, total: Tally, shortest: Size, explanations:
 pub fn diagnose(archive: Archive, bug: Bug, top: Int, width: Width) -> Diagnosis {
   evidence = Evidence.gather(archive, bug)
   explanations = search.search(evidence, width).first_items(top).map(finding => {
-    conditions = finding.conditions.map(id => evidence.suspects[id].event)
-    example = example_of(archive, bug, conditions)
+    conditions = finding.conditions.map(id => {
+      Condition { event: evidence.suspects[id].event, twins: evidence.suspects[id].twins }
+    })
+
+    example = example_of(archive, bug, conditions.map(condition => condition.event))
     Explanation { conditions, tally: finding.tally, score: finding.score, example }
   })
 

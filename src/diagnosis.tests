@@ -13,8 +13,14 @@ test "each example is the first of the shortest that a plain scan finds" (
     diagnosis = diagnose(archive, bug, 10, 8)
     expect archive.broken[diagnosis.shortest].line == model.example_line(runs, check, [])
     for explanation in diagnosis.explanations {
-      words = explanation.conditions.map(event => archive.word(event))
+      words = explanation.conditions.map(condition => archive.word(condition.event))
       expect archive.broken[explanation.example].line == model.example_line(runs, check, words)
+
+      twins = explanation.conditions
+        .flat_map(condition => condition.twins)
+        .map(twin => archive.word(twin))
+      expect model.counts(runs, check, words + twins)
+        == (explanation.tally.failing, explanation.tally.passing)
     }
   }
 }

@@ -9,8 +9,15 @@ import ./events { EventId }
 import ./scoring { Tally }
 import ./timeline
 
-// A passage or a flag that came before the failure at least once.
-pub type Suspect { pub readonly event: EventId, pub readonly tally: Tally, failing: Bitmap }
+// A passage or a flag that came before the failure at least once. Its twins count in exactly the
+// same playthroughs, as the passages of a scene with no choices do, so no score could tell them
+// apart. Kept separately, they'd fill the search and the report with copies of one explanation.
+pub type Suspect {
+  pub readonly event: EventId,
+  pub readonly twins: List<EventId> = [],
+  pub readonly tally: Tally,
+  failing: Bitmap,
+}
 
 // A suspect's position in Evidence.suspects.
 pub type SuspectId = Size
@@ -44,7 +51,30 @@ pub fn Evidence.gather(archive: Archive, bug: Bug) -> Evidence {
 
   suspects.sort_by(suspect => archive.word(suspect.event))
   total = Tally { failing: bug.failing.size, passing: archive.playthrough_count - bug.failing.size }
-  Evidence { archive, everyone, total, suspects }
+  Evidence { archive, everyone, total, suspects: merge_twins(archive, passing, suspects) }
+}
+
+// Keeps the first of each set of twins.
+fn merge_twins(archive: Archive, passing: Mask, take suspects: List<Suspect>) -> List<Suspect> {
+  // Only suspects that have the same counts, and first fail together, have their bitmaps compared.
+  var merged = List<Suspect>(), lookalikes = Map<(Int, Int, Size?), List<SuspectId>>()
+  for suspect in take suspects {
+    key = (suspect.tally.failing, suspect.tally.passing, suspect.failing.first())
+    edit ids = lookalikes.get_or_insert(key, [])
+    if ids.first_where(id => are_twins(archive, passing, merged[id], suspect)) is some(id) {
+      merged[id].twins.push(suspect.event)
+    } else {
+      ids.push(merged.size)
+      merged.push(suspect)
+    }
+  }
+
+  merged
+}
+
+fn are_twins(archive: Archive, passing: Mask, a: Suspect, b: Suspect) -> Bool {
+  a.failing == b.failing
+    and archive.bitmaps[a.event].within(passing) == archive.bitmaps[b.event].within(passing)
 }
 
 fn lead_up_bitmaps(archive: Archive, bug: Bug) -> List<(EventId, Bitmap)> {

@@ -21,6 +21,18 @@ test "another check isn't a suspect, and failing it neither breaks nor cuts a pa
   expect suspects_in("r1 !other @a !bug\nr2 !other @a\nr3 !bug\nr4 !bug") == ["@a 1 1"]
 }
 
+test "twins are merged under a flag if there's one, whatever follows the failure" {
+  archive = archive_of("r1 @b @a +z !bug\nr2 !bug @a\nr3 @a @b +z\nr4")
+  [suspect] = Evidence.gather(archive, archive.bugs()[0]).suspects else panic("one suspect")
+  expect archive.word(suspect.event) == "+z"
+  expect suspect.twins.map(twin => archive.word(twin)) == ["@a", "@b"]
+}
+
+test "equal counts from different playthroughs don't make twins" {
+  expect suspects_in("r1 @a @b !bug\nr2 @a\nr3 @b") == ["@a 1 1", "@b 1 1"]
+  expect suspects_in("r1 @a @b !bug\nr2 @a !bug\nr3 @b !bug") == ["@a 2 0", "@b 2 0"]
+}
+
 fn expect_plain_counts(log: Str) {
   archive = archive_of(log)
   runs = model.runs_of(log)

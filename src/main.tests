@@ -24,6 +24,19 @@ test "--top limits the explanations, and --beam the search" with scenarios {
   })
 }
 
+test "passages that always go together make one explanation" with scenarios {
+  with_tool(() => {
+    expect run_command("", input: "r1 @fall @grave +dead !bug\nr2 @inn").stdout.lines()[4..] == [
+      "  1. set dead",
+      "     score 1.0000: 1 failing, 0 passing (100% fail, against 0% of the rest)",
+      "     +dead always comes with these, which are just as suspect:",
+      "       @fall @grave",
+      "     shortest example: r1 (line 1, 2 passages)",
+      "       @fall @grave [+dead] !bug",
+    ]
+  })
+}
+
 test "a bug with no suspects still gets an example" with scenarios {
   with_tool(() => {
     expect run_command("", input: "r1 @a @b !bug\nr2 @a !bug").stdout.lines()[4..] == [

@@ -65,9 +65,20 @@ fn beats_its_parts(runs: [Run], check: Str, row: Row) -> Bool {
   true
 }
 
+// Of the words that count in the same runs, only the first is kept.
 fn suspects(runs: [Run], check: Str) -> List<Str> {
   words = Set.of(runs.flat_map(run => run.words)).keys().sorted()
-  words.filter(word => not word.starts_with("!") and counts(runs, check, [word]).0 > 0)
+  var kept = List<Str>()
+  for word in words {
+    if word.starts_with("!") or counts(runs, check, [word]).0 == 0 { continue }
+    if not kept.any(
+      other => runs.all(run => run.meets(check, [word]) == run.meets(check, [other]))
+    ) {
+      kept.push(word)
+    }
+  }
+
+  kept
 }
 
 // Scores every extension of the strongest `width` rows of each size, with no shortcuts.

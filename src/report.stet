@@ -1,7 +1,7 @@
 // Words the results for a writer.
 import ./archive { Archive }
 import ./batch { Playthrough }
-import ./diagnosis { Diagnosis, Explanation }
+import ./diagnosis { Condition, Diagnosis, Explanation }
 import ./events { EventId }
 import ./scoring { Tally }
 import ./timeline
@@ -41,13 +41,22 @@ fn explanation_text(archive: Archive, diagnosis: Diagnosis, explanation: Explana
   rest = Tally { failing: total.failing - met.failing, passing: total.passing - met.passing }
 
   // The conditions read best in the order that the example meets them.
-  conditions = explanation.conditions.sorted_by(
-    event => example.events.find(event) else panic("an example meets its conditions")
-  )
-  "{conditions.map(event => phrase(archive, event)).join(" and ")}\n"
+  conditions = explanation.conditions.sorted_by(condition => {
+    example.events.find(condition.event) else panic("an example meets its conditions")
+  })
+
+  events = conditions.map(condition => condition.event)
+  "{events.map(event => phrase(archive, event)).join(" and ")}\n"
     + "{indent}score {scoring.format(explanation.score)}: {tally_text(met)}"
     + " ({failure_rate(met)} fail, against {failure_rate(rest)} of the rest)\n"
-    + example_text(archive, example, diagnosis.check, conditions)
+    + conditions.map(condition => twins_text(archive, condition)).join("")
+    + example_text(archive, example, diagnosis.check, events)
+}
+
+fn twins_text(archive: Archive, condition: Condition) -> Text {
+  if condition.twins.is_empty() { return "" }
+  "{indent}{archive.word(condition.event)} always comes with these, which are just as suspect:\n"
+    + wrapped(condition.twins.map(twin => copy archive.word(twin)), "{indent}  ")
 }
 
 // Shows the route up to the failure, with the conditions in brackets.

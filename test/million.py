@@ -57,7 +57,7 @@ def read_report(report):
     explanations = {}
     for section in re.split(r"\n(?=\S)", report)[1:]:
         rows = re.findall(
-            r"\d\. (.*)\n +score (\S+): (\S+) failing, (\S+) passing .*\n.*\(line (\d+),", section
+            r"\d\. (.*)\n +score (\S+): (\S+) failing, (\S+) passing (?s:.*?)\(line (\d+),", section
         )
         explanations[section.split(":")[0]] = [
             (
