@@ -1,7 +1,11 @@
 // A beam search: it scores every suspect, adds a second condition to the strongest of them, and
 // adds a third to the strongest pairs.
-import ./evidence { Evidence, SuspectId }
+import ./evidence { Evidence, Group, SuspectId }
 import ./scoring { Score, Tally }
+
+// Counting is limited by memory, so each bitmap that's fetched is tried with this many seeds.
+// Their masks are all held at once, so a wider beam goes in several bundles.
+const bundle_size = 64
 
 // How many findings of each size are kept, and then extended.
 pub type Width = Int where it >= 1
@@ -28,35 +32,53 @@ pub fn search(evidence: Evidence, width: Width) -> List<Finding> {
 }
 
 // Returns the best combinations of a seed and one more condition, among those that score higher
-// than every smaller part of themselves. Trying the strongest first fills the shortlist with high
-// scores, and most later counts then stop early.
-fn extend(evidence: Evidence, seeds: [Finding], singles: [Finding], width: Width) -> List<Finding> {
+// than every smaller part of themselves. The order of the loops doesn't change the result. But
+// trying the strongest first fills the shortlist with high scores, so most later counts stop early.
+fn extend(
+  evidence: Evidence,
+  findings: [Finding],
+  singles: [Finding],
+  width: Width,
+) -> List<Finding> {
   var shortlist = Shortlist { width }
-  for seed in seeds {
-    if seed.score == scoring.perfect { continue }
-
-    // A pair beats both of its halves, so a triple only has to beat `extra` and its three pairs.
-    group = evidence.group(seed.conditions)
-    halves = if seed.conditions.size == 2 {
-      seed.conditions.map(id => evidence.group([id]))
-    } else {
-      []
-    }
-
+  for bundle in findings.filter(finding => finding.score < scoring.perfect).chunks(bundle_size) {
+    seeds = bundle.map(finding => Seed.new(evidence, finding))
     for single in singles {
-      extra = single.conditions[0]
-      if seed.conditions.has(extra) { continue }
-
-      needed = max(max(seed.score, single.score) + 1, shortlist.lowest_useful_score())
-      tally = evidence.tally_reaching(group, extra, needed) else continue
-      score = scoring.score(tally, evidence.total)
-      if halves.any(half => evidence.tally_reaching(half, extra, score) is not none) { continue }
-
-      shortlist.offer(Finding { conditions: (seed.conditions + [extra]).sorted(), tally, score })
+      for seed in seeds {
+        if seed.improved_by(evidence, single, shortlist.lowest_useful_score()) is some(finding) {
+          shortlist.offer(finding)
+        }
+      }
     }
   }
 
   shortlist.best
+}
+
+// A single or a pair that's being extended. A pair also has a group for each of its conditions.
+type Seed { finding: Finding, group: Group, halves: List<Group> }
+
+fn Seed.new(evidence: Evidence, finding: Finding) -> Seed {
+  halves = if finding.conditions.size == 2 { finding.conditions[..] } else { [] }
+  Seed {
+    finding,
+    group: evidence.group(finding.conditions),
+    halves: halves.map(condition => evidence.group([condition])),
+  }
+}
+
+// Adds the single's condition, if the result scores at least `lowest` and beats all of its parts.
+fn Seed.improved_by(self, evidence: Evidence, single: Finding, lowest: Score) -> Finding? {
+  extra = single.conditions[0]
+  if @finding.conditions.has(extra) { return none }
+
+  needed = max(max(@finding.score, single.score) + 1, lowest)
+  tally = try evidence.tally_reaching(@group, extra, needed)
+  score = scoring.score(tally, evidence.total)
+
+  // A pair already beats its halves, which leaves the two pairs that they make with `extra`.
+  if @halves.any(half => evidence.tally_reaching(half, extra, score) is not none) { return none }
+  Finding { conditions: (@finding.conditions + [extra]).sorted(), tally, score }
 }
 
 fn ranks_before(a: Finding, b: Finding) -> Bool { a.rank_key() < b.rank_key() }

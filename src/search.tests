@@ -54,6 +54,13 @@ test "the ranking matches a plain search" (seed: u32, line_count: u8, width: u8)
   expect_plain_ranking(random_log(seed, line_count % 64), 1 + width % 12)
 }
 
+test "every seed is extended, in a beam of more than one bundle" {
+  count = bundle_size + 6
+  log = List.filled_by(count, i => "r +a{i} @b{i} !bug\nr +a{i}\nr @b{i}").join("\n")
+  pairs = findings_in(log, width: 2 * count).filter(finding => finding.contains(" @b"))
+  expect pairs.size == count
+}
+
 test "the ranking matches a plain search over several pages" {
   expect_plain_ranking(random_log(2, 1200), 3)
 }
