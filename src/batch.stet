@@ -2,8 +2,8 @@
 // once.
 import ./bitmap { Page, empty_page, page_bits, set_bit }
 import ./events { EventId, Kind, Vocabulary }
+import ./words
 
-const blanks = ascii_set(" \t\r")
 const byte_order_mark: [u8; 3] = [0xef, 0xbb, 0xbf]
 
 pub table Problem | message: Str {
@@ -30,25 +30,33 @@ pub data Batch {
 // The text has at most page_bits lines, and follows page_number full pages of them.
 pub fn parse(text: [u8], page_number: Size) -> Batch {
   var batch = Batch { vocabulary: Vocabulary.new(), pages: [], playthrough_count: 0, broken: [] }
-  var events = List<EventId>(), line_number = page_number * page_bits
+  var scratch = Scratch {}, line_number = page_number * page_bits
   body = if page_number == 0 { text.strip_prefix(byte_order_mark) else text } else { text }
   for line in body.split('\n') {
     line_number += 1
-    batch.add_line(line, line_number, edit events)
+    batch.add_line(line, line_number, edit scratch)
   }
 
   batch
 }
 
-// `events` is scratch space.
-fn Batch.add_line(edit self, line: [u8], line_number: Int, edit events: List<EventId>) {
-  (id, rest) = line[line.skip(0, blanks)..].cut_in(blanks)
-  if id.is_empty() or id[0] == '#' { return }
+// These are reused from line to line.
+type Scratch { edges: List<Size> = [], events: List<EventId> = [] }
+
+fn Batch.add_line(edit self, line: [u8], line_number: Int, edit scratch: Scratch) {
+  edge_count = words.find_edges(line, edit scratch.edges)
+  if edge_count == 0 { return }
+
+  edges = scratch.edges[..edge_count]
+  id = line[edges[0]..edges[1]]
+  if id[0] == '#' { return }
   if id_problem(id) is some(problem) { fail invalid_line(line_number, problem, id) }
 
   var passage_count = 0, is_broken = false
+  edit events = scratch.events
   events.clear()
-  each_word(rest else [], word => {
+  for at in 2..edges.size by 2 {
+    word = line[edges[at]..edges[at + 1]]
     event = @vocabulary.add(word)
     if event == @pages.size {
       if event_problem(word) is some(problem) { fail invalid_line(line_number, problem, word) }
@@ -59,20 +67,11 @@ fn Batch.add_line(edit self, line: [u8], line_number: Int, edit events: List<Eve
     events.push(event)
     passage_count += Int(word[0] == Kind.passage.sign)
     is_broken |= word[0] == Kind.failed_check.sign
-  })
+  }
 
   @playthrough_count += 1
   if is_broken {
     @broken.push(Playthrough { id: id.utf8_lossy(), line: line_number, passage_count, events })
-  }
-}
-
-inline fn each_word<E>(text: [u8], visit: fn([u8]) fails E) {
-  var start = text.skip(0, blanks)
-  while start < text.size {
-    end = start + text[start..].find_in_or_end(blanks)
-    visit(text[start..end])
-    start = text.skip(end, blanks)
   }
 }
 
