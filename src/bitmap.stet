@@ -73,15 +73,13 @@ pub fn Bitmap.count_in_up_to(self, mask: Mask, limit: Size) -> Size? {
 simd fn count_common(page_numbers: [u32], pages: [Page], mask: [Page]) -> Size {
   require page_numbers.size == pages.size
 
-  // A lane gains at most 64 from a page, so it can't wrap.
-  var lanes = [u64(0); 8]
+  // With AVX-512, a page takes one AND and one bit count. It adds at most 512, so this can't wrap.
+  var total: u64 = 0
   for i, page in pages {
     other = mask[page_numbers[i]]
-    for k in 0..8 { lanes[k] +%= u64.wrap((page[k] & other[k]).count_ones()) }
+    for k in 0..8 { total +%= u64.wrap((page[k] & other[k]).count_ones()) }
   }
 
-  var total: u64 = 0
-  for k in 0..8 { total +%= lanes[k] }
   Int(total)
 }
 
