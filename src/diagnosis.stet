@@ -34,6 +34,7 @@ pub fn diagnose(archive: Archive, bug: Bug, top: Int, width: Width) -> Diagnosis
 }
 
 fn example_of(archive: Archive, bug: Bug, conditions: [EventId]) -> Size {
+  // allow(slow-guard): checking the positions costs less than the search that follows.
   timeline.shortest_example(archive.broken, bug.failing, bug.check, conditions)
     else panic("the bitmaps counted a failing playthrough that meets these conditions")
 }

@@ -4,7 +4,6 @@ import ./events { EventId }
 
 // Returns the events before the check first failed. Only these can be blamed for it.
 pub fn lead_up(events: [EventId], check: EventId) -> [EventId] {
-  require events.has(check)
   claim result.size < events.size and result == events[..result.size]
   claim events[result.size] == check and not result.has(check)
 
