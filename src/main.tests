@@ -112,3 +112,17 @@ test "a reader that goes away ends the tool with 141" with scenarios {
     expect process.wait_for_exit(1m) == 141
   })
 }
+
+test "a failed read gives no report, and a failed write says so" with scenarios {
+  with_tool(() => {
+    write_file("log", "r @a !stuck\nr @b\n".repeat(600))
+    whole = run_command("log").stdout
+    outcome = simulate(() => run_command("log"))
+    match outcome.exit_code {
+      0 => expect outcome.stdout == whole
+      3 => expect whole.starts_with(outcome.stdout) and outcome.stderr.contains("is incomplete")
+      137 => expect whole.starts_with(outcome.stdout)  // The simulation killed it.
+      else => expect outcome.exit_code == 2 and outcome.stdout == ""
+    }
+  })
+}

@@ -64,3 +64,21 @@ test "every seed is extended, in a beam of more than one bundle" {
 test "the ranking matches a plain search over several pages" {
   expect_plain_ranking(random_log(2, 1200), 3)
 }
+
+// The harm, without the model: tamper with what follows a failure, and nothing may change.
+test "what follows a failure has no effect on its explanations" (seed: u32, line_count: u8) {
+  log = random_log(seed, line_count) + "r @a !planted\n"
+  cut = log.lines().map(line => {
+    (before, after) = line.cut_text("!planted")
+    if after is none { copy line } else { "{before}!planted +aftermath @a +b @e !planted" }
+  })
+
+  expect planted_rows(cut.join("\n")) == planted_rows(log)
+}
+
+fn planted_rows(log: Str) -> List<Text> {
+  archive = archive_of(log)
+  bug = archive.bugs().first_where(each => archive.word(each.check) == "!planted")
+    else panic("it's planted")
+  rows_for(archive, bug, 8).map(row => "{row}")
+}
