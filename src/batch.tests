@@ -1,5 +1,5 @@
 fn words_of(batch: Batch) -> List<Text> {
-  List.filled_by(batch.vocabulary.size(), id => batch.vocabulary.word(u32(id)).utf8_lossy())
+  List.filled_by(batch.pages.size, id => batch.vocabulary.word(u32(id)).utf8_lossy())
 }
 
 test "each event has a bit for every line that has it" {

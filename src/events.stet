@@ -1,7 +1,5 @@
 // The things that can happen in a playthrough, and the numbers that stand for them.
 
-import hint
-
 pub table Kind | sign: u8 | verb: Str {
   passage      | '@'      | "visited"
   flag         | '+'      | "set"
@@ -33,8 +31,6 @@ pub fn Vocabulary.new() -> Vocabulary {
   Vocabulary { slots: List.filled(initial_slots, 0), entries: [], bytes: [] }
 }
 
-pub fn Vocabulary.size(self) -> Size { @entries.size }
-
 pub fn Vocabulary.word(self, id: EventId) -> [u8] {
   entry = @entries[id]
   @bytes[entry.start..entry.start + entry.size]
@@ -58,7 +54,6 @@ pub inline fn Vocabulary.add(edit self, word: [u8]) -> EventId {
 }
 
 fn Vocabulary.insert(edit self, word: [u8], slot: Int) -> EventId {
-  hint.no_inline()
   @entries.push(Entry { digest: digest_of(word), start: @bytes.size, size: word.size })
   @bytes.extend(word)
   @slots[slot] = u32(@entries.size)

@@ -8,7 +8,7 @@ fn expect_plain_numbers(words: [List<u8>]) {
     expect vocabulary.word(id) == word
   }
 
-  expect vocabulary.size() == plain.size
+  expect vocabulary.entries.size == plain.size
 }
 
 test "words are numbered as a Map would number them" (words: List<List<u8>>) {
