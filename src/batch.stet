@@ -2,18 +2,10 @@
 // once.
 import ./bitmap { Page, empty_page, page_bits, set_bit }
 import ./events { EventId, Kind, Vocabulary }
+import ./syntax { InvalidLine, event_problem, id_problem, invalid_line }
 import ./words
 
 const byte_order_mark: [u8; 3] = [0xef, 0xbb, 0xbf]
-
-pub table Problem | message: Str {
-  missing_id      | "a line has to begin with the playthrough's id"
-  unknown_event   | "an event has to begin with @, + or !"
-  missing_name    | "an event needs a name after its sign"
-  unprintable     | "a name has to be UTF-8, with no control characters"
-}
-
-pub data InvalidLine { line: Int, problem: Problem, word: Text }
 
 // A line's number counts from 1, and its position in a bitmap is one less.
 pub data Playthrough { id: Text, line: Int, passage_count: Size, events: List<EventId> }
@@ -73,24 +65,4 @@ fn Batch.add_line(edit self, line: [u8], line_number: Int, edit scratch: Scratch
   if is_broken {
     @broken.push(Playthrough { id: id.utf8_lossy(), line: line_number, passage_count, events })
   }
-}
-
-fn id_problem(id: [u8]) -> Problem? {
-  if Kind.of_sign(id[0]) is not none { return :missing_id }
-  if is_printable(id) { none } else { :unprintable }
-}
-
-fn event_problem(word: [u8]) -> Problem? {
-  if Kind.of_sign(word[0]) is none { return :unknown_event }
-  if word.size == 1 { return :missing_name }
-  if is_printable(word) { none } else { :unprintable }
-}
-
-// Names go into the report as they are, so they mustn't be able to command a terminal.
-fn is_printable(word: [u8]) -> Bool {
-  word.utf8() is some(text) and not text.chars.any(char => char.is_unsafe_to_print())
-}
-
-fn invalid_line(line: Int, problem: Problem, word: [u8]) -> InvalidLine {
-  InvalidLine { line, problem, word: word.utf8_lossy().first_bytes(60) }
 }

@@ -5,7 +5,7 @@ import cli
 import io
 import parallel
 import system
-import ./batch { InvalidLine }
+import ./syntax { InvalidLine }
 import ./diagnosis { diagnose }
 import ./loading
 import ./report

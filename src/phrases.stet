@@ -1,0 +1,148 @@
+// Learns the runs of words that keep coming together in a log, such as a scene's passages and its
+// flag. Such a *phrase* is recognized by one vector compare, and is stored as one number.
+//
+// What's learned only decides where a line is cut into phrases, and never which events it has.
+import masks
+import ./events { EventId, Kind, Vocabulary }
+import ./syntax { blanks, separators }
+
+pub type PhraseId = u32
+
+// A phrase's bytes, with the blank that follows each of its words, and then zeros. Text is compared
+// a whole pattern at a time, so this many bytes of padding have to follow its last line break.
+pub const pattern_bytes = 64
+pub type Pattern = [u8; pattern_bytes]
+
+// A phrase earns 1 when it's used, and pays when its first word is followed by something else. If
+// it runs out of credit, it gives way to the phrase that lacks its last word.
+const mismatch_cost = 8
+const starting_credit = 48
+const most_credit = 1024
+
+// `size` counts the bytes of the pattern. A word that's too long for one is a phrase by itself.
+pub type Phrase {
+  pub readonly size: Size,
+  first_event: Size,
+  pub readonly event_count: u8,
+  pub readonly passage_count: u8,
+  credit: i16 = starting_credit,
+  shorter: PhraseId? = none,
+}
+
+// expected[event] is the longest phrase that's looked for when that event comes next.
+pub type Phrasebook {
+  pub readonly vocabulary: Vocabulary,
+  pub readonly phrases: List<Phrase> = [],
+  pub readonly patterns: List<Pattern> = [],
+  events: List<EventId> = [],
+  expected: List<PhraseId?> = [],
+}
+
+pub fn Phrasebook.new() -> Phrasebook { Phrasebook { vocabulary: Vocabulary.new() } }
+
+pub fn Phrasebook.events_of(self, id: PhraseId) -> [EventId] {
+  phrase = @phrases[id]
+  @events[phrase.first_event..phrase.first_event + phrase.event_count]
+}
+
+// `found` is as much of `expected` as the text has.
+pub data Reading { found: PhraseId, expected: PhraseId }
+
+// Reads a phrase from the start of the text, whose first word has `word_size` bytes. Returns none
+// if that word isn't a valid event.
+pub simd fn Phrasebook.read(edit self, text: [u8], word_size: Size) -> Reading? {
+  require text.size >= pattern_bytes
+
+  event = @vocabulary.add(text[..word_size])
+  expected = (@expected.get(event) else none) else try @learn(text, event)
+  if @phrases[expected].event_count == 1 { return Reading { found: expected, expected } }
+
+  agreed = agreement(text[..pattern_bytes], @patterns[expected])
+  var found = expected
+  while @phrases[found].event_count > 1 and not is_whole(text, @phrases[found].size, agreed) {
+    found = @without_last_word(found)
+  }
+
+  if found == expected { return Reading { found, expected } }
+  @phrases[expected].credit -= mismatch_cost
+  if @phrases[expected].credit > 0 { return Reading { found, expected } }
+
+  shorter = @without_last_word(expected)
+  @expected[event] = shorter
+  Reading { found, expected: shorter }
+}
+
+pub fn Phrasebook.credit(edit self, id: PhraseId, uses: u8) {
+  @phrases[id].credit = min(@phrases[id].credit + uses, most_credit)
+}
+
+// Returns how many bytes at the start of the window are the pattern's.
+pub inline fn agreement(window: [u8], pattern: Pattern) -> Int {
+  require window.size == pattern_bytes
+
+  // Working on a row of 64 bytes is what gets the caller a version for AVX-512.
+  var row: Pattern = [0; pattern_bytes]
+  for k in 0..pattern_bytes { row[k] = window[k] }
+  masks.first_set_bit(masks.bitmask_x64(k => row[k] != pattern[k]))
+}
+
+// Whether the text has all of a phrase, given its agreement. Any separator may end the last word.
+pub inline fn is_whole(text: [u8], size: Size, agreed: Int) -> Bool {
+  agreed >= size - 1 and separators.has(text[size - 1])
+}
+
+// Makes a phrase of as many of the text's first words as fit, in the hope that they always follow
+// each other. A failed check stays by itself, so that a lead-up is made of whole phrases.
+fn Phrasebook.learn(edit self, text: [u8], first: EventId) -> PhraseId? {
+  var phrase = Phrase { size: 0, first_event: @events.size, event_count: 0, passage_count: 0 }
+  loop {
+    rest = text[phrase.size..]
+    word = rest[..rest.find_in_or_end(separators)]
+    if word.is_empty() or syntax.event_problem(word) is not none { break }
+
+    is_check = word[0] == Kind.failed_check.sign
+    if phrase.size > 0 and (is_check or phrase.size + word.size >= pattern_bytes) { break }
+    @events.push(@vocabulary.add(word))
+    phrase.size += word.size + 1
+    phrase.event_count += 1
+    phrase.passage_count += u8(Int(word[0] == Kind.passage.sign))
+    if is_check or not blanks.has(rest[word.size]) { break }
+  }
+
+  if phrase.size == 0 { return none }
+  id = @add(phrase, text)
+  @expected.grow_to(Int(first) + 1, none)
+  @expected[first] = id
+  id
+}
+
+fn Phrasebook.without_last_word(edit self, id: PhraseId) -> PhraseId {
+  longer = @phrases[id]
+  if longer.shorter is some(known) { return known }
+
+  last = @vocabulary.word(@events[longer.first_event + longer.event_count - 1])
+  phrase = Phrase {
+    size: longer.size - last.size - 1,
+    first_event: longer.first_event,
+    event_count: longer.event_count - 1,
+    passage_count: longer.passage_count - u8(Int(last[0] == Kind.passage.sign)),
+  }
+
+  pattern = @patterns[id]
+  shorter = @add(phrase, pattern)
+  @phrases[id].shorter = shorter
+  shorter
+}
+
+// A pattern never holds a line break, so text that matches all of one can't leave its line.
+fn Phrasebook.add(edit self, phrase: Phrase, text: [u8]) -> PhraseId {
+  var pattern: Pattern = [0; pattern_bytes]
+  for k, byte in text[..min(phrase.size, pattern_bytes)] { pattern[k] = byte }
+  if phrase.size <= pattern_bytes and pattern[phrase.size - 1] is '\r' | '\n' {
+    pattern[phrase.size - 1] = ' '
+  }
+
+  @phrases.push(phrase)
+  @patterns.push(pattern)
+  u32(@phrases.size - 1)
+}
