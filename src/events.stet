@@ -31,6 +31,8 @@ pub fn Vocabulary.new() -> Vocabulary {
   Vocabulary { slots: List.filled(initial_slots, 0), entries: [], bytes: [] }
 }
 
+pub fn Vocabulary.size(self) -> Size { @entries.size }
+
 pub fn Vocabulary.word(self, id: EventId) -> [u8] {
   entry = @entries[id]
   @bytes[entry.start..entry.start + entry.size]

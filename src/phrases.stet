@@ -4,6 +4,7 @@
 // What's learned only decides where a line is cut into phrases, and never which events it has.
 import masks
 import ./events { EventId, Kind, Vocabulary }
+import ./playthroughs { Book }
 import ./syntax { blanks, separators }
 
 pub type PhraseId = u32
@@ -40,9 +41,21 @@ pub type Phrasebook {
 
 pub fn Phrasebook.new() -> Phrasebook { Phrasebook { vocabulary: Vocabulary.new() } }
 
-pub fn Phrasebook.events_of(self, id: PhraseId) -> [EventId] {
+fn Phrasebook.events_of(self, id: PhraseId) -> [EventId] {
   phrase = @phrases[id]
   @events[phrase.first_event..phrase.first_event + phrase.event_count]
+}
+
+// Returns the phrases' events, as another vocabulary numbers them.
+pub fn Phrasebook.translate(self, edit vocabulary: Vocabulary) -> Book {
+  ids = List.filled_by(@vocabulary.size(), event => vocabulary.add(@vocabulary.word(u32(event))))
+  var book = Book {}
+  for phrase in 0..@phrases.size {
+    for event in @events_of(u32(phrase)) { book.events.push(ids[event]) }
+    book.bounds.push(book.events.size)
+  }
+
+  book
 }
 
 // `found` is as much of `expected` as the text has.
@@ -55,11 +68,8 @@ pub simd fn Phrasebook.read(edit self, text: [u8], word_size: Size) -> Reading? 
 
   event = @vocabulary.add(text[..word_size])
   expected = (@expected.get(event) else none) else try @learn(text, event)
-  if @phrases[expected].event_count == 1 { return Reading { found: expected, expected } }
-
-  agreed = agreement(text[..pattern_bytes], @patterns[expected])
   var found = expected
-  while @phrases[found].event_count > 1 and not is_whole(text, @phrases[found].size, agreed) {
+  while @phrases[found].event_count > 1 and not @is_at_start(found, text) {
     found = @without_last_word(found)
   }
 
@@ -86,9 +96,10 @@ pub inline fn agreement(window: [u8], pattern: Pattern) -> Int {
   masks.first_set_bit(masks.bitmask_x64(k => row[k] != pattern[k]))
 }
 
-// Whether the text has all of a phrase, given its agreement. Any separator may end the last word.
-pub inline fn is_whole(text: [u8], size: Size, agreed: Int) -> Bool {
-  agreed >= size - 1 and separators.has(text[size - 1])
+// Whether the text begins with a phrase that fits its pattern. Any separator may end the last word.
+pub inline fn Phrasebook.is_at_start(self, id: PhraseId, text: [u8]) -> Bool {
+  end = @phrases[id].size - 1
+  agreement(text[..pattern_bytes], @patterns[id]) >= end and separators.has(text[end])
 }
 
 // Makes a phrase of as many of the text's first words as fit, in the hope that they always follow

@@ -32,3 +32,21 @@ pub fn event_problem(word: [u8]) -> Problem? {
 fn is_printable(word: [u8]) -> Bool {
   word.utf8() is some(text) and not text.chars.any(char => char.is_unsafe_to_print())
 }
+
+// Counts lines from 1.
+pub fn first_invalid_line(text: [u8]) -> InvalidLine? {
+  var line_number = 0
+  for line in text.split('\n') {
+    line_number += 1
+    var at = line.skip(0, blanks), is_id = true
+    if line.get(at) == '#' { continue }
+    while at < line.size {
+      word = line[at..at + line[at..].find_in_or_end(blanks)]
+      found = if is_id { id_problem(word) } else { event_problem(word) }
+      if found is some(problem) { return invalid_line(line_number, problem, word) }
+      (at, is_id) = (line.skip(at + word.size, blanks), false)
+    }
+  }
+
+  none
+}

@@ -1,0 +1,228 @@
+// Parses chunks of a log. Each core has a parser of its own, which learns phrases as it goes.
+//
+// A chunk is cut into a stretch of lines for each lane. The lanes pass over the phrases that they
+// can guess, and this module deals with whatever stops one: usually the end of a line.
+import masks
+import ./lanes { Guesses, Lane, Lanes, lane_count, no_guess }
+import ./numbers { Numbers }
+import ./phrases { PhraseId, Phrasebook, pattern_bytes }
+import ./playthroughs { Batch }
+import ./syntax { blanks, separators }
+
+// How many bytes, of any value, have to follow a chunk.
+pub const padding = pattern_bytes
+
+// A sign, a letter and a separator.
+const fewest_phrase_bytes = 3
+
+pub type Parser {
+  pub readonly number: Size,
+  pub readonly book: Phrasebook,
+  guesses: Guesses,
+  lanes: Lanes = Lanes {},
+  stretches: List<Stretch>,
+  output: List<PhraseId> = [],
+}
+
+// One lane's lines, which end at `end`. Its phrases go to the output from `first_phrase`.
+type Stretch {
+  end: Size = 0,
+  first_phrase: Size = 0,
+  line_count: Size = 0,
+  drafts: List<Draft> = [],
+}
+
+// A playthrough, whose id is still in the text and whose line is counted within its stretch.
+type Draft {
+  line: Size,
+  id_start: Size,
+  id_end: Size,
+  first_phrase: Size,
+  passage_count: Size = 0,
+  event_count: Size = 0,
+}
+
+type InvalidWord {}
+
+pub fn Parser.new(number: Size) -> Parser {
+  Parser {
+    number,
+    book: Phrasebook.new(),
+    guesses: Guesses.new(),
+    stretches: List.filled(lane_count, Stretch {}),
+  }
+}
+
+// The text is whole lines, each with its line break, and then the padding.
+pub fn Parser.parse(edit self, text: [u8]) -> Batch {
+  require text.size == padding or text.get(text.size - padding - 1) == '\n'
+
+  // The lanes don't come to invalid lines in order.
+  @read_lines(text) catch _ {
+    fail syntax.first_invalid_line(text[..text.size - padding]) else panic("a lane found one")
+  }
+
+  @credit_phrases()
+  @batch(text)
+}
+
+simd fn Parser.read_lines(edit self, text: [u8]) {
+  size = text.size - padding
+  @output.grow_to(size / fewest_phrase_bytes, 0)
+  var start: Size = 0
+  for number in 0..lane_count {
+    share = size * (number + 1) / lane_count
+    end = if share > start { share + text[share - 1..].find_or_end('\n') } else { start }
+    edit stretch = @stretches[number]
+    (stretch.end, stretch.first_phrase, stretch.line_count) = (end, start / fewest_phrase_bytes, 0)
+    stretch.drafts.clear()
+
+    @lanes.all[number] = Lane { at: start, written: stretch.first_phrase }
+    stretch.begin_playthrough(text, edit @lanes.all[number])
+    @aim(text, number)
+    start = end
+  }
+
+  while @lanes.live != 0 {
+    // A step costs the same however few lanes are live, and needs a pattern even for no_guess.
+    var stuck = if @lanes.live.count_ones() > 2 and not @book.patterns.is_empty() {
+      @lanes.follow(@guesses, @book.patterns, text, edit @output)
+    } else {
+      @lanes.live
+    }
+
+    while stuck != 0 {
+      number = masks.first_set_bit(stuck)
+      @read_phrase(text, number)
+      @aim(text, number)
+      stuck = masks.clear_first_set_bit(stuck)
+    }
+  }
+}
+
+// Collects the counts of what the lane has passed, and moves it over the phrase that it's at.
+inline fn Parser.read_phrase(edit self, text: [u8], number: Size) {
+  edit lane = @lanes.all[number]
+  edit draft = @stretches[number].drafts.last() else panic("a live lane is in a playthrough")
+  draft.passage_count += lanes.passage_count_of(lane.passed)
+  draft.event_count += lanes.event_count_of(lane.passed)
+  lane.passed = 0
+
+  rest = text[lane.at..]
+  if separators.has(rest[0]) { return }
+
+  // At the end of a line, a guess is right in all but its last byte.
+  var id = lanes.id_of(lane.guess)
+  if lane.guess == no_guess or not @book.is_at_start(id, rest) {
+    reading = @book.read(rest, word_size(rest)) else fail InvalidWord {}
+    @guesses.remember(text, lane.at, reading.expected, @book.phrases[reading.expected])
+    id = reading.found
+  }
+
+  phrase = @book.phrases[id]
+  draft.passage_count += phrase.passage_count
+  draft.event_count += phrase.event_count
+  @output[lane.written] = id
+  lane.written += 1
+  lane.at += phrase.size - 1
+}
+
+// Moves the lane to its next event and guesses the phrase there, or retires it if there's none.
+inline fn Parser.aim(edit self, text: [u8], number: Size) {
+  edit lane = @lanes.all[number]
+  edit stretch = @stretches[number]
+  while lane.at < stretch.end and separators.has(text[lane.at]) {
+    lane.at += 1
+    if text[lane.at - 1] == '\n' {
+      stretch.line_count += 1
+      stretch.begin_playthrough(text, edit lane)
+    }
+  }
+
+  if lane.at < stretch.end {
+    lane.guess = @guesses.at(text, lane.at)
+    @lanes.live |= u64(1) << number
+  } else {
+    lane.guess = no_guess
+    @lanes.live &= ~(u64(1) << number)
+  }
+}
+
+// From the start of a line, moves the lane past any blank lines and comments, and then an id.
+inline fn Stretch.begin_playthrough(edit self, text: [u8], edit lane: Lane) {
+  while lane.at < @end {
+    while blanks.has(text[lane.at]) { lane.at += 1 }
+    rest = text[lane.at..]
+    if rest[0] is '\n' | '#' {
+      lane.at += rest.find_or_end('\n') + 1
+      @line_count += 1
+      continue
+    }
+
+    id_end = lane.at + id_size(rest)
+    @drafts.push(Draft { line: @line_count, id_start: lane.at, id_end, first_phrase: lane.written })
+    lane.at = id_end
+    return
+  }
+}
+
+inline fn id_size(text: [u8]) -> Size {
+  window = text[..padding]
+  plain_size = masks.bitmask_x32(k => (window[k] <= ' ') | (window[k] > '~')).trailing_zeros()
+  if separators.has(window[plain_size]) and (window[0].is_letter() or window[0].is_digit()) {
+    return plain_size
+  }
+
+  size = word_size(text)
+  if syntax.id_problem(text[..size]) is not none { fail InvalidWord {} }
+  size
+}
+
+inline fn word_size(text: [u8]) -> Size {
+  window = text[..padding]
+  size = masks.bitmask_x32(k => window[k] <= ' ').trailing_zeros()
+  if separators.has(window[size]) { size } else { text.find_in_or_end(separators) }
+}
+
+// The first lane's phrases stand for them all, which spares the inner loop a count.
+fn Parser.credit_phrases(edit self) {
+  for id in @output[..@lanes.all[0].written] { @book.credit(id, lane_count) }
+}
+
+// Joins up the stretches.
+simd fn Parser.batch(edit self, text: [u8]) -> Batch {
+  var drafts = List<Draft>(), line_count: Size = 0, phrase_count: Size = 0
+  drafts.reserve(@stretches.sum(stretch => stretch.drafts.size))
+  for number, stretch in @stretches {
+    for draft in stretch.drafts {
+      first_phrase = phrase_count + draft.first_phrase - stretch.first_phrase
+      drafts.push(Draft { ..draft, line: line_count + draft.line, first_phrase })
+    }
+
+    written = @lanes.all[number].written - stretch.first_phrase
+    @output.copy_items(stretch.first_phrase, phrase_count, written)
+    phrase_count += written
+    line_count += stretch.line_count
+  }
+
+  var ids = List<u8>(), id_bounds = List<Size>.filled(drafts.size + 1, 0)
+  var phrase_bounds = List.filled(drafts.size + 1, phrase_count)
+  ids.reserve_exact(drafts.sum(draft => draft.id_end - draft.id_start))
+  for index, draft in drafts {
+    ids.extend(text[draft.id_start..draft.id_end])
+    id_bounds[index + 1] = ids.size
+    phrase_bounds[index] = draft.first_phrase
+  }
+
+  Batch {
+    book: @number,
+    line_count,
+    lines: Numbers.of(drafts, draft => draft.line),
+    ids,
+    id_bounds: Numbers.of(id_bounds, bound => bound),
+    phrases: Numbers.of(@output[..phrase_count], id => Int(id)),
+    phrase_bounds: Numbers.of(phrase_bounds, bound => bound),
+    passage_counts: Numbers.of(drafts, draft => draft.passage_count),
+    event_counts: Numbers.of(drafts, draft => draft.event_count),
+  }
+}

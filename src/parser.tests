@@ -1,0 +1,101 @@
+import random
+import ./events { Vocabulary }
+import ./playthroughs { Playthroughs, Row }
+import ./syntax { InvalidLine }
+
+// Returns each playthrough's line, its counts of passages and events, and its words.
+fn Parser.describe(edit self, chunk: [u8]) -> List<Text> {
+  batch = @parse(concat([chunk, "\n", "@a ".repeat(padding)[..padding]]))
+  expect batch.line_count == chunk.count(byte => byte == '\n') + 1
+
+  var vocabulary = Vocabulary.new()
+  all = Playthroughs { books: [@book.translate(edit vocabulary)], batches: [batch] }
+  List.filled_by(batch.size(), index => {
+    row = Row { batch: 0, index: u32(index) }
+    run = all.get(row)
+    words = run.events.map(event => " {vocabulary.word(event).utf8_lossy()}")
+    "{run.line} {run.passage_count} {all.event_count(row)} {run.id}{words.join("")}"
+  })
+}
+
+fn parsed(chunk: [u8]) -> List<Text> {
+  var parser = Parser.new(0)
+  parser.describe(chunk)
+}
+
+fn plainly_parsed(chunk: Str) -> List<Text> {
+  var runs = List<Text>()
+  for index, line in chunk.split('\n').list() {
+    words = line.words().list()
+    if words.is_empty() or words[0].starts_with("#") { continue }
+    passage_count = words.count(word => word.starts_with("@"))
+    runs.push("{index + 1} {passage_count} {words.size - 1} {words.join(" ")}")
+  }
+
+  runs
+}
+
+test "playthroughs are kept in order, without blank lines and comments" {
+  expect parsed("r1 @hall +key @hall\n\n# a comment\nr2 +key @key !stuck @hall\nr3")
+    == ["1 2 3 r1 @hall +key @hall", "4 2 4 r2 +key @key !stuck @hall", "5 0 0 r3"]
+}
+
+test "tabs, extra spaces and CR LF are all accepted" {
+  expect parsed("  r1\t@café  \t!stuck \r\n \r\nré\r\n") == ["1 1 2 r1 @café !stuck", "3 0 0 ré"]
+}
+
+test "a bad line is refused, with its number and the word at fault" {
+  expect parsed("r1 @a\n@a +b") fails InvalidLine { line: 2, problem: :missing_id, word: "@a" }
+  expect parsed("r1 @a b") fails InvalidLine { line: 1, problem: :unknown_event, word: "b" }
+  expect parsed("# a\nr1 #b") fails InvalidLine { line: 2, problem: :unknown_event, word: "#b" }
+  expect parsed("r1 @a !") fails InvalidLine { line: 1, problem: :missing_name, word: "!" }
+  expect parsed("r1 @a\u{1b}[2J") fails InvalidLine { problem: :unprintable, .. }
+  expect parsed("r1 @a @a\u{0}") fails InvalidLine { problem: :unprintable, .. }
+  expect parsed("r\u{0} @a") fails InvalidLine { problem: :unprintable, .. }
+  expect parsed("r\u{7f} @a") fails InvalidLine { problem: :unprintable, .. }
+  expect parsed("{"r".repeat(40)}\u{1} @a") fails InvalidLine { problem: :unprintable, .. }
+  expect parsed(concat(["r1 @", [0xff]])) fails InvalidLine { problem: :unprintable, .. }
+}
+
+test "the first bad line is the one reported, though another lane finds its own sooner" {
+  expect parsed("r {"@a ".repeat(99)}late\n" + "r soon\n".repeat(99)) fails InvalidLine {
+    line: 1,
+    problem: :unknown_event,
+    word: "late",
+  }
+}
+
+// Scenes of short and long words, which are now and then cut short or oddly spaced.
+fn random_chunk(edit rng: random.Rng, scene_count: Int, line_count: Int) -> Text {
+  var chunk = ""
+  for line in 0..line_count {
+    chunk.add(["r{line}", "é", " \t_r", "# r", "\n\r\nr", "r".repeat(30 + line % 5)][rng.below(6)])
+    for _ in 0..rng.below(20) {
+      scene = rng.below(scene_count)
+      for word in 0..=scene % 4 {
+        if rng.below(40) == 0 { break }
+        chunk.add(if rng.below(30) > 0 { " " } else { ["\t", "  ", "\r", " \t "][rng.below(4)] })
+        chunk.add(["@", "@", "+", "@", "!"][(scene + word) % 5])
+        chunk.add("{"x".repeat([0, 5, 12, 29, 30, 61, 70][(scene + word * word) % 7])}{scene}")
+      }
+    }
+
+    chunk.add(["\n", "\n", " \n", "\r\n"][rng.below(4)])
+  }
+
+  chunk
+}
+
+test "chunk after chunk is parsed as a plain split would" (seed: u32, scenes: u8, lines: u8) {
+  var rng = random.new(seed), parser = Parser.new(0)
+  for _ in 0..3 {
+    chunk = random_chunk(edit rng, 1 + scenes % 40, lines % 64)
+    expect parser.describe(chunk) == plainly_parsed(chunk)
+  }
+}
+
+test "a line may have more phrases, and more distinct ones, than two bytes can count" {
+  set_time_limit(120s)
+  line = "r {List.filled_by(66_000, n => "!{n}").join(" ")}\n"
+  expect parsed(line.repeat(3)) == plainly_parsed(line.repeat(3))
+}

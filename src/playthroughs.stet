@@ -1,0 +1,67 @@
+// Every playthrough of a log, kept as the numbers of its phrases.
+import ./events { EventId }
+import ./numbers { Numbers }
+
+// The playthroughs of one chunk of the log. Its phrases are numbered by the book of the parser that
+// read it, and its lines from 0. Each list of bounds has a 0, and then where each playthrough ends.
+pub data Batch {
+  book: Size,
+  first_line: Size = 1,
+  line_count: Size,
+  lines: Numbers,
+  ids: List<u8>,
+  id_bounds: Numbers,
+  phrases: Numbers,
+  phrase_bounds: Numbers,
+  passage_counts: Numbers,
+  event_counts: Numbers,
+}
+
+pub inline fn Batch.size(self) -> Size { @lines.count() }
+
+// The events of each phrase in a parser's book, as the whole log's vocabulary numbers them.
+pub data Book { bounds: List<Size> = [0], events: List<EventId> = [] }
+
+pub inline fn Book.events_of(self, phrase: Size) -> [EventId] {
+  @events[@bounds[phrase]..@bounds[phrase + 1]]
+}
+
+// Where a playthrough is kept.
+pub data Row { batch: u32, index: u32 }
+
+pub data Playthrough { id: Text, line: Int, passage_count: Size, events: List<EventId> }
+
+pub data Playthroughs { books: List<Book>, batches: List<Batch> }
+
+pub inline fn Playthroughs.passage_count(self, row: Row) -> Size {
+  @batches[row.batch].passage_counts.at(row.index)
+}
+
+pub inline fn Playthroughs.event_count(self, row: Row) -> Size {
+  @batches[row.batch].event_counts.at(row.index)
+}
+
+pub inline fn Playthroughs.line(self, row: Row) -> Int {
+  @batches[row.batch].first_line + @batches[row.batch].lines.at(row.index)
+}
+
+pub fn Playthroughs.events(self, row: Row) -> List<EventId> {
+  batch = @batches[row.batch]
+  var events = List<EventId>()
+  events.reserve(@event_count(row))
+  for at in batch.phrase_bounds.at(row.index)..batch.phrase_bounds.at(row.index + 1) {
+    for event in @books[batch.book].events_of(batch.phrases.at(at)) { events.push(event) }
+  }
+
+  events
+}
+
+pub fn Playthroughs.get(self, row: Row) -> Playthrough {
+  batch = @batches[row.batch]
+  Playthrough {
+    id: batch.ids[batch.id_bounds.at(row.index)..batch.id_bounds.at(row.index + 1)].utf8_lossy(),
+    line: @line(row),
+    passage_count: @passage_count(row),
+    events: @events(row),
+  }
+}
