@@ -1,0 +1,254 @@
+// A set of playthroughs for each event, with a bit for each playthrough.
+import ./events { EventId }
+import ./tiles { Tile, empty_tile, tile_bits, tile_bytes }
+
+// A tile with fewer positions than this is kept packed. Rare events take most of the room, but a
+// count seldom gets far into their bitmaps before it's over its limit.
+const fewest_unpacked = 192
+const packed_unit = 8
+
+// Twice a tile's index in its block's `whole`, or one more than twice its offset in `packed`, which
+// is counted in packed_units.
+type Place = u32
+
+// Every event's tile for the same tile_bits playthroughs. Empty tiles are left out, and equal ones
+// are kept once, so two events have the same place just if they have the same playthroughs.
+pub type Block { whole: List<Tile>, packed: List<u8>, entries: List<Entry> }
+type Entry { event: EventId, place: Place, size: u16 }
+
+pub simd fn Block.of(events: [EventId], all: [Tile]) -> Block {
+  require events.size == all.size
+
+  // A slot has one more than the index of a tile that's been kept, or 0.
+  slot_bits = u64(all.size).bit_width() + 2
+  var slots = List.filled(1 << slot_bits, u32(0)), places = List<Place>.filled(all.size, 0)
+  var whole = List<Size>(), packed = List<u8>(), entries = List<Entry>()
+  entries.reserve_exact(all.size)
+  for index, tile in all {
+    size = tiles.count(tile)
+    if size == 0 { continue }
+
+    var slot = Int(tiles.hash(tile) >> (64 - slot_bits))
+    while slots[slot] != 0 and all[slots[slot] - 1] != tile { slot = (slot + 1) & (slots.size - 1) }
+    if slots[slot] == 0 {
+      slots[slot] = u32(index + 1)
+      if size >= fewest_unpacked {
+        places[index] = u32(2 * whole.size)
+        whole.push(index)
+      } else {
+        places[index] = u32(2 * (packed.size / packed_unit) + 1)
+        tiles.pack(tile, edit packed)
+        packed.grow_to(packed.size.round_up(packed_unit), 0)
+      }
+    }
+
+    entries.push(Entry { event: events[index], place: places[slots[slot] - 1], size: u16(size) })
+  }
+
+  Block { whole: whole.map(index => all[index]), packed: copy packed, entries }
+}
+
+type Piece { block: u32, place: Place }
+
+// An event's pieces are those from bounds[event] up to bounds[event + 1], in order.
+pub type Bitmaps {
+  blocks: List<Block>,
+  pieces: List<Piece>,
+  bounds: List<Size>,
+  pub readonly sizes: List<Size>,
+}
+
+// Block n has the positions from n * tile_bits on.
+pub fn Bitmaps.of(take all: List<Block>, event_count: Size) -> Bitmaps {
+  var blocks = all, sizes = List<Size>.filled(event_count, 0)
+  var bounds = List<Size>.filled(event_count + 1, 0)
+  for block in blocks {
+    for entry in block.entries {
+      bounds[entry.event] += 1
+      sizes[entry.event] += entry.size
+    }
+  }
+
+  // Each event's pieces are filled in from the back, which moves its bound from end to start.
+  for event in 0..event_count { bounds[event + 1] += bounds[event] }
+  var pieces = List.filled(bounds[event_count], Piece { block: 0, place: 0 })
+  for number in reverse 0..blocks.size {
+    for entry in blocks[number].entries.take() {
+      bounds[entry.event] -= 1
+      pieces[bounds[entry.event]] = Piece { block: u32(number), place: entry.place }
+    }
+  }
+
+  Bitmaps { blocks, pieces, bounds, sizes }
+}
+
+pub fn Bitmaps.block_count(self) -> Size { @blocks.size }
+
+inline fn Bitmaps.pieces_of(self, event: EventId) -> [Piece] {
+  @pieces[@bounds[event]..@bounds[Int(event) + 1]]
+}
+
+pub fn Bitmaps.are_equal(self, a: EventId, b: EventId) -> Bool { @pieces_of(a) == @pieces_of(b) }
+
+// Equal bitmaps have the same fingerprint, and others seldom do.
+pub fn Bitmaps.fingerprint(self, event: EventId) -> u64 {
+  var hash: u64 = 0
+  for piece in @pieces_of(event) {
+    hash = hash.rotate_left(11) +% ((u64(piece.block) << 32) | u64(piece.place))
+  }
+
+  hash
+}
+
+inline fn Bitmaps.place_of(self, event: EventId, block: Size) -> Place? {
+  pieces = @pieces_of(event)
+  if pieces.size == @blocks.size { return (try pieces.get(block)).place }
+  piece = try pieces.get(pieces.partition_point(earlier => earlier.block < block))
+  if piece.block == block { piece.place } else { none }
+}
+
+// Passes an event's tile to `visit`, by way of `spare` if it isn't kept whole.
+inline fn Bitmaps.with_tile(self, event: EventId, block: Size, edit spare: Tile, visit: fn(Tile)) {
+  place = @place_of(event, block)
+  if place is some(odd) and odd % 2 == 1 {
+    tiles.unpack(@blocks[block].packed[Int(odd / 2) * packed_unit..], edit spare)
+  }
+
+  visit(match place {
+    none => empty_tile
+    some(even) if even % 2 == 0 => @blocks[block].whole[even / 2]
+    else => spare
+  })
+}
+
+inline fn Bitmaps.prefetch(self, event: EventId, block: Size) {
+  place = @place_of(event, block) else return
+  if place % 2 == 0 {
+    @blocks[block].whole.prefetch(place / 2)
+  } else {
+    for line in 0..3 {
+      @blocks[block].packed.prefetch(Int(place / 2) * packed_unit + 64 * line)
+    }
+  }
+}
+
+// Visits an event's positions in rising order.
+pub simd fn Bitmaps.each_position(self, event: EventId, visit: fn(Size)) {
+  var spare = empty_tile
+  for piece in @pieces_of(event) {
+    @prefetch(event, piece.block + 1)
+    @with_tile(event, piece.block, edit spare, tile => {
+      tiles.each_position(tile, position => visit(Int(piece.block) * tile_bits + position))
+    })
+  }
+}
+
+// Returns how many positions have any of the events.
+pub simd fn Bitmaps.count_any(self, events: [EventId]) -> Size {
+  var union = List.filled(@blocks.size, empty_tile), spare = empty_tile, total: Size = 0
+  for event in events {
+    for piece in @pieces_of(event) {
+      edit into = union[piece.block]
+      @prefetch(event, piece.block + 1)
+      @with_tile(event, piece.block, edit spare, tile => {
+        for k in 0..tile_bytes { into[k] |= tile[k] }
+      })
+    }
+  }
+
+  for tile in union { total += tiles.count(tile) }
+  total
+}
+
+// The positions that have all of some events, of which there's at least one.
+pub type Group = List<EventId>
+
+// A count of a group's positions that have one more event. The label is for the caller.
+pub data Count { label: u32, group: u32, event: EventId, limit: Size, found: Size = 0 }
+
+// The counts for one event that are still within their limits.
+type Run { event: EventId, start: Size, end: Size }
+
+// Carries on with the counts over some blocks, leaving out the positions that have `excluded`.
+// Drops each count as soon as it's over its limit. It's quickest if an event's counts are together.
+pub simd fn Bitmaps.count(
+  self,
+  groups: [Group],
+  excluded: EventId?,
+  first_block: Size,
+  end_block: Size,
+  edit counts: List<Count>,
+) {
+  var runs = List<Run>(), users = List<Size>.filled(groups.size, 0)
+  for index, count in counts {
+    users[count.group] += 1
+    if runs.last()?.event != count.event {
+      runs.push(Run { event: count.event, start: index, end: index })
+    }
+
+    runs[runs.size - 1].end = index + 1
+  }
+
+  var members = List.filled(groups.size, empty_tile)
+  var allowed: Tile = [0xff; tile_bytes], spare = empty_tile
+  for block in first_block..end_block {
+    if runs.is_empty() { break }
+    if excluded is some(event) {
+      @prefetch(event, block + 1)
+      @with_tile(event, block, edit spare, tile => {
+        for k in 0..tile_bytes { allowed[k] = ~tile[k] }
+      })
+    }
+
+    for number, group in groups {
+      if users[number] == 0 { continue }
+      edit into = members[number]
+      for k in 0..tile_bytes { into[k] = allowed[k] }
+      for event in group {
+        @prefetch(event, block + 1)
+        @with_tile(event, block, edit spare, tile => {
+          for k in 0..tile_bytes { into[k] &= tile[k] }
+        })
+      }
+    }
+
+    for edit run in runs {
+      @prefetch(run.event, block + 1)
+      if @place_of(run.event, block) is none { continue }
+      @with_tile(run.event, block, edit spare, tile => {
+        run.end = run.start + count_tile(tile, members, edit counts[run.start..run.end], edit users)
+      })
+    }
+
+    runs.retain(run => run.start < run.end)
+  }
+
+  var kept: Size = 0
+  for run in runs {
+    counts.copy_items(run.start, kept, run.end - run.start)
+    kept += run.end - run.start
+  }
+
+  counts.truncate(kept)
+}
+
+// Adds a tile to its event's counts. Moves those that are still within their limits to the front,
+// and returns how many they are. users[group] is the number of those that the group has in all.
+inline fn count_tile(
+  tile: Tile,
+  members: [Tile],
+  edit counts: [Count],
+  edit users: [Size],
+) -> Size {
+  var left = counts.size
+  for index in reverse 0..counts.size {
+    counts[index].found += tiles.count_common(tile, members[counts[index].group])
+    if counts[index].found > counts[index].limit {
+      users[counts[index].group] -= 1
+      left -= 1
+      counts[index] = counts[left]
+    }
+  }
+
+  left
+}

@@ -1,0 +1,86 @@
+import random
+
+const block_count = 4
+
+// Event n has the positions in sets[n].
+fn bitmaps_of(sets: [List<Int>]) -> Bitmaps {
+  events = List.filled_by(sets.size, event => u32(event))
+  blocks = List.filled_by(block_count, block => {
+    Block.of(events, sets.map(positions => {
+      var tile = empty_tile
+      for position in positions.filter(position => position / tile_bits == block) {
+        tile[position % tile_bits / 8] |= u8(1) << (position % 8)
+      }
+
+      tile
+    }))
+  })
+
+  Bitmaps.of(blocks, sets.size)
+}
+
+// Each block is empty, packed or whole.
+fn random_positions(edit rng: random.Rng) -> List<Int> {
+  var positions = Set<Int>()
+  for block in 0..block_count {
+    for _ in 0..[0, 1, fewest_unpacked - 1, 2 * fewest_unpacked][rng.below(4)] {
+      positions.add(block * tile_bits + rng.below(tile_bits))
+    }
+  }
+
+  positions.keys().sorted()
+}
+
+// Counts the group's positions that have event 0.
+fn Bitmaps.count_up_to(self, group: Group, excluded: EventId?, limit: Int) -> Int? {
+  var counts: List<Count> = [Count { label: 0, group: 0, event: 0, limit }]
+  @count([group], excluded, 0, 1, edit counts)
+  @count([group], excluded, 1, block_count, edit counts)
+  counts.first().map(count => count.found)
+}
+
+test "counts agree with the built-in Set" (seed: u32) {
+  var rng = random.new(seed), visited = List<Int>()
+  lists = List.filled_by(4, _ => random_positions(edit rng))
+  [a, b, c, d] = lists.map(positions => Set.of(positions)) else panic("there are four")
+  bitmaps = bitmaps_of(lists)
+
+  bitmaps.each_position(0, position => visited.push(position))
+  expect visited == lists[0]
+  expect bitmaps.sizes == [a.size, b.size, c.size, d.size]
+  expect bitmaps.count_any([0, 2]) == a.union(c).size
+  expect bitmaps.count_up_to([1], none, a.size) == a.intersection(b).size
+  expect bitmaps.count_up_to([0], 3, a.size) == a.difference(d).size
+  expect bitmaps.count_up_to([1, 2], 3, a.size)
+    == a.intersection(b).intersection(c).difference(d).size
+}
+
+test "every bit of every tile is counted once" {
+  size = block_count * tile_bits
+  step = each(1, 3, 61)
+  some_bits = List.filled_by(size.ceil_div(step), i => step * i)
+  bitmaps = bitmaps_of([some_bits, List.filled_by(size, position => position)])
+  expect bitmaps.count_up_to([1], none, size) == some_bits.size
+}
+
+test "a limited count is exact up to its limit, and none above it" {
+  size = each(0, 1, 31, 32, 33, 64, 65, 128)
+  bitmaps = bitmaps_of([List.filled_by(size, i => 127 * i)])
+  expect bitmaps.count_up_to([0], none, size) == size
+  if size > 0 { expect bitmaps.count_up_to([0], none, size - 1) is none }
+}
+
+test "bitmaps are equal just if their positions are" (seed: u32, flipped: u16) {
+  var rng = random.new(seed)
+  positions = random_positions(edit rng)
+  odd = flipped % (block_count * tile_bits)
+  bitmaps = bitmaps_of([positions, positions + [odd], positions])
+  expect bitmaps.are_equal(0, 2) and bitmaps.fingerprint(0) == bitmaps.fingerprint(2)
+  expect bitmaps.are_equal(0, 1) == positions.has(odd)
+}
+
+test "empty tiles take no room, and equal ones are kept once" {
+  bitmaps = bitmaps_of([[0, 4095, 16_383], [0, 4095]])
+  expect bitmaps.pieces.size == 3
+  expect bitmaps.blocks.map(block => block.packed.size) == [72, 0, 0, 72]
+}
