@@ -1,40 +1,52 @@
 // Joins a bug's best findings to their examples.
-import ./archive { Archive, Bug }
+import ./archive { Archive }
 import ./events { EventId }
 import ./evidence { Evidence }
+import ./playthroughs { Playthrough, Row }
 import ./scoring { Score, Tally }
 import ./search { Width }
 import ./timeline
 
 pub data Condition { event: EventId, twins: List<EventId> }
 
-// An example is a position in the archive's broken playthroughs.
-pub data Explanation { conditions: List<Condition>, tally: Tally, score: Score, example: Size }
+pub data Explanation {
+  conditions: List<Condition>,
+  tally: Tally,
+  score: Score,
+  example: Playthrough,
+}
 
-// `shortest` shows the bug, whatever its cause.
-pub data Diagnosis { check: EventId, total: Tally, shortest: Size, explanations: List<Explanation> }
+// If there are no explanations, `shortest` shows the bug all the same.
+pub data Diagnosis {
+  check: EventId,
+  total: Tally,
+  explanations: List<Explanation>,
+  shortest: Playthrough?,
+}
 
-pub fn diagnose(archive: Archive, bug: Bug, top: Int, width: Width) -> Diagnosis {
-  evidence = Evidence.gather(archive, bug)
+pub fn diagnose(archive: Archive, check: EventId, top: Int, width: Width) -> Diagnosis {
+  failing = archive.failing(check)
+  evidence = Evidence.gather(archive, check, failing)
   explanations = search.search(evidence, width).first_items(top).map(finding => {
     conditions = finding.conditions.map(id => {
       Condition { event: evidence.suspects[id].event, twins: evidence.suspects[id].twins }
     })
 
-    example = example_of(archive, bug, conditions.map(condition => condition.event))
+    example = example_of(archive, failing, check, conditions.map(condition => condition.event))
     Explanation { conditions, tally: finding.tally, score: finding.score, example }
   })
 
-  Diagnosis {
-    check: bug.check,
-    total: evidence.total,
-    shortest: example_of(archive, bug, []),
-    explanations,
-  }
+  shortest = if explanations.is_empty() { example_of(archive, failing, check, []) } else { none }
+  Diagnosis { check, total: evidence.total, explanations, shortest }
 }
 
-fn example_of(archive: Archive, bug: Bug, conditions: [EventId]) -> Size {
-  // allow(slow-guard): checking the positions costs less than the search that follows.
-  timeline.shortest_example(archive.broken, bug.failing, bug.check, conditions)
+fn example_of(
+  archive: Archive,
+  failing: [Row],
+  check: EventId,
+  conditions: [EventId],
+) -> Playthrough {
+  row = timeline.shortest_example(archive.playthroughs, failing, check, conditions)
     else panic("the bitmaps counted a failing playthrough that meets these conditions")
+  archive.playthroughs.get(row)
 }

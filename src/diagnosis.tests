@@ -9,12 +9,13 @@ test "each example is the first of the shortest that a plain scan finds" (
   archive = archive_of(log)
   runs = model.runs_of(log)
   for bug in archive.bugs() {
-    check = archive.word(bug.check)
+    check = archive.word(bug)
     diagnosis = diagnose(archive, bug, 10, 8)
-    expect archive.broken[diagnosis.shortest].line == model.example_line(runs, check, [])
+    expect example_of(archive, archive.failing(bug), bug, []).line
+      == model.example_line(runs, check, [])
     for explanation in diagnosis.explanations {
       words = explanation.conditions.map(condition => archive.word(condition.event))
-      expect archive.broken[explanation.example].line == model.example_line(runs, check, words)
+      expect explanation.example.line == model.example_line(runs, check, words)
 
       twins = explanation.conditions
         .flat_map(condition => condition.twins)

@@ -1,10 +1,11 @@
 import ./model
-import ./samples { archive_of, random_log }
+import ./samples { archive_of, evidence_for, random_log }
+import ./trials { Trials }
 
 // Describes the suspects for the log's commonest bug.
 fn suspects_in(log: Str) -> List<Text> {
   archive = archive_of(log)
-  Evidence.gather(archive, archive.bugs()[0]).suspects.map(suspect => {
+  evidence_for(archive, archive.bugs()[0]).suspects.map(suspect => {
     "{archive.word(suspect.event)} {suspect.tally.failing} {suspect.tally.passing}"
   })
 }
@@ -23,7 +24,7 @@ test "another check isn't a suspect, and failing it neither breaks nor cuts a pa
 
 test "twins are merged under a flag if there's one, whatever follows the failure" {
   archive = archive_of("r1 @b @a +z !bug\nr2 !bug @a\nr3 @a @b +z\nr4")
-  [suspect] = Evidence.gather(archive, archive.bugs()[0]).suspects else panic("one suspect")
+  [suspect] = evidence_for(archive, archive.bugs()[0]).suspects else panic("one suspect")
   expect archive.word(suspect.event) == "+z"
   expect suspect.twins.map(twin => archive.word(twin)) == ["@a", "@b"]
 }
@@ -37,8 +38,8 @@ fn expect_plain_counts(log: Str) {
   archive = archive_of(log)
   runs = model.runs_of(log)
   for bug in archive.bugs() {
-    evidence = Evidence.gather(archive, bug)
-    check = archive.word(bug.check)
+    evidence = evidence_for(archive, bug)
+    check = archive.word(bug)
     words = evidence.suspects.map(suspect => archive.word(suspect.event))
     expect (evidence.total.failing, evidence.total.passing) == model.counts(runs, check, [])
     for id, suspect in evidence.suspects {
@@ -47,7 +48,11 @@ fn expect_plain_counts(log: Str) {
 
       other = (id + 3) % words.size
       (failing, passing) = model.counts(runs, check, [words[0], words[other], words[id]])
-      expect evidence.tally_reaching(evidence.group([0, other]), id, 1)
+      var trials = Trials.new(evidence)
+      trials.add_seed([0, other])
+      trials.add(0, id, 1)
+      trials.start()
+      expect trials.finish().first()?.tally
         == if failing > 0 { Tally { failing, passing } } else { none }
     }
   }

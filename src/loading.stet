@@ -1,45 +1,169 @@
-// Reads a log as a stream, and parses it on all cores.
+// Reads a log in chunks of whole lines, and parses them on all cores.
 import cores
 import io
 import ./archive { Archive }
-import ./batch
-import ./bitmap { page_bits }
+import ./parser { Parser, padding }
+import ./phrases { Phrasebook }
+import ./playthroughs { Batch }
+import ./syntax { InvalidLine }
 
-type Source { reader: io.Reader, pages_read: Size = 0, last_page_bytes: Size = 0 }
-data PageOfLines { number: Size, text: List<u8> }
+const byte_order_mark: [u8; 3] = [0xef, 0xbb, 0xbf]
 
-// Returns the next page_bits lines, or as many as are left, or none at the end of the log.
-fn Source.next(edit self) -> PageOfLines? {
-  var text = List<u8>(), lines_wanted = page_bits
-  text.reserve(@last_page_bytes + @last_page_bytes / 8)  // Growing it would copy it.
-  while lines_wanted > 0 and @reader.fill(1) > 0 {
-    chunk = @reader.buffered()
-    var end: Size = 0
-    while lines_wanted > 0 and chunk[end..].find('\n') is some(newline) {
-      end += newline + 1
-      lines_wanted -= 1
+// A chunk is still in its core's cache when it's parsed.
+const usual_chunk_bytes = 512 * 1024
+
+// With no path, it reads standard input.
+pub fn load(path: Path?, chunk_bytes: Size = usual_chunk_bytes) -> Archive {
+  require chunk_bytes > 0
+
+  opened = if path is some(named) { io.open(named) } else { io.open_stdin() }
+  with Workers = Pool {} {
+    log = match take opened {
+      some(file) => read_file(file, chunk_bytes)
+      none => read_stream(io.stdin(), chunk_bytes)
     }
 
-    if lines_wanted > 0 { end = chunk.size }
-    text.extend(chunk[..end])
-    @reader.skip(end)
+    Archive.new(Workers.take_phrasebooks(), take log.batches)
   }
-
-  if text.is_empty() { return none }
-  @pages_read += 1
-  @last_page_bytes = text.size
-  PageOfLines { number: @pages_read - 1, text }
 }
 
-pub fn load(take reader: io.Reader) -> Archive {
-  (archive, _) = cores.fold_stream(
-    Source { reader },
-    Source.next,
+// Each core reads its own chunks, since copying them takes as long as parsing them does.
+fn read_file(take file: io.File, chunk_bytes: Size) -> ParsedLog {
+  size = file.reader().size() else return read_stream(file.into_reader(), chunk_bytes)
+  if size <= chunk_bytes { return read_stream(file.into_reader(), chunk_bytes) }
+  cores.fold(
+    List.filled_by(size.ceil_div(chunk_bytes), number => number * chunk_bytes),
     :in_order,
-    Archive.new(),
-    lines => batch.parse(lines.text, lines.number),
-    (edit archive, take parsed) => archive.add(parsed),
+    ParsedLog {},
+    start => {
+      var worker = Workers.hire()
+      (first, end) =
+        read_lines(file, size, start, min(start + chunk_bytes, size), edit worker.buffer)
+      parsed = parse(edit worker.parser, worker.buffer[first..end + padding], start == 0)
+      Workers.release(worker)
+      parsed
+    },
+    (edit log, take parsed) => log.add(parsed),
+  )
+}
+
+// Reads the lines that begin from `start` up to `end`. Returns where they are in the buffer.
+fn read_lines(
+  file: io.File,
+  size: Size,
+  start: Size,
+  end: Size,
+  edit buffer: List<u8>,
+) -> (Size, Size) {
+  // The byte before `start` says whether a line begins there.
+  offset = max(start - 1, 0)
+  var filled = min(end + (end - start) / 128, size) - offset
+  read_into(file, offset, 0, filled, edit buffer)
+  first = if start == 0 { 0 } else { buffer[..end - offset].find_or_end('\n') + 1 }
+  if first >= end - offset { return (0, 0) }
+
+  var searched = end - offset - 1
+  loop {
+    if buffer[searched..filled].find('\n') is some(at) { return (first, searched + at + 1) }
+    if offset + filled == size {
+      buffer[filled] = '\n'
+      return (first, filled + 1)
+    }
+
+    searched = filled
+    filled = min(filled + filled.ceil_div(8), size - offset)
+    read_into(file, offset, searched, filled, edit buffer)
+  }
+}
+
+// Fills part of a buffer that holds the file from `offset`. Leaves room for a line break and
+// padding.
+fn read_into(file: io.File, offset: Size, from: Size, to: Size, edit buffer: List<u8>) {
+  buffer.grow_to(to + 1 + padding, 0)
+  if file.read_at(offset + from, edit buffer[from..to]) < to - from {
+    fail file.error(:busy)  // The file has become shorter.
+  }
+}
+
+type Stream { reader: io.Reader, chunk_bytes: Size, is_at_start: Bool = true }
+data Chunk { text: List<u8>, is_first: Bool }
+
+fn read_stream(take reader: io.Reader, chunk_bytes: Size) -> ParsedLog {
+  (whole, _) = cores.fold_stream(
+    Stream { reader, chunk_bytes },
+    Stream.next,
+    :in_order,
+    ParsedLog {},
+    chunk => {
+      var worker = Workers.hire()
+      parsed = parse(edit worker.parser, chunk.text, chunk.is_first)
+      Workers.release(worker)
+      parsed
+    },
+    (edit log, take parsed) => log.add(parsed),
   )
 
-  archive
+  whole
+}
+
+// Reads to the first line break that makes a full chunk, or else to the end of the log.
+fn Stream.next(edit self) -> Chunk? {
+  var text = List<u8>(), is_full = false
+  while not is_full and @reader.fill(1) > 0 {
+    // Growing it would copy it.
+    if text.is_empty() { text.reserve(@chunk_bytes + @chunk_bytes / 8) }
+    piece = @reader.buffered()
+    wanted = (@chunk_bytes - text.size).clamp(0, piece.size)
+    line_end = wanted + piece[wanted..].find_or_end('\n')
+    is_full = line_end < piece.size
+    text.extend(piece.first_items(line_end + 1))
+    @reader.skip(min(line_end + 1, piece.size))
+  }
+
+  if try text.last() != '\n' { text.push('\n') }
+  text.grow_by(padding, 0)
+  Chunk { text, is_first: replace(edit @is_at_start, false) }
+}
+
+// A chunk doesn't know its first line's number, so it can't fail by itself.
+type Parsed = valid(Batch) | invalid(InvalidLine)
+
+fn parse(edit parser: Parser, text: [u8], is_first: Bool) -> Parsed {
+  lines = if is_first { text.strip_prefix(byte_order_mark) else text } else { text }
+  :valid(parser.parse(lines) catch bad { return :invalid(bad) })
+}
+
+type ParsedLog { batches: List<Batch> = [], line_count: Size = 0 }
+
+fn ParsedLog.add(edit self, take parsed: Parsed) {
+  match take parsed {
+    :valid(batch) => {
+      first_line = @line_count + 1
+      @line_count += batch.line_count
+      @batches.push(Batch { ..batch, first_line })
+    }
+    :invalid(bad) => fail InvalidLine { ..bad, line: @line_count + bad.line }
+  }
+}
+
+// What a core keeps from one chunk to the next.
+data Worker { parser: Parser, buffer: List<u8> = [] }
+
+// The last worker to be released is hired first, so a core usually gets back the one in its cache.
+type Pool { idle: List<Worker> = [], size: Size = 0 }
+locked port Workers = Pool { hire, release, take_phrasebooks }
+
+fn Pool.hire(edit self) -> Worker {
+  if @idle.pop() is some(worker) { return worker }
+  @size += 1
+  Worker { parser: Parser.new(@size - 1) }
+}
+
+fn Pool.release(edit self, take worker: Worker) { @idle.push(worker) }
+
+fn Pool.take_phrasebooks(edit self) -> List<Phrasebook> {
+  @idle.sort_by(worker => worker.parser.number)
+  var books = List<Phrasebook>()
+  for worker in take @idle.take() { books.push(worker.parser.into_book()) }
+  books
 }

@@ -28,16 +28,17 @@ fn report_error(exit_code: u8, message: Str) -> u8 {
 
 fn main() -> u8 {
   options = cli.read<Options>("suspects") catch e { return cli.report(e) }
-  archive = loading.load(io.reader_or_stdin(options.log?.path())) catch e {
+  archive = loading.load(options.log?.path()) catch e {
     return match e {
       InvalidLine(bad) => report_error(1, "line {bad.line}: {bad.problem.message}: {bad.word}")
       io.Error(failure) => report_error(2, "{failure}")
     }
   }
 
-  diagnoses = parallel.map(archive.bugs(), bug => diagnose(archive, bug, options.top, options.beam))
+  bugs = archive.bugs()
+  diagnoses = parallel.map(bugs, bug => diagnose(archive, bug, options.top, options.beam))
   io.with_stdout(print => {
-    print(report.summary(archive, diagnoses.size))
+    print(report.summary(archive, bugs))
     for diagnosis in diagnoses { print(report.section(archive, diagnosis)) }
   }) catch e {
     return report_error(3, "the report is incomplete: {e}")

@@ -25,6 +25,10 @@ pub inline fn Numbers.at(self, index: Int) -> Size {
   }
 }
 
+pub inline fn Numbers.prefetch(self, index: Int) {
+  if self is :narrow(numbers) { numbers.prefetch(index) }
+}
+
 test "numbers come back as they went in" (small: List<u16>) {
   plain = small.map(number => Int(number)) + [each(0, 65_535, 65_536, 1 << 40)]
   numbers = Numbers.of(plain, number => number)

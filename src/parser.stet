@@ -17,7 +17,7 @@ const fewest_phrase_bytes = 3
 
 pub type Parser {
   pub readonly number: Size,
-  pub readonly book: Phrasebook,
+  book: Phrasebook,
   guesses: Guesses,
   lanes: Lanes = Lanes {},
   stretches: List<Stretch>,
@@ -52,6 +52,8 @@ pub fn Parser.new(number: Size) -> Parser {
     stretches: List.filled(lane_count, Stretch {}),
   }
 }
+
+pub fn Parser.into_book(take self) -> Phrasebook { take @book }
 
 // The text is whole lines, each with its line break, and then the padding.
 pub fn Parser.parse(edit self, text: [u8]) -> Batch {

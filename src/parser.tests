@@ -9,7 +9,7 @@ fn Parser.describe(edit self, chunk: [u8]) -> List<Text> {
   expect batch.line_count == chunk.count(byte => byte == '\n') + 1
 
   var vocabulary = Vocabulary.new()
-  all = Playthroughs { books: [@book.translate(edit vocabulary)], batches: [batch] }
+  all = Playthroughs.new([@book.translate(edit vocabulary)], [batch])
   List.filled_by(batch.size(), index => {
     row = Row { batch: 0, index: u32(index) }
     run = all.get(row)

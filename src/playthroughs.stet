@@ -22,6 +22,8 @@ pub inline fn Batch.size(self) -> Size { @lines.count() }
 // The events of each phrase in a parser's book, as the whole log's vocabulary numbers them.
 pub data Book { bounds: List<Size> = [0], events: List<EventId> = [] }
 
+pub fn Book.size(self) -> Size { @bounds.size - 1 }
+
 pub inline fn Book.events_of(self, phrase: Size) -> [EventId] {
   @events[@bounds[phrase]..@bounds[phrase + 1]]
 }
@@ -31,7 +33,46 @@ pub data Row { batch: u32, index: u32 }
 
 pub data Playthrough { id: Text, line: Int, passage_count: Size, events: List<EventId> }
 
-pub data Playthroughs { books: List<Book>, batches: List<Batch> }
+// The batches of each book are kept together, so they aren't in the log's order. A playthrough's
+// position counts those that are kept before it, and bounds[n] is that of the first in batch n.
+pub type Playthroughs {
+  pub readonly books: List<Book>,
+  pub readonly batches: List<Batch>,
+  bounds: List<Size>,
+}
+
+pub fn Playthroughs.new(take books: List<Book>, take in_order: List<Batch>) -> Playthroughs {
+  var batches = in_order, bounds: List<Size> = [0]
+  batches.sort_by_int(batch => batch.book)
+  for number, batch in batches { bounds.push(bounds[number] + batch.size()) }
+  Playthroughs { books, batches, bounds }
+}
+
+pub fn Playthroughs.size(self) -> Size { @bounds[@batches.size] }
+
+// Searches forward from a batch that isn't past the position.
+pub inline fn Playthroughs.row_at(self, position: Size, from_batch: u32) -> Row {
+  var batch = from_batch
+  while @bounds[batch + 1] <= position { batch += 1 }
+  Row { batch, index: u32(position - @bounds[batch]) }
+}
+
+pub fn Playthroughs.rows(self, start: Size, end: Size) -> List<Row> {
+  var row = Row { batch: u32(@bounds.partition_point(bound => bound <= start) - 1), index: 0 }
+  List.filled_by(end - start, offset => {
+    row = @row_at(start + offset, row.batch)
+    row
+  })
+}
+
+// For a loop that's about to read these rows' phrases. Their bounds have to arrive first.
+pub inline fn Playthroughs.prefetch_phrases(self, rows: [Row]) {
+  if rows.size <= 16 { return }
+  @batches[rows[16].batch].phrase_bounds.prefetch(rows[16].index)
+  batch = @batches[rows[8].batch]
+  start = batch.phrase_bounds.at(rows[8].index)
+  for ahead in [0, 32, 56] { batch.phrases.prefetch(start + ahead) }
+}
 
 pub inline fn Playthroughs.passage_count(self, row: Row) -> Size {
   @batches[row.batch].passage_counts.at(row.index)

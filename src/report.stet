@@ -1,17 +1,17 @@
 // Words the results for a writer.
 import ./archive { Archive }
-import ./batch { Playthrough }
 import ./diagnosis { Condition, Diagnosis, Explanation }
 import ./events { EventId }
+import ./playthroughs { Playthrough }
 import ./scoring { Tally }
 import ./timeline
 
 const line_width = 100
 const indent = "     "
 
-pub fn summary(archive: Archive, bug_count: Size) -> Text {
-  playthroughs = counted(archive.playthrough_count, "playthrough")
-  "{playthroughs}, {archive.broken.size.with_commas()} broken, {counted(bug_count, "bug")}\n"
+pub fn summary(archive: Archive, bugs: [EventId]) -> Text {
+  total = counted(archive.playthroughs.size(), "playthrough")
+  "{total}, {archive.bitmaps.count_any(bugs).with_commas()} broken, {counted(bugs.size, "bug")}\n"
 }
 
 pub fn section(archive: Archive, diagnosis: Diagnosis) -> Text {
@@ -21,7 +21,7 @@ pub fn section(archive: Archive, diagnosis: Diagnosis) -> Text {
     text.add(explanation_text(archive, diagnosis, explanation))
   }
 
-  if diagnosis.explanations.is_empty() {
+  if diagnosis.shortest is some(shortest) {
     reason = if diagnosis.total.passing == 0 {
       "every playthrough fails, so there are none to compare with"
     } else {
@@ -29,14 +29,14 @@ pub fn section(archive: Archive, diagnosis: Diagnosis) -> Text {
     }
 
     text.add("\n{indent}No suspects: {reason}.\n")
-    text.add(example_text(archive, archive.broken[diagnosis.shortest], diagnosis.check, []))
+    text.add(example_text(archive, shortest, diagnosis.check, []))
   }
 
   text
 }
 
 fn explanation_text(archive: Archive, diagnosis: Diagnosis, explanation: Explanation) -> Text {
-  example = archive.broken[explanation.example]
+  example = explanation.example
   (met, total) = (explanation.tally, diagnosis.total)
   rest = Tally { failing: total.failing - met.failing, passing: total.passing - met.passing }
 

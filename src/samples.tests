@@ -1,16 +1,26 @@
 // Logs for the other tests to share.
 import random
 import ./archive { Archive }
-import ./batch
-import ./bitmap { page_bits }
+import ./evidence { Evidence }
+import ./events { EventId }
+import ./parser { Parser, padding }
+import ./playthroughs { Batch }
 
+// Two parsers take turns, as they would on two cores.
 pub fn archive_of(log: Str) -> Archive {
-  var archive = Archive.new()
-  for number, lines in log.lines().chunks(page_bits).list() {
-    archive.add(batch.parse(lines.join("\n"), number))
+  var parsers = List.filled_by(2, number => Parser.new(number)), batches = List<Batch>()
+  lines = log.lines()
+  size = lines.size / 3 + 1
+  for number, chunk in lines.chunks(size).list() {
+    batch = parsers[number % 2].parse("{chunk.join("\n")}\n{" ".repeat(padding)}")
+    batches.push(Batch { ..batch, first_line: number * size + 1 })
   }
 
-  archive
+  Archive.new(parsers.map(each => each.into_book()), batches)
+}
+
+pub fn evidence_for(archive: Archive, check: EventId) -> Evidence {
+  Evidence.gather(archive, check, archive.failing(check))
 }
 
 // Returns a log of a few events, in any order and with repeats. One check tends to fail after a

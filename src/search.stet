@@ -1,11 +1,12 @@
 // A beam search: it scores every suspect, adds a second condition to the strongest of them, and
 // adds a third to the strongest pairs.
-import ./evidence { Evidence, Group, SuspectId }
+import ./evidence { Evidence, SuspectId }
 import ./scoring { Score, Tally }
+import ./trials { Outcome, Trials }
 
-// Counting is limited by memory, so each bitmap that's fetched is tried with this many seeds.
-// Their masks are all held at once, so a wider beam goes in several bundles.
+// This many seeds are tried with this many suspects at once, which bounds the memory that it takes.
 const bundle_size = 64
+const extras_at_once = 2048
 
 // How many findings of each size are kept, and then extended.
 pub type Width = Int where it >= 1
@@ -32,53 +33,117 @@ pub fn search(evidence: Evidence, width: Width) -> List<Finding> {
 }
 
 // Returns the best combinations of a seed and one more condition, among those that score higher
-// than every smaller part of themselves. The order of the loops doesn't change the result. But
-// trying the strongest first fills the shortlist with high scores, so most later counts stop early.
-fn extend(
-  evidence: Evidence,
-  findings: [Finding],
-  singles: [Finding],
-  width: Width,
-) -> List<Finding> {
+// than every smaller part of themselves. The order of the trials doesn't change the result. But
+// finishing the strongest first fills the shortlist with high scores, so later counts stop early.
+fn extend(evidence: Evidence, seeds: [Finding], singles: [Finding], width: Width) -> List<Finding> {
+  round = Round.new(evidence, seeds, singles, width)
   var shortlist = Shortlist { width }
-  for bundle in findings.filter(finding => finding.score < scoring.perfect).chunks(bundle_size) {
-    seeds = bundle.map(finding => Seed.new(evidence, finding))
-    for single in singles {
-      for seed in seeds {
-        if seed.improved_by(evidence, single, shortlist.lowest_useful_score()) is some(finding) {
-          shortlist.offer(finding)
-        }
+  for bundle in seeds.chunks(bundle_size) {
+    for extras in singles.chunks(extras_at_once) {
+      var trials = round.trials_of(bundle, extras, shortlist.lowest_useful_score())
+      trials.start()
+
+      var wanted = 2 * min(width, bundle_size * extras_at_once)
+      while trials.finish_leaders(wanted) is some(outcomes) {
+        round.offer(bundle, outcomes, edit shortlist)
+        trials.demand(shortlist.lowest_useful_score())
+        wanted *= 4
       }
+
+      round.offer(bundle, trials.finish(), edit shortlist)
     }
   }
 
   shortlist.best
 }
 
-// A single or a pair that's being extended. A pair also has a group for each of its conditions.
-type Seed { finding: Finding, group: Group, halves: List<Group> }
+// What's known as singles or pairs are extended. ranks[id] is a suspect's place among the singles,
+// and pairs[id] has its partner and its score in each seed that's a pair.
+type Round {
+  evidence: read Evidence,
+  width: Width,
+  ranks: List<Size>,
+  pairs: Map<SuspectId, Map<SuspectId, Score>>,
+}
 
-fn Seed.new(evidence: Evidence, finding: Finding) -> Seed {
-  halves = if finding.conditions.size == 2 { finding.conditions[..] } else { [] }
-  Seed {
-    finding,
-    group: evidence.group(finding.conditions),
-    halves: halves.map(condition => evidence.group([condition])),
+fn Round.new(evidence: Evidence, seeds: [Finding], singles: [Finding], width: Width) -> Round {
+  var ranks = List<Size>.filled(singles.size, 0), pairs = Map<SuspectId, Map<SuspectId, Score>>()
+  for rank, single in singles { ranks[single.conditions[0]] = rank }
+  for seed in seeds {
+    [a, b] = seed.conditions else continue
+    pairs.get_or_insert(a, Map()).put(b, seed.score)
+    pairs.get_or_insert(b, Map()).put(a, seed.score)
+  }
+
+  Round { evidence, width, ranks, pairs }
+}
+
+// Each trial needs to score at least `lowest`, and to beat its parts whose scores are known.
+fn Round.trials_of(self, seeds: [Finding], extras: [Finding], lowest: Score) -> Trials {
+  var trials = Trials.new(@evidence)
+  for seed in seeds { trials.add_seed(seed.conditions) }
+  for single in extras {
+    extra = single.conditions[0]
+    partners = @pairs.get(extra)
+    ceiling = scoring.score(Tally { ..single.tally, passing: 0 }, @evidence.total)
+    for number, seed in seeds {
+      var needed = max(max(seed.score, single.score) + 1, lowest)
+      if partners is some(scores) {
+        for half in seed.conditions { needed = max(needed, (scores.get(half) else 0) + 1) }
+      }
+
+      if needed <= ceiling and @is_new(seed, extra) { trials.add(number, extra, needed) }
+    }
+  }
+
+  trials
+}
+
+// Two seeds make the same pair either way round, so only the stronger one is extended.
+inline fn Round.is_new(self, seed: Finding, extra: SuspectId) -> Bool {
+  if seed.conditions is [only] {
+    @ranks[only] < @ranks[extra]
+  } else {
+    not seed.conditions.has(extra)
   }
 }
 
-// Adds the single's condition, if the result scores at least `lowest` and beats all of its parts.
-fn Seed.improved_by(self, evidence: Evidence, single: Finding, lowest: Score) -> Finding? {
-  extra = single.conditions[0]
-  if @finding.conditions.has(extra) { return none }
+// Offers the outcomes that beat the rest of their parts too. The best go first, since those that
+// then can't get in needn't be looked at.
+fn Round.offer(self, seeds: [Finding], outcomes: [Outcome], edit shortlist: Shortlist) {
+  var scored = outcomes.map(outcome => (scoring.score(outcome.tally, @evidence.total), outcome))
+  scored.sort_by_int(((score, _)) => -score)
+  for best in scored.chunks(4 * bundle_size) {
+    useful = best.filter(((score, _)) => score >= shortlist.lowest_useful_score())
+    is_matched = @matched_by_a_pair(seeds, useful)
+    for index, (score, outcome) in useful {
+      if is_matched[index] { continue }
+      conditions = (seeds[outcome.seed].conditions + [outcome.extra]).sorted()
+      shortlist.offer(Finding { conditions, tally: outcome.tally, score })
+    }
+  }
+}
 
-  needed = max(max(@finding.score, single.score) + 1, lowest)
-  tally = try evidence.tally_reaching(@group, extra, needed)
-  score = scoring.score(tally, evidence.total)
+// Finds the triples whose extra condition does as well with just half of their seed.
+//
+// A pair that has one of the strongest singles needs no count, since it was tried in the last
+// round. If it became a seed, the triple had to beat it. If not, it's no better than one of its
+// own halves, or else than any seed.
+fn Round.matched_by_a_pair(self, seeds: [Finding], scored: [(Score, Outcome)]) -> List<Bool> {
+  var trials = Trials.new(@evidence), owners = List<Size>()
+  for index, (score, outcome) in scored {
+    for half in seeds[outcome.seed].conditions {
+      if @ranks[half] < @width or @ranks[outcome.extra] < @width { continue }
+      trials.add_seed([half])
+      trials.add(owners.size, outcome.extra, score)
+      owners.push(index)
+    }
+  }
 
-  // A pair already beats its halves, which leaves the two pairs that they make with `extra`.
-  if @halves.any(half => evidence.tally_reaching(half, extra, score) is not none) { return none }
-  Finding { conditions: (@finding.conditions + [extra]).sorted(), tally, score }
+  trials.start()
+  var is_matched = List.filled(scored.size, false)
+  for pair in trials.finish() { is_matched[owners[pair.seed]] = true }
+  is_matched
 }
 
 fn ranks_before(a: Finding, b: Finding) -> Bool { a.rank_key() < b.rank_key() }

@@ -1,9 +1,11 @@
-import ./archive { Archive, Bug }
+import random
+import ./archive { Archive }
+import ./events { EventId }
 import ./model { Row }
-import ./samples { archive_of, random_log }
+import ./samples { archive_of, evidence_for, random_log }
 
-fn rows_for(archive: Archive, bug: Bug, width: Width) -> List<Row> {
-  evidence = Evidence.gather(archive, bug)
+fn rows_for(archive: Archive, bug: EventId, width: Width) -> List<Row> {
+  evidence = evidence_for(archive, bug)
   search(evidence, width).map(finding => Row {
     words: finding.conditions.map(id => archive.word(evidence.suspects[id].event)),
     failing: finding.tally.failing,
@@ -45,7 +47,7 @@ fn expect_plain_ranking(log: Str, width: Width) {
   archive = archive_of(log)
   runs = model.runs_of(log)
   for bug in archive.bugs() {
-    expect rows_for(archive, bug, width) == model.ranking(runs, archive.word(bug.check), width)
+    expect rows_for(archive, bug, width) == model.ranking(runs, archive.word(bug), width)
   }
 }
 
@@ -78,7 +80,22 @@ test "what follows a failure has no effect on its explanations" (seed: u32, line
 
 fn planted_rows(log: Str) -> List<Text> {
   archive = archive_of(log)
-  bug = archive.bugs().first_where(each => archive.word(each.check) == "!planted")
+  bug = archive.bugs().first_where(each => archive.word(each) == "!planted")
     else panic("it's planted")
   rows_for(archive, bug, 8).map(row => "{row}")
+}
+
+// Every pair and triple beats its parts here, so the leaders are finished ahead of the rest.
+test "the ranking matches a plain search when the first block is misleading" {
+  set_time_limit(120s)
+  var rng = random.new(3), log = ""
+  words = ["@a", "@b", "@c", "+d", "+e", "+f", "+g", "+h", "+i"]
+  for line in 0..4400 {
+    is_failing = line % 40 == 0
+    seen = words.filter(_ => rng.below(10) < if is_failing { 9 } else { 3 })
+    late = if 2630 < line < 2930 { " @a @b @c +d" } else { "" }
+    log.add("r {seen.join(" ")}{if is_failing { " !bug" } else { late }}\n")
+  }
+
+  expect_plain_ranking(log, 1)
 }

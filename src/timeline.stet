@@ -1,6 +1,6 @@
 // What came before a failure, and which playthrough shows it best.
-import ./batch { Playthrough }
 import ./events { EventId }
+import ./playthroughs { Playthroughs, Row }
 
 // Returns the events before the check first failed. Only these can be blamed for it.
 pub fn lead_up(events: [EventId], check: EventId) -> [EventId] {
@@ -11,51 +11,55 @@ pub fn lead_up(events: [EventId], check: EventId) -> [EventId] {
 }
 
 // Returns the shortest of the candidates that shows the conditions leading up to the failure, and
-// the first of those that tie. Candidates are positions in `broken`, and all of them fail the
-// check.
+// the first in the log of those that tie. All of the candidates fail the check.
 pub fn shortest_example(
-  broken: [Playthrough],
-  candidates: [Size],
+  all: Playthroughs,
+  candidates: [Row],
   check: EventId,
   conditions: [EventId],
-) -> Size? {
-  require every candidate in candidates { candidate < broken.size }
+) -> Row? {
   claim if result is some(best) {
-    candidates.has(best) and shows(broken[best], check, conditions)
+    candidates.has(best) and shows(all.events(best), check, conditions)
   }
 
   claim every other in candidates {
-    if shows(broken[other], check, conditions) {
-      result is some(best) and not is_shorter(broken[other], broken[best])
+    if shows(all.events(other), check, conditions) {
+      result is some(best) and not is_shorter(all, other, best)
     }
   }
 
-  var shortest: Size? = none
+  var shortest: Row? = none
   for candidate in candidates {
     // Comparing lengths first saves reading most of the playthroughs.
-    if shortest is some(best) and not is_shorter(broken[candidate], broken[best]) { continue }
-    if has_before_failure(broken[candidate], check, conditions) { shortest = candidate }
+    if shortest is some(best) and not is_shorter(all, candidate, best) { continue }
+    if has_before_failure(all.events(candidate), check, conditions) { shortest = candidate }
   }
 
   shortest
 }
 
-fn has_before_failure(playthrough: Playthrough, check: EventId, conditions: [EventId]) -> Bool {
-  claim result == shows(playthrough, check, conditions)
+fn has_before_failure(events: [EventId], check: EventId, conditions: [EventId]) -> Bool {
+  claim result == shows(events, check, conditions)
 
-  before = lead_up(playthrough.events, check)
+  before = lead_up(events, check)
   conditions.all(condition => before.has(condition))
 }
 
-fn is_shorter(a: Playthrough, b: Playthrough) -> Bool {
-  claim result == ((a.passage_count, a.events.size) < (b.passage_count, b.events.size))
+inline fn is_shorter(all: Playthroughs, a: Row, b: Row) -> Bool {
+  claim result
+    == ((all.passage_count(a), all.event_count(a), all.line(a))
+      < (all.passage_count(b), all.event_count(b), all.line(b)))
 
-  a.passage_count < b.passage_count
-    or (a.passage_count == b.passage_count and a.events.size < b.events.size)
+  if all.passage_count(a) != all.passage_count(b) {
+    return all.passage_count(a) < all.passage_count(b)
+  }
+
+  if all.event_count(a) != all.event_count(b) { return all.event_count(a) < all.event_count(b) }
+  all.line(a) < all.line(b)
 }
 
 // The playthrough fails the check, and each condition happened before it first did.
-spec fn shows(playthrough: Playthrough, check: EventId, conditions: [EventId]) -> Bool {
-  playthrough.events.find(check) is some(failure)
-    and conditions.all(condition => playthrough.events[..failure].has(condition))
+spec fn shows(events: [EventId], check: EventId, conditions: [EventId]) -> Bool {
+  events.find(check) is some(failure)
+    and conditions.all(condition => events[..failure].has(condition))
 }

@@ -4,8 +4,8 @@ import ./samples { archive_of }
 fn example_in(log: Str) -> Text? {
   archive = archive_of(log)
   bug = archive.bugs()[0]
-  shortest_example(archive.broken, bug.failing, bug.check, [0])
-    .map(at => copy archive.broken[at].id)
+  shortest_example(archive.playthroughs, archive.failing(bug), bug, [0])
+    .map(row => archive.playthroughs.get(row).id)
 }
 
 test "a shorter playthrough is passed over if it passes, or meets the condition too late" {

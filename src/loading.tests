@@ -1,0 +1,51 @@
+import system { FakeDisk }
+import ./samples { archive_of, random_log }
+
+with Fs, Disk, FileInfo, FileControl = FakeDisk.new()
+
+// Describes the playthroughs in the log's order.
+fn contents(archive: Archive) -> List<Text> {
+  all = archive.playthroughs
+  runs = all.rows(0, all.size()).map(row => all.get(row)).sorted_by(run => run.line)
+  runs.map(run => "{run.line} {run.id} {run.events.map(event => archive.word(event)).join(" ")}")
+}
+
+fn loaded(log: Str, chunk_bytes: Size, is_stream: Bool) -> List<Text> {
+  io.save("log", log)
+  if not is_stream { return contents(load("log", chunk_bytes)) }
+  with Workers = Pool {} {
+    parsed = read_stream(io.reader("log"), chunk_bytes)
+    contents(Archive.new(Workers.take_phrasebooks(), parsed.batches))
+  }
+}
+
+test "no line is lost or repeated, wherever the chunks end" {
+  log = "\u{feff}r1 @a +b\n\nr2 {"@long ".repeat(5)}\r\n# r\nr\nr3 !c{each("", "\n")}"
+  is_stream = each(false, true)
+  for chunk_bytes in 1..=log.size + 1 {
+    expect loaded(log, chunk_bytes, is_stream)
+      == ["1 r1 @a +b", "3 r2 @long @long @long @long @long", "5 r ", "6 r3 !c"]
+  }
+}
+
+test "the first bad line has its number in the whole log" {
+  log = "r @a\n\n".repeat(10) + "r oops\n@a\n"
+  expect loaded(log, each(1, 7, 20, 999), each(false, true)) fails InvalidLine {
+    line: 21,
+    problem: :unknown_event,
+    word: "oops",
+  }
+}
+
+test "cores that share the workers load the whole log, or else fail" {
+  log = random_log(1, 40)
+  io.save("log", log)
+  archive = simulate(() => load("log", 64)) catch io.Error(_) { return }
+  expect contents(archive) == contents(archive_of(log))
+}
+
+test "a file that has become shorter is an error" {
+  io.save("log", "r @a\n")
+  var buffer = List<u8>()
+  expect read_lines(io.open("log"), 6, 3, 6, edit buffer) fails io.Error { reason: :busy, .. }
+}
