@@ -37,8 +37,9 @@ pub simd fn Block.of(events: [EventId], all: [Tile]) -> Block {
         whole.push(index)
       } else {
         places[index] = u32(2 * (packed.size / packed_unit) + 1)
-        tiles.pack(tile, edit packed)
-        packed.grow_to(packed.size.round_up(packed_unit), 0)
+        start = packed.size
+        packed.grow_by(tiles.most_packed_bytes, 0)
+        packed.truncate(start + tiles.pack(tile, edit packed[start..]).round_up(packed_unit))
       }
     }
 

@@ -2,6 +2,7 @@
 //
 // Reads a log of playthroughs, and prints the likeliest explanations of each check that failed.
 import cli
+import cores
 import io
 import parallel
 import system
@@ -28,6 +29,7 @@ fn report_error(exit_code: u8, message: Str) -> u8 {
 
 fn main() -> u8 {
   options = cli.read<Options>("suspects") catch e { return cli.report(e) }
+  cores.use_huge_pages()
   archive = loading.load(options.log?.path()) catch e {
     return match e {
       InvalidLine(bad) => report_error(1, "line {bad.line}: {bad.problem.message}: {bad.word}")

@@ -3,7 +3,7 @@
 // A chunk is cut into a stretch of lines for each lane. The lanes pass over the phrases that they
 // can guess, and this module deals with whatever stops one: usually the end of a line.
 import masks
-import ./lanes { Guesses, Lane, Lanes, lane_count, no_guess }
+import ./lanes { Guesses, Lane, Lanes, lane_count }
 import ./numbers { Numbers }
 import ./phrases { PhraseId, Phrasebook, pattern_bytes }
 import ./playthroughs { Batch }
@@ -15,19 +15,22 @@ pub const padding = pattern_bytes
 // A sign, a letter and a separator.
 const fewest_phrase_bytes = 3
 
+// A step costs the same however few lanes are live, so the last few go on without it.
+const fewest_lanes = 5
+
 pub type Parser {
   pub readonly number: Size,
   book: Phrasebook,
   guesses: Guesses,
-  lanes: Lanes = Lanes {},
   stretches: List<Stretch>,
   output: List<PhraseId> = [],
 }
 
-// One lane's lines, which end at `end`. Its phrases go to the output from `first_phrase`.
+// One lane's lines, which end at `end`. Its phrases are in the output from `first_phrase`.
 type Stretch {
   end: Size = 0,
   first_phrase: Size = 0,
+  phrase_count: Size = 0,
   line_count: Size = 0,
   drafts: List<Draft> = [],
 }
@@ -69,85 +72,80 @@ pub fn Parser.parse(edit self, text: [u8]) -> Batch {
 }
 
 simd fn Parser.read_lines(edit self, text: [u8]) {
-  size = text.size - padding
-  @output.grow_to(size / fewest_phrase_bytes, 0)
-  var start: Size = 0
-  for number in 0..lane_count {
-    share = size * (number + 1) / lane_count
-    end = if share > start { share + text[share - 1..].find_or_end('\n') } else { start }
-    edit stretch = @stretches[number]
-    (stretch.end, stretch.first_phrase, stretch.line_count) = (end, start / fewest_phrase_bytes, 0)
-    stretch.drafts.clear()
-
-    @lanes.all[number] = Lane { at: start, written: stretch.first_phrase }
-    stretch.begin_playthrough(text, edit @lanes.all[number])
-    @aim(text, number)
-    start = end
-  }
-
-  while @lanes.live != 0 {
-    // A step costs the same however few lanes are live, and needs a pattern even for no_guess.
-    var stuck = if @lanes.live.count_ones() > 2 and not @book.patterns.is_empty() {
-      @lanes.follow(@guesses, @book.patterns, text, edit @output)
-    } else {
-      @lanes.live
+  var all = @share_out(text)
+  var stuck = all.live
+  while stuck != 0 {
+    number = masks.first_set_bit(stuck)
+    var lane = all.get(number)
+    if lane.at < @stretches[number].end and not separators.has(text[lane.at]) {
+      @read_phrase(text[lane.at..], edit lane)
     }
 
-    while stuck != 0 {
-      number = masks.first_set_bit(stuck)
-      @read_phrase(text, number)
-      @aim(text, number)
-      stuck = masks.clear_first_set_bit(stuck)
+    if not @stretches[number].find_event(text, edit lane) { all.retire(number) }
+    all.set(number, lane)
+    stuck = masks.clear_first_set_bit(stuck)
+    if stuck != 0 { continue }
+
+    // Even a lane that has no guess needs some pattern to compare with.
+    stuck = if all.live.count_ones() >= fewest_lanes and not @book.patterns.is_empty() {
+      all.follow(@guesses, @book.patterns, text, edit @output)
+    } else {
+      all.live
     }
   }
 }
 
-// Collects the counts of what the lane has passed, and moves it over the phrase that it's at.
-inline fn Parser.read_phrase(edit self, text: [u8], number: Size) {
-  edit lane = @lanes.all[number]
-  edit draft = @stretches[number].drafts.last() else panic("a live lane is in a playthrough")
-  draft.passage_count += lanes.passage_count_of(lane.passed)
-  draft.event_count += lanes.event_count_of(lane.passed)
-  lane.passed = 0
+// Gives each lane its stretch of the text, and its part of the output.
+fn Parser.share_out(edit self, text: [u8]) -> Lanes {
+  size = text.size - padding
+  @output.grow_to(size / fewest_phrase_bytes + lane_count, 0)
+  var all = Lanes.new(), start: Size = 0
+  for number in 0..lane_count {
+    share = size * (number + 1) / lane_count
+    edit stretch = @stretches[number]
+    stretch.end = if share > start { share + text[share - 1..].find_or_end('\n') } else { start }
+    stretch.first_phrase = start / fewest_phrase_bytes + number
+    stretch.line_count = 0
+    stretch.drafts.clear()
 
-  rest = text[lane.at..]
-  if separators.has(rest[0]) { return }
-
-  // At the end of a line, a guess is right in all but its last byte.
-  var id = lanes.id_of(lane.guess)
-  if lane.guess == no_guess or not @book.is_at_start(id, rest) {
-    reading = @book.read(rest, word_size(rest)) else fail InvalidWord {}
-    @guesses.remember(text, lane.at, reading.expected, @book.phrases[reading.expected])
-    id = reading.found
+    var lane = Lane { at: start, written: stretch.first_phrase }
+    stretch.begin_playthrough(text, edit lane)
+    all.set(number, lane)
+    start = stretch.end
   }
 
-  phrase = @book.phrases[id]
-  draft.passage_count += phrase.passage_count
-  draft.event_count += phrase.event_count
-  @output[lane.written] = id
+  all
+}
+
+inline fn Parser.read_phrase(edit self, rest: [u8], edit lane: Lane) {
+  reading = @book.read(rest, word_size(rest)) else fail InvalidWord {}
+  @guesses.remember(rest, reading.expected, @book.phrases[reading.expected])
+  phrase = @book.phrases[reading.found]
+  @output[lane.written] = reading.found
   lane.written += 1
+  lane.passage_count += phrase.passage_count
+  lane.event_count += phrase.event_count
   lane.at += phrase.size - 1
 }
 
-// Moves the lane to its next event and guesses the phrase there, or retires it if there's none.
-inline fn Parser.aim(edit self, text: [u8], number: Size) {
-  edit lane = @lanes.all[number]
-  edit stretch = @stretches[number]
-  while lane.at < stretch.end and separators.has(text[lane.at]) {
+// Moves the lane to its next event, on this line or a later one. If there's none, returns false
+// and leaves it at the last line break.
+inline fn Stretch.find_event(edit self, text: [u8], edit lane: Lane) -> Bool {
+  while lane.at < @end {
+    while blanks.has(text[lane.at]) { lane.at += 1 }
+    if text[lane.at] != '\n' { return true }
+
+    edit draft = @drafts.last() else panic("a lane that has text left is in a playthrough")
+    draft.passage_count = replace(edit lane.passage_count, 0)
+    draft.event_count = replace(edit lane.event_count, 0)
+    @line_count += 1
     lane.at += 1
-    if text[lane.at - 1] == '\n' {
-      stretch.line_count += 1
-      stretch.begin_playthrough(text, edit lane)
-    }
+    @begin_playthrough(text, edit lane)
   }
 
-  if lane.at < stretch.end {
-    lane.guess = @guesses.at(text, lane.at)
-    @lanes.live |= u64(1) << number
-  } else {
-    lane.guess = no_guess
-    @lanes.live &= ~(u64(1) << number)
-  }
+  @phrase_count = lane.written - @first_phrase
+  lane.at = max(text.size - padding - 1, 0)
+  false
 }
 
 // From the start of a line, moves the lane past any blank lines and comments, and then an id.
@@ -188,22 +186,21 @@ inline fn word_size(text: [u8]) -> Size {
 
 // The first lane's phrases stand for them all, which spares the inner loop a count.
 fn Parser.credit_phrases(edit self) {
-  for id in @output[..@lanes.all[0].written] { @book.credit(id, lane_count) }
+  for id in @output[..@stretches[0].phrase_count] { @book.credit(id, lane_count) }
 }
 
 // Joins up the stretches.
 simd fn Parser.batch(edit self, text: [u8]) -> Batch {
   var drafts = List<Draft>(), line_count: Size = 0, phrase_count: Size = 0
   drafts.reserve(@stretches.sum(stretch => stretch.drafts.size))
-  for number, stretch in @stretches {
+  for stretch in @stretches {
     for draft in stretch.drafts {
       first_phrase = phrase_count + draft.first_phrase - stretch.first_phrase
       drafts.push(Draft { ..draft, line: line_count + draft.line, first_phrase })
     }
 
-    written = @lanes.all[number].written - stretch.first_phrase
-    @output.copy_items(stretch.first_phrase, phrase_count, written)
-    phrase_count += written
+    @output.copy_items(stretch.first_phrase, phrase_count, stretch.phrase_count)
+    phrase_count += stretch.phrase_count
     line_count += stretch.line_count
   }
 

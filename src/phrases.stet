@@ -86,20 +86,21 @@ pub fn Phrasebook.credit(edit self, id: PhraseId, uses: u8) {
   @phrases[id].credit = min(@phrases[id].credit + uses, most_credit)
 }
 
-// Returns how many bytes at the start of the window are the pattern's.
-pub inline fn agreement(window: [u8], pattern: Pattern) -> Int {
+// Returns a bit for each byte of the window that isn't the pattern's.
+pub inline fn differences(window: [u8], pattern: Pattern) -> u64 {
   require window.size == pattern_bytes
 
   // Working on a row of 64 bytes is what gets the caller a version for AVX-512.
   var row: Pattern = [0; pattern_bytes]
   for k in 0..pattern_bytes { row[k] = window[k] }
-  masks.first_set_bit(masks.bitmask_x64(k => row[k] != pattern[k]))
+  masks.bitmask_x64(k => row[k] != pattern[k])
 }
 
 // Whether the text begins with a phrase that fits its pattern. Any separator may end the last word.
 pub inline fn Phrasebook.is_at_start(self, id: PhraseId, text: [u8]) -> Bool {
   end = @phrases[id].size - 1
-  agreement(text[..pattern_bytes], @patterns[id]) >= end and separators.has(text[end])
+  agreed = masks.first_set_bit(differences(text[..pattern_bytes], @patterns[id]))
+  agreed >= end and separators.has(text[end])
 }
 
 // Makes a phrase of as many of the text's first words as fit, in the hope that they always follow

@@ -69,14 +69,24 @@ pub inline fn each_position(tile: Tile, visit: fn(Size)) {
 // A packed tile has a bit for each of its bytes that isn't 0, and then just those bytes.
 const header_bytes = tile_bytes / 8
 
-pub inline fn pack(tile: Tile, edit packed: List<u8>) {
+pub const most_packed_bytes = header_bytes + tile_bytes
+
+// Returns how many bytes it wrote.
+pub inline fn pack(tile: Tile, edit packed: [u8]) -> Size {
+  require packed.size == most_packed_bytes
+
+  var next = header_bytes
   for page in 0..pages_per_tile {
-    packed.put_le64(masks.bitmask_x64(k => tile[page * page_bytes + k] != 0))
+    var present = masks.bitmask_x64(k => tile[page * page_bytes + k] != 0)
+    packed.store_le64(8 * page, present)
+    while present != 0 {
+      packed[next] = tile[page * page_bytes + masks.first_set_bit(present)]
+      next += 1
+      present = masks.clear_first_set_bit(present)
+    }
   }
 
-  for byte in tile {
-    if byte != 0 { packed.push(byte) }
-  }
+  next
 }
 
 // Other bytes may follow the packed tile.
