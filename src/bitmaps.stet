@@ -101,6 +101,35 @@ pub fn Bitmaps.fingerprint(self, event: EventId) -> u64 {
   hash
 }
 
+// Whether two events have the same positions, apart from those that have `excluded`.
+pub simd fn Bitmaps.are_equal_without(self, a: EventId, b: EventId, excluded: EventId) -> Bool {
+  var odd = empty_tile, spare = empty_tile
+  for block in 0..@blocks.size {
+    if @place_of(a, block) == @place_of(b, block) { continue }
+    @with_tile(a, block, edit spare, tile => { odd = tile })
+    @with_tile(b, block, edit spare, tile => {
+      for k in 0..tile_bytes { odd[k] ^= tile[k] }
+    })
+
+    @with_tile(excluded, block, edit spare, tile => tiles.remove(edit odd, tile))
+    if tiles.count(odd) > 0 { return false }
+  }
+
+  true
+}
+
+// The fingerprint that goes with are_equal_without. It hashes the first tile that has any left.
+pub simd fn Bitmaps.fingerprint_without(self, event: EventId, excluded: EventId) -> u64 {
+  var others = empty_tile, spare = empty_tile
+  for piece in @pieces_of(event) {
+    @with_tile(event, piece.block, edit spare, tile => { others = tile })
+    @with_tile(excluded, piece.block, edit spare, tile => tiles.remove(edit others, tile))
+    if tiles.count(others) > 0 { return tiles.hash(others) +% u64(piece.block) }
+  }
+
+  0
+}
+
 inline fn Bitmaps.place_of(self, event: EventId, block: Size) -> Place? {
   pieces = @pieces_of(event)
   if pieces.size == @blocks.size { return (try pieces.get(block)).place }
@@ -161,7 +190,30 @@ pub simd fn Bitmaps.count_any(self, events: [EventId]) -> Size {
   total
 }
 
-// The positions that have all of some events, of which there's at least one.
+// Adds the number of positions that events[row] and events[column] share in some blocks to
+// cells[row * column_count + column], for each column up to the row.
+pub simd fn Bitmaps.count_overlaps(
+  self,
+  events: [EventId],
+  column_count: Size,
+  first_block: Size,
+  end_block: Size,
+  edit cells: [Size],
+) {
+  var columns = List.filled(column_count, empty_tile), spare = empty_tile
+  for block in first_block..end_block {
+    for row, event in events {
+      @prefetch(events[(row + 1) % events.size], block + (row + 1) / events.size)
+      edit sums = cells.chunk(row, column_count).first_items(row + 1)
+      @with_tile(event, block, edit spare, tile => {
+        if row < column_count { columns[row] = tile }
+        for column in 0..sums.size { sums[column] += tiles.count_common(tile, columns[column]) }
+      })
+    }
+  }
+}
+
+// The positions that have all of some events.
 pub type Group = List<EventId>
 
 // A count of a group's positions that have one more event. The label is for the caller.

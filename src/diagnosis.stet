@@ -24,10 +24,10 @@ pub data Diagnosis {
   shortest: Playthrough?,
 }
 
-pub fn diagnose(archive: Archive, check: EventId, top: Int, width: Width) -> Diagnosis {
+pub fn diagnose(archive: Archive, check: EventId, top: Width, width: Width) -> Diagnosis {
   failing = archive.failing(check)
   evidence = Evidence.gather(archive, check, failing)
-  explanations = search.search(evidence, width).first_items(top).map(finding => {
+  explanations = search.search(evidence, top, width).map(finding => {
     conditions = finding.conditions.map(id => {
       Condition { event: evidence.suspects[id].event, twins: evidence.suspects[id].twins }
     })

@@ -8,7 +8,7 @@ test "each example is the first of the shortest that a plain scan finds" (
   log = random_log(seed, line_count)
   archive = archive_of(log)
   runs = model.runs_of(log)
-  for bug in archive.bugs() {
+  for bug in archive.bugs {
     check = archive.word(bug)
     diagnosis = diagnose(archive, bug, 10, 8)
     expect example_of(archive, archive.failing(bug), bug, []).line

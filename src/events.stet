@@ -38,6 +38,10 @@ pub fn Vocabulary.word(self, id: EventId) -> [u8] {
   @bytes[entry.start..entry.start + entry.size]
 }
 
+pub fn Vocabulary.kind(self, id: EventId) -> Kind {
+  Kind.of_sign(@word(id)[0]) else panic("the parser only accepts known signs")
+}
+
 // Returns the word's number. A new word gets the next one.
 pub inline fn Vocabulary.add(edit self, word: [u8]) -> EventId {
   digest = digest_of(word)

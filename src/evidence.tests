@@ -2,11 +2,21 @@ import ./model
 import ./samples { archive_of, evidence_for, random_log }
 import ./trials { Trials }
 
+fn tally_of(evidence: Evidence, seed: [SuspectId], extra: SuspectId) -> Tally? {
+  var trials = Trials.new(evidence)
+  trials.add_seed(seed)
+  trials.add(0, extra, 0)
+  trials.start()
+  trials.finish().first()?.tally
+}
+
 // Describes the suspects for the log's commonest bug.
 fn suspects_in(log: Str) -> List<Text> {
   archive = archive_of(log)
-  evidence_for(archive, archive.bugs()[0]).suspects.map(suspect => {
-    "{archive.word(suspect.event)} {suspect.tally.failing} {suspect.tally.passing}"
+  evidence = evidence_for(archive, archive.bugs[0])
+  List.filled_by(evidence.suspects.size, id => {
+    tally = tally_of(evidence, [], id) else panic("a suspect has failed")
+    "{archive.word(evidence.suspects[id].event)} {tally.failing} {tally.passing}"
   })
 }
 
@@ -24,7 +34,7 @@ test "another check isn't a suspect, and failing it neither breaks nor cuts a pa
 
 test "twins are merged under a flag if there's one, whatever follows the failure" {
   archive = archive_of("r1 @b @a +z !bug\nr2 !bug @a\nr3 @a @b +z\nr4")
-  [suspect] = evidence_for(archive, archive.bugs()[0]).suspects else panic("one suspect")
+  [suspect] = evidence_for(archive, archive.bugs[0]).suspects else panic("one suspect")
   expect archive.word(suspect.event) == "+z"
   expect suspect.twins.map(twin => archive.word(twin)) == ["@a", "@b"]
 }
@@ -32,27 +42,29 @@ test "twins are merged under a flag if there's one, whatever follows the failure
 test "equal counts from different playthroughs don't make twins" {
   expect suspects_in("r1 @a @b !bug\nr2 @a\nr3 @b") == ["@a 1 1", "@b 1 1"]
   expect suspects_in("r1 @a @b !bug\nr2 @a !bug\nr3 @b !bug") == ["@a 2 0", "@b 2 0"]
+
+  // These differ only in a later block than the one that's hashed.
+  same = "r @a @b !bug\n{"r @a @b\n".repeat(7000)}"
+  expect suspects_in("{same}r @a\nr @b") == ["@a 1 7001", "@b 1 7001"]
 }
 
 fn expect_plain_counts(log: Str) {
   archive = archive_of(log)
   runs = model.runs_of(log)
-  for bug in archive.bugs() {
+  for bug in archive.bugs {
     evidence = evidence_for(archive, bug)
     check = archive.word(bug)
     words = evidence.suspects.map(suspect => archive.word(suspect.event))
     expect (evidence.total.failing, evidence.total.passing) == model.counts(runs, check, [])
     for id, suspect in evidence.suspects {
-      expect (suspect.tally.failing, suspect.tally.passing)
-        == model.counts(runs, check, [words[id]])
+      tally = tally_of(evidence, [], id) else panic("a suspect has failed")
+      expect (tally.failing, tally.passing) == model.counts(runs, check, [words[id]])
+      expect suspect.failing == tally.failing
+      expect suspect.at_best().passing <= tally.passing <= suspect.at_worst().passing
 
       other = (id + 3) % words.size
       (failing, passing) = model.counts(runs, check, [words[0], words[other], words[id]])
-      var trials = Trials.new(evidence)
-      trials.add_seed([0, other])
-      trials.add(0, id, 1)
-      trials.start()
-      expect trials.finish().first()?.tally
+      expect tally_of(evidence, [0, other], id)
         == if failing > 0 { Tally { failing, passing } } else { none }
     }
   }

@@ -37,7 +37,7 @@ fn main() -> u8 {
     }
   }
 
-  bugs = archive.bugs()
+  bugs = archive.bugs
   diagnoses = parallel.map(bugs, bug => diagnose(archive, bug, options.top, options.beam))
   io.with_stdout(print => {
     print(report.summary(archive, bugs))

@@ -14,22 +14,60 @@ pub type Width = Int where it >= 1
 // The conditions are in rising order, so that a combination is written in only one way.
 pub data Finding { conditions: List<SuspectId>, tally: Tally, score: Score }
 
-// Returns the findings that raise the risk of failure, with the best first.
-pub fn search(evidence: Evidence, width: Width) -> List<Finding> {
-  var singles = List<Finding>()
-  for id, suspect in evidence.suspects {
-    score = scoring.score(suspect.tally, evidence.total)
-    singles.push(Finding { conditions: [id], tally: suspect.tally, score })
-  }
-
-  singles.sort_with(ranks_before)
+// Returns the best `top` of the findings that raise the risk of failure, in order.
+pub fn search(evidence: Evidence, top: Width, width: Width) -> List<Finding> {
+  singles = ranked_singles(evidence, top, width)
   pairs = extend(evidence, singles.first_items(width), singles, width)
   triples = extend(evidence, pairs, singles, width)
 
   var findings = singles + pairs + triples
   findings.retain(finding => scoring.raises_risk(finding.tally, evidence.total))
   findings.sort_with(ranks_before)
+  findings.truncate(top)
   findings
+}
+
+// Returns a finding for each suspect, with the best first. Only those that could be extended or
+// reported are counted exactly. The rest keep their tallies at worst, which changes nothing, since
+// even their true scores are below those of every seed and every reported finding.
+fn ranked_singles(evidence: Evidence, top: Width, width: Width) -> List<Finding> {
+  var singles = List.filled_by(
+    evidence.suspects.size,
+    id => single_of(evidence, id, evidence.suspects[id].at_worst()),
+  )
+  risky = singles.filter_map(finding => if scoring.raises_risk(finding.tally, evidence.total) {
+    finding.score
+  } else {
+    none
+  })
+
+  needed = min(nth_highest(singles.map(finding => finding.score), width), nth_highest(risky, top))
+
+  var trials = Trials.new(evidence)
+  trials.add_seed([])
+  for id, suspect in evidence.suspects {
+    best = suspect.at_best()
+    if best != suspect.at_worst() and scoring.score(best, evidence.total) >= needed {
+      trials.add(0, id, needed)
+    }
+  }
+
+  trials.start()
+  for outcome in trials.finish() {
+    singles[outcome.extra] = single_of(evidence, outcome.extra, outcome.tally)
+  }
+
+  singles.sort_with(ranks_before)
+  singles
+}
+
+fn single_of(evidence: Evidence, id: SuspectId, tally: Tally) -> Finding {
+  Finding { conditions: [id], tally, score: scoring.score(tally, evidence.total) }
+}
+
+// Returns 0 if there are fewer than n.
+fn nth_highest(scores: [Score], n: Width) -> Score {
+  if scores.size < n { 0 } else { scores.sorted()[scores.size - n] }
 }
 
 // Returns the best combinations of a seed and one more condition, among those that score higher

@@ -4,9 +4,9 @@ import ./events { EventId }
 import ./model { Row }
 import ./samples { archive_of, evidence_for, random_log }
 
-fn rows_for(archive: Archive, bug: EventId, width: Width) -> List<Row> {
+fn rows_for(archive: Archive, bug: EventId, width: Width, top: Width = 9999) -> List<Row> {
   evidence = evidence_for(archive, bug)
-  search(evidence, width).map(finding => Row {
+  search(evidence, top, width).map(finding => Row {
     words: finding.conditions.map(id => archive.word(evidence.suspects[id].event)),
     failing: finding.tally.failing,
     passing: finding.tally.passing,
@@ -17,7 +17,7 @@ fn rows_for(archive: Archive, bug: EventId, width: Width) -> List<Row> {
 // Describes the findings for the log's commonest bug.
 fn findings_in(log: Str, width: Width = 64) -> List<Text> {
   archive = archive_of(log)
-  rows_for(archive, archive.bugs()[0], width).map(row => "{row.words.join(" ")} {row.score}")
+  rows_for(archive, archive.bugs[0], width).map(row => "{row.words.join(" ")} {row.score}")
 }
 
 test "a pair is found when neither half is enough" {
@@ -46,8 +46,12 @@ test "there are no findings if everyone fails, or if nothing came before the fai
 fn expect_plain_ranking(log: Str, width: Width) {
   archive = archive_of(log)
   runs = model.runs_of(log)
-  for bug in archive.bugs() {
-    expect rows_for(archive, bug, width) == model.ranking(runs, archive.word(bug), width)
+  for bug in archive.bugs {
+    ranking = model.ranking(runs, archive.word(bug), width)
+    expect rows_for(archive, bug, width) == ranking
+    for top in 1..=4 {
+      expect rows_for(archive, bug, width, top) == ranking.first_items(top)
+    }
   }
 }
 
@@ -80,7 +84,7 @@ test "what follows a failure has no effect on its explanations" (seed: u32, line
 
 fn planted_rows(log: Str) -> List<Text> {
   archive = archive_of(log)
-  bug = archive.bugs().first_where(each => archive.word(each) == "!planted")
+  bug = archive.bugs.first_where(each => archive.word(each) == "!planted")
     else panic("it's planted")
   rows_for(archive, bug, 8).map(row => "{row}")
 }

@@ -31,6 +31,10 @@ pub inline fn count_common(a: Tile, b: Tile) -> Size {
   Int(u16.wrap(total))
 }
 
+pub inline fn remove(edit tile: Tile, unwanted: Tile) {
+  for k in 0..tile_bytes { tile[k] &= ~unwanted[k] }
+}
+
 pub inline fn hash(tile: Tile) -> u64 {
   var sums = [u64(0); 8], total: u64 = 0
   for page in 0..pages_per_tile {

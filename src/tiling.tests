@@ -18,14 +18,12 @@ fn expect_plain_bitmaps(log: Str) {
     expect positions(archive.bitmaps, event) == plain_positions(runs, event)
   }
 
-  for check in archive.bugs() {
+  for check in archive.bugs {
     failing = runs.filter(events => events.has(check))
     cut = failing.map(events => copy events[..events.find(check) else panic("it fails")])
     found = lead_ups(all, archive.failing(check), check, archive.event_count())
     for event in 0..archive.event_count() {
-      in_time = plain_positions(cut, event)
-      expect positions(found.before, event) == in_time
-      expect found.only_after[event] == plain_positions(failing, event).size - in_time.size
+      expect positions(found, event) == plain_positions(cut, event)
     }
   }
 }
@@ -47,5 +45,5 @@ test "phrases with wide numbers are marked like any others" {
   ids = List<Size>.filled_by(batch.phrases.count(), at => batch.phrases.at(at))
   all = Playthroughs.new(archive.playthroughs.books, [Batch { ..batch, phrases: :wide(ids) }])
   found = lead_ups(all, all.rows(0, 1), 2, 4)
-  expect found.before.sizes == [1, 1, 0, 0] and found.only_after == [0, 0, 1, 1]
+  expect found.sizes == [1, 1, 0, 0]
 }

@@ -3,7 +3,7 @@ import ./samples { archive_of }
 // The log's first event is the condition.
 fn example_in(log: Str) -> Text? {
   archive = archive_of(log)
-  bug = archive.bugs()[0]
+  bug = archive.bugs[0]
   shortest_example(archive.playthroughs, archive.failing(bug), bug, [0])
     .map(row => archive.playthroughs.get(row).id)
 }

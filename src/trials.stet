@@ -12,7 +12,8 @@ pub data Outcome { seed: Size, extra: SuspectId, tally: Tally }
 // A count's label is the index of its trial. The passing side has been counted up to `next_block`.
 pub type Trials {
   evidence: read Evidence,
-  seeds: List<Group> = [],
+  seeds: List<List<SuspectId>> = [],
+  groups: List<Group> = [],
   all: List<Trial> = [],
   counts: List<Count> = [],
   next_block: Size = 0,
@@ -25,7 +26,8 @@ pub fn Trials.new(evidence: Evidence) -> Trials { Trials { evidence } }
 
 // Seeds are numbered from 0.
 pub fn Trials.add_seed(edit self, conditions: [SuspectId]) {
-  @seeds.push(conditions.map(id => @evidence.suspects[id].event))
+  @seeds.push(conditions)
+  @groups.push(conditions.map(id => @evidence.suspects[id].event))
 }
 
 // It's quickest to add all of the trials of one `extra` together.
@@ -43,12 +45,12 @@ pub inline fn Trials.add(edit self, seed: Size, extra: SuspectId, needed: Score)
 
 // Counts all of the failing playthroughs, and a sample of the passing ones.
 pub fn Trials.start(edit self) {
-  @evidence.lead_ups.count(@seeds, none, 0, @evidence.lead_ups.block_count(), edit @counts)
+  @evidence.lead_ups.count(@groups, none, 0, @evidence.lead_ups.block_count(), edit @counts)
   for edit count in @counts { @all[count.label].failing = replace(edit count.found, 0) }
   @demand(0)
 
   @next_block = @evidence.whole.block_count().ceil_div(sample_ratio)
-  @evidence.whole.count(@seeds, @evidence.check, 0, @next_block, edit @counts)
+  @evidence.whole.count(@groups, @evidence.check, 0, @next_block, edit @counts)
 }
 
 // Has every trial need at least this score.
@@ -58,9 +60,19 @@ pub fn Trials.demand(edit self, lowest: Score) {
     count = @counts[index]
     trial = @all[count.label]
     if trial.failing == 0 { continue }
-    limit = scoring.passing_limit(trial.failing, @evidence.total, max(Int(trial.needed), lowest))
-      else continue
+    needed = max(Int(trial.needed), lowest)
+    limit = if needed == 0 {
+      @evidence.total.passing
+    } else {
+      scoring.passing_limit(trial.failing, @evidence.total, needed) else continue
+    }
+
     if count.found > limit { continue }
+    if @seeds[count.group] is [only]
+        and @evidence.fewest_passing(trial.extra, only, trial.failing) > limit {
+      continue
+    }
+
     @counts[kept] = Count { ..count, limit }
     kept += 1
   }
@@ -104,7 +116,7 @@ pub fn Trials.finish(edit self) -> List<Outcome> {
 fn Trials.outcomes(self, take begun: List<Count>) -> List<Outcome> {
   var counts = begun
   @evidence.whole.count(
-    @seeds,
+    @groups,
     @evidence.check,
     @next_block,
     @evidence.whole.block_count(),
