@@ -1,10 +1,15 @@
 // Everything that's kept of a log: its playthroughs, and a bitmap for each event.
-import ./bitmaps { Bitmaps }
+import parallel
+import ./bitmaps { Bitmaps, Block }
 import ./events { EventId, Kind, Vocabulary }
 import ./overlaps { Overlaps }
-import ./phrases { Phrasebook }
 import ./playthroughs { Batch, Book, Playthroughs, Row }
-import ./tiling
+import ./shard { Shard }
+import ./tiles { tile_bits }
+import ./tiling { Tiler }
+
+// A core takes this many failing playthroughs at a time.
+const job_size = 16 * tile_bits
 
 // An event's bitmap has the playthroughs in which it happened, at any point. `bugs` has the checks
 // that failed, with the commonest first, and ties in order of name.
@@ -16,12 +21,20 @@ pub type Archive {
   pub readonly bugs: List<EventId>,
 }
 
-// A batch's `book` is an index in the phrasebooks.
-pub fn Archive.new(take phrasebooks: List<Phrasebook>, take batches: List<Batch>) -> Archive {
-  var vocabulary = Vocabulary.new(), books = List<Book>()
-  for phrasebook in take phrasebooks { books.push(phrasebook.translate(edit vocabulary)) }
-  playthroughs = Playthroughs.new(books, batches)
-  bitmaps = tiling.whole_bitmaps(playthroughs, vocabulary.size())
+// The shards are in order of their numbers.
+pub fn Archive.new(take shards: List<Shard>, take batches: List<Batch>) -> Archive {
+  var vocabulary = Vocabulary.new(), books = List<Book>(), blocks = List<Block>()
+  for each in take shards {
+    var shard = each
+    (book, more) = shard.finish(edit vocabulary)
+    books.push(book)
+    blocks.append(more)
+  }
+
+  (playthroughs, bitmaps) = parallel.both_complete(
+    () => Playthroughs.new(books.take(), batches.take()),
+    () => Bitmaps.of(blocks.take(), vocabulary.size()),
+  )
 
   var bugs = List<EventId>(), others = List<EventId>()
   for event in 0..u32(vocabulary.size()) {
@@ -56,4 +69,31 @@ pub fn Archive.failing(self, check: EventId) -> List<Row> {
   })
 
   rows
+}
+
+// Returns bitmaps of what came before the check's first failure, in which bit i is for failing[i].
+pub fn Archive.lead_ups(self, check: EventId, failing: [Row]) -> Bitmaps {
+  jobs = parallel.map(
+    failing.chunks(job_size).list(),
+    rows => lead_up_blocks(@playthroughs, check, rows),
+  )
+  var blocks = List<Block>()
+  for job in take jobs { blocks.append(job) }
+  Bitmaps.of(blocks, @event_count())
+}
+
+simd fn lead_up_blocks(all: Playthroughs, check: EventId, rows: [Row]) -> List<Block> {
+  var tiler = Tiler.new(), book: Size = 0
+  for index, row in rows {
+    all.prefetch_phrases(rows[index..])
+    batch = all.batches[row.batch]
+    if replace(edit book, batch.book) != batch.book { tiler.change_book() }
+    (start, end) = (batch.phrase_bounds.at(row.index), batch.phrase_bounds.at(row.index + 1))
+    match batch.phrases {
+      :narrow(ids) => tiler.add(all.books[book], ids[start..end], id => Int(id), check)
+      :wide(ids) => tiler.add(all.books[book], ids[start..end], id => id, check)
+    }
+  }
+
+  tiler.finish()
 }

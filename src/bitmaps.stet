@@ -16,37 +16,60 @@ type Place = u32
 pub type Block { whole: List<Tile>, packed: List<u8>, entries: List<Entry> }
 type Entry { event: EventId, place: Place, size: u16 }
 
-pub simd fn Block.of(events: [EventId], all: [Tile]) -> Block {
-  require events.size == all.size
+// An event, and the index of its tile, which isn't empty.
+pub data Owner { event: EventId, tile: u32 }
 
+pub simd fn Block.of(owners: [Owner], all: [Tile]) -> Block {
   // A slot has one more than the index of a tile that's been kept, or 0.
   slot_bits = u64(all.size).bit_width() + 2
-  var slots = List.filled(1 << slot_bits, u32(0)), places = List<Place>.filled(all.size, 0)
-  var whole = List<Size>(), packed = List<u8>(), entries = List<Entry>()
-  entries.reserve_exact(all.size)
-  for index, tile in all {
-    size = tiles.count(tile)
-    if size == 0 { continue }
+  var slots = List.filled(1 << slot_bits, u32(0))
+  var places = List<Place>.filled(all.size, 0), sizes = List.filled(all.size, u16(0))
+  var whole = List<Size>(), sparse = List<Size>(), packed_size: Size = 0
+  for owner in owners {
+    index = Int(owner.tile)
+    if sizes[index] > 0 { continue }
 
+    tile = all[index]
+    sizes[index] = u16(tiles.count(tile))
     var slot = Int(tiles.hash(tile) >> (64 - slot_bits))
-    while slots[slot] != 0 and all[slots[slot] - 1] != tile { slot = (slot + 1) & (slots.size - 1) }
-    if slots[slot] == 0 {
-      slots[slot] = u32(index + 1)
-      if size >= fewest_unpacked {
-        places[index] = u32(2 * whole.size)
-        whole.push(index)
-      } else {
-        places[index] = u32(2 * (packed.size / packed_unit) + 1)
-        start = packed.size
-        packed.grow_by(tiles.most_packed_bytes, 0)
-        packed.truncate(start + tiles.pack(tile, edit packed[start..]).round_up(packed_unit))
-      }
+    while slots[slot] != 0 and not tiles.are_equal(all[slots[slot] - 1], tile) {
+      slot = (slot + 1) & (slots.size - 1)
     }
 
-    entries.push(Entry { event: events[index], place: places[slots[slot] - 1], size: u16(size) })
+    if slots[slot] != 0 {
+      places[index] = places[slots[slot] - 1]
+      continue
+    }
+
+    slots[slot] = u32(index + 1)
+    if sizes[index] >= fewest_unpacked {
+      places[index] = u32(2 * whole.size)
+      whole.push(index)
+    } else {
+      places[index] = u32(2 * (packed_size / packed_unit) + 1)
+      sparse.push(index)
+      packed_size += tiles.packed_size(tile).round_up(packed_unit)
+    }
   }
 
-  Block { whole: whole.map(index => all[index]), packed: copy packed, entries }
+  var packed = List.filled(packed_size, u8(0))
+  for index in sparse {
+    tiles.pack(all[index], edit packed[Int(places[index] / 2) * packed_unit..])
+  }
+
+  Block {
+    whole: whole.map(index => all[index]),
+    packed,
+    entries: owners.map(owner => Entry {
+      event: owner.event,
+      place: places[owner.tile],
+      size: sizes[owner.tile],
+    }),
+  }
+}
+
+pub fn Block.renumber(edit self, new_ids: [EventId]) {
+  for edit entry in @entries { entry.event = new_ids[entry.event] }
 }
 
 type Piece { block: u32, place: Place }

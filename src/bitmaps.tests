@@ -4,16 +4,17 @@ const block_count = 4
 
 // Event n has the positions in sets[n].
 fn bitmaps_of(sets: [List<Int>]) -> Bitmaps {
-  events = List.filled_by(sets.size, event => u32(event))
   blocks = List.filled_by(block_count, block => {
-    Block.of(events, sets.map(positions => {
-      var tile = empty_tile
+    var owners = List<Owner>(), all = List.filled(sets.size, empty_tile)
+    for event, positions in sets {
       for position in positions.filter(position => position / tile_bits == block) {
-        tile[position % tile_bits / 8] |= u8(1) << (position % 8)
+        all[event][position % tile_bits / 8] |= u8(1) << (position % 8)
       }
 
-      tile
-    }))
+      if all[event] != empty_tile { owners.push(Owner { event: u32(event), tile: u32(event) }) }
+    }
+
+    Block.of(owners, all)
   })
 
   Bitmaps.of(blocks, sets.size)

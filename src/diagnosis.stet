@@ -2,10 +2,10 @@
 import ./archive { Archive }
 import ./events { EventId }
 import ./evidence { Evidence }
-import ./playthroughs { Playthrough, Row }
+import ./playthroughs { Playthrough }
 import ./scoring { Score, Tally }
 import ./search { Width }
-import ./timeline
+import ./timeline { Candidates }
 
 pub data Condition { event: EventId, twins: List<EventId> }
 
@@ -27,26 +27,27 @@ pub data Diagnosis {
 pub fn diagnose(archive: Archive, check: EventId, top: Width, width: Width) -> Diagnosis {
   failing = archive.failing(check)
   evidence = Evidence.gather(archive, check, failing)
+  candidates = Candidates.new(archive.playthroughs, failing)
   explanations = search.search(evidence, top, width).map(finding => {
     conditions = finding.conditions.map(id => {
       Condition { event: evidence.suspects[id].event, twins: evidence.suspects[id].twins }
     })
 
-    example = example_of(archive, failing, check, conditions.map(condition => condition.event))
+    example = example_of(archive, candidates, check, conditions.map(condition => condition.event))
     Explanation { conditions, tally: finding.tally, score: finding.score, example }
   })
 
-  shortest = if explanations.is_empty() { example_of(archive, failing, check, []) } else { none }
+  shortest = if explanations.is_empty() { example_of(archive, candidates, check, []) } else { none }
   Diagnosis { check, total: evidence.total, explanations, shortest }
 }
 
 fn example_of(
   archive: Archive,
-  failing: [Row],
+  candidates: Candidates,
   check: EventId,
   conditions: [EventId],
 ) -> Playthrough {
-  row = timeline.shortest_example(archive.playthroughs, failing, check, conditions)
+  row = candidates.shortest_example(check, conditions)
     else panic("the bitmaps counted a failing playthrough that meets these conditions")
   archive.playthroughs.get(row)
 }

@@ -10,8 +10,9 @@ test "each example is the first of the shortest that a plain scan finds" (
   runs = model.runs_of(log)
   for bug in archive.bugs {
     check = archive.word(bug)
+    failing = archive.failing(bug)
     diagnosis = diagnose(archive, bug, 10, 8)
-    expect example_of(archive, archive.failing(bug), bug, []).line
+    expect example_of(archive, Candidates.new(archive.playthroughs, failing), bug, []).line
       == model.example_line(runs, check, [])
     for explanation in diagnosis.explanations {
       words = explanation.conditions.map(condition => archive.word(condition.event))

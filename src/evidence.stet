@@ -9,7 +9,6 @@ import ./events { EventId }
 import ./overlaps { Overlaps }
 import ./playthroughs { Row }
 import ./scoring { Tally }
-import ./tiling
 
 // A passage or a flag that came before the failure at least once. Its twins count in exactly the
 // same playthroughs, as the passages of a scene with no choices do, so no score could tell them
@@ -48,8 +47,8 @@ pub type Evidence {
 }
 
 pub fn Evidence.gather(archive: Archive, check: EventId, failing: [Row]) -> Evidence {
-  before = tiling.lead_ups(archive.playthroughs, failing, check, archive.event_count())
-  total = Tally { failing: failing.size, passing: archive.playthroughs.size() - failing.size }
+  before = archive.lead_ups(check, failing)
+  total = Tally { failing: failing.size, passing: archive.playthroughs.size - failing.size }
   var events = List<EventId>()
   for event, size in before.sizes {
     if size > 0 and archive.kind(u32(event)) is not :failed_check { events.push(u32(event)) }

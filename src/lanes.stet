@@ -11,7 +11,8 @@ const team_size = 8
 const team_count = 3
 pub const lane_count = team_size * team_count
 
-// A phrase's id in the top half, and its event count, passage count and size in a byte each.
+// A phrase's id is in the top half. Below it, there's a byte each for whether it's a failed check,
+// its event count, its passage count and its size.
 type Guess = u64
 
 // No text agrees with a pattern for this long.
@@ -19,12 +20,14 @@ const no_guess: Guess = 2 * pattern_bytes
 
 inline fn guess_of(id: PhraseId, phrase: Phrase) -> Guess {
   (u64(id) << 32)
+    | (u64(Int(phrase.is_check)) << 24)
     | (u64(phrase.event_count) << 16)
     | (u64(phrase.passage_count) << 8)
     | u64(phrase.size)
 }
 
 inline fn id_of(guess: Guess) -> PhraseId { u32(guess >> 32) }
+inline fn is_check(guess: Guess) -> Bool { (guess & (1 << 24)) != 0 }
 inline fn event_count_of(guess: Guess) -> Size { Int((guess >> 16) & 0xff) }
 inline fn passage_count_of(guess: Guess) -> Size { Int((guess >> 8) & 0xff) }
 inline fn size_of(guess: Guess) -> Size { Int(guess & 0xff) }
@@ -72,11 +75,11 @@ inline fn slot_of(a: u64, b: u64, c: u64, d: u64) -> u16 {
   u16((folded *% 0x9e37_79b9_7f4a_7c15) >> (64 - slot_bits))
 }
 
-// A lane reads the text from `at`, and writes each phrase that it passes to the output from
-// `written`. The last three rows carry a step from one stage to the next.
+// Has a row for each field of a Lane, and three that carry a step from one stage to the next.
 type Team {
   at: [Int; team_size] = [0; team_size],
   written: [Int; team_size] = [0; team_size],
+  failures_end: [Int; team_size] = [0; team_size],
   passage_counts: [Int; team_size] = [0; team_size],
   event_counts: [Int; team_size] = [0; team_size],
   slots: [u16; team_size] = [0; team_size],
@@ -168,6 +171,7 @@ inline fn Team.agreed(self, lane: Int) -> Int {
 inline fn Team.pass(edit self, lane: Int, guess: Guess) {
   @at[lane] += size_of(guess)
   @written[lane] += Int(guess != 0)
+  @failures_end[lane] = if is_check(guess) { @written[lane] } else { @failures_end[lane] }
   @passage_counts[lane] += passage_count_of(guess)
   @event_counts[lane] += event_count_of(guess)
 }
@@ -188,8 +192,16 @@ inline fn Team.pass_last_phrases(edit self, text: [u8], stuck: u64) {
   }
 }
 
-// One lane's state, for the parser to work on while the lane is stuck.
-pub data Lane { at: Int, written: Int, passage_count: Int = 0, event_count: Int = 0 }
+// One lane's state, for the parser to work on while the lane is stuck. It reads the text from `at`,
+// and writes each phrase that it passes to the output from `written`. Its latest failed check ends
+// at `failures_end` there.
+pub data Lane {
+  at: Int,
+  written: Int,
+  failures_end: Int = 0,
+  passage_count: Int = 0,
+  event_count: Int = 0,
+}
 
 pub inline fn Lanes.get(self, number: Size) -> Lane {
   team = @teams[number / team_size]
@@ -197,6 +209,7 @@ pub inline fn Lanes.get(self, number: Size) -> Lane {
   Lane {
     at: team.at[lane],
     written: team.written[lane],
+    failures_end: team.failures_end[lane],
     passage_count: team.passage_counts[lane],
     event_count: team.event_counts[lane],
   }
@@ -207,6 +220,7 @@ pub inline fn Lanes.set(edit self, number: Size, state: Lane) {
   lane = number % team_size
   team.at[lane] = state.at
   team.written[lane] = state.written
+  team.failures_end[lane] = state.failures_end
   team.passage_counts[lane] = state.passage_count
   team.event_counts[lane] = state.event_count
 }

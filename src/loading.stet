@@ -2,9 +2,9 @@
 import cores
 import io
 import ./archive { Archive }
-import ./parser { Parser, padding }
-import ./phrases { Phrasebook }
+import ./parser { padding }
 import ./playthroughs { Batch }
+import ./shard { Shard }
 import ./syntax { InvalidLine }
 
 const byte_order_mark: [u8; 3] = [0xef, 0xbb, 0xbf]
@@ -23,7 +23,7 @@ pub fn load(path: Path?, chunk_bytes: Size = usual_chunk_bytes) -> Archive {
       none => read_stream(io.stdin(), chunk_bytes)
     }
 
-    Archive.new(Workers.take_phrasebooks(), take log.batches)
+    Archive.new(Workers.take_shards(), take log.batches)
   }
 }
 
@@ -39,7 +39,7 @@ fn read_file(take file: io.File, chunk_bytes: Size) -> ParsedLog {
       var worker = Workers.hire()
       (first, end) =
         read_lines(file, size, start, min(start + chunk_bytes, size), edit worker.buffer)
-      parsed = parse(edit worker.parser, worker.buffer[first..end + padding], start == 0)
+      parsed = parse(edit worker.shard, worker.buffer[first..end + padding], start == 0)
       Workers.release(worker)
       parsed
     },
@@ -96,7 +96,7 @@ fn read_stream(take reader: io.Reader, chunk_bytes: Size) -> ParsedLog {
     ParsedLog {},
     chunk => {
       var worker = Workers.hire()
-      parsed = parse(edit worker.parser, chunk.text, chunk.is_first)
+      parsed = parse(edit worker.shard, chunk.text, chunk.is_first)
       Workers.release(worker)
       parsed
     },
@@ -128,9 +128,9 @@ fn Stream.next(edit self) -> Chunk? {
 // A chunk doesn't know its first line's number, so it can't fail by itself.
 type Parsed = valid(Batch) | invalid(InvalidLine)
 
-fn parse(edit parser: Parser, text: [u8], is_first: Bool) -> Parsed {
+fn parse(edit shard: Shard, text: [u8], is_first: Bool) -> Parsed {
   lines = if is_first { text.strip_prefix(byte_order_mark) else text } else { text }
-  :valid(parser.parse(lines) catch bad { return :invalid(bad) })
+  :valid(shard.add(lines) catch bad { return :invalid(bad) })
 }
 
 type ParsedLog { batches: List<Batch> = [], line_count: Size = 0 }
@@ -147,23 +147,23 @@ fn ParsedLog.add(edit self, take parsed: Parsed) {
 }
 
 // What a core keeps from one chunk to the next.
-data Worker { parser: Parser, buffer: List<u8> = [] }
+data Worker { shard: Shard, buffer: List<u8> = [] }
 
 // The last worker to be released is hired first, so a core usually gets back the one in its cache.
 type Pool { idle: List<Worker> = [], size: Size = 0 }
-locked port Workers = Pool { hire, release, take_phrasebooks }
+locked port Workers = Pool { hire, release, take_shards }
 
 fn Pool.hire(edit self) -> Worker {
   if @idle.pop() is some(worker) { return worker }
   @size += 1
-  Worker { parser: Parser.new(@size - 1) }
+  Worker { shard: Shard.new(@size - 1) }
 }
 
 fn Pool.release(edit self, take worker: Worker) { @idle.push(worker) }
 
-fn Pool.take_phrasebooks(edit self) -> List<Phrasebook> {
-  @idle.sort_by(worker => worker.parser.number)
-  var books = List<Phrasebook>()
-  for worker in take @idle.take() { books.push(worker.parser.into_book()) }
-  books
+fn Pool.take_shards(edit self) -> List<Shard> {
+  @idle.sort_by(worker => worker.shard.number)
+  var shards = List<Shard>()
+  for worker in take @idle.take() { shards.push(take worker.shard) }
+  shards
 }

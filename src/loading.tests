@@ -3,10 +3,11 @@ import ./samples { archive_of, random_log }
 
 with Fs, Disk, FileInfo, FileControl = FakeDisk.new()
 
-// Describes the playthroughs in the log's order.
+// Describes the playthroughs in the log's order. Each has to end by failing, so that it's kept.
 fn contents(archive: Archive) -> List<Text> {
   all = archive.playthroughs
-  runs = all.rows(0, all.size()).map(row => all.get(row)).sorted_by(run => run.line)
+  runs = archive.failing(archive.bugs[0]).map(row => all.get(row)).sorted_by(run => run.line)
+  expect runs.size == all.size
   runs.map(run => "{run.line} {run.id} {run.events.map(event => archive.word(event)).join(" ")}")
 }
 
@@ -15,16 +16,16 @@ fn loaded(log: Str, chunk_bytes: Size, is_stream: Bool) -> List<Text> {
   if not is_stream { return contents(load("log", chunk_bytes)) }
   with Workers = Pool {} {
     parsed = read_stream(io.reader("log"), chunk_bytes)
-    contents(Archive.new(Workers.take_phrasebooks(), parsed.batches))
+    contents(Archive.new(Workers.take_shards(), parsed.batches))
   }
 }
 
 test "no line is lost or repeated, wherever the chunks end" {
-  log = "\u{feff}r1 @a +b\n\nr2 {"@long ".repeat(5)}\r\n# r\nr\nr3 !c{each("", "\n")}"
+  log = "\u{feff}r1 @a +b !c\n\nr2 {"@long ".repeat(5)}!c \r\n# r\nr !c\nr3 !c{each("", "\n")}"
   is_stream = each(false, true)
   for chunk_bytes in 1..=log.size + 1 {
     expect loaded(log, chunk_bytes, is_stream)
-      == ["1 r1 @a +b", "3 r2 @long @long @long @long @long", "5 r ", "6 r3 !c"]
+      == ["1 r1 @a +b !c", "3 r2 @long @long @long @long @long !c", "5 r !c", "6 r3 !c"]
   }
 }
 
@@ -38,7 +39,7 @@ test "the first bad line has its number in the whole log" {
 }
 
 test "cores that share the workers load the whole log, or else fail" {
-  log = random_log(1, 40)
+  log = random_log(1, 40).lines().map(line => "r{line} !end\n").join("")
   io.save("log", log)
   archive = simulate(() => load("log", 64)) catch io.Error(_) { return }
   expect contents(archive) == contents(archive_of(log))

@@ -4,9 +4,7 @@
 // can guess, and this module deals with whatever stops one: usually the end of a line.
 import masks
 import ./lanes { Guesses, Lane, Lanes, lane_count }
-import ./numbers { Numbers }
 import ./phrases { PhraseId, Phrasebook, pattern_bytes }
-import ./playthroughs { Batch }
 import ./syntax { blanks, separators }
 
 // How many bytes, of any value, have to follow a chunk.
@@ -18,48 +16,46 @@ const fewest_phrase_bytes = 3
 // A step costs the same however few lanes are live, so the last few go on without it.
 const fewest_lanes = 5
 
+// `drafts` has the playthroughs of the latest chunk, and `output` has their phrases, with gaps.
 pub type Parser {
-  pub readonly number: Size,
-  book: Phrasebook,
+  pub readonly book: Phrasebook,
+  pub readonly drafts: List<Draft> = [],
+  pub readonly output: List<PhraseId> = [],
   guesses: Guesses,
   stretches: List<Stretch>,
-  output: List<PhraseId> = [],
 }
 
-// One lane's lines, which end at `end`. Its phrases are in the output from `first_phrase`.
-type Stretch {
-  end: Size = 0,
-  first_phrase: Size = 0,
-  phrase_count: Size = 0,
-  line_count: Size = 0,
-  drafts: List<Draft> = [],
-}
-
-// A playthrough, whose id is still in the text and whose line is counted within its stretch.
-type Draft {
+// A playthrough whose id is still in the text, and whose line counts from 0. Its phrases are in the
+// output from `start` to `end`. If it has failed checks, the last of them ends at `failures_end`.
+pub data Draft {
   line: Size,
   id_start: Size,
   id_end: Size,
-  first_phrase: Size,
+  start: Size,
+  failures_end: Size = 0,
+  end: Size = 0,
   passage_count: Size = 0,
   event_count: Size = 0,
 }
 
+pub inline fn Draft.is_broken(self) -> Bool { @failures_end > @start }
+
+// One lane's lines, which end at `end`. Its drafts count their lines from its first.
+type Stretch { end: Size = 0, line_count: Size = 0, drafts: List<Draft> = [] }
+
 type InvalidWord {}
 
-pub fn Parser.new(number: Size) -> Parser {
+pub fn Parser.new() -> Parser {
   Parser {
-    number,
     book: Phrasebook.new(),
     guesses: Guesses.new(),
     stretches: List.filled(lane_count, Stretch {}),
   }
 }
 
-pub fn Parser.into_book(take self) -> Phrasebook { take @book }
-
-// The text is whole lines, each with its line break, and then the padding.
-pub fn Parser.parse(edit self, text: [u8]) -> Batch {
+// The text is whole lines, each with its line break, and then the padding. Returns how many lines
+// there are.
+pub fn Parser.parse(edit self, text: [u8]) -> Size {
   require text.size == padding or text.get(text.size - padding - 1) == '\n'
 
   // The lanes don't come to invalid lines in order.
@@ -68,7 +64,7 @@ pub fn Parser.parse(edit self, text: [u8]) -> Batch {
   }
 
   @credit_phrases()
-  @batch(text)
+  @join_stretches()
 }
 
 simd fn Parser.read_lines(edit self, text: [u8]) {
@@ -104,11 +100,10 @@ fn Parser.share_out(edit self, text: [u8]) -> Lanes {
     share = size * (number + 1) / lane_count
     edit stretch = @stretches[number]
     stretch.end = if share > start { share + text[share - 1..].find_or_end('\n') } else { start }
-    stretch.first_phrase = start / fewest_phrase_bytes + number
     stretch.line_count = 0
     stretch.drafts.clear()
 
-    var lane = Lane { at: start, written: stretch.first_phrase }
+    var lane = Lane { at: start, written: start / fewest_phrase_bytes + number }
     stretch.begin_playthrough(text, edit lane)
     all.set(number, lane)
     start = stretch.end
@@ -123,6 +118,7 @@ inline fn Parser.read_phrase(edit self, rest: [u8], edit lane: Lane) {
   phrase = @book.phrases[reading.found]
   @output[lane.written] = reading.found
   lane.written += 1
+  if phrase.is_check { lane.failures_end = lane.written }
   lane.passage_count += phrase.passage_count
   lane.event_count += phrase.event_count
   lane.at += phrase.size - 1
@@ -136,6 +132,8 @@ inline fn Stretch.find_event(edit self, text: [u8], edit lane: Lane) -> Bool {
     if text[lane.at] != '\n' { return true }
 
     edit draft = @drafts.last() else panic("a lane that has text left is in a playthrough")
+    draft.end = lane.written
+    draft.failures_end = lane.failures_end
     draft.passage_count = replace(edit lane.passage_count, 0)
     draft.event_count = replace(edit lane.event_count, 0)
     @line_count += 1
@@ -143,7 +141,6 @@ inline fn Stretch.find_event(edit self, text: [u8], edit lane: Lane) -> Bool {
     @begin_playthrough(text, edit lane)
   }
 
-  @phrase_count = lane.written - @first_phrase
   lane.at = max(text.size - padding - 1, 0)
   false
 }
@@ -160,7 +157,7 @@ inline fn Stretch.begin_playthrough(edit self, text: [u8], edit lane: Lane) {
     }
 
     id_end = lane.at + id_size(rest)
-    @drafts.push(Draft { line: @line_count, id_start: lane.at, id_end, first_phrase: lane.written })
+    @drafts.push(Draft { line: @line_count, id_start: lane.at, id_end, start: lane.written })
     lane.at = id_end
     return
   }
@@ -186,42 +183,21 @@ inline fn word_size(text: [u8]) -> Size {
 
 // The first lane's phrases stand for them all, which spares the inner loop a count.
 fn Parser.credit_phrases(edit self) {
-  for id in @output[..@stretches[0].phrase_count] { @book.credit(id, lane_count) }
+  for draft in @stretches[0].drafts {
+    for id in @output[draft.start..draft.end] { @book.credit(id, lane_count) }
+  }
 }
 
-// Joins up the stretches.
-simd fn Parser.batch(edit self, text: [u8]) -> Batch {
-  var drafts = List<Draft>(), line_count: Size = 0, phrase_count: Size = 0
-  drafts.reserve(@stretches.sum(stretch => stretch.drafts.size))
+fn Parser.join_stretches(edit self) -> Size {
+  var line_count: Size = 0
+  @drafts.clear()
   for stretch in @stretches {
     for draft in stretch.drafts {
-      first_phrase = phrase_count + draft.first_phrase - stretch.first_phrase
-      drafts.push(Draft { ..draft, line: line_count + draft.line, first_phrase })
+      @drafts.push(Draft { ..draft, line: line_count + draft.line })
     }
 
-    @output.copy_items(stretch.first_phrase, phrase_count, stretch.phrase_count)
-    phrase_count += stretch.phrase_count
     line_count += stretch.line_count
   }
 
-  var ids = List<u8>(), id_bounds = List<Size>.filled(drafts.size + 1, 0)
-  var phrase_bounds = List.filled(drafts.size + 1, phrase_count)
-  ids.reserve_exact(drafts.sum(draft => draft.id_end - draft.id_start))
-  for index, draft in drafts {
-    ids.extend(text[draft.id_start..draft.id_end])
-    id_bounds[index + 1] = ids.size
-    phrase_bounds[index] = draft.first_phrase
-  }
-
-  Batch {
-    book: @number,
-    line_count,
-    lines: Numbers.of(drafts, draft => draft.line),
-    ids,
-    id_bounds: Numbers.of(id_bounds, bound => bound),
-    phrases: Numbers.of(@output[..phrase_count], id => Int(id)),
-    phrase_bounds: Numbers.of(phrase_bounds, bound => bound),
-    passage_counts: Numbers.of(drafts, draft => draft.passage_count),
-    event_counts: Numbers.of(drafts, draft => draft.event_count),
-  }
+  line_count
 }

@@ -1,25 +1,32 @@
 import random
-import ./events { Vocabulary }
-import ./playthroughs { Playthroughs, Row }
 import ./syntax { InvalidLine }
 
 // Returns each playthrough's line, its counts of passages and events, and its words.
 fn Parser.describe(edit self, chunk: [u8]) -> List<Text> {
-  batch = @parse(concat([chunk, "\n", "@a ".repeat(padding)[..padding]]))
-  expect batch.line_count == chunk.count(byte => byte == '\n') + 1
+  line_count = @parse(concat([chunk, "\n", "@a ".repeat(padding)[..padding]]))
+  expect line_count == chunk.count(byte => byte == '\n') + 1
+  @drafts.map(draft => {
+    words = @words_of(draft.start, draft.end)
+    up_to_failures = if draft.is_broken() {
+      @words_of(draft.start, draft.failures_end).size
+    } else {
+      0
+    }
 
-  var vocabulary = Vocabulary.new()
-  all = Playthroughs.new([@book.translate(edit vocabulary)], [batch])
-  List.filled_by(batch.size(), index => {
-    row = Row { batch: 0, index: u32(index) }
-    run = all.get(row)
-    words = run.events.map(event => " {vocabulary.word(event).utf8_lossy()}")
-    "{run.line} {run.passage_count} {all.event_count(row)} {run.id}{words.join("")}"
+    expect up_to_failures == (words.find_last_where(word => word.starts_with("!")) else -1) + 1
+
+    id = chunk[draft.id_start..draft.id_end].utf8_lossy()
+    "{draft.line + 1} {draft.passage_count} {draft.event_count} {([id] + words).join(" ")}"
   })
 }
 
+fn Parser.words_of(self, start: Size, end: Size) -> List<Text> {
+  events = @output[start..end].flat_map(id => @book.contents.events_of(id).list())
+  events.map(event => @book.vocabulary.word(event).utf8_lossy())
+}
+
 fn parsed(chunk: [u8]) -> List<Text> {
-  var parser = Parser.new(0)
+  var parser = Parser.new()
   parser.describe(chunk)
 }
 
@@ -87,7 +94,7 @@ fn random_chunk(edit rng: random.Rng, scene_count: Int, line_count: Int) -> Text
 }
 
 test "chunk after chunk is parsed as a plain split would" (seed: u32, scenes: u8, lines: u8) {
-  var rng = random.new(seed), parser = Parser.new(0)
+  var rng = random.new(seed), parser = Parser.new()
   for _ in 0..3 {
     chunk = random_chunk(edit rng, 1 + scenes % 40, lines % 64)
     expect parser.describe(chunk) == plainly_parsed(chunk)

@@ -23,7 +23,7 @@ const most_credit = 1024
 // `size` counts the bytes of the pattern. A word that's too long for one is a phrase by itself.
 pub type Phrase {
   pub readonly size: Size,
-  first_event: Size,
+  pub readonly is_check: Bool = false,
   pub readonly event_count: u8,
   pub readonly passage_count: u8,
   credit: i16 = starting_credit,
@@ -35,28 +35,11 @@ pub type Phrasebook {
   pub readonly vocabulary: Vocabulary,
   pub readonly phrases: List<Phrase> = [],
   pub readonly patterns: List<Pattern> = [],
-  events: List<EventId> = [],
+  pub readonly contents: Book = Book {},
   expected: List<PhraseId?> = [],
 }
 
 pub fn Phrasebook.new() -> Phrasebook { Phrasebook { vocabulary: Vocabulary.new() } }
-
-fn Phrasebook.events_of(self, id: PhraseId) -> [EventId] {
-  phrase = @phrases[id]
-  @events[phrase.first_event..phrase.first_event + phrase.event_count]
-}
-
-// Returns the phrases' events, as another vocabulary numbers them.
-pub fn Phrasebook.translate(self, edit vocabulary: Vocabulary) -> Book {
-  ids = List.filled_by(@vocabulary.size(), event => vocabulary.add(@vocabulary.word(u32(event))))
-  var book = Book {}
-  for phrase in 0..@phrases.size {
-    for event in @events_of(u32(phrase)) { book.events.push(ids[event]) }
-    book.bounds.push(book.events.size)
-  }
-
-  book
-}
 
 // `found` is as much of `expected` as the text has.
 pub data Reading { found: PhraseId, expected: PhraseId }
@@ -106,7 +89,7 @@ pub inline fn Phrasebook.is_at_start(self, id: PhraseId, text: [u8]) -> Bool {
 // Makes a phrase of as many of the text's first words as fit, in the hope that they always follow
 // each other. A failed check stays by itself, so that a lead-up is made of whole phrases.
 fn Phrasebook.learn(edit self, text: [u8], first: EventId) -> PhraseId? {
-  var phrase = Phrase { size: 0, first_event: @events.size, event_count: 0, passage_count: 0 }
+  var phrase = Phrase { size: 0, event_count: 0, passage_count: 0 }
   loop {
     rest = text[phrase.size..]
     word = rest[..rest.find_in_or_end(separators)]
@@ -114,8 +97,9 @@ fn Phrasebook.learn(edit self, text: [u8], first: EventId) -> PhraseId? {
 
     is_check = word[0] == Kind.failed_check.sign
     if phrase.size > 0 and (is_check or phrase.size + word.size >= pattern_bytes) { break }
-    @events.push(@vocabulary.add(word))
+    @contents.events.push(@vocabulary.add(word))
     phrase.size += word.size + 1
+    phrase.is_check = is_check
     phrase.event_count += 1
     phrase.passage_count += u8(Int(word[0] == Kind.passage.sign))
     if is_check or not blanks.has(rest[word.size]) { break }
@@ -132,10 +116,11 @@ fn Phrasebook.without_last_word(edit self, id: PhraseId) -> PhraseId {
   longer = @phrases[id]
   if longer.shorter is some(known) { return known }
 
-  last = @vocabulary.word(@events[longer.first_event + longer.event_count - 1])
+  events = @contents.events_of(id).list()
+  @contents.events.extend(events[..events.size - 1])
+  last = @vocabulary.word(events[events.size - 1])
   phrase = Phrase {
     size: longer.size - last.size - 1,
-    first_event: longer.first_event,
     event_count: longer.event_count - 1,
     passage_count: longer.passage_count - u8(Int(last[0] == Kind.passage.sign)),
   }
@@ -146,6 +131,8 @@ fn Phrasebook.without_last_word(edit self, id: PhraseId) -> PhraseId {
   shorter
 }
 
+// The phrase's events have just been put at the end of `contents`.
+//
 // A pattern never holds a line break, so text that matches all of one can't leave its line.
 fn Phrasebook.add(edit self, phrase: Phrase, text: [u8]) -> PhraseId {
   var pattern: Pattern = [0; pattern_bytes]
@@ -156,5 +143,6 @@ fn Phrasebook.add(edit self, phrase: Phrase, text: [u8]) -> PhraseId {
 
   @phrases.push(phrase)
   @patterns.push(pattern)
+  @contents.bounds.push(@contents.events.size)
   u32(@phrases.size - 1)
 }

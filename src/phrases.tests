@@ -6,7 +6,7 @@ fn Phrasebook.cut(edit self, line: Str) -> List<Text> {
     rest = text.bytes[at..]
     reading = @read(rest, rest.find_in_or_end(separators)) else return pieces + ["invalid"]
     phrase = @phrases[reading.found]
-    words = @events_of(reading.found).map(event => @vocabulary.word(event).utf8_lossy())
+    words = @contents.events_of(reading.found).map(event => @vocabulary.word(event).utf8_lossy())
     expect phrase.passage_count == words.count(word => word.starts_with("@"))
     pieces.push(words.join(" "))
     @credit(reading.found, 1)

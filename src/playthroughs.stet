@@ -1,11 +1,15 @@
-// Every playthrough of a log, kept as the numbers of its phrases.
+// What's kept of each playthrough besides its bits in the bitmaps. For a broken one, that includes
+// its id and its phrases up to its last failure, since their order matters.
 import ./events { EventId }
 import ./numbers { Numbers }
+import ./tiles { tile_bits }
 
-// The playthroughs of one chunk of the log. Its phrases are numbered by the book of the parser that
-// read it, and its lines from 0. Each list of bounds has a 0, and then where each playthrough ends.
+// The playthroughs of one chunk of the log. `book` is the number of the shard that read it, which
+// had read `first_position` playthroughs before. Its lines count from 0. Each list of bounds has a
+// 0, and then where each playthrough ends.
 pub data Batch {
   book: Size,
+  first_position: Size,
   first_line: Size = 1,
   line_count: Size,
   lines: Numbers,
@@ -19,7 +23,7 @@ pub data Batch {
 
 pub inline fn Batch.size(self) -> Size { @lines.count() }
 
-// The events of each phrase in a parser's book, as the whole log's vocabulary numbers them.
+// The events of each of a shard's phrases.
 pub data Book { bounds: List<Size> = [0], events: List<EventId> = [] }
 
 pub fn Book.size(self) -> Size { @bounds.size - 1 }
@@ -31,38 +35,44 @@ pub inline fn Book.events_of(self, phrase: Size) -> [EventId] {
 // Where a playthrough is kept.
 pub data Row { batch: u32, index: u32 }
 
-pub data Playthrough { id: Text, line: Int, passage_count: Size, events: List<EventId> }
+// The counts are for all of it, but `events` ends with its last failure.
+pub data Playthrough {
+  id: Text,
+  line: Int,
+  passage_count: Size,
+  event_count: Size,
+  events: List<EventId>,
+}
 
-// The batches of each book are kept together, so they aren't in the log's order. A playthrough's
-// position counts those that are kept before it, and bounds[n] is that of the first in batch n.
+// A playthrough's position is that of its bits. The shards follow one another there, and each
+// begins a new block. The batches are in that order too, and starts[n] is the first position of
+// batch n.
 pub type Playthroughs {
   pub readonly books: List<Book>,
   pub readonly batches: List<Batch>,
-  bounds: List<Size>,
+  pub readonly size: Size,
+  starts: List<Size>,
 }
 
-pub fn Playthroughs.new(take books: List<Book>, take in_order: List<Batch>) -> Playthroughs {
-  var batches = in_order, bounds: List<Size> = [0]
-  batches.sort_by_int(batch => batch.book)
-  for number, batch in batches { bounds.push(bounds[number] + batch.size()) }
-  Playthroughs { books, batches, bounds }
-}
+pub fn Playthroughs.new(take books: List<Book>, take all: List<Batch>) -> Playthroughs {
+  var batches = all.into_filtered(batch => batch.size() > 0), starts = List<Size>(), end: Size = 0
+  batches.sort_by(batch => (batch.book, batch.first_position))
+  for batch in batches {
+    if batch.first_position == 0 { end = end.round_up(tile_bits) }
+    starts.push(end)
+    end += batch.size()
+  }
 
-pub fn Playthroughs.size(self) -> Size { @bounds[@batches.size] }
+  starts.push(end)
+  size = batches.sum(batch => batch.size())
+  Playthroughs { books, batches, size, starts }
+}
 
 // Searches forward from a batch that isn't past the position.
 pub inline fn Playthroughs.row_at(self, position: Size, from_batch: u32) -> Row {
   var batch = from_batch
-  while @bounds[batch + 1] <= position { batch += 1 }
-  Row { batch, index: u32(position - @bounds[batch]) }
-}
-
-pub fn Playthroughs.rows(self, start: Size, end: Size) -> List<Row> {
-  var row = Row { batch: u32(@bounds.partition_point(bound => bound <= start) - 1), index: 0 }
-  List.filled_by(end - start, offset => {
-    row = @row_at(start + offset, row.batch)
-    row
-  })
+  while @starts[batch + 1] <= position { batch += 1 }
+  Row { batch, index: u32(position - @starts[batch]) }
 }
 
 // For a loop that's about to read these rows' phrases. Their bounds have to arrive first.
@@ -71,7 +81,7 @@ pub inline fn Playthroughs.prefetch_phrases(self, rows: [Row]) {
   @batches[rows[16].batch].phrase_bounds.prefetch(rows[16].index)
   batch = @batches[rows[8].batch]
   start = batch.phrase_bounds.at(rows[8].index)
-  for ahead in [0, 32, 56] { batch.phrases.prefetch(start + ahead) }
+  for ahead in [0, 31] { batch.phrases.prefetch(start + ahead) }
 }
 
 pub inline fn Playthroughs.passage_count(self, row: Row) -> Size {
@@ -86,6 +96,7 @@ pub inline fn Playthroughs.line(self, row: Row) -> Int {
   @batches[row.batch].first_line + @batches[row.batch].lines.at(row.index)
 }
 
+// Ends with its last failure.
 pub fn Playthroughs.events(self, row: Row) -> List<EventId> {
   batch = @batches[row.batch]
   var events = List<EventId>()
@@ -103,6 +114,7 @@ pub fn Playthroughs.get(self, row: Row) -> Playthrough {
     id: batch.ids[batch.id_bounds.at(row.index)..batch.id_bounds.at(row.index + 1)].utf8_lossy(),
     line: @line(row),
     passage_count: @passage_count(row),
+    event_count: @event_count(row),
     events: @events(row),
   }
 }

@@ -10,7 +10,7 @@ const line_width = 100
 const indent = "     "
 
 pub fn summary(archive: Archive, bugs: [EventId]) -> Text {
-  total = counted(archive.playthroughs.size(), "playthrough")
+  total = counted(archive.playthroughs.size, "playthrough")
   "{total}, {archive.bitmaps.count_any(bugs).with_commas()} broken, {counted(bugs.size, "bug")}\n"
 }
 
@@ -72,7 +72,7 @@ fn example_text(
   })
 
   route.push(archive.word(check))
-  later = example.events.size - route.size
+  later = example.event_count - route.size
   if later > 0 { route.push("(and {counted(later, "later event")})") }
 
   "{indent}shortest example: {example.id} (line {example.line}, {counted(example.passage_count, "passage")})\n"

@@ -3,20 +3,21 @@ import random
 import ./archive { Archive }
 import ./evidence { Evidence }
 import ./events { EventId }
-import ./parser { Parser, padding }
+import ./parser { padding }
 import ./playthroughs { Batch }
+import ./shard { Shard }
 
-// Two parsers take turns, as they would on two cores.
+// Two shards take turns, as they would on two cores.
 pub fn archive_of(log: Str) -> Archive {
-  var parsers = List.filled_by(2, number => Parser.new(number)), batches = List<Batch>()
+  var shards = List.filled_by(2, number => Shard.new(number)), batches = List<Batch>()
   lines = log.lines()
   size = lines.size / 3 + 1
   for number, chunk in lines.chunks(size).list() {
-    batch = parsers[number % 2].parse("{chunk.join("\n")}\n{" ".repeat(padding)}")
+    batch = shards[number % 2].add("{chunk.join("\n")}\n{" ".repeat(padding)}")
     batches.push(Batch { ..batch, first_line: number * size + 1 })
   }
 
-  Archive.new(parsers.map(each => each.into_book()), batches)
+  Archive.new(shards, batches)
 }
 
 pub fn evidence_for(archive: Archive, check: EventId) -> Evidence {

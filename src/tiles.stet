@@ -31,6 +31,12 @@ pub inline fn count_common(a: Tile, b: Tile) -> Size {
   Int(u16.wrap(total))
 }
 
+pub inline fn are_equal(a: Tile, b: Tile) -> Bool {
+  var odd: u64 = 0
+  for k in 0..tile_words { odd |= a.load_le64(8 * k) ^ b.load_le64(8 * k) }
+  odd == 0
+}
+
 pub inline fn remove(edit tile: Tile, unwanted: Tile) {
   for k in 0..tile_bytes { tile[k] &= ~unwanted[k] }
 }
@@ -73,15 +79,20 @@ pub inline fn each_position(tile: Tile, visit: fn(Size)) {
 // A packed tile has a bit for each of its bytes that isn't 0, and then just those bytes.
 const header_bytes = tile_bytes / 8
 
-pub const most_packed_bytes = header_bytes + tile_bytes
+pub inline fn packed_size(tile: Tile) -> Size {
+  var size = header_bytes
+  for page in 0..pages_per_tile { size += present_in(tile, page).count_ones() }
+  size
+}
 
-// Returns how many bytes it wrote.
-pub inline fn pack(tile: Tile, edit packed: [u8]) -> Size {
-  require packed.size == most_packed_bytes
+inline fn present_in(tile: Tile, page: Int) -> u64 {
+  masks.bitmask_x64(k => tile[page * page_bytes + k] != 0)
+}
 
+pub inline fn pack(tile: Tile, edit packed: [u8]) {
   var next = header_bytes
   for page in 0..pages_per_tile {
-    var present = masks.bitmask_x64(k => tile[page * page_bytes + k] != 0)
+    var present = present_in(tile, page)
     packed.store_le64(8 * page, present)
     while present != 0 {
       packed[next] = tile[page * page_bytes + masks.first_set_bit(present)]
@@ -89,8 +100,6 @@ pub inline fn pack(tile: Tile, edit packed: [u8]) -> Size {
       present = masks.clear_first_set_bit(present)
     }
   }
-
-  next
 }
 
 // Other bytes may follow the packed tile.

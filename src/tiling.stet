@@ -1,165 +1,179 @@
-// Turns playthroughs into bitmaps, in which bit i stands for the i-th of them.
-import parallel
-import ./bitmaps { Bitmaps, Block }
+// Turns playthroughs into blocks of bitmaps, in which bit i stands for the i-th of them.
+import ./bitmaps { Block, Owner }
 import ./events { EventId }
-import ./playthroughs { Batch, Book, Playthroughs, Row }
-import ./tiles { Tile, empty_tile, page_bits, page_bytes, tile_bits, tile_bytes }
+import ./playthroughs { Book }
+import ./tiles { Tile, empty_tile, page_bits, pages_per_tile, tile_bits, tile_bytes }
 
-// A core takes this many playthroughs at a time.
-const job_size = 8 * tile_bits
-
-// Returns the bitmaps of every playthrough in full, in the order that they're kept.
-pub fn whole_bitmaps(all: Playthroughs, event_count: Size) -> Bitmaps {
-  jobs = parallel.filled_by(all.size().ceil_div(job_size), job => {
-    blocks_of(
-      all,
-      all.rows(job * job_size, min((job + 1) * job_size, all.size())),
-      none,
-      event_count,
-    )
-  })
-
-  joined(jobs, event_count)
-}
-
-// Returns the bitmaps of what came before the check's first failure.
-pub fn lead_ups(all: Playthroughs, failing: [Row], check: EventId, event_count: Size) -> Bitmaps {
-  jobs =
-    parallel.map(failing.chunks(job_size).list(), rows => blocks_of(all, rows, check, event_count))
-  joined(jobs, event_count)
-}
-
-fn joined(take jobs: List<List<Block>>, event_count: Size) -> Bitmaps {
-  var blocks = List<Block>()
-  for job in take jobs { blocks.append(job) }
-  Bitmaps.of(blocks, event_count)
-}
-
-simd fn blocks_of(
-  all: Playthroughs,
-  rows: [Row],
-  check: EventId?,
-  event_count: Size,
-) -> List<Block> {
-  var tiler = Tiler.new(event_count), blocks = List<Block>()
-  for bit, row in rows {
-    all.prefetch_phrases(rows[bit..])
-    batch = all.batches[row.batch]
-    start = batch.phrase_bounds.at(row.index)
-    tiler.mark(all.books, batch, start, batch.phrase_bounds.at(row.index + 1), bit, check)
-    if (bit + 1) % tile_bits == 0 or bit + 1 == rows.size {
-      tiler.flush()
-      blocks.push(Block.of(tiler.events, tiler.tiles))
-      tiler.tiles.fill(empty_tile)
-    }
-  }
-
-  blocks
-}
-
-// Builds a block's tiles. It sets a bit for each phrase and not for each event, on a page of the
-// phrase's own. When it moves on from a page, it adds each phrase's bits to its events' tiles.
-//
-// Only the phrases and events that it has met take room. page_of[phrase] is an index in `pages`,
-// and tile_of[event] is one in `events` and `tiles`.
-type Tiler {
-  book: Size? = none,
-  page_number: Size = 0,
-  page_of: List<u32> = [],
-  pages: List<[u8; page_bytes]> = [],
-  links: List<Link> = [],
-  tile_of: List<u32>,
-  events: List<EventId> = [],
-  tiles: List<Tile> = [],
-}
-
-type Link { page: u32, tile: u32 }
+const strip_bits = 64
+const strip_count = page_bits / strip_bits
 const not_met = u32.max_value()
 
-fn Tiler.new(event_count: Size) -> Tiler { Tiler { tile_of: List.filled(event_count, not_met) } }
+// It sets a bit for each phrase and not for each event, and works out the events' tiles from the
+// phrases' when a block is full. Each 64 playthroughs have a *strip*, with a word for each phrase,
+// which is small enough to stay in the nearest cache.
+//
+// Only the phrases that it has met take room. slot_of[phrase] is an index in each strip, in `tiles`
+// and in `any_bits`, which is 0 if the slot's tile is empty. Those grow eight slots at a time.
+pub type Tiler {
+  pub readonly size: Size = 0,
+  blocks: List<Block> = [],
+  slot_of: List<u32> = [],
+  slot_count: u32 = 0,
+  links: List<Link> = [],
+  strips: List<List<u64>>,
+  tiles: List<Tile> = [],
+  any_bits: List<u64> = [],
 
-// Sets a playthrough's bit for the batch's phrases from `start`. Stops at `end` or at the check.
-inline fn Tiler.mark(
-  edit self,
-  books: [Book],
-  batch: Batch,
-  start: Size,
-  end: Size,
-  bit: Size,
-  check: EventId?,
-) {
-  if bit % page_bits == 0 or @book != batch.book { @turn_to(books, batch.book, bit) }
-
-  var at = start
-  loop {
-    at += match batch.phrases {
-      :narrow(ids) => mark_known(ids[at..end], id => Int(id), @page_of, edit @pages, bit)
-      :wide(ids) => mark_known(ids[at..end], id => id, @page_of, edit @pages, bit)
-    }
-
-    if at == end { return }
-
-    // The check is never given a page, so the inner loop needn't look for it.
-    phrase = batch.phrases.at(at)
-    events = books[batch.book].events_of(phrase)
-    if events[0] == check { return }
-    @meet(phrase, events)
-  }
+  // While a block is made, this has each event's index in the list of owners.
+  owner_of: List<u32> = [],
 }
 
-// Stops at a phrase that has no page. Returns how many came before it.
-inline fn mark_known<T>(
-  ids: [T],
-  widen: fn(T) -> Size,
-  page_of: [u32],
-  edit pages: [[u8; page_bytes]],
-  bit: Size,
-) -> Size {
-  (byte, mask) = (bit % page_bits / 8, u8(1) << (bit % 8))
-  for index, id in ids {
-    page = page_of[widen(id)]
-    if page >= pages.size { return index }
-    pages[page][byte] |= mask
+// The phrase in a slot has this event.
+type Link { slot: u32, event: EventId }
+
+pub fn Tiler.new() -> Tiler { Tiler { strips: List.filled(strip_count, List<u64>()) } }
+
+// The phrases from here on are numbered by another book.
+pub fn Tiler.change_book(edit self) { @slot_of.clear() }
+
+// Adds a playthrough, as far as its first failure of the check if there is one.
+pub inline fn Tiler.add<T>(
+  edit self,
+  book: Book,
+  phrases: [T],
+  id_of: fn(T) -> Size,
+  check: EventId?,
+) {
+  if @slot_of.size < book.size() { @slot_of.grow_to(book.size(), not_met) }
+  strip = @size % page_bits / strip_bits
+  var at: Size = 0
+  loop {
+    at += mark(phrases[at..], id_of, @slot_of, edit @strips[strip], u64(1) << (@size % strip_bits))
+    if at == phrases.size { break }
+
+    // The check is never given a slot, so the inner loop needn't look for it.
+    events = book.events_of(id_of(phrases[at]))
+    if events[0] == check { break }
+    @meet(id_of(phrases[at]), events)
   }
 
-  ids.size
+  @size += 1
+  if @size % page_bits == 0 { @end_page((@size - 1) % tile_bits / page_bits) }
+  if @size % tile_bits == 0 { @end_block() }
+}
+
+// Stops at a phrase that has no slot. Returns how many came before it.
+inline fn mark<T>(
+  phrases: [T],
+  id_of: fn(T) -> Size,
+  slot_of: [u32],
+  edit strip: [u64],
+  bit: u64,
+) -> Size {
+  for index, phrase in phrases {
+    slot = slot_of[id_of(phrase)]
+    if slot >= strip.size { return index }
+    strip[slot] |= bit
+  }
+
+  phrases.size
 }
 
 fn Tiler.meet(edit self, phrase: Size, events: [EventId]) {
-  page = u32(@pages.size)
-  @page_of[phrase] = page
-  @pages.push([0; page_bytes])
+  if @slot_count == @any_bits.size {
+    for edit strip in @strips { strip.grow_by(8, 0) }
+    @tiles.grow_by(8, empty_tile)
+    @any_bits.grow_by(8, 0)
+  }
+
+  @slot_of[phrase] = @slot_count
   for event in events {
-    if @tile_of[event] == not_met {
-      @tile_of[event] = u32(@tiles.size)
-      @events.push(event)
-      @tiles.push(empty_tile)
+    @links.push(Link { slot: @slot_count, event })
+    @owner_of.grow_to(Int(event) + 1, not_met)
+  }
+
+  @slot_count += 1
+}
+
+pub fn Tiler.finish(edit self) -> List<Block> {
+  if @size % tile_bits > 0 {
+    for page in @size % tile_bits / page_bits..pages_per_tile { @end_page(page) }
+    @end_block()
+  }
+
+  @blocks.take()
+}
+
+simd fn Tiler.end_block(edit self) {
+  // Most events are in just one phrase, and borrow its tile. The others get one of their own.
+  var owners = List<Owner>()
+  owners.reserve(@links.size)
+  for link in @links {
+    if @any_bits[link.slot] == 0 { continue }
+    edit owner = owners.get(@owner_of[link.event]) else {
+      @owner_of[link.event] = u32(owners.size)
+      owners.push(Owner { event: link.event, tile: link.slot })
+      continue
     }
 
-    @links.push(Link { page, tile: @tile_of[event] })
+    if owner.tile < @any_bits.size {
+      @tiles.push(@tiles[owner.tile])
+      owner.tile = u32(@tiles.size - 1)
+    }
+
+    @tiles.edit_two(owner.tile, link.slot, (edit own, edit phrase) => {
+      for k in 0..tile_bytes { own[k] |= phrase[k] }
+    })
+  }
+
+  @blocks.push(Block.of(owners, @tiles))
+  for owner in owners { @owner_of[owner.event] = not_met }
+
+  // Phrases that have gone out of use would slow every later block.
+  if 4 * @any_bits.count(bits => bits == 0) > @any_bits.size {
+    @slot_of.clear()
+    @slot_count = 0
+    @links.clear()
+    @any_bits.clear()
+    for edit strip in @strips { strip.clear() }
+  }
+
+  @any_bits.fill(0)
+  @tiles.truncate(@any_bits.size)
+}
+
+// Moves the strips' words to a page of each slot's tile. Eight slots of the eight strips make a
+// square, which is turned on its diagonal.
+simd fn Tiler.end_page(edit self, page: Size) {
+  require page < pages_per_tile
+
+  for first in 0..@any_bits.size by 8 {
+    var square = [[u64(0); 8]; 8]
+    edit any_bits = @any_bits[first..first + 8]
+    for row in 0..8 {
+      edit words = @strips[row][first..first + 8]
+      for k in 0..8 { square[row][k] = words[k] }
+      for k in 0..8 { words[k] = 0 }
+      for k in 0..8 { any_bits[k] |= square[row][k] }
+    }
+
+    for _ in 0..3 { square = interleaved(square) }
+    edit eight = @tiles[first..first + 8]
+    for row in 0..8 {
+      for k in 0..8 { eight[row].store_le64(8 * (8 * page + k), square[row][k]) }
+    }
   }
 }
 
-fn Tiler.turn_to(edit self, books: [Book], book: Size, bit: Size) {
-  if bit % tile_bits > 0 { @flush() }
-  @page_number = bit % tile_bits / page_bits
-  if @book == book { return }
-
-  @book = book
-  @page_of = List.filled(books[book].size(), not_met)
-  @pages.clear()
-  @links.clear()
-}
-
-// Moves the bits from the phrases' pages to their events' tiles.
-simd fn Tiler.flush(edit self) {
-  offset = @page_number % 8 * page_bytes
-  for link in @links {
-    var page = copy @pages[link.page]
-    edit tile = @tiles[link.tile]
-    for k in 0..page_bytes { page[k] |= tile[offset + k] }
-    for k in 0..page_bytes { tile[offset + k] = page[k] }
+// Interleaves the words of the square's top half with those of its bottom half, as in a perfect
+// shuffle of 64 cards. Three of those transpose it.
+inline fn interleaved(square: [[u64; 8]; 8]) -> [[u64; 8]; 8] {
+  var shuffled = [[u64(0); 8]; 8]
+  for row in 0..8 {
+    for k in 0..8 {
+      shuffled[row][k] = square[row / 2 + 4 * (k % 2)][4 * (row % 2) + k / 2]
+    }
   }
 
-  @pages.fill([0; page_bytes])
+  shuffled
 }

@@ -10,6 +10,28 @@ pub fn lead_up(events: [EventId], check: EventId) -> [EventId] {
   events[..events.find(check) else panic("the playthrough fails the check")]
 }
 
+// The playthroughs that fail a check. `short` has those of them with at most `few_passages`, among
+// which there's usually an example.
+pub type Candidates { all: read Playthroughs, rows: [Row], few_passages: Size, short: List<Row> }
+
+// Takes the limit from the shortest of a sample, so that it keeps about one in this many.
+const sample_step = 64
+
+pub fn Candidates.new(all: Playthroughs, rows: [Row]) -> Candidates {
+  few_passages = rows.first_items(sample_step).map(row => all.passage_count(row)).min() else 0
+  Candidates {
+    all,
+    rows,
+    few_passages,
+    short: rows.filter(row => all.passage_count(row) <= few_passages),
+  }
+}
+
+pub fn Candidates.shortest_example(self, check: EventId, conditions: [EventId]) -> Row? {
+  shortest_example(@all, @short, check, conditions)
+    else shortest_example(@all, @rows, check, conditions)
+}
+
 // Returns the shortest of the candidates that shows the conditions leading up to the failure, and
 // the first in the log of those that tie. All of the candidates fail the check.
 pub fn shortest_example(

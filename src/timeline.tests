@@ -4,7 +4,9 @@ import ./samples { archive_of }
 fn example_in(log: Str) -> Text? {
   archive = archive_of(log)
   bug = archive.bugs[0]
-  shortest_example(archive.playthroughs, archive.failing(bug), bug, [0])
+  failing = archive.failing(bug)
+  Candidates.new(archive.playthroughs, failing)
+    .shortest_example(bug, [0])
     .map(row => archive.playthroughs.get(row).id)
 }
 

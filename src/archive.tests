@@ -1,0 +1,62 @@
+import ./model
+import ./parser { padding }
+import ./samples { random_log }
+import ./tiles { page_bits }
+
+// With one shard, the positions are in the log's order.
+fn archive_of(log: Str) -> Archive {
+  var shard = Shard.new(0)
+  batch = shard.add("{log}\n{" ".repeat(padding)}")
+  Archive.new([shard], [batch])
+}
+
+fn expect_positions(archive: Archive, bitmaps: Bitmaps, runs: [List<Str>]) {
+  for event in 0..u32(archive.event_count()) {
+    var found = List<Int>()
+    bitmaps.each_position(event, position => found.push(position))
+    word = archive.word(event)
+    expect found == List.filled_by(runs.size, at => at).filter(at => runs[at].has(word))
+  }
+}
+
+fn expect_plain_bitmaps(log: Str) {
+  archive = archive_of(log)
+  runs = model.runs_of(log).map(run => run.words)
+  expect_positions(archive, archive.bitmaps, runs)
+  for check in archive.bugs {
+    word = archive.word(check)
+    cut = runs.filter_map(words => words.find(word).map(failure => words[..failure].list()))
+    expect_positions(archive, archive.lead_ups(check, archive.failing(check)), cut)
+  }
+}
+
+test "each event has a bit for every playthrough that has it" (seed: u32, line_count: u8) {
+  expect_plain_bitmaps(random_log(seed, line_count))
+}
+
+test "no bit is lost at the end of a page, a block or a job" {
+  set_time_limit(120s)
+  size = each(page_bits, tile_bits, job_size) + each(0, 1)
+  lines = ["r @a +b !bug @c", "r @c !bug +b @c", "r !bug", "r +b @a !bug", "r @a +b !bug"]
+  expect_plain_bitmaps(List.filled_by(size, line => lines[line % 5]).join("\n"))
+}
+
+test "a phrase may go out of use for some blocks, and then come back" {
+  early = random_log(1, 100)
+  expect_plain_bitmaps(early + "r @z !noise\n".repeat(2 * tile_bits + page_bits) + early)
+}
+
+test "phrases with wide numbers are marked like any others" {
+  archive = archive_of("r @a +b !bug @c")
+  batch = archive.playthroughs.batches[0]
+  ids = List<Size>.filled_by(batch.phrases.count(), at => batch.phrases.at(at))
+  all = Playthroughs.new(archive.playthroughs.books, [Batch { ..batch, phrases: :wide(ids) }])
+  expect Bitmaps.of(lead_up_blocks(all, 2, archive.failing(2)), 4).sizes == [1, 1, 0, 0]
+}
+
+test "only a broken playthrough's id is kept, with its phrases up to the last failure" {
+  all = archive_of("r1 @a\nr2 @a !x @b !y @c +d\nr3 @b").playthroughs
+  expect all.batches[0].ids == "r2".bytes and all.batches[0].phrases.count() == 4
+  run = all.get(Row { batch: 0, index: 1 })
+  expect (run.line, run.passage_count, run.event_count, run.events.size) == (2, 3, 6, 4)
+}

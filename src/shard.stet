@@ -1,0 +1,70 @@
+// The part of a log that one core loads. It numbers its events and its phrases in its own way.
+import ./bitmaps { Block }
+import ./events { Vocabulary }
+import ./numbers { Numbers }
+import ./parser { Parser }
+import ./phrases { PhraseId }
+import ./playthroughs { Batch, Book }
+import ./tiling { Tiler }
+
+pub type Shard {
+  pub readonly number: Size,
+  parser: Parser,
+  tiler: Tiler,
+  kept: List<PhraseId> = [],
+}
+
+pub fn Shard.new(number: Size) -> Shard {
+  Shard { number, parser: Parser.new(), tiler: Tiler.new() }
+}
+
+// Parses a chunk and adds its playthroughs to the bitmaps. Returns what else is needed of them.
+pub simd fn Shard.add(edit self, text: [u8]) -> Batch {
+  line_count = @parser.parse(text)
+  (drafts, output) = (@parser.drafts[..], @parser.output[..])
+  first_position = @tiler.size
+
+  var ids = List<u8>(), id_bounds = List<Size>.filled(drafts.size + 1, 0)
+  var phrase_bounds = List<Size>.filled(drafts.size + 1, 0)
+  ids.reserve_exact(drafts.sum(draft => Int(draft.is_broken()) * (draft.id_end - draft.id_start)))
+  @kept.clear()
+  for index, draft in drafts {
+    @tiler.add(@parser.book.contents, output[draft.start..draft.end], id => Int(id), none)
+    if draft.is_broken() {
+      ids.extend(text[draft.id_start..draft.id_end])
+      @kept.extend(output[draft.start..draft.failures_end])
+    }
+
+    id_bounds[index + 1] = ids.size
+    phrase_bounds[index + 1] = @kept.size
+  }
+
+  Batch {
+    book: @number,
+    first_position,
+    line_count,
+    lines: Numbers.of(drafts, draft => draft.line),
+    ids,
+    id_bounds: Numbers.of(id_bounds, bound => bound),
+    phrases: Numbers.of(@kept, id => Int(id)),
+    phrase_bounds: Numbers.of(phrase_bounds, bound => bound),
+    passage_counts: Numbers.of(drafts, draft => draft.passage_count),
+    event_counts: Numbers.of(drafts, draft => draft.event_count),
+  }
+}
+
+// Returns its phrases and its bitmaps, with their events as the whole log's vocabulary numbers
+// them.
+pub fn Shard.finish(edit self, edit vocabulary: Vocabulary) -> (Book, List<Block>) {
+  own = @parser.book
+  ids = List.filled_by(
+    own.vocabulary.size(),
+    event => vocabulary.add(own.vocabulary.word(u32(event))),
+  )
+  var blocks = @tiler.finish()
+  blocks.parallel_each((_, edit block) => block.renumber(ids))
+  (
+    Book { bounds: own.contents.bounds, events: own.contents.events.map(event => ids[event]) },
+    blocks,
+  )
+}
