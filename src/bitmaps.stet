@@ -1,19 +1,20 @@
 // A set of playthroughs for each event, with a bit for each playthrough.
 import ./events { EventId }
-import ./tiles { Tile, empty_tile, tile_bits, tile_bytes }
+import ./numbers { Numbers }
+import ./tiles { Spot, Tile, Transposed, empty_tile, tile_bits, tile_bytes }
 
-// A tile with fewer positions than this is kept packed. Rare events take most of the room, but a
-// count seldom gets far into their bitmaps before it's over its limit.
-const fewest_unpacked = 192
-const packed_unit = 8
+// A tile with fewer positions than this is kept packed, which takes less room.
+const fewest_unpacked = 128
 
-// Twice a tile's index in its block's `whole`, or one more than twice its offset in `packed`, which
-// is counted in packed_units.
+// With fewer counts than this, transposing their groups costs more than it saves.
+const fewest_for_transposing = 1000
+
+// Twice a tile's index among its block's whole ones, or one more than that among the packed ones.
 type Place = u32
 
 // Every event's tile for the same tile_bits playthroughs. Empty tiles are left out, and equal ones
 // are kept once, so two events have the same place just if they have the same playthroughs.
-pub type Block { whole: List<Tile>, packed: List<u8>, entries: List<Entry> }
+pub type Block { whole: List<Tile>, spots: List<Spot>, spot_bounds: Numbers, entries: List<Entry> }
 type Entry { event: EventId, place: Place, size: u16 }
 
 // An event, and the index of its tile, which isn't empty.
@@ -24,7 +25,7 @@ pub simd fn Block.of(owners: [Owner], all: [Tile]) -> Block {
   slot_bits = u64(all.size).bit_width() + 2
   var slots = List.filled(1 << slot_bits, u32(0))
   var places = List<Place>.filled(all.size, 0), sizes = List.filled(all.size, u16(0))
-  var whole = List<Size>(), sparse = List<Size>(), packed_size: Size = 0
+  var whole = List<Size>(), sparse = List<Size>(), bounds: List<Size> = [0]
   for owner in owners {
     index = Int(owner.tile)
     if sizes[index] > 0 { continue }
@@ -46,26 +47,28 @@ pub simd fn Block.of(owners: [Owner], all: [Tile]) -> Block {
       places[index] = u32(2 * whole.size)
       whole.push(index)
     } else {
-      places[index] = u32(2 * (packed_size / packed_unit) + 1)
+      places[index] = u32(2 * sparse.size + 1)
+      bounds.push(bounds[sparse.size] + sizes[index])
       sparse.push(index)
-      packed_size += tiles.packed_size(tile).round_up(packed_unit)
     }
   }
 
-  var packed = List.filled(packed_size, u8(0))
-  for index in sparse {
-    tiles.pack(all[index], edit packed[Int(places[index] / 2) * packed_unit..])
-  }
-
+  var spots = List<Spot>.filled(bounds[sparse.size], 0)
+  for n, index in sparse { tiles.pack(all[index], edit spots[bounds[n]..bounds[n + 1]]) }
   Block {
     whole: whole.map(index => all[index]),
-    packed,
+    spots,
+    spot_bounds: Numbers.of(bounds, bound => bound),
     entries: owners.map(owner => Entry {
       event: owner.event,
       place: places[owner.tile],
       size: sizes[owner.tile],
     }),
   }
+}
+
+inline fn Block.spots_at(self, place: Place) -> [Spot] {
+  @spots[@spot_bounds.at(place / 2)..@spot_bounds.at(place / 2 + 1)]
 }
 
 pub fn Block.renumber(edit self, new_ids: [EventId]) {
@@ -163,9 +166,7 @@ inline fn Bitmaps.place_of(self, event: EventId, block: Size) -> Place? {
 // Passes an event's tile to `visit`, by way of `spare` if it isn't kept whole.
 inline fn Bitmaps.with_tile(self, event: EventId, block: Size, edit spare: Tile, visit: fn(Tile)) {
   place = @place_of(event, block)
-  if place is some(odd) and odd % 2 == 1 {
-    tiles.unpack(@blocks[block].packed[Int(odd / 2) * packed_unit..], edit spare)
-  }
+  if place is some(odd) and odd % 2 == 1 { tiles.unpack(@blocks[block].spots_at(odd), edit spare) }
 
   visit(match place {
     none => empty_tile
@@ -175,13 +176,13 @@ inline fn Bitmaps.with_tile(self, event: EventId, block: Size, edit spare: Tile,
 }
 
 inline fn Bitmaps.prefetch(self, event: EventId, block: Size) {
+  @pieces.prefetch(@bounds[event] + block + 2)
   place = @place_of(event, block) else return
   if place % 2 == 0 {
     @blocks[block].whole.prefetch(place / 2)
   } else {
-    for line in 0..3 {
-      @blocks[block].packed.prefetch(Int(place / 2) * packed_unit + 64 * line)
-    }
+    start = @blocks[block].spot_bounds.at(place / 2)
+    for ahead in [0, 32, 64] { @blocks[block].spots.prefetch(start + ahead) }
   }
 }
 
@@ -265,7 +266,7 @@ pub simd fn Bitmaps.count(
     runs[runs.size - 1].end = index + 1
   }
 
-  var members = List.filled(groups.size, empty_tile)
+  var members = List.filled(groups.size, empty_tile), transposed = Transposed.new()
   var allowed: Tile = [0xff; tile_bytes], spare = empty_tile
   for block in first_block..end_block {
     if runs.is_empty() { break }
@@ -288,11 +289,21 @@ pub simd fn Bitmaps.count(
       }
     }
 
+    is_transposed = groups.size <= tiles.most_transposed and users.sum() >= fewest_for_transposing
+    if is_transposed { transposed.fill(members) }
     for edit run in runs {
       @prefetch(run.event, block + 1)
-      if @place_of(run.event, block) is none { continue }
+      place = @place_of(run.event, block) else continue
+      edit own = counts[run.start..run.end]
+      if is_transposed and place % 2 == 1 {
+        found = transposed.count(@blocks[block].spots_at(place))
+        run.end = run.start + add_to_counts(edit own, edit users, group => Int(found[group]))
+        continue
+      }
+
       @with_tile(run.event, block, edit spare, tile => {
-        run.end = run.start + count_tile(tile, members, edit counts[run.start..run.end], edit users)
+        run.end = run.start
+          + add_to_counts(edit own, edit users, group => tiles.count_common(tile, members[group]))
       })
     }
 
@@ -308,17 +319,16 @@ pub simd fn Bitmaps.count(
   counts.truncate(kept)
 }
 
-// Adds a tile to its event's counts. Moves those that are still within their limits to the front,
+// Adds a block to an event's counts. Moves those that are still within their limits to the front,
 // and returns how many they are. users[group] is the number of those that the group has in all.
-inline fn count_tile(
-  tile: Tile,
-  members: [Tile],
+inline fn add_to_counts(
   edit counts: [Count],
   edit users: [Size],
+  found_in: fn(u32) -> Size,
 ) -> Size {
   var left = counts.size
   for index in reverse 0..counts.size {
-    counts[index].found += tiles.count_common(tile, members[counts[index].group])
+    counts[index].found += found_in(counts[index].group)
     if counts[index].found > counts[index].limit {
       users[counts[index].group] -= 1
       left -= 1

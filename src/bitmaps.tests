@@ -56,6 +56,29 @@ test "counts agree with the built-in Set" (seed: u32) {
     == a.intersection(b).intersection(c).difference(d).size
 }
 
+test "many counts at once agree with the same counts one at a time" {
+  var rng = random.new(1)
+  group_count = each(40, 64, 65)
+  bitmaps = bitmaps_of(List.filled_by(30, _ => random_positions(edit rng)))
+  groups = List<Group>.filled_by(group_count, n => if n % 9 == 0 { [] } else { [u32(n % 30)] })
+  var together = List.filled_by(30 * group_count, n => Count {
+    label: u32(n),
+    group: u32(n % group_count),
+    event: u32(n / group_count),
+    limit: if n % 8 == 0 { 30 } else { 9999 },
+  })
+
+  singly = together.flat_map(count => {
+    var alone: List<Count> = [count]
+    bitmaps.count(groups, 3, 0, block_count, edit alone)
+    alone
+  })
+
+  bitmaps.count(groups, 3, 0, block_count, edit together)
+  expect together.sorted_by(count => count.label) == singly
+  expect fewest_for_transposing < singly.size < 30 * group_count
+}
+
 test "every bit of every tile is counted once" {
   size = block_count * tile_bits
   step = each(1, 3, 61)
@@ -83,5 +106,5 @@ test "bitmaps are equal just if their positions are" (seed: u32, flipped: u16) {
 test "empty tiles take no room, and equal ones are kept once" {
   bitmaps = bitmaps_of([[0, 4095, 16_383], [0, 4095]])
   expect bitmaps.pieces.size == 3
-  expect bitmaps.blocks.map(block => block.packed.size) == [72, 0, 0, 72]
+  expect bitmaps.blocks.map(block => block.spots.size) == [2, 0, 0, 1]
 }

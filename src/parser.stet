@@ -14,7 +14,7 @@ pub const padding = pattern_bytes
 const fewest_phrase_bytes = 3
 
 // A step costs the same however few lanes are live, so the last few go on without it.
-const fewest_lanes = 5
+const fewest_lanes = 3
 
 // `drafts` has the playthroughs of the latest chunk, and `output` has their phrases, with gaps.
 pub type Parser {

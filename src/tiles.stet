@@ -76,42 +76,80 @@ pub inline fn each_position(tile: Tile, visit: fn(Size)) {
   }
 }
 
-// A packed tile has a bit for each of its bytes that isn't 0, and then just those bytes.
-const header_bytes = tile_bytes / 8
+// A packed tile lists its bits, in no order. Each is 64 times its place in a word, plus the word's
+// place in the tile, which makes it an index into a Transposed.
+pub type Spot = u16 where it < tile_bits
 
-pub inline fn packed_size(tile: Tile) -> Size {
-  var size = header_bytes
-  for page in 0..pages_per_tile { size += present_in(tile, page).count_ones() }
-  size
-}
-
-inline fn present_in(tile: Tile, page: Int) -> u64 {
-  masks.bitmask_x64(k => tile[page * page_bytes + k] != 0)
-}
-
-pub inline fn pack(tile: Tile, edit packed: [u8]) {
-  var next = header_bytes
-  for page in 0..pages_per_tile {
-    var present = present_in(tile, page)
-    packed.store_le64(8 * page, present)
-    while present != 0 {
-      packed[next] = tile[page * page_bytes + masks.first_set_bit(present)]
+// Takes the lowest bit of every word at a time, which needs few branches.
+pub inline fn pack(tile: Tile, edit spots: [Spot]) {
+  var left = [u64(0); tile_words], next: Size = 0
+  for k in 0..tile_words { left[k] = tile.load_le64(8 * k) }
+  while next < spots.size {
+    var words = masks.bitmask_x64(k => left[k] != 0)
+    if words == 0 { panic("there's a spot for each bit") }
+    while words != 0 {
+      word = masks.first_set_bit(words)
+      spots[next] = u16(tile_words * masks.first_set_bit(left[word]) + word)
       next += 1
-      present = masks.clear_first_set_bit(present)
+      words = masks.clear_first_set_bit(words)
     }
+
+    for k in 0..tile_words { left[k] &= left[k] -% 1 }
   }
 }
 
-// Other bytes may follow the packed tile.
-pub inline fn unpack(packed: [u8], edit tile: Tile) {
+pub inline fn unpack(spots: [Spot], edit tile: Tile) {
   for k in 0..tile_bytes { tile[k] = 0 }
-  var next = header_bytes
-  for page in 0..pages_per_tile {
-    var present = packed.load_le64(8 * page)
-    while present != 0 {
-      tile[page * page_bytes + masks.first_set_bit(present)] = packed[next]
-      next += 1
-      present = masks.clear_first_set_bit(present)
+  for spot in spots {
+    (word, bit) = (Int(spot % tile_words), Int(spot / tile_words))
+    tile.store_le64(8 * word, tile.load_le64(8 * word) | (u64(1) << bit))
+  }
+}
+
+// Up to 64 tiles, with a word for each spot, in which bit n says whether tile n has it.
+pub type Transposed { words: List<u64> } where words.size == tile_bits
+pub const most_transposed = 64
+
+pub fn Transposed.new() -> Transposed { Transposed { words: List.filled(tile_bits, 0) } }
+
+// Treats the same word of each tile as a square of bits, and swaps ever smaller corners of those.
+pub simd fn Transposed.fill(edit self, all: [Tile]) {
+  require all.size <= most_transposed
+
+  for number, tile in all {
+    edit row = @words[number * tile_words..][..tile_words]
+    for k in 0..tile_words { row[k] = tile.load_le64(8 * k) }
+  }
+
+  @words[all.size * tile_words..].fill(0)
+  for step in [32, 16, 8, 4, 2, 1] {
+    low_halves = u64.max_value() / ((u64(1) << step) + 1)
+    for start in 0..tile_bits by 2 * step * tile_words {
+      @words[start..start + 2 * step * tile_words].edit_split(
+        step * tile_words,
+        (edit top, edit bottom) => {
+          for k in 0..step * tile_words {
+            swapped = ((top[k] >> step) ^ bottom[k]) & low_halves
+            top[k] ^= swapped <<% step
+            bottom[k] ^= swapped
+          }
+        },
+      )
     }
   }
+}
+
+// Returns how many of the spots each tile has.
+pub inline fn Transposed.count(self, spots: [Spot]) -> [u8; most_transposed] {
+  require spots.size <= u8.max_value()
+
+  var counts = [u8(0); most_transposed]
+  for spot in spots {
+    holders = @words[spot]
+    for k in 0..most_transposed {
+      counts[k] +%= if ((holders >> k) & 1) != 0 { 1 } else { 0 }
+    }
+  }
+
+  counts
 }
