@@ -57,6 +57,6 @@ test "phrases with wide numbers are marked like any others" {
 test "only a broken playthrough's id is kept, with its phrases up to the last failure" {
   all = archive_of("r1 @a\nr2 @a !x @b !y @c +d\nr3 @b").playthroughs
   expect all.batches[0].ids == "r2".bytes and all.batches[0].phrases.count() == 4
-  run = all.get(Row { batch: 0, index: 1 })
+  run = all.get(Row { batch: 0, index: 0 })
   expect (run.line, run.passage_count, run.event_count, run.events.size) == (2, 3, 6, 4)
 }

@@ -197,23 +197,6 @@ pub simd fn Bitmaps.each_position(self, event: EventId, visit: fn(Size)) {
   }
 }
 
-// Returns how many positions have any of the events.
-pub simd fn Bitmaps.count_any(self, events: [EventId]) -> Size {
-  var union = List.filled(@blocks.size, empty_tile), spare = empty_tile, total: Size = 0
-  for event in events {
-    for piece in @pieces_of(event) {
-      edit into = union[piece.block]
-      @prefetch(event, piece.block + 1)
-      @with_tile(event, piece.block, edit spare, tile => {
-        for k in 0..tile_bytes { into[k] |= tile[k] }
-      })
-    }
-  }
-
-  for tile in union { total += tiles.count(tile) }
-  total
-}
-
 // Adds the number of positions that events[row] and events[column] share in some blocks to
 // cells[row * column_count + column], for each column up to the row.
 pub simd fn Bitmaps.count_overlaps(

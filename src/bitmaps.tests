@@ -49,7 +49,6 @@ test "counts agree with the built-in Set" (seed: u32) {
   bitmaps.each_position(0, position => visited.push(position))
   expect visited == lists[0]
   expect bitmaps.sizes == [a.size, b.size, c.size, d.size]
-  expect bitmaps.count_any([0, 2]) == a.union(c).size
   expect bitmaps.count_up_to([1], none, a.size) == a.intersection(b).size
   expect bitmaps.count_up_to([0], 3, a.size) == a.difference(d).size
   expect bitmaps.count_up_to([1, 2], 3, a.size)

@@ -37,10 +37,9 @@ fn main() -> u8 {
     }
   }
 
-  bugs = archive.bugs
-  diagnoses = parallel.map(bugs, bug => diagnose(archive, bug, options.top, options.beam))
+  diagnoses = parallel.map(archive.bugs, bug => diagnose(archive, bug, options.top, options.beam))
   io.with_stdout(print => {
-    print(report.summary(archive, bugs))
+    print(report.summary(archive))
     for diagnosis in diagnoses { print(report.section(archive, diagnosis)) }
   }) catch e {
     return report_error(3, "the report is incomplete: {e}")

@@ -1,17 +1,21 @@
-// What's kept of each playthrough besides its bits in the bitmaps. For a broken one, that includes
-// its id and its phrases up to its last failure, since their order matters.
+// What's kept of the broken playthroughs besides their bits in the bitmaps: their ids and lengths,
+// and their phrases up to the last failure, since the order of those matters.
 import ./events { EventId }
 import ./numbers { Numbers }
 import ./tiles { tile_bits }
 
-// The playthroughs of one chunk of the log. `book` is the number of the shard that read it, which
-// had read `first_position` playthroughs before. Its lines count from 0. Each list of bounds has a
-// 0, and then where each playthrough ends.
+// One chunk of the log, which has `size` playthroughs. `book` is the number of the shard that read
+// it, which had read `first_position` playthroughs before.
+//
+// The lists from `lines` on are for the broken ones only. Lines count from 0. Each list of bounds
+// has a 0, and then where each playthrough ends.
 pub data Batch {
   book: Size,
   first_position: Size,
   first_line: Size = 1,
   line_count: Size,
+  size: Size,
+  broken: List<BrokenBits>,
   lines: Numbers,
   ids: List<u8>,
   id_bounds: Numbers,
@@ -21,7 +25,8 @@ pub data Batch {
   event_counts: Numbers,
 }
 
-pub inline fn Batch.size(self) -> Size { @lines.count() }
+// Says which of 64 playthroughs are broken, and how many of the batch's earlier ones are.
+pub data BrokenBits { bits: u64, earlier: u32 }
 
 // The events of each of a shard's phrases.
 pub data Book { bounds: List<Size> = [0], events: List<EventId> = [] }
@@ -32,7 +37,7 @@ pub inline fn Book.events_of(self, phrase: Size) -> [EventId] {
   @events[@bounds[phrase]..@bounds[phrase + 1]]
 }
 
-// Where a playthrough is kept.
+// Where a broken playthrough is kept.
 pub data Row { batch: u32, index: u32 }
 
 // The counts are for all of it, but `events` ends with its last failure.
@@ -55,24 +60,29 @@ pub type Playthroughs {
 }
 
 pub fn Playthroughs.new(take books: List<Book>, take all: List<Batch>) -> Playthroughs {
-  var batches = all.into_filtered(batch => batch.size() > 0), starts = List<Size>(), end: Size = 0
+  var batches = all.into_filtered(batch => batch.size > 0), starts = List<Size>(), end: Size = 0
   batches.sort_by(batch => (batch.book, batch.first_position))
   for batch in batches {
     if batch.first_position == 0 { end = end.round_up(tile_bits) }
     starts.push(end)
-    end += batch.size()
+    end += batch.size
   }
 
   starts.push(end)
-  size = batches.sum(batch => batch.size())
+  size = batches.sum(batch => batch.size)
   Playthroughs { books, batches, size, starts }
 }
 
-// Searches forward from a batch that isn't past the position.
+pub fn Playthroughs.broken_count(self) -> Size { @batches.sum(batch => batch.lines.count()) }
+
+// Finds a broken playthrough, by searching forward from a batch that isn't past it.
 pub inline fn Playthroughs.row_at(self, position: Size, from_batch: u32) -> Row {
   var batch = from_batch
   while @starts[batch + 1] <= position { batch += 1 }
-  Row { batch, index: u32(position - @starts[batch]) }
+  offset = u64(position - @starts[batch])
+  broken = @batches[batch].broken[Int(offset / 64)]
+  below = broken.bits & ((u64(1) << (offset % 64)) - 1)
+  Row { batch, index: broken.earlier + u32(below.count_ones()) }
 }
 
 // For a loop that's about to read these rows' phrases. Their bounds have to arrive first.

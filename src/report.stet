@@ -9,9 +9,10 @@ import ./timeline
 const line_width = 100
 const indent = "     "
 
-pub fn summary(archive: Archive, bugs: [EventId]) -> Text {
+pub fn summary(archive: Archive) -> Text {
   total = counted(archive.playthroughs.size, "playthrough")
-  "{total}, {archive.bitmaps.count_any(bugs).with_commas()} broken, {counted(bugs.size, "bug")}\n"
+  broken = archive.playthroughs.broken_count().with_commas()
+  "{total}, {broken} broken, {counted(archive.bugs.size, "bug")}\n"
 }
 
 pub fn section(archive: Archive, diagnosis: Diagnosis) -> Text {

@@ -2,15 +2,18 @@
 import ./bitmaps { Block }
 import ./events { Vocabulary }
 import ./numbers { Numbers }
-import ./parser { Parser }
+import ./parser { Draft, Parser }
 import ./phrases { PhraseId }
-import ./playthroughs { Batch, Book }
+import ./playthroughs { Batch, Book, BrokenBits }
 import ./tiling { Tiler }
 
 pub type Shard {
   pub readonly number: Size,
   parser: Parser,
   tiler: Tiler,
+
+  // These are reused from chunk to chunk.
+  broken: List<Draft> = [],
   kept: List<PhraseId> = [],
 }
 
@@ -21,21 +24,32 @@ pub fn Shard.new(number: Size) -> Shard {
 // Parses a chunk and adds its playthroughs to the bitmaps. Returns what else is needed of them.
 pub simd fn Shard.add(edit self, text: [u8]) -> Batch {
   line_count = @parser.parse(text)
-  (drafts, output) = (@parser.drafts[..], @parser.output[..])
+  output = @parser.output[..]
   first_position = @tiler.size
 
-  var ids = List<u8>(), id_bounds = List<Size>.filled(drafts.size + 1, 0)
-  var phrase_bounds = List<Size>.filled(drafts.size + 1, 0)
-  ids.reserve_exact(drafts.sum(draft => Int(draft.is_broken()) * (draft.id_end - draft.id_start)))
-  @kept.clear()
-  for index, draft in drafts {
+  var broken = List<BrokenBits>()
+  @broken.clear()
+  for index, draft in @parser.drafts {
     @tiler.add(@parser.book.contents, output[draft.start..draft.end], id => Int(id), none)
-    if draft.is_broken() {
-      ids.extend(text[draft.id_start..draft.id_end])
-      @kept.extend(output[draft.start..draft.failures_end])
+    if index % 64 == 0 {
+      broken.push(BrokenBits { bits: 0, earlier: u32(@broken.size) })
     }
 
+    if draft.is_broken() {
+      broken[index / 64].bits |= u64(1) << (index % 64)
+      @broken.push(draft)
+    }
+  }
+
+  drafts = @broken[..]
+  var ids = List<u8>(), id_bounds = List<Size>.filled(drafts.size + 1, 0)
+  var phrase_bounds = List<Size>.filled(drafts.size + 1, 0)
+  ids.reserve_exact(drafts.sum(draft => draft.id_end - draft.id_start))
+  @kept.clear()
+  for index, draft in drafts {
+    ids.extend(text[draft.id_start..draft.id_end])
     id_bounds[index + 1] = ids.size
+    @kept.extend(output[draft.start..draft.failures_end])
     phrase_bounds[index + 1] = @kept.size
   }
 
@@ -43,6 +57,8 @@ pub simd fn Shard.add(edit self, text: [u8]) -> Batch {
     book: @number,
     first_position,
     line_count,
+    size: @parser.drafts.size,
+    broken,
     lines: Numbers.of(drafts, draft => draft.line),
     ids,
     id_bounds: Numbers.of(id_bounds, bound => bound),
