@@ -94,23 +94,29 @@ pub inline fn Playthroughs.prefetch_phrases(self, rows: [Row]) {
   for ahead in [0, 31] { batch.phrases.prefetch(start + ahead) }
 }
 
-pub inline fn Playthroughs.passage_count(self, row: Row) -> Size {
+pub fn Playthroughs.passage_count(self, row: Row) -> Size {
   @batches[row.batch].passage_counts.at(row.index)
 }
 
-pub inline fn Playthroughs.event_count(self, row: Row) -> Size {
-  @batches[row.batch].event_counts.at(row.index)
-}
+// What examples are compared by. The counts are for the whole playthrough.
+pub data Length { passage_count: Size, event_count: Size, line: Int }
 
-pub inline fn Playthroughs.line(self, row: Row) -> Int {
-  @batches[row.batch].first_line + @batches[row.batch].lines.at(row.index)
+pub fn Playthroughs.length(self, row: Row) -> Length {
+  claim result.passage_count == @passage_count(row)
+
+  batch = @batches[row.batch]
+  Length {
+    passage_count: @passage_count(row),
+    event_count: batch.event_counts.at(row.index),
+    line: batch.first_line + batch.lines.at(row.index),
+  }
 }
 
 // Ends with its last failure.
 pub fn Playthroughs.events(self, row: Row) -> List<EventId> {
   batch = @batches[row.batch]
   var events = List<EventId>()
-  events.reserve(@event_count(row))
+  events.reserve(batch.event_counts.at(row.index))
   for at in batch.phrase_bounds.at(row.index)..batch.phrase_bounds.at(row.index + 1) {
     for event in @books[batch.book].events_of(batch.phrases.at(at)) { events.push(event) }
   }
@@ -120,11 +126,12 @@ pub fn Playthroughs.events(self, row: Row) -> List<EventId> {
 
 pub fn Playthroughs.get(self, row: Row) -> Playthrough {
   batch = @batches[row.batch]
+  Length { passage_count, event_count, line } = @length(row)
   Playthrough {
     id: batch.ids[batch.id_bounds.at(row.index)..batch.id_bounds.at(row.index + 1)].utf8_lossy(),
-    line: @line(row),
-    passage_count: @passage_count(row),
-    event_count: @event_count(row),
+    line,
+    passage_count,
+    event_count,
     events: @events(row),
   }
 }

@@ -1,6 +1,6 @@
 // What came before a failure, and which playthrough shows it best.
 import ./events { EventId }
-import ./playthroughs { Playthroughs, Row }
+import ./playthroughs { Length, Playthroughs, Row }
 
 // Returns the events before the check first failed. Only these can be blamed for it.
 pub fn lead_up(events: [EventId], check: EventId) -> [EventId] {
@@ -13,28 +13,52 @@ pub fn lead_up(events: [EventId], check: EventId) -> [EventId] {
 // The playthroughs that fail a check. `short` has those of them with at most `few_passages`, among
 // which there's usually an example.
 pub type Candidates { all: read Playthroughs, rows: [Row], few_passages: Size, short: List<Row> }
+  claim every row in @short { @rows.has(row) and @all.passage_count(row) <= @few_passages }
+  claim every row in @rows {
+    if @all.passage_count(row) <= @few_passages { @short.has(row) }
+  }
 
-// Takes the limit from the shortest of a sample, so that it keeps about one in this many.
-const sample_step = 64
+// The limit is the shortest of this many, so it keeps about one in this many.
+const sample_size = 64
 
 pub fn Candidates.new(all: Playthroughs, rows: [Row]) -> Candidates {
-  few_passages = rows.first_items(sample_step).map(row => all.passage_count(row)).min() else 0
-  Candidates {
-    all,
-    rows,
-    few_passages,
-    short: rows.filter(row => all.passage_count(row) <= few_passages),
+  claim result.rows == rows and identical(result.all, all)
+
+  few_passages = rows.first_items(sample_size).map(row => all.passage_count(row)).min() else 0
+  var short = List<Row>()
+  for row in rows {
+    if all.passage_count(row) <= few_passages { short.push(row) }
   }
+
+  Candidates { all, rows, few_passages, short }
 }
 
+// Returns the shortest one that shows the conditions leading up to the failure, and the first in
+// the log of those that tie.
 pub fn Candidates.shortest_example(self, check: EventId, conditions: [EventId]) -> Row? {
-  shortest_example(@all, @short, check, conditions)
-    else shortest_example(@all, @rows, check, conditions)
+  claim if result is some(best) {
+    @rows.has(best) and shows(@all.events(best), check, conditions)
+  }
+
+  claim every other in @rows {
+    if shows(@all.events(other), check, conditions) {
+      result is some(best) and not beats(@all, other, best)
+    }
+  }
+
+  found = shortest_among(@all, @short, check, conditions)
+    else return shortest_among(@all, @rows, check, conditions)
+
+  // Every candidate that was left out has more passages than this one.
+  prove @all.passage_count(found) <= @few_passages
+  prove every other in @rows {
+    @short.has(other) or @all.passage_count(other) > @few_passages
+  }
+
+  found
 }
 
-// Returns the shortest of the candidates that shows the conditions leading up to the failure, and
-// the first in the log of those that tie. All of the candidates fail the check.
-pub fn shortest_example(
+fn shortest_among(
   all: Playthroughs,
   candidates: [Row],
   check: EventId,
@@ -46,14 +70,17 @@ pub fn shortest_example(
 
   claim every other in candidates {
     if shows(all.events(other), check, conditions) {
-      result is some(best) and not is_shorter(all, other, best)
+      result is some(best) and not beats(all, other, best)
     }
   }
 
   var shortest: Row? = none
   for candidate in candidates {
     // Comparing lengths first saves reading most of the playthroughs.
-    if shortest is some(best) and not is_shorter(all, candidate, best) { continue }
+    if shortest is some(best) and not is_shorter(all.length(candidate), all.length(best)) {
+      continue
+    }
+
     if has_before_failure(all.events(candidate), check, conditions) { shortest = candidate }
   }
 
@@ -67,17 +94,19 @@ fn has_before_failure(events: [EventId], check: EventId, conditions: [EventId]) 
   conditions.all(condition => before.has(condition))
 }
 
-inline fn is_shorter(all: Playthroughs, a: Row, b: Row) -> Bool {
+fn is_shorter(a: Length, b: Length) -> Bool {
   claim result
-    == ((all.passage_count(a), all.event_count(a), all.line(a))
-      < (all.passage_count(b), all.event_count(b), all.line(b)))
+    == ((a.passage_count, a.event_count, a.line) < (b.passage_count, b.event_count, b.line))
 
-  if all.passage_count(a) != all.passage_count(b) {
-    return all.passage_count(a) < all.passage_count(b)
-  }
+  if a.passage_count != b.passage_count { return a.passage_count < b.passage_count }
+  if a.event_count != b.event_count { return a.event_count < b.event_count }
+  a.line < b.line
+}
 
-  if all.event_count(a) != all.event_count(b) { return all.event_count(a) < all.event_count(b) }
-  all.line(a) < all.line(b)
+// The first has fewer passages, or else fewer events, or else an earlier line.
+spec fn beats(all: Playthroughs, a: Row, b: Row) -> Bool {
+  all.passage_count(a) < all.passage_count(b)
+    or (all.passage_count(a) == all.passage_count(b) and is_shorter(all.length(a), all.length(b)))
 }
 
 // The playthrough fails the check, and each condition happened before it first did.

@@ -20,3 +20,9 @@ test "length is passages, then all events, and then the earlier line wins" {
   expect example_in("goes_on +x !bug @a @b\nends +x @a !bug") == "ends"
   expect example_in("more +x +y @a !bug\nfirst +x @a !bug\nsecond +x @b !bug") == "first"
 }
+
+test "the example needn't be one of the short playthroughs, or in their sample" {
+  others = "without !bug\n".repeat(sample_size)
+  expect example_in("long +x @a @b !bug\n{others}shorter +x @a !bug") == "shorter"
+  expect example_in("{"long +x @a !bug\n".repeat(sample_size)}last +x !bug") == "last"
+}
