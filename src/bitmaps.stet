@@ -3,7 +3,8 @@ import ./events { EventId }
 import ./numbers { Numbers }
 import ./tiles { Spot, Tile, Transposed, empty_tile, tile_bits, tile_bytes }
 
-// A tile with fewer positions than this is kept packed, which takes less room.
+// A tile with fewer positions than this is kept packed, which takes less room. A packed tile's
+// counts have to fit in a byte.
 const fewest_unpacked = 128
 
 // With fewer counts than this, transposing their groups costs more than it saves.

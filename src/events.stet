@@ -13,7 +13,7 @@ pub type EventId = u32
 
 // Gives each distinct word of a log a number, in the order that they were first seen.
 //
-// Every word of the log is looked up here, so this is a hash table made for short words. It hashes
+// A word is looked up whenever no lane guesses it, so the table is made for short words. It hashes
 // and compares them as four numbers, with no loop over their bytes. A slot has one more than a
 // word's number, or 0 if it's empty. There's a power of two of them, and most are empty.
 pub type Vocabulary { slots: List<u32>, entries: List<Entry>, bytes: List<u8> }

@@ -127,7 +127,7 @@ inline fn Team.hash(edit self, text: [u8]) {
   for lane in 0..team_size {
     word = first_word(text[@at[lane]..@at[lane] + pattern_bytes][..hashed_bytes])
     for k in 0..4 { words[4 * lane + k] = word[k] }
-    text.prefetch(@at[lane] + 2 * pattern_bytes)
+    text.prefetch(@at[lane] + 3 * pattern_bytes)
   }
 
   for n in 0..team_size {

@@ -6,7 +6,7 @@ import ./trials { Outcome, Trials }
 
 // This many seeds are tried with this many suspects at once, which bounds the memory that it takes.
 const bundle_size = 64
-const extras_at_once = 2048
+const extras_at_once = 512
 
 // How many findings of each size are kept, and then extended.
 pub type Width = Int where it >= 1
@@ -35,13 +35,8 @@ fn ranked_singles(evidence: Evidence, top: Width, width: Width) -> List<Finding>
     evidence.suspects.size,
     id => single_of(evidence, id, evidence.suspects[id].at_worst()),
   )
-  risky = singles.filter_map(finding => if scoring.raises_risk(finding.tally, evidence.total) {
-    finding.score
-  } else {
-    none
-  })
-
-  needed = min(nth_highest(singles.map(finding => finding.score), width), nth_highest(risky, top))
+  risky = singles.filter(finding => scoring.raises_risk(finding.tally, evidence.total))
+  needed = min(nth_best_score(singles, width), nth_best_score(risky, top))
 
   var trials = Trials.new(evidence)
   trials.add_seed([])
@@ -66,8 +61,9 @@ fn single_of(evidence: Evidence, id: SuspectId, tally: Tally) -> Finding {
 }
 
 // Returns 0 if there are fewer than n.
-fn nth_highest(scores: [Score], n: Width) -> Score {
-  if scores.size < n { 0 } else { scores.sorted()[scores.size - n] }
+fn nth_best_score(findings: [Finding], n: Width) -> Score {
+  if findings.size < n { return 0 }
+  findings.map(finding => finding.score).sorted()[findings.size - n]
 }
 
 // Returns the best combinations of a seed and one more condition, among those that score higher

@@ -8,7 +8,7 @@ const strip_bits = 64
 const strip_count = page_bits / strip_bits
 const not_met = u32.max_value()
 
-// It sets a bit for each phrase and not for each event, and works out the events' tiles from the
+// Sets a bit for each phrase and not for each event, and works out the events' tiles from the
 // phrases' when a block is full. Each 64 playthroughs have a *strip*, with a word for each phrase,
 // which is small enough to stay in the nearest cache.
 //

@@ -19,7 +19,7 @@ pub type Trials {
   next_block: Size = 0,
 }
 
-// The first one in this many blocks show which trials are promising.
+// The first 32nd of the blocks shows which trials are promising.
 const sample_ratio = 32
 
 pub fn Trials.new(evidence: Evidence) -> Trials { Trials { evidence } }
@@ -115,13 +115,8 @@ pub fn Trials.finish(edit self) -> List<Outcome> {
 
 fn Trials.outcomes(self, take begun: List<Count>) -> List<Outcome> {
   var counts = begun
-  @evidence.whole.count(
-    @groups,
-    @evidence.check,
-    @next_block,
-    @evidence.whole.block_count(),
-    edit counts,
-  )
+  whole = @evidence.whole
+  whole.count(@groups, @evidence.check, @next_block, whole.block_count(), edit counts)
   counts.map(count => {
     trial = @all[count.label]
     Outcome {
