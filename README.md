@@ -48,27 +48,35 @@ Blank lines, and those that begin with `#`, are skipped.
   that meet the explanation.
 
 ## Speed
-Each event has a bitmap of playthroughs, in pages of 512 bits, with the empty pages left out. With
-AVX-512, a page is counted by one vector instruction. Other x86 processors count it 64 bits at a
-time. These times are for a million playthroughs of about 120 events each (1.6 GB, with 3,000
-distinct events), on four cores with AVX-512.
+- **Loading.** Each core reads its own chunks of the file, and learns the runs of words that keep
+  coming together, such as a scene's. It recognizes one by a single vector compare, on 24 lines at
+  once.
+- **Counting.** Each event has a bitmap of playthroughs, in tiles of 4,096 bits. Empty tiles are left
+  out, equal ones are kept once, and sparse ones are kept as lists. With AVX-512, 512 bits are
+  counted by one vector instruction. Other x86 processors count them 64 at a time.
 
-| Failures | Time | Memory |
+These times are for playthroughs of about 120 events, in a file that's in the system's cache, on four
+shared cores with AVX-512. They vary by a third from run to run.
+
+| Log | Time | Memory |
 |-|-|-|
-| 4 bugs, in 15% of playthroughs (the log from `test/million.py --log`) | 1.2 s | 0.6 GB |
-| 8 more bugs, each in 60% of playthroughs | 5 s | 2.5 GB |
-| 1,000 more bugs that have no cause, so the search can rule out little | 20 s | 0.8 GB |
+| A million playthroughs of a branching story, with 40 bugs (1.7 GB, from `bench/nightly.py`) | 0.4 s | 215 MB |
+| The same, without AVX-512 | 0.5 s | 220 MB |
+| The same, from a pipe | 1.1 s | 220 MB |
+| A million whose events form no scenes, with 4 bugs (from `test/million.py --log`) | 0.6 s | 275 MB |
+| 200,000 of those, with 1,000 more bugs that have no cause, so the search can rule out little | 5 s | 160 MB |
 
-Memory grows with the number of distinct events, by up to 133 KB each for a million playthroughs,
-and with the broken playthroughs, which are kept whole.
+Memory grows with the number of distinct events, by up to 130 KB each for a million playthroughs,
+and with the broken playthroughs, which are kept as far as their last failure.
 
 ## What's proved, and what's tested
 Proved, for every input:
-- The part of a playthrough that's taken as its lead-up ends just before its first failure of the
-  check.
+- The part of an example that's taken as its lead-up ends just before its first failure of the
+  check. The bitmaps make that cut in other code, which is only tested.
 - The example that's picked from a bug's failing playthroughs meets every condition before its first
-  failure, and none of them that does so is shorter. Parsing and listing those playthroughs,
-  counting their passages, and printing the example are only tested.
+  failure, and none of them that does so is shorter. Of equals, it's the earliest. Parsing, storing
+  and listing those playthroughs, counting their passages and lines, and printing the example are
+  only tested.
 - Given the counts, the score is exactly the formula's, rounded down. It's 0 with no failing
   playthroughs, and 1 only if it has all of them and no passing ones.
 - The limit at which a count gives up is exact: a tally is within it just if it reaches the score
@@ -79,6 +87,8 @@ on a million playthroughs:
 - Every passing and failing count is exact, and leaves out what followed the failure.
 - The ranking is that of a search with no shortcuts, and each condition improves the score.
 - The vector code and the hash table agree with plain versions.
+- The parser finds the same words as a plain split, whatever it has learned, and no line is lost or
+  repeated where one core's chunk ends and another's begins.
 
 It's also tested that an invalid line or a failed read gives no report. On every run, the program
 checks that a playthrough really meets each explanation that the bitmaps found, and stops if not.
