@@ -46,16 +46,16 @@ def new_check(number, seen_by, sample_size):
     kind = ["pair", "flaky", "triple", "unset", "pair", "random"][number % 6]
     if kind == "flaky":
         rate = min(rate, 0.04)
+    words_by = [sorted(seen.keys() - {""}) for seen in seen_by]
     while True:
         choice = rng.randrange(6, CHOICES)
-        seen = seen_by[choice]
-        words = sorted(seen.keys() - {""})
+        seen, words = seen_by[choice], words_by[choice]
         needed = rng.sample(words, {"triple": 3, "unset": 1, "random": 0}.get(kind, 2))
         unset = rng.choice([word for word in words if word[0] == "+"]) if kind == "unset" else None
         met = seen[""] & ~seen.get(unset, 0)
         for word in needed:
             met &= seen[word]
-        share = bin(met).count("1") / sample_size
+        share = met.bit_count() / sample_size
         chance = rate / share if kind == "random" else 0.1 if kind == "flaky" else 1
         if 0.85 * rate < share * chance < 1.1 * rate:
             return choice, new_word("!"), set(needed), unset, chance
