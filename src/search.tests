@@ -60,6 +60,28 @@ test "the ranking matches a plain search" (seed: u32, line_count: u8, width: u8)
   expect_plain_ranking(random_log(seed, line_count % 64), 1 + width % 12)
 }
 
+// With one check, the overlap table has room for only some of these events. Any of them may come
+// after the failure, so the bounds on a suspect's tally are loose.
+fn log_with_late_events(seed: u32, line_count: Size) -> Text {
+  var rng = random.new(seed), log = ""
+  for _ in 0..line_count {
+    var words = List.filled_by(rng.below(16), _ => "@{rng.below(18)}")
+    if rng.below(2) == 0 { words.insert(rng.below(words.size + 1), "!bug") }
+    log.add("r {words.join(" ")}\n")
+  }
+
+  log
+}
+
+test "the ranking matches a plain search, with suspects beyond the overlap table" (
+  seed: u32,
+  line_count: u8,
+  width: u8,
+) {
+  set_time_limit(120s)
+  expect_plain_ranking(log_with_late_events(seed, 8 + line_count % 24), 1 + width % 4)
+}
+
 test "every seed is extended, in a beam of more than one bundle" {
   count = bundle_size + 6
   log = List.filled_by(count, i => "r +a{i} @b{i} !bug\nr +a{i}\nr @b{i}").join("\n")

@@ -1,0 +1,146 @@
+#!/usr/bin/env python3
+"""Compares $PROGRAM's whole ranking with that of a search that counts every combination in full.
+
+The logs are past each size at which the search works differently. With --log, it only prints the
+widest of them.
+"""
+import itertools
+import math
+import os
+import random
+import re
+import subprocess
+import sys
+
+# The sizes in src/ that the logs have to exceed.
+TABLE_EVENTS, TABLE_CHECKS = 192, 64
+SEEDS_AT_ONCE, SUSPECTS_AT_ONCE = 64, 512
+LINES_PER_SAMPLED_BLOCK = 32 * 4096
+
+
+def story(line_count, event_count, check_count):
+    """Returns each playthrough's words. They're shuffled, so many come too late to be blamed."""
+    rng = random.Random(event_count)
+    events = [f"{'@@+'[n % 3]}e{n}" for n in range(event_count)]
+    weights = list(itertools.accumulate(1 / (n + 3) for n in range(event_count)))
+    causes = [set(rng.sample(events[:30], n % 4)) for n in range(check_count)]
+    runs = []
+    for _ in range(line_count):
+        words = rng.choices(events, cum_weights=weights, k=rng.randrange(10 + event_count // 6))
+        seen = set(words)
+        for number, cause in enumerate(causes):
+            if cause <= seen and rng.random() < (0.02, 0.1, 0.5, 1)[len(cause)]:
+                words.insert(rng.randint(len(words) // 2, len(words)), f"!c{number}")
+        runs.append(" ".join(words).replace("@e10", "+twin @e10").split())
+    return runs
+
+
+def log_of(runs):
+    return "".join(f"r {' '.join(words)}\n" for words in runs)
+
+
+def bits_by_word(runs):
+    """Returns a number for each word, with a bit for each run that has it."""
+    rows = {word: bytearray(len(runs) // 8 + 1) for word in set().union(*runs)}
+    for index, words in enumerate(runs):
+        for word in words:
+            rows[word][index // 8] |= 1 << index % 8
+    return {word: int.from_bytes(row, "little") for word, row in rows.items()}
+
+
+class Bug:
+    def __init__(self, runs, whole, check):
+        lead_ups = [words[: words.index(check)] for words in runs if check in words]
+        self.failing, self.passing = len(lead_ups), len(runs) - len(lead_ups)
+
+        # Of the words that count in the same runs, only the first is a suspect.
+        firsts = {}
+        for word, bits in sorted(bits_by_word(lead_ups).items()):
+            if word[0] != "!":
+                firsts.setdefault((bits, whole[word] & ~whole[check]), word)
+        self.suspects = {word: bits for bits, word in firsts.items()}
+
+    def row(self, words):
+        """Returns (-score, size, -failing, passing, words), so that the best sorts first."""
+        failing = passing = -1
+        for word in words:
+            failing &= self.suspects[word][0]
+            passing &= self.suspects[word][1]
+        failing, passing = failing.bit_count(), passing.bit_count()
+        score = failing and math.isqrt(10**8 * failing**2 // (self.failing * (failing + passing)))
+        return -score, len(words), -failing, passing, words
+
+    def beats_its_parts(self, row):
+        words = row[4]
+        parts = (part for n in range(1, len(words)) for part in itertools.combinations(words, n))
+        return all(row[0] < self.row(part)[0] for part in parts)
+
+    def ranking(self, beam):
+        rows = sorted(self.row((word,)) for word in self.suspects)
+        seeds = rows[:beam]
+        for _ in ("pairs", "triples"):
+            longer = {
+                tuple(sorted((*words, word)))
+                for *_, words in seeds
+                for word in self.suspects
+                if word not in words
+            }
+            useful = filter(self.beats_its_parts, sorted(map(self.row, longer)))
+            seeds = list(itertools.islice(useful, beam))
+            rows += seeds
+        return [
+            (words, -score, -failing, passing)
+            for score, _, failing, passing, words in sorted(rows)
+            if -failing * self.passing > passing * self.failing
+        ]
+
+
+def reported(beam, top):
+    """Returns each check's explanations, as (conditions, score, failing, passing)."""
+    command = [os.environ["PROGRAM"], "log", "--beam", str(beam), "--top", str(top)]
+    report, rankings = subprocess.check_output(command, text=True), {}
+    for section in re.split(r"\n(?=\w+: )", report)[1:]:
+        rows = re.findall(r"\d\. (.*)\n +score (\S+): (\S+) failing, (\S+) passing", section)
+        rankings["!" + section.split(":")[0]] = [
+            (
+                tuple(sorted(text.replace("visited ", "@").replace("set ", "+").split(" and "))),
+                *(int(re.sub("[.,]", "", number)) for number in numbers),
+            )
+            for text, *numbers in rows
+        ]
+    return rankings
+
+
+def compare(runs, beam, every_nth_bug=1):
+    """Returns the bugs that it compared, which begin with the rarest."""
+    with open("log", "w") as log:
+        log.write(log_of(runs))
+
+    # A short report lets the search rule out more, and the longest shows all that it found.
+    reports = {top: reported(beam, top) for top in (1, 3, 9999)}
+    whole = bits_by_word(runs)
+    checks = sorted((w for w in whole if w[0] == "!"), key=lambda w: (-whole[w].bit_count(), w))
+    bugs = {check: Bug(runs, whole, check) for check in checks[::-every_nth_bug]}
+    for check, bug in bugs.items():
+        expected = bug.ranking(beam)
+        for top, rankings in reports.items():
+            assert list(rankings) == checks
+            for found, plain in itertools.zip_longest(rankings[check], expected[:top]):
+                assert found == plain, f"{check}, --beam {beam} --top {top}: {found}, not {plain}"
+    return bugs.values()
+
+
+def main(wide):
+    bugs = compare(wide, beam=3)
+    assert len(bugs) > TABLE_CHECKS
+    assert all(len(bug.suspects) > max(TABLE_EVENTS, SUSPECTS_AT_ONCE) for bug in bugs)
+    compare(wide, beam=SEEDS_AT_ONCE, every_nth_bug=14)
+    compare(wide, beam=SEEDS_AT_ONCE + 30, every_nth_bug=23)
+    compare(story(LINES_PER_SAMPLED_BLOCK + 5000, 60, 4), beam=8)
+
+
+wide = story(9000, 700, 70)
+if sys.argv[1:] == ["--log"]:
+    sys.stdout.write(log_of(wide))
+else:
+    main(wide)
