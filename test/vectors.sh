@@ -1,0 +1,22 @@
+#!/bin/sh
+# $PROGRAM is a development build, which has no vector instructions. This makes the optimized
+# builds, with and without AVX-512, and compares their reports with its. On a processor that has no
+# AVX-512, both of them run the version without it.
+set -eu
+
+project=$(cd "$(dirname "$0")/.." && pwd)
+stet build "$project/src/main.stet" -o widest
+stet build "$project/src/main.stet" -o no_avx512 --no-avx512
+
+# One log has scenes for the parser to learn, and the other has many sparse tiles.
+python3 "$project/bench/nightly.py" 20000 > nightly
+python3 "$project/test/ranking.py" --log > wide
+
+for log in nightly wide "$project/samples/wedding.log"; do
+  "$PROGRAM" "$log" --top 200 > expected
+  grep -q ' score ' expected
+  for build in widest no_avx512; do
+    "./$build" "$log" --top 200 > "$build.report"
+    cmp expected "$build.report"
+  done
+done
