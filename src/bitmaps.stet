@@ -1,7 +1,7 @@
 // A set of playthroughs for each event, with a bit for each playthrough.
 import ./events { EventId }
 import ./numbers { Numbers }
-import ./tiles { Spot, Tile, Transposed, empty_tile, tile_bits, tile_bytes }
+import ./tiles { Spot, Tile, Transposed, empty_tile, tile_bits, tile_words }
 
 // A tile with fewer positions than this is kept packed, which takes less room. A packed tile's
 // counts have to fit in a byte.
@@ -135,7 +135,7 @@ pub simd fn Bitmaps.are_equal_without(self, a: EventId, b: EventId, excluded: Ev
     if @place_of(a, block) == @place_of(b, block) { continue }
     @with_tile(a, block, edit spare, tile => { odd = tile })
     @with_tile(b, block, edit spare, tile => {
-      for k in 0..tile_bytes { odd[k] ^= tile[k] }
+      for k in 0..tile_words { odd[k] ^= tile[k] }
     })
 
     @with_tile(excluded, block, edit spare, tile => tiles.remove(edit odd, tile))
@@ -251,24 +251,24 @@ pub simd fn Bitmaps.count(
   }
 
   var members = List.filled(groups.size, empty_tile), transposed = Transposed.new()
-  var allowed: Tile = [0xff; tile_bytes], spare = empty_tile
+  var allowed: Tile = [u64.max_value(); tile_words], spare = empty_tile
   for block in first_block..end_block {
     if runs.is_empty() { break }
     if excluded is some(event) {
       @prefetch(event, block + 1)
       @with_tile(event, block, edit spare, tile => {
-        for k in 0..tile_bytes { allowed[k] = ~tile[k] }
+        for k in 0..tile_words { allowed[k] = ~tile[k] }
       })
     }
 
     for number, group in groups {
       if users[number] == 0 { continue }
       edit into = members[number]
-      for k in 0..tile_bytes { into[k] = allowed[k] }
+      for k in 0..tile_words { into[k] = allowed[k] }
       for event in group {
         @prefetch(event, block + 1)
         @with_tile(event, block, edit spare, tile => {
-          for k in 0..tile_bytes { into[k] &= tile[k] }
+          for k in 0..tile_words { into[k] &= tile[k] }
         })
       }
     }

@@ -8,7 +8,7 @@ fn bitmaps_of(sets: [List<Int>]) -> Bitmaps {
     var owners = List<Owner>(), all = List.filled(sets.size, empty_tile)
     for event, positions in sets {
       for position in positions.filter(position => position / tile_bits == block) {
-        all[event][position % tile_bits / 8] |= u8(1) << (position % 8)
+        all[event][position % tile_bits / 64] |= u64(1) << (position % 64)
       }
 
       if all[event] != empty_tile { owners.push(Owner { event: u32(event), tile: u32(event) }) }

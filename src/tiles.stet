@@ -2,18 +2,17 @@
 import masks
 
 // A page is the size of a cache line, and of an AVX-512 vector.
-pub const page_bytes = 64
-pub const page_bits = 8 * page_bytes
+const page_words = 8
+pub const page_bits = 64 * page_words
 
 // A tile is long enough that adding up a vector's lanes is a small part of counting it, and short
 // enough that 64 of them stay in the nearest cache.
 pub const pages_per_tile = 8
-pub const tile_bytes = pages_per_tile * page_bytes
-pub const tile_bits = 8 * tile_bytes
-const tile_words = tile_bytes / 8
+pub const tile_words = pages_per_tile * page_words
+pub const tile_bits = 64 * tile_words
 
-pub type Tile = [u8; tile_bytes]
-pub const empty_tile: Tile = [0; tile_bytes]
+pub type Tile = [u64; tile_words]
+pub const empty_tile: Tile = [0; tile_words]
 
 pub inline fn count(tile: Tile) -> Size { count_common(tile, tile) }
 
@@ -22,8 +21,8 @@ pub inline fn count_common(a: Tile, b: Tile) -> Size {
   var sums = [u64(0); 8], total: u64 = 0
   for page in 0..pages_per_tile {
     for k in 0..8 {
-      at = page * page_bytes + 8 * k
-      sums[k] +%= u64.wrap((a.load_le64(at) & b.load_le64(at)).count_ones())
+      at = page * page_words + k
+      sums[k] +%= u64.wrap((a[at] & b[at]).count_ones())
     }
   }
 
@@ -33,19 +32,19 @@ pub inline fn count_common(a: Tile, b: Tile) -> Size {
 
 pub inline fn are_equal(a: Tile, b: Tile) -> Bool {
   var odd: u64 = 0
-  for k in 0..tile_words { odd |= a.load_le64(8 * k) ^ b.load_le64(8 * k) }
+  for k in 0..tile_words { odd |= a[k] ^ b[k] }
   odd == 0
 }
 
 pub inline fn remove(edit tile: Tile, unwanted: Tile) {
-  for k in 0..tile_bytes { tile[k] &= ~unwanted[k] }
+  for k in 0..tile_words { tile[k] &= ~unwanted[k] }
 }
 
 pub inline fn hash(tile: Tile) -> u64 {
   var sums = [u64(0); 8], total: u64 = 0
   for page in 0..pages_per_tile {
     for k in 0..8 {
-      word = tile.load_le64(page * page_bytes + 8 * k)
+      word = tile[page * page_words + k]
       sums[k] +%= (word ^ (word >> 32)) *% multipliers[8 * page + k]
     }
   }
@@ -63,10 +62,10 @@ fn make_multipliers() -> [u64; tile_words] {
 }
 
 pub inline fn each_position(tile: Tile, visit: fn(Size)) {
-  var words = masks.bitmask_x64(k => tile.load_le64(8 * k) != 0)
+  var words = masks.bitmask_x64(k => tile[k] != 0)
   while words != 0 {
     word = masks.first_set_bit(words)
-    var bits = tile.load_le64(8 * word)
+    var bits = tile[word]
     while bits != 0 {
       visit(64 * word + masks.first_set_bit(bits))
       bits = masks.clear_first_set_bit(bits)
@@ -83,7 +82,7 @@ pub type Spot = u16 where it < tile_bits
 // Takes the lowest bit of every word at a time, which needs few branches.
 pub inline fn pack(tile: Tile, edit spots: [Spot]) {
   var left = [u64(0); tile_words], next: Size = 0
-  for k in 0..tile_words { left[k] = tile.load_le64(8 * k) }
+  for k in 0..tile_words { left[k] = tile[k] }
   while next < spots.size {
     var words = masks.bitmask_x64(k => left[k] != 0)
     if words == 0 { panic("there's a spot for each bit") }
@@ -99,10 +98,10 @@ pub inline fn pack(tile: Tile, edit spots: [Spot]) {
 }
 
 pub inline fn unpack(spots: [Spot], edit tile: Tile) {
-  for k in 0..tile_bytes { tile[k] = 0 }
+  for k in 0..tile_words { tile[k] = 0 }
   for spot in spots {
     (word, bit) = (Int(spot % tile_words), Int(spot / tile_words))
-    tile.store_le64(8 * word, tile.load_le64(8 * word) | (u64(1) << bit))
+    tile[word] |= u64(1) << bit
   }
 }
 
@@ -118,7 +117,7 @@ pub simd fn Transposed.fill(edit self, all: [Tile]) {
 
   for number, tile in all {
     edit row = @words[number * tile_words..][..tile_words]
-    for k in 0..tile_words { row[k] = tile.load_le64(8 * k) }
+    for k in 0..tile_words { row[k] = tile[k] }
   }
 
   @words[all.size * tile_words..].fill(0)

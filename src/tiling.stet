@@ -2,7 +2,7 @@
 import ./bitmaps { Block, Owner }
 import ./events { EventId }
 import ./playthroughs { Book }
-import ./tiles { Tile, empty_tile, page_bits, pages_per_tile, tile_bits, tile_bytes }
+import ./tiles { Tile, empty_tile, page_bits, pages_per_tile, tile_bits, tile_words }
 
 const strip_bits = 64
 const strip_count = page_bits / strip_bits
@@ -122,7 +122,7 @@ simd fn Tiler.end_block(edit self) {
     }
 
     @tiles.edit_two(owner.tile, link.slot, (edit own, edit phrase) => {
-      for k in 0..tile_bytes { own[k] |= phrase[k] }
+      for k in 0..tile_words { own[k] |= phrase[k] }
     })
   }
 
@@ -160,7 +160,7 @@ simd fn Tiler.end_page(edit self, page: Size) {
     for _ in 0..3 { square = interleaved(square) }
     edit eight = @tiles[first..first + 8]
     for row in 0..8 {
-      for k in 0..8 { eight[row].store_le64(8 * (8 * page + k), square[row][k]) }
+      for k in 0..8 { eight[row][8 * page + k] = square[row][k] }
     }
   }
 }
