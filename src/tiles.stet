@@ -1,5 +1,8 @@
 // Pieces of a bitmap, and the vector code that counts them.
+part proofs/tiles
+
 import masks
+import ./counting
 
 // A page is the size of a cache line, and of an AVX-512 vector.
 const page_words = 8
@@ -14,25 +17,55 @@ pub const tile_bits = 64 * tile_words
 pub type Tile = [u64; tile_words]
 pub const empty_tile: Tile = [0; tile_words]
 
-pub inline fn count(tile: Tile) -> Size { count_common(tile, tile) }
+// An offset is a playthrough's position within a tile.
+pub spec fn has(tile: Tile, offset: Int) -> Bool {
+  0 <= offset < tile_bits and has_bit(tile[offset / 64], offset % 64)
+}
+
+pub inline fn count(tile: Tile) -> Size {
+  claim result == range_list(0, tile_bits).count(offset => has(tile, offset))
+
+  count_common(tile, tile)
+}
 
 // With AVX-512, a page takes one AND and one bit count. The sums are at most tile_bits.
 pub inline fn count_common(a: Tile, b: Tile) -> Size {
+  claim result == range_list(0, tile_bits).count(offset => has(a, offset) and has(b, offset))
+
   var sums = [u64(0); 8], total: u64 = 0
   for page in 0..pages_per_tile {
+    invariant every lane in 0..8 { sums[lane] <= 64 * page }
+    invariant sums.sum() == common_bits(a, b, page * page_words)
+
     for k in 0..8 {
+      invariant every lane in 0..8 { sums[lane] <= 64 * (page + Int(lane < k)) }
+      invariant sums.sum() == common_bits(a, b, page * page_words + k)
+
       at = page * page_words + k
+      proof one_more_word(a, b, at)
       sums[k] +%= u64.wrap((a[at] & b[at]).count_ones())
     }
   }
 
-  for k in 0..8 { total +%= sums[k] }
+  for k in 0..8 {
+    invariant total == sums[..k].sum() and total <= page_bits * k
+
+    total +%= sums[k]
+  }
+
   Int(u16.wrap(total))
 }
 
 pub inline fn are_equal(a: Tile, b: Tile) -> Bool {
+  claim result == (a == b)
+
   var odd: u64 = 0
-  for k in 0..tile_words { odd |= a[k] ^ b[k] }
+  for k in 0..tile_words {
+    invariant (odd == 0) == every done in 0..k { a[done] == b[done] }
+
+    odd |= a[k] ^ b[k]
+  }
+
   odd == 0
 }
 
