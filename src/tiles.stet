@@ -112,27 +112,59 @@ pub inline fn each_position(tile: Tile, visit: fn(Size)) {
 // place in the tile, which makes it an index into a Transposed.
 pub type Spot = u16 where it < tile_bits
 
+// Turns an offset into its spot, or a spot into its offset.
+pub spec fn flipped(number: Int) -> Int { 64 * (number % 64) + number / 64 }
+
+// The spots have each of the tile's bits once, and no others.
+pub spec fn is_packed(spots: [Spot], tile: Tile) -> Bool {
+  every spot: Spot { spots.count_of(spot) == Int(has(tile, flipped(spot))) }
+}
+
 // Takes the lowest bit of every word at a time, which needs few branches.
 pub inline fn pack(tile: Tile, edit spots: [Spot]) {
+  claim is_packed(spots, tile)
+
   var left = [u64(0); tile_words], next: Size = 0
   for k in 0..tile_words { left[k] = tile[k] }
-  while next < spots.size {
+  loop {
+    invariant next <= spots.size and is_partly_packed(spots[..next], left, tile)
+
     var words = masks.bitmask_x64(k => left[k] != 0)
-    if words == 0 { panic("there's a spot for each bit") }
+    if words == 0 { break }
+
+    spec var unlisted = left
     while words != 0 {
+      invariant next <= spots.size and is_partly_packed(spots[..next], unlisted, tile)
+      invariant every k in 0..tile_words {
+        if has_bit(words, k) {
+          left[k] != 0 and unlisted[k] == left[k]
+        } else {
+          unlisted[k] == masks.clear_first_set_bit(left[k])
+        }
+      }
+
       word = masks.first_set_bit(words)
+      proof one_more_spot(spots[..next], unlisted, tile, word)
+      spec unlisted[word] = masks.clear_first_set_bit(left[word])
       spots[next] = u16(tile_words * masks.first_set_bit(left[word]) + word)
       next += 1
       words = masks.clear_first_set_bit(words)
     }
 
-    for k in 0..tile_words { left[k] &= left[k] -% 1 }
+    for k in 0..tile_words { left[k] = masks.clear_first_set_bit(left[k]) }
+    prove left == unlisted
   }
+
+  if next != spots.size { panic("there's a spot for each bit") }
 }
 
 pub inline fn unpack(spots: [Spot], edit tile: Tile) {
+  claim every spot: Spot { has(tile, flipped(spot)) == spots.has(spot) }
+
   for k in 0..tile_words { tile[k] = 0 }
-  for spot in spots {
+  for index, spot in spots {
+    invariant every other: Spot { has(tile, flipped(other)) == spots[..index].has(other) }
+
     (word, bit) = (Int(spot % tile_words), Int(spot / tile_words))
     tile[word] |= u64(1) << bit
   }
@@ -144,43 +176,109 @@ pub const most_transposed = 64
 
 pub fn Transposed.new() -> Transposed { Transposed { words: List.filled(tile_bits, 0) } }
 
+pub spec fn Transposed.has(self, number: Int, offset: Int) -> Bool {
+  0 <= offset < tile_bits and has_bit(@words[flipped(offset)], number)
+}
+
 // Treats the same word of each tile as a square of bits, and swaps ever smaller corners of those.
 pub simd fn Transposed.fill(edit self, all: [Tile]) {
   require all.size <= most_transposed
 
+  claim every number, tile in all {
+    every offset in 0..tile_bits { @has(number, offset) == has(tile, offset) }
+  }
+
   for number, tile in all {
+    invariant every at in 0..number * tile_words { @words[at] == all[at / 64][at % 64] }
+
     edit row = @words[number * tile_words..][..tile_words]
     for k in 0..tile_words { row[k] = tile[k] }
   }
 
   @words[all.size * tile_words..].fill(0)
-  for step in [32, 16, 8, 4, 2, 1] {
-    low_halves = u64.max_value() / ((u64(1) << step) + 1)
-    for start in 0..tile_bits by 2 * step * tile_words {
-      @words[start..start + 2 * step * tile_words].edit_split(
-        step * tile_words,
-        (edit top, edit bottom) => {
-          for k in 0..step * tile_words {
-            swapped = ((top[k] >> step) ^ bottom[k]) & low_halves
-            top[k] ^= swapped <<% step
-            bottom[k] ^= swapped
-          }
-        },
-      )
+  spec rows = @words
+  swap_corners<32>(edit @words, proof_only(rows))
+  swap_corners<16>(edit @words, proof_only(rows))
+  swap_corners<8>(edit @words, proof_only(rows))
+  swap_corners<4>(edit @words, proof_only(rows))
+  swap_corners<2>(edit @words, proof_only(rows))
+  swap_corners<1>(edit @words, proof_only(rows))
+}
+
+inline fn swap_corners<side>(edit words: [u64], rows: ProofOnly<List<u64>>) {
+  proved require is_turned(words, rows, 2 * side)
+  claim is_turned(words, rows, side)
+
+  spec before = words
+  for start in 0..tile_bits by 2 * side * tile_words {
+    invariant every at in 0..tile_bits {
+      words[at] == if at < start { swapped_word(before, at, side) } else { before[at] }
     }
+
+    words[start..start + 2 * side * tile_words].edit_split(
+      side * tile_words,
+      (edit top, edit bottom) => swap_rows<side>(edit top, edit bottom),
+    )
+  }
+
+  proof one_more_turn(words, before, rows, side)
+}
+
+inline fn swap_rows<side>(edit top: [u64], edit bottom: [u64]) {
+  require top.size == side * tile_words, bottom.size == top.size
+
+  claim every k in 0..top.size {
+    odd = corner_differences(old top[k], old bottom[k], side)
+    top[k] == (old top[k]) ^ (odd <<% side) and bottom[k] == (old bottom[k]) ^ odd
+  }
+
+  for k in 0..side * tile_words {
+    odd = corner_differences(top[k], bottom[k], side)
+    top[k] ^= odd <<% side
+    bottom[k] ^= odd
   }
 }
+
+inline fn corner_differences(top: u64, bottom: u64, side: Side) -> u64 {
+  ((top >> side) ^ bottom) & (u64.max_value() / ((u64(1) << side) + 1))
+}
+
+type Side = Int where 1 <= it <= 32
 
 // Returns how many of the spots each tile has.
 pub inline fn Transposed.count(self, spots: [Spot]) -> [u8; most_transposed] {
   require spots.size <= u8.max_value()
 
+  claim every tile: Tile {
+    if is_packed(spots, tile) {
+      every number, found in result {
+        found
+          == range_list(0, tile_bits).count(offset => has(tile, offset) and @has(number, offset))
+      }
+    }
+  }
+
   var counts = [u8(0); most_transposed]
-  for spot in spots {
+  for index, spot in spots {
+    invariant every number, found in counts {
+      found <= index and found == spots[..index].count(done => has_bit(@words[done], number))
+    }
+
     holders = @words[spot]
     for k in 0..most_transposed {
       counts[k] +%= if ((holders >> k) & 1) != 0 { 1 } else { 0 }
     }
+  }
+
+  prove every tile: Tile {
+    every number in 0..most_transposed {
+      if is_packed(spots, tile) {
+        counts[number]
+          == range_list(0, tile_bits).count(offset => has(tile, offset) and @has(number, offset))
+      }
+    }
+  } by {
+    spots_count_as_offsets(self, spots, tile, number, tile_bits)
   }
 
   counts
