@@ -1,6 +1,7 @@
 // Everything that's kept of a log: its playthroughs, and a bitmap for each event.
 import parallel
-import ./bitmaps { Bitmaps, Block }
+import ./bitmaps { Bitmaps }
+import ./blocks { Block }
 import ./events { EventId, Kind, Vocabulary }
 import ./overlaps { Overlaps }
 import ./playthroughs { Batch, Book, Playthroughs, Row }

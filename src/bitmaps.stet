@@ -1,86 +1,16 @@
 // A set of playthroughs for each event, with a bit for each playthrough.
+import ./blocks { Block, Place, Shelf }
 import ./events { EventId }
-import ./numbers { Numbers }
-import ./tiles { Spot, Tile, Transposed, empty_tile, tile_bits, tile_words }
-
-// A tile with fewer positions than this is kept packed, which takes less room. A packed tile's
-// counts have to fit in a byte.
-const fewest_unpacked = 128
+import ./tiles { Tile, Transposed, empty_tile, tile_bits, tile_words }
 
 // With fewer counts than this, transposing their groups costs more than it saves.
 const fewest_for_transposing = 1000
-
-// Twice a tile's index among its block's whole ones, or one more than that among the packed ones.
-type Place = u32
-
-// Every event's tile for the same tile_bits playthroughs. Empty tiles are left out, and equal ones
-// are kept once, so two events have the same place just if they have the same playthroughs.
-pub type Block { whole: List<Tile>, spots: List<Spot>, spot_bounds: Numbers, entries: List<Entry> }
-type Entry { event: EventId, place: Place, size: u16 }
-
-// An event, and the index of its tile, which isn't empty.
-pub data Owner { event: EventId, tile: u32 }
-
-pub simd fn Block.of(owners: [Owner], all: [Tile]) -> Block {
-  // A slot has one more than the index of a tile that's been kept, or 0.
-  slot_bits = u64(all.size).bit_width() + 2
-  var slots = List.filled(1 << slot_bits, u32(0))
-  var places = List<Place>.filled(all.size, 0), sizes = List.filled(all.size, u16(0))
-  var whole = List<Size>(), sparse = List<Size>(), bounds: List<Size> = [0]
-  for owner in owners {
-    index = Int(owner.tile)
-    if sizes[index] > 0 { continue }
-
-    tile = all[index]
-    sizes[index] = u16(tiles.count(tile))
-    var slot = Int(tiles.hash(tile) >> (64 - slot_bits))
-    while slots[slot] != 0 and not tiles.are_equal(all[slots[slot] - 1], tile) {
-      slot = (slot + 1) & (slots.size - 1)
-    }
-
-    if slots[slot] != 0 {
-      places[index] = places[slots[slot] - 1]
-      continue
-    }
-
-    slots[slot] = u32(index + 1)
-    if sizes[index] >= fewest_unpacked {
-      places[index] = u32(2 * whole.size)
-      whole.push(index)
-    } else {
-      places[index] = u32(2 * sparse.size + 1)
-      bounds.push(bounds[sparse.size] + sizes[index])
-      sparse.push(index)
-    }
-  }
-
-  var spots = List<Spot>.filled(bounds[sparse.size], 0)
-  for n, index in sparse { tiles.pack(all[index], edit spots[bounds[n]..bounds[n + 1]]) }
-  Block {
-    whole: whole.map(index => all[index]),
-    spots,
-    spot_bounds: Numbers.of(bounds, bound => bound),
-    entries: owners.map(owner => Entry {
-      event: owner.event,
-      place: places[owner.tile],
-      size: sizes[owner.tile],
-    }),
-  }
-}
-
-inline fn Block.spots_at(self, place: Place) -> [Spot] {
-  @spots[@spot_bounds.at(place / 2)..@spot_bounds.at(place / 2 + 1)]
-}
-
-pub fn Block.renumber(edit self, new_ids: [EventId]) {
-  for edit entry in @entries { entry.event = new_ids[entry.event] }
-}
 
 type Piece { block: u32, place: Place }
 
 // An event's pieces are those from bounds[event] up to bounds[event + 1], in order.
 pub type Bitmaps {
-  blocks: List<Block>,
+  shelves: List<Shelf>,
   pieces: List<Piece>,
   bounds: List<Size>,
   pub readonly sizes: List<Size>,
@@ -88,9 +18,9 @@ pub type Bitmaps {
 
 // Block n has the positions from n * tile_bits on.
 pub fn Bitmaps.of(take all: List<Block>, event_count: Size) -> Bitmaps {
-  var blocks = all, sizes = List<Size>.filled(event_count, 0)
+  var sizes = List<Size>.filled(event_count, 0)
   var bounds = List<Size>.filled(event_count + 1, 0)
-  for block in blocks {
+  for block in all {
     for entry in block.entries {
       bounds[entry.event] += 1
       sizes[entry.event] += entry.size
@@ -100,17 +30,19 @@ pub fn Bitmaps.of(take all: List<Block>, event_count: Size) -> Bitmaps {
   // Each event's pieces are filled in from the back, which moves its bound from end to start.
   for event in 0..event_count { bounds[event + 1] += bounds[event] }
   var pieces = List.filled(bounds[event_count], Piece { block: 0, place: 0 })
-  for number in reverse 0..blocks.size {
-    for entry in blocks[number].entries.take() {
+  for number in reverse 0..all.size {
+    for entry in all[number].entries {
       bounds[entry.event] -= 1
       pieces[bounds[entry.event]] = Piece { block: u32(number), place: entry.place }
     }
   }
 
-  Bitmaps { blocks, pieces, bounds, sizes }
+  var shelves = List<Shelf>()
+  for block in take all { shelves.push(block.into_shelf()) }
+  Bitmaps { shelves, pieces, bounds, sizes }
 }
 
-pub fn Bitmaps.block_count(self) -> Size { @blocks.size }
+pub fn Bitmaps.block_count(self) -> Size { @shelves.size }
 
 inline fn Bitmaps.pieces_of(self, event: EventId) -> [Piece] {
   @pieces[@bounds[event]..@bounds[Int(event) + 1]]
@@ -131,7 +63,7 @@ pub fn Bitmaps.fingerprint(self, event: EventId) -> u64 {
 // Whether two events have the same positions, apart from those that have `excluded`.
 pub simd fn Bitmaps.are_equal_without(self, a: EventId, b: EventId, excluded: EventId) -> Bool {
   var odd = empty_tile, spare = empty_tile
-  for block in 0..@blocks.size {
+  for block in 0..@shelves.size {
     if @place_of(a, block) == @place_of(b, block) { continue }
     @with_tile(a, block, edit spare, tile => { odd = tile })
     @with_tile(b, block, edit spare, tile => {
@@ -159,7 +91,7 @@ pub simd fn Bitmaps.fingerprint_without(self, event: EventId, excluded: EventId)
 
 inline fn Bitmaps.place_of(self, event: EventId, block: Size) -> Place? {
   pieces = @pieces_of(event)
-  if pieces.size == @blocks.size { return (try pieces.get(block)).place }
+  if pieces.size == @shelves.size { return (try pieces.get(block)).place }
   piece = try pieces.get(pieces.partition_point(earlier => earlier.block < block))
   if piece.block == block { piece.place } else { none }
 }
@@ -167,24 +99,18 @@ inline fn Bitmaps.place_of(self, event: EventId, block: Size) -> Place? {
 // Passes an event's tile to `visit`, by way of `spare` if it isn't kept whole.
 inline fn Bitmaps.with_tile(self, event: EventId, block: Size, edit spare: Tile, visit: fn(Tile)) {
   place = @place_of(event, block)
-  if place is some(odd) and odd % 2 == 1 { tiles.unpack(@blocks[block].spots_at(odd), edit spare) }
+  if place is some(odd) and odd % 2 == 1 { tiles.unpack(@shelves[block].spots_at(odd), edit spare) }
 
   visit(match place {
     none => empty_tile
-    some(even) if even % 2 == 0 => @blocks[block].whole[even / 2]
+    some(even) if even % 2 == 0 => @shelves[block].whole[even / 2]
     else => spare
   })
 }
 
 inline fn Bitmaps.prefetch(self, event: EventId, block: Size) {
   @pieces.prefetch(@bounds[event] + block + 2)
-  place = @place_of(event, block) else return
-  if place % 2 == 0 {
-    @blocks[block].whole.prefetch(place / 2)
-  } else {
-    start = @blocks[block].spot_bounds.at(place / 2)
-    for ahead in [0, 32, 64] { @blocks[block].spots.prefetch(start + ahead) }
-  }
+  if @place_of(event, block) is some(place) { @shelves[block].prefetch(place) }
 }
 
 // Visits an event's positions in rising order.
@@ -280,7 +206,7 @@ pub simd fn Bitmaps.count(
       place = @place_of(run.event, block) else continue
       edit own = counts[run.start..run.end]
       if is_transposed and place % 2 == 1 {
-        found = transposed.count(@blocks[block].spots_at(place))
+        found = transposed.count(@shelves[block].spots_at(place))
         run.end = run.start + add_to_counts(edit own, edit users, group => Int(found[group]))
         continue
       }

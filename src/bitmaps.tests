@@ -1,4 +1,5 @@
 import random
+import ./blocks { Owner, fewest_unpacked }
 
 const block_count = 4
 
@@ -105,5 +106,5 @@ test "bitmaps are equal just if their positions are" (seed: u32, flipped: u16) {
 test "empty tiles take no room, and equal ones are kept once" {
   bitmaps = bitmaps_of([[0, 4095, 16_383], [0, 4095]])
   expect bitmaps.pieces.size == 3
-  expect bitmaps.blocks.map(block => block.spots.size) == [2, 0, 0, 1]
+  expect bitmaps.shelves.map(shelf => shelf.spots.size) == [2, 0, 0, 1]
 }

@@ -1,5 +1,5 @@
 // The part of a log that one core loads. It numbers its events and its phrases in its own way.
-import ./bitmaps { Block }
+import ./blocks { Block }
 import ./events { Vocabulary }
 import ./numbers { Numbers }
 import ./parser { Draft, Parser }

@@ -1,5 +1,5 @@
 // Turns playthroughs into blocks of bitmaps, in which bit i stands for the i-th of them.
-import ./bitmaps { Block, Owner }
+import ./blocks { Block, Owner }
 import ./events { EventId }
 import ./playthroughs { Book }
 import ./tiles { Tile, empty_tile, page_bits, pages_per_tile, tile_bits, tile_words }
