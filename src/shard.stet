@@ -1,6 +1,6 @@
 // The part of a log that one core loads. It numbers its events and its phrases in its own way.
 import ./blocks { Block }
-import ./events { Vocabulary }
+import ./events { EventId, Vocabulary }
 import ./numbers { Numbers }
 import ./parser { Draft, Parser }
 import ./phrases { PhraseId }
@@ -77,10 +77,24 @@ pub fn Shard.finish(edit self, edit vocabulary: Vocabulary) -> (Book, List<Block
     own.vocabulary.size(),
     event => vocabulary.add(own.vocabulary.word(u32(event))),
   )
+  if has_repeats(ids, vocabulary.size()) { panic("a vocabulary has each word once") }
   var blocks = @tiler.finish()
   blocks.parallel_each((_, edit block) => block.renumber(ids))
   (
     Book { bounds: own.contents.bounds, events: own.contents.events.map(event => ids[event]) },
     blocks,
   )
+}
+
+fn has_repeats(ids: [EventId], id_count: Size) -> Bool {
+  claim result or every j, id in ids {
+    every i in 0..j { ids[i] != id }
+  }
+
+  var is_seen = List.filled(id_count, false)
+  for id in ids {
+    if replace(edit is_seen[id], true) { return true }
+  }
+
+  false
 }

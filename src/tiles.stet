@@ -22,8 +22,10 @@ pub spec fn has(tile: Tile, offset: Int) -> Bool {
   0 <= offset < tile_bits and has_bit(tile[offset / 64], offset % 64)
 }
 
+pub spec fn size(tile: Tile) -> Int { range_list(0, tile_bits).count(offset => has(tile, offset)) }
+
 pub inline fn count(tile: Tile) -> Size {
-  claim result == range_list(0, tile_bits).count(offset => has(tile, offset))
+  claim result == size(tile)
 
   count_common(tile, tile)
 }
@@ -159,7 +161,9 @@ pub inline fn pack(tile: Tile, edit spots: [Spot]) {
 }
 
 pub inline fn unpack(spots: [Spot], edit tile: Tile) {
-  claim every spot: Spot { has(tile, flipped(spot)) == spots.has(spot) }
+  claim every packed: Tile {
+    if is_packed(spots, packed) { tile == packed }
+  }
 
   for k in 0..tile_words { tile[k] = 0 }
   for index, spot in spots {
@@ -167,6 +171,12 @@ pub inline fn unpack(spots: [Spot], edit tile: Tile) {
 
     (word, bit) = (Int(spot % tile_words), Int(spot / tile_words))
     tile[word] |= u64(1) << bit
+  }
+
+  prove every packed: Tile {
+    if is_packed(spots, packed) { tile == packed }
+  } by {
+    same_spots_are_equal(tile, packed)
   }
 }
 

@@ -109,6 +109,8 @@ simd fn Tiler.end_block(edit self) {
   var owners = List<Owner>()
   owners.reserve(@links.size)
   for link in @links {
+    invariant every index, owner in owners { @owner_of.get(owner.event) == index }
+
     if @any_bits[link.slot] == 0 { continue }
     edit owner = owners.get(@owner_of[link.event]) else {
       @owner_of[link.event] = u32(owners.size)

@@ -148,3 +148,25 @@ proof fn one_more_offset(all: Transposed, spots: [Spot], number: Int, next: Spot
     one_more_offset(all, spots[..spots.size - 1], number, next, end)
   }
 }
+
+proof fn same_spots_are_equal(a: Tile, b: Tile) {
+  require every spot: Spot { has(a, flipped(spot)) == has(b, flipped(spot)) }
+  claim a == b
+
+  prove every word in 0..tile_words { a[word] == b[word] } by {
+    prove every bit in 0..64 { has_bit(a[word], bit) == has_bit(b[word], bit) } by {
+      spot = Spot(u16(64 * bit + word))
+      prove has(a, flipped(spot)) == has(b, flipped(spot))
+    }
+
+    same_bits_are_equal(a[word], b[word])
+  }
+}
+
+proof fn same_bits_are_equal(a: u64, b: u64) {
+  require every bit in 0..64 { has_bit(a, bit) == has_bit(b, bit) }
+  claim a == b
+
+  odd = masks.first_set_bit(a ^ b)
+  prove a == b or has_bit(a, odd) != has_bit(b, odd)
+}
