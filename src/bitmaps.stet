@@ -1,4 +1,7 @@
 // A set of playthroughs for each event, with a bit for each playthrough.
+part proofs/bitmaps
+
+import ./counting
 import ./blocks { Block, Place, Shelf }
 import ./events { EventId }
 import ./tiles { Tile, Transposed, empty_tile, tile_bits, tile_words }
@@ -8,47 +11,206 @@ const fewest_for_transposing = 1000
 
 type Piece { block: u32, place: Place }
 
-// An event's pieces are those from bounds[event] up to bounds[event + 1], in order.
+// A piece has 32 bits for its block's number.
+const most_blocks = 1 << 32
+pub const most_positions = most_blocks * tile_bits
+
+// `blocks` is what it was made of, and so says which bits it should have.
 pub type Bitmaps {
   shelves: List<Shelf>,
   pieces: List<Piece>,
   bounds: List<Size>,
   pub readonly sizes: List<Size>,
+  blocks: ProofOnly<List<Block>>,
+}
+  // There's a shelf for each block.
+  claim @shelves.size == @blocks.size and @blocks.size <= most_blocks
+  claim every number, block in @blocks { identical(@shelves[number], block.shelf) }
+
+  // Between an event's bounds there's a piece for each block that has it, in order, and no other.
+  claim @bounds.size == @sizes.size + 1
+  claim every event in 0..@sizes.size {
+    holds_between(@pieces, @bounds[event], @bounds[event + 1], pieces_from(@blocks, event, 0))
+  }
+
+  // An event's size is the number of its positions.
+  claim every event, size in @sizes { size == size_from(@blocks, event, 0) }
+
+// Whether an event's bit is set for the playthrough at a position.
+pub spec fn Bitmaps.has(self, event: Int, position: Int) -> Bool {
+  blocks.has(@blocks, event, position)
+}
+
+pub spec fn Bitmaps.position_count(self) -> Int {
+  claim result <= most_positions
+
+  @shelves.size * tile_bits
 }
 
 // Block n has the positions from n * tile_bits on.
 pub fn Bitmaps.of(take all: List<Block>, event_count: Size) -> Bitmaps {
-  var sizes = List<Size>.filled(event_count, 0)
-  var bounds = List<Size>.filled(event_count + 1, 0)
-  for block in all {
-    for entry in block.entries {
-      bounds[entry.event] += 1
-      sizes[entry.event] += entry.size
+  require all.size <= most_blocks
+
+  claim result.sizes.size == event_count
+  claim every event: EventId {
+    every position: Int {
+      result.has(event, position) == blocks.has(all, event, position)
     }
   }
 
+  spec given = all
+  (piece_counts, sizes) = add_up_entries(all, event_count)
+  var bounds = running_totals(piece_counts)
+  spec ends = bounds
+
   // Each event's pieces are filled in from the back, which moves its bound from end to start.
-  for event in 0..event_count { bounds[event + 1] += bounds[event] }
   var pieces = List.filled(bounds[event_count], Piece { block: 0, place: 0 })
   for number in reverse 0..all.size {
-    for entry in all[number].entries {
+    invariant bounds.size == ends.size and bounds[event_count] == ends[event_count]
+    invariant every event in 0..event_count {
+      holds_between(pieces, bounds[event], ends[event], pieces_from(given, event, number))
+    }
+
+    for done, entry in all[number].entries {
+      invariant bounds.size == ends.size and bounds[event_count] == ends[event_count]
+      invariant every event in 0..event_count {
+        holds_between(
+          pieces,
+          bounds[event],
+          ends[event],
+          pieces_from(given, event, first_done(given, number, done, event)),
+        )
+      }
+
+      spec (bounds_before, pieces_before) = (bounds, pieces)
+      proof next_entry(given, number, done)
+      proof fewer_pieces(given, entry.event, number)
       bounds[entry.event] -= 1
       pieces[bounds[entry.event]] = Piece { block: u32(number), place: entry.place }
+      prove entry.event < event_count
+      prove holds_between(
+        pieces,
+        bounds[entry.event],
+        ends[entry.event],
+        pieces_from(given, entry.event, number),
+      )
+      prove every event in 0..event_count {
+        event == entry.event
+          or pieces[bounds[event]..ends[event]] == pieces_before[bounds_before[event]..ends[event]]
+      } by {
+        fewer_pieces(given, event, first_done(given, number, done, event))
+      }
     }
+
+    proof all_entries_done(given, number)
   }
 
   var shelves = List<Shelf>()
-  for block in take all { shelves.push(block.into_shelf()) }
-  Bitmaps { shelves, pieces, bounds, sizes }
+  for done, block in take all {
+    invariant shelves.size == done
+    invariant every number in 0..done { identical(shelves[number], given[number].shelf) }
+
+    shelves.push(block.into_shelf())
+  }
+
+  Bitmaps { shelves, pieces, bounds, sizes, blocks: proof_only(given) }
+}
+
+// Returns how many pieces each event has, and how many positions.
+fn add_up_entries(all: [Block], event_count: Size) -> (List<Size>, List<Size>) {
+  proved require all.size <= most_blocks
+  claim result.0.size == event_count and result.1.size == event_count
+  claim every event in 0..event_count {
+    result.0[event] == pieces_from(all, event, 0).size
+      and result.1[event] == size_from(all, event, 0)
+  }
+
+  claim every block in all {
+    every entry in block.entries { entry.event < event_count }
+  }
+
+  var piece_counts = List<Size>.filled(event_count, 0), sizes = List<Size>.filled(event_count, 0)
+  for number in reverse 0..all.size {
+    invariant every later in number..all.size {
+      every entry in all[later].entries { entry.event < event_count }
+    }
+
+    invariant every event in 0..event_count {
+      piece_counts[event] == pieces_from(all, event, number).size
+        and sizes[event] == size_from(all, event, number)
+    }
+
+    for done, entry in all[number].entries {
+      invariant every earlier in 0..done { all[number].entries[earlier].event < event_count }
+      invariant every event in 0..event_count {
+        first = first_done(all, number, done, event)
+        piece_counts[event] == pieces_from(all, event, first).size
+          and sizes[event] == size_from(all, event, first)
+      }
+
+      proof next_entry(all, number, done)
+      piece_counts[entry.event] += 1
+      sizes[entry.event] += entry.size
+    }
+
+    proof all_entries_done(all, number)
+  }
+
+  (piece_counts, sizes)
+}
+
+// Returns the total up to and including each number, and then the whole total again.
+fn running_totals(numbers: [Size]) -> List<Size> {
+  claim result.size == numbers.size + 1
+  claim every n, total in result {
+    total == (result.get(n - 1) else 0) + (numbers.get(n) else 0)
+  }
+
+  claim every j, total in result {
+    every i in 0..j { result[i] <= total }
+  }
+
+  var totals = List<Size>(), total: Size = 0
+  totals.reserve_exact(numbers.size + 1)
+  for done, number in numbers {
+    invariant totals.size == done and total == (totals.last() else 0)
+    invariant every n, sum in totals {
+      sum <= total and sum == (totals.get(n - 1) else 0) + numbers[n]
+    }
+
+    invariant every j, sum in totals {
+      every i in 0..j { totals[i] <= sum }
+    }
+
+    total += number
+    totals.push(total)
+  }
+
+  totals.push(total)
+  totals
 }
 
 pub fn Bitmaps.block_count(self) -> Size { @shelves.size }
 
 inline fn Bitmaps.pieces_of(self, event: EventId) -> [Piece] {
+  claim result == pieces_from(@blocks, event, 0)
+
   @pieces[@bounds[event]..@bounds[Int(event) + 1]]
 }
 
-pub fn Bitmaps.are_equal(self, a: EventId, b: EventId) -> Bool { @pieces_of(a) == @pieces_of(b) }
+pub fn Bitmaps.are_equal(self, a: EventId, b: EventId) -> Bool {
+  claim if result {
+    every position: Int { @has(a, position) == @has(b, position) }
+  }
+
+  is_equal = @pieces_of(a) == @pieces_of(b)
+  prove every number, block in @blocks { not is_equal or block.tile_of(a) == block.tile_of(b) } by {
+    piece_for_block(@blocks, a, 0, number)
+    piece_for_block(@blocks, b, 0, number)
+  }
+
+  is_equal
+}
 
 // Equal bitmaps have the same fingerprint, and others seldom do.
 pub fn Bitmaps.fingerprint(self, event: EventId) -> u64 {
@@ -90,7 +252,11 @@ pub simd fn Bitmaps.fingerprint_without(self, event: EventId, excluded: EventId)
 }
 
 inline fn Bitmaps.place_of(self, event: EventId, block: Size) -> Place? {
+  claim if @blocks.get(block) is some(made_of) { result == made_of.entry_of(event)?.place }
+
   pieces = @pieces_of(event)
+  proof pieces_rise(@blocks, event, 0)
+  proof if block < @blocks.size { piece_for_block(@blocks, event, 0, block) }
   if pieces.size == @shelves.size { return (try pieces.get(block)).place }
   piece = try pieces.get(pieces.partition_point(earlier => earlier.block < block))
   if piece.block == block { piece.place } else { none }

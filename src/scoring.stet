@@ -3,18 +3,22 @@
 // The score is the Ochiai coefficient: the geometric mean of the share of the bug's failures that
 // meet the conditions, and the share of the playthroughs meeting them that fail. It's worked out in
 // whole ten-thousandths, so a better score is always one that the reader can see is better.
+import ./bitmaps { most_positions }
 
 pub const perfect = 10_000
 pub type Score = Int where 0 <= it <= perfect
 
-// A Bitmap can't hold more, since it has at most 2^32 pages of 2^9 bits.
-pub type Count = Int where 0 <= it <= 1 << 41
+// Each playthrough has a position in the bitmaps.
+pub type Count = Int where 0 <= it <= most_positions
 
 pub data Tally { failing: Count, passing: Count }
 
 // `met` counts the playthroughs that meet the conditions, and `total` counts them all.
 pub fn score(met: Tally, total: Tally) -> Score {
   require met.failing <= total.failing
+
+  // Even the largest counts don't overflow.
+  claim never panics
 
   // It's the exact score, rounded down.
   claim if met.failing > 0 {
@@ -35,6 +39,7 @@ pub fn score(met: Tally, total: Tally) -> Score {
 pub fn passing_limit(failing: Count, total: Tally, needed: Int) -> Count? {
   require 0 < failing <= total.failing, 0 < needed <= perfect + 1
 
+  claim never panics
   claim every passing: Count {
     if passing <= total.passing {
       reaches(Tally { failing, passing }, total, needed)
@@ -50,6 +55,7 @@ pub fn passing_limit(failing: Count, total: Tally, needed: Int) -> Count? {
 // Whether playthroughs that meet the conditions fail more often than the others. A passage that
 // everyone visits has a score above 0, but explains nothing.
 pub fn raises_risk(met: Tally, total: Tally) -> Bool {
+  claim never panics
   claim result
     == (met.failing * (total.failing + total.passing) > total.failing * (met.failing + met.passing))
 

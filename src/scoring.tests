@@ -9,6 +9,7 @@ test score {
   tally(1, 999_999), tally(1, 999_999)       => 10
   tally(999_999, 1), tally(999_999, 1)       => 9999
   tally(1 << 41, 1 << 41), tally(1 << 41, 0) => 7071
+  tally(1 << 44, 1 << 44), tally(1 << 44, 0) => 7071
 }
 
 test format {
