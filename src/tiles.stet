@@ -71,6 +71,10 @@ pub inline fn are_equal(a: Tile, b: Tile) -> Bool {
   odd == 0
 }
 
+pub inline fn add(edit tile: Tile, more: Tile) {
+  for k in 0..tile_words { tile[k] |= more[k] }
+}
+
 pub inline fn remove(edit tile: Tile, unwanted: Tile) {
   for k in 0..tile_words { tile[k] &= ~unwanted[k] }
 }
