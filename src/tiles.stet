@@ -72,6 +72,10 @@ pub inline fn are_equal(a: Tile, b: Tile) -> Bool {
 }
 
 pub inline fn add(edit tile: Tile, more: Tile) {
+  claim every offset: Int {
+    has(tile, offset) == (has(old tile, offset) or has(more, offset))
+  }
+
   for k in 0..tile_words { tile[k] |= more[k] }
 }
 

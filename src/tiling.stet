@@ -12,6 +12,11 @@ pub type Tiler {
   sheet: Sheet,
   slot_of: List<u32> = [],
 }
+  claim @blocks.size == @size / tile_bits and @sheet.page == @size % tile_bits / page_bits
+  claim every slot in @slot_of { slot == no_slot or slot < @sheet.slot_count }
+  claim every event: EventId {
+    every offset: Int { offset < @size % tile_bits or not @sheet.has(event, offset) }
+  }
 
 pub fn Tiler.new() -> Tiler { Tiler { sheet: Sheet.new() } }
 
@@ -29,6 +34,14 @@ pub inline fn Tiler.add<T>(
   if @slot_of.size < book.size() { @slot_of.grow_to(book.size(), no_slot) }
   var at: Size = 0
   loop {
+    invariant @sheet.page == old @sheet.page
+    invariant every slot in @slot_of { slot == no_slot or slot < @sheet.slot_count }
+    invariant every event: EventId {
+      every other: Int {
+        other == @size % tile_bits or @sheet.has(event, other) == (old @sheet).has(event, other)
+      }
+    }
+
     at += @sheet.mark(phrases[at..], id_of, @slot_of, @size % tile_bits)
     if at == phrases.size { break }
 
@@ -44,6 +57,15 @@ pub inline fn Tiler.add<T>(
 }
 
 fn end_block(edit sheet: Sheet, edit slot_of: List<u32>) -> Block {
+  claim every event: EventId {
+    every offset: Int {
+      tiles.has(result.tile_of(event), offset) == (old sheet).has(event, offset)
+    }
+  }
+
+  claim sheet.page == 0 and sheet.is_empty()
+  claim slot_of.is_empty() or (slot_of == old slot_of and sheet.has_slots_of(old sheet))
+
   // Phrases that have gone out of use would slow every later block.
   is_cluttered = sheet.has_many_idle_slots()
   block = sheet.end_block()
