@@ -8,6 +8,7 @@ import ./playthroughs { Batch, Book, Playthroughs, Row }
 import ./shard { Shard }
 import ./tiles { tile_bits }
 import ./tiling { Tiler }
+import ./timeline { shows }
 
 // A core takes this many failing playthroughs at a time.
 const job_size = 16 * tile_bits
@@ -73,26 +74,127 @@ pub fn Archive.failing(self, check: EventId) -> List<Row> {
 }
 
 // Returns bitmaps of what came before the check's first failure, in which bit i is for failing[i].
+// Every failing count comes from these, so they decide what can be blamed.
 pub fn Archive.lead_ups(self, check: EventId, failing: [Row]) -> Bitmaps {
-  jobs = parallel.map(
-    failing.chunks(job_size).list(),
-    rows => lead_up_blocks(@playthroughs, check, rows),
-  )
-  var blocks = List<Block>()
-  for job in take jobs { blocks.append(job) }
-  Bitmaps.of(blocks, @event_count())
+  claim every event: EventId {
+    every index: Int {
+      result.has(event, index) == leads_up(@playthroughs, check, failing, event, index)
+    }
+  }
+
+  // An event that has a bit happened at some point when the check had yet to fail.
+  claim every index, row in failing {
+    events = @playthroughs.recorded(row)
+    every event: EventId {
+      if result.has(event, index) {
+        any at, happened in events {
+          happened == event and every n in 0..=at { events[n] != check }
+        }
+      }
+    }
+  }
+
+  chunks = failing.chunks(job_size).list()
+  jobs = parallel.map(chunks, rows => lead_up_blocks(@playthroughs, check, rows))
+  spec made = jobs
+  prove every n, rows in chunks {
+    rows == failing[n * job_size..min((n + 1) * job_size, failing.size)]
+  }
+
+  prove every n, job in made { are_lead_ups(job, @playthroughs, check, chunks[n]) }
+
+  var all = List<Block>()
+  for done, job in take jobs {
+    invariant are_lead_ups(all, @playthroughs, check, failing[..min(done * job_size, failing.size)])
+
+    proof jobs_join(
+      all,
+      job,
+      @playthroughs,
+      check,
+      failing,
+      done * job_size,
+      min((done + 1) * job_size, failing.size),
+    )
+    all.append(job)
+  }
+
+  Bitmaps.of(all, @event_count())
+}
+
+// Whether rows[index] has the event before its first failure of the check.
+pub spec fn leads_up(
+  all: Playthroughs,
+  check: EventId,
+  rows: [Row],
+  event: EventId,
+  index: Int,
+) -> Bool {
+  rows.get(index) is some(row) and shows(all.recorded(row), check, [event])
+}
+
+spec fn are_lead_ups(made: [Block], all: Playthroughs, check: EventId, rows: [Row]) -> Bool {
+  made.size == rows.size.ceil_div(tile_bits) and every event: EventId {
+    every index: Int {
+      blocks.has(made, event, index) == leads_up(all, check, rows, event, index)
+    }
+  }
+}
+
+proof fn jobs_join(
+  first: [Block],
+  next: [Block],
+  all: Playthroughs,
+  check: EventId,
+  rows: [Row],
+  middle: Int,
+  end: Int,
+) {
+  require 0 <= middle <= end <= rows.size, middle % tile_bits == 0
+  require are_lead_ups(first, all, check, rows[..middle]),
+    are_lead_ups(next, all, check, rows[middle..end])
+  claim are_lead_ups(first + next, all, check, rows[..end])
+
+  prove every event: EventId {
+    every index: Int {
+      blocks.has(first + next, event, index) == leads_up(all, check, rows[..end], event, index)
+    }
+  } by {
+    prove blocks.has(first + next, event, index)
+      == if index < middle {
+        blocks.has(first, event, index)
+      } else {
+        blocks.has(next, event, index - middle)
+      }
+  }
 }
 
 simd fn lead_up_blocks(all: Playthroughs, check: EventId, rows: [Row]) -> List<Block> {
+  claim are_lead_ups(result, all, check, rows)
+
   var tiler = Tiler.new(), book: Size = 0
   for index, row in rows {
+    invariant tiler.size == index
+    invariant if all.books.get(book) is some(current) { tiler.follows(current, check) }
+    invariant every event: EventId {
+      every done in 0..index {
+        tiler.has(event, done) == leads_up(all, check, rows, event, done)
+      }
+    }
+
     all.prefetch_phrases(rows[index..])
     batch = all.batches[row.batch]
     if replace(edit book, batch.book) != batch.book { tiler.change_book() }
     (start, end) = (batch.phrase_bounds.at(row.index), batch.phrase_bounds.at(row.index + 1))
     match batch.phrases {
-      :narrow(ids) => tiler.add(all.books[book], ids[start..end], id => Int(id), check)
-      :wide(ids) => tiler.add(all.books[book], ids[start..end], id => id, check)
+      :narrow(ids) => {
+        tiler.add(all.books[book], ids[start..end], id => Int(id), check)
+        prove ids[start..end].map(id => Int(id)) == batch.phrases_of(row.index)
+      }
+      :wide(ids) => {
+        tiler.add(all.books[book], ids[start..end], id => id, check)
+        prove ids[start..end].map(id => id) == batch.phrases_of(row.index)
+      }
     }
   }
 

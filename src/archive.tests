@@ -60,3 +60,11 @@ test "only a broken playthrough's id is kept, with its phrases up to the last fa
   run = all.get(Row { batch: 0, index: 0 })
   expect (run.line, run.passage_count, run.event_count, run.events.size) == (2, 3, 6, 4)
 }
+
+test "a lead-up ends at the first failure, though the tiler has met all that follows it" {
+  archive = archive_of("r @a +b !other !bug\nr !bug @a +b !other !bug")
+  check = archive.bugs[0]
+  expect archive.word(check) == "!bug"
+  lead_ups = archive.lead_ups(check, archive.failing(check))
+  expect_positions(archive, lead_ups, [["@a", "+b", "!other"], []])
+}

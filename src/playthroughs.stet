@@ -33,7 +33,16 @@ pub data Book { bounds: List<Size> = [0], events: List<EventId> = [] }
 
 pub fn Book.size(self) -> Size { @bounds.size - 1 }
 
+pub spec fn Book.phrase(self, id: Int) -> [EventId] {
+  is_known = 0 <= id < @bounds.size - 1 and @bounds[id] <= @bounds[id + 1] <= @events.size
+  if is_known { @events[@bounds[id]..@bounds[id + 1]] } else { [] }
+}
+
+pub spec fn Book.spell(self, ids: [Int]) -> [EventId] { ids.flat_map(id => @phrase(id)) }
+
 pub inline fn Book.events_of(self, phrase: Size) -> [EventId] {
+  claim result == @phrase(phrase)
+
   @events[@bounds[phrase]..@bounds[phrase + 1]]
 }
 
@@ -112,13 +121,46 @@ pub fn Playthroughs.length(self, row: Row) -> Length {
   }
 }
 
+// What was kept of a playthrough. Its example and its bits in the lead-ups both come from this.
+pub spec fn Playthroughs.recorded(self, row: Row) -> [EventId] {
+  batch = @batches.get(row.batch) else return []
+  book = @books.get(batch.book) else return []
+  book.spell(batch.phrases_of(row.index))
+}
+
+pub spec fn Batch.phrases_of(self, index: Int) -> [Int] {
+  (ids, bounds) = (@phrases.list(), @phrase_bounds.list())
+  is_known = 0 <= index < bounds.size - 1 and 0 <= bounds[index] <= bounds[index + 1] <= ids.size
+  if is_known { ids[bounds[index]..bounds[index + 1]] } else { [] }
+}
+
 // Ends with its last failure.
 pub fn Playthroughs.events(self, row: Row) -> List<EventId> {
+  claim result == @recorded(row)
+
   batch = @batches[row.batch]
   var events = List<EventId>()
   events.reserve(batch.event_counts.at(row.index))
-  for at in batch.phrase_bounds.at(row.index)..batch.phrase_bounds.at(row.index + 1) {
-    for event in @books[batch.book].events_of(batch.phrases.at(at)) { events.push(event) }
+  book = @books[batch.book]
+  start = batch.phrase_bounds.at(row.index)
+  for at in start..batch.phrase_bounds.at(row.index + 1) {
+    invariant if at == start {
+      events.is_empty()
+    } else {
+      at <= batch.phrases.list().size and events == book.spell(batch.phrases.list()[start..at])
+    }
+
+    spec before = events
+    phrase = book.events_of(batch.phrases.at(at))
+    for done, event in phrase {
+      invariant events == before + phrase[..done]
+
+      events.push(event)
+    }
+
+    spec ids = batch.phrases.list()
+    prove ids[start..at + 1] == ids[start..at] + [ids[at]]
+    prove book.spell(ids[start..at + 1]) == before + phrase
   }
 
   events

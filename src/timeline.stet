@@ -110,7 +110,7 @@ spec fn beats(all: Playthroughs, a: Row, b: Row) -> Bool {
 }
 
 // The playthrough fails the check, and each condition happened before it first did.
-spec fn shows(events: [EventId], check: EventId, conditions: [EventId]) -> Bool {
+pub spec fn shows(events: [EventId], check: EventId, conditions: [EventId]) -> Bool {
   events.find(check) is some(failure)
     and conditions.all(condition => events[..failure].has(condition))
 }
