@@ -1,13 +1,11 @@
 // A set of playthroughs for each event, with a bit for each playthrough.
-part proofs/bitmaps
+part counts, proofs/bitmaps, proofs/counts
 
 import ./counting
 import ./blocks { Block, Place, Shelf }
 import ./events { EventId }
 import ./tiles { Tile, Transposed, empty_tile, tile_bits, tile_words }
-
-// With fewer counts than this, transposing their groups costs more than it saves.
-const fewest_for_transposing = 1000
+import ./worklist { Count, Worklist }
 
 type Piece { block: u32, place: Place }
 
@@ -313,104 +311,15 @@ pub simd fn Bitmaps.count_overlaps(
   }
 }
 
-// The positions that have all of some events.
-pub type Group = List<EventId>
-
-// A count of a group's positions that have one more event. The label is for the caller.
-pub data Count { label: u32, group: u32, event: EventId, limit: Size, found: Size = 0 }
-
-// The counts for one event that are still within their limits.
-type Run { event: EventId, start: Size, end: Size }
-
-// Carries on with the counts over some blocks, leaving out the positions that have `excluded`.
-// Drops each count as soon as it's over its limit. It's quickest if an event's counts are together.
-pub simd fn Bitmaps.count(
-  self,
-  groups: [Group],
-  excluded: EventId?,
-  first_block: Size,
-  end_block: Size,
-  edit counts: List<Count>,
-) {
-  var runs = List<Run>(), users = List<Size>.filled(groups.size, 0)
-  for index, count in counts {
-    users[count.group] += 1
-    if runs.last()?.event != count.event {
-      runs.push(Run { event: count.event, start: index, end: index })
-    }
-
-    runs[runs.size - 1].end = index + 1
-  }
-
-  var members = List.filled(groups.size, empty_tile), transposed = Transposed.new()
-  var allowed: Tile = [u64.max_value(); tile_words], spare = empty_tile
-  for block in first_block..end_block {
-    if runs.is_empty() { break }
-    if excluded is some(event) {
-      @prefetch(event, block + 1)
-      @with_tile(event, block, edit spare, tile => {
-        for k in 0..tile_words { allowed[k] = ~tile[k] }
-      })
-    }
-
-    for number, group in groups {
-      if users[number] == 0 { continue }
-      edit into = members[number]
-      for k in 0..tile_words { into[k] = allowed[k] }
-      for event in group {
-        @prefetch(event, block + 1)
-        @with_tile(event, block, edit spare, tile => {
-          for k in 0..tile_words { into[k] &= tile[k] }
-        })
-      }
-    }
-
-    is_transposed = groups.size <= tiles.most_transposed and users.sum() >= fewest_for_transposing
-    if is_transposed { transposed.fill(members) }
-    for edit run in runs {
-      @prefetch(run.event, block + 1)
-      place = @place_of(run.event, block) else continue
-      edit own = counts[run.start..run.end]
-      if is_transposed and place % 2 == 1 {
-        found = transposed.count(@shelves[block].spots_at(place))
-        run.end = run.start + add_to_counts(edit own, edit users, group => Int(found[group]))
-        continue
-      }
-
-      @with_tile(run.event, block, edit spare, tile => {
-        run.end = run.start
-          + add_to_counts(edit own, edit users, group => tiles.count_common(tile, members[group]))
-      })
-    }
-
-    runs.retain(run => run.start < run.end)
-  }
-
-  var kept: Size = 0
-  for run in runs {
-    counts.copy_items(run.start, kept, run.end - run.start)
-    kept += run.end - run.start
-  }
-
-  counts.truncate(kept)
+// Whether a position has all of the events, and doesn't have `excluded`.
+pub spec fn Bitmaps.meets(self, events: [EventId], excluded: EventId?, position: Int) -> Bool {
+  (every event in events { @has(event, position) })
+    and not (excluded is some(unwanted) and @has(unwanted, position))
 }
 
-// Adds a block to an event's counts. Moves those that are still within their limits to the front,
-// and returns how many they are. users[group] is the number of those that the group has in all.
-inline fn add_to_counts(
-  edit counts: [Count],
-  edit users: [Size],
-  found_in: fn(u32) -> Size,
-) -> Size {
-  var left = counts.size
-  for index in reverse 0..counts.size {
-    counts[index].found += found_in(counts[index].group)
-    if counts[index].found > counts[index].limit {
-      users[counts[index].group] -= 1
-      left -= 1
-      counts[index] = counts[left]
-    }
-  }
+// The plain count, which looks at one position after another, up to the start of a block.
+pub spec fn Bitmaps.scan(self, events: [EventId], excluded: EventId?, end_block: Int) -> Int {
+  claim result >= 0
 
-  left
+  range_list(0, end_block * tile_bits).count(position => @meets(events, excluded, position))
 }

@@ -24,6 +24,12 @@ pub spec fn has(tile: Tile, offset: Int) -> Bool {
 
 pub spec fn size(tile: Tile) -> Int { range_list(0, tile_bits).count(offset => has(tile, offset)) }
 
+pub spec fn common(a: Tile, b: Tile) -> Int {
+  claim 0 <= result <= tile_bits
+
+  range_list(0, tile_bits).count(offset => has(a, offset) and has(b, offset))
+}
+
 pub inline fn count(tile: Tile) -> Size {
   claim result == size(tile)
 
@@ -32,7 +38,7 @@ pub inline fn count(tile: Tile) -> Size {
 
 // With AVX-512, a page takes one AND and one bit count. The sums are at most tile_bits.
 pub inline fn count_common(a: Tile, b: Tile) -> Size {
-  claim result == range_list(0, tile_bits).count(offset => has(a, offset) and has(b, offset))
+  claim result == common(a, b)
 
   var sums = [u64(0); 8], total: u64 = 0
   for page in 0..pages_per_tile {
@@ -79,7 +85,19 @@ pub inline fn add(edit tile: Tile, more: Tile) {
   for k in 0..tile_words { tile[k] |= more[k] }
 }
 
+pub inline fn keep(edit tile: Tile, wanted: Tile) {
+  claim every offset: Int {
+    has(tile, offset) == (has(old tile, offset) and has(wanted, offset))
+  }
+
+  for k in 0..tile_words { tile[k] &= wanted[k] }
+}
+
 pub inline fn remove(edit tile: Tile, unwanted: Tile) {
+  claim every offset: Int {
+    has(tile, offset) == (has(old tile, offset) and not has(unwanted, offset))
+  }
+
   for k in 0..tile_words { tile[k] &= ~unwanted[k] }
 }
 
@@ -198,13 +216,17 @@ pub spec fn Transposed.has(self, number: Int, offset: Int) -> Bool {
   0 <= offset < tile_bits and has_bit(@words[flipped(offset)], number)
 }
 
+pub spec fn Transposed.holds(self, all: [Tile]) -> Bool {
+  all.size <= most_transposed and every number, tile in all {
+    every offset in 0..tile_bits { @has(number, offset) == has(tile, offset) }
+  }
+}
+
 // Treats the same word of each tile as a square of bits, and swaps ever smaller corners of those.
 pub simd fn Transposed.fill(edit self, all: [Tile]) {
   require all.size <= most_transposed
 
-  claim every number, tile in all {
-    every offset in 0..tile_bits { @has(number, offset) == has(tile, offset) }
-  }
+  claim @holds(all)
 
   for number, tile in all {
     invariant every at in 0..number * tile_words { @words[at] == all[at / 64][at % 64] }

@@ -1,8 +1,9 @@
 // Counts many combinations of a bug's suspects at once, and gives up on each as soon as it can't
 // reach the score that it needs. That's usually long before the last passing playthrough.
-import ./bitmaps { Count, Group }
+import ./bitmaps { Group }
 import ./evidence { Evidence, SuspectId }
 import ./scoring { Score, Tally }
+import ./worklist { Count }
 
 // The conditions of a seed, with one more.
 type Trial { extra: u32, needed: u32, failing: scoring.Count = 0 }

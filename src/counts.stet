@@ -1,0 +1,169 @@
+// Runs many limited counts in one pass over the bitmaps.
+part of bitmaps
+
+// With fewer counts than this, transposing their groups costs more than it saves.
+const fewest_for_transposing = 1000
+
+// The positions that have all of some events.
+pub type Group = List<EventId>
+
+// What a count should have found by the start of a block.
+pub spec fn Bitmaps.due(
+  self,
+  groups: [Group],
+  excluded: EventId?,
+  count: Count,
+  block: Int,
+) -> Int {
+  @scan((groups.get(count.group) else []) + [count.event], excluded, block)
+}
+
+pub spec fn Bitmaps.is_on_track(
+  self,
+  groups: [Group],
+  excluded: EventId?,
+  count: Count,
+  block: Int,
+) -> Bool {
+  count.group < groups.size
+    and count.found == @due(groups, excluded, count, block)
+    and count.found <= count.limit
+}
+
+// Carries on with the counts over some blocks, leaving out the positions that have `excluded`.
+// Drops each count as soon as it's over its limit. It's quickest if an event's counts are together.
+pub simd fn Bitmaps.count(
+  self,
+  groups: [Group],
+  excluded: EventId?,
+  first_block: Size,
+  end_block: Size,
+  edit counts: List<Count>,
+) {
+  require first_block <= end_block <= @block_count()
+
+  proved require every count in counts { @is_on_track(groups, excluded, count, first_block) }
+
+  // What's left is exact, and is all that stays within its limit.
+  claim every count in counts {
+    @is_on_track(groups, excluded, count, end_block)
+      and any given in old counts { count.continues(given) }
+  }
+
+  claim every given in old counts {
+    @due(groups, excluded, given, end_block) > given.limit
+      or any count in counts { count.continues(given) }
+  }
+
+  var work = Worklist.of(counts.take(), groups.size)
+  var members = List.filled(groups.size, empty_tile), transposed = Transposed.new()
+  var spare = empty_tile
+  for block in first_block..end_block {
+    invariant members.size == groups.size
+      and has_reached(self, groups, excluded, old counts, work, block)
+
+    if work.runs.is_empty() {
+      proof nothing_comes_back(self, groups, excluded, old counts, work, block, end_block)
+      break
+    }
+
+    spec before = work
+    @find_members(groups, excluded, block, work, edit members, edit spare)
+    @add_block(block, members, edit work, edit transposed, edit spare)
+    proof one_block_further(self, groups, excluded, old counts, before, work, members, block)
+  }
+
+  prove has_reached(self, groups, excluded, old counts, work, end_block)
+  proof all_within_limits_are_left(self, groups, excluded, old counts, work, end_block)
+  counts = work.into_list()
+}
+
+// Works out the tile of each group that's still needed.
+inline fn Bitmaps.find_members(
+  self,
+  groups: [Group],
+  excluded: EventId?,
+  block: Size,
+  work: Worklist,
+  edit members: [Tile],
+  edit spare: Tile,
+) {
+  proved require block < @shelves.size and members.size == groups.size
+  claim are_members(self, groups, excluded, block, work, members, groups.size)
+
+  var allowed: Tile = [u64.max_value(); tile_words]
+  if excluded is some(event) {
+    @prefetch(event, block + 1)
+    @with_tile(event, block, edit spare, tile => tiles.remove(edit allowed, tile))
+  }
+
+  prove is_tile_of(self, allowed, [], excluded, block)
+  for number, group in groups {
+    invariant are_members(self, groups, excluded, block, work, members, number)
+
+    if not work.needs(number) { continue }
+    edit into = members[number]
+    for k in 0..tile_words { into[k] = allowed[k] }
+    prove into == allowed
+    for done, event in group {
+      invariant is_tile_of(self, into, group[..done], excluded, block)
+
+      @prefetch(event, block + 1)
+      @with_tile(event, block, edit spare, tile => tiles.keep(edit into, tile))
+    }
+  }
+}
+
+// Adds to each count the positions that its event shares with its group's members.
+inline fn Bitmaps.add_block(
+  self,
+  block: Size,
+  members: [Tile],
+  edit work: Worklist,
+  edit transposed: Transposed,
+  edit spare: Tile,
+) {
+  proved require block < @shelves.size
+  proved require every count: Count {
+    if work.has(count) { count.group < members.size and count.found <= count.limit }
+  }
+
+  claim every count: Count {
+    work.has(count)
+      == (before_block(self, count, members, block) is some(was) and (old work).has(was))
+  }
+
+  is_transposed = members.size <= tiles.most_transposed and work.size() >= fewest_for_transposing
+  if is_transposed { transposed.fill(members) }
+  for number in 0..work.runs.size {
+    invariant work.runs.size == (old work).runs.size
+    invariant every other in 0..work.runs.size {
+      every count: Count {
+        work.run_has(other, count)
+          == if other < number {
+            before_block(self, count, members, block) is some(was)
+              and (old work).run_has(other, was)
+          } else {
+            (old work).run_has(other, count)
+          }
+      }
+    }
+
+    event = work.runs[number].event
+    gains: ProofOnly<List<Int>> = proof_only(gains_of(self, event, members, block))
+    @prefetch(event, block + 1)
+    place = @place_of(event, block) else continue
+    if is_transposed and place % 2 == 1 {
+      found = transposed.count(@shelves[block].spots_at(place))
+      prove every group, gain in gains { found[group] == gain }
+      work.add(number, group => Int(found[group]), gains)
+    } else {
+      @with_tile(event, block, edit spare, tile => {
+        prove tile == @blocks[block].tile_of(event)
+        work.add(number, group => tiles.count_common(tile, members[group]), gains)
+      })
+    }
+  }
+
+  work.drop_empty_runs()
+}
