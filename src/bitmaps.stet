@@ -323,3 +323,9 @@ pub spec fn Bitmaps.scan(self, events: [EventId], excluded: EventId?, end_block:
 
   range_list(0, end_block * tile_bits).count(position => @meets(events, excluded, position))
 }
+
+pub spec fn Bitmaps.scan_all(self, events: [EventId], excluded: EventId?) -> Int {
+  claim 0 <= result <= most_positions
+
+  @scan(events, excluded, @block_count())
+}

@@ -4,7 +4,7 @@
 // archive's bitmaps serve. A failing one counts only up to its failure, so each bug has bitmaps of
 // its own, in which bit i stands for its i-th failing playthrough.
 import ./archive { Archive }
-import ./bitmaps { Bitmaps }
+import ./bitmaps { Bitmaps, Group }
 import ./events { EventId }
 import ./overlaps { Overlaps }
 import ./playthroughs { Row }
@@ -44,6 +44,23 @@ pub type Evidence {
   pub readonly lead_ups: Bitmaps,
   pub readonly total: Tally,
   pub readonly suspects: List<Suspect> = [],
+}
+
+pub spec fn Evidence.events_of(self, conditions: [Int]) -> [EventId] {
+  conditions.map(id => @suspects.get(id)?.event else 0)
+}
+
+pub fn Evidence.group_of(self, conditions: [SuspectId]) -> Group {
+  claim result == @events_of(conditions)
+
+  conditions.map(id => @suspects[id].event)
+}
+
+// What looking at each playthrough's bits gives: the failing ones that meet the conditions before
+// the failure, and the passing ones that meet them at all.
+pub spec fn Evidence.tally(self, conditions: [Int]) -> Tally {
+  events = @events_of(conditions)
+  Tally { failing: @lead_ups.scan_all(events, none), passing: @whole.scan_all(events, @check) }
 }
 
 pub fn Evidence.gather(archive: Archive, check: EventId, failing: [Row]) -> Evidence {

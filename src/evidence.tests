@@ -1,12 +1,10 @@
 import ./model
 import ./samples { archive_of, evidence_for, random_log }
-import ./trials { Trials }
+import ./trials { Plan, Trial, Trials }
 
 fn tally_of(evidence: Evidence, seed: [SuspectId], extra: SuspectId) -> Tally? {
-  var trials = Trials.new(evidence)
-  trials.add_seed(seed)
-  trials.add(0, extra, 0)
-  trials.start()
+  plan = Plan { seeds: [seed], trials: [Trial.new(0, extra, 0)] }
+  var trials = Trials.start(evidence, plan)
   trials.finish().first()?.tally
 }
 

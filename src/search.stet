@@ -2,7 +2,7 @@
 // adds a third to the strongest pairs.
 import ./evidence { Evidence, SuspectId }
 import ./scoring { Score, Tally }
-import ./trials { Outcome, Trials }
+import ./trials { Outcome, Plan, Trial, Trials }
 
 // This many seeds are tried with this many suspects at once, which bounds the memory that it takes.
 const bundle_size = 64
@@ -38,18 +38,17 @@ fn ranked_singles(evidence: Evidence, top: Width, width: Width) -> List<Finding>
   risky = singles.filter(finding => scoring.raises_risk(finding.tally, evidence.total))
   needed = min(nth_best_score(singles, width), nth_best_score(risky, top))
 
-  var trials = Trials.new(evidence)
-  trials.add_seed([])
+  var plan = Plan { seeds: [[]] }
   for id, suspect in evidence.suspects {
     best = suspect.at_best()
     if best != suspect.at_worst() and scoring.score(best, evidence.total) >= needed {
-      trials.add(0, id, needed)
+      plan.trials.push(Trial.new(0, id, needed))
     }
   }
 
-  trials.start()
+  var trials = Trials.start(evidence, plan)
   for outcome in trials.finish() {
-    singles[outcome.extra] = single_of(evidence, outcome.extra, outcome.tally)
+    singles[outcome.trial.extra] = single_of(evidence, outcome.trial.extra, outcome.tally)
   }
 
   singles.sort_with(ranks_before)
@@ -74,8 +73,8 @@ fn extend(evidence: Evidence, seeds: [Finding], singles: [Finding], width: Width
   var shortlist = Shortlist { width }
   for bundle in seeds.chunks(bundle_size) {
     for extras in singles.chunks(extras_at_once) {
-      var trials = round.trials_of(bundle, extras, shortlist.lowest_useful_score())
-      trials.start()
+      plan = round.plan(bundle, extras, shortlist.lowest_useful_score())
+      var trials = Trials.start(evidence, plan)
 
       var wanted = 2 * min(width, bundle_size * extras_at_once)
       while trials.finish_leaders(wanted) is some(outcomes) {
@@ -113,9 +112,8 @@ fn Round.new(evidence: Evidence, seeds: [Finding], singles: [Finding], width: Wi
 }
 
 // Each trial needs to score at least `lowest`, and to beat its parts whose scores are known.
-fn Round.trials_of(self, seeds: [Finding], extras: [Finding], lowest: Score) -> Trials {
-  var trials = Trials.new(@evidence)
-  for seed in seeds { trials.add_seed(seed.conditions) }
+fn Round.plan(self, seeds: [Finding], extras: [Finding], lowest: Score) -> Plan {
+  var plan = Plan { seeds: seeds.map(seed => seed.conditions) }
   for single in extras {
     extra = single.conditions[0]
     partners = @pairs.get(extra)
@@ -126,11 +124,13 @@ fn Round.trials_of(self, seeds: [Finding], extras: [Finding], lowest: Score) -> 
         for half in seed.conditions { needed = max(needed, (scores.get(half) else 0) + 1) }
       }
 
-      if needed <= ceiling and @is_new(seed, extra) { trials.add(number, extra, needed) }
+      if needed <= ceiling and @is_new(seed, extra) {
+        plan.trials.push(Trial.new(number, extra, needed))
+      }
     }
   }
 
-  trials
+  plan
 }
 
 // Two seeds make the same pair either way round, so only the stronger one is extended.
@@ -152,7 +152,7 @@ fn Round.offer(self, seeds: [Finding], outcomes: [Outcome], edit shortlist: Shor
     is_matched = @matched_by_a_pair(seeds, useful)
     for index, (score, outcome) in useful {
       if is_matched[index] { continue }
-      conditions = (seeds[outcome.seed].conditions + [outcome.extra]).sorted()
+      conditions = (seeds[outcome.trial.seed].conditions + [outcome.trial.extra]).sorted()
       shortlist.offer(Finding { conditions, tally: outcome.tally, score })
     }
   }
@@ -164,19 +164,19 @@ fn Round.offer(self, seeds: [Finding], outcomes: [Outcome], edit shortlist: Shor
 // round. If it became a seed, the triple had to beat it. If not, it's no better than one of its
 // own halves, or else than any seed.
 fn Round.matched_by_a_pair(self, seeds: [Finding], scored: [(Score, Outcome)]) -> List<Bool> {
-  var trials = Trials.new(@evidence), owners = List<Size>()
+  var plan = Plan {}, owners = List<Size>()
   for index, (score, outcome) in scored {
-    for half in seeds[outcome.seed].conditions {
-      if @ranks[half] < @width or @ranks[outcome.extra] < @width { continue }
-      trials.add_seed([half])
-      trials.add(owners.size, outcome.extra, score)
+    for half in seeds[outcome.trial.seed].conditions {
+      if @ranks[half] < @width or @ranks[outcome.trial.extra] < @width { continue }
+      plan.seeds.push([half])
+      plan.trials.push(Trial.new(owners.size, outcome.trial.extra, score))
       owners.push(index)
     }
   }
 
-  trials.start()
+  var trials = Trials.start(@evidence, plan)
   var is_matched = List.filled(scored.size, false)
-  for pair in trials.finish() { is_matched[owners[pair.seed]] = true }
+  for pair in trials.finish() { is_matched[owners[pair.trial.seed]] = true }
   is_matched
 }
 
