@@ -22,6 +22,7 @@ pub type Archive {
   pub readonly overlaps: Overlaps,
   pub readonly bugs: List<EventId>,
 }
+  claim @overlaps.agree_with(@bitmaps)
 
 // The shards are in order of their numbers.
 pub fn Archive.new(take shards: List<Shard>, take batches: List<Batch>) -> Archive {

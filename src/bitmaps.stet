@@ -288,29 +288,6 @@ pub simd fn Bitmaps.each_position(self, event: EventId, visit: fn(Size)) {
   }
 }
 
-// Adds the number of positions that events[row] and events[column] share in some blocks to
-// cells[row * column_count + column], for each column up to the row.
-pub simd fn Bitmaps.count_overlaps(
-  self,
-  events: [EventId],
-  column_count: Size,
-  first_block: Size,
-  end_block: Size,
-  edit cells: [Size],
-) {
-  var columns = List.filled(column_count, empty_tile), spare = empty_tile
-  for block in first_block..end_block {
-    for row, event in events {
-      @prefetch(events[(row + 1) % events.size], block + (row + 1) / events.size)
-      edit sums = cells.chunk(row, column_count).first_items(row + 1)
-      @with_tile(event, block, edit spare, tile => {
-        if row < column_count { columns[row] = tile }
-        for column in 0..sums.size { sums[column] += tiles.count_common(tile, columns[column]) }
-      })
-    }
-  }
-}
-
 // Whether a position has all of the events, and doesn't have `excluded`.
 pub spec fn Bitmaps.meets(self, events: [EventId], excluded: EventId?, position: Int) -> Bool {
   (every event in events { @has(event, position) })

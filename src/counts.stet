@@ -167,3 +167,97 @@ inline fn Bitmaps.add_block(
 
   work.drop_empty_runs()
 }
+
+// A table has a row for each event, with a cell for each column up to the row. The cell has the
+// number of positions that the two events share in these blocks.
+pub spec fn Bitmaps.are_overlaps(
+  self,
+  cells: [List<Size>],
+  events: [EventId],
+  column_count: Int,
+  first_block: Int,
+  end_block: Int,
+) -> Bool {
+  cells.size == events.size and every row, sums in cells {
+    @are_overlaps_of(sums, events, row, column_count, first_block, end_block)
+  }
+}
+
+spec fn Bitmaps.are_overlaps_of(
+  self,
+  sums: [Size],
+  events: [EventId],
+  row: Int,
+  column_count: Int,
+  first_block: Int,
+  end_block: Int,
+) -> Bool {
+  require 0 <= row < events.size
+
+  sums.size == min(row + 1, column_count) and every column, sum in sums {
+    pair = [events[column]] + [events[row]]
+    sum == @scan(pair, none, end_block) - @scan(pair, none, first_block)
+  }
+}
+
+pub simd fn Bitmaps.count_overlaps(
+  self,
+  events: [EventId],
+  column_count: Size,
+  first_block: Size,
+  end_block: Size,
+) -> List<List<Size>> {
+  require first_block <= end_block <= @block_count()
+
+  claim @are_overlaps(result, events, column_count, first_block, end_block)
+
+  var cells = List.filled_by(events.size, row => List<Size>.filled(min(row + 1, column_count), 0))
+  var columns = List.filled(column_count, empty_tile), spare = empty_tile
+  for block in first_block..end_block {
+    invariant @are_overlaps(cells, events, column_count, first_block, block)
+
+    for row, event in events {
+      invariant cells.size == events.size and every n, sums in cells {
+        @are_overlaps_of(
+          sums,
+          events,
+          n,
+          column_count,
+          first_block,
+          if n < row { block + 1 } else { block },
+        )
+      }
+
+      invariant every column in 0..min(row, column_count) {
+        columns[column] == @blocks[block].tile_of(events[column])
+      }
+
+      @prefetch(events[(row + 1) % events.size], block + (row + 1) / events.size)
+      spec own = @blocks[block].tile_of(event)
+      @with_tile(event, block, edit spare, tile => {
+        prove tile == own
+        if row < column_count { columns[row] = tile }
+        add_common(tile, columns, edit cells[row])
+      })
+
+      prove every column, sum in cells[row] {
+        pair = [events[column]] + [event]
+        sum == @scan(pair, none, block + 1) - @scan(pair, none, first_block)
+      } by {
+        scan_one_more_block(self, [events[column]], event, none, own, columns[column], block)
+      }
+    }
+  }
+
+  cells
+}
+
+inline fn add_common(tile: Tile, columns: [Tile], edit sums: [Size]) {
+  require sums.size <= columns.size
+
+  claim every column, sum in sums {
+    sum == (old sums)[column] + tiles.common(tile, columns[column])
+  }
+
+  for column in 0..sums.size { sums[column] += tiles.count_common(tile, columns[column]) }
+}

@@ -22,3 +22,8 @@ test "only the commonest events are in the table" {
   expect Set.of(known.map(event => archive.word(event)))
     == Set.of(lines[events_per_bug].words().list()[2..])
 }
+
+test "two checks have no cell" {
+  archive = archive_of("r @a !x !y !z\nr +b !x !y")
+  expect archive.overlaps.get(archive.bugs[each(0..3)], archive.bugs[each(0..3)]) is none
+}

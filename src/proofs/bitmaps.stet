@@ -116,3 +116,12 @@ proof fn piece_for_block(all: [Block], event: Int, first: Int, number: Int) {
     pieces_rise(all, event, first + 1)
   }
 }
+
+// Conditions that the same positions meet have the same count.
+pub proof fn same_scans(all: Bitmaps, a: [EventId], b: [EventId], excluded: EventId?) {
+  require every position: Int {
+    all.meets(a, excluded, position) == all.meets(b, excluded, position)
+  }
+
+  claim all.scan_all(a, excluded) == all.scan_all(b, excluded)
+}
