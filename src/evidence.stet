@@ -3,7 +3,9 @@
 // The two sides are counted from different bitmaps. A passing playthrough counts in full, so the
 // archive's bitmaps serve. A failing one counts only up to its failure, so each bug has bitmaps of
 // its own, in which bit i stands for its i-th failing playthrough.
-import ./archive { Archive }
+part proofs/evidence
+
+import ./archive { Archive, leads_up }
 import ./bitmaps { Bitmaps, Group }
 import ./events { EventId }
 import ./overlaps { Overlaps }
@@ -25,14 +27,6 @@ pub type Suspect {
   most_late: Size,
 }
 
-pub fn Suspect.at_worst(self) -> Tally {
-  Tally { failing: @failing, passing: @size - @failing - @fewest_late }
-}
-
-pub fn Suspect.at_best(self) -> Tally {
-  Tally { failing: @failing, passing: @size - @failing - @most_late }
-}
-
 // A suspect's position in Evidence.suspects.
 pub type SuspectId = Size
 
@@ -44,6 +38,52 @@ pub type Evidence {
   pub readonly lead_ups: Bitmaps,
   pub readonly total: Tally,
   pub readonly suspects: List<Suspect> = [],
+}
+  claim @overlaps.agree_with(@whole) and ends_by(@lead_ups, @total.failing)
+  claim every suspect in @suspects { @bears_out(suspect) }
+
+spec fn Evidence.bears_out(self, suspect: Suspect) -> Bool {
+  late = suspect.size - suspect.failing - @whole.scan_all([suspect.event], @check)
+  suspect.size == @whole.scan_all([suspect.event], none)
+    and suspect.failing == @lead_ups.scan_all([suspect.event], none)
+    and suspect.failing > 0
+    and (not @is_consistent() or suspect.fewest_late <= late <= suspect.most_late)
+    and every twin in suspect.twins {
+      every index: Int {
+        @lead_ups.has(twin, index) == @lead_ups.has(suspect.event, index)
+      }
+    }
+}
+
+spec fn ends_by(lead_ups: Bitmaps, end: Int) -> Bool {
+  every event: EventId {
+    every index: Int { index < end or not lead_ups.has(event, index) }
+  }
+}
+
+// The bounds that spare a count rely on both sets of bitmaps being of the same playthroughs. That
+// depends on how the log was loaded, so it's only tested, and claims have it as a condition.
+pub spec fn Evidence.is_consistent(self) -> Bool {
+  are_consistent(@whole, @lead_ups, @check, @total)
+}
+
+// There's a lead-up for each position that has the check, with no event that the position lacks,
+// and no event is in more passing playthroughs than there are.
+spec fn are_consistent(whole: Bitmaps, lead_ups: Bitmaps, check: EventId, total: Tally) -> Bool {
+  opaque
+
+  failures = positions_of(whole, check, whole.position_count())
+  failures.size == total.failing
+    and (every index, position in failures {
+      every event: EventId {
+        if lead_ups.has(event, index) { whole.has(event, position) }
+      }
+    })
+    and every event: EventId { whole.scan_all([event], check) <= total.passing }
+}
+
+spec fn positions_of(whole: Bitmaps, event: EventId, end: Int) -> [Int] {
+  range_list(0, end).filter(position => whole.has(event, position))
 }
 
 pub spec fn Evidence.events_of(self, conditions: [Int]) -> [EventId] {
@@ -64,10 +104,22 @@ pub spec fn Evidence.tally(self, conditions: [Int]) -> Tally {
 }
 
 pub fn Evidence.gather(archive: Archive, check: EventId, failing: [Row]) -> Evidence {
+  claim result.check == check and identical(result.whole, archive.bitmaps)
+  claim result.total.failing == failing.size
+    and result.total.passing == archive.playthroughs.size - failing.size
+  claim every event: EventId {
+    every index: Int {
+      result.lead_ups.has(event, index)
+        == leads_up(archive.playthroughs, check, failing, event, index)
+    }
+  }
+
   before = archive.lead_ups(check, failing)
   total = Tally { failing: failing.size, passing: archive.playthroughs.size - failing.size }
   var events = List<EventId>()
   for event, size in before.sizes {
+    invariant every each in events { each < before.sizes.size and before.sizes[each] > 0 }
+
     if size > 0 and archive.kind(u32(event)) is not :failed_check { events.push(u32(event)) }
   }
 
@@ -87,6 +139,12 @@ pub fn Evidence.gather(archive: Archive, check: EventId, failing: [Row]) -> Evid
 
 // Keeps the first of each set of twins. Only events that look alike have their bitmaps compared.
 fn Evidence.merge_twins(self, events: [EventId]) -> List<Suspect> {
+  proved require every event in events {
+    event < @lead_ups.sizes.size and @lead_ups.sizes[event] > 0
+  }
+
+  claim every suspect in result { @bears_out(suspect) }
+
   // Events with the same lead-ups mostly have the very same bitmaps, and need no closer look.
   fingerprints = events.map(event => @lead_ups.fingerprint(event))
   var firsts = Map<u64, EventId>(), mixed = Set<u64>()
@@ -97,6 +155,8 @@ fn Evidence.merge_twins(self, events: [EventId]) -> List<Suspect> {
 
   var suspects = List<Suspect>(), lookalikes = Map<(u64, u64), List<SuspectId>>()
   for index, event in events {
+    invariant every suspect in suspects { @bears_out(suspect) }
+
     is_mixed = mixed.has(fingerprints[index])
     passing = if is_mixed { @whole.fingerprint_without(event, @check) } else { 0 }
     edit ids = lookalikes.get_or_insert((fingerprints[index], passing), [])
@@ -117,8 +177,14 @@ fn Evidence.merge_twins(self, events: [EventId]) -> List<Suspect> {
 }
 
 fn Evidence.suspect_of(self, event: EventId) -> Suspect {
+  proved require event < @lead_ups.sizes.size and @lead_ups.sizes[event] > 0
+  claim @bears_out(result)
+
   (size, failing) = (@whole.sizes[event], @lead_ups.sizes[event])
   with_check = @overlaps.get(event, @check)
+  proof bitmaps.size_is_scan(@whole, event)
+  proof bitmaps.size_is_scan(@lead_ups, event)
+  proof if @is_consistent() { single_bounds(self, event) }
   Suspect {
     event,
     size,
@@ -128,8 +194,33 @@ fn Evidence.suspect_of(self, event: EventId) -> Suspect {
   }
 }
 
+// A suspect's true tally is between this one and `at_best`, which take no counting.
+pub fn Evidence.at_worst(self, id: SuspectId) -> Tally {
+  claim result.failing == @tally([id]).failing and result.failing > 0
+  claim if @is_consistent() { result.passing >= @tally([id]).passing }
+
+  suspect = @suspects[id]
+  prove @events_of([id]) == [suspect.event]
+  Tally { failing: suspect.failing, passing: suspect.size - suspect.failing - suspect.fewest_late }
+}
+
+pub fn Evidence.at_best(self, id: SuspectId) -> Tally {
+  claim result.failing == @tally([id]).failing
+  claim if @is_consistent() { result.passing <= @tally([id]).passing }
+
+  suspect = @suspects[id]
+  prove @events_of([id]) == [suspect.event]
+  Tally { failing: suspect.failing, passing: suspect.size - suspect.failing - suspect.most_late }
+}
+
 // At least this many passing playthroughs have both suspects, given how many failing ones do.
 pub inline fn Evidence.fewest_passing(self, a: SuspectId, b: SuspectId, failing: Size) -> Int {
+  claim if @is_consistent() and failing == @tally([a, b]).failing {
+    result <= @tally([a, b]).passing
+  }
+
   both = @overlaps.get(@suspects[a].event, @suspects[b].event) else return 0
+  prove @events_of([a, b]) == [@suspects[a].event, @suspects[b].event]
+  proof if @is_consistent() { pair_bound(self, @suspects[a].event, @suspects[b].event) }
   both - failing - @suspects[a].most_late - @suspects[b].most_late
 }

@@ -46,11 +46,35 @@ test "equal counts from different playthroughs don't make twins" {
   expect suspects_in("{same}r @a\nr @b") == ["@a 1 7001", "@b 1 7001"]
 }
 
+fn positions_in(bitmaps: Bitmaps, event: EventId) -> List<Size> {
+  var positions = List<Size>()
+  bitmaps.each_position(event, position => positions.push(position))
+  positions
+}
+
+// Tests the condition that the proofs leave open, Evidence.is_consistent.
+fn expect_consistent(evidence: Evidence) {
+  failures = positions_in(evidence.whole, evidence.check)
+  failure_set = Set.of(failures)
+  expect failures.size == evidence.total.failing
+  for event in 0..u32(evidence.whole.sizes.size) {
+    positions = Set.of(positions_in(evidence.whole, event))
+    expect positions_in(evidence.lead_ups, event).all(index => positions.has(failures[index]))
+    expect positions.difference(failure_set).size <= evidence.total.passing
+  }
+}
+
+test "the lead-ups are parts of the failing playthroughs, over several shards and blocks" {
+  archive = archive_of(random_log(4, each(1, 64, 200, 14_000)))
+  for bug in archive.bugs { expect_consistent(evidence_for(archive, bug)) }
+}
+
 fn expect_plain_counts(log: Str) {
   archive = archive_of(log)
   runs = model.runs_of(log)
   for bug in archive.bugs {
     evidence = evidence_for(archive, bug)
+    expect_consistent(evidence)
     check = archive.word(bug)
     words = evidence.suspects.map(suspect => archive.word(suspect.event))
     expect (evidence.total.failing, evidence.total.passing) == model.counts(runs, check, [])
@@ -58,7 +82,7 @@ fn expect_plain_counts(log: Str) {
       tally = tally_of(evidence, [], id) else panic("a suspect has failed")
       expect (tally.failing, tally.passing) == model.counts(runs, check, [words[id]])
       expect suspect.failing == tally.failing
-      expect suspect.at_best().passing <= tally.passing <= suspect.at_worst().passing
+      expect evidence.at_best(id).passing <= tally.passing <= evidence.at_worst(id).passing
 
       other = (id + 3) % words.size
       (failing, passing) = model.counts(runs, check, [words[0], words[other], words[id]])

@@ -31,17 +31,15 @@ pub fn search(evidence: Evidence, top: Width, width: Width) -> List<Finding> {
 // reported are counted exactly. The rest keep their tallies at worst, which changes nothing, since
 // even their true scores are below those of every seed and every reported finding.
 fn ranked_singles(evidence: Evidence, top: Width, width: Width) -> List<Finding> {
-  var singles = List.filled_by(
-    evidence.suspects.size,
-    id => single_of(evidence, id, evidence.suspects[id].at_worst()),
-  )
+  var singles =
+    List.filled_by(evidence.suspects.size, id => single_of(evidence, id, evidence.at_worst(id)))
   risky = singles.filter(finding => scoring.raises_risk(finding.tally, evidence.total))
   needed = min(nth_best_score(singles, width), nth_best_score(risky, top))
 
   var plan = Plan { seeds: [[]] }
-  for id, suspect in evidence.suspects {
-    best = suspect.at_best()
-    if best != suspect.at_worst() and scoring.score(best, evidence.total) >= needed {
+  for id in 0..evidence.suspects.size {
+    best = evidence.at_best(id)
+    if best != evidence.at_worst(id) and scoring.score(best, evidence.total) >= needed {
       plan.trials.push(Trial.new(0, id, needed))
     }
   }

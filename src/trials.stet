@@ -130,7 +130,7 @@ pub fn Trials.demand(edit self, lowest: Score) {
 
     if count.found > limit { continue }
     if @plan.seeds[trial.seed] is [only]
-        and @evidence.fewest_passing(trial.extra, only, failing) > limit {
+        and @evidence.fewest_passing(only, trial.extra, failing) > limit {
       continue
     }
 

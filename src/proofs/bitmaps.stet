@@ -125,3 +125,12 @@ pub proof fn same_scans(all: Bitmaps, a: [EventId], b: [EventId], excluded: Even
 
   claim all.scan_all(a, excluded) == all.scan_all(b, excluded)
 }
+
+pub proof fn size_is_scan(all: Bitmaps, event: EventId) {
+  require event < all.sizes.size
+  claim all.sizes[event] == all.scan_all([event], none)
+
+  prove every position: Int {
+    all.meets([event], none, position) == all.has(event, position)
+  }
+}

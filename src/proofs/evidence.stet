@@ -1,0 +1,124 @@
+part of evidence
+
+// Of the positions before `end` that have the events, those that don't pass are among the check's.
+proof fn passing_or_failing(whole: Bitmaps, check: EventId, events: [EventId], end: Int) {
+  require 0 <= end
+  decreases end
+  claim range_list(0, end).count(position => whole.meets(events, none, position))
+    == range_list(0, end).count(position => whole.meets(events, check, position))
+      + met_at_all(whole, positions_of(whole, check, end), events)
+
+  if end > 0 { passing_or_failing(whole, check, events, end - 1) }
+}
+
+spec fn met_at_all(whole: Bitmaps, failures: [Int], events: [EventId]) -> Int {
+  failures.count(position => whole.meets(events, none, position))
+}
+
+spec fn met_in_time(lead_ups: Bitmaps, end: Int, events: [EventId]) -> Int {
+  range_list(0, end).count(index => lead_ups.meets(events, none, index))
+}
+
+// How many of the first `end` failures meet the conditions, but only after failing.
+spec fn met_late(evidence: Evidence, failures: [Int], end: Int, events: [EventId]) -> Int {
+  require 0 <= end <= failures.size
+
+  met_at_all(evidence.whole, failures[..end], events) - met_in_time(evidence.lead_ups, end, events)
+}
+
+spec fn Evidence.failures(self) -> [Int] { positions_of(@whole, @check, @whole.position_count()) }
+
+proof fn what_is_consistent(evidence: Evidence) {
+  require evidence.is_consistent()
+  claim evidence.failures().size == evidence.total.failing
+  claim every index, position in evidence.failures() {
+    every event: EventId {
+      if evidence.lead_ups.has(event, index) { evidence.whole.has(event, position) }
+    }
+  }
+
+  claim every event: EventId {
+    evidence.whole.scan_all([event], evidence.check) <= evidence.total.passing
+  }
+
+  unfold are_consistent(evidence.whole, evidence.lead_ups, evidence.check, evidence.total)
+}
+
+// A pair is only met late where one of its events is.
+proof fn late_pairs(evidence: Evidence, failures: [Int], end: Int, a: EventId, b: EventId) {
+  require 0 <= end <= failures.size
+  require every index, position in failures {
+    every event: EventId {
+      if evidence.lead_ups.has(event, index) { evidence.whole.has(event, position) }
+    }
+  }
+
+  decreases end
+  claim met_late(evidence, failures, end, [a]) >= 0
+  claim met_late(evidence, failures, end, [a, b])
+    <= met_late(evidence, failures, end, [a]) + met_late(evidence, failures, end, [b])
+
+  if end > 0 { late_pairs(evidence, failures, end - 1, a, b) }
+}
+
+// The lead-ups have no bits past the last failing playthrough.
+proof fn only_failures_count(lead_ups: Bitmaps, end: Int, events: [EventId]) {
+  require 0 <= end, ends_by(lead_ups, end), events.size > 0
+  claim lead_ups.scan_all(events, none) == met_in_time(lead_ups, end, events)
+
+  (low, high) = (min(end, lead_ups.position_count()), max(end, lead_ups.position_count()))
+  prove every index in low..high {
+    not lead_ups.has(events[0], index) and not lead_ups.meets(events, none, index)
+  }
+
+  range_list_join(0, low, high)
+}
+
+proof fn single_bounds(evidence: Evidence, event: EventId) {
+  require evidence.is_consistent()
+
+  (whole, check) = (evidence.whole, evidence.check)
+  with_check = whole.scan_all([event], none) - whole.scan_all([event], check)
+  claim with_check == whole.scan_all([event, check], none)
+  claim evidence.lead_ups.scan_all([event], none) <= with_check <= evidence.total.failing
+
+  what_is_consistent(evidence)
+  passing_or_failing(whole, check, [event], whole.position_count())
+  with_or_without(whole, check, event, whole.position_count())
+  only_failures_count(evidence.lead_ups, evidence.total.failing, [event])
+  late_pairs(evidence, evidence.failures(), evidence.total.failing, event, event)
+}
+
+proof fn with_or_without(whole: Bitmaps, check: EventId, event: EventId, end: Int) {
+  require 0 <= end
+  decreases end
+  claim range_list(0, end).count(position => whole.meets([event], none, position))
+    == range_list(0, end).count(position => whole.meets([event], check, position))
+      + range_list(0, end).count(position => whole.meets([event, check], none, position))
+
+  if end > 0 { with_or_without(whole, check, event, end - 1) }
+}
+
+spec fn Evidence.late(self, events: [EventId]) -> Int {
+  @whole.scan_all(events, none) - @whole.scan_all(events, @check) - @lead_ups.scan_all(events, none)
+}
+
+proof fn late_is_met_late(evidence: Evidence, events: [EventId]) {
+  require evidence.failures().size == evidence.total.failing, events.size > 0
+  claim evidence.late(events)
+    == met_late(evidence, evidence.failures(), evidence.total.failing, events)
+
+  passing_or_failing(evidence.whole, evidence.check, events, evidence.whole.position_count())
+  only_failures_count(evidence.lead_ups, evidence.total.failing, events)
+}
+
+proof fn pair_bound(evidence: Evidence, a: EventId, b: EventId) {
+  require evidence.is_consistent()
+  claim evidence.late([a, b]) <= evidence.late([a]) + evidence.late([b])
+
+  what_is_consistent(evidence)
+  late_is_met_late(evidence, [a])
+  late_is_met_late(evidence, [b])
+  late_is_met_late(evidence, [a, b])
+  late_pairs(evidence, evidence.failures(), evidence.total.failing, a, b)
+}
