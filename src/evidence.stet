@@ -10,7 +10,7 @@ import ./bitmaps { Bitmaps, Group }
 import ./events { EventId }
 import ./overlaps { Overlaps }
 import ./playthroughs { Row }
-import ./scoring { Tally }
+import ./scoring { Score, Tally }
 
 // A passage or a flag that came before the failure at least once. Its twins count in exactly the
 // same playthroughs, as the passages of a scene with no choices do, so no score could tell them
@@ -101,6 +101,44 @@ pub fn Evidence.group_of(self, conditions: [SuspectId]) -> Group {
 pub spec fn Evidence.tally(self, conditions: [Int]) -> Tally {
   events = @events_of(conditions)
   Tally { failing: @lead_ups.scan_all(events, none), passing: @whole.scan_all(events, @check) }
+}
+
+pub spec fn Evidence.true_score(self, conditions: [Int]) -> Int { @rating(@tally(conditions)) }
+
+// This is scoring.score, behind a name that keeps its arithmetic out of the search's proofs.
+pub spec fn Evidence.rating(self, tally: Tally) -> Int {
+  opaque
+
+  claim 0 <= result <= scoring.perfect and (tally.failing > 0 or result == 0)
+
+  if tally.failing <= @total.failing { scoring.score(tally, @total) } else { scoring.perfect }
+}
+
+pub inline fn Evidence.score(self, tally: Tally) -> Score {
+  claim result == @rating(tally) and tally.failing <= @total.failing
+
+  scoring.score(tally, @total)
+}
+
+// The most passing playthroughs that conditions with this many failing ones may have, and still
+// score `needed`.
+pub inline fn Evidence.passing_limit(self, failing: scoring.Count, needed: Int) -> scoring.Count? {
+  claim every passing: scoring.Count {
+    (result is some(limit) and passing <= limit)
+      == (passing <= @total.passing and @rating(Tally { failing, passing }) >= needed)
+  }
+
+  if needed == 0 { return @total.passing }
+  most = scoring.passing_limit(failing, @total, needed)
+  prove every passing: scoring.Count {
+    (most is some(limit) and passing <= limit)
+      == (passing <= @total.passing and @rating(Tally { failing, passing }) >= needed)
+  } by {
+    unfold @rating(Tally { failing, passing })
+    scoring.limit_is_for_score(Tally { failing, passing }, @total, needed)
+  }
+
+  most
 }
 
 pub fn Evidence.gather(archive: Archive, check: EventId, failing: [Row]) -> Evidence {

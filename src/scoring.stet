@@ -52,6 +52,38 @@ pub fn passing_limit(failing: Count, total: Tally, needed: Int) -> Count? {
   Int(min(most_met - failing, i128(total.passing)))
 }
 
+// The limit is the last count that `score` rates as high as is needed.
+pub proof fn limit_is_for_score(met: Tally, total: Tally, needed: Int) {
+  require 0 < met.failing <= total.failing, 0 < needed <= perfect + 1
+  claim (passing_limit(met.failing, total, needed) is some(limit) and met.passing <= limit)
+    == (met.passing <= total.passing and score(met, total) >= needed)
+
+  lower_levels_are_reached(met, total, needed, score(met, total))
+  lower_levels_are_reached(met, total, score(met, total) + 1, needed)
+}
+
+// Fewer passing playthroughs never lower a score. With none, nor do more failing ones.
+pub proof fn better_tally_scores_higher(met: Tally, better: Tally, total: Tally) {
+  require met.failing <= better.failing <= total.failing, better.passing <= met.passing
+  require better.failing == met.failing or better.passing == 0
+  claim score(met, total) <= score(better, total)
+
+  if met.failing > 0 {
+    level = score(met, total)
+    prove reaches(better, total, level) by {
+      if better.passing == 0 {
+        prove level * level * total.failing <= 100_000_000 * met.failing
+      }
+    }
+
+    lower_levels_are_reached(better, total, score(better, total) + 1, level)
+  }
+}
+
+proof fn lower_levels_are_reached(met: Tally, total: Tally, low: Int, high: Int) {
+  claim if 0 <= low <= high and reaches(met, total, high) { reaches(met, total, low) }
+}
+
 // Whether playthroughs that meet the conditions fail more often than the others. A passage that
 // everyone visits has a score above 0, but explains nothing.
 pub fn raises_risk(met: Tally, total: Tally) -> Bool {

@@ -134,3 +134,12 @@ pub proof fn size_is_scan(all: Bitmaps, event: EventId) {
     all.meets([event], none, position) == all.has(event, position)
   }
 }
+
+pub proof fn scan_is_within(all: Bitmaps, events: [EventId], one: EventId, excluded: EventId?) {
+  require events.has(one)
+  claim all.scan_all(events, excluded) <= all.scan_all([one], excluded)
+
+  prove every position: Int {
+    if all.meets(events, excluded, position) { all.meets([one], excluded, position) }
+  }
+}

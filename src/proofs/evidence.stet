@@ -122,3 +122,29 @@ proof fn pair_bound(evidence: Evidence, a: EventId, b: EventId) {
   late_is_met_late(evidence, [a, b])
   late_pairs(evidence, evidence.failures(), evidence.total.failing, a, b)
 }
+
+// Conditions are met by no more playthroughs than one of them is, or than there are.
+pub proof fn tally_is_within(evidence: Evidence, conditions: [Int], one: Int) {
+  require conditions.has(one)
+
+  tally = evidence.tally(conditions)
+  claim tally.failing <= evidence.tally([one]).failing <= evidence.total.failing
+  claim if evidence.is_consistent() { tally.passing <= evidence.total.passing }
+
+  (events, event) = (evidence.events_of(conditions), evidence.events_of([one])[0])
+  prove evidence.events_of([one]) == [event] and events.has(event)
+  bitmaps.scan_is_within(evidence.lead_ups, events, event, none)
+  bitmaps.scan_is_within(evidence.whole, events, event, evidence.check)
+  only_failures_count(evidence.lead_ups, evidence.total.failing, [event])
+  if evidence.is_consistent() { what_is_consistent(evidence) }
+}
+
+pub proof fn better_tally_rates_higher(evidence: Evidence, tally: Tally, better: Tally) {
+  require tally.failing <= better.failing <= evidence.total.failing, better.passing <= tally.passing
+  require better.failing == tally.failing or better.passing == 0
+  claim evidence.rating(tally) <= evidence.rating(better)
+
+  unfold evidence.rating(tally)
+  unfold evidence.rating(better)
+  scoring.better_tally_scores_higher(tally, better, evidence.total)
+}
