@@ -2,9 +2,10 @@
 import ./archive { Archive }
 import ./events { EventId }
 import ./evidence { Evidence }
+import ./findings { Width }
 import ./playthroughs { Playthrough }
 import ./scoring { Score, Tally }
-import ./search { Width }
+import ./search
 import ./timeline { Candidates }
 
 pub data Condition { event: EventId, twins: List<EventId> }

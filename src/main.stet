@@ -8,9 +8,9 @@ import parallel
 import system
 import ./syntax { InvalidLine }
 import ./diagnosis { diagnose }
+import ./findings { Width }
 import ./loading
 import ./report
-import ./search { Width }
 
 // Ranks the passages and flags most closely tied to each failed check in a log of playthroughs.
 // Each line of the log is an id, and then events in order: @passage, +flag or !failed_check.

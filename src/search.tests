@@ -2,6 +2,7 @@ import random
 import ./archive { Archive }
 import ./events { EventId }
 import ./model { Row }
+import ./rounds { bundle_size }
 import ./samples { archive_of, evidence_for, random_log }
 
 fn rows_for(archive: Archive, bug: EventId, width: Width, top: Width = 9999) -> List<Row> {
