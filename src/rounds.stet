@@ -2,6 +2,7 @@
 import ./evidence { Evidence, SuspectId }
 import ./findings { Finding, Shortlist, Width }
 import ./scoring { Score, Tally }
+import ./singles { Singles }
 import ./trials { Outcome, Plan, Trial, Trials }
 
 // This many seeds are tried with this many suspects at once, which bounds the memory that it takes.
@@ -14,13 +15,13 @@ const extras_at_once = 512
 pub fn extend(
   evidence: Evidence,
   seeds: [Finding],
-  singles: [Finding],
+  singles: Singles,
   width: Width,
 ) -> List<Finding> {
   round = Round.new(evidence, seeds, singles, width)
   var shortlist = Shortlist.new(width)
   for bundle in seeds.chunks(bundle_size) {
-    for extras in singles.chunks(extras_at_once) {
+    for extras in singles.ranked.chunks(extras_at_once) {
       plan = round.plan(bundle, extras, shortlist.lowest_useful_score())
       var trials = Trials.start(evidence, plan)
 
@@ -38,25 +39,24 @@ pub fn extend(
   shortlist.best
 }
 
-// What's known as singles or pairs are extended. ranks[id] is a suspect's place among the singles,
-// and pairs[id] has its partner and its score in each seed that's a pair.
+// What's known as singles or pairs are extended. pairs[id] has a suspect's partner and its score in
+// each seed that's a pair.
 type Round {
   evidence: read Evidence,
   width: Width,
-  ranks: List<Size>,
+  singles: read Singles,
   pairs: Map<SuspectId, Map<SuspectId, Score>>,
 }
 
-fn Round.new(evidence: Evidence, seeds: [Finding], singles: [Finding], width: Width) -> Round {
-  var ranks = List<Size>.filled(singles.size, 0), pairs = Map<SuspectId, Map<SuspectId, Score>>()
-  for rank, single in singles { ranks[single.conditions[0]] = rank }
+fn Round.new(evidence: Evidence, seeds: [Finding], singles: Singles, width: Width) -> Round {
+  var pairs = Map<SuspectId, Map<SuspectId, Score>>()
   for seed in seeds {
     [a, b] = seed.conditions else continue
     pairs.get_or_insert(a, Map()).put(b, seed.score)
     pairs.get_or_insert(b, Map()).put(a, seed.score)
   }
 
-  Round { evidence, width, ranks, pairs }
+  Round { evidence, width, singles, pairs }
 }
 
 // Each trial needs to score at least `lowest`, and to beat its parts whose scores are known.
@@ -84,7 +84,7 @@ fn Round.plan(self, seeds: [Finding], extras: [Finding], lowest: Score) -> Plan 
 // Two seeds make the same pair either way round, so only the stronger one is extended.
 inline fn Round.is_new(self, seed: Finding, extra: SuspectId) -> Bool {
   if seed.conditions is [only] {
-    @ranks[only] < @ranks[extra]
+    @singles.ranks[only] < @singles.ranks[extra]
   } else {
     not seed.conditions.has(extra)
   }
@@ -115,7 +115,7 @@ fn Round.matched_by_a_pair(self, seeds: [Finding], scored: [(Score, Outcome)]) -
   var plan = Plan {}, owners = List<Size>()
   for index, (score, outcome) in scored {
     for half in seeds[outcome.trial.seed].conditions {
-      if @ranks[half] < @width or @ranks[outcome.trial.extra] < @width { continue }
+      if @singles.ranks[half] < @width or @singles.ranks[outcome.trial.extra] < @width { continue }
       plan.seeds.push([half])
       plan.trials.push(Trial.new(owners.size, outcome.trial.extra, score))
       owners.push(index)

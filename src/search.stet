@@ -1,20 +1,20 @@
 // A beam search: it scores every suspect, adds a second condition to the strongest of them, and
 // adds a third to the strongest pairs.
 import ./evidence { Evidence }
-import ./findings { Finding, Width, ranks_before }
+import ./findings { Finding, Width, best_first }
 import ./rounds { extend }
 import ./scoring
-import ./singles { ranked_singles }
+import ./singles { Singles }
 
 // Returns the best `top` of the findings that raise the risk of failure, in order.
 pub fn search(evidence: Evidence, top: Width, width: Width) -> List<Finding> {
-  singles = ranked_singles(evidence, top, width)
-  pairs = extend(evidence, singles.first_items(width), singles, width)
+  singles = Singles.rank(evidence, top, width)
+  pairs = extend(evidence, singles.ranked.first_items(width), singles, width)
   triples = extend(evidence, pairs, singles, width)
 
-  var findings = singles + pairs + triples
-  findings.retain(finding => scoring.raises_risk(finding.tally, evidence.total))
-  findings.sort_with(ranks_before)
-  findings.truncate(top)
-  findings
+  all = singles.ranked + pairs + triples
+  var best =
+    best_first(all.into_filtered(finding => scoring.raises_risk(finding.tally, evidence.total)))
+  best.truncate(top)
+  best
 }

@@ -1,41 +1,208 @@
 // The search's first round, which ranks each suspect by itself.
-import ./evidence { Evidence, SuspectId }
-import ./findings { Finding, Width, ranks_before }
-import ./scoring { Score, Tally }
+import ./evidence { Evidence, SuspectId, better_tally_rates_higher }
+import ./findings { Finding, Width, best_first, first_ones_reach }
+import ./scoring { Score, Tally, raises_risk }
 import ./trials { Plan, Trial, Trials }
 
-// Returns a finding for each suspect, with the best first. Only those that could be extended or
-// reported are counted exactly. The rest keep their tallies at worst, which changes nothing, since
-// even their true scores are below those of every seed and every reported finding.
-pub fn ranked_singles(evidence: Evidence, top: Width, width: Width) -> List<Finding> {
+// `ranked` has a finding for each suspect, with the best first, and ranks[id] is its place there.
+// Only those that reach `floor` are sure to have been counted. The rest may keep their tallies at
+// worst, which changes nothing, since none of them is extended or reported.
+pub type Singles {
+  pub readonly ranked: List<Finding>,
+  pub readonly ranks: List<Size>,
+  pub readonly floor: ProofOnly<Score>,
+}
+  claim are_ranks(@ranks, @ranked)
+
+spec fn are_ranks(ranks: [Size], ranked: [Finding]) -> Bool {
+  ranks.size == ranked.size
+    and (every id, rank in ranks { rank < ranked.size and ranked[rank].conditions == [id] })
+    and every rank, single in ranked { single.conditions is [id] and ranks.get(id) == rank }
+}
+
+pub spec fn Singles.are_good_enough(self, evidence: Evidence) -> Bool {
+  every single in @ranked { is_good_enough(single, evidence, @floor) }
+}
+
+spec fn is_good_enough(single: Finding, evidence: Evidence, floor: Int) -> Bool {
+  true_score = evidence.true_score(single.conditions)
+  single.tally.failing == evidence.tally(single.conditions).failing
+    and (single.is_exact(evidence) or single.score <= true_score < floor)
+}
+
+spec fn reaching(findings: [Finding], floor: Int) -> Int {
+  findings.count(finding => finding.score >= floor)
+}
+
+// How many of the findings could be reported, and reach the floor.
+pub spec fn reportable(findings: [Finding], total: Tally, floor: Int) -> Int {
+  findings.count(finding => raises_risk(finding.tally, total) and finding.score >= floor)
+}
+
+pub fn Singles.rank(evidence: Evidence, top: Width, width: Width) -> Singles {
+  claim result.ranked.size == evidence.suspects.size
+
+  // Enough of them reach the floor to fill both the beam and the report.
+  claim if evidence.is_consistent() {
+    result.are_good_enough(evidence)
+      and (every seed in result.ranked.first_items(width) { seed.score >= result.floor })
+      and (result.floor == 0 or reportable(result.ranked, evidence.total, result.floor) >= top)
+  }
+
   var singles =
     List.filled_by(evidence.suspects.size, id => single_of(evidence, id, evidence.at_worst(id)))
-  risky = singles.filter(finding => scoring.raises_risk(finding.tally, evidence.total))
-  needed = min(nth_best_score(singles, width), nth_best_score(risky, top))
+  risky = singles.filter(finding => raises_risk(finding.tally, evidence.total))
+  floor = min(nth_best_score(singles, width), nth_best_score(risky, top))
+  prove floor == 0 or (reaching(singles, floor) >= width and reaching(risky, floor) >= top)
+  prove reaching(risky, floor) == reportable(singles, evidence.total, floor)
+  count_contenders(evidence, floor, edit singles)
 
-  var plan = Plan { seeds: [[]] }
-  for id in 0..evidence.suspects.size {
+  spec by_id = singles
+  ranked = best_first(singles)
+  prove reaching(ranked, floor) == reaching(by_id, floor)
+  prove reportable(ranked, evidence.total, floor) == reportable(by_id, evidence.total, floor)
+  proof if evidence.is_consistent() and floor > 0 { first_ones_reach(ranked, width, floor) }
+  ranks = ranks_in(ranked, proof_only(by_id))
+  Singles { ranked, ranks, floor: proof_only(floor) }
+}
+
+// The finding is the suspect's, and doesn't flatter it.
+spec fn is_cautious(single: Finding, evidence: Evidence, id: Int) -> Bool {
+  single.conditions == [id]
+    and single.score == evidence.rating(single.tally)
+    and single.tally.failing == evidence.tally([id]).failing
+    and 0 < single.tally.failing <= evidence.total.failing
+    and (not evidence.is_consistent() or single.tally.passing >= evidence.tally([id]).passing)
+}
+
+// Gives its exact tally to each suspect that reaches the floor.
+fn count_contenders(evidence: Evidence, floor: Score, edit singles: [Finding]) {
+  proved require every id, single in singles { is_cautious(single, evidence, id) }
+  claim every id, single in singles { single.conditions == [id] }
+  claim if evidence.is_consistent() {
+    (every single in singles { is_good_enough(single, evidence, floor) })
+      and have_not_fallen(singles, old singles, evidence.total, floor)
+  }
+
+  plan = Plan { seeds: [[]], trials: contenders(evidence, floor, singles) }
+  var trials = Trials.start(evidence, plan)
+  outcomes = trials.finish()
+  prove every trial in plan.trials { plan.conditions(trial) == [Int(trial.extra)] }
+  for done, outcome in outcomes {
+    invariant every id, single in singles {
+      is_cautious(single, evidence, id)
+        and (single == (old singles)[id] or single.is_exact(evidence))
+    }
+
+    invariant every earlier in outcomes[..done] {
+      singles.get(earlier.trial.extra) is some(single) and single.is_exact(evidence)
+    }
+
+    invariant if evidence.is_consistent() {
+      have_not_fallen(singles, old singles, evidence.total, floor)
+    }
+
+    id = outcome.trial.extra
+    proof if evidence.is_consistent() and id < singles.size {
+      better_tally_rates_higher(evidence, singles[id].tally, outcome.tally)
+      scoring.fewer_passing_keeps_risk(singles[id].tally, outcome.tally, evidence.total)
+    }
+
+    singles[id] = single_of(evidence, id, outcome.tally)
+  }
+
+  prove every id, single in singles {
+    if evidence.is_consistent() { is_good_enough(single, evidence, floor) }
+  } by {
+    better_tally_rates_higher(evidence, single.tally, evidence.tally([id]))
+    prove is_settled_or_tried((old singles)[id], evidence, floor, plan.trials)
+  }
+}
+
+spec fn have_not_fallen(singles: [Finding], earlier: [Finding], total: Tally, floor: Int) -> Bool {
+  reaching(singles, floor) >= reaching(earlier, floor)
+    and reportable(singles, total, floor) >= reportable(earlier, total, floor)
+}
+
+// Returns a trial for each suspect whose bounds leave it in doubt.
+fn contenders(evidence: Evidence, floor: Score, singles: [Finding]) -> List<Trial> {
+  proved require every id, single in singles { is_cautious(single, evidence, id) }
+  claim if evidence.is_consistent() {
+    every single in singles { is_settled_or_tried(single, evidence, floor, result) }
+  }
+
+  var trials = List<Trial>()
+  for id, single in singles {
+    invariant if evidence.is_consistent() {
+      every done in 0..id { is_settled_or_tried(singles[done], evidence, floor, trials) }
+    }
+
     best = evidence.at_best(id)
-    if best != evidence.at_worst(id) and scoring.score(best, evidence.total) >= needed {
-      plan.trials.push(Trial.new(0, id, needed))
+    proof if evidence.is_consistent() {
+      better_tally_rates_higher(evidence, evidence.tally([id]), best)
+    }
+
+    if best != single.tally and evidence.score(best) >= floor {
+      trials.push(Trial.new(0, id, floor))
     }
   }
 
-  var trials = Trials.start(evidence, plan)
-  for outcome in trials.finish() {
-    singles[outcome.trial.extra] = single_of(evidence, outcome.trial.extra, outcome.tally)
-  }
+  trials
+}
 
-  singles.sort_with(ranks_before)
-  singles
+spec fn is_settled_or_tried(
+  single: Finding,
+  evidence: Evidence,
+  floor: Int,
+  trials: [Trial],
+) -> Bool {
+  single.is_exact(evidence)
+    or evidence.true_score(single.conditions) < floor
+    or any trial in trials {
+      single.conditions == [Int(trial.extra)] and trial.seed == 0 and trial.needed == floor
+    }
 }
 
 fn single_of(evidence: Evidence, id: SuspectId, tally: Tally) -> Finding {
-  Finding { conditions: [id], tally, score: scoring.score(tally, evidence.total) }
+  Finding { conditions: [id], tally, score: evidence.score(tally) }
 }
 
 // Returns 0 if there are fewer than n.
 fn nth_best_score(findings: [Finding], n: Width) -> Score {
+  claim every floor in 1..=result { reaching(findings, floor) >= n }
+
   if findings.size < n { return 0 }
-  findings.map(finding => finding.score).sorted()[findings.size - n]
+  scores = findings.map(finding => finding.score).sorted()
+  at = findings.size - n
+  prove every floor in 1..=scores[at] { reaching(findings, floor) >= n } by {
+    prove scores == scores[..at] + scores[at..]
+    prove scores[at..].count(score => score >= floor) == n
+    prove reaching(findings, floor) == scores.count(score => score >= floor)
+  }
+
+  scores[at]
+}
+
+fn ranks_in(ranked: [Finding], by_id: ProofOnly<List<Finding>>) -> List<Size> {
+  proved require is_permutation(ranked, by_id)
+    and every id, single in by_id { single.conditions == [id] }
+  claim are_ranks(result, ranked)
+
+  prove every j, single in ranked {
+    every i in 0..j { ranked[i].conditions != single.conditions }
+  }
+
+  prove every single in ranked { single.conditions.size == 1 }
+  var ranks = List<Size>.filled(ranked.size, 0)
+  for rank, single in ranked {
+    invariant every done in 0..rank { ranks.get(ranked[done].conditions[0]) == done }
+
+    ranks[single.conditions[0]] = rank
+  }
+
+  prove every id, rank in ranks { rank < ranked.size and ranked[rank].conditions == [id] } by {
+    prove ranked.has(by_id[id])
+  }
+
+  ranks
 }
