@@ -105,6 +105,14 @@ pub spec fn Evidence.tally(self, conditions: [Int]) -> Tally {
 
 pub spec fn Evidence.true_score(self, conditions: [Int]) -> Int { @rating(@tally(conditions)) }
 
+// A lone condition has nothing to be extra to. Any more than that have to score higher than they do
+// with one of them left out, and than each does by itself.
+pub spec fn Evidence.needs_all(self, conditions: [Int]) -> Bool {
+  conditions.size == 1 or every at, id in conditions {
+    max(@true_score(conditions.without(at)), @true_score([id])) < @true_score(conditions)
+  }
+}
+
 // This is scoring.score, behind a name that keeps its arithmetic out of the search's proofs.
 pub spec fn Evidence.rating(self, tally: Tally) -> Int {
   opaque

@@ -2,15 +2,14 @@
 // adds a third to the strongest pairs.
 import ./evidence { Evidence }
 import ./findings { Finding, Width, best_first }
-import ./rounds { extend }
+import ./rounds { combinations }
 import ./scoring
 import ./singles { Singles }
 
 // Returns the best `top` of the findings that raise the risk of failure, in order.
 pub fn search(evidence: Evidence, top: Width, width: Width) -> List<Finding> {
   singles = Singles.rank(evidence, top, width)
-  pairs = extend(evidence, singles.ranked.first_items(width), singles, width)
-  triples = extend(evidence, pairs, singles, width)
+  (pairs, triples) = combinations(evidence, singles, width)
 
   all = singles.ranked + pairs + triples
   var best =

@@ -12,7 +12,7 @@ pub type Singles {
   pub readonly ranks: List<Size>,
   pub readonly floor: ProofOnly<Score>,
 }
-  claim are_ranks(@ranks, @ranked)
+  claim are_ranks(@ranks, @ranked) and @ranks.size <= u32.max_value()
 
 spec fn are_ranks(ranks: [Size], ranked: [Finding]) -> Bool {
   ranks.size == ranked.size
@@ -40,6 +40,8 @@ pub spec fn reportable(findings: [Finding], total: Tally, floor: Int) -> Int {
 }
 
 pub fn Singles.rank(evidence: Evidence, top: Width, width: Width) -> Singles {
+  require evidence.suspects.size <= u32.max_value()
+
   claim result.ranked.size == evidence.suspects.size
 
   // Enough of them reach the floor to fill both the beam and the report.

@@ -148,3 +148,15 @@ pub proof fn better_tally_rates_higher(evidence: Evidence, tally: Tally, better:
   unfold evidence.rating(better)
   scoring.better_tally_scores_higher(tally, better, evidence.total)
 }
+
+// Neither the order of conditions nor a repeat of one changes their tally.
+pub proof fn same_tallies(evidence: Evidence, a: [Int], b: [Int]) {
+  require every id in a { b.has(id) }, every id in b { a.has(id) }
+  claim evidence.tally(a) == evidence.tally(b)
+
+  (first, second) = (evidence.events_of(a), evidence.events_of(b))
+  prove every event in first { second.has(event) }
+  prove every event in second { first.has(event) }
+  bitmaps.same_scans(evidence.lead_ups, first, second, none)
+  bitmaps.same_scans(evidence.whole, first, second, evidence.check)
+}
