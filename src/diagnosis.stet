@@ -1,12 +1,16 @@
 // Joins a bug's best findings to their examples.
-import ./archive { Archive }
+part proofs/diagnosis
+
+import ./archive { Archive, leads_up }
+import ./bitmaps
 import ./events { EventId }
-import ./evidence { Evidence }
-import ./findings { Width }
-import ./playthroughs { Playthrough }
+import ./evidence { Evidence, failing_is_scan }
+import ./findings { Finding, Width }
+import ./playthroughs { Playthrough, Row }
+import ./rounds
 import ./scoring { Score, Tally }
 import ./search
-import ./timeline { Candidates }
+import ./timeline { Candidates, shows }
 
 pub data Condition { event: EventId, twins: List<EventId> }
 
@@ -25,21 +29,113 @@ pub data Diagnosis {
   shortest: Playthrough?,
 }
 
+spec fn Explanation.events(self) -> [EventId] { @conditions.map(condition => condition.event) }
+
+// One bug's playthroughs, to go through one at a time.
+spec data Scan { archive: Archive, check: EventId, rows: List<Row>, total: Tally }
+
+// A failing one counts if what was recorded of it has all of the events before the first failure.
+spec fn Scan.failing(self, events: [EventId]) -> Int {
+  claim 0 <= result <= @rows.size
+
+  @rows.count(row => shows(@archive.playthroughs.recorded(row), @check, events))
+}
+
+// A passing one counts if it has all of their bits.
+spec fn Scan.passing(self, events: [EventId]) -> Int { @archive.bitmaps.scan_all(events, @check) }
+
+spec fn Scan.score(self, events: [EventId]) -> Int {
+  opaque
+
+  require @total.failing == @rows.size
+
+  scoring.score(Tally { failing: @failing(events), passing: @passing(events) }, @total)
+}
+
+spec fn Scan.bears_out(self, explanation: Explanation) -> Bool {
+  require @total.failing == @rows.size
+
+  events = explanation.events()
+
+  // Rule 1: the counts are exact.
+  explanation.tally.failing == @failing(events)
+    and explanation.tally.passing == @passing(events)
+    and explanation.score == @score(events)
+    // Rule 2: all that it blames came before some playthrough's first failure.
+    and (every condition in explanation.conditions {
+      every blamed in [condition.event] + condition.twins { @failing([blamed]) > 0 }
+    })
+    // Rule 3: leaving out any extra condition gives a lower score.
+    and (events.size == 1
+      or every at in 0..events.size { @score(events.without(at)) < explanation.score })
+}
+
+// Rules 4 and 5: it shows the events, and none of the rows that does so has fewer passages.
+spec fn is_best_example(
+  example: Playthrough,
+  archive: Archive,
+  rows: [Row],
+  check: EventId,
+  events: [EventId],
+) -> Bool {
+  all = archive.playthroughs
+  shows(example.events, check, events)
+    and (any row in rows {
+      example.events == all.recorded(row) and example.passage_count == all.passages(row)
+    })
+    and every row in rows {
+      if shows(all.recorded(row), check, events) { example.passage_count <= all.passages(row) }
+    }
+}
+
 pub fn diagnose(archive: Archive, check: EventId, top: Width, width: Width) -> Diagnosis {
+  spec rows = archive.failing(check)
+  claim result.total.failing == rows.size
+    and result.total.passing == archive.playthroughs.size - rows.size
+  claim every explanation in result.explanations {
+    is_best_example(explanation.example, archive, rows, check, explanation.events())
+  }
+
+  claim if Evidence.gather(archive, check, rows).is_consistent() {
+    every explanation in result.explanations {
+      Scan { archive, check, rows, total: result.total }.bears_out(explanation)
+    }
+  }
+
   failing = archive.failing(check)
   evidence = Evidence.gather(archive, check, failing)
   candidates = Candidates.new(archive.playthroughs, failing)
-  explanations = search.search(evidence, top, width).map(finding => {
-    conditions = finding.conditions.map(id => {
-      Condition { event: evidence.suspects[id].event, twins: evidence.suspects[id].twins }
-    })
+  found = search.search(evidence, top, width)
+  explanations = found.map(finding => explain(archive, evidence, candidates, finding))
 
-    example = example_of(archive, candidates, check, conditions.map(condition => condition.event))
-    Explanation { conditions, tally: finding.tally, score: finding.score, example }
-  })
+  spec scan = Scan { archive, check, rows: failing, total: evidence.total }
+  prove every at, explanation in explanations {
+    if evidence.is_consistent() { scan.bears_out(explanation) }
+  } by {
+    sound_finding_is_borne_out(scan, evidence, found[at], explanation)
+  }
 
   shortest = if explanations.is_empty() { example_of(archive, candidates, check, []) } else { none }
   Diagnosis { check, total: evidence.total, explanations, shortest }
+}
+
+fn explain(
+  archive: Archive,
+  evidence: Evidence,
+  candidates: Candidates,
+  finding: Finding,
+) -> Explanation {
+  proved require candidates.are_from(archive.playthroughs)
+  claim stands_for(result, finding, evidence)
+  claim is_best_example(result.example, archive, candidates.rows, evidence.check, result.events())
+
+  conditions = finding.conditions.map(id => {
+    Condition { event: evidence.suspects[id].event, twins: evidence.suspects[id].twins }
+  })
+
+  example =
+    example_of(archive, candidates, evidence.check, conditions.map(condition => condition.event))
+  Explanation { conditions, tally: finding.tally, score: finding.score, example }
 }
 
 fn example_of(
@@ -48,6 +144,9 @@ fn example_of(
   check: EventId,
   conditions: [EventId],
 ) -> Playthrough {
+  proved require candidates.are_from(archive.playthroughs)
+  claim is_best_example(result, archive, candidates.rows, check, conditions)
+
   row = candidates.shortest_example(check, conditions)
     else panic("the bitmaps counted a failing playthrough that meets these conditions")
   archive.playthroughs.get(row)

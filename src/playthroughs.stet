@@ -103,7 +103,14 @@ pub inline fn Playthroughs.prefetch_phrases(self, rows: [Row]) {
   for ahead in [0, 31] { batch.phrases.prefetch(start + ahead) }
 }
 
+pub spec fn Playthroughs.passages(self, row: Row) -> Int {
+  batch = @batches.get(row.batch) else return 0
+  batch.passage_counts.list().get(row.index) else 0
+}
+
 pub fn Playthroughs.passage_count(self, row: Row) -> Size {
+  claim result == @passages(row)
+
   @batches[row.batch].passage_counts.at(row.index)
 }
 
@@ -111,7 +118,7 @@ pub fn Playthroughs.passage_count(self, row: Row) -> Size {
 pub data Length { passage_count: Size, event_count: Size, line: Int }
 
 pub fn Playthroughs.length(self, row: Row) -> Length {
-  claim result.passage_count == @passage_count(row)
+  claim result.passage_count == @passages(row)
 
   batch = @batches[row.batch]
   Length {
@@ -167,6 +174,8 @@ pub fn Playthroughs.events(self, row: Row) -> List<EventId> {
 }
 
 pub fn Playthroughs.get(self, row: Row) -> Playthrough {
+  claim result.events == @recorded(row) and result.passage_count == @passages(row)
+
   batch = @batches[row.batch]
   Length { passage_count, event_count, line } = @length(row)
   Playthrough {

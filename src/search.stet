@@ -1,19 +1,71 @@
 // A beam search: it scores every suspect, adds a second condition to the strongest of them, and
 // adds a third to the strongest pairs.
 import ./evidence { Evidence }
-import ./findings { Finding, Width, best_first }
-import ./rounds { combinations }
-import ./scoring
-import ./singles { Singles }
+import ./findings {
+  Finding, Width, accounts_for, are_best_first, best_first, cutoff, first_ones_reach,
+}
+import ./rounds { combinations, is_sound }
+import ./scoring { Score, Tally, raises_risk }
+import ./singles { Singles, reportable }
 
 // Returns the best `top` of the findings that raise the risk of failure, in order.
 pub fn search(evidence: Evidence, top: Width, width: Width) -> List<Finding> {
+  claim result.size <= top and are_best_first(result)
+  claim every finding in result { raises_risk(finding.tally, evidence.total) }
+
+  // Each has the plain counts, and no needless condition.
+  claim if evidence.is_consistent() {
+    every finding in result { is_sound(finding, evidence) }
+  }
+
+  // No suspect is left out for a finding with a lower score, or while there's room for it.
+  claim if evidence.is_consistent() {
+    every id in 0..evidence.suspects.size {
+      if raises_risk(evidence.tally([id]), evidence.total) {
+        accounts_for(result, top, [id], evidence.true_score([id]))
+      }
+    }
+  }
+
   singles = Singles.rank(evidence, top, width)
   (pairs, triples) = combinations(evidence, singles, width)
+  spec first_round = singles
+  all = singles.ranked + (pairs + triples)
+  best = best_to_report(all, evidence.total, top)
+  prove if evidence.is_consistent() {
+    first_round.floor == 0 or reportable(all, evidence.total, first_round.floor) >= top
+  }
 
-  all = singles.ranked + pairs + triples
-  var best =
-    best_first(all.into_filtered(finding => scoring.raises_risk(finding.tally, evidence.total)))
+  prove if evidence.is_consistent() { cutoff(best, top) >= first_round.floor }
+  prove every id, rank in first_round.ranks {
+    all.has(all[rank]) and all[rank] == first_round.ranked[rank] and all[rank].conditions == [id]
+  }
+
+  best
+}
+
+fn best_to_report(findings: [Finding], total: Tally, top: Width) -> List<Finding> {
+  claim result.size <= top and are_best_first(result)
+  claim every finding in result { findings.has(finding) and raises_risk(finding.tally, total) }
+  claim every finding in findings {
+    if raises_risk(finding.tally, total) {
+      accounts_for(result, top, finding.conditions, finding.score)
+    }
+  }
+
+  claim every floor: Score {
+    if reportable(findings, total, floor) >= top { cutoff(result, top) >= floor }
+  }
+
+  var best = best_first(findings.filter(finding => raises_risk(finding.tally, total)))
+  prove every floor: Score {
+    if reportable(findings, total, floor) >= top {
+      best.size >= top and best[top - 1].score >= floor
+    }
+  } by {
+    first_ones_reach(best, top, floor)
+  }
+
   best.truncate(top)
   best
 }

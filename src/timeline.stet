@@ -12,17 +12,24 @@ pub fn lead_up(events: [EventId], check: EventId) -> [EventId] {
 
 // The playthroughs that fail a check. `short` has those of them with at most `few_passages`, among
 // which there's usually an example.
-pub type Candidates { all: read Playthroughs, rows: [Row], few_passages: Size, short: List<Row> }
-  claim every row in @short { @rows.has(row) and @all.passage_count(row) <= @few_passages }
+pub type Candidates {
+  all: read Playthroughs,
+  pub readonly rows: [Row],
+  few_passages: Size,
+  short: List<Row>,
+}
+  claim every row in @short { @rows.has(row) and @all.passages(row) <= @few_passages }
   claim every row in @rows {
-    if @all.passage_count(row) <= @few_passages { @short.has(row) }
+    if @all.passages(row) <= @few_passages { @short.has(row) }
   }
+
+pub spec fn Candidates.are_from(self, all: Playthroughs) -> Bool { identical(@all, all) }
 
 // The limit is the shortest of this many, so it keeps about one in this many.
 const sample_size = 64
 
 pub fn Candidates.new(all: Playthroughs, rows: [Row]) -> Candidates {
-  claim result.rows == rows and identical(result.all, all)
+  claim result.rows == rows and result.are_from(all)
 
   few_passages = rows.first_items(sample_size).map(row => all.passage_count(row)).min() else 0
   var short = List<Row>()
@@ -37,11 +44,11 @@ pub fn Candidates.new(all: Playthroughs, rows: [Row]) -> Candidates {
 // the log of those that tie.
 pub fn Candidates.shortest_example(self, check: EventId, conditions: [EventId]) -> Row? {
   claim if result is some(best) {
-    @rows.has(best) and shows(@all.events(best), check, conditions)
+    @rows.has(best) and shows(@all.recorded(best), check, conditions)
   }
 
   claim every other in @rows {
-    if shows(@all.events(other), check, conditions) {
+    if shows(@all.recorded(other), check, conditions) {
       result is some(best) and not beats(@all, other, best)
     }
   }
@@ -50,10 +57,8 @@ pub fn Candidates.shortest_example(self, check: EventId, conditions: [EventId]) 
     else return shortest_among(@all, @rows, check, conditions)
 
   // Every candidate that was left out has more passages than this one.
-  prove @all.passage_count(found) <= @few_passages
-  prove every other in @rows {
-    @short.has(other) or @all.passage_count(other) > @few_passages
-  }
+  prove @all.passages(found) <= @few_passages
+  prove every other in @rows { @short.has(other) or @all.passages(other) > @few_passages }
 
   found
 }
@@ -65,11 +70,11 @@ fn shortest_among(
   conditions: [EventId],
 ) -> Row? {
   claim if result is some(best) {
-    candidates.has(best) and shows(all.events(best), check, conditions)
+    candidates.has(best) and shows(all.recorded(best), check, conditions)
   }
 
   claim every other in candidates {
-    if shows(all.events(other), check, conditions) {
+    if shows(all.recorded(other), check, conditions) {
       result is some(best) and not beats(all, other, best)
     }
   }
@@ -105,8 +110,8 @@ fn is_shorter(a: Length, b: Length) -> Bool {
 
 // The first has fewer passages, or else fewer events, or else an earlier line.
 spec fn beats(all: Playthroughs, a: Row, b: Row) -> Bool {
-  all.passage_count(a) < all.passage_count(b)
-    or (all.passage_count(a) == all.passage_count(b) and is_shorter(all.length(a), all.length(b)))
+  all.passages(a) < all.passages(b)
+    or (all.passages(a) == all.passages(b) and is_shorter(all.length(a), all.length(b)))
 }
 
 // The playthrough fails the check, and each condition happened before it first did.

@@ -160,3 +160,11 @@ pub proof fn same_tallies(evidence: Evidence, a: [Int], b: [Int]) {
   bitmaps.same_scans(evidence.lead_ups, first, second, none)
   bitmaps.same_scans(evidence.whole, first, second, evidence.check)
 }
+
+pub proof fn failing_is_scan(evidence: Evidence, events: [EventId]) {
+  require events.size > 0
+  claim evidence.lead_ups.scan_all(events, none) == range_list(0, evidence.total.failing)
+    .count(index => evidence.lead_ups.meets(events, none, index))
+
+  only_failures_count(evidence.lead_ups, evidence.total.failing, events)
+}
