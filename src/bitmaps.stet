@@ -222,19 +222,36 @@ pub fn Bitmaps.fingerprint(self, event: EventId) -> u64 {
 
 // Whether two events have the same positions, apart from those that have `excluded`.
 pub simd fn Bitmaps.are_equal_without(self, a: EventId, b: EventId, excluded: EventId) -> Bool {
+  claim if result {
+    every position: Int { @agree_at(position, a, b, excluded) }
+  }
+
   var odd = empty_tile, spare = empty_tile
   for block in 0..@shelves.size {
+    invariant every position in 0..block * tile_bits { @agree_at(position, a, b, excluded) }
+
     if @place_of(a, block) == @place_of(b, block) { continue }
     @with_tile(a, block, edit spare, tile => { odd = tile })
-    @with_tile(b, block, edit spare, tile => {
-      for k in 0..tile_words { odd[k] ^= tile[k] }
-    })
-
+    @with_tile(b, block, edit spare, tile => tiles.toggle(edit odd, tile))
     @with_tile(excluded, block, edit spare, tile => tiles.remove(edit odd, tile))
     if tiles.count(odd) > 0 { return false }
+    prove every offset in 0..tile_bits { not tiles.has(odd, offset) }
+    prove every position in block * tile_bits..(block + 1) * tile_bits {
+      tiles.has(odd, position % tile_bits) != @agree_at(position, a, b, excluded)
+    }
   }
 
   true
+}
+
+pub spec fn Bitmaps.agree_at(
+  self,
+  position: Int,
+  a: EventId,
+  b: EventId,
+  excluded: EventId,
+) -> Bool {
+  @has(a, position) == @has(b, position) or @has(excluded, position)
 }
 
 // The fingerprint that goes with are_equal_without. It hashes the first tile that has any left.

@@ -48,11 +48,19 @@ spec fn Evidence.bears_out(self, suspect: Suspect) -> Bool {
     and suspect.failing == @lead_ups.scan_all([suspect.event], none)
     and suspect.failing > 0
     and (not @is_consistent() or suspect.fewest_late <= late <= suspect.most_late)
-    and every twin in suspect.twins {
-      every index: Int {
-        @lead_ups.has(twin, index) == @lead_ups.has(suspect.event, index)
-      }
-    }
+    and every twin in suspect.twins { @are_twins(suspect.event, twin) }
+}
+
+// They count in the same failing playthroughs, and in the same passing ones.
+spec fn Evidence.are_twins(self, a: EventId, b: EventId) -> Bool {
+  (every index: Int { @lead_ups.has(a, index) == @lead_ups.has(b, index) })
+    and every position: Int { @whole.agree_at(position, a, b, @check) }
+}
+
+spec fn is_among(suspects: [Suspect], event: Int) -> Bool {
+  any suspect in suspects {
+    suspect.event == event or any twin in suspect.twins { twin == event }
+  }
 }
 
 spec fn ends_by(lead_ups: Bitmaps, end: Int) -> Bool {
@@ -160,11 +168,23 @@ pub fn Evidence.gather(archive: Archive, check: EventId, failing: [Row]) -> Evid
     }
   }
 
+  // Every passage or flag that came before a failure is a suspect, or the twin of one.
+  claim every event, size in result.lead_ups.sizes {
+    if size > 0 and archive.kind(u32.wrap(event)) is not :failed_check {
+      is_among(result.suspects, event)
+    }
+  }
+
   before = archive.lead_ups(check, failing)
   total = Tally { failing: failing.size, passing: archive.playthroughs.size - failing.size }
   var events = List<EventId>()
   for event, size in before.sizes {
     invariant every each in events { each < before.sizes.size and before.sizes[each] > 0 }
+    invariant every done in 0..event {
+      if before.sizes[done] > 0 and archive.kind(u32.wrap(done)) is not :failed_check {
+        any each in events { each == done }
+      }
+    }
 
     if size > 0 and archive.kind(u32(event)) is not :failed_check { events.push(u32(event)) }
   }
@@ -190,6 +210,7 @@ fn Evidence.merge_twins(self, events: [EventId]) -> List<Suspect> {
   }
 
   claim every suspect in result { @bears_out(suspect) }
+  claim every event in events { is_among(result, event) }
 
   // Events with the same lead-ups mostly have the very same bitmaps, and need no closer look.
   fingerprints = events.map(event => @lead_ups.fingerprint(event))
@@ -202,16 +223,12 @@ fn Evidence.merge_twins(self, events: [EventId]) -> List<Suspect> {
   var suspects = List<Suspect>(), lookalikes = Map<(u64, u64), List<SuspectId>>()
   for index, event in events {
     invariant every suspect in suspects { @bears_out(suspect) }
+    invariant every done in 0..index { is_among(suspects, events[done]) }
 
     is_mixed = mixed.has(fingerprints[index])
     passing = if is_mixed { @whole.fingerprint_without(event, @check) } else { 0 }
     edit ids = lookalikes.get_or_insert((fingerprints[index], passing), [])
-    twin = ids.first_where(id => {
-      @lead_ups.are_equal(suspects[id].event, event)
-        and (not is_mixed or @whole.are_equal_without(suspects[id].event, event, @check))
-    })
-
-    if twin is some(id) {
+    if ids.first_where(each => @count_alike(suspects[each].event, event)) is some(id) {
       suspects[id].twins.push(event)
     } else {
       ids.push(suspects.size)
@@ -220,6 +237,12 @@ fn Evidence.merge_twins(self, events: [EventId]) -> List<Suspect> {
   }
 
   suspects
+}
+
+fn Evidence.count_alike(self, a: EventId, b: EventId) -> Bool {
+  claim if result { @are_twins(a, b) }
+
+  @lead_ups.are_equal(a, b) and (@whole.are_equal(a, b) or @whole.are_equal_without(a, b, @check))
 }
 
 fn Evidence.suspect_of(self, event: EventId) -> Suspect {

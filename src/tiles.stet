@@ -101,6 +101,14 @@ pub inline fn remove(edit tile: Tile, unwanted: Tile) {
   for k in 0..tile_words { tile[k] &= ~unwanted[k] }
 }
 
+pub inline fn toggle(edit tile: Tile, other: Tile) {
+  claim every offset: Int {
+    has(tile, offset) == (has(old tile, offset) != has(other, offset))
+  }
+
+  for k in 0..tile_words { tile[k] ^= other[k] }
+}
+
 pub inline fn hash(tile: Tile) -> u64 {
   var sums = [u64(0); 8], total: u64 = 0
   for page in 0..pages_per_tile {
