@@ -16,6 +16,8 @@ const usual_chunk_bytes = 512 * 1024
 pub fn load(path: Path?, chunk_bytes: Size = usual_chunk_bytes) -> Archive {
   require chunk_bytes > 0
 
+  claim if succeeds { io.File.read_at never failed and io.Reader.fill never failed }
+
   opened = if path is some(named) { io.open(named) } else { io.open_stdin() }
   with Workers = Pool {} {
     log = match take opened {
@@ -129,6 +131,8 @@ fn Stream.next(edit self) -> Chunk? {
 type Parsed = valid(Batch) | invalid(InvalidLine)
 
 fn parse(edit shard: Shard, text: [u8], is_first: Bool) -> Parsed {
+  claim if result is :valid(_) { parser.Parser.read_lines never failed }
+
   lines = if is_first { text.strip_prefix(byte_order_mark) else text } else { text }
   :valid(shard.add(lines) catch bad { return :invalid(bad) })
 }
@@ -136,6 +140,8 @@ fn parse(edit shard: Shard, text: [u8], is_first: Bool) -> Parsed {
 type ParsedLog { batches: List<Batch> = [], line_count: Size = 0 }
 
 fn ParsedLog.add(edit self, take parsed: Parsed) {
+  claim fails == (parsed is :invalid(_))
+
   match take parsed {
     :valid(batch) => {
       first_line = @line_count + 1

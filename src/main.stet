@@ -28,6 +28,9 @@ fn report_error(exit_code: u8, message: Str) -> u8 {
 }
 
 fn main() -> u8 {
+  // Rule 6: there's no report unless the log has loaded, with no failed read and no invalid line.
+  claim before io.with_stdout(_) { loading.load returned _ }
+
   options = cli.read<Options>("suspects") catch e { return cli.report(e) }
   cores.use_huge_pages()
   archive = loading.load(options.log?.path()) catch e {
