@@ -68,3 +68,21 @@ test "a lead-up ends at the first failure, though the tiler has met all that fol
   lead_ups = archive.lead_ups(check, archive.failing(check))
   expect_positions(archive, lead_ups, [["@a", "+b", "!other"], []])
 }
+
+test "failing playthroughs are found after a shard that's empty, or ends at the end of a block" {
+  size = each(0, tile_bits - 1, tile_bits, tile_bits + 1)
+  var first = Shard.new(0), second = Shard.new(1)
+  passing = first.add("{"r @a\n".repeat(size)}# only a comment\n{" ".repeat(padding)}")
+  mixed = second.add("r1 @a !bug\nr2 @a\nr3 !other\nr4 @b !bug\n{" ".repeat(padding)}")
+  archive = Archive.new([first, second], [passing, mixed])
+  expect archive.failing(archive.bugs[0]).map(row => archive.playthroughs.get(row).id)
+    == ["r1", "r4"]
+}
+
+// Twins wouldn't be merged if a block had an empty tile for one of them.
+test "a block has no entry for a phrase that was only used in earlier ones" {
+  var shard = Shard.new(0), vocabulary = Vocabulary.new()
+  lines = List.filled_by(tile_bits + 1, line => "r @{line % 8}\n")
+  _ = shard.add("{lines.join("")}{" ".repeat(padding)}")
+  expect shard.finish(edit vocabulary).1.map(block => block.entries.size) == [8, 1]
+}

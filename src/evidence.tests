@@ -1,5 +1,5 @@
 import ./model
-import ./samples { archive_of, evidence_for, random_log }
+import ./samples { archive_of, evidence_for, expect_consistent, random_log }
 import ./trials { Plan, Trial, Trials }
 
 fn tally_of(evidence: Evidence, seed: [SuspectId], extra: SuspectId) -> Tally? {
@@ -44,24 +44,6 @@ test "equal counts from different playthroughs don't make twins" {
   // These differ only in a later block than the one that's hashed.
   same = "r @a @b !bug\n{"r @a @b\n".repeat(7000)}"
   expect suspects_in("{same}r @a\nr @b") == ["@a 1 7001", "@b 1 7001"]
-}
-
-fn positions_in(bitmaps: Bitmaps, event: EventId) -> List<Size> {
-  var positions = List<Size>()
-  bitmaps.each_position(event, position => positions.push(position))
-  positions
-}
-
-// Tests the condition that the proofs leave open, Evidence.is_consistent.
-fn expect_consistent(evidence: Evidence) {
-  failures = positions_in(evidence.whole, evidence.check)
-  failure_set = Set.of(failures)
-  expect failures.size == evidence.total.failing
-  for event in 0..u32(evidence.whole.sizes.size) {
-    positions = Set.of(positions_in(evidence.whole, event))
-    expect positions_in(evidence.lead_ups, event).all(index => positions.has(failures[index]))
-    expect positions.difference(failure_set).size <= evidence.total.passing
-  }
 }
 
 test "the lead-ups are parts of the failing playthroughs, over several shards and blocks" {

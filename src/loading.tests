@@ -1,5 +1,5 @@
 import system { FakeDisk }
-import ./samples { archive_of, random_log }
+import ./samples { archive_of, evidence_for, expect_consistent, random_log }
 
 with Fs, Disk, FileInfo, FileControl = FakeDisk.new()
 
@@ -8,6 +8,7 @@ fn contents(archive: Archive) -> List<Text> {
   all = archive.playthroughs
   runs = archive.failing(archive.bugs[0]).map(row => all.get(row)).sorted_by(run => run.line)
   expect runs.size == all.size
+  for bug in archive.bugs { expect_consistent(evidence_for(archive, bug)) }
   runs.map(run => "{run.line} {run.id} {run.events.map(event => archive.word(event)).join(" ")}")
 }
 

@@ -37,6 +37,14 @@ test "passages that always go together make one explanation" with scenarios {
   })
 }
 
+test "the second rate is of the playthroughs that don't meet the explanation" with scenarios {
+  with_tool(() => {
+    log = "{"r @a !bug\n".repeat(3)}r @a\nr !bug @a\n{"r @b\n".repeat(4)}"
+    expect run_command("", input: log).stdout.lines()[5]
+      == "     score 0.7500: 3 failing, 1 passing (75.0% fail, against 20.0% of the rest)"
+  })
+}
+
 test "a bug with no suspects still gets an example" with scenarios {
   with_tool(() => {
     expect run_command("", input: "r1 @a @b !bug\nr2 @a !bug").stdout.lines()[4..] == [

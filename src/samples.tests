@@ -1,6 +1,7 @@
 // Logs for the other tests to share.
 import random
 import ./archive { Archive }
+import ./bitmaps { Bitmaps }
 import ./evidence { Evidence }
 import ./events { EventId }
 import ./parser { padding }
@@ -22,6 +23,24 @@ pub fn archive_of(log: Str) -> Archive {
 
 pub fn evidence_for(archive: Archive, check: EventId) -> Evidence {
   Evidence.gather(archive, check, archive.failing(check))
+}
+
+fn positions_in(bitmaps: Bitmaps, event: EventId) -> List<Size> {
+  var positions = List<Size>()
+  bitmaps.each_position(event, position => positions.push(position))
+  positions
+}
+
+// Tests the condition that the proofs leave open, Evidence.is_consistent.
+pub fn expect_consistent(evidence: Evidence) {
+  failures = positions_in(evidence.whole, evidence.check)
+  failure_set = Set.of(failures)
+  expect failures.size == evidence.total.failing
+  for event in 0..u32(evidence.whole.sizes.size) {
+    positions = Set.of(positions_in(evidence.whole, event))
+    expect positions_in(evidence.lead_ups, event).all(index => positions.has(failures[index]))
+    expect positions.difference(failure_set).size <= evidence.total.passing
+  }
 }
 
 // Returns a log of a few events, in any order and with repeats. One check tends to fail after a
