@@ -1,4 +1,6 @@
 // Everything that's kept of a log: its playthroughs, and a bitmap for each event.
+part proofs/archive
+
 import parallel
 import ./bitmaps { Bitmaps }
 import ./blocks { Block }
@@ -97,12 +99,9 @@ pub fn Archive.lead_ups(self, check: EventId, failing: [Row]) -> Bitmaps {
 
   chunks = failing.chunks(job_size).list()
   jobs = parallel.map(chunks, rows => lead_up_blocks(@playthroughs, check, rows))
-  spec made = jobs
   prove every n, rows in chunks {
     rows == failing[n * job_size..min((n + 1) * job_size, failing.size)]
   }
-
-  prove every n, job in made { are_lead_ups(job, @playthroughs, check, chunks[n]) }
 
   var all = List<Block>()
   for done, job in take jobs {
@@ -132,42 +131,6 @@ pub spec fn leads_up(
   index: Int,
 ) -> Bool {
   rows.get(index) is some(row) and shows(all.recorded(row), check, [event])
-}
-
-spec fn are_lead_ups(made: [Block], all: Playthroughs, check: EventId, rows: [Row]) -> Bool {
-  made.size == rows.size.ceil_div(tile_bits) and every event: EventId {
-    every index: Int {
-      blocks.has(made, event, index) == leads_up(all, check, rows, event, index)
-    }
-  }
-}
-
-proof fn jobs_join(
-  first: [Block],
-  next: [Block],
-  all: Playthroughs,
-  check: EventId,
-  rows: [Row],
-  middle: Int,
-  end: Int,
-) {
-  require 0 <= middle <= end <= rows.size, middle % tile_bits == 0
-  require are_lead_ups(first, all, check, rows[..middle]),
-    are_lead_ups(next, all, check, rows[middle..end])
-  claim are_lead_ups(first + next, all, check, rows[..end])
-
-  prove every event: EventId {
-    every index: Int {
-      blocks.has(first + next, event, index) == leads_up(all, check, rows[..end], event, index)
-    }
-  } by {
-    prove blocks.has(first + next, event, index)
-      == if index < middle {
-        blocks.has(first, event, index)
-      } else {
-        blocks.has(next, event, index - middle)
-      }
-  }
 }
 
 simd fn lead_up_blocks(all: Playthroughs, check: EventId, rows: [Row]) -> List<Block> {

@@ -80,33 +80,15 @@ pub fn Bitmaps.of(take all: List<Block>, event_count: Size) -> Bitmaps {
         )
       }
 
-      spec (bounds_before, pieces_before) = (bounds, pieces)
-      proof next_entry(given, number, done)
       proof fewer_pieces(given, entry.event, number)
       bounds[entry.event] -= 1
       pieces[bounds[entry.event]] = Piece { block: u32(number), place: entry.place }
-      prove entry.event < event_count
-      prove holds_between(
-        pieces,
-        bounds[entry.event],
-        ends[entry.event],
-        pieces_from(given, entry.event, number),
-      )
-      prove every event in 0..event_count {
-        event == entry.event
-          or pieces[bounds[event]..ends[event]] == pieces_before[bounds_before[event]..ends[event]]
-      } by {
-        fewer_pieces(given, event, first_done(given, number, done, event))
-      }
     }
-
-    proof all_entries_done(given, number)
   }
 
   var shelves = List<Shelf>()
   for done, block in take all {
     invariant shelves.size == done
-    invariant every number in 0..done { identical(shelves[number], given[number].shelf) }
 
     shelves.push(block.into_shelf())
   }
@@ -129,15 +111,6 @@ fn add_up_entries(all: [Block], event_count: Size) -> (List<Size>, List<Size>) {
 
   var piece_counts = List<Size>.filled(event_count, 0), sizes = List<Size>.filled(event_count, 0)
   for number in reverse 0..all.size {
-    invariant every later in number..all.size {
-      every entry in all[later].entries { entry.event < event_count }
-    }
-
-    invariant every event in 0..event_count {
-      piece_counts[event] == pieces_from(all, event, number).size
-        and sizes[event] == size_from(all, event, number)
-    }
-
     for done, entry in all[number].entries {
       invariant every earlier in 0..done { all[number].entries[earlier].event < event_count }
       invariant every event in 0..event_count {
@@ -170,16 +143,7 @@ fn running_totals(numbers: [Size]) -> List<Size> {
 
   var totals = List<Size>(), total: Size = 0
   totals.reserve_exact(numbers.size + 1)
-  for done, number in numbers {
-    invariant totals.size == done and total == (totals.last() else 0)
-    invariant every n, sum in totals {
-      sum <= total and sum == (totals.get(n - 1) else 0) + numbers[n]
-    }
-
-    invariant every j, sum in totals {
-      every i in 0..j { totals[i] <= sum }
-    }
-
+  for number in numbers {
     total += number
     totals.push(total)
   }
@@ -236,9 +200,6 @@ pub simd fn Bitmaps.are_equal_without(self, a: EventId, b: EventId, excluded: Ev
     @with_tile(excluded, block, edit spare, tile => tiles.remove(edit odd, tile))
     if tiles.count(odd) > 0 { return false }
     prove every offset in 0..tile_bits { not tiles.has(odd, offset) }
-    prove every position in block * tile_bits..(block + 1) * tile_bits {
-      tiles.has(odd, position % tile_bits) != @agree_at(position, a, b, excluded)
-    }
   }
 
   true

@@ -48,11 +48,7 @@ inline fn Shelf.of(all: [Tile], whole: [Size], sparse: [Size], bounds: [Size]) -
       bounds[done + 1] <= bounds[n] and is_packed_at(spots, bounds, done, packed[done])
     }
 
-    spec before = spots
     tiles.pack(all[index], edit spots[bounds[n]..bounds[n + 1]])
-    prove every done in 0..n {
-      spots[bounds[done]..bounds[done + 1]] == before[bounds[done]..bounds[done + 1]]
-    }
   }
 
   Shelf {
@@ -135,8 +131,6 @@ pub simd fn Block.of(owners: [Owner], all: [Tile]) -> Block {
   var places = List<Place>.filled(all.size, 0), sizes = List.filled(all.size, u16(0))
   var whole = List<Size>(), sparse = List<Size>(), bounds: List<Size> = [0]
   for done, owner in owners {
-    invariant bounds.size == sparse.size + 1
-    invariant every n in 0..sparse.size { bounds[n + 1] - bounds[n] < fewest_unpacked }
     invariant every kept in slots {
       kept == 0
         or (kept <= all.size and chosen_tile(all, whole, sparse, places[kept - 1]) == all[kept - 1])
@@ -194,7 +188,6 @@ pub fn Block.renumber(edit self, new_ids: [EventId]) {
 
   spec before = @entries
   for at in 0..@entries.size {
-    invariant @entries.size == before.size
     invariant every n, entry in @entries {
       (entry.place, entry.size) == (before[n].place, before[n].size)
         and if n < at {

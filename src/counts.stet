@@ -73,7 +73,6 @@ pub simd fn Bitmaps.count(
     proof one_block_further(self, groups, excluded, old counts, before, work, members, block)
   }
 
-  prove has_reached(self, groups, excluded, old counts, work, end_block)
   proof all_within_limits_are_left(self, groups, excluded, old counts, work, end_block)
   counts = work.into_list()
 }
@@ -97,10 +96,7 @@ inline fn Bitmaps.find_members(
     @with_tile(event, block, edit spare, tile => tiles.remove(edit allowed, tile))
   }
 
-  prove is_tile_of(self, allowed, [], excluded, block)
   for number, group in groups {
-    invariant are_members(self, groups, excluded, block, work, members, number)
-
     if not work.needs(number) { continue }
     edit into = members[number]
     for k in 0..tile_words { into[k] = allowed[k] }

@@ -57,7 +57,7 @@ spec fn Scan.bears_out(self, explanation: Explanation) -> Bool {
 
   events = explanation.events()
 
-  // Rule 1: the counts are exact.
+  // Rule 1: the counts are those of the scan.
   explanation.tally.failing == @failing(events)
     and explanation.tally.passing == @passing(events)
     and explanation.score == @score(events)

@@ -150,7 +150,6 @@ pub inline fn Evidence.passing_limit(self, failing: scoring.Count, needed: Int) 
     (most is some(limit) and passing <= limit)
       == (passing <= @total.passing and @rating(Tally { failing, passing }) >= needed)
   } by {
-    unfold @rating(Tally { failing, passing })
     scoring.limit_is_for_score(Tally { failing, passing }, @total, needed)
   }
 
@@ -179,7 +178,6 @@ pub fn Evidence.gather(archive: Archive, check: EventId, failing: [Row]) -> Evid
   total = Tally { failing: failing.size, passing: archive.playthroughs.size - failing.size }
   var events = List<EventId>()
   for event, size in before.sizes {
-    invariant every each in events { each < before.sizes.size and before.sizes[each] > 0 }
     invariant every done in 0..event {
       if before.sizes[done] > 0 and archive.kind(u32.wrap(done)) is not :failed_check {
         any each in events { each == done }
@@ -222,7 +220,6 @@ fn Evidence.merge_twins(self, events: [EventId]) -> List<Suspect> {
 
   var suspects = List<Suspect>(), lookalikes = Map<(u64, u64), List<SuspectId>>()
   for index, event in events {
-    invariant every suspect in suspects { @bears_out(suspect) }
     invariant every done in 0..index { is_among(suspects, events[done]) }
 
     is_mixed = mixed.has(fingerprints[index])
@@ -252,7 +249,6 @@ fn Evidence.suspect_of(self, event: EventId) -> Suspect {
   (size, failing) = (@whole.sizes[event], @lead_ups.sizes[event])
   with_check = @overlaps.get(event, @check)
   proof bitmaps.size_is_scan(@whole, event)
-  proof bitmaps.size_is_scan(@lead_ups, event)
   proof if @is_consistent() { single_bounds(self, event) }
   Suspect {
     event,
@@ -269,7 +265,6 @@ pub fn Evidence.at_worst(self, id: SuspectId) -> Tally {
   claim if @is_consistent() { result.passing >= @tally([id]).passing }
 
   suspect = @suspects[id]
-  prove @events_of([id]) == [suspect.event]
   Tally { failing: suspect.failing, passing: suspect.size - suspect.failing - suspect.fewest_late }
 }
 
@@ -278,7 +273,6 @@ pub fn Evidence.at_best(self, id: SuspectId) -> Tally {
   claim if @is_consistent() { result.passing <= @tally([id]).passing }
 
   suspect = @suspects[id]
-  prove @events_of([id]) == [suspect.event]
   Tally { failing: suspect.failing, passing: suspect.size - suspect.failing - suspect.most_late }
 }
 
@@ -289,7 +283,6 @@ pub inline fn Evidence.fewest_passing(self, a: SuspectId, b: SuspectId, failing:
   }
 
   both = @overlaps.get(@suspects[a].event, @suspects[b].event) else return 0
-  prove @events_of([a, b]) == [@suspects[a].event, @suspects[b].event]
   proof if @is_consistent() { pair_bound(self, @suspects[a].event, @suspects[b].event) }
   both - failing - @suspects[a].most_late - @suspects[b].most_late
 }

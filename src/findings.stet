@@ -41,12 +41,6 @@ pub fn best_first(take findings: List<Finding>) -> List<Finding> {
 pub proof fn first_ones_reach(findings: [Finding], count: Int, score: Int) {
   require are_best_first(findings), findings.count(finding => finding.score >= score) >= count
   claim count <= findings.size and every rank in 0..count { findings[rank].score >= score }
-
-  prove count <= findings.size
-  prove every rank in 0..count { findings[rank].score >= score } by {
-    prove findings == findings[..rank] + findings[rank..]
-    prove findings[rank..].count(finding => finding.score >= score) == 0
-  }
 }
 
 fn ranks_before(a: Finding, b: Finding) -> Bool {

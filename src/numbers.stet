@@ -13,11 +13,7 @@ pub inline fn Numbers.of<T>(items: [T], number_of: fn(T) -> Size) -> Numbers {
   claim every index, item in items { result.list()[index] == number_of(item) }
 
   var all_bits = 0
-  spec var done = 0
   narrow = items.map(item => {
-    invariant 0 <= all_bits and every index in 0..done { number_of(items[index]) <= all_bits }
-
-    spec done += 1
     all_bits |= number_of(item)
     u16.wrap(number_of(item))
   })

@@ -35,8 +35,6 @@ pub fn Overlaps.new(bitmaps: Bitmaps, events: [EventId], checks: [EventId]) -> O
 
   var rows = List<u16?>.filled(bitmaps.sizes.size, none), chosen = List<EventId>()
   for event in events {
-    invariant rows_stand_for(rows, chosen, bitmaps)
-
     if not (chosen.last() is some(last) and bitmaps.are_equal(last, event)) {
       if chosen.size == min(events_per_bug * checks.size, most_events) { break }
       chosen.push(event)
@@ -47,8 +45,6 @@ pub fn Overlaps.new(bitmaps: Bitmaps, events: [EventId], checks: [EventId]) -> O
 
   column_count = chosen.size
   for check in checks.first_items(most_checks) {
-    invariant rows_stand_for(rows, chosen, bitmaps)
-
     rows[check] = u16(chosen.size)
     chosen.push(check)
   }
@@ -71,7 +67,6 @@ fn count_on_all_cores(bitmaps: Bitmaps, events: [EventId], column_count: Size) -
   for done, part in parts {
     invariant bitmaps.are_overlaps(cells, events, column_count, 0, min(done * step, end))
 
-    prove bitmaps.are_overlaps(part, events, column_count, done * step, min((done + 1) * step, end))
     add_cells(edit cells, part)
   }
 
@@ -83,13 +78,7 @@ fn add_cells(edit cells: [List<Size>], more: [List<Size>]) {
 
   claim every row, sums in cells { are_sums(sums, (old cells)[row], more[row]) }
 
-  for row in 0..cells.size {
-    invariant every n, each in cells {
-      if n < row { are_sums(each, (old cells)[n], more[n]) } else { each == (old cells)[n] }
-    }
-
-    add_row(edit cells[row], more[row])
-  }
+  for row in 0..cells.size { add_row(edit cells[row], more[row]) }
 }
 
 inline fn add_row(edit sums: [Size], more: [Size]) {

@@ -164,10 +164,6 @@ pub fn Playthroughs.events(self, row: Row) -> List<EventId> {
 
       events.push(event)
     }
-
-    spec ids = batch.phrases.list()
-    prove ids[start..at + 1] == ids[start..at] + [ids[at]]
-    prove book.spell(ids[start..at + 1]) == before + phrase
   }
 
   events

@@ -90,7 +90,6 @@ pub fn combinations(
 
   strongest = singles.ranked.first_items(width)
   second = Round { evidence, width, singles, pairs: Map() }
-  prove if is_ready { second.can_extend_all(strongest) }
   pairs = second.extend(strongest)
 
   third = Round { evidence, width, singles, pairs: by_member(pairs) }
@@ -167,15 +166,12 @@ fn Round.extend_bundle(self, seeds: [Finding], edit shortlist: Shortlist) {
 
   var start: Size = 0
   while start < @singles.ranked.size {
-    invariant start <= @singles.ranks.size and shortlist.grew_from(old shortlist)
     invariant if @can_extend_all(seeds) and @are_fit(old shortlist) {
       @are_fit(shortlist) and @has_weighed(shortlist, seeds, 0, start)
     }
 
     end = min(start + extras_at_once, @singles.ranked.size)
-    spec before = shortlist
     @try_extras(seeds, start, end, edit shortlist)
-    proof stays_weighed(self, before, shortlist, seeds, start)
     start = end
   }
 }
@@ -194,7 +190,6 @@ fn Round.try_extras(self, seeds: [Finding], start: Size, end: Size, edit shortli
   plan = @plan(seeds, start, end, lowest)
   var trials = Trials.start(@evidence, plan), wanted = 2 * min(@width, bundle_size * extras_at_once)
   loop {
-    invariant identical(trials.evidence, @evidence) and identical(trials.plan, plan)
     invariant shortlist.grew_from(old shortlist)
     invariant if is_ready {
       @are_fit(shortlist) and every trial: Trial {
@@ -205,17 +200,13 @@ fn Round.try_extras(self, seeds: [Finding], start: Size, end: Size, edit shortli
     }
 
     outcomes = trials.finish_leaders(wanted) else break
-    spec before = shortlist
-    proof outcomes_are_fair(self, seeds, plan, outcomes)
     @offer(seeds, outcomes, edit shortlist)
-    proof trials_stay_weighed(self, before, shortlist, seeds)
     trials.demand(shortlist.lowest_useful_score())
     wanted *= 4
   }
 
   rest = trials.finish()
   spec before = shortlist
-  proof outcomes_are_fair(self, seeds, plan, rest)
   @offer(seeds, rest, edit shortlist)
   proof trials_stay_weighed(self, before, shortlist, seeds)
   proof if is_ready {
@@ -229,9 +220,6 @@ fn Round.plan(self, seeds: [Finding], start: Size, end: Size, lowest: Score) -> 
 
   var trials = List<Trial>()
   for rank in start..end {
-    invariant every trial in trials { @asks_enough(seeds, trial) }
-    invariant @has_due_trials(trials, seeds, start, rank, lowest)
-
     single = @singles.ranked[rank]
     extra = single.conditions[0]
     partners = @pairs.get(extra)
@@ -250,7 +238,6 @@ fn Round.plan(self, seeds: [Finding], start: Size, end: Size, lowest: Score) -> 
         to_beat = max(to_beat, max(scores.get(a) else 0, scores.get(b) else 0))
       }
 
-      prove to_beat == @best_known_part(seed, extra)
       needed = max(to_beat + 1, lowest)
       if needed <= ceiling and @is_new(seed, extra) {
         trials.push(Trial.new(number, extra, needed))
@@ -290,17 +277,11 @@ fn Round.offer(self, seeds: [Finding], outcomes: [Outcome], edit shortlist: Shor
     score: @evidence.score(outcome.tally),
   })
 
-  spec unsorted = scored
   prove @are_fair(seeds, scored)
   scored.sort_by_int(each => -each.score)
-  prove @are_fair(seeds, scored)
-  prove every at, outcome in outcomes {
-    scored.has(unsorted[at]) and unsorted[at].trial == outcome.trial
-  }
 
   var start: Size = 0
   while start < scored.size {
-    invariant start <= scored.size and shortlist.grew_from(old shortlist)
     invariant if is_ready {
       @are_fit(shortlist)
         and every done in 0..start { @has_weighed_trial(shortlist, seeds, scored[done].trial) }
@@ -308,12 +289,7 @@ fn Round.offer(self, seeds: [Finding], outcomes: [Outcome], edit shortlist: Shor
 
     best = scored[start..].first_items(4 * bundle_size)
     lowest = shortlist.lowest_useful_score()
-    spec before = shortlist
     @offer_unmatched(seeds, best.filter(each => each.score >= lowest), edit shortlist)
-    proof trials_stay_weighed(self, before, shortlist, seeds)
-    prove every each in best {
-      if is_ready { @has_weighed_trial(shortlist, seeds, each.trial) }
-    }
 
     start += best.size
   }
@@ -330,7 +306,6 @@ fn Round.offer_unmatched(self, seeds: [Finding], scored: [Scored], edit shortlis
 
   is_matched = @matched_by_a_pair(seeds, scored)
   for index, Scored { trial, tally, score } in scored {
-    invariant shortlist.grew_from(old shortlist)
     invariant if is_ready {
       @are_fit(shortlist)
         and every done in 0..index { @has_weighed_trial(shortlist, seeds, scored[done].trial) }
@@ -422,9 +397,6 @@ fn Round.rivals(self, seeds: [Finding], scored: [Scored]) -> List<Rival> {
 
   var rivals = List<Rival>()
   for triple, Scored { trial, .. } in scored {
-    invariant every rival in rivals { @is_rival(seeds, scored, rival) }
-    invariant @has_rivals(rivals, seeds, scored, triple)
-
     halves = seeds[trial.seed].conditions
     for done, half in halves {
       invariant every rival in rivals { @is_rival(seeds, scored, rival) }

@@ -94,11 +94,6 @@ pub fn raises_risk(met: Tally, total: Tally) -> Bool {
   i128(met.failing) * total.passing > i128(met.passing) * total.failing
 }
 
-pub proof fn fewer_passing_keeps_risk(met: Tally, better: Tally, total: Tally) {
-  require better.failing == met.failing, better.passing <= met.passing
-  claim if raises_risk(met, total) { raises_risk(better, total) }
-}
-
 fn scaled_square(failing: Count) -> i128 { i128(failing) * failing * perfect * perfect }
 
 // Whether failing / sqrt(all failing * (failing + passing)) is at least level / 10,000.

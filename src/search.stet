@@ -32,6 +32,8 @@ pub fn search(evidence: Evidence, top: Width, width: Width) -> List<Finding> {
   spec first_round = singles
   all = singles.ranked + (pairs + triples)
   best = best_to_report(all, evidence.total, top)
+
+  // The report fills up before it comes down to the singles that weren't counted.
   prove if evidence.is_consistent() {
     first_round.floor == 0 or reportable(all, evidence.total, first_round.floor) >= top
   }

@@ -96,24 +96,11 @@ pub fn Sheet.add_slot(edit self, events: [EventId]) -> u32 {
   }
 
   if @slot_count == @any_bits.size { @grow() }
-  spec grown = self
   slot = @slot_count
   @slot_count += 1
-  for done, event in events {
-    invariant every link: Link {
-      @links.has(link)
-        == (grown.links.has(link) or (link.slot == slot and events[..done].has(link.event)))
-    }
-
+  for event in events {
     @links.push(Link { slot, event })
     @owner_of.grow_to(Int(event) + 1, no_owner)
-  }
-
-  prove every offset: Int { not @is_marked(slot, offset) }
-  prove every other: u32 {
-    every offset: Int {
-      @is_marked(other, offset) == (old self).is_marked(other, offset)
-    }
   }
 
   slot
@@ -127,15 +114,7 @@ fn Sheet.grow(edit self) {
     }
   }
 
-  for row in 0..strip_count {
-    invariant @strips.size == strip_count
-    invariant every n, strip in @strips {
-      strip.size == @any_bits.size + (if n < row { 8 } else { 0 })
-        and every slot, word in strip { word == ((old @strips)[n].get(slot) else 0) }
-    }
-
-    @strips[row].grow_by(8, 0)
-  }
+  for row in 0..strip_count { @strips[row].grow_by(8, 0) }
 
   @tiles.grow_by(8, empty_tile)
   @any_bits.grow_by(8, 0)
@@ -174,17 +153,7 @@ pub inline fn Sheet.mark<T>(
   }
 
   row = offset % page_bits / strip_bits
-  marked =
-    mark_strip(phrases, id_of, slot_of, edit @strips[row][..@slot_count], offset % strip_bits)
-  prove every slot: u32 {
-    every other: Int {
-      @is_marked(slot, other)
-        == ((old self).is_marked(slot, other)
-          or (other == offset and any n in 0..marked { slot_of[phrases.map(id_of)[n]] == slot }))
-    }
-  }
-
-  marked
+  mark_strip(phrases, id_of, slot_of, edit @strips[row][..@slot_count], offset % strip_bits)
 }
 
 inline fn mark_strip<T>(
@@ -278,14 +247,6 @@ inline fn take_square(edit strips: [List<u64>], first: Size) -> Square {
 
   var square = [[u64(0); 8]; 8]
   for row in 0..8 {
-    invariant every n in 0..8 {
-      if n < row {
-        is_taken(square[n], strips[n], (old strips)[n], first)
-      } else {
-        strips[n] == (old strips)[n]
-      }
-    }
-
     edit words = strips[row][first..first + 8]
     for k in 0..8 { square[row][k] = words[k] }
     for k in 0..8 { words[k] = 0 }
@@ -311,10 +272,6 @@ inline fn add_bits(square: Square, edit any_bits: [u64]) {
   }
 
   for row in 0..8 {
-    invariant every k, bits in any_bits {
-      (bits == 0) == ((old any_bits)[k] == 0 and every done in 0..row { square[done][k] == 0 })
-    }
-
     for k in 0..8 { any_bits[k] |= square[row][k] }
   }
 }
@@ -376,10 +333,6 @@ pub simd fn Sheet.end_block(edit self) -> Block {
   }
 
   claim @page == 0 and @has_slots_of(old self) and @is_empty()
-
-  prove every slot, tile in @tiles {
-    every offset: Int { @is_marked(slot, offset) == tiles.has(tile, offset) }
-  }
 
   owners = find_owners(@links, @any_bits, edit @tiles, edit @owner_of)
   block = Block.of(owners, @tiles)

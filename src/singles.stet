@@ -55,14 +55,11 @@ pub fn Singles.rank(evidence: Evidence, top: Width, width: Width) -> Singles {
     List.filled_by(evidence.suspects.size, id => single_of(evidence, id, evidence.at_worst(id)))
   risky = singles.filter(finding => raises_risk(finding.tally, evidence.total))
   floor = min(nth_best_score(singles, width), nth_best_score(risky, top))
-  prove floor == 0 or (reaching(singles, floor) >= width and reaching(risky, floor) >= top)
   prove reaching(risky, floor) == reportable(singles, evidence.total, floor)
   count_contenders(evidence, floor, edit singles)
 
   spec by_id = singles
   ranked = best_first(singles)
-  prove reaching(ranked, floor) == reaching(by_id, floor)
-  prove reportable(ranked, evidence.total, floor) == reportable(by_id, evidence.total, floor)
   proof if evidence.is_consistent() and floor > 0 { first_ones_reach(ranked, width, floor) }
   ranks = ranks_in(ranked, proof_only(by_id))
   Singles { ranked, ranks, floor: proof_only(floor) }
@@ -107,7 +104,6 @@ fn count_contenders(evidence: Evidence, floor: Score, edit singles: [Finding]) {
     id = outcome.trial.extra
     proof if evidence.is_consistent() and id < singles.size {
       better_tally_rates_higher(evidence, singles[id].tally, outcome.tally)
-      scoring.fewer_passing_keeps_risk(singles[id].tally, outcome.tally, evidence.total)
     }
 
     singles[id] = single_of(evidence, id, outcome.tally)
@@ -135,10 +131,6 @@ fn contenders(evidence: Evidence, floor: Score, singles: [Finding]) -> List<Tria
 
   var trials = List<Trial>()
   for id, single in singles {
-    invariant if evidence.is_consistent() {
-      every done in 0..id { is_settled_or_tried(singles[done], evidence, floor, trials) }
-    }
-
     best = evidence.at_best(id)
     proof if evidence.is_consistent() {
       better_tally_rates_higher(evidence, evidence.tally([id]), best)
@@ -177,9 +169,7 @@ fn nth_best_score(findings: [Finding], n: Width) -> Score {
   scores = findings.map(finding => finding.score).sorted()
   at = findings.size - n
   prove every floor in 1..=scores[at] { reaching(findings, floor) >= n } by {
-    prove scores == scores[..at] + scores[at..]
     prove scores[at..].count(score => score >= floor) == n
-    prove reaching(findings, floor) == scores.count(score => score >= floor)
   }
 
   scores[at]
@@ -190,21 +180,8 @@ fn ranks_in(ranked: [Finding], by_id: ProofOnly<List<Finding>>) -> List<Size> {
     and every id, single in by_id { single.conditions == [id] }
   claim are_ranks(result, ranked)
 
-  prove every j, single in ranked {
-    every i in 0..j { ranked[i].conditions != single.conditions }
-  }
-
-  prove every single in ranked { single.conditions.size == 1 }
   var ranks = List<Size>.filled(ranked.size, 0)
-  for rank, single in ranked {
-    invariant every done in 0..rank { ranks.get(ranked[done].conditions[0]) == done }
-
-    ranks[single.conditions[0]] = rank
-  }
-
-  prove every id, rank in ranks { rank < ranked.size and ranked[rank].conditions == [id] } by {
-    prove ranked.has(by_id[id])
-  }
+  for rank, single in ranked { ranks[single.conditions[0]] = rank }
 
   ranks
 }

@@ -46,7 +46,6 @@ pub inline fn count_common(a: Tile, b: Tile) -> Size {
     invariant sums.sum() == common_bits(a, b, page * page_words)
 
     for k in 0..8 {
-      invariant every lane in 0..8 { sums[lane] <= 64 * (page + Int(lane < k)) }
       invariant sums.sum() == common_bits(a, b, page * page_words + k)
 
       at = page * page_words + k
@@ -68,11 +67,7 @@ pub inline fn are_equal(a: Tile, b: Tile) -> Bool {
   claim result == (a == b)
 
   var odd: u64 = 0
-  for k in 0..tile_words {
-    invariant (odd == 0) == every done in 0..k { a[done] == b[done] }
-
-    odd |= a[k] ^ b[k]
-  }
+  for k in 0..tile_words { odd |= a[k] ^ b[k] }
 
   odd == 0
 }
@@ -163,6 +158,7 @@ pub inline fn pack(tile: Tile, edit spots: [Spot]) {
   var left = [u64(0); tile_words], next: Size = 0
   for k in 0..tile_words { left[k] = tile[k] }
   loop {
+    // Each of the tile's bits has been listed once, or else is still left.
     invariant next <= spots.size and is_partly_packed(spots[..next], left, tile)
 
     var words = masks.bitmask_x64(k => left[k] != 0)
@@ -253,6 +249,7 @@ pub simd fn Transposed.fill(edit self, all: [Tile]) {
   swap_corners<1>(edit @words, proof_only(rows))
 }
 
+// In each square of twice this side, swaps the two corners that are off its diagonal.
 inline fn swap_corners<side>(edit words: [u64], rows: ProofOnly<List<u64>>) {
   proved require is_turned(words, rows, 2 * side)
   claim is_turned(words, rows, side)
@@ -287,6 +284,7 @@ inline fn swap_rows<side>(edit top: [u64], edit bottom: [u64]) {
   }
 }
 
+// The divisor leaves a mask of the low half of every 2 * side bits.
 inline fn corner_differences(top: u64, bottom: u64, side: Side) -> u64 {
   ((top >> side) ^ bottom) & (u64.max_value() / ((u64(1) << side) + 1))
 }

@@ -221,13 +221,6 @@ fn Trials.admit(edit self, take given: List<Count>, lowest: Score) {
     invariant kept <= index and counts.size == all.size
     invariant every at in index..all.size { counts[at] == all[at] }
     invariant every at in 0..kept { @is_under_way(counts[at]) and @has_fair_limit(counts[at]) }
-    invariant every done in 0..index {
-      if @is_wanted(all[done], lowest) {
-        any at in 0..kept {
-          counts[at].label == all[done].label and @stays_within(counts[at])
-        }
-      }
-    }
 
     count = counts[index]
     limit = @limit_for(count, lowest) else continue
@@ -262,9 +255,9 @@ inline fn Trials.limit_for(self, count: Count, lowest: Score) -> Size? {
   if failing == 0 { return none }
   limit = try @evidence.passing_limit(failing, max(Int(trial.needed), lowest))
   if count.found > limit { return none }
-  if @plan.seeds[trial.seed] is [only] {
-    prove @plan.conditions(trial) == [only, Int(trial.extra)]
-    if @evidence.fewest_passing(only, trial.extra, failing) > limit { return none }
+  if @plan.seeds[trial.seed] is [only]
+      and @evidence.fewest_passing(only, trial.extra, failing) > limit {
+    return none
   }
 
   limit

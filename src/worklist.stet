@@ -84,7 +84,6 @@ pub inline fn Worklist.needs(self, group: Size) -> Bool {
     if @has(count) and count.group == group { result }
   }
 
-  proof joined_has_all(@runs, @counts)
   @users[group] > 0
 }
 
@@ -149,13 +148,10 @@ inline fn add_to_counts(
 
   var left = counts.size
   for index in reverse 0..counts.size {
-    invariant index <= left <= counts.size
-      and every at in 0..index { counts[at] == (old counts)[at] }
     invariant are_survivors(counts[index..left], (old counts)[index..], gains)
     invariant users_match(users, counts[index..left], old users, (old counts)[index..])
 
     spec kept = counts[index + 1..left]
-    prove (old counts)[index..] == [counts[index]] + (old counts)[index + 1..]
     counts[index].found += found_in(counts[index].group)
     prove counts[index..left] == [counts[index]] + kept
     if counts[index].found > counts[index].limit {
@@ -177,27 +173,20 @@ pub inline fn Worklist.drop_empty_runs(edit self) {
   claim every count: Count { @has(count) == (old self).has(count) }
 
   @runs.retain(run => run.start < run.end)
-  proof empty_runs_add_nothing(old @runs, @counts)
-  proof joined_has_all(old @runs, @counts)
-  proof joined_has_all(@runs, @counts)
 }
 
 pub fn Worklist.into_list(take self) -> List<Count> {
   claim every count: Count { result.has(count) == @has(count) }
 
   spec (given, runs) = (@counts, @runs)
-  proof joined_has_all(runs, given)
   var counts = take @counts, kept: Size = 0
   for done, run in @runs {
-    invariant counts.size == given.size and kept <= counts.size
     invariant every later in done..runs.size { kept <= runs[later].start }
     invariant every at in kept..counts.size { counts[at] == given[at] }
     invariant counts[..kept] == joined(runs[..done], given)
 
-    spec front = counts[..kept]
     counts.copy_items(run.start, kept, run.end - run.start)
     kept += run.end - run.start
-    prove counts[..kept] == front + counts_in(run, given)
   }
 
   counts.truncate(kept)

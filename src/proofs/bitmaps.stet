@@ -54,7 +54,6 @@ proof fn one_more_block(all: [Block], event: Int, number: Int) {
     == tiles.size(all[number].tile_of(event)) + size_from(all, event, number + 1)
 
   (tile, start) = (all[number].tile_of(event), number * tile_bits)
-  range_list_join(start, start + tile_bits, all.size * tile_bits)
   counting.extend(
     position => blocks.has(all, event, position),
     start,
@@ -70,8 +69,6 @@ proof fn all_entries_done(all: [Block], number: Int) {
     first = first_done(all, number, all[number].entries.size, event)
     pieces_from(all, event, first) == pieces_from(all, event, number)
       and size_from(all, event, first) == size_from(all, event, number)
-  } by {
-    one_more_block(all, event, number)
   }
 }
 
@@ -110,11 +107,7 @@ proof fn piece_for_block(all: [Block], event: Int, first: Int, number: Int) {
     pieces.has(Piece { block: u32(number), place: entry.place })
   }
 
-  if first < number {
-    piece_for_block(all, event, first + 1, number)
-  } else {
-    pieces_rise(all, event, first + 1)
-  }
+  if first < number { piece_for_block(all, event, first + 1, number) }
 }
 
 // Conditions that the same positions meet have the same count.

@@ -78,11 +78,6 @@ proof fn scan_one_more_block(
   claim all.scan(events, excluded, block + 1)
     == all.scan(events, excluded, block) + tiles.common(own, member)
 
-  prove every position: Int {
-    all.meets(events, excluded, position)
-      == (all.meets(group, excluded, position) and all.has(event, position))
-  }
-
   counting.extend(
     position => all.meets(events, excluded, position),
     0,
@@ -101,8 +96,6 @@ pub proof fn scan_grows(
 ) {
   require 0 <= block <= later
   claim all.scan(events, excluded, block) <= all.scan(events, excluded, later)
-
-  range_list_join(0, block * tile_bits, later * tile_bits)
 }
 
 // A count that's on track was on track at every earlier block.

@@ -34,11 +34,7 @@ proof fn bits_count_as_rows(scan: Scan, evidence: Evidence, events: [EventId], e
 
   if end > 0 {
     recorded = scan.archive.playthroughs.recorded(scan.rows[end - 1])
-    prove every event in events {
-      evidence.lead_ups.has(event, end - 1) == shows(recorded, scan.check, [event])
-    }
 
-    prove evidence.lead_ups.has(events[0], end - 1) == shows(recorded, scan.check, [events[0]])
     prove evidence.lead_ups.meets(events, none, end - 1) == shows(recorded, scan.check, events)
     bits_count_as_rows(scan, evidence, events, end - 1)
   }
@@ -57,8 +53,6 @@ proof fn scores_agree(scan: Scan, evidence: Evidence, conditions: [Int]) {
   claim scan.score(evidence.events_of(conditions)) == evidence.true_score(conditions)
 
   failing_counts_agree(scan, evidence, evidence.events_of(conditions))
-  unfold scan.score(evidence.events_of(conditions))
-  unfold evidence.rating(evidence.tally(conditions))
 }
 
 proof fn suspect_came_first(scan: Scan, evidence: Evidence, id: Int, blamed: EventId) {
@@ -88,7 +82,6 @@ proof fn sound_finding_is_borne_out(
   events = explanation.events()
   prove events == evidence.events_of(finding.conditions)
   failing_counts_agree(scan, evidence, events)
-  scores_agree(scan, evidence, finding.conditions)
   prove every at, condition in explanation.conditions {
     every blamed in [condition.event] + condition.twins { scan.failing([blamed]) > 0 }
   } by {

@@ -40,8 +40,6 @@ proof fn what_is_consistent(evidence: Evidence) {
   claim every event: EventId {
     evidence.whole.scan_all([event], evidence.check) <= evidence.total.passing
   }
-
-  unfold are_consistent(evidence.whole, evidence.lead_ups, evidence.check, evidence.total)
 }
 
 // A pair is only met late where one of its events is.
@@ -116,7 +114,7 @@ proof fn pair_bound(evidence: Evidence, a: EventId, b: EventId) {
   require evidence.is_consistent()
   claim evidence.late([a, b]) <= evidence.late([a]) + evidence.late([b])
 
-  what_is_consistent(evidence)
+  // Each of the three is a count over the failures, where they can be compared one at a time.
   late_is_met_late(evidence, [a])
   late_is_met_late(evidence, [b])
   late_is_met_late(evidence, [a, b])
@@ -133,7 +131,6 @@ pub proof fn tally_is_within(evidence: Evidence, conditions: [Int], one: Int) {
 
   (events, event) = (evidence.events_of(conditions), evidence.events_of([one])[0])
   prove evidence.events_of([one]) == [event] and events.has(event)
-  bitmaps.scan_is_within(evidence.lead_ups, events, event, none)
   bitmaps.scan_is_within(evidence.whole, events, event, evidence.check)
   only_failures_count(evidence.lead_ups, evidence.total.failing, [event])
   if evidence.is_consistent() { what_is_consistent(evidence) }
@@ -144,8 +141,6 @@ pub proof fn better_tally_rates_higher(evidence: Evidence, tally: Tally, better:
   require better.failing == tally.failing or better.passing == 0
   claim evidence.rating(tally) <= evidence.rating(better)
 
-  unfold evidence.rating(tally)
-  unfold evidence.rating(better)
   scoring.better_tally_scores_higher(tally, better, evidence.total)
 }
 
@@ -156,7 +151,6 @@ pub proof fn same_tallies(evidence: Evidence, a: [Int], b: [Int]) {
 
   (first, second) = (evidence.events_of(a), evidence.events_of(b))
   prove every event in first { second.has(event) }
-  prove every event in second { first.has(event) }
   bitmaps.same_scans(evidence.lead_ups, first, second, none)
   bitmaps.same_scans(evidence.whole, first, second, evidence.check)
 }

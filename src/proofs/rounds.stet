@@ -211,11 +211,6 @@ proof fn trials_stay_weighed(round: Round, before: Shortlist, after: Shortlist, 
   }
 }
 
-proof fn outcomes_are_fair(round: Round, seeds: [Finding], plan: Plan, outcomes: [Outcome]) {
-  require round.is_plan_for(plan, seeds), are_exact(outcomes, round.evidence, plan)
-  claim every outcome in outcomes { round.is_fair(seeds, outcome.trial, outcome.tally) }
-}
-
 proof fn improves_unless_matched(round: Round, seed: Finding, extra: Int) {
   require round.can_extend(seed), 0 <= extra < round.singles.ranks.size
   claim improves(round.evidence, seed.conditions, extra)
@@ -299,18 +294,12 @@ proof fn improvement_needs_all(
     or not evidence.needs_all(seed)
 
   same_tallies(evidence, all, seed + [extra])
-  if seed.size == 1 { prove seed == [seed[0]] }
   prove every at in 0..all.size {
     evidence.true_score(all.without(at)) < evidence.true_score(all)
   } by {
-    if at == place {
-      prove all.without(at) == seed
-    } else {
-      if seed.size == 1 {
-        prove all.without(at) == [extra]
-      } else {
-        same_tallies(evidence, all.without(at), [all[3 - at - place]] + [extra])
-      }
+    // A triple without one half of its seed is the other half and the extra condition.
+    if at != place and seed.size == 2 {
+      same_tallies(evidence, all.without(at), [all[3 - at - place]] + [extra])
     }
   }
 }

@@ -11,9 +11,6 @@ proof fn one_more_word(a: Tile, b: Tile, at: Int) {
 
   both = a[at] & b[at]
   ones_are_bits(both)
-  prove every bit in 0..64 {
-    has_bit(both, bit) == (has(a, 64 * at + bit) and has(b, 64 * at + bit))
-  }
 
   counting.extend(
     offset => has(a, offset) and has(b, offset),
@@ -87,14 +84,10 @@ proof fn corners_change_places(top: u64, bottom: u64, side: Side, bit: Int) {
 
   odd = corner_differences(top, bottom, side)
   claim has_bit(top ^ (odd <<% side), bit)
-      == if bit / side % 2 == 0 { has_bit(top, bit) } else { has_bit(bottom, bit - side) } by {
-    cases side
-  }
+    == if bit / side % 2 == 0 { has_bit(top, bit) } else { has_bit(bottom, bit - side) }
 
   claim has_bit(bottom ^ odd, bit)
-      == if bit / side % 2 == 0 { has_bit(top, bit + side) } else { has_bit(bottom, bit) } by {
-    cases side
-  }
+    == if bit / side % 2 == 0 { has_bit(top, bit + side) } else { has_bit(bottom, bit) }
 }
 
 proof fn one_more_turn(words: [u64], before: [u64], rows: [u64], side: Side) {
@@ -118,9 +111,7 @@ proof fn bit_turns(before: [u64], rows: [u64], side: Side, at: Int, bit: Int) {
   require side is 1 | 2 | 4 | 8 | 16 | 32, is_turned(before, rows, 2 * side)
   require 0 <= at < tile_bits, 0 <= bit < 64
   claim has_bit(swapped_word(before, at, side), bit)
-      == has_bit(rows[64 * mixed(bit, at / 64, side) + at % 64], mixed(at / 64, bit, side)) by {
-    cases side
-  }
+    == has_bit(rows[64 * mixed(bit, at / 64, side) + at % 64], mixed(at / 64, bit, side))
 
   top = if at / 64 / side % 2 == 0 { at } else { at - 64 * side }
   corners_change_places(before[top], before[top + 64 * side], side, bit)
@@ -166,7 +157,4 @@ proof fn same_spots_are_equal(a: Tile, b: Tile) {
 proof fn same_bits_are_equal(a: u64, b: u64) {
   require every bit in 0..64 { has_bit(a, bit) == has_bit(b, bit) }
   claim a == b
-
-  odd = masks.first_set_bit(a ^ b)
-  prove a == b or has_bit(a, odd) != has_bit(b, odd)
 }

@@ -63,12 +63,6 @@ proof fn more_phrases(
 
   claim slots_follow(after, slot_of, book, check)
   claim has_first_phrases(after, offset, book, ids, start + count, check)
-
-  prove every n in start..start + count { ids[n] == rest[n - start] }
-  prove every event: EventId {
-    is_in_first(book, ids, start + count, event)
-      == (is_in_first(book, ids, start, event) or is_in_first(book, rest, count, event))
-  }
 }
 
 // Stopping at the first phrase that has the check is the same as stopping at its first failure.
@@ -85,14 +79,7 @@ proof fn cut_at_phrase(book: Book, ids: [Int], at: Int, check: EventId?, event: 
   claim counts(event, book.spell(ids), check) == is_in_first(book, ids, at, event)
 
   spelled_events(book, ids, at, event)
-  if check is some(failed) {
-    spelled_events(book, ids, at, failed)
-    lead_up = book.spell(ids[..at])
-    prove book.spell(ids) == lead_up + book.phrase(ids[at]) + book.spell(ids[at + 1..])
-    prove book.spell(ids)[lead_up.size] == failed
-    prove book.spell(ids).find(failed) == lead_up.size
-    prove book.spell(ids)[..lead_up.size] == lead_up
-  }
+  if check is some(failed) { spelled_events(book, ids, at, failed) }
 }
 
 proof fn spelled_events(book: Book, ids: [Int], count: Int, event: EventId) {

@@ -14,18 +14,7 @@ proof fn joined_has_all(runs: [Run], counts: [Count]) {
     users_in(runs, counts, group) == joined(runs, counts).count(count => count.group == group)
   }
 
-  if runs.size > 0 {
-    joined_has_all(runs[..runs.size - 1], counts)
-    prove joined(runs, counts)
-      == joined(runs[..runs.size - 1], counts) + counts_in(runs[runs.size - 1], counts)
-  }
-}
-
-proof fn empty_runs_add_nothing(runs: [Run], counts: [Count]) {
-  decreases runs.size
-  claim joined(runs.filter(run => run.start < run.end), counts) == joined(runs, counts)
-
-  if runs.size > 0 { empty_runs_add_nothing(runs[..runs.size - 1], counts) }
+  if runs.size > 0 { joined_has_all(runs[..runs.size - 1], counts) }
 }
 
 proof fn one_run_changes(
@@ -53,14 +42,6 @@ proof fn one_run_changes(
         - counts_in(new_runs[number], new_counts).count(count => count.group == group)
       == users_in(runs, counts, group)
         - counts_in(runs[number], counts).count(count => count.group == group)
-  } by {
-    prove new_runs == runs.with_item_at(number, new_runs[number])
-    sum_differs_at(
-      runs,
-      number,
-      run => counts_in(run, counts).count(count => count.group == group),
-      run => counts_in(run, new_counts).count(count => count.group == group),
-    )
   }
 }
 
