@@ -12,6 +12,9 @@ SPEC.md is a brief, so these were decided without the owner.
   stays set. To make a suspect of clearing one, log that as its own flag, such as `+lantern=off`.
 - **Does a playthrough pass a check that it never reached?** We say yes, since the log only lists
   failures. So the passage that holds the check is often one of an explanation's conditions.
+- **Does a lone condition have to beat having none?** We say no, since the spec only asks that of an
+  *extra* condition, so rule 3 is about pairs and triples. A lone one is listed if it makes the
+  failure likelier, even where "every playthrough" would score higher.
 - **Shortest by what measure?** We count the passages of the whole recorded playthrough, and not
   only those before the failure.
 

@@ -70,25 +70,59 @@ Memory grows with the number of distinct events, by up to 130 KB each for a mill
 and with the broken playthroughs, which are kept as far as their last failure.
 
 ## What's proved, and what's tested
-Proved, for every input:
-- The part of an example that's taken as its lead-up ends just before its first failure of the
-  check. The bitmaps make that cut in other code, which is only tested.
-- The example that's picked from a bug's failing playthroughs meets every condition before its first
-  failure, and none of them that does so is shorter. Of equals, it's the earliest. Parsing, storing
-  and listing those playthroughs, counting their passages and lines, and printing the example are
-  only tested.
-- Given the counts, the score is exactly the formula's, rounded down. It's 0 with no failing
-  playthroughs, and 1 only if it has all of them and no passing ones.
-- The limit at which a count gives up is exact: a tally is within it just if it reaches the score
-  that's needed. So is the comparison of the two rates.
+The proofs about a report start from the loaded log, which is a bitmap for each event and a record
+of each failing playthrough. They end at a bug's explanations, before those are put into words.
+They cover the runs that finish. The main claims are on `diagnose`, in src/diagnosis.stet.
 
-Only tested, against a plain scan of generated logs, and for the counts, scores and examples also
-on a million playthroughs:
-- Every passing and failing count is exact, and leaves out what followed the failure.
-- The ranking is that of a search with no shortcuts, and each condition improves the score.
-- The vector code and the hash table agree with plain versions.
-- The parser finds the same words as a plain split, whatever it has learned, and no line is lost or
-  repeated where one core's chunk ends and another's begins.
+### Proved
+- **Nothing late counts.** A failing playthrough counts for an event just if its record has that
+  event before the first failure of the check. An example's route is cut at the same place.
+- **A bit count is exact,** whether a tile is whole, packed or transposed, and so is the table of
+  the commonest events' overlaps. A count is only given up if it's over its limit.
+- **The bitmaps are well formed.** An event has one piece for each block that lists it, in order,
+  and its size is the number of its bits. Tiling, sharing and packing neither lose nor add a bit.
+- **No suspect goes unlisted.** Each passage or flag that came before a failure is a suspect, or
+  goes with one that counts in exactly the same playthroughs.
+- **The example** meets every condition before its first failure, and none of the bug's failing
+  playthroughs that does so is shorter. Of equals, it's the earliest.
+- **The score** is exactly the formula's, rounded down, and doesn't overflow for any count that the
+  bitmaps can hold. It's 0 with no failing playthroughs, and 1 only if it has all of them and no
+  passing ones. The comparison of the two rates is exact too.
+- **There's no report unless the log has loaded,** and it doesn't load if a read fails. A chunk in
+  which the parser refuses a word is never taken as valid.
 
-It's also tested that an invalid line or a failed read gives no report. On every run, the program
-checks that a playthrough really meets each explanation that the bitmaps found, and stops if not.
+### Proved, on one condition
+The search's shortcuts need the records and the bitmaps to be of the same playthroughs. That is,
+a check has a record for each of its bits, what a record has before the failure is in the bitmaps
+too, and no event has more passing playthroughs than the log does. This is `Evidence.is_consistent`,
+and **it's only tested.** Given that:
+- **Each explanation's counts are exact.** They're what you'd get by going through the failing
+  playthroughs' records, and the passing ones' bits, one at a time. Its score comes from those.
+- **All that it blames** came before the first failure in at least one playthrough.
+- **No condition is needless.** A pair or a triple scores higher than every smaller part of itself.
+- **The bounds lose no cause.** A suspect or a combination that's thrown out uncounted, or partly
+  counted, couldn't have reached the score that it needed. No single suspect that makes the failure
+  likelier is left out of the report for a lower score, or while there's room. The same goes for the
+  beam, and each pair or triple that adds a condition to one of the strongest and beats all of its
+  own parts. A cause that's outside the beam can still be missed.
+
+### Only tested
+- **Loading:** cutting the log into chunks, parsing it, finding its invalid lines, numbering its
+  events, handing each playthrough to the bitmaps and the records, and joining the cores' shares.
+  So is counting the playthroughs, listing those that fail a check, and finding their lengths and
+  lines. Counts, scores and examples are compared with a plain scan of the text, on generated logs
+  and on a million playthroughs.
+- **The whole ranking,** including its ties, that it has no repeats, and that all events which
+  always come together are merged. It's compared with a search that has no shortcuts, on small
+  generated logs, on one of 136,000 lines, and on one with 70 checks and over 512 suspects for each.
+  There all of the bugs are compared with a beam of 3, and a few with beams of 64 and 94.
+- **Wording and printing the report,** the order of the bugs, and the exit codes.
+- **The machine code.** The proofs are about the source, and most tests run it with no vector
+  instructions. test/vectors.sh makes the optimized builds with and without AVX-512, and checks that
+  both give the unoptimized one's reports on three logs. The AVX-512 code only runs there if the
+  processor has it. No test checks the times above.
+
+### Checked on every run
+The program stops with no report if no playthrough meets an explanation that the bitmaps found, if a
+failing playthrough's record lacks the check or has it in the middle of a learned run of words, or
+if two of a core's events get the same number.
