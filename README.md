@@ -88,8 +88,8 @@ They cover the runs that finish. The main claims are on `diagnose`, in src/diagn
 - **The score** is exactly the formula's, rounded down, and doesn't overflow for any count that the
   bitmaps can hold. It's 0 with no failing playthroughs, and 1 only if it has all of them and no
   passing ones. The comparison of the two rates is exact too.
-- **There's no report unless the log has loaded,** and it doesn't load if a read fails. A chunk in
-  which the parser refuses a word is never taken as valid.
+- **There's no report unless the log has loaded,** and it doesn't load if a read fails, or if a
+  chunk in which the parser refused a word is added to it. That every chunk is added is only tested.
 
 ### Proved, on one condition
 The search's shortcuts need the records and the bitmaps to be of the same playthroughs. That is,

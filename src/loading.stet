@@ -17,6 +17,7 @@ pub fn load(path: Path?, chunk_bytes: Size = usual_chunk_bytes) -> Archive {
   require chunk_bytes > 0
 
   claim if succeeds { io.File.read_at never failed and io.Reader.fill never failed }
+  claim if succeeds { ParsedLog.add never failed }
 
   opened = if path is some(named) { io.open(named) } else { io.open_stdin() }
   with Workers = Pool {} {
