@@ -8,7 +8,6 @@ fn contents(archive: Archive) -> List<Text> {
   all = archive.playthroughs
   runs = archive.failing(archive.bugs[0]).map(row => all.get(row)).sorted_by(run => run.line)
   expect runs.size == all.size
-  for bug in archive.bugs { expect_consistent(evidence_for(archive, bug)) }
   runs.map(run => "{run.line} {run.id} {run.events.map(event => archive.word(event)).join(" ")}")
 }
 
@@ -44,6 +43,13 @@ test "cores that share the workers load the whole log, or else fail" {
   io.save("log", log)
   archive = simulate(() => load("log", 64)) catch io.Error(_) { return }
   expect contents(archive) == contents(archive_of(log))
+}
+
+test "the records agree with the bitmaps, however the log is cut into chunks" {
+  io.save("log", random_log(2, 300))
+  archive = load("log", each(1, 64, 5000))
+  expect archive.bugs.size == 2
+  for bug in archive.bugs { expect_consistent(evidence_for(archive, bug)) }
 }
 
 test "a file that has become shorter is an error" {
