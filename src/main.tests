@@ -1,4 +1,6 @@
 // These tests run the real main on a simulated machine.
+import sim
+import tasks
 import server/scenarios { CommandResult, run_command, start_command, write_file }
 
 fn with_tool(scene: fn()) { scenarios.run(main, autostart: false, scene) }
@@ -132,5 +134,34 @@ test "a failed read gives no report, and a failed write says so" with scenarios 
       137 => expect whole.starts_with(outcome.stdout)  // The simulation killed it.
       else => expect outcome.exit_code == 2 and outcome.stdout == ""
     }
+  })
+}
+
+// Runs the tool on a log, and changes the log just before the tool's nth file operation. Returns
+// none if it made fewer than that.
+fn run_during_change(log: Str, changed: Str, operation: Int) -> CommandResult? {
+  write_file("log", log)
+  (outcome, change) = sim.pause_at_file_operation(
+    operation,
+    1m,
+    () => run_command("log"),
+    _ => {
+      _ = tasks.sleep(1s)
+      write_file("log", changed)
+    },
+  )
+
+  change.map(_ => outcome)
+}
+
+const refused_as_changed = CommandResult {
+  exit_code: 2,
+  stderr: "suspects: \"log\": it has changed since it was read\n",
+}
+
+test "a log that's overwritten midway gives an error, and no report on a mix" with scenarios {
+  with_tool(() => {
+    (first, second) = ("r @a !old\n".repeat(30_000), "r @a !new\n".repeat(30_000))
+    expect run_during_change(first, second, operation: 8) == refused_as_changed
   })
 }
