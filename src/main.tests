@@ -159,9 +159,34 @@ const refused_as_changed = CommandResult {
   stderr: "suspects: \"log\": it has changed since it was read\n",
 }
 
+// A read that finds the file shorter says this.
+const refused_as_busy = CommandResult { exit_code: 2, stderr: "suspects: \"log\": it's busy\n" }
+
 test "a log that's overwritten midway gives an error, and no report on a mix" with scenarios {
   with_tool(() => {
     (first, second) = ("r @a !old\n".repeat(30_000), "r @a !new\n".repeat(30_000))
     expect run_during_change(first, second, operation: 8) == refused_as_changed
+  })
+}
+
+// The larger log is read by several cores, and the smaller one in order.
+test "a report is never on a log that has changed since the tool began to read it" with scenarios {
+  set_time_limit(120s)
+  comments = "# {"-".repeat(997)}\n".repeat(each(10, 600))
+  log = "r @a !old\n{comments}r @b !old"
+  changed = each(log.replace("!old", "!new"), "{log}er\nr @c\n", log.first_bytes(5000), "")
+  with_tool(() => {
+    write_file("log", changed)
+    up_to_date = run_command("log")
+    expect up_to_date.exit_code == 0
+
+    var operation = 1
+    while run_during_change(log, changed, operation) is some(outcome) {
+      is_cut_short = changed.size < log.size and outcome == refused_as_busy
+      expect outcome == up_to_date or outcome == refused_as_changed or is_cut_short
+      operation += 1
+    }
+
+    expect operation > 4
   })
 }
