@@ -12,7 +12,8 @@ const byte_order_mark: [u8; 3] = [0xef, 0xbb, 0xbf]
 // A chunk is still in its core's cache when it's parsed.
 const usual_chunk_bytes = 512 * 1024
 
-// With no path, it reads standard input.
+// With no path, it reads standard input. A file that changes meanwhile is an error, since its
+// chunks needn't be of the same log.
 pub fn load(path: Path?, chunk_bytes: Size = usual_chunk_bytes) -> Archive {
   require chunk_bytes > 0
 
@@ -21,8 +22,11 @@ pub fn load(path: Path?, chunk_bytes: Size = usual_chunk_bytes) -> Archive {
 
   opened = if path is some(named) { io.open(named) } else { io.open_stdin() }
   with Workers = Pool {} {
-    log = match take opened {
-      some(file) => read_file(file, chunk_bytes)
+    log = match opened {
+      some(file) if file.stat().kind is :file => {
+        file.fail_if_changed(() => read_file(file, chunk_bytes))
+      }
+      some(pipe) => read_stream(pipe.reader(), chunk_bytes)
       none => read_stream(io.stdin(), chunk_bytes)
     }
 
@@ -31,9 +35,12 @@ pub fn load(path: Path?, chunk_bytes: Size = usual_chunk_bytes) -> Archive {
 }
 
 // Each core reads its own chunks, since copying them takes as long as parsing them does.
-fn read_file(take file: io.File, chunk_bytes: Size) -> ParsedLog {
-  size = file.reader().size() else return read_stream(file.into_reader(), chunk_bytes)
-  if size <= chunk_bytes { return read_stream(file.into_reader(), chunk_bytes) }
+fn read_file(file: io.File, chunk_bytes: Size) -> ParsedLog {
+  claim if succeeds { io.File.read_at never failed and io.Reader.fill never failed }
+  claim if succeeds { ParsedLog.add never failed }
+
+  size = file.size()
+  if size <= chunk_bytes { return read_stream(file.reader(), chunk_bytes) }
   cores.fold(
     List.filled_by(size.ceil_div(chunk_bytes), number => number * chunk_bytes),
     :in_order,
@@ -92,6 +99,9 @@ type Stream { reader: io.Reader, chunk_bytes: Size, is_at_start: Bool = true }
 data Chunk { text: List<u8>, is_first: Bool }
 
 fn read_stream(take reader: io.Reader, chunk_bytes: Size) -> ParsedLog {
+  claim if succeeds { io.File.read_at never failed and io.Reader.fill never failed }
+  claim if succeeds { ParsedLog.add never failed }
+
   (whole, _) = cores.fold_stream(
     Stream { reader, chunk_bytes },
     Stream.next,
