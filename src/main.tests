@@ -95,6 +95,13 @@ test "no line is lost at the end of a page" with scenarios {
   })
 }
 
+test "joined logs may each begin with a byte-order mark" with scenarios {
+  with_tool(() => {
+    log = "\u{feff}{each("#nightly", "# nightly run", "")}\r\nr @a !bug\r\n"
+    expect run_command("", input: log + log).stdout.starts_with("2 playthroughs, 2 broken, 1 bug\n")
+  })
+}
+
 test "the first bad line is reported, with no report on the rest" with scenarios {
   with_tool(() => {
     good = "r @a !stuck\n".repeat(600)
