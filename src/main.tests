@@ -102,6 +102,34 @@ test "joined logs may each begin with a byte-order mark" with scenarios {
   })
 }
 
+table SampleLine | text: Str {
+  passing        | "r1 @b"
+  failing        | "r2 @a !bug"
+  indented       | " \tr3 @a +c"
+  wide_id        | "\u{ff52}4 +c !bug"
+  blank          | ""
+  short_comment  | "#nightly"
+  long_comment   | "# nightly run"
+  without_an_id  | "@a !bug"
+}
+
+data SavedLog { lines: List<SampleLine>, has_mark: Bool, has_crs: Bool }
+
+test "how each of some joined logs was saved has no effect" (logs: List<SavedLog>) with scenarios {
+  var plain = "", as_saved = ""
+  for log in logs {
+    if log.has_mark { as_saved.add("\u{feff}") }
+    for line in log.lines {
+      plain.add("{line.text}\n")
+      as_saved.add("{line.text}{if log.has_crs { "\r\n" } else { "\n" }}")
+    }
+  }
+
+  with_tool(() => {
+    expect run_command("", input: as_saved) == run_command("", input: plain)
+  })
+}
+
 test "the first bad line is reported, with no report on the rest" with scenarios {
   with_tool(() => {
     good = "r @a !stuck\n".repeat(600)
