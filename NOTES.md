@@ -34,8 +34,8 @@ SPEC.md is a brief, so these were decided without the owner.
   name, or else the first passage.
 - A passage, a flag and a check may share a name, and are still different events.
 - Ids needn't be unique. Each line is a playthrough of its own.
-- Spaces, tabs and CRs separate words. A byte-order mark is skipped, and the last line needs no
-  line break.
+- Spaces, tabs and CRs separate words. A byte-order mark is skipped at the start of any line, so
+  logs can be joined with `cat`. The last line needs no line break.
 - A log file that's overwritten, added to or cut short while it's read is an error, with exit code
   2. One that's renamed, or has another renamed over it, is read to its end as it was.
 - A name or an id that isn't UTF-8, or has a control character, makes its line invalid.

@@ -7,8 +7,6 @@ import ./playthroughs { Batch }
 import ./shard { Shard }
 import ./syntax { InvalidLine }
 
-const byte_order_mark: [u8; 3] = [0xef, 0xbb, 0xbf]
-
 // A chunk is still in its core's cache when it's parsed.
 const usual_chunk_bytes = 512 * 1024
 
@@ -49,7 +47,7 @@ fn read_file(file: io.File, chunk_bytes: Size) -> ParsedLog {
       var worker = Workers.hire()
       (first, end) =
         read_lines(file, size, start, min(start + chunk_bytes, size), edit worker.buffer)
-      parsed = parse(edit worker.shard, worker.buffer[first..end + padding], start == 0)
+      parsed = parse(edit worker.shard, worker.buffer[first..end + padding])
       Workers.release(worker)
       parsed
     },
@@ -95,8 +93,7 @@ fn read_into(file: io.File, offset: Size, from: Size, to: Size, edit buffer: Lis
   }
 }
 
-type Stream { reader: io.Reader, chunk_bytes: Size, is_at_start: Bool = true }
-data Chunk { text: List<u8>, is_first: Bool }
+type Stream { reader: io.Reader, chunk_bytes: Size }
 
 fn read_stream(take reader: io.Reader, chunk_bytes: Size) -> ParsedLog {
   claim if succeeds { io.File.read_at never failed and io.Reader.fill never failed }
@@ -109,7 +106,7 @@ fn read_stream(take reader: io.Reader, chunk_bytes: Size) -> ParsedLog {
     ParsedLog {},
     chunk => {
       var worker = Workers.hire()
-      parsed = parse(edit worker.shard, chunk.text, chunk.is_first)
+      parsed = parse(edit worker.shard, chunk)
       Workers.release(worker)
       parsed
     },
@@ -120,7 +117,7 @@ fn read_stream(take reader: io.Reader, chunk_bytes: Size) -> ParsedLog {
 }
 
 // Reads to the first line break that makes a full chunk, or else to the end of the log.
-fn Stream.next(edit self) -> Chunk? {
+fn Stream.next(edit self) -> List<u8>? {
   var text = List<u8>(), is_full = false
   while not is_full and @reader.fill(1) > 0 {
     // Growing it would copy it.
@@ -135,17 +132,16 @@ fn Stream.next(edit self) -> Chunk? {
 
   if try text.last() != '\n' { text.push('\n') }
   text.grow_by(padding, 0)
-  Chunk { text, is_first: replace(edit @is_at_start, false) }
+  text
 }
 
 // A chunk doesn't know its first line's number, so it can't fail by itself.
 type Parsed = valid(Batch) | invalid(InvalidLine)
 
-fn parse(edit shard: Shard, text: [u8], is_first: Bool) -> Parsed {
+fn parse(edit shard: Shard, text: [u8]) -> Parsed {
   claim if result is :valid(_) { parser.Parser.read_lines never failed }
 
-  lines = if is_first { text.strip_prefix(byte_order_mark) else text } else { text }
-  :valid(shard.add(lines) catch bad { return :invalid(bad) })
+  :valid(shard.add(text) catch bad { return :invalid(bad) })
 }
 
 type ParsedLog { batches: List<Batch> = [], line_count: Size = 0 }

@@ -148,7 +148,7 @@ inline fn Stretch.find_event(edit self, text: [u8], edit lane: Lane) -> Bool {
 // From the start of a line, moves the lane past any blank lines and comments, and then an id.
 inline fn Stretch.begin_playthrough(edit self, text: [u8], edit lane: Lane) {
   while lane.at < @end {
-    while blanks.has(text[lane.at]) { lane.at += 1 }
+    lane.at += syntax.margin_size(text[lane.at..])
     rest = text[lane.at..]
     if rest[0] is '\n' | '#' {
       lane.at += rest.find_or_end('\n') + 1

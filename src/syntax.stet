@@ -4,6 +4,23 @@ import ./events { Kind }
 pub const blanks = ascii_set(" \t\r")
 pub const separators = ascii_set(" \t\r\n")
 
+const byte_order_mark: [u8; 3] = [0xef, 0xbb, 0xbf]
+
+// Returns where a line's id or comment begins. Any line may have been the first of a file that was
+// joined to others, so any may have a byte-order mark. An empty file leaves one more there.
+pub inline fn margin_size(line: [u8]) -> Size {
+  var at: Size = 0
+  loop {
+    if line.get(at) is some(byte) and blanks.has(byte) {
+      at += 1
+    } else if line[at..].starts_with(byte_order_mark) {
+      at += byte_order_mark.size
+    } else {
+      return at
+    }
+  }
+}
+
 pub table Problem | message: Str {
   missing_id      | "a line has to begin with the playthrough's id"
   unknown_event   | "an event has to begin with @, + or !"
@@ -38,7 +55,7 @@ pub fn first_invalid_line(text: [u8]) -> InvalidLine? {
   var line_number = 0
   for line in text.split('\n') {
     line_number += 1
-    var at = line.skip(0, blanks), is_id = true
+    var at = margin_size(line), is_id = true
     if line.get(at) == '#' { continue }
     while at < line.size {
       word = line[at..at + line[at..].find_in_or_end(blanks)]
