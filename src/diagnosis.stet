@@ -10,7 +10,7 @@ import ./playthroughs { Playthrough, Row }
 import ./rounds
 import ./scoring { Score, Tally }
 import ./search
-import ./timeline { Candidates, shows }
+import ./timeline { Candidates, beats, shows }
 
 pub data Condition { event: EventId, twins: List<EventId> }
 
@@ -70,7 +70,8 @@ spec fn Scan.bears_out(self, explanation: Explanation) -> Bool {
       or every at in 0..events.size { @score(events.without(at)) < explanation.score })
 }
 
-// Rules 4 and 5: it shows the events, and none of the rows that does so has fewer passages.
+// Rules 4 and 5: it's one of the rows and shows the events, and no other that does so is shorter,
+// or as short and earlier.
 spec fn is_best_example(
   example: Playthrough,
   archive: Archive,
@@ -79,13 +80,11 @@ spec fn is_best_example(
   events: [EventId],
 ) -> Bool {
   all = archive.playthroughs
-  shows(example.events, check, events)
-    and (any row in rows {
-      example.events == all.recorded(row) and example.passage_count == all.passages(row)
-    })
-    and every row in rows {
-      if shows(all.recorded(row), check, events) { example.passage_count <= all.passages(row) }
+  shows(example.events, check, events) and any row in rows {
+    example.is_from(all, row) and every other in rows {
+      if shows(all.recorded(other), check, events) { not beats(all, other, row) }
     }
+  }
 }
 
 pub fn diagnose(archive: Archive, check: EventId, top: Width, width: Width) -> Diagnosis {
@@ -96,7 +95,19 @@ pub fn diagnose(archive: Archive, check: EventId, top: Width, width: Width) -> D
     is_best_example(explanation.example, archive, rows, check, explanation.events())
   }
 
-  claim if Evidence.gather(archive, check, rows).is_consistent() {
+  claim match result.shortest {
+    some(example) =>
+      result.explanations.is_empty() and is_best_example(example, archive, rows, check, [])
+    none => not result.explanations.is_empty()
+  }
+
+  // The explanations are all of the search's findings, in order, so its claims cover them.
+  spec gathered = Evidence.gather(archive, check, rows)
+  spec best = search.search(gathered, top, width)
+  claim result.check == check and result.explanations.size == best.size
+  claim every at, explanation in result.explanations { stands_for(explanation, best[at], gathered) }
+
+  claim if gathered.is_consistent() {
     every explanation in result.explanations {
       Scan { archive, check, rows, total: result.total }.bears_out(explanation)
     }

@@ -169,8 +169,15 @@ pub fn Playthroughs.events(self, row: Row) -> List<EventId> {
   events
 }
 
+pub spec fn Playthrough.is_from(self, all: Playthroughs, row: Row) -> Bool {
+  @events == all.recorded(row)
+    and @passage_count == all.passages(row)
+    and @event_count == all.length(row).event_count
+    and @line == all.length(row).line
+}
+
 pub fn Playthroughs.get(self, row: Row) -> Playthrough {
-  claim result.events == @recorded(row) and result.passage_count == @passages(row)
+  claim result.is_from(self, row)
 
   batch = @batches[row.batch]
   Length { passage_count, event_count, line } = @length(row)

@@ -109,7 +109,7 @@ fn is_shorter(a: Length, b: Length) -> Bool {
 }
 
 // The first has fewer passages, or else fewer events, or else an earlier line.
-spec fn beats(all: Playthroughs, a: Row, b: Row) -> Bool {
+pub spec fn beats(all: Playthroughs, a: Row, b: Row) -> Bool {
   all.passages(a) < all.passages(b)
     or (all.passages(a) == all.passages(b) and is_shorter(all.length(a), all.length(b)))
 }
