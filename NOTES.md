@@ -17,6 +17,20 @@ SPEC.md is a brief, so these were decided without the owner.
   failure likelier, even where "every playthrough" would score higher.
 - **Shortest by what measure?** We count the passages of the whole recorded playthrough, and not
   only those before the failure.
+- **Should passages that nearly everyone visits take up the beam?** They do, since the strongest go
+  by score alone. Take a bug that two flags always cause, and that also strikes 12% of playthroughs
+  at random. With 100 such passages, the report blames those (0.41) and misses the pair (0.60) until
+  `--beam` is raised. Keeping part of the beam for the highest failure rates would find it.
+- **Will names carry seeds, times or ids?** We say no. Time grows with the bugs times the distinct
+  names, so 500,000 differently named checks take two minutes. Curing that means giving each bug's
+  bitmaps their own numbering of events.
+- **May a log be read while it's still being written?** We say no, by rule 6, so a file that changes
+  is refused. That goes by its size and time. It can't be seen through a pipe, on standard input
+  that was partly read already, or while the writer is pausing, and a cut last line then counts as
+  whole. To be sure, the log would need a closing line.
+- **May an id be any word?** We say yes, unless it begins with `#` or an event's sign. So a line in
+  another format that has no spaces, such as `r1,@a,!bug`, is a passing playthrough with no events,
+  and such a log gets "0 bugs". The alternative is to refuse a playthrough that has no events.
 
 ## Rules that must always hold
 1. Every passing and failing count is exactly what I'd get by reading the log line by line.

@@ -21,7 +21,7 @@ dead_guest: 3 failing, 5 passing
 With no file, or with `-`, it reads standard input. `--top N` shows up to N explanations of each bug
 (3 by default), and `--beam N` widens or narrows the search (64). It exits with 0 after a report,
 whether or not there are bugs, 1 for an invalid line, 2 for a wrong option or a log that can't be
-read, and 3 if the report couldn't be written.
+read, and 3 if the report couldn't be written, or 141 if it was piped to a program that has gone.
 
 ## The log
 Each line is a playthrough's id, and then its events in the order that they happened: `@name` for a
@@ -40,8 +40,8 @@ Blank lines, and those that begin with `#`, are skipped.
   but if they're close, it's probably chance. So is one that covers only a failure or two.
 - **The search** scores every passage and flag. It tries each of them with the 64 strongest, keeps
   the 64 strongest pairs, and does the same for triples. A combination has to score higher than
-  every smaller part of itself. A cause whose parts are all weak can be missed, so try a wider
-  `--beam` if nothing convincing turns up.
+  every smaller part of itself. A cause can be missed if its parts all score less than the passages
+  that nearly everyone visits, so try a wider `--beam` if nothing convincing turns up.
 - **Events that always come together,** such as the passages of a scene with no choices, are one
   suspect, and the report lists them all.
 - **The example** has the fewest passages, and then the fewest events, of the failing playthroughs
@@ -69,6 +69,10 @@ shared cores with AVX-512. They vary by a third from run to run.
 Memory grows with the number of distinct events, by up to 130 KB each for a million playthroughs,
 and with the broken playthroughs, which are kept as far as their last failure.
 
+Each bug also takes time for every distinct name in the log, so keep seeds, times and ids out of
+names. A million playthroughs that each set a flag of their own take 3 s with 1,000 bugs, and 22 s
+with 9,000.
+
 ## What's proved, and what's tested
 The proofs about a report start from the loaded log, which is a bitmap for each event and a record
 of each failing playthrough. They end at a bug's explanations, before those are put into words.
@@ -89,7 +93,8 @@ They cover the runs that finish. The main claims are on `diagnose`, in src/diagn
   bitmaps can hold. It's 0 with no failing playthroughs, and 1 only if it has all of them and no
   passing ones. The comparison of the two rates is exact too.
 - **There's no report unless the log has loaded,** and it doesn't load if a read fails, or if a
-  chunk in which the parser refused a word is added to it. That every chunk is added is only tested.
+  chunk in which the parser refused a word is added to it. That every chunk is added, and that a
+  file which changes meanwhile is refused, are only tested.
 
 ### Proved, on one condition
 The search's shortcuts need the records and the bitmaps to be of the same playthroughs. That is,
@@ -104,7 +109,8 @@ and **it's only tested.** Given that:
   counted, couldn't have reached the score that it needed. No single suspect that makes the failure
   likelier is left out of the report for a lower score, or while there's room. The same goes for the
   beam, and each pair or triple that adds a condition to one of the strongest and beats all of its
-  own parts. A cause that's outside the beam can still be missed.
+  own parts. One that scores 0.0000 isn't covered, and a cause that's outside the beam can still be
+  missed.
 
 ### Only tested
 - **Loading:** cutting the log into chunks, parsing it, finding its invalid lines, numbering its
