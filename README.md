@@ -40,8 +40,9 @@ Blank lines, and those that begin with `#`, are skipped.
   but if they're close, it's probably chance. So is one that covers only a failure or two.
 - **The search** scores every passage and flag. It tries each of them with the 64 strongest, keeps
   the 64 strongest pairs, and does the same for triples. A combination has to score higher than
-  every smaller part of itself. A cause can be missed if its parts all score less than the passages
-  that nearly everyone visits, so try a wider `--beam` if nothing convincing turns up.
+  every smaller part of itself. A cause is missed if none of its parts is among the strongest, as
+  when passages that nearly everyone visits outscore them. So try a wider `--beam` if nothing
+  convincing turns up.
 - **Events that always come together,** such as the passages of a scene with no choices, are one
   suspect, and the report lists them all.
 - **The example** has the fewest passages, and then the fewest events, of the failing playthroughs
