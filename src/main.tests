@@ -26,6 +26,33 @@ test "--top limits the explanations, and --beam the search" with scenarios {
   })
 }
 
+// Returns a report's ranked explanations, each followed by its score.
+fn explanations_in(report: Str) -> List<Text> {
+  lines = report.lines()
+  var found = List<Text>()
+  for index, line in lines {
+    if line.trim().starts_with("score ") { found.push("{lines[index - 1].trim()}, {line.trim()}") }
+  }
+
+  found
+}
+
+test "a main line that's longer than the beam doesn't hide a pair of flags" with scenarios {
+  passages = List.filled_by(70, n => "@m{n + 1}")
+  main_line = passages.join(" ")
+  log = "r +ring +vow {main_line} !dead_guest\n".repeat(20)
+    + "r {main_line} !dead_guest\n".repeat(20)
+    + "r +ring {main_line}\n".repeat(24)
+    + "r +vow {main_line}\n".repeat(24)
+    + List.filled_by(69, ending => "r {passages[..ending + 1].join(" ")}\n").join("")
+  with_tool(() => {
+    expect explanations_in(run_command("--top 1", input: log).stdout) == [
+      "1. set ring and set vow, score 0.7071: 20 failing, 0 passing"
+        + " (100% fail, against 14.6% of the rest)",
+    ]
+  })
+}
+
 test "passages that always go together make one explanation" with scenarios {
   with_tool(() => {
     expect run_command("", input: "r1 @fall @grave +dead !bug\nr2 @inn").stdout.lines()[4..] == [

@@ -39,6 +39,35 @@ test "a triple is left out if it only ties with a pair that wasn't its seed" {
   expect findings_in(log, width: 1).first_items(2) == ["+a +b 7071", "+a 5773"]
 }
 
+test "a suspect in exactly half of the passing playthroughs is extended" {
+  log = "r @hall +ring +vow @chapel !bug\n".repeat(4)
+    + "r @hall @chapel !bug\nr @hall +ring @chapel\nr @hall +vow @chapel\n".repeat(2)
+  expect findings_in(log, width: 1).first_items(2) == ["+ring +vow 8164", "+ring 6666"]
+}
+
+test "a suspect in just over half of the passing playthroughs has to be among the strongest" {
+  log = "r @hall +ring +vow @chapel !bug\n".repeat(5)
+    + "r @hall @chapel !bug\nr @hall +ring +vow @chapel\n"
+    + "r @hall +ring @chapel\nr @hall +vow @chapel\n".repeat(2)
+  expect findings_in(log, width: 1)[0] == "+ring 7216"
+}
+
+test "a pair that the main line would have hidden is extended to a triple" {
+  log = "r @hall +map +ring +vow !bug\n".repeat(5)
+    + "r @hall !bug\n".repeat(2)
+    + "r @hall +map +ring\nr @hall +map +vow\nr @hall +ring +vow\n"
+    + "r @hall +map\nr @hall +ring\nr @hall +vow"
+  expect findings_in(log, width: 1)[0] == "+map +ring +vow 8451"
+}
+
+test "a suspect that's on both lists takes a place on each" {
+  log = "r @hall +cloak +ring +vow !bug\nr @hall +ring +vow !bug\n".repeat(2)
+    + "r @hall +cloak !bug\n"
+    + "r @hall +ring\nr @hall +vow\n".repeat(5)
+    + "r @hall\n".repeat(4)
+  expect findings_in(log, width: 1)[0] == "+cloak 7745"
+}
+
 test "there are no findings if everyone fails, or if nothing came before the failure" {
   expect findings_in("r +a !bug\nr +b !bug").is_empty()
   expect findings_in("r !bug +a\nr +b").is_empty()
