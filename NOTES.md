@@ -39,6 +39,8 @@ SPEC.md is a brief, so these were decided without the owner.
 4. The example fails the check, and meets every condition of its explanation before it does.
 5. No shorter recorded playthrough would do as the example.
 6. A log that can't be read in full gives an error, and never a report on part of it.
+7. No pair that has a suspect from either of the beam's two lists, and beats both of its parts, is
+   passed over for a weaker one.
 
 ## Other rules
 - Bugs are listed with the commonest first, and ties by name.

@@ -81,11 +81,14 @@ fn suspects(runs: [Run], check: Str) -> List<Str> {
   kept
 }
 
-// Scores every extension of the strongest `width` rows of each size, with no shortcuts.
+// Scores every extension of the strongest `width` rows of each size, with no shortcuts. Singles
+// have a second list, of those that count in at most half of the passing runs.
 pub fn ranking(runs: [Run], check: Str, width: Int) -> List<Row> {
   words = suspects(runs, check)
+  (failing, passing) = counts(runs, check, [])
   var rows = best_first(words.map(word => row_for(runs, check, [word])))
   var strongest = copy rows.first_items(width)
+  strongest.extend(rows.filter(row => row.passing <= passing - row.passing).first_items(width))
   for _ in 2..=3 {
     var longer = List<Row>()
     for seed in strongest {
@@ -99,7 +102,6 @@ pub fn ranking(runs: [Run], check: Str, width: Int) -> List<Row> {
     rows.extend(strongest)
   }
 
-  (failing, passing) = counts(runs, check, [])
   best_first(
     rows.filter(
       row => row.failing * (passing - row.passing) > (failing - row.failing) * row.passing

@@ -4,9 +4,9 @@ import ./evidence { Evidence }
 import ./findings {
   Finding, Width, accounts_for, are_best_first, best_first, cutoff, first_ones_reach,
 }
-import ./rounds { combinations, is_sound }
+import ./rounds { combinations, improves, is_sound, with_extra }
 import ./scoring { Score, Tally, raises_risk }
-import ./singles { Singles, reportable }
+import ./singles { Singles, is_listed, reportable }
 
 // Returns the best `top` of the findings that raise the risk of failure, in order.
 pub fn search(evidence: Evidence, top: Width, width: Width) -> List<Finding> {
@@ -32,6 +32,17 @@ pub fn search(evidence: Evidence, top: Width, width: Width) -> List<Finding> {
   claim every finding in kept.0 + kept.1 {
     if raises_risk(finding.tally, evidence.total) {
       accounts_for(result, top, finding.conditions, finding.score)
+    }
+  }
+
+  // Rule 7: the beam passes over no pair that has a listed suspect, and beats both of its parts.
+  claim if evidence.is_consistent() {
+    every a in 0..evidence.suspects.size {
+      every b in 0..evidence.suspects.size {
+        if is_listed(evidence, a, width) and improves(evidence, [a], b) {
+          accounts_for(kept.0, width, with_extra([a], b), evidence.true_score([a] + [b]))
+        }
+      }
     }
   }
 

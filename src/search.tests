@@ -112,6 +112,47 @@ test "the ranking matches a plain search, with suspects beyond the overlap table
   expect_plain_ranking(log_with_late_events(seed, 8 + line_count % 24), 1 + width % 4)
 }
 
+// A main line with early endings, and flags that about half of the playthroughs set. Two of those
+// cause the failure, which also strikes at random, and may come before some of the rest.
+fn log_with_main_line(seed: u32, line_count: Size) -> Text {
+  var rng = random.new(seed), log = ""
+  passages = List.filled_by(2 + rng.below(13), n => "@m{n}")
+  for _ in 0..line_count {
+    length = if rng.below(3) == 0 { 1 + rng.below(passages.size) } else { passages.size }
+    flags = List.filled_by(5, n => "+f{n}").filter(_ => rng.below(2) == 0)
+    var words = passages[..length].list() + flags
+    if flags.has("+f0") and flags.has("+f1") or rng.below(4) == 0 {
+      words.insert(words.size - rng.below(2), "!bug")
+    }
+
+    log.add("r {words.join(" ")}\n")
+  }
+
+  log
+}
+
+test "the ranking matches a plain search, in a story with a main line" (
+  seed: u32,
+  line_count: u8,
+  width: u8,
+) {
+  set_time_limit(120s)
+  expect_plain_ranking(log_with_main_line(seed, 8 + line_count % 24), 1 + width % 4)
+}
+
+// The harm, without the model: neither a longer story nor a narrower beam may lose the cause.
+test "no main line hides a pair of flags that always fails" (length: u8, width: u8) {
+  passages = List.filled_by(1 + length % 90, n => "@m{n}")
+  main_line = passages.join(" ")
+  whole = "r +ring +vow {main_line} !bug\nr {main_line} !bug\n".repeat(5)
+    + "r +ring {main_line}\nr +vow {main_line}\n".repeat(6)
+  endings = List.filled_by(passages.size, ending => "r @start {passages[..ending].join(" ")}\n")
+
+  // Most of the passing playthroughs reach the end.
+  log = whole.repeat(1 + endings.size / 12) + endings.join("")
+  expect findings_in(log, width: 1 + width % 64)[0] == "+ring +vow 7071"
+}
+
 test "every seed is extended, in a beam of more than one bundle" {
   count = bundle_size + 6
   log = List.filled_by(count, i => "r +a{i} @b{i} !bug\nr +a{i}\nr @b{i}").join("\n")

@@ -20,6 +20,25 @@ spec fn are_ranks(ranks: [Size], ranked: [Finding]) -> Bool {
     and every rank, single in ranked { single.conditions is [id] and ranks.get(id) == rank }
 }
 
+// The suspect is on one of the beam's two lists: the strongest of all, or the strongest of those
+// that count in at most half of the passing playthroughs.
+pub spec fn is_listed(evidence: Evidence, id: Int, width: Width) -> Bool {
+  ids = range_list(0, evidence.suspects.size)
+  ids.count(other => is_stronger(evidence, other, id)) < width
+    or (is_in_half(evidence, id)
+      and ids.count(other => is_stronger(evidence, other, id) and is_in_half(evidence, other))
+        < width)
+}
+
+spec fn is_stronger(evidence: Evidence, a: Int, b: Int) -> Bool {
+  (-evidence.true_score([a]), -evidence.tally([a]).failing, evidence.tally([a]).passing, a)
+    < (-evidence.true_score([b]), -evidence.tally([b]).failing, evidence.tally([b]).passing, b)
+}
+
+spec fn is_in_half(evidence: Evidence, id: Int) -> Bool {
+  2 * evidence.tally([id]).passing <= evidence.total.passing
+}
+
 pub spec fn Singles.are_good_enough(self, evidence: Evidence) -> Bool {
   every single in @ranked { is_good_enough(single, evidence, @floor) }
 }

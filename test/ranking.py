@@ -35,6 +35,20 @@ def story(line_count, event_count, check_count):
     return runs
 
 
+def story_with_main_line(line_count, passage_count):
+    """Nearly everyone visits every passage, and any of three pairs of flags breaks the check."""
+    rng = random.Random(passage_count)
+    flags = [f"+f{n}" for n in range(90)]
+    runs = []
+    for _ in range(line_count):
+        length = rng.randint(1, passage_count) if rng.random() < 0.05 else passage_count
+        words = [flag for flag in flags if rng.random() < 0.25]
+        is_broken = any({*flags[n : n + 2]} <= {*words} for n in (0, 2, 4))
+        words += [f"@m{n}" for n in range(length)]
+        runs.append(words + ["!bug"] * (is_broken and length == passage_count))
+    return runs
+
+
 def log_of(runs):
     return "".join(f"r {' '.join(words)}\n" for words in runs)
 
@@ -77,7 +91,7 @@ class Bug:
 
     def ranking(self, beam):
         rows = sorted(self.row((word,)) for word in self.suspects)
-        seeds = rows[:beam]
+        seeds = rows[:beam] + [row for row in rows if row[3] <= self.passing / 2][:beam]
         for _ in ("pairs", "triples"):
             longer = {
                 tuple(sorted((*words, word)))
@@ -137,6 +151,11 @@ def main(wide):
     compare(wide, beam=SEEDS_AT_ONCE, every_nth_bug=14)
     compare(wide, beam=SEEDS_AT_ONCE + 30, every_nth_bug=23)
     compare(story(LINES_PER_SAMPLED_BLOCK + 5000, 60, 4), beam=8)
+
+    # The main line outscores every flag, so the two lists share no suspect.
+    (bug,) = compare(story_with_main_line(50_000, 100), beam=SEEDS_AT_ONCE)
+    assert max(bug.row((w,)) for w in bug.suspects if w[0] == "@") < bug.row(("+f0",))
+    assert bug.ranking(SEEDS_AT_ONCE)[0][0][:2] in [("+f0", "+f1"), ("+f2", "+f3"), ("+f4", "+f5")]
 
 
 wide = story(9000, 700, 70)
