@@ -17,10 +17,6 @@ SPEC.md is a brief, so these were decided without the owner.
   failure likelier, even where "every playthrough" would score higher.
 - **Shortest by what measure?** We count the passages of the whole recorded playthrough, and not
   only those before the failure.
-- **Should passages that nearly everyone visits take up the beam?** They do, since the strongest go
-  by score alone. Take a bug that two flags always cause, and that also strikes 12% of playthroughs
-  at random. With 100 such passages, the report blames those (0.41) and misses the pair (0.60) until
-  `--beam` is raised. Keeping part of the beam for the highest failure rates would find it.
 - **Will names carry seeds, times or ids?** We say no. Time grows with the bugs times the distinct
   names, so 500,000 differently named checks take two minutes. Curing that means giving each bug's
   bitmaps their own numbering of events.

@@ -38,11 +38,17 @@ Blank lines, and those that begin with `#`, are skipped.
   rounded down to four places. It's 1 if the explanation covers every failure and nothing else.
 - **The two rates** say how much the explanation matters. It's only listed if the first is higher,
   but if they're close, it's probably chance. So is one that covers only a failure or two.
-- **The search** scores every passage and flag. It tries each of them with the 64 strongest, keeps
-  the 64 strongest pairs, and does the same for triples. A combination has to score higher than
-  every smaller part of itself. A cause is missed if none of its parts is among the strongest, as
-  when passages that nearly everyone visits outscore them. So try a wider `--beam` if nothing
-  convincing turns up.
+- **The search** scores every passage and flag. With `--beam N`, it adds a second condition to the
+  suspects on either of two lists: the N strongest, and the N strongest of those that count in at
+  most half of the bug's passing playthroughs. So a main line that nearly everyone visits can't take
+  every place. A suspect that's on both lists takes a place on each. The N strongest of all those
+  pairs are kept, and get a third condition, and the N strongest triples are kept. A combination has
+  to score higher than every smaller part of itself.
+- **What can still be missed.** A pair is missed if neither half is on a list. That can happen when
+  both are in more than half of the passing playthroughs and the main line outscores them, or when N
+  stronger suspects fill the second list too, as the passages of a long side branch can. A triple is
+  missed if none of its pairs is kept, and nothing longer is tried. So try a wider `--beam` if
+  nothing convincing turns up.
 - **Events that always come together,** such as the passages of a scene with no choices, are one
   suspect, and the report lists them all.
 - **The example** has the fewest passages, and then the fewest events, of the failing playthroughs
@@ -65,7 +71,7 @@ shared cores with AVX-512. They vary by a third from run to run.
 | The same, without AVX-512 | 0.5 s | 220 MB |
 | The same, from a pipe | 1.1 s | 220 MB |
 | A million whose events form no scenes, with 4 bugs (from `test/million.py --log`) | 0.6 s | 275 MB |
-| 200,000 of those, with 1,000 more bugs that have no cause, so the search can rule out little | 5 s | 160 MB |
+| 200,000 of those, with 1,000 more bugs that have no cause, so the search can rule out little | 9 s | 160 MB |
 
 Memory grows with the number of distinct events, by up to 130 KB each for a million playthroughs,
 and with the broken playthroughs, which are kept as far as their last failure.
@@ -108,10 +114,12 @@ and **it's only tested.** Given that:
 - **No condition is needless.** A pair or a triple scores higher than every smaller part of itself.
 - **The bounds lose no cause.** A suspect or a combination that's thrown out uncounted, or partly
   counted, couldn't have reached the score that it needed. No single suspect that makes the failure
-  likelier is left out of the report for a lower score, or while there's room. The same goes for the
-  beam, and each pair or triple that adds a condition to one of the strongest and beats all of its
-  own parts. One that scores 0.0000 isn't covered, and a cause that's outside the beam can still be
-  missed.
+  likelier is left out of the report for a lower score, or while there's room. Nor is such a pair or
+  triple, if the beam kept it. One that scores 0.0000 isn't covered.
+- **The beam passes over no pair** for a weaker one, or while there's room, if it has a suspect from
+  either list and beats both of its parts. The claim works out the two lists from the exact counts,
+  ties included. The same goes for a triple that adds a condition to a kept pair, and beats all of
+  its own parts. A cause that's outside the beam can still be missed.
 
 ### Only tested
 - **Loading:** cutting the log into chunks, parsing it, finding its invalid lines, numbering its
@@ -119,9 +127,10 @@ and **it's only tested.** Given that:
   So is counting the playthroughs, listing those that fail a check, and finding their lengths and
   lines. Counts, scores and examples are compared with a plain scan of the text, on generated logs
   and on a million playthroughs.
-- **The whole ranking,** including its ties, that it has no repeats, and that all events which
-  always come together are merged. It's compared with a search that has no shortcuts, on small
-  generated logs, on one of 136,000 lines, and on one with 70 checks and over 512 suspects for each.
+- **The whole ranking,** including its ties, that it has no repeats, that only the suspects on the
+  two lists are extended, and that all events which always come together are merged. It's compared
+  with a search that has no shortcuts, on small generated logs, on one of 136,000 lines, on one of
+  50,000 with a main line of 100 passages, and on one with 70 checks and over 512 suspects for each.
   There all of the bugs are compared with a beam of 3, and a few with beams of 64 and 94.
 - **Wording and printing the report,** the order of the bugs, and the exit codes.
 - **The machine code.** The proofs are about the source, and most tests run it with no vector

@@ -18,6 +18,13 @@ pub spec fn are_best_first(findings: [Finding]) -> Bool {
   }
 }
 
+// Ties are broken as they should be, too.
+pub spec fn are_in_order(findings: [Finding]) -> Bool {
+  every j, finding in findings {
+    every i in 0..j { not ranks_before(finding, findings[i]) }
+  }
+}
+
 // The score that a list with room for `width` findings has come down to, or 0 if it isn't full.
 pub spec fn cutoff(best: [Finding], width: Width) -> Int {
   if best.size < width { 0 } else { best[best.size - 1].score }
@@ -30,7 +37,7 @@ pub spec fn accounts_for(best: [Finding], width: Width, conditions: [Int], score
 }
 
 pub fn best_first(take findings: List<Finding>) -> List<Finding> {
-  claim is_permutation(result, findings) and are_best_first(result)
+  claim is_permutation(result, findings) and are_best_first(result) and are_in_order(result)
 
   var sorted = findings
   sorted.sort_with(ranks_before)

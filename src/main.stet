@@ -14,10 +14,13 @@ import ./report
 
 // Ranks the passages and flags most closely tied to each failed check in a log of playthroughs.
 // Each line of the log is an id, and then events in order: @passage, +flag or !failed_check.
+// With --beam N, a second condition is added to the N strongest suspects, and to the N strongest of
+// those that count in at most half of the bug's passing playthroughs. The N strongest of all those
+// pairs are kept, and a third condition is added to them.
 data Options {
   log: cli.FileOrDash?,  // the log to read, or else standard input
   top: Width = 3,        // show up to N explanations of each bug
-  beam: Width = 64,      // keep the N strongest singles, pairs and triples
+  beam: Width = 64,      // keep N on each list of suspects, pairs and triples
 }
 
 Options is cli.Cli { log as "LOG", top as "-n --top N", beam as "--beam N" }

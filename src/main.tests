@@ -176,6 +176,12 @@ test "a missing file or a wrong option exits with 2" with scenarios {
   })
 }
 
+test "--help gives the beam's rule" with scenarios {
+  with_tool(() => {
+    expect run_command("--help").stdout.contains("at most half of the bug's passing playthroughs")
+  })
+}
+
 test "a reader that goes away ends the tool with 141" with scenarios {
   with_tool(() => {
     write_file("log", "r1 @a\n")

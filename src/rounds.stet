@@ -51,7 +51,23 @@ pub spec fn has_best_extensions(
   }
 }
 
-// Two singles make the same pair either way round, so only the stronger one is extended.
+// No pair that has a seed, and beats both of its halves, was passed over for a weaker one.
+spec fn has_best_pairs(
+  best: [Finding],
+  width: Width,
+  evidence: Evidence,
+  singles: Singles,
+) -> Bool {
+  every a, rank in singles.ranks {
+    every b in 0..singles.ranks.size {
+      if rank < singles.seed_count and improves(evidence, [a], b) {
+        accounts_for(best, width, with_extra([a], b), evidence.true_score([a] + [b]))
+      }
+    }
+  }
+}
+
+// Two singles make the same pair either way round, so only the earlier one is extended.
 pub spec fn is_new(singles: Singles, seed: [Int], extra: Int) -> Bool {
   if seed is [only] {
     (singles.ranks.get(only) else 0) < (singles.ranks.get(extra) else 0)
@@ -65,8 +81,8 @@ pub spec fn with_extra(seed: [Int], extra: Int) -> [Int] {
   seed[..place] + [extra] + seed[place..]
 }
 
-// Returns the best pairs that have one of the strongest singles, and the best triples that have one
-// of those pairs.
+// Returns the best pairs that have one of the singles' seeds, and the best triples that have one of
+// those pairs.
 pub fn combinations(
   evidence: Evidence,
   singles: Singles,
@@ -74,25 +90,22 @@ pub fn combinations(
 ) -> (List<Finding>, List<Finding>) {
   spec is_ready = evidence.is_consistent()
     and singles.are_good_enough(evidence)
-    and every seed in singles.ranked.first_items(width) { seed.score >= singles.floor }
+    and every seed in singles.seeds() { seed.score >= singles.floor }
   claim if is_ready {
     every finding in result.0 + result.1 { is_sound(finding, evidence) }
   }
 
   claim if is_ready {
-    (every seed in singles.ranked.first_items(width) {
-      has_best_extensions(result.0, width, evidence, singles, seed)
-    })
-      and every seed in result.0 {
-        has_best_extensions(result.1, width, evidence, singles, seed)
-      }
+    has_best_pairs(result.0, width, evidence, singles) and every seed in result.0 {
+      has_best_extensions(result.1, width, evidence, singles, seed)
+    }
   }
 
-  strongest = singles.ranked.first_items(width)
   second = Round { evidence, width, singles, pairs: Map() }
-  pairs = second.extend(strongest)
+  pairs = second.extend(singles.seeds())
 
   third = Round { evidence, width, singles, pairs: by_member(pairs) }
+  proof if is_ready { no_pair_is_passed_over(third, pairs) }
   prove every pair in pairs {
     if is_ready { third.can_extend(pair) }
   } by {
@@ -387,9 +400,9 @@ fn Round.matched_by_a_pair(self, seeds: [Finding], scored: [Scored]) -> List<Boo
 // A triple's index, and the half of its seed that makes a pair with its extra condition.
 type Rival { triple: Size, half: SuspectId }
 
-// A pair that has one of the strongest singles needs no count, since it was tried in the last
-// round. If it became a seed, the triple had to beat it. If not, it's no better than one of its
-// own halves, or else than any seed.
+// A pair that has one of the singles' seeds needs no count, since it was tried in the last round.
+// If it became a seed, the triple had to beat it. If not, it's no better than one of its own
+// halves, or else than any seed.
 fn Round.rivals(self, seeds: [Finding], scored: [Scored]) -> List<Rival> {
   proved require @are_fair(seeds, scored)
   claim every rival in result { @is_rival(seeds, scored, rival) }
@@ -405,7 +418,7 @@ fn Round.rivals(self, seeds: [Finding], scored: [Scored]) -> List<Rival> {
         @was_tried(halves[at], trial.extra) or rivals.has(Rival { triple, half: halves[at] })
       }
 
-      if min(@singles.ranks[half], @singles.ranks[trial.extra]) >= @width {
+      if min(@singles.ranks[half], @singles.ranks[trial.extra]) >= @singles.seed_count {
         rivals.push(Rival { triple, half })
       }
     }

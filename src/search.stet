@@ -1,5 +1,5 @@
-// A beam search: it scores every suspect, adds a second condition to the strongest of them, and
-// adds a third to the strongest pairs.
+// A beam search: it scores every suspect, adds a second condition to the strongest of them and to
+// the strongest uncommon ones, and adds a third to the strongest pairs.
 import ./evidence { Evidence }
 import ./findings {
   Finding, Width, accounts_for, are_best_first, best_first, cutoff, first_ones_reach,

@@ -1,15 +1,20 @@
 // The search's first round, which ranks each suspect by itself.
+part proofs/singles
+
 import ./evidence { Evidence, SuspectId, better_tally_rates_higher }
-import ./findings { Finding, Width, best_first, first_ones_reach }
+import ./findings { Finding, Width, are_best_first, are_in_order, best_first }
 import ./scoring { Score, Tally, raises_risk }
 import ./trials { Plan, Trial, Trials }
 
-// `ranked` has a finding for each suspect, with the best first, and ranks[id] is its place there.
+// `ranked` has a finding for each suspect, and ranks[id] is its place there. It begins with the
+// `seed_count` that are to be extended, and each of its two parts has the best first.
+//
 // Only those that reach `floor` are sure to have been counted. The rest may keep their tallies at
 // worst, which changes nothing, since none of them is extended or reported.
 pub type Singles {
   pub readonly ranked: List<Finding>,
   pub readonly ranks: List<Size>,
+  pub readonly seed_count: Size,
   pub readonly floor: ProofOnly<Score>,
 }
   claim are_ranks(@ranks, @ranked) and @ranks.size <= u32.max_value()
@@ -58,6 +63,8 @@ pub spec fn reportable(findings: [Finding], total: Tally, floor: Int) -> Int {
   findings.count(finding => raises_risk(finding.tally, total) and finding.score >= floor)
 }
 
+pub fn Singles.seeds(self) -> [Finding] { @ranked.first_items(@seed_count) }
+
 pub fn Singles.rank(evidence: Evidence, top: Width, width: Width) -> Singles {
   require evidence.suspects.size <= u32.max_value()
 
@@ -66,22 +73,69 @@ pub fn Singles.rank(evidence: Evidence, top: Width, width: Width) -> Singles {
   // Enough of them reach the floor to fill both the beam and the report.
   claim if evidence.is_consistent() {
     result.are_good_enough(evidence)
-      and (every seed in result.ranked.first_items(width) { seed.score >= result.floor })
+      and (every seed in result.seeds() { seed.score >= result.floor })
       and (result.floor == 0 or reportable(result.ranked, evidence.total, result.floor) >= top)
+  }
+
+  // Each suspect that's on either list is a seed.
+  claim if evidence.is_consistent() {
+    every id, rank in result.ranks {
+      if is_listed(evidence, id, width) { rank < result.seed_count }
+    }
   }
 
   var singles =
     List.filled_by(evidence.suspects.size, id => single_of(evidence, id, evidence.at_worst(id)))
   risky = singles.filter(finding => raises_risk(finding.tally, evidence.total))
-  floor = min(nth_best_score(singles, width), nth_best_score(risky, top))
+  uncommon = singles.filter(finding => is_uncommon(finding.tally, evidence.total))
+
+  // A floor that fills the list of uncommon suspects also fills the list of all.
+  floor = min(nth_best_score(uncommon, width), nth_best_score(risky, top))
   prove reaching(risky, floor) == reportable(singles, evidence.total, floor)
+  prove reaching(uncommon, floor) == uncommon_reaching(singles, evidence.total, floor)
   count_contenders(evidence, floor, edit singles)
 
   spec by_id = singles
-  ranked = best_first(singles)
-  proof if evidence.is_consistent() and floor > 0 { first_ones_reach(ranked, width, floor) }
+  sorted = best_first(singles)
+  proof if evidence.is_consistent() { lists_are_true(evidence, by_id, sorted, floor, width) }
+  (seeds, rest) = choose_seeds(sorted, evidence.total, width)
+  seed_count = seeds.size
+  ranked = seeds + rest
   ranks = ranks_in(ranked, proof_only(by_id))
-  Singles { ranked, ranks, floor: proof_only(floor) }
+  Singles { ranked, ranks, seed_count, floor: proof_only(floor) }
+}
+
+// The passages of a story's main line can outscore each half of a cause, just by coming before most
+// failures. So the suspects that most passing playthroughs lack have a list of their own.
+fn is_uncommon(met: Tally, total: Tally) -> Bool { 2 * met.passing <= total.passing }
+
+// Returns the singles that are among the first `width`, or the first `width` uncommon ones, and
+// then the rest.
+fn choose_seeds(
+  take singles: List<Finding>,
+  total: Tally,
+  width: Width,
+) -> (List<Finding>, List<Finding>) {
+  claim is_permutation(result.0 + result.1, singles)
+  claim are_chosen(result.0, singles, singles.size, total, width)
+
+  var seeds = List<Finding>(), rest = List<Finding>(), uncommon_count = 0
+  for rank, single in take singles {
+    invariant uncommon_count == uncommon_in((old singles)[..rank], total)
+    invariant is_permutation(seeds + rest, (old singles)[..rank])
+    invariant are_chosen(seeds, old singles, rank, total, width)
+
+    qualifies = is_uncommon(single.tally, total)
+    if rank < width or (qualifies and uncommon_count < width) {
+      seeds.push(single)
+    } else {
+      rest.push(single)
+    }
+
+    if qualifies { uncommon_count += 1 }
+  }
+
+  (seeds, rest)
 }
 
 // The finding is the suspect's, and doesn't flatter it.
@@ -137,7 +191,7 @@ fn count_contenders(evidence: Evidence, floor: Score, edit singles: [Finding]) {
 }
 
 spec fn have_not_fallen(singles: [Finding], earlier: [Finding], total: Tally, floor: Int) -> Bool {
-  reaching(singles, floor) >= reaching(earlier, floor)
+  uncommon_reaching(singles, total, floor) >= uncommon_reaching(earlier, total, floor)
     and reportable(singles, total, floor) >= reportable(earlier, total, floor)
 }
 

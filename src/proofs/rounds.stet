@@ -22,9 +22,9 @@ spec fn lists_pairs(all: Pairs, pairs: [Finding]) -> Bool {
     }
 }
 
-// Whether one of the two is among the strongest singles.
+// Whether one of the two was extended as a single.
 spec fn Round.was_tried(self, half: Int, extra: Int) -> Bool {
-  min(@singles.ranks.get(half) else 0, @singles.ranks.get(extra) else 0) < @width
+  min(@singles.ranks.get(half) else 0, @singles.ranks.get(extra) else 0) < @singles.seed_count
 }
 
 spec fn Round.is_fit(self, finding: Finding) -> Bool {
@@ -43,7 +43,7 @@ spec fn Round.can_extend(self, seed: Finding) -> Bool {
     and @singles.are_good_enough(@evidence)
     and @is_fit(seed)
     and if seed.conditions is [only] {
-      @singles.ranks[only] < @width
+      @singles.ranks[only] < @singles.seed_count
     } else {
       seed.conditions.size == 2 and every half in seed.conditions {
         every extra in 0..@singles.ranks.size { @knows_enough_of(half, extra, seed.score) }
@@ -337,9 +337,36 @@ spec fn has_second_round(round: Round, pairs: [Finding]) -> Bool {
     and lists_pairs(round.pairs, pairs)
     and are_best_first(pairs)
     and (every pair in pairs { round.is_fit(pair) })
-    and every seed in singles.ranked.first_items(round.width) {
+    and every seed in singles.seeds() {
       has_best_extensions(pairs, round.width, evidence, singles, seed)
     }
+}
+
+// Each pair is tried from just one of its halves, which does for the other too.
+proof fn no_pair_is_passed_over(round: Round, pairs: [Finding]) {
+  (evidence, singles) = (round.evidence, round.singles)
+
+  require has_second_round(round, pairs)
+
+  claim has_best_pairs(pairs, round.width, evidence, singles)
+
+  prove every a, rank in singles.ranks {
+    every b in 0..singles.ranks.size {
+      if rank < singles.seed_count and improves(evidence, [a], b) {
+        accounts_for(pairs, round.width, with_extra([a], b), evidence.true_score([a] + [b]))
+      }
+    }
+  } by {
+    if a == b {
+      same_tallies(evidence, [a] + [b], [a])
+    } else if rank < singles.ranks[b] {
+      prove singles.seeds()[rank].conditions == [a]
+    } else {
+      same_tallies(evidence, [a] + [b], [b] + [a])
+      prove singles.seeds()[singles.ranks[b]].conditions == [b] and is_new(singles, [b], a)
+      prove with_extra([a], b) == with_extra([b], a)
+    }
+  }
 }
 
 proof fn listed_score_is_true(round: Round, pairs: [Finding], half: SuspectId, extra: SuspectId) {
@@ -357,7 +384,7 @@ proof fn tried_pair(round: Round, pairs: [Finding], strong: Int, weak: Int) {
   (evidence, ranks) = (round.evidence, round.singles.ranks)
 
   require has_second_round(round, pairs), 0 <= strong < ranks.size, 0 <= weak < ranks.size
-  require ranks[strong] < min(ranks[weak], round.width)
+  require ranks[strong] < min(ranks[weak], round.singles.seed_count)
 
   claim (listed_score(round.pairs, strong, weak) is not none
       and listed_score(round.pairs, weak, strong) is not none)
@@ -366,7 +393,7 @@ proof fn tried_pair(round: Round, pairs: [Finding], strong: Int, weak: Int) {
       max(evidence.true_score([strong]), evidence.true_score([weak])),
     )
 
-  seed = round.singles.ranked.first_items(round.width)[ranks[strong]]
+  seed = round.singles.seeds()[ranks[strong]]
   prove seed.conditions == [strong] and is_new(round.singles, seed.conditions, weak)
   prove with_extra(seed.conditions, weak) == [strong, weak]
     or with_extra(seed.conditions, weak) == [weak, strong]
