@@ -167,6 +167,43 @@ test "the first bad line is reported, with no report on the rest" with scenarios
   })
 }
 
+const no_events = "the line has no events (spaces have to separate them)"
+
+test "a log with commas for spaces is refused" with scenarios {
+  with_tool(() => {
+    expect run_command("", input: "r1,@start,+ring,!bug\nr2,@start\n") == CommandResult {
+      exit_code: 1,
+      stderr: "suspects: line 1: {no_events}: r1,@start,+ring,!bug\n",
+    }
+  })
+}
+
+test "an id with only blanks after it is refused, among valid lines" with scenarios {
+  with_tool(() => {
+    write_file("log", "# nightly\nr1 @start +ring !bug\n\nr2 \t\r\nr3 @start\n")
+    expect run_command("log")
+      == CommandResult { exit_code: 1, stderr: "suspects: line 4: {no_events}: r2\n" }
+  })
+}
+
+test "one event of any kind is enough, and blank lines and comments need none" with scenarios {
+  with_tool(() => {
+    expect run_command("", input: "#nightly\n \t\n")
+      == CommandResult { stdout: "0 playthroughs, 0 broken, 0 bugs\n" }
+    expect run_command("", input: "#nightly\n \t\nr1 !bug\nr2 {each("+ring", "@a")}\n").stdout
+        .lines()
+      == [
+        "2 playthroughs, 1 broken, 1 bug",
+        "",
+        "bug: 1 failing, 1 passing",
+        "",
+        "     No suspects: nothing was found that makes this failure likelier.",
+        "     shortest example: r1 (line 3, 0 passages)",
+        "       !bug",
+      ]
+  })
+}
+
 test "a missing file or a wrong option exits with 2" with scenarios {
   with_tool(() => {
     expect run_command("x")
