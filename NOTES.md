@@ -37,6 +37,7 @@ SPEC.md is a brief, so these were decided without the owner.
 6. A log that can't be read in full gives an error, and never a report on part of it.
 7. No pair that has a suspect from either of the beam's two lists, and beats both of its parts, is
    passed over for a weaker one.
+8. A log that has a playthrough with no events never gets a report, wherever that line is.
 
 ## Other rules
 - Bugs are listed with the commonest first, and ties by name.

@@ -1,5 +1,6 @@
 import system { FakeDisk }
 import ./samples { archive_of, evidence_for, expect_consistent, random_log }
+import ./syntax { Problem }
 
 with Fs, Disk, FileInfo, FileControl = FakeDisk.new()
 
@@ -35,6 +36,57 @@ test "the first bad line has its number in the whole log" {
     line: 21,
     problem: :unknown_event,
     word: "oops",
+  }
+}
+
+// Each line that isn't skipped records a failure, or has been cut short of one.
+table SampleLine | text: Str                                | problem: Problem? {
+  spaces         | "r @a +b !bug"                           | none
+  tabs           | "r\t@a\t!bug\r"                          | none
+  one_event      | "r !bug"                                 | none
+  blank          | " \t"                                    | none
+  comment        | "#nightly"                               | none
+  commas         | "r,@a,+b,!bug"                           | :no_events
+  json           | `{"id":"r","events":["@a","+b","!bug"]}` | :no_events
+  no_break_space | "r\u{a0}@a\u{a0}!bug"                    | :no_events
+  bare_id        | "r"                                      | :no_events
+  padded_id      | "\u{feff} r \t\r"                        | :no_events
+  no_id          | "!bug"                                   | :missing_id
+  no_signs       | "r a b bug"                              | :unknown_event
+}
+
+// The valid lines come in runs, so that the lanes have learned them before an invalid one.
+test "a log loads with all of its failures, or else is refused at its first invalid line" (
+  runs: List<(SampleLine, u8)>,
+  chunk_bytes: u16,
+  is_stream: Bool,
+  has_last_break: Bool,
+) {
+  lines = [SampleLine.spaces] + runs.flat_map(((line, count)) => {
+    List.filled(if line.problem is none { 1 + count % 32 } else { 1 }, line)
+  })
+
+  log = lines.map(line => line.text).join("\n") + if has_last_break { "\n" } else { "" }
+  size = 1 + chunk_bytes % 2048
+  first_invalid = lines.find_where(line => line.problem is not none)
+  failures = loaded(log, size, is_stream) catch InvalidLine(bad) {
+    expect first_invalid == bad.line - 1 and lines[bad.line - 1].problem == bad.problem
+    return
+  }
+
+  expect first_invalid is none and failures.size == log.count("!bug")
+}
+
+test "a playthrough with no events is refused on every line of a log" {
+  (chunk_bytes, is_stream) = (each(16, 100, 9999), each(false, true))
+  for index in 0..60 {
+    var lines = List.filled(60, "r @a +b !bug")
+    lines[index] = "bare"
+    expect loaded(lines.join("\n"), chunk_bytes, is_stream) fails InvalidLine {
+      line: index + 1,
+      problem: :no_events,
+      word: "bare",
+    }
   }
 }
 
