@@ -24,9 +24,6 @@ SPEC.md is a brief, so these were decided without the owner.
   is refused. That goes by its size and time. It can't be seen through a pipe, on standard input
   that was partly read already, or while the writer is pausing, and a cut last line then counts as
   whole. To be sure, the log would need a closing line.
-- **May an id be any word?** We say yes, unless it begins with `#` or an event's sign. So a line in
-  another format that has no spaces, such as `r1,@a,!bug`, is a passing playthrough with no events,
-  and such a log gets "0 bugs". The alternative is to refuse a playthrough that has no events.
 
 ## Rules that must always hold
 1. Every passing and failing count is exactly what I'd get by reading the log line by line.
@@ -46,7 +43,8 @@ SPEC.md is a brief, so these were decided without the owner.
 - Among events that count in exactly the same playthroughs, the explanation names the first flag by
   name, or else the first passage.
 - A passage, a flag and a check may share a name, and are still different events.
-- Ids needn't be unique. Each line is a playthrough of its own.
+- An id is any word that doesn't begin with `#` or an event's sign. Ids needn't be unique, and each
+  line is a playthrough of its own.
 - Spaces, tabs and CRs separate words. A byte-order mark is skipped at the start of any line, so
   logs can be joined with `cat`. The last line needs no line break.
 - A log file that's overwritten, added to or cut short while it's read is an error, with exit code

@@ -26,7 +26,8 @@ read, and 3 if the report couldn't be written, or 141 if it was piped to a progr
 ## The log
 Each line is a playthrough's id, and then its events in the order that they happened: `@name` for a
 passage visited, `+name` for a flag set, and `!name` for a check that failed. Names have no spaces.
-Blank lines, and those that begin with `#`, are skipped.
+A playthrough needs at least one event, so a line that has commas for spaces is invalid. Blank
+lines, and those that begin with `#`, are skipped.
 
     run-5 @start @cliff @let_go +mira_dead @chapel !dead_guest +haunted
 
@@ -100,7 +101,7 @@ They cover the runs that finish. The main claims are on `diagnose`, in src/diagn
   bitmaps can hold. It's 0 with no failing playthroughs, and 1 only if it has all of them and no
   passing ones. The comparison of the two rates is exact too.
 - **There's no report unless the log has loaded,** and it doesn't load if a read fails, or if a
-  chunk in which the parser refused a word is added to it. That every chunk is added, and that a
+  chunk in which the parser refused a line is added to it. That every chunk is added, and that a
   file which changes meanwhile is refused, are only tested.
 
 ### Proved, on one condition
@@ -122,11 +123,11 @@ and **it's only tested.** Given that:
   its own parts. A cause that's outside the beam can still be missed.
 
 ### Only tested
-- **Loading:** cutting the log into chunks, parsing it, finding its invalid lines, numbering its
-  events, handing each playthrough to the bitmaps and the records, and joining the cores' shares.
-  So is counting the playthroughs, listing those that fail a check, and finding their lengths and
-  lines. Counts, scores and examples are compared with a plain scan of the text, on generated logs
-  and on a million playthroughs.
+- **Loading:** cutting the log into chunks, parsing it, finding its invalid lines (those with no
+  events too), numbering its events, handing each playthrough to the bitmaps and the records, and
+  joining the cores' shares. So is counting the playthroughs, listing those that fail a check, and
+  finding their lengths and lines. Counts, scores and examples are compared with a plain scan of the
+  text, on generated logs and on a million playthroughs.
 - **The whole ranking,** including its ties, that it has no repeats, that only the suspects on the
   two lists are extended, and that all events which always come together are merged. It's compared
   with a search that has no shortcuts, on small generated logs, on one of 136,000 lines, on one of

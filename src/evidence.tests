@@ -31,7 +31,7 @@ test "another check isn't a suspect, and failing it neither breaks nor cuts a pa
 }
 
 test "twins are merged under a flag if there's one, whatever follows the failure" {
-  archive = archive_of("r1 @b @a +z !bug\nr2 !bug @a\nr3 @a @b +z\nr4")
+  archive = archive_of("r1 @b @a +z !bug\nr2 !bug @a\nr3 @a @b +z\nr4 @idle")
   [suspect] = evidence_for(archive, archive.bugs[0]).suspects else panic("one suspect")
   expect archive.word(suspect.event) == "+z"
   expect suspect.twins.map(twin => archive.word(twin)) == ["@a", "@b"]

@@ -43,7 +43,7 @@ pub inline fn Draft.is_broken(self) -> Bool { @failures_end > @start }
 // One lane's lines, which end at `end`. Its drafts count their lines from its first.
 type Stretch { end: Size = 0, line_count: Size = 0, drafts: List<Draft> = [] }
 
-type InvalidWord {}
+type InvalidText {}
 
 pub fn Parser.new() -> Parser {
   Parser {
@@ -113,7 +113,7 @@ fn Parser.share_out(edit self, text: [u8]) -> Lanes {
 }
 
 inline fn Parser.read_phrase(edit self, rest: [u8], edit lane: Lane) {
-  reading = @book.read(rest, word_size(rest)) else fail InvalidWord {}
+  reading = @book.read(rest, word_size(rest)) else fail InvalidText {}
   @guesses.remember(rest, reading.expected, @book.phrases[reading.expected])
   phrase = @book.phrases[reading.found]
   @output[lane.written] = reading.found
@@ -130,6 +130,7 @@ inline fn Stretch.find_event(edit self, text: [u8], edit lane: Lane) -> Bool {
   while lane.at < @end {
     while blanks.has(text[lane.at]) { lane.at += 1 }
     if text[lane.at] != '\n' { return true }
+    if lane.event_count == 0 { fail InvalidText {} }
 
     edit draft = @drafts.last() else panic("a lane that has text left is in a playthrough")
     draft.end = lane.written
@@ -171,7 +172,7 @@ inline fn id_size(text: [u8]) -> Size {
   }
 
   size = word_size(text)
-  if syntax.id_problem(text[..size]) is not none { fail InvalidWord {} }
+  if syntax.id_problem(text[..size]) is not none { fail InvalidText {} }
   size
 }
 

@@ -43,16 +43,18 @@ fn plainly_parsed(chunk: Str) -> List<Text> {
 }
 
 test "playthroughs are kept in order, without blank lines and comments" {
-  expect parsed("r1 @hall +key @hall\n\n# a comment\nr2 +key @key !stuck @hall\nr3")
-    == ["1 2 3 r1 @hall +key @hall", "4 2 4 r2 +key @key !stuck @hall", "5 0 0 r3"]
+  expect parsed("r1 @hall +key @hall\n\n# a comment\nr2 +key @key !stuck @hall\nr3 +key")
+    == ["1 2 3 r1 @hall +key @hall", "4 2 4 r2 +key @key !stuck @hall", "5 0 1 r3 +key"]
 }
 
 test "tabs, extra spaces and CR LF are all accepted" {
-  expect parsed("  r1\t@café  \t!stuck \r\n \r\nré\r\n") == ["1 1 2 r1 @café !stuck", "3 0 0 ré"]
+  expect parsed("  r1\t@café  \t!stuck \r\n \r\nré +a\r\n")
+    == ["1 1 2 r1 @café !stuck", "3 0 1 ré +a"]
 }
 
 test "a bad line is refused, with its number and the word at fault" {
   expect parsed("r1 @a\n@a +b") fails InvalidLine { line: 2, problem: :missing_id, word: "@a" }
+  expect parsed("r1 @a\nré\r") fails InvalidLine { line: 2, problem: :no_events, word: "ré" }
   expect parsed("r1 @a b") fails InvalidLine { line: 1, problem: :unknown_event, word: "b" }
   expect parsed("# a\nr1 #b") fails InvalidLine { line: 2, problem: :unknown_event, word: "#b" }
   expect parsed("r1 @a !") fails InvalidLine { line: 1, problem: :missing_name, word: "!" }
@@ -93,10 +95,19 @@ fn random_chunk(edit rng: random.Rng, scene_count: Int, line_count: Int) -> Text
   chunk
 }
 
+fn is_bare_id(line: Str) -> Bool { line.words().list() is [id] and not id.starts_with("#") }
+
 test "chunk after chunk is parsed as a plain split would" (seed: u32, scenes: u8, lines: u8) {
   var rng = random.new(seed), parser = Parser.new()
   for _ in 0..3 {
-    chunk = random_chunk(edit rng, 1 + scenes % 40, lines % 64)
+    drawn = random_chunk(edit rng, 1 + scenes % 40, lines % 64)
+    if drawn.split('\n').list().find_where(is_bare_id) is some(index) {
+      expect parser.describe(drawn) fails InvalidLine { line: index + 1, problem: :no_events, .. }
+    }
+
+    chunk = drawn.split('\n')
+      .map(line => if is_bare_id(line) { "{line} @idle" } else { copy line })
+      .join("\n")
     expect parser.describe(chunk) == plainly_parsed(chunk)
   }
 }

@@ -59,6 +59,7 @@ pub fn random_log(seed: u32, line_count: Size) -> Text {
         }
       }
 
+      if seen.is_empty() { seen.push("@idle") }
       log.add("r{line} {seen.join(" ")}")
     }
 

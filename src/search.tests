@@ -22,7 +22,7 @@ fn findings_in(log: Str, width: Width = 64) -> List<Text> {
 }
 
 test "a pair is found when neither half is enough" {
-  expect findings_in("r +dead @wedding !ghost\nr +dead\nr @wedding\nr @wedding\nr")
+  expect findings_in("r +dead @wedding !ghost\nr +dead\nr @wedding\nr @wedding\nr @idle")
     == ["+dead @wedding 10000", "+dead 7071", "@wedding 5773"]
 }
 
@@ -97,6 +97,7 @@ fn log_with_late_events(seed: u32, line_count: Size) -> Text {
   for _ in 0..line_count {
     var words = List.filled_by(rng.below(16), _ => "@{rng.below(18)}")
     if rng.below(2) == 0 { words.insert(rng.below(words.size + 1), "!bug") }
+    if words.is_empty() { words.push("@idle") }
     log.add("r {words.join(" ")}\n")
   }
 
@@ -189,7 +190,8 @@ test "the ranking matches a plain search when the first block is misleading" {
   words = ["@a", "@b", "@c", "+d", "+e", "+f", "+g", "+h", "+i"]
   for line in 0..4400 {
     is_failing = line % 40 == 0
-    seen = words.filter(_ => rng.below(10) < if is_failing { 9 } else { 3 })
+    var seen = words.filter(_ => rng.below(10) < if is_failing { 9 } else { 3 })
+    if seen.is_empty() { seen.push("@idle") }
     late = if 2630 < line < 2930 { " @a @b @c +d" } else { "" }
     log.add("r {seen.join(" ")}{if is_failing { " !bug" } else { late }}\n")
   }

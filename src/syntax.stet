@@ -62,7 +62,9 @@ pub fn first_invalid_line(text: [u8]) -> InvalidLine? {
       word = line[at..at + line[at..].find_in_or_end(blanks)]
       found = if is_id { id_problem(word) } else { event_problem(word) }
       if found is some(problem) { return invalid_line(line_number, problem, word) }
-      (at, is_id) = (line.skip(at + word.size, blanks), false)
+      at = line.skip(at + word.size, blanks)
+      if is_id and at == line.size { return invalid_line(line_number, :no_events, word) }
+      is_id = false
     }
   }
 

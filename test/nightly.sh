@@ -19,3 +19,13 @@ code=0
 [ "$code" = 1 ]
 [ ! -s out ]
 grep -q 'line 30000: .*: oops$' err
+
+# So is a playthrough with no events, up to the log's last line.
+for line in 29999 40000; do
+  sed "${line}s/ /,/g" log > bad
+  code=0
+  "$PROGRAM" bad > out 2> err || code=$?
+  [ "$code" = 1 ]
+  [ ! -s out ]
+  grep -q "line $line: the line has no events" err
+done

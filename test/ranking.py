@@ -31,7 +31,7 @@ def story(line_count, event_count, check_count):
         for number, cause in enumerate(causes):
             if cause <= seen and rng.random() < (0.02, 0.1, 0.5, 1)[len(cause)]:
                 words.insert(rng.randint(len(words) // 2, len(words)), f"!c{number}")
-        runs.append(" ".join(words).replace("@e10", "+twin @e10").split())
+        runs.append(" ".join(words).replace("@e10", "+twin @e10").split() or ["@idle"])
     return runs
 
 
