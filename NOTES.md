@@ -3,27 +3,15 @@
 ## Open questions
 SPEC.md is a brief, so these were decided without the owner.
 
-- **What does the studio's log look like?** No format was given. Ours has one playthrough on each
-  line, with its events in the order that they happened. A choice is known by the passage that it
-  leads to or the flag that it sets.
 - **Can something that didn't happen be a suspect,** such as a flag that was never set? We say no.
   A failing playthrough only counts up to its failure, so "never reached the epilogue" would be
   blamed for every bug. For the same reason of counting only what happened, a flag that was set
   stays set. To make a suspect of clearing one, log that as its own flag, such as `+lantern=off`.
 - **Does a playthrough pass a check that it never reached?** We say yes, since the log only lists
   failures. So the passage that holds the check is often one of an explanation's conditions.
-- **Does a lone condition have to beat having none?** We say no, since the spec only asks that of an
-  *extra* condition, so rule 3 is about pairs and triples. A lone one is listed if it makes the
-  failure likelier, even where "every playthrough" would score higher.
-- **Shortest by what measure?** We count the passages of the whole recorded playthrough, and not
-  only those before the failure.
-- **Will names carry seeds, times or ids?** We say no. Time grows with the bugs times the distinct
-  names, so 500,000 differently named checks take two minutes. Curing that means giving each bug's
-  bitmaps their own numbering of events.
-- **May a log be read while it's still being written?** We say no, by rule 6, so a file that changes
-  is refused. That goes by its size and time. It can't be seen through a pipe, on standard input
-  that was partly read already, or while the writer is pausing, and a cut last line then counts as
-  whole. To be sure, the log would need a closing line.
+- **Should a comma in a name be refused?** We say no, since one event is enough and the log's form
+  stands. So `r1 @start,+ring,!bug`, with a space after its id alone, is one oddly named passage,
+  and such a log still gets "0 bugs".
 
 ## Rules that must always hold
 1. Every passing and failing count is exactly what I'd get by reading the log line by line.
@@ -37,6 +25,17 @@ SPEC.md is a brief, so these were decided without the owner.
 8. A log that has a playthrough with no events never gets a report, wherever that line is.
 
 ## Other rules
+The owner has decided these:
+- A lone condition needn't outscore having none, so rule 3 is about pairs and triples. A lone one is
+  listed if it makes the failure likelier, even where "every playthrough" would score higher.
+- Names won't carry seeds, times or ids, so time may grow with the bugs times the distinct names.
+- A log is only read once it's finished, so it needs no closing line.
+- The log's form stands, as README.md gives it. A choice is known by the passage that it leads to or
+  the flag that it sets.
+- "Shortest" counts the passages of the whole recorded playthrough, and not only those before the
+  failure.
+
+These are ours:
 - Bugs are listed with the commonest first, and ties by name.
 - Explanations with equal scores go by fewer conditions, more failing playthroughs, fewer passing
   ones, and then the bytes of their words. Examples of equal length go by line.
@@ -48,5 +47,7 @@ SPEC.md is a brief, so these were decided without the owner.
 - Spaces, tabs and CRs separate words. A byte-order mark is skipped at the start of any line, so
   logs can be joined with `cat`. The last line needs no line break.
 - A log file that's overwritten, added to or cut short while it's read is an error, with exit code
-  2. One that's renamed, or has another renamed over it, is read to its end as it was.
+  2. One that's renamed, or has another renamed over it, is read to its end as it was. That goes by
+  its size and time, so it can't be seen through a pipe, on standard input that was partly read
+  already, or while the writer is pausing.
 - A name or an id that isn't UTF-8, or has a control character, makes its line invalid.
