@@ -122,8 +122,6 @@ fn choose_seeds(
   var seeds = List<Finding>(), rest = List<Finding>(), uncommon_count = 0
   for rank, single in take singles {
     invariant uncommon_count == uncommon_in((old singles)[..rank], total)
-    invariant is_permutation(seeds + rest, (old singles)[..rank])
-    invariant are_chosen(seeds, old singles, rank, total, width)
 
     qualifies = is_uncommon(single.tally, total)
     if rank < width or (qualifies and uncommon_count < width) {

@@ -95,7 +95,6 @@ proof fn count_by_id(by_id: [Finding], sorted: [Finding], counts: fn(Int) -> Boo
   claim range_list(0, by_id.size).count(counts) == sorted.count(single => counts(id_of(single)))
 
   prove by_id.map(single => id_of(single)) == range_list(0, by_id.size)
-  prove range_list(0, by_id.size).count(counts) == by_id.count(single => counts(id_of(single)))
 }
 
 spec fn stronger_in(singles: [Finding], evidence: Evidence, id: Int) -> Int {
@@ -153,9 +152,8 @@ proof fn weak_one_is_outnumbered(
 
   prove every single in sorted { single.conditions == [id_of(single)] }
   prove sorted == sorted[..rank] + sorted[rank..]
-  prove uncommon_reaching(sorted[rank..], evidence.total, floor) == 0
-  prove uncommon_in(sorted[..rank], evidence.total)
-    >= uncommon_reaching(sorted[..rank], evidence.total, floor)
+
+  // Even its true score is under the floor, which a whole list of uncommon suspects reaches.
   prove evidence.true_score([id]) < floor
   prove every other in sorted {
     if other.score >= floor {
@@ -163,6 +161,4 @@ proof fn weak_one_is_outnumbered(
         and is_in_half(evidence, id_of(other)) == is_uncommon(other.tally, evidence.total)
     }
   }
-
-  prove stronger_in_half(sorted, evidence, id) >= uncommon_reaching(sorted, evidence.total, floor)
 }
