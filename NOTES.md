@@ -1,17 +1,7 @@
 # Notes
 
 ## Open questions
-SPEC.md is a brief, so these were decided without the owner.
-
-- **Can something that didn't happen be a suspect,** such as a flag that was never set? We say no.
-  A failing playthrough only counts up to its failure, so "never reached the epilogue" would be
-  blamed for every bug. For the same reason of counting only what happened, a flag that was set
-  stays set. To make a suspect of clearing one, log that as its own flag, such as `+lantern=off`.
-- **Does a playthrough pass a check that it never reached?** We say yes, since the log only lists
-  failures. So the passage that holds the check is often one of an explanation's conditions.
-- **Should a comma in a name be refused?** We say no, since one event is enough and the log's form
-  stands. So `r1 @start,+ring,!bug`, with a space after its id alone, is one oddly named passage,
-  and such a log still gets "0 bugs".
+There are none.
 
 ## Rules that must always hold
 1. Every passing and failing count is exactly what I'd get by reading the log line by line.
@@ -20,12 +10,32 @@ SPEC.md is a brief, so these were decided without the owner.
 4. The example fails the check, and meets every condition of its explanation before it does.
 5. No shorter recorded playthrough would do as the example.
 6. A log that can't be read in full gives an error, and never a report on part of it.
-7. No pair that has a suspect from either of the beam's two lists, and beats both of its parts, is
-   passed over for a weaker one.
+7. No pair that has a suspect from either of the beam's two lists, beats both of its parts and keeps
+   rule 11, is passed over for a weaker one.
 8. A log that has a playthrough with no events never gets a report, wherever that line is.
+9. No passage or flag after a playthrough's first failure, or after a passing one's last pass,
+   changes a tracked check's failing counts, passing counts or scores. Nor does a playthrough that
+   never reached it.
+10. A flag is only blamed for being unset if a passing playthrough had set it in time, and the
+    example hadn't.
+11. Each unset flag that an explanation names rules out at least a tenth of the passing playthroughs
+    that meet its other conditions, or of all passing ones if it's alone.
 
 ## Other rules
 The owner has decided these:
+- `=name` is a check that passed. It counts and shows in routes, but is never a suspect or a bug.
+- A check is tracked if some playthrough passes it and never fails it. Such a playthrough counts up
+  to its last pass, and one that neither passes nor fails the check is left out.
+- Only a tracked check has unset flags. A flag is unset unless it came before the first failure, or
+  in a passing playthrough the first pass. An unvisited passage is never a suspect.
+- A flag that was set stays set. To make a suspect of clearing one, log that as its own flag, such
+  as `+lantern=off`.
+- A pair or a triple that breaks rule 11 takes no place in the beam. A lone unset flag that breaks
+  it keeps its place on the lists.
+- Among conditions that count in exactly the same playthroughs, set flags come first, then passages
+  and then unset flags, each by name. The first names the suspect.
+- Unset flags come last in an explanation, by name. They don't count as events of its example.
+- A name may have commas. So `r1 @start,+ring,!bug` is one oddly named passage, and has no bug.
 - A lone condition needn't outscore having none, so rule 3 is about pairs and triples. A lone one is
   listed if it makes the failure likelier, even where "every playthrough" would score higher.
 - Names won't carry seeds, times or ids, so time may grow with the bugs times the distinct names.
@@ -39,11 +49,9 @@ These are ours:
 - Bugs are listed with the commonest first, and ties by name.
 - Explanations with equal scores go by fewer conditions, more failing playthroughs, fewer passing
   ones, and then the bytes of their words. Examples of equal length go by line.
-- Among events that count in exactly the same playthroughs, the explanation names the first flag by
-  name, or else the first passage.
 - A passage, a flag and a check may share a name, and are still different events.
-- An id is any word that doesn't begin with `#` or an event's sign. Ids needn't be unique, and each
-  line is a playthrough of its own.
+- An id is any word that doesn't begin with `#`, `@`, `+`, `!` or `=`, so it may begin with `~`. Ids
+  needn't be unique, and each line is a playthrough of its own.
 - Spaces, tabs and CRs separate words. A byte-order mark is skipped at the start of any line, so
   logs can be joined with `cat`. The last line needs no line break.
 - A log file that's overwritten, added to or cut short while it's read is an error, with exit code
