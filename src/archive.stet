@@ -43,7 +43,11 @@ pub fn Archive.new(take shards: List<Shard>, take batches: List<Batch>) -> Archi
 
   var bugs = List<EventId>(), others = List<EventId>()
   for event in 0..u32(vocabulary.size()) {
-    if vocabulary.kind(event) is :failed_check { bugs.push(event) } else { others.push(event) }
+    match vocabulary.kind(event) {
+      :passage | :flag => others.push(event)
+      :failed_check => bugs.push(event)
+      :passed_check => {}
+    }
   }
 
   bugs.sort_by(check => (-bitmaps.sizes[check], vocabulary.word(check)))

@@ -54,11 +54,17 @@ test "phrases with wide numbers are marked like any others" {
   expect Bitmaps.of(lead_up_blocks(all, 2, archive.failing(2)), 4).sizes == [1, 1, 0, 0]
 }
 
-test "only a broken playthrough's id is kept, with its phrases up to the last failure" {
+test "only a playthrough with a check has its id kept, with its phrases up to the last failure" {
   all = archive_of("r1 @a\nr2 @a !x @b !y @c +d\nr3 @b").playthroughs
   expect all.batches[0].ids == "r2".bytes and all.batches[0].phrases.count() == 4
   run = all.get(Row { batch: 0, index: 0 })
   expect (run.line, run.passage_count, run.event_count, run.events.size) == (2, 3, 6, 4)
+}
+
+test "a playthrough that passes a check is kept up to its last check, and isn't broken" {
+  all = archive_of("r1 @a =x @b\nr2 @a\nr3 !x @b =y +c").playthroughs
+  expect all.batches[0].ids == "r1r3".bytes and all.broken_count() == 1
+  expect [0, 1].map(index => all.events(Row { batch: 0, index: u32(index) }).size) == [2, 3]
 }
 
 test "a lead-up ends at the first failure, though the tiler has met all that follows it" {

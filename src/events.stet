@@ -1,9 +1,10 @@
 // The things that can happen in a playthrough, and the numbers that stand for them.
 
-pub table Kind | sign: u8 | verb: Str {
-  passage      | '@'      | "visited"
-  flag         | '+'      | "set"
-  failed_check | '!'      | "failed"
+pub table Kind | sign: u8 | verb: Str | is_check: Bool {
+  passage      | '@'      | "visited" | false
+  flag         | '+'      | "set"     | false
+  failed_check | '!'      | "failed"  | true
+  passed_check | '='      | "passed"  | true
 }
 
 pub fn Kind.of_sign(sign: u8) -> Kind? { Kind.all.first_where(kind => kind.sign == sign) }

@@ -169,9 +169,7 @@ pub fn Evidence.gather(archive: Archive, check: EventId, failing: [Row]) -> Evid
 
   // Every passage or flag that came before a failure is a suspect, or the twin of one.
   claim every event, size in result.lead_ups.sizes {
-    if size > 0 and archive.kind(u32.wrap(event)) is not :failed_check {
-      is_among(result.suspects, event)
-    }
+    if size > 0 and not archive.kind(u32.wrap(event)).is_check { is_among(result.suspects, event) }
   }
 
   before = archive.lead_ups(check, failing)
@@ -179,12 +177,12 @@ pub fn Evidence.gather(archive: Archive, check: EventId, failing: [Row]) -> Evid
   var events = List<EventId>()
   for event, size in before.sizes {
     invariant every done in 0..event {
-      if before.sizes[done] > 0 and archive.kind(u32.wrap(done)) is not :failed_check {
+      if before.sizes[done] > 0 and not archive.kind(u32.wrap(done)).is_check {
         any each in events { each == done }
       }
     }
 
-    if size > 0 and archive.kind(u32(event)) is not :failed_check { events.push(u32(event)) }
+    if size > 0 and not archive.kind(u32(event)).is_check { events.push(u32(event)) }
   }
 
   events.sort_by(event => archive.word_bytes(event))

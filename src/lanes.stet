@@ -11,7 +11,7 @@ const team_size = 8
 const team_count = 3
 pub const lane_count = team_size * team_count
 
-// A phrase's id is in the top half. Below it, there's a byte each for whether it's a failed check,
+// A phrase's id is in the top half. Below it, there's a byte each for whether it's a check,
 // its event count, its passage count and its size.
 type Guess = u64
 
@@ -79,7 +79,7 @@ inline fn slot_of(a: u64, b: u64, c: u64, d: u64) -> u16 {
 type Team {
   at: [Int; team_size] = [0; team_size],
   written: [Int; team_size] = [0; team_size],
-  failures_end: [Int; team_size] = [0; team_size],
+  checks_end: [Int; team_size] = [0; team_size],
   passage_counts: [Int; team_size] = [0; team_size],
   event_counts: [Int; team_size] = [0; team_size],
   slots: [u16; team_size] = [0; team_size],
@@ -171,7 +171,7 @@ inline fn Team.agreed(self, lane: Int) -> Int {
 inline fn Team.pass(edit self, lane: Int, guess: Guess) {
   @at[lane] += size_of(guess)
   @written[lane] += Int(guess != 0)
-  @failures_end[lane] = if is_check(guess) { @written[lane] } else { @failures_end[lane] }
+  @checks_end[lane] = if is_check(guess) { @written[lane] } else { @checks_end[lane] }
   @passage_counts[lane] += passage_count_of(guess)
   @event_counts[lane] += event_count_of(guess)
 }
@@ -193,12 +193,12 @@ inline fn Team.pass_last_phrases(edit self, text: [u8], stuck: u64) {
 }
 
 // One lane's state, for the parser to work on while the lane is stuck. It reads the text from `at`,
-// and writes each phrase that it passes to the output from `written`. Its latest failed check ends
-// at `failures_end` there.
+// and writes each phrase that it passes to the output from `written`. Its latest check ends
+// at `checks_end` there.
 pub data Lane {
   at: Int,
   written: Int,
-  failures_end: Int = 0,
+  checks_end: Int = 0,
   passage_count: Int = 0,
   event_count: Int = 0,
 }
@@ -209,7 +209,7 @@ pub inline fn Lanes.get(self, number: Size) -> Lane {
   Lane {
     at: team.at[lane],
     written: team.written[lane],
-    failures_end: team.failures_end[lane],
+    checks_end: team.checks_end[lane],
     passage_count: team.passage_counts[lane],
     event_count: team.event_counts[lane],
   }
@@ -220,7 +220,7 @@ pub inline fn Lanes.set(edit self, number: Size, state: Lane) {
   lane = number % team_size
   team.at[lane] = state.at
   team.written[lane] = state.written
-  team.failures_end[lane] = state.failures_end
+  team.checks_end[lane] = state.checks_end
   team.passage_counts[lane] = state.passage_count
   team.event_counts[lane] = state.event_count
 }

@@ -5,6 +5,8 @@ import server/scenarios { CommandResult, run_command, start_command, write_file 
 
 fn with_tool(scene: fn()) { scenarios.run(main, autostart: false, scene) }
 
+fn report_of(text: Str) -> CommandResult { CommandResult { stdout: "{text}\n" } }
+
 const wedding_log: [u8] = embed "../samples/wedding.log"
 const wedding_report: [u8] = embed "../samples/wedding.report"
 
@@ -112,6 +114,49 @@ test "a log with no failures has no bugs" with scenarios {
   })
 }
 
+test "a check that never fails is no bug" with scenarios {
+  with_tool(() => {
+    expect run_command("", input: "r1 @a =door\nr2 =door\n")
+      == CommandResult { stdout: "2 playthroughs, 0 broken, 0 bugs\n" }
+  })
+}
+
+test "a pass shows in a route, and tracks nothing if its playthrough fails" with scenarios {
+  log = """
+    r1 @start =door +wet @hall !door
+    r2 @start +key @hall
+    r3 @start +key +wet
+    r4 @start @cellar
+    """
+  with_tool(() => {
+    expect run_command("--top 2", input: log) == report_of("""
+      4 playthroughs, 1 broken, 1 bug
+
+      door: 1 failing, 3 passing
+
+        1. set wet and visited hall
+           score 1.0000: 1 failing, 0 passing (100% fail, against 0% of the rest)
+           shortest example: r1 (line 1, 2 passages)
+             @start =door [+wet] [@hall] !door
+
+        2. set wet
+           score 0.7071: 1 failing, 1 passing (50.0% fail, against 0% of the rest)
+           shortest example: r1 (line 1, 2 passages)
+             @start =door [+wet] @hall !door
+      """)
+  })
+}
+
+test "a pass needs a name" with scenarios {
+  with_tool(() => {
+    expect run_command("", input: "r1 @start =door\n# a comment\nr2 @start = !door\n")
+      == CommandResult {
+        exit_code: 1,
+        stderr: "suspects: line 3: an event needs a name after its sign: =\n",
+      }
+  })
+}
+
 test "no line is lost at the end of a page" with scenarios {
   count = each(511, 512, 513, 1024)
   ending = each("", "\n")
@@ -162,7 +207,7 @@ test "the first bad line is reported, with no report on the rest" with scenarios
     good = "r @a !stuck\n".repeat(600)
     expect run_command("", input: "{good}r oops\n{good}@a\n") == CommandResult {
       exit_code: 1,
-      stderr: "suspects: line 601: an event has to begin with @, + or !: oops\n",
+      stderr: "suspects: line 601: an event has to begin with @, +, ! or =: oops\n",
     }
   })
 }

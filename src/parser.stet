@@ -26,19 +26,19 @@ pub type Parser {
 }
 
 // A playthrough whose id is still in the text, and whose line counts from 0. Its phrases are in the
-// output from `start` to `end`. If it has failed checks, the last of them ends at `failures_end`.
+// output from `start` to `end`. If it has checks, the last of them ends at `checks_end`.
 pub data Draft {
   line: Size,
   id_start: Size,
   id_end: Size,
   start: Size,
-  failures_end: Size = 0,
+  checks_end: Size = 0,
   end: Size = 0,
   passage_count: Size = 0,
   event_count: Size = 0,
 }
 
-pub inline fn Draft.is_broken(self) -> Bool { @failures_end > @start }
+pub inline fn Draft.has_checks(self) -> Bool { @checks_end > @start }
 
 // One lane's lines, which end at `end`. Its drafts count their lines from its first.
 type Stretch { end: Size = 0, line_count: Size = 0, drafts: List<Draft> = [] }
@@ -65,6 +65,12 @@ pub fn Parser.parse(edit self, text: [u8]) -> Size {
 
   @credit_phrases()
   @join_stretches()
+}
+
+// Whether a draft that has checks failed one. It's usually the last of them.
+pub inline fn Parser.is_broken(self, draft: Draft) -> Bool {
+  phrases = @output[draft.start..draft.checks_end]
+  phrases.find_last_where(id => @book.phrases[id].is_failure) is not none
 }
 
 simd fn Parser.read_lines(edit self, text: [u8]) {
@@ -118,7 +124,7 @@ inline fn Parser.read_phrase(edit self, rest: [u8], edit lane: Lane) {
   phrase = @book.phrases[reading.found]
   @output[lane.written] = reading.found
   lane.written += 1
-  if phrase.is_check { lane.failures_end = lane.written }
+  if phrase.is_check { lane.checks_end = lane.written }
   lane.passage_count += phrase.passage_count
   lane.event_count += phrase.event_count
   lane.at += phrase.size - 1
@@ -134,7 +140,7 @@ inline fn Stretch.find_event(edit self, text: [u8], edit lane: Lane) -> Bool {
 
     edit draft = @drafts.last() else panic("a lane that has text left is in a playthrough")
     draft.end = lane.written
-    draft.failures_end = lane.failures_end
+    draft.checks_end = lane.checks_end
     draft.passage_count = replace(edit lane.passage_count, 0)
     draft.event_count = replace(edit lane.event_count, 0)
     @line_count += 1

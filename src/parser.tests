@@ -7,13 +7,14 @@ fn Parser.describe(edit self, chunk: [u8]) -> List<Text> {
   expect line_count == chunk.count(byte => byte == '\n') + 1
   @drafts.map(draft => {
     words = @words_of(draft.start, draft.end)
-    up_to_failures = if draft.is_broken() {
-      @words_of(draft.start, draft.failures_end).size
+    up_to_checks = if draft.has_checks() {
+      @words_of(draft.start, draft.checks_end).size
     } else {
       0
     }
 
-    expect up_to_failures == (words.find_last_where(word => word.starts_with("!")) else -1) + 1
+    expect up_to_checks == (words.find_last_where(word => word[0] is '!' | '=') else -1) + 1
+    expect (draft.has_checks() and @is_broken(draft)) == words.any(word => word.starts_with("!"))
 
     id = chunk[draft.id_start..draft.id_end].utf8_lossy()
     "{draft.line + 1} {draft.passage_count} {draft.event_count} {([id] + words).join(" ")}"
@@ -58,6 +59,8 @@ test "a bad line is refused, with its number and the word at fault" {
   expect parsed("r1 @a b") fails InvalidLine { line: 1, problem: :unknown_event, word: "b" }
   expect parsed("# a\nr1 #b") fails InvalidLine { line: 2, problem: :unknown_event, word: "#b" }
   expect parsed("r1 @a !") fails InvalidLine { line: 1, problem: :missing_name, word: "!" }
+  expect parsed("r1 @a =") fails InvalidLine { line: 1, problem: :missing_name, word: "=" }
+  expect parsed("=a @b") fails InvalidLine { line: 1, problem: :missing_id, word: "=a" }
   expect parsed("r1 @a\u{1b}[2J") fails InvalidLine { problem: :unprintable, .. }
   expect parsed("r1 @a @a\u{0}") fails InvalidLine { problem: :unprintable, .. }
   expect parsed("r\u{0} @a") fails InvalidLine { problem: :unprintable, .. }
@@ -84,7 +87,7 @@ fn random_chunk(edit rng: random.Rng, scene_count: Int, line_count: Int) -> Text
       for word in 0..=scene % 4 {
         if rng.below(40) == 0 { break }
         chunk.add(if rng.below(30) > 0 { " " } else { ["\t", "  ", "\r", " \t "][rng.below(4)] })
-        chunk.add(["@", "@", "+", "@", "!"][(scene + word) % 5])
+        chunk.add(["@", "@", "+", "@", "!", "="][(scene + word) % 6])
         chunk.add("{"x".repeat([0, 5, 12, 29, 30, 61, 70][(scene + word * word) % 7])}{scene}")
       }
     }

@@ -24,6 +24,7 @@ const most_credit = 1024
 pub type Phrase {
   pub readonly size: Size,
   pub readonly is_check: Bool = false,
+  pub readonly is_failure: Bool = false,
   pub readonly event_count: u8,
   pub readonly passage_count: u8,
   credit: i16 = starting_credit,
@@ -87,7 +88,7 @@ pub inline fn Phrasebook.is_at_start(self, id: PhraseId, text: [u8]) -> Bool {
 }
 
 // Makes a phrase of as many of the text's first words as fit, in the hope that they always follow
-// each other. A failed check stays by itself, so that a lead-up is made of whole phrases.
+// each other. A check stays by itself, so that what came before it is made of whole phrases.
 fn Phrasebook.learn(edit self, text: [u8], first: EventId) -> PhraseId? {
   var phrase = Phrase { size: 0, event_count: 0, passage_count: 0 }
   loop {
@@ -95,11 +96,13 @@ fn Phrasebook.learn(edit self, text: [u8], first: EventId) -> PhraseId? {
     word = rest[..rest.find_in_or_end(separators)]
     if word.is_empty() or syntax.event_problem(word) is not none { break }
 
-    is_check = word[0] == Kind.failed_check.sign
+    is_failure = word[0] == Kind.failed_check.sign
+    is_check = is_failure or word[0] == Kind.passed_check.sign
     if phrase.size > 0 and (is_check or phrase.size + word.size >= pattern_bytes) { break }
     @contents.events.push(@vocabulary.add(word))
     phrase.size += word.size + 1
     phrase.is_check = is_check
+    phrase.is_failure = is_failure
     phrase.event_count += 1
     phrase.passage_count += u8(Int(word[0] == Kind.passage.sign))
     if is_check or not blanks.has(rest[word.size]) { break }

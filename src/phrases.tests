@@ -33,9 +33,10 @@ test "a rare exception doesn't break up a phrase" {
   }
 }
 
-test "a failed check is a phrase by itself" {
+test "a check is a phrase by itself" {
   var book = Phrasebook.new()
   expect book.cut("@a +b !c !d @e @f") == ["@a +b", "!c", "!d", "@e @f"]
+  expect book.cut("@g +h =c =d @i") == ["@g +h", "=c", "=d", "@i"]
 }
 
 test "an invalid word is never learned" {
@@ -48,7 +49,9 @@ test "the phrases spell the line, whatever came before" (lines: List<List<u8>>) 
   var book = Phrasebook.new()
   sizes = [1, 2, 3, 29, 30, 31, 58, 59, 60, 61, 62, 63, 64, 200]
   for picks in lines + lines {
-    line = picks.map(pick => "{["@", "+", "!"][pick % 3]}{"x".repeat(sizes[pick % 14])}").join(" ")
+    line = picks
+      .map(pick => "{["@", "+", "!", "="][pick / 14 % 4]}{"x".repeat(sizes[pick % 14])}")
+      .join(" ")
     expect book.cut(line).join(" ") == line
   }
 }

@@ -1,5 +1,5 @@
-// What's kept of the broken playthroughs besides their bits in the bitmaps: their ids and lengths,
-// and their phrases up to the last failure, since the order of those matters.
+// What's kept of the playthroughs that fail or pass a check, besides their bits in the bitmaps:
+// their ids and lengths, and their phrases up to the last check, since the order of those matters.
 import ./events { EventId }
 import ./numbers { Numbers }
 import ./tiles { tile_bits }
@@ -7,7 +7,7 @@ import ./tiles { tile_bits }
 // One chunk of the log, which has `size` playthroughs. `book` is the number of the shard that read
 // it, which had read `first_position` playthroughs before.
 //
-// The lists from `lines` on are for the broken ones only. Lines count from 0. Each list of bounds
+// The lists from `lines` on are for the kept ones only. Lines count from 0. Each list of bounds
 // has a 0, and then where each playthrough ends.
 pub data Batch {
   book: Size,
@@ -15,7 +15,8 @@ pub data Batch {
   first_line: Size = 1,
   line_count: Size,
   size: Size,
-  broken: List<BrokenBits>,
+  broken_count: Size,
+  kept: List<KeptBits>,
   lines: Numbers,
   ids: List<u8>,
   id_bounds: Numbers,
@@ -25,8 +26,8 @@ pub data Batch {
   event_counts: Numbers,
 }
 
-// Says which of 64 playthroughs are broken, and how many of the batch's earlier ones are.
-pub data BrokenBits { bits: u64, earlier: u32 }
+// Says which of 64 playthroughs are kept, and how many of the batch's earlier ones are.
+pub data KeptBits { bits: u64, earlier: u32 }
 
 // The events of each of a shard's phrases.
 pub data Book { bounds: List<Size> = [0], events: List<EventId> = [] }
@@ -46,10 +47,10 @@ pub inline fn Book.events_of(self, phrase: Size) -> [EventId] {
   @events[@bounds[phrase]..@bounds[phrase + 1]]
 }
 
-// Where a broken playthrough is kept.
+// Where a playthrough is kept.
 pub data Row { batch: u32, index: u32 }
 
-// The counts are for all of it, but `events` ends with its last failure.
+// The counts are for all of it, but `events` ends with its last check.
 pub data Playthrough {
   id: Text,
   line: Int,
@@ -82,16 +83,16 @@ pub fn Playthroughs.new(take books: List<Book>, take all: List<Batch>) -> Playth
   Playthroughs { books, batches, size, starts }
 }
 
-pub fn Playthroughs.broken_count(self) -> Size { @batches.sum(batch => batch.lines.count()) }
+pub fn Playthroughs.broken_count(self) -> Size { @batches.sum(batch => batch.broken_count) }
 
-// Finds a broken playthrough, by searching forward from a batch that isn't past it.
+// Finds a kept playthrough, by searching forward from a batch that isn't past it.
 pub inline fn Playthroughs.row_at(self, position: Size, from_batch: u32) -> Row {
   var batch = from_batch
   while @starts[batch + 1] <= position { batch += 1 }
   offset = u64(position - @starts[batch])
-  broken = @batches[batch].broken[Int(offset / 64)]
-  below = broken.bits & ((u64(1) << (offset % 64)) - 1)
-  Row { batch, index: broken.earlier + u32(below.count_ones()) }
+  kept = @batches[batch].kept[Int(offset / 64)]
+  below = kept.bits & ((u64(1) << (offset % 64)) - 1)
+  Row { batch, index: kept.earlier + u32(below.count_ones()) }
 }
 
 // For a loop that's about to read these rows' phrases. Their bounds have to arrive first.
@@ -141,7 +142,7 @@ pub spec fn Batch.phrases_of(self, index: Int) -> [Int] {
   if is_known { ids[bounds[index]..bounds[index + 1]] } else { [] }
 }
 
-// Ends with its last failure.
+// Ends with its last check.
 pub fn Playthroughs.events(self, row: Row) -> List<EventId> {
   claim result == @recorded(row)
 

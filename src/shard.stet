@@ -4,7 +4,7 @@ import ./events { EventId, Vocabulary }
 import ./numbers { Numbers }
 import ./parser { Draft, Parser }
 import ./phrases { PhraseId }
-import ./playthroughs { Batch, Book, BrokenBits }
+import ./playthroughs { Batch, Book, KeptBits }
 import ./tiling { Tiler }
 
 pub type Shard {
@@ -13,8 +13,8 @@ pub type Shard {
   tiler: Tiler,
 
   // These are reused from chunk to chunk.
-  broken: List<Draft> = [],
-  kept: List<PhraseId> = [],
+  kept: List<Draft> = [],
+  phrases: List<PhraseId> = [],
 }
 
 pub fn Shard.new(number: Size) -> Shard {
@@ -27,30 +27,29 @@ pub simd fn Shard.add(edit self, text: [u8]) -> Batch {
   output = @parser.output[..]
   first_position = @tiler.size
 
-  var broken = List<BrokenBits>()
-  @broken.clear()
+  var kept = List<KeptBits>(), broken_count: Size = 0
+  @kept.clear()
   for index, draft in @parser.drafts {
     @tiler.add(@parser.book.contents, output[draft.start..draft.end], id => Int(id), none)
-    if index % 64 == 0 {
-      broken.push(BrokenBits { bits: 0, earlier: u32(@broken.size) })
-    }
+    if index % 64 == 0 { kept.push(KeptBits { bits: 0, earlier: u32(@kept.size) }) }
 
-    if draft.is_broken() {
-      broken[index / 64].bits |= u64(1) << (index % 64)
-      @broken.push(draft)
+    if draft.has_checks() {
+      kept[index / 64].bits |= u64(1) << (index % 64)
+      @kept.push(draft)
+      if @parser.is_broken(draft) { broken_count += 1 }
     }
   }
 
-  drafts = @broken[..]
+  drafts = @kept[..]
   var ids = List<u8>(), id_bounds = List<Size>.filled(drafts.size + 1, 0)
   var phrase_bounds = List<Size>.filled(drafts.size + 1, 0)
   ids.reserve_exact(drafts.sum(draft => draft.id_end - draft.id_start))
-  @kept.clear()
+  @phrases.clear()
   for index, draft in drafts {
     ids.extend(text[draft.id_start..draft.id_end])
     id_bounds[index + 1] = ids.size
-    @kept.extend(output[draft.start..draft.failures_end])
-    phrase_bounds[index + 1] = @kept.size
+    @phrases.extend(output[draft.start..draft.checks_end])
+    phrase_bounds[index + 1] = @phrases.size
   }
 
   Batch {
@@ -58,11 +57,12 @@ pub simd fn Shard.add(edit self, text: [u8]) -> Batch {
     first_position,
     line_count,
     size: @parser.drafts.size,
-    broken,
+    broken_count,
+    kept,
     lines: Numbers.of(drafts, draft => draft.line),
     ids,
     id_bounds: Numbers.of(id_bounds, bound => bound),
-    phrases: Numbers.of(@kept, id => Int(id)),
+    phrases: Numbers.of(@phrases, id => Int(id)),
     phrase_bounds: Numbers.of(phrase_bounds, bound => bound),
     passage_counts: Numbers.of(drafts, draft => draft.passage_count),
     event_counts: Numbers.of(drafts, draft => draft.event_count),

@@ -24,7 +24,7 @@ pub inline fn margin_size(line: [u8]) -> Size {
 pub table Problem | message: Str {
   missing_id      | "a line has to begin with the playthrough's id"
   no_events       | "the line has no events (spaces have to separate them)"
-  unknown_event   | "an event has to begin with @, + or !"
+  unknown_event   | "an event has to begin with @, +, ! or ="
   missing_name    | "an event needs a name after its sign"
   unprintable     | "a name has to be UTF-8, with no control characters"
 }
