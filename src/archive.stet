@@ -9,10 +9,10 @@ import ./overlaps { Overlaps }
 import ./playthroughs { Batch, Book, Playthroughs, Row }
 import ./shard { Shard }
 import ./tiles { tile_bits }
-import ./tiling { Tiler }
-import ./timeline { shows }
+import ./tiling { Tiler, stop_for }
+import ./timeline { Cut, comes_before }
 
-// A core takes this many failing playthroughs at a time.
+// A core takes this many playthroughs at a time.
 const job_size = 16 * tile_bits
 
 // An event's bitmap has the playthroughs in which it happened, at any point. `bugs` has the checks
@@ -80,45 +80,48 @@ pub fn Archive.failing(self, check: EventId) -> List<Row> {
   rows
 }
 
-// Returns bitmaps of what came before the check's first failure, in which bit i is for failing[i].
-// Every failing count comes from these, so they decide what can be blamed.
-pub fn Archive.lead_ups(self, check: EventId, failing: [Row]) -> Bitmaps {
+// Returns bitmaps of what came before the cut, in which bit i is for rows[i]. Every failing count
+// comes from these, so they decide what can be blamed.
+pub fn Archive.lead_ups(self, cut: Cut, rows: [Row]) -> Bitmaps {
   claim every event: EventId {
     every index: Int {
-      result.has(event, index) == leads_up(@playthroughs, check, failing, event, index)
+      result.has(event, index) == leads_up(@playthroughs, cut, rows, event, index)
     }
   }
 
-  // An event that has a bit happened at some point when the check had yet to fail.
-  claim every index, row in failing {
+  // An event that has a bit happened when the check had yet to come, or was to come again.
+  claim every index, row in rows {
     events = @playthroughs.recorded(row)
     every event: EventId {
       if result.has(event, index) {
         any at, happened in events {
-          happened == event and every n in 0..=at { events[n] != check }
+          happened == event and match cut {
+            :first(check) => every n in 0..=at { events[n] != check }
+            :last(check) => any n in at + 1..events.size { events[n] == check }
+          }
         }
       }
     }
   }
 
-  chunks = failing.chunks(job_size).list()
-  jobs = parallel.map(chunks, rows => lead_up_blocks(@playthroughs, check, rows))
-  prove every n, rows in chunks {
-    rows == failing[n * job_size..min((n + 1) * job_size, failing.size)]
+  chunks = rows.chunks(job_size).list()
+  jobs = parallel.map(chunks, chunk => lead_up_blocks(@playthroughs, cut, chunk))
+  prove every n, chunk in chunks {
+    chunk == rows[n * job_size..min((n + 1) * job_size, rows.size)]
   }
 
   var all = List<Block>()
   for done, job in take jobs {
-    invariant are_lead_ups(all, @playthroughs, check, failing[..min(done * job_size, failing.size)])
+    invariant are_lead_ups(all, @playthroughs, cut, rows[..min(done * job_size, rows.size)])
 
     proof jobs_join(
       all,
       job,
       @playthroughs,
-      check,
-      failing,
+      cut,
+      rows,
       done * job_size,
-      min((done + 1) * job_size, failing.size),
+      min((done + 1) * job_size, rows.size),
     )
     all.append(job)
   }
@@ -126,27 +129,21 @@ pub fn Archive.lead_ups(self, check: EventId, failing: [Row]) -> Bitmaps {
   Bitmaps.of(all, @event_count())
 }
 
-// Whether rows[index] has the event before its first failure of the check.
-pub spec fn leads_up(
-  all: Playthroughs,
-  check: EventId,
-  rows: [Row],
-  event: EventId,
-  index: Int,
-) -> Bool {
-  rows.get(index) is some(row) and shows(all.recorded(row), check, [event])
+// Whether rows[index] has the event before the cut.
+pub spec fn leads_up(all: Playthroughs, cut: Cut, rows: [Row], event: EventId, index: Int) -> Bool {
+  rows.get(index) is some(row) and comes_before(all.recorded(row), cut, event)
 }
 
-simd fn lead_up_blocks(all: Playthroughs, check: EventId, rows: [Row]) -> List<Block> {
-  claim are_lead_ups(result, all, check, rows)
+simd fn lead_up_blocks(all: Playthroughs, cut: Cut, rows: [Row]) -> List<Block> {
+  claim are_lead_ups(result, all, cut, rows)
 
   var tiler = Tiler.new(), book: Size = 0
   for index, row in rows {
     invariant tiler.size == index
-    invariant if all.books.get(book) is some(current) { tiler.follows(current, check) }
+    invariant if all.books.get(book) is some(current) { tiler.follows(current, stop_for(cut)) }
     invariant every event: EventId {
       every done in 0..index {
-        tiler.has(event, done) == leads_up(all, check, rows, event, done)
+        tiler.has(event, done) == leads_up(all, cut, rows, event, done)
       }
     }
 
@@ -156,11 +153,11 @@ simd fn lead_up_blocks(all: Playthroughs, check: EventId, rows: [Row]) -> List<B
     (start, end) = (batch.phrase_bounds.at(row.index), batch.phrase_bounds.at(row.index + 1))
     match batch.phrases {
       :narrow(ids) => {
-        tiler.add(all.books[book], ids[start..end], id => Int(id), check)
+        tiler.add_before(all.books[book], ids[start..end], id => Int(id), cut)
         prove ids[start..end].map(id => Int(id)) == batch.phrases_of(row.index)
       }
       :wide(ids) => {
-        tiler.add(all.books[book], ids[start..end], id => id, check)
+        tiler.add_before(all.books[book], ids[start..end], id => id, cut)
         prove ids[start..end].map(id => id) == batch.phrases_of(row.index)
       }
     }

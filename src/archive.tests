@@ -26,7 +26,13 @@ fn expect_plain_bitmaps(log: Str) {
   for check in archive.bugs {
     word = archive.word(check)
     cut = runs.filter_map(words => words.find(word).map(failure => words[..failure].list()))
-    expect_positions(archive, archive.lead_ups(check, archive.failing(check)), cut)
+    expect_positions(archive, archive.lead_ups(:first(check), archive.failing(check)), cut)
+
+    longer = runs.filter_map(words => {
+      words.find_last_where(each => each == word).map(last => words[..last].list())
+    })
+
+    expect_positions(archive, archive.lead_ups(:last(check), archive.failing(check)), longer)
   }
 }
 
@@ -51,7 +57,10 @@ test "phrases with wide numbers are marked like any others" {
   batch = archive.playthroughs.batches[0]
   ids = List<Size>.filled_by(batch.phrases.count(), at => batch.phrases.at(at))
   all = Playthroughs.new(archive.playthroughs.books, [Batch { ..batch, phrases: :wide(ids) }])
-  expect Bitmaps.of(lead_up_blocks(all, 2, archive.failing(2)), 4).sizes == [1, 1, 0, 0]
+  expect Bitmaps.of(
+    lead_up_blocks(all, each(Cut.first(2), Cut.last(2)), archive.failing(2)),
+    4,
+  ).sizes == [1, 1, 0, 0]
 }
 
 test "only a playthrough with a check has its id kept, with its phrases up to the last failure" {
@@ -71,7 +80,7 @@ test "a lead-up ends at the first failure, though the tiler has met all that fol
   archive = archive_of("r @a +b !other !bug\nr !bug @a +b !other !bug")
   check = archive.bugs[0]
   expect archive.word(check) == "!bug"
-  lead_ups = archive.lead_ups(check, archive.failing(check))
+  lead_ups = archive.lead_ups(:first(check), archive.failing(check))
   expect_positions(archive, lead_ups, [["@a", "+b", "!other"], []])
 }
 

@@ -163,7 +163,7 @@ pub fn Evidence.gather(archive: Archive, check: EventId, failing: [Row]) -> Evid
   claim every event: EventId {
     every index: Int {
       result.lead_ups.has(event, index)
-        == leads_up(archive.playthroughs, check, failing, event, index)
+        == leads_up(archive.playthroughs, :first(check), failing, event, index)
     }
   }
 
@@ -172,7 +172,7 @@ pub fn Evidence.gather(archive: Archive, check: EventId, failing: [Row]) -> Evid
     if size > 0 and not archive.kind(u32.wrap(event)).is_check { is_among(result.suspects, event) }
   }
 
-  before = archive.lead_ups(check, failing)
+  before = archive.lead_ups(:first(check), failing)
   total = Tally { failing: failing.size, passing: archive.playthroughs.size - failing.size }
   var events = List<EventId>()
   for event, size in before.sizes {

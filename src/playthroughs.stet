@@ -47,6 +47,23 @@ pub inline fn Book.events_of(self, phrase: Size) -> [EventId] {
   @events[@bounds[phrase]..@bounds[phrase + 1]]
 }
 
+// Returns how many of the phrases come before the last one that has the check.
+pub inline fn Book.count_before_last<T>(
+  self,
+  phrases: [T],
+  id_of: fn(T) -> Size,
+  check: EventId,
+) -> Size {
+  spec ids = phrases.map(id_of)
+  claim result < ids.size and @phrase(ids[result]) == [check]
+  claim every n in result + 1..ids.size { not @phrase(ids[n]).has(check) }
+
+  at = phrases.find_last_where(phrase => @events_of(id_of(phrase)).has(check))
+    else panic("the playthrough has the check")
+  if @events_of(id_of(phrases[at])).size > 1 { panic("a check is a phrase by itself") }
+  at
+}
+
 // Where a playthrough is kept.
 pub data Row { batch: u32, index: u32 }
 

@@ -6,7 +6,7 @@ import ./events { EventId }
 import ./playthroughs { Book }
 import ./sheet { Sheet, no_slot }
 import ./tiles { page_bits, pages_per_tile, tile_bits }
-import ./timeline { shows }
+import ./timeline { Cut, comes_before, shows }
 
 // slot_of[phrase] is its slot in the sheet. Only the phrases that it has met take room there.
 pub type Tiler {
@@ -41,7 +41,7 @@ spec fn slots_follow(sheet: Sheet, slot_of: [u32], book: Book, check: EventId?) 
   }
 }
 
-// With a check, an event only counts if it came before the first failure of that.
+// With a check, an event only counts if it came before the first of those.
 spec fn counts(event: EventId, events: [EventId], check: EventId?) -> Bool {
   if check is some(failed) { shows(events, failed, [event]) } else { events.has(event) }
 }
@@ -69,7 +69,7 @@ pub fn Tiler.change_book(edit self) {
   @slot_of.clear()
 }
 
-// Adds a playthrough. If there's a check, it has to fail that, and is cut at the first failure.
+// Adds a playthrough. If there's a check, it has to have that, and is cut at the first one.
 pub inline fn Tiler.add<T>(
   edit self,
   book: Book,
@@ -92,6 +92,39 @@ pub inline fn Tiler.add<T>(
   @size += 1
   if @size % page_bits == 0 { @sheet.end_page() }
   if @size % tile_bits == 0 { @blocks.push(end_block(edit @sheet, edit @slot_of)) }
+}
+
+// Adds what a playthrough has before the cut. It has to have the cut's check.
+pub inline fn Tiler.add_before<T>(
+  edit self,
+  book: Book,
+  phrases: [T],
+  id_of: fn(T) -> Size,
+  cut: Cut,
+) {
+  claim @size == old @size + 1
+  claim every event: EventId {
+    every position in 0..old @size { @has(event, position) == (old self).has(event, position) }
+  }
+
+  claim if (old self).follows(book, stop_for(cut)) {
+    @follows(book, stop_for(cut)) and every event: EventId {
+      @has(event, old @size) == comes_before(book.spell(phrases.map(id_of)), cut, event)
+    }
+  }
+
+  end = if cut is :last(check) {
+    book.count_before_last(phrases, id_of, check)
+  } else {
+    phrases.size
+  }
+
+  @add(book, phrases[..end], id_of, stop_for(cut))
+}
+
+// The check that marking stops at by itself.
+pub inline fn stop_for(cut: Cut) -> EventId? {
+  if cut is :first(check) { check } else { none }
 }
 
 inline fn mark_playthrough<T>(
@@ -142,14 +175,14 @@ inline fn mark_playthrough<T>(
     }
 
     if at == phrases.size {
-      if check is not none { panic("the playthrough fails the check") }
+      if check is not none { panic("the playthrough has the check") }
       break
     }
 
     // The check is never given a slot, so the inner loop needn't look for it.
     events = book.events_of(id_of(phrases[at]))
     if check is some(failed) and events.has(failed) {
-      if events[0] != failed { panic("a failed check is a phrase by itself") }
+      if events[0] != failed { panic("a check is a phrase by itself") }
       break
     }
 

@@ -10,6 +10,17 @@ pub fn lead_up(events: [EventId], check: EventId) -> [EventId] {
   events[..events.find(check) else panic("the playthrough fails the check")]
 }
 
+// Where a playthrough stops counting: at the first or the last time that it has this check.
+pub type Cut = first(EventId) | last(EventId)
+
+pub spec fn comes_before(events: [EventId], cut: Cut, event: EventId) -> Bool {
+  match cut {
+    :first(check) => shows(events, check, [event])
+    :last(check) =>
+      events.find_last_where(each => each == check) is some(at) and events[..at].has(event)
+  }
+}
+
 // The playthroughs that fail a check. `short` has those of them with at most `few_passages`, among
 // which there's usually an example.
 pub type Candidates {

@@ -19,7 +19,7 @@ spec fn Scan.has_evidence(self, evidence: Evidence) -> Bool {
     and every event: EventId {
       every index: Int {
         evidence.lead_ups.has(event, index)
-          == leads_up(@archive.playthroughs, @check, @rows, event, index)
+          == leads_up(@archive.playthroughs, :first(@check), @rows, event, index)
       }
     }
 }
