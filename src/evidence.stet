@@ -33,18 +33,18 @@ pub type SuspectId = Size
 // The suspects are in order of their words, so flags come before passages.
 pub type Evidence {
   pub readonly check: EventId,
-  pub readonly whole: read Bitmaps,
+  pub readonly passing_side: read Bitmaps,
   overlaps: read Overlaps,
   pub readonly lead_ups: Bitmaps,
   pub readonly total: Tally,
   pub readonly suspects: List<Suspect> = [],
 }
-  claim @overlaps.agree_with(@whole) and ends_by(@lead_ups, @total.failing)
+  claim @overlaps.agree_with(@passing_side) and ends_by(@lead_ups, @total.failing)
   claim every suspect in @suspects { @bears_out(suspect) }
 
 spec fn Evidence.bears_out(self, suspect: Suspect) -> Bool {
-  late = suspect.size - suspect.failing - @whole.scan_all([suspect.event], @check)
-  suspect.size == @whole.scan_all([suspect.event], none)
+  late = suspect.size - suspect.failing - @passing_side.scan_all([suspect.event], @check)
+  suspect.size == @passing_side.scan_all([suspect.event], none)
     and suspect.failing == @lead_ups.scan_all([suspect.event], none)
     and suspect.failing > 0
     and (not @is_consistent() or suspect.fewest_late <= late <= suspect.most_late)
@@ -54,7 +54,7 @@ spec fn Evidence.bears_out(self, suspect: Suspect) -> Bool {
 // They count in the same failing playthroughs, and in the same passing ones.
 spec fn Evidence.are_twins(self, a: EventId, b: EventId) -> Bool {
   (every index: Int { @lead_ups.has(a, index) == @lead_ups.has(b, index) })
-    and every position: Int { @whole.agree_at(position, a, b, @check) }
+    and every position: Int { @passing_side.agree_at(position, a, b, @check) }
 }
 
 spec fn is_among(suspects: [Suspect], event: Int) -> Bool {
@@ -72,7 +72,7 @@ spec fn ends_by(lead_ups: Bitmaps, end: Int) -> Bool {
 // The bounds that spare a count rely on both sets of bitmaps being of the same playthroughs. That
 // depends on how the log was loaded, so it's only tested, and claims have it as a condition.
 pub spec fn Evidence.is_consistent(self) -> Bool {
-  are_consistent(@whole, @lead_ups, @check, @total)
+  are_consistent(@passing_side, @lead_ups, @check, @total)
 }
 
 // There's a lead-up for each position that has the check, with no event that the position lacks,
@@ -108,7 +108,10 @@ pub fn Evidence.group_of(self, conditions: [SuspectId]) -> Group {
 // the failure, and the passing ones that meet them at all.
 pub spec fn Evidence.tally(self, conditions: [Int]) -> Tally {
   events = @events_of(conditions)
-  Tally { failing: @lead_ups.scan_all(events, none), passing: @whole.scan_all(events, @check) }
+  Tally {
+    failing: @lead_ups.scan_all(events, none),
+    passing: @passing_side.scan_all(events, @check),
+  }
 }
 
 pub spec fn Evidence.true_score(self, conditions: [Int]) -> Int { @rating(@tally(conditions)) }
@@ -157,7 +160,7 @@ pub inline fn Evidence.passing_limit(self, failing: scoring.Count, needed: Int) 
 }
 
 pub fn Evidence.gather(archive: Archive, check: EventId, failing: [Row]) -> Evidence {
-  claim result.check == check and identical(result.whole, archive.bitmaps)
+  claim result.check == check and identical(result.passing_side, archive.bitmaps)
   claim result.total.failing == failing.size
     and result.total.passing == archive.playthroughs.size - failing.size
   claim every event: EventId {
@@ -189,7 +192,7 @@ pub fn Evidence.gather(archive: Archive, check: EventId, failing: [Row]) -> Evid
 
   var evidence = Evidence {
     check,
-    whole: archive.bitmaps,
+    passing_side: archive.bitmaps,
     overlaps: archive.overlaps,
     lead_ups: before,
     total,
@@ -213,7 +216,9 @@ fn Evidence.merge_twins(self, events: [EventId]) -> List<Suspect> {
   var firsts = Map<u64, EventId>(), mixed = Set<u64>()
   for index, event in events {
     first = firsts.get_or_insert(fingerprints[index], event)
-    if first != event and not @whole.are_equal(first, event) { mixed.add(fingerprints[index]) }
+    if first != event and not @passing_side.are_equal(first, event) {
+      mixed.add(fingerprints[index])
+    }
   }
 
   var suspects = List<Suspect>(), lookalikes = Map<(u64, u64), List<SuspectId>>()
@@ -221,7 +226,7 @@ fn Evidence.merge_twins(self, events: [EventId]) -> List<Suspect> {
     invariant every done in 0..index { is_among(suspects, events[done]) }
 
     is_mixed = mixed.has(fingerprints[index])
-    passing = if is_mixed { @whole.fingerprint_without(event, @check) } else { 0 }
+    passing = if is_mixed { @passing_side.fingerprint_without(event, @check) } else { 0 }
     edit ids = lookalikes.get_or_insert((fingerprints[index], passing), [])
     if ids.first_where(each => @count_alike(suspects[each].event, event)) is some(id) {
       suspects[id].twins.push(event)
@@ -237,16 +242,17 @@ fn Evidence.merge_twins(self, events: [EventId]) -> List<Suspect> {
 fn Evidence.count_alike(self, a: EventId, b: EventId) -> Bool {
   claim if result { @are_twins(a, b) }
 
-  @lead_ups.are_equal(a, b) and (@whole.are_equal(a, b) or @whole.are_equal_without(a, b, @check))
+  @lead_ups.are_equal(a, b)
+    and (@passing_side.are_equal(a, b) or @passing_side.are_equal_without(a, b, @check))
 }
 
 fn Evidence.suspect_of(self, event: EventId) -> Suspect {
   proved require event < @lead_ups.sizes.size and @lead_ups.sizes[event] > 0
   claim @bears_out(result)
 
-  (size, failing) = (@whole.sizes[event], @lead_ups.sizes[event])
+  (size, failing) = (@passing_side.sizes[event], @lead_ups.sizes[event])
   with_check = @overlaps.get(event, @check)
-  proof bitmaps.size_is_scan(@whole, event)
+  proof bitmaps.size_is_scan(@passing_side, event)
   proof if @is_consistent() { single_bounds(self, event) }
   Suspect {
     event,

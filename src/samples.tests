@@ -33,11 +33,11 @@ fn positions_in(bitmaps: Bitmaps, event: EventId) -> List<Size> {
 
 // Tests the condition that the proofs leave open, Evidence.is_consistent.
 pub fn expect_consistent(evidence: Evidence) {
-  failures = positions_in(evidence.whole, evidence.check)
+  failures = positions_in(evidence.passing_side, evidence.check)
   failure_set = Set.of(failures)
   expect failures.size == evidence.total.failing
-  for event in 0..u32(evidence.whole.sizes.size) {
-    positions = Set.of(positions_in(evidence.whole, event))
+  for event in 0..u32(evidence.passing_side.sizes.size) {
+    positions = Set.of(positions_in(evidence.passing_side, event))
     expect positions_in(evidence.lead_ups, event).all(index => positions.has(failures[index]))
     expect positions.difference(failure_set).size <= evidence.total.passing
   }

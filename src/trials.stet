@@ -55,7 +55,7 @@ pub type Trials {
   counts: List<Count> = [],
   next_block: Size = 0,
 }
-  claim @next_block <= @evidence.whole.block_count()
+  claim @next_block <= @evidence.passing_side.block_count()
   claim every count in @counts { @is_under_way(count) and @has_fair_limit(count) }
 
 // Whether the trial is yet to give its outcome, and will stay within its present limit.
@@ -158,7 +158,7 @@ fn Trials.count_sample(edit self) {
     if (old self).will_finish(trial) { @will_finish(trial) }
   }
 
-  end = @evidence.whole.block_count().ceil_div(sample_ratio)
+  end = @evidence.passing_side.block_count().ceil_div(sample_ratio)
   begun = @counts.take()
   @counts = @carry_on(begun, end)
   @next_block = end
@@ -167,7 +167,7 @@ fn Trials.count_sample(edit self) {
 fn Trials.carry_on(self, take begun: List<Count>, end_block: Size) -> List<Count> {
   proved require every count in begun { @is_under_way(count) }
   claim every count in result {
-    @evidence.whole.is_on_track(@groups, @evidence.check, count, end_block)
+    @evidence.passing_side.is_on_track(@groups, @evidence.check, count, end_block)
       and any given in begun { count.continues(given) }
   }
 
@@ -176,21 +176,21 @@ fn Trials.carry_on(self, take begun: List<Count>, end_block: Size) -> List<Count
   }
 
   prove every count in begun {
-    @evidence.whole.due(@groups, @evidence.check, count, end_block)
+    @evidence.passing_side.due(@groups, @evidence.check, count, end_block)
         <= tally_for(count, @evidence, @plan).passing
-      or end_block > @evidence.whole.block_count()
+      or end_block > @evidence.passing_side.block_count()
   } by {
     scan_grows(
-      @evidence.whole,
+      @evidence.passing_side,
       @groups[count.group] + [count.event],
       @evidence.check,
       end_block,
-      @evidence.whole.block_count(),
+      @evidence.passing_side.block_count(),
     )
   }
 
   var counts = begun
-  @evidence.whole.count(@groups, @evidence.check, @next_block, end_block, edit counts)
+  @evidence.passing_side.count(@groups, @evidence.check, @next_block, end_block, edit counts)
   counts
 }
 
@@ -246,11 +246,11 @@ inline fn Trials.limit_for(self, count: Count, lowest: Score) -> Size? {
   (trial, failing) = (@plan.trials[count.label], @failing[count.label])
   proof tally_is_within(@evidence, @plan.conditions(trial), trial.extra)
   proof scan_grows(
-    @evidence.whole,
+    @evidence.passing_side,
     @groups[count.group] + [count.event],
     @evidence.check,
     @next_block,
-    @evidence.whole.block_count(),
+    @evidence.passing_side.block_count(),
   )
   if failing == 0 { return none }
   limit = try @evidence.passing_limit(failing, max(Int(trial.needed), lowest))
@@ -273,7 +273,7 @@ pub fn Trials.finish_leaders(edit self, wanted: Size) -> List<Outcome>? {
     }
   }
 
-  block_count = @evidence.whole.block_count()
+  block_count = @evidence.passing_side.block_count()
   if @next_block == block_count { return none }
 
   var promising = List<(Score, Size)>()
@@ -315,7 +315,7 @@ fn Trials.outcomes(self, take begun: List<Count>) -> List<Outcome> {
     if @would_finish(begun, trial) { has_outcome(result, trial) }
   }
 
-  counts = @carry_on(begun, @evidence.whole.block_count())
+  counts = @carry_on(begun, @evidence.passing_side.block_count())
   counts.map(count => Outcome {
     trial: @plan.trials[count.label],
     tally: Tally { failing: @failing[count.label], passing: count.found },

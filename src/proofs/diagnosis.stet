@@ -13,7 +13,7 @@ spec fn stands_for(explanation: Explanation, finding: Finding, evidence: Evidenc
 
 spec fn Scan.has_evidence(self, evidence: Evidence) -> Bool {
   evidence.check == @check
-    and identical(evidence.whole, @archive.bitmaps)
+    and identical(evidence.passing_side, @archive.bitmaps)
     and evidence.total == @total
     and @total.failing == @rows.size
     and every event: EventId {

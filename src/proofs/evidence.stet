@@ -23,22 +23,25 @@ spec fn met_in_time(lead_ups: Bitmaps, end: Int, events: [EventId]) -> Int {
 spec fn met_late(evidence: Evidence, failures: [Int], end: Int, events: [EventId]) -> Int {
   require 0 <= end <= failures.size
 
-  met_at_all(evidence.whole, failures[..end], events) - met_in_time(evidence.lead_ups, end, events)
+  met_at_all(evidence.passing_side, failures[..end], events)
+    - met_in_time(evidence.lead_ups, end, events)
 }
 
-spec fn Evidence.failures(self) -> [Int] { positions_of(@whole, @check, @whole.position_count()) }
+spec fn Evidence.failures(self) -> [Int] {
+  positions_of(@passing_side, @check, @passing_side.position_count())
+}
 
 proof fn what_is_consistent(evidence: Evidence) {
   require evidence.is_consistent()
   claim evidence.failures().size == evidence.total.failing
   claim every index, position in evidence.failures() {
     every event: EventId {
-      if evidence.lead_ups.has(event, index) { evidence.whole.has(event, position) }
+      if evidence.lead_ups.has(event, index) { evidence.passing_side.has(event, position) }
     }
   }
 
   claim every event: EventId {
-    evidence.whole.scan_all([event], evidence.check) <= evidence.total.passing
+    evidence.passing_side.scan_all([event], evidence.check) <= evidence.total.passing
   }
 }
 
@@ -47,7 +50,7 @@ proof fn late_pairs(evidence: Evidence, failures: [Int], end: Int, a: EventId, b
   require 0 <= end <= failures.size
   require every index, position in failures {
     every event: EventId {
-      if evidence.lead_ups.has(event, index) { evidence.whole.has(event, position) }
+      if evidence.lead_ups.has(event, index) { evidence.passing_side.has(event, position) }
     }
   }
 
@@ -75,7 +78,7 @@ proof fn only_failures_count(lead_ups: Bitmaps, end: Int, events: [EventId]) {
 proof fn single_bounds(evidence: Evidence, event: EventId) {
   require evidence.is_consistent()
 
-  (whole, check) = (evidence.whole, evidence.check)
+  (whole, check) = (evidence.passing_side, evidence.check)
   with_check = whole.scan_all([event], none) - whole.scan_all([event], check)
   claim with_check == whole.scan_all([event, check], none)
   claim evidence.lead_ups.scan_all([event], none) <= with_check <= evidence.total.failing
@@ -98,7 +101,9 @@ proof fn with_or_without(whole: Bitmaps, check: EventId, event: EventId, end: In
 }
 
 spec fn Evidence.late(self, events: [EventId]) -> Int {
-  @whole.scan_all(events, none) - @whole.scan_all(events, @check) - @lead_ups.scan_all(events, none)
+  @passing_side.scan_all(events, none)
+    - @passing_side.scan_all(events, @check)
+    - @lead_ups.scan_all(events, none)
 }
 
 proof fn late_is_met_late(evidence: Evidence, events: [EventId]) {
@@ -106,7 +111,12 @@ proof fn late_is_met_late(evidence: Evidence, events: [EventId]) {
   claim evidence.late(events)
     == met_late(evidence, evidence.failures(), evidence.total.failing, events)
 
-  passing_or_failing(evidence.whole, evidence.check, events, evidence.whole.position_count())
+  passing_or_failing(
+    evidence.passing_side,
+    evidence.check,
+    events,
+    evidence.passing_side.position_count(),
+  )
   only_failures_count(evidence.lead_ups, evidence.total.failing, events)
 }
 
@@ -131,7 +141,7 @@ pub proof fn tally_is_within(evidence: Evidence, conditions: [Int], one: Int) {
 
   (events, event) = (evidence.events_of(conditions), evidence.events_of([one])[0])
   prove evidence.events_of([one]) == [event] and events.has(event)
-  bitmaps.scan_is_within(evidence.whole, events, event, evidence.check)
+  bitmaps.scan_is_within(evidence.passing_side, events, event, evidence.check)
   only_failures_count(evidence.lead_ups, evidence.total.failing, [event])
   if evidence.is_consistent() { what_is_consistent(evidence) }
 }
@@ -152,7 +162,7 @@ pub proof fn same_tallies(evidence: Evidence, a: [Int], b: [Int]) {
   (first, second) = (evidence.events_of(a), evidence.events_of(b))
   prove every event in first { second.has(event) }
   bitmaps.same_scans(evidence.lead_ups, first, second, none)
-  bitmaps.same_scans(evidence.whole, first, second, evidence.check)
+  bitmaps.same_scans(evidence.passing_side, first, second, evidence.check)
 }
 
 pub proof fn failing_is_scan(evidence: Evidence, events: [EventId]) {

@@ -18,7 +18,7 @@ spec fn tally_for(count: Count, evidence: Evidence, plan: Plan) -> Tally {
 spec fn Trials.is_under_way(self, count: Count) -> Bool {
   is_for_trial(count, @evidence, @plan, @groups)
     and @failing.get(count.label) == tally_for(count, @evidence, @plan).failing
-    and @evidence.whole.is_on_track(@groups, @evidence.check, count, @next_block)
+    and @evidence.passing_side.is_on_track(@groups, @evidence.check, count, @next_block)
 }
 
 spec fn Trials.stays_within(self, count: Count) -> Bool {
