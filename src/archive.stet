@@ -16,15 +16,17 @@ import ./timeline { Cut, comes_before }
 const job_size = 16 * tile_bits
 
 // An event's bitmap has the playthroughs in which it happened, at any point. `bugs` has the checks
-// that failed, with the commonest first, and ties in order of name.
+// that failed, with the commonest first, and ties in order of name. `pass_of` has the pass of each
+// check that has one, by its name.
 pub type Archive {
   vocabulary: Vocabulary,
   pub readonly playthroughs: Playthroughs,
-  pub readonly bitmaps: Bitmaps,
+  pub readonly bitmaps: Frozen<Bitmaps>,
   pub readonly overlaps: Overlaps,
   pub readonly bugs: List<EventId>,
+  pass_of: Map<List<u8>, EventId>,
 }
-  claim @overlaps.agree_with(@bitmaps)
+  claim @overlaps.agree_with(@bitmaps.value)
 
 // The shards are in order of their numbers.
 pub fn Archive.new(take shards: List<Shard>, take batches: List<Batch>) -> Archive {
@@ -41,19 +43,19 @@ pub fn Archive.new(take shards: List<Shard>, take batches: List<Batch>) -> Archi
     () => Bitmaps.of(blocks.take(), vocabulary.size()),
   )
 
-  var bugs = List<EventId>(), others = List<EventId>()
+  var bugs = List<EventId>(), others = List<EventId>(), pass_of = Map<List<u8>, EventId>()
   for event in 0..u32(vocabulary.size()) {
     match vocabulary.kind(event) {
       :passage | :flag => others.push(event)
       :failed_check => bugs.push(event)
-      :passed_check => {}
+      :passed_check => pass_of.put(vocabulary.word(event)[1..], event)
     }
   }
 
   bugs.sort_by(check => (-bitmaps.sizes[check], vocabulary.word(check)))
   others.sort_by_int(event => -bitmaps.sizes[event])
   overlaps = Overlaps.new(bitmaps, others, bugs)
-  Archive { vocabulary, playthroughs, bitmaps, overlaps, bugs }
+  Archive { vocabulary, playthroughs, bitmaps: Frozen.of(bitmaps), overlaps, bugs, pass_of }
 }
 
 pub fn Archive.event_count(self) -> Size { @vocabulary.size() }
@@ -69,10 +71,22 @@ pub fn Archive.name(self, event: EventId) -> Str { @word(event)[1..] }
 
 pub fn Archive.kind(self, event: EventId) -> Kind { @vocabulary.kind(event) }
 
-pub fn Archive.failing(self, check: EventId) -> List<Row> {
+pub fn Archive.failing(self, check: EventId) -> List<Row> { @rows_with(check, none) }
+
+// A tracked check's pass, and the playthroughs that have it and never fail the check.
+pub data Passes { event: EventId, rows: List<Row> }
+
+// Returns none if the check isn't tracked.
+pub fn Archive.passes(self, check: EventId) -> Passes? {
+  event = try @pass_of.get(@word_bytes(check)[1..])
+  rows = @rows_with(event, check)
+  if rows.is_empty() { none } else { Passes { event, rows } }
+}
+
+fn Archive.rows_with(self, check: EventId, excluded: EventId?) -> List<Row> {
   var rows = List<Row>(), row = Row { batch: 0, index: 0 }
   rows.reserve_exact(@bitmaps.sizes[check])
-  @bitmaps.each_position(check, position => {
+  @bitmaps.each_position(check, excluded, position => {
     row = @playthroughs.row_at(position, row.batch)
     rows.push(row)
   })
@@ -83,11 +97,7 @@ pub fn Archive.failing(self, check: EventId) -> List<Row> {
 // Returns bitmaps of what came before the cut, in which bit i is for rows[i]. Every failing count
 // comes from these, so they decide what can be blamed.
 pub fn Archive.lead_ups(self, cut: Cut, rows: [Row]) -> Bitmaps {
-  claim every event: EventId {
-    every index: Int {
-      result.has(event, index) == leads_up(@playthroughs, cut, rows, event, index)
-    }
-  }
+  claim @are_lead_ups(result, cut, rows)
 
   // An event that has a bit happened when the check had yet to come, or was to come again.
   claim every index, row in rows {
@@ -112,7 +122,7 @@ pub fn Archive.lead_ups(self, cut: Cut, rows: [Row]) -> Bitmaps {
 
   var all = List<Block>()
   for done, job in take jobs {
-    invariant are_lead_ups(all, @playthroughs, cut, rows[..min(done * job_size, rows.size)])
+    invariant are_lead_up_blocks(all, @playthroughs, cut, rows[..min(done * job_size, rows.size)])
 
     proof jobs_join(
       all,
@@ -129,13 +139,21 @@ pub fn Archive.lead_ups(self, cut: Cut, rows: [Row]) -> Bitmaps {
   Bitmaps.of(all, @event_count())
 }
 
+pub spec fn Archive.are_lead_ups(self, made: Bitmaps, cut: Cut, rows: [Row]) -> Bool {
+  every event: EventId {
+    every index: Int {
+      made.has(event, index) == leads_up(@playthroughs, cut, rows, event, index)
+    }
+  }
+}
+
 // Whether rows[index] has the event before the cut.
 pub spec fn leads_up(all: Playthroughs, cut: Cut, rows: [Row], event: EventId, index: Int) -> Bool {
   rows.get(index) is some(row) and comes_before(all.recorded(row), cut, event)
 }
 
 simd fn lead_up_blocks(all: Playthroughs, cut: Cut, rows: [Row]) -> List<Block> {
-  claim are_lead_ups(result, all, cut, rows)
+  claim are_lead_up_blocks(result, all, cut, rows)
 
   var tiler = Tiler.new(), book: Size = 0
   for index, row in rows {

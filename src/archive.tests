@@ -13,7 +13,7 @@ fn archive_of(log: Str) -> Archive {
 fn expect_positions(archive: Archive, bitmaps: Bitmaps, runs: [List<Str>]) {
   for event in 0..u32(archive.event_count()) {
     var found = List<Int>()
-    bitmaps.each_position(event, position => found.push(position))
+    bitmaps.each_position(event, none, position => found.push(position))
     word = archive.word(event)
     expect found == List.filled_by(runs.size, at => at).filter(at => runs[at].has(word))
   }
@@ -22,7 +22,7 @@ fn expect_positions(archive: Archive, bitmaps: Bitmaps, runs: [List<Str>]) {
 fn expect_plain_bitmaps(log: Str) {
   archive = archive_of(log)
   runs = model.runs_of(log).map(run => run.words)
-  expect_positions(archive, archive.bitmaps, runs)
+  expect_positions(archive, archive.bitmaps.value, runs)
   for check in archive.bugs {
     word = archive.word(check)
     cut = runs.filter_map(words => words.find(word).map(failure => words[..failure].list()))

@@ -255,14 +255,17 @@ inline fn Bitmaps.prefetch(self, event: EventId, block: Size) {
   if @place_of(event, block) is some(place) { @shelves[block].prefetch(place) }
 }
 
-// Visits an event's positions in rising order.
-pub simd fn Bitmaps.each_position(self, event: EventId, visit: fn(Size)) {
-  var spare = empty_tile
+// Visits an event's positions in rising order, leaving out those that have `excluded`.
+pub simd fn Bitmaps.each_position(self, event: EventId, excluded: EventId?, visit: fn(Size)) {
+  var left = empty_tile, spare = empty_tile
   for piece in @pieces_of(event) {
     @prefetch(event, piece.block + 1)
-    @with_tile(event, piece.block, edit spare, tile => {
-      tiles.each_position(tile, position => visit(Int(piece.block) * tile_bits + position))
-    })
+    @with_tile(event, piece.block, edit spare, tile => { left = tile })
+    if excluded is some(other) {
+      @with_tile(other, piece.block, edit spare, tile => tiles.remove(edit left, tile))
+    }
+
+    tiles.each_position(left, position => visit(Int(piece.block) * tile_bits + position))
   }
 }
 

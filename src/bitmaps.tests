@@ -47,8 +47,10 @@ test "counts agree with the built-in Set" (seed: u32) {
   [a, b, c, d] = lists.map(positions => Set.of(positions)) else panic("there are four")
   bitmaps = bitmaps_of(lists)
 
-  bitmaps.each_position(0, position => visited.push(position))
-  expect visited == lists[0]
+  bitmaps.each_position(0, none, position => visited.push(position))
+  expect visited.take() == lists[0]
+  bitmaps.each_position(0, 3, position => visited.push(position))
+  expect visited == a.difference(d).keys().sorted()
   expect bitmaps.sizes == [a.size, b.size, c.size, d.size]
   expect bitmaps.count_up_to([1], none, a.size) == a.intersection(b).size
   expect bitmaps.count_up_to([0], 3, a.size) == a.difference(d).size

@@ -1,7 +1,7 @@
 // Joins a bug's best findings to their examples.
 part proofs/diagnosis
 
-import ./archive { Archive, leads_up }
+import ./archive { Archive, Passes }
 import ./bitmaps
 import ./events { EventId }
 import ./evidence { Evidence, failing_is_scan }
@@ -10,7 +10,7 @@ import ./playthroughs { Playthrough, Row }
 import ./rounds
 import ./scoring { Score, Tally }
 import ./search
-import ./timeline { Candidates, beats, shows }
+import ./timeline { Candidates, beats, comes_before, shows }
 
 pub data Condition { event: EventId, twins: List<EventId> }
 
@@ -21,10 +21,12 @@ pub data Explanation {
   example: Playthrough,
 }
 
-// If there are no explanations, `shortest` shows the bug all the same.
+// If there are no explanations, `shortest` shows the bug all the same. Only a tracked check has a
+// number of playthroughs that never reached it.
 pub data Diagnosis {
   check: EventId,
   total: Tally,
+  unreached: Size?,
   explanations: List<Explanation>,
   shortest: Playthrough?,
 }
@@ -32,7 +34,7 @@ pub data Diagnosis {
 spec fn Explanation.events(self) -> [EventId] { @conditions.map(condition => condition.event) }
 
 // One bug's playthroughs, to go through one at a time.
-spec data Scan { archive: Archive, check: EventId, rows: List<Row>, total: Tally }
+spec data Scan { archive: Archive, check: EventId, rows: List<Row>, passes: Passes?, total: Tally }
 
 // A failing one counts if what was recorded of it has all of the events before the first failure.
 spec fn Scan.failing(self, events: [EventId]) -> Int {
@@ -41,19 +43,31 @@ spec fn Scan.failing(self, events: [EventId]) -> Int {
   @rows.count(row => shows(@archive.playthroughs.recorded(row), @check, events))
 }
 
-// A passing one counts if it has all of their bits.
-spec fn Scan.passing(self, events: [EventId]) -> Int { @archive.bitmaps.scan_all(events, @check) }
+// A passing one counts if it has them before its last pass. If the check isn't tracked, it counts
+// if it has all of their bits.
+spec fn Scan.passing(self, events: [EventId]) -> Int {
+  passes = @passes else return @archive.bitmaps.scan_all(events, @check)
+  passes.rows.count(row => {
+    recorded = @archive.playthroughs.recorded(row)
+    events.all(event => comes_before(recorded, :last(passes.event), event))
+  })
+}
+
+spec fn Scan.has_totals(self) -> Bool {
+  @total.failing == @rows.size
+    and @total.passing == (@passes?.rows.size else (@archive.playthroughs.size - @rows.size))
+}
 
 spec fn Scan.score(self, events: [EventId]) -> Int {
   opaque
 
-  require @total.failing == @rows.size
+  require @has_totals()
 
   scoring.score(Tally { failing: @failing(events), passing: @passing(events) }, @total)
 }
 
 spec fn Scan.bears_out(self, explanation: Explanation) -> Bool {
-  require @total.failing == @rows.size
+  require @has_totals()
 
   events = explanation.events()
 
@@ -89,8 +103,13 @@ spec fn is_best_example(
 
 pub fn diagnose(archive: Archive, check: EventId, top: Width, width: Width) -> Diagnosis {
   spec rows = archive.failing(check)
-  claim result.total.failing == rows.size
-    and result.total.passing == archive.playthroughs.size - rows.size
+  spec passes = archive.passes(check)
+  claim Scan { archive, check, rows, passes, total: result.total }.has_totals()
+  claim match passes {
+    some(found) => result.unreached == archive.playthroughs.size - rows.size - found.rows.size
+    none => result.unreached is none
+  }
+
   claim every explanation in result.explanations {
     is_best_example(explanation.example, archive, rows, check, explanation.events())
   }
@@ -109,7 +128,7 @@ pub fn diagnose(archive: Archive, check: EventId, top: Width, width: Width) -> D
 
   claim if gathered.is_consistent() {
     every explanation in result.explanations {
-      Scan { archive, check, rows, total: result.total }.bears_out(explanation)
+      Scan { archive, check, rows, passes, total: result.total }.bears_out(explanation)
     }
   }
 
@@ -119,7 +138,7 @@ pub fn diagnose(archive: Archive, check: EventId, top: Width, width: Width) -> D
   found = search.search(evidence, top, width)
   explanations = found.map(finding => explain(archive, evidence, candidates, finding))
 
-  spec scan = Scan { archive, check, rows: failing, total: evidence.total }
+  spec scan = Scan { archive, check, rows: failing, passes, total: evidence.total }
   prove every at, explanation in explanations {
     if evidence.is_consistent() { scan.bears_out(explanation) }
   } by {
@@ -127,7 +146,14 @@ pub fn diagnose(archive: Archive, check: EventId, top: Width, width: Width) -> D
   }
 
   shortest = if explanations.is_empty() { example_of(archive, candidates, check, []) } else { none }
-  Diagnosis { check, total: evidence.total, explanations, shortest }
+  total = evidence.total
+  unreached: Size? = if evidence.is_tracked {
+    archive.playthroughs.size - total.failing - total.passing
+  } else {
+    none
+  }
+
+  Diagnosis { check, total, unreached, explanations, shortest }
 }
 
 fn explain(

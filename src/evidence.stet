@@ -1,11 +1,12 @@
 // One bug's view of the archive: its suspects, and the bitmaps that they're counted from.
 //
-// The two sides are counted from different bitmaps. A passing playthrough counts in full, so the
-// archive's bitmaps serve. A failing one counts only up to its failure, so each bug has bitmaps of
-// its own, in which bit i stands for its i-th failing playthrough.
+// The two sides are counted from different bitmaps. A failing playthrough counts only up to its
+// failure, so each bug has bitmaps of its own, in which bit i stands for its i-th failing one. A
+// tracked check has the same for its passing ones, up to their last passes. For any other check,
+// every other playthrough passes and counts in full, so the archive's bitmaps serve.
 part proofs/evidence
 
-import ./archive { Archive, leads_up }
+import ./archive { Archive, Passes }
 import ./bitmaps { Bitmaps, Group }
 import ./events { EventId }
 import ./overlaps { Overlaps }
@@ -17,7 +18,8 @@ import ./scoring { Score, Tally }
 // apart. Kept separately, they'd fill the search and the report with copies of one explanation.
 //
 // Of the `size` playthroughs that have it, `failing` have it before the failure, and from
-// `fewest_late` to `most_late` have it only after. The rest pass.
+// `fewest_late` to `most_late` have it only after. The rest pass. A tracked check's bitmaps have
+// nothing late, so its sizes leave that out.
 pub type Suspect {
   pub readonly event: EventId,
   pub readonly twins: List<EventId> = [],
@@ -33,18 +35,21 @@ pub type SuspectId = Size
 // The suspects are in order of their words, so flags come before passages.
 pub type Evidence {
   pub readonly check: EventId,
-  pub readonly passing_side: read Bitmaps,
+  pub readonly is_tracked: Bool,
+  pub readonly passing_side: Frozen<Bitmaps>,
   overlaps: read Overlaps,
   pub readonly lead_ups: Bitmaps,
   pub readonly total: Tally,
   pub readonly suspects: List<Suspect> = [],
 }
-  claim @overlaps.agree_with(@passing_side) and ends_by(@lead_ups, @total.failing)
+  claim (@is_tracked or @overlaps.agree_with(@passing_side.value))
+    and ends_by(@lead_ups, @total.failing)
   claim every suspect in @suspects { @bears_out(suspect) }
 
 spec fn Evidence.bears_out(self, suspect: Suspect) -> Bool {
   late = suspect.size - suspect.failing - @passing_side.scan_all([suspect.event], @check)
-  suspect.size == @passing_side.scan_all([suspect.event], none)
+  apart = if @is_tracked { suspect.failing } else { 0 }
+  suspect.size == @passing_side.scan_all([suspect.event], none) + apart
     and suspect.failing == @lead_ups.scan_all([suspect.event], none)
     and suspect.failing > 0
     and (not @is_consistent() or suspect.fewest_late <= late <= suspect.most_late)
@@ -72,16 +77,22 @@ spec fn ends_by(lead_ups: Bitmaps, end: Int) -> Bool {
 // The bounds that spare a count rely on both sets of bitmaps being of the same playthroughs. That
 // depends on how the log was loaded, so it's only tested, and claims have it as a condition.
 pub spec fn Evidence.is_consistent(self) -> Bool {
-  are_consistent(@passing_side, @lead_ups, @check, @total)
+  are_consistent(@passing_side.value, @lead_ups, @check, @is_tracked, @total)
 }
 
 // There's a lead-up for each position that has the check, with no event that the position lacks,
-// and no event is in more passing playthroughs than there are.
-spec fn are_consistent(whole: Bitmaps, lead_ups: Bitmaps, check: EventId, total: Tally) -> Bool {
+// and no event is in more passing playthroughs than there are. No position has a tracked check.
+spec fn are_consistent(
+  whole: Bitmaps,
+  lead_ups: Bitmaps,
+  check: EventId,
+  is_tracked: Bool,
+  total: Tally,
+) -> Bool {
   opaque
 
   failures = positions_of(whole, check, whole.position_count())
-  failures.size == total.failing
+  failures.size == (if is_tracked { 0 } else { total.failing })
     and (every index, position in failures {
       every event: EventId {
         if lead_ups.has(event, index) { whole.has(event, position) }
@@ -159,16 +170,21 @@ pub inline fn Evidence.passing_limit(self, failing: scoring.Count, needed: Int) 
   most
 }
 
-pub fn Evidence.gather(archive: Archive, check: EventId, failing: [Row]) -> Evidence {
-  claim result.check == check and identical(result.passing_side, archive.bitmaps)
-  claim result.total.failing == failing.size
-    and result.total.passing == archive.playthroughs.size - failing.size
-  claim every event: EventId {
-    every index: Int {
-      result.lead_ups.has(event, index)
-        == leads_up(archive.playthroughs, :first(check), failing, event, index)
+// Each side has just the bits of its playthroughs.
+pub spec fn Evidence.is_of(self, archive: Archive, failing: [Row], passes: Passes?) -> Bool {
+  @total.failing == failing.size
+    and archive.are_lead_ups(@lead_ups, :first(@check), failing)
+    and @is_tracked == (passes is not none)
+    and match passes {
+      some(Passes { event, rows }) => @total.passing == rows.size
+        and archive.are_lead_ups(@passing_side.value, :last(event), rows)
+      none => @total.passing == archive.playthroughs.size - failing.size
+        and identical(@passing_side.value, archive.bitmaps.value)
     }
-  }
+}
+
+pub fn Evidence.gather(archive: Archive, check: EventId, failing: [Row]) -> Evidence {
+  claim result.check == check and result.is_of(archive, failing, archive.passes(check))
 
   // Every passage or flag that came before a failure is a suspect, or the twin of one.
   claim every event, size in result.lead_ups.sizes {
@@ -176,7 +192,13 @@ pub fn Evidence.gather(archive: Archive, check: EventId, failing: [Row]) -> Evid
   }
 
   before = archive.lead_ups(:first(check), failing)
-  total = Tally { failing: failing.size, passing: archive.playthroughs.size - failing.size }
+  passes = archive.passes(check)
+  passing = passes?.rows.size else (archive.playthroughs.size - failing.size)
+  passing_side = match passes {
+    some(Passes { event, rows }) => Frozen.of(archive.lead_ups(:last(event), rows))
+    none => archive.bitmaps
+  }
+
   var events = List<EventId>()
   for event, size in before.sizes {
     invariant every done in 0..event {
@@ -192,10 +214,11 @@ pub fn Evidence.gather(archive: Archive, check: EventId, failing: [Row]) -> Evid
 
   var evidence = Evidence {
     check,
-    passing_side: archive.bitmaps,
+    is_tracked: passes is not none,
+    passing_side,
     overlaps: archive.overlaps,
     lead_ups: before,
-    total,
+    total: Tally { failing: failing.size, passing },
   }
 
   evidence.suspects = evidence.merge_twins(events)
@@ -251,8 +274,12 @@ fn Evidence.suspect_of(self, event: EventId) -> Suspect {
   claim @bears_out(result)
 
   (size, failing) = (@passing_side.sizes[event], @lead_ups.sizes[event])
+  proof bitmaps.size_is_scan(@passing_side.value, event)
+  if @is_tracked {
+    return Suspect { event, size: size + failing, failing, fewest_late: 0, most_late: 0 }
+  }
+
   with_check = @overlaps.get(event, @check)
-  proof bitmaps.size_is_scan(@passing_side, event)
   proof if @is_consistent() { single_bounds(self, event) }
   Suspect {
     event,
@@ -286,6 +313,7 @@ pub inline fn Evidence.fewest_passing(self, a: SuspectId, b: SuspectId, failing:
     result <= @tally([a, b]).passing
   }
 
+  if @is_tracked { return 0 }
   both = @overlaps.get(@suspects[a].event, @suspects[b].event) else return 0
   proof if @is_consistent() { pair_bound(self, @suspects[a].event, @suspects[b].event) }
   both - failing - @suspects[a].most_late - @suspects[b].most_late

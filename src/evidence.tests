@@ -1,5 +1,5 @@
 import ./model
-import ./samples { archive_of, evidence_for, expect_consistent, random_log }
+import ./samples { archive_of, evidence_for, expect_consistent, log_with_passes, random_log }
 import ./trials { Plan, Trial, Trials }
 
 fn tally_of(evidence: Evidence, seed: [SuspectId], extra: SuspectId) -> Tally? {
@@ -79,3 +79,12 @@ test "counts match a plain scan" (seed: u32, line_count: u8) {
 }
 
 test "counts match a plain scan over several pages" { expect_plain_counts(random_log(1, 2000)) }
+
+test "a tracked check's counts match a plain scan" (seed: u32, line_count: u8) {
+  expect_plain_counts(log_with_passes(seed, line_count))
+}
+
+test "a tracked check's counts match a plain scan over several blocks" {
+  set_time_limit(120s)
+  expect_plain_counts(log_with_passes(1, 300) + "r +key =gate +b =gate\n".repeat(4096))
+}

@@ -147,6 +147,44 @@ test "a pass shows in a route, and tracks nothing if its playthrough fails" with
   })
 }
 
+test "a tracked check counts up to the last pass, and leaves out the unreached" with scenarios {
+  log = """
+    r1 @start +mira_dead @chapel !dead_guest =music
+    r2 @start @chapel =dead_guest =music @duel +mira_dead !blood
+    r3 @start @chapel =dead_guest @duel +mira_dead !blood
+    r4 @start @chapel =dead_guest +mira_dead
+    r5 @start +mira_dead @ship
+    r6 =music
+    """
+  with_tool(() => {
+    expect run_command("--top 1", input: log) == report_of("""
+      6 playthroughs, 3 broken, 2 bugs
+
+      blood: 2 failing, 4 passing
+
+        1. visited duel
+           score 1.0000: 2 failing, 0 passing (100% fail, against 0% of the rest)
+           shortest example: r3 (line 3, 3 passages)
+             @start @chapel =dead_guest [@duel] +mira_dead !blood
+
+      dead_guest: 1 failing, 3 passing, 2 never reached it
+
+        1. set mira_dead
+           score 1.0000: 1 failing, 0 passing (100% fail, against 0% of the rest)
+           shortest example: r1 (line 1, 2 passages)
+             @start [+mira_dead] @chapel !dead_guest (and 1 later event)
+      """)
+  })
+}
+
+test "a tracked check's heading gives the unreached, even if there are none" with scenarios {
+  (count, written) = each((0, "0"), (1000, "1,000"))
+  with_tool(() => {
+    expect run_command("", input: "r !door\nr =door\n{"r @a\n".repeat(count)}").stdout.lines()[2]
+      == "door: 1 failing, 1 passing, {written} never reached it"
+  })
+}
+
 test "a pass needs a name" with scenarios {
   with_tool(() => {
     expect run_command("", input: "r1 @start =door\n# a comment\nr2 @start = !door\n")

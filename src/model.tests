@@ -15,14 +15,33 @@ pub fn runs_of(log: Str) -> List<Run> {
   runs
 }
 
-// Whether the run has all of the conditions, before it fails the check if it does.
+fn Run.last_pass(self, check: Str) -> Int? {
+  @words.find_last_where(word => word.starts_with("=") and word[1..] == check[1..])
+}
+
+fn is_tracked(runs: [Run], check: Str) -> Bool {
+  runs.any(run => not run.words.has(check) and run.last_pass(check) is not none)
+}
+
+// Leaves out the runs that never reached a tracked check.
+fn counted_runs(runs: [Run], check: Str) -> List<Run> {
+  is_for_all = not is_tracked(runs, check)
+  runs.filter(run => is_for_all or run.words.has(check) or run.last_pass(check) is not none)
+}
+
+// Whether the run has all of the conditions, before it first fails the check if it does, or else
+// before it last passes it.
 pub fn Run.meets(self, check: Str, conditions: [Str]) -> Bool {
-  counted = @words[..@words.find(check) else @words.size]
+  counted = @words[..@words.find(check) else @last_pass(check) else @words.size]
   conditions.all(condition => counted.has(condition))
 }
 
 // Returns how many of the runs that meet the conditions fail the check, and how many pass it.
 pub fn counts(runs: [Run], check: Str, conditions: [Str]) -> (Int, Int) {
+  counts_among(counted_runs(runs, check), check, conditions)
+}
+
+fn counts_among(runs: [Run], check: Str, conditions: [Str]) -> (Int, Int) {
   var failing = 0, passing = 0
   for run in runs {
     if not run.meets(check, conditions) { continue }
@@ -36,8 +55,8 @@ pub data Row { words: List<Str>, failing: Int, passing: Int, score: Int }
 
 // Finds the score by bisection, with no square root and no division of the counts.
 fn row_for(runs: [Run], check: Str, words: [Str]) -> Row {
-  (all_failing, _) = counts(runs, check, [])
-  (failing, passing) = counts(runs, check, words)
+  (all_failing, _) = counts_among(runs, check, [])
+  (failing, passing) = counts_among(runs, check, words)
   var score = 0
   for bit in reverse 0..14 {
     level = score + (1 << bit)
@@ -70,7 +89,7 @@ fn suspects(runs: [Run], check: Str) -> List<Str> {
   words = Set.of(runs.flat_map(run => run.words)).keys().sorted()
   var kept = List<Str>()
   for word in words {
-    if word.starts_with("!") or counts(runs, check, [word]).0 == 0 { continue }
+    if word[0] is '!' | '=' or counts_among(runs, check, [word]).0 == 0 { continue }
     if not kept.any(
       other => runs.all(run => run.meets(check, [word]) == run.meets(check, [other]))
     ) {
@@ -83,9 +102,10 @@ fn suspects(runs: [Run], check: Str) -> List<Str> {
 
 // Scores every extension of the strongest `width` rows of each size, with no shortcuts. Singles
 // have a second list, of those that count in at most half of the passing runs.
-pub fn ranking(runs: [Run], check: Str, width: Int) -> List<Row> {
+pub fn ranking(all: [Run], check: Str, width: Int) -> List<Row> {
+  runs = counted_runs(all, check)
   words = suspects(runs, check)
-  (failing, passing) = counts(runs, check, [])
+  (failing, passing) = counts_among(runs, check, [])
   var rows = best_first(words.map(word => row_for(runs, check, [word])))
   var strongest = copy rows.first_items(width)
   strongest.extend(rows.filter(row => row.passing <= passing - row.passing).first_items(width))

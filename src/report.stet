@@ -16,7 +16,9 @@ pub fn summary(archive: Archive) -> Text {
 }
 
 pub fn section(archive: Archive, diagnosis: Diagnosis) -> Text {
-  var text = "\n{archive.name(diagnosis.check)}: {tally_text(diagnosis.total)}\n"
+  var text = "\n{archive.name(diagnosis.check)}: {tally_text(diagnosis.total)}"
+  if diagnosis.unreached is some(count) { text.add(", {count.with_commas()} never reached it") }
+  text.add("\n")
   for index, explanation in diagnosis.explanations {
     text.add("\n{"{index + 1}.".pad_start(indent.size - 1)} ")
     text.add(explanation_text(archive, diagnosis, explanation))

@@ -27,18 +27,19 @@ pub fn evidence_for(archive: Archive, check: EventId) -> Evidence {
 
 fn positions_in(bitmaps: Bitmaps, event: EventId) -> List<Size> {
   var positions = List<Size>()
-  bitmaps.each_position(event, position => positions.push(position))
+  bitmaps.each_position(event, none, position => positions.push(position))
   positions
 }
 
 // Tests the condition that the proofs leave open, Evidence.is_consistent.
 pub fn expect_consistent(evidence: Evidence) {
-  failures = positions_in(evidence.passing_side, evidence.check)
+  failures = positions_in(evidence.passing_side.value, evidence.check)
   failure_set = Set.of(failures)
-  expect failures.size == evidence.total.failing
+  expect failures.size == if evidence.is_tracked { 0 } else { evidence.total.failing }
   for event in 0..u32(evidence.passing_side.sizes.size) {
-    positions = Set.of(positions_in(evidence.passing_side, event))
-    expect positions_in(evidence.lead_ups, event).all(index => positions.has(failures[index]))
+    positions = Set.of(positions_in(evidence.passing_side.value, event))
+    expect evidence.is_tracked
+      or positions_in(evidence.lead_ups, event).all(index => positions.has(failures[index]))
     expect positions.difference(failure_set).size <= evidence.total.passing
   }
 }
@@ -64,6 +65,28 @@ pub fn random_log(seed: u32, line_count: Size) -> Text {
     }
 
     log.push('\n')
+  }
+
+  log
+}
+
+// Returns a log in which two checks are reached any number of times. `gate` mostly fails without
+// the key, or with the curse, and `noise` fails at random. A rare flag is seldom set.
+pub fn log_with_passes(seed: u32, line_count: Size) -> Text {
+  var rng = random.new(seed), log = ""
+  words = ["@a", "+b", "@c", "+key", "+key", "+curse", "+a", "gate", "gate", "noise"]
+  for line in 0..line_count {
+    var seen: List<Text> = ["@start"]
+    if rng.below(10) == 0 { seen.push("+rare") }
+    for _ in 0..rng.below(12) {
+      word = words[rng.below(words.size)]
+      is_doomed = word == "gate" and (not seen.has("+key") or seen.has("+curse"))
+      sign = if rng.below(5) < if is_doomed { 3 } else { 1 } { "!" } else { "=" }
+      seen.push(if word[0].is_letter() { "{sign}{word}" } else { copy word })
+      if word == "+b" { seen.push("+with_b") }
+    }
+
+    log.add("r{line} {seen.join(" ")}\n")
   }
 
   log

@@ -3,7 +3,7 @@ import ./archive { Archive }
 import ./events { EventId }
 import ./model { Row }
 import ./rounds { bundle_size }
-import ./samples { archive_of, evidence_for, random_log }
+import ./samples { archive_of, evidence_for, log_with_passes, random_log }
 
 fn rows_for(archive: Archive, bug: EventId, width: Width, top: Width = 9999) -> List<Row> {
   evidence = evidence_for(archive, bug)
@@ -88,6 +88,15 @@ fn expect_plain_ranking(log: Str, width: Width) {
 test "the ranking matches a plain search" (seed: u32, line_count: u8, width: u8) {
   set_time_limit(120s)
   expect_plain_ranking(random_log(seed, line_count % 64), 1 + width % 12)
+}
+
+test "the ranking matches a plain search, for tracked checks" (
+  seed: u32,
+  line_count: u8,
+  width: u8,
+) {
+  set_time_limit(120s)
+  expect_plain_ranking(log_with_passes(seed, line_count % 64), 1 + width % 12)
 }
 
 // With one check, the overlap table has room for only some of these events. Any of them may come

@@ -181,7 +181,7 @@ fn Trials.carry_on(self, take begun: List<Count>, end_block: Size) -> List<Count
       or end_block > @evidence.passing_side.block_count()
   } by {
     scan_grows(
-      @evidence.passing_side,
+      @evidence.passing_side.value,
       @groups[count.group] + [count.event],
       @evidence.check,
       end_block,
@@ -246,7 +246,7 @@ inline fn Trials.limit_for(self, count: Count, lowest: Score) -> Size? {
   (trial, failing) = (@plan.trials[count.label], @failing[count.label])
   proof tally_is_within(@evidence, @plan.conditions(trial), trial.extra)
   proof scan_grows(
-    @evidence.passing_side,
+    @evidence.passing_side.value,
     @groups[count.group] + [count.event],
     @evidence.check,
     @next_block,

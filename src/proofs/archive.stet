@@ -1,6 +1,6 @@
 part of archive
 
-spec fn are_lead_ups(made: [Block], all: Playthroughs, cut: Cut, rows: [Row]) -> Bool {
+spec fn are_lead_up_blocks(made: [Block], all: Playthroughs, cut: Cut, rows: [Row]) -> Bool {
   made.size == rows.size.ceil_div(tile_bits) and every event: EventId {
     every index: Int {
       blocks.has(made, event, index) == leads_up(all, cut, rows, event, index)
@@ -18,9 +18,9 @@ proof fn jobs_join(
   end: Int,
 ) {
   require 0 <= middle <= end <= rows.size, middle % tile_bits == 0
-  require are_lead_ups(first, all, cut, rows[..middle]),
-    are_lead_ups(next, all, cut, rows[middle..end])
-  claim are_lead_ups(first + next, all, cut, rows[..end])
+  require are_lead_up_blocks(first, all, cut, rows[..middle]),
+    are_lead_up_blocks(next, all, cut, rows[middle..end])
+  claim are_lead_up_blocks(first + next, all, cut, rows[..end])
 
   prove every event: EventId {
     every index: Int {

@@ -12,16 +12,7 @@ spec fn stands_for(explanation: Explanation, finding: Finding, evidence: Evidenc
 }
 
 spec fn Scan.has_evidence(self, evidence: Evidence) -> Bool {
-  evidence.check == @check
-    and identical(evidence.passing_side, @archive.bitmaps)
-    and evidence.total == @total
-    and @total.failing == @rows.size
-    and every event: EventId {
-      every index: Int {
-        evidence.lead_ups.has(event, index)
-          == leads_up(@archive.playthroughs, :first(@check), @rows, event, index)
-      }
-    }
+  evidence.check == @check and evidence.total == @total and evidence.is_of(@archive, @rows, @passes)
 }
 
 proof fn bits_count_as_rows(scan: Scan, evidence: Evidence, events: [EventId], end: Int) {

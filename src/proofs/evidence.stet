@@ -23,17 +23,17 @@ spec fn met_in_time(lead_ups: Bitmaps, end: Int, events: [EventId]) -> Int {
 spec fn met_late(evidence: Evidence, failures: [Int], end: Int, events: [EventId]) -> Int {
   require 0 <= end <= failures.size
 
-  met_at_all(evidence.passing_side, failures[..end], events)
+  met_at_all(evidence.passing_side.value, failures[..end], events)
     - met_in_time(evidence.lead_ups, end, events)
 }
 
 spec fn Evidence.failures(self) -> [Int] {
-  positions_of(@passing_side, @check, @passing_side.position_count())
+  positions_of(@passing_side.value, @check, @passing_side.position_count())
 }
 
 proof fn what_is_consistent(evidence: Evidence) {
   require evidence.is_consistent()
-  claim evidence.failures().size == evidence.total.failing
+  claim evidence.failures().size == if evidence.is_tracked { 0 } else { evidence.total.failing }
   claim every index, position in evidence.failures() {
     every event: EventId {
       if evidence.lead_ups.has(event, index) { evidence.passing_side.has(event, position) }
@@ -76,9 +76,9 @@ proof fn only_failures_count(lead_ups: Bitmaps, end: Int, events: [EventId]) {
 }
 
 proof fn single_bounds(evidence: Evidence, event: EventId) {
-  require evidence.is_consistent()
+  require evidence.is_consistent(), not evidence.is_tracked
 
-  (whole, check) = (evidence.passing_side, evidence.check)
+  (whole, check) = (evidence.passing_side.value, evidence.check)
   with_check = whole.scan_all([event], none) - whole.scan_all([event], check)
   claim with_check == whole.scan_all([event, check], none)
   claim evidence.lead_ups.scan_all([event], none) <= with_check <= evidence.total.failing
@@ -112,7 +112,7 @@ proof fn late_is_met_late(evidence: Evidence, events: [EventId]) {
     == met_late(evidence, evidence.failures(), evidence.total.failing, events)
 
   passing_or_failing(
-    evidence.passing_side,
+    evidence.passing_side.value,
     evidence.check,
     events,
     evidence.passing_side.position_count(),
@@ -121,7 +121,7 @@ proof fn late_is_met_late(evidence: Evidence, events: [EventId]) {
 }
 
 proof fn pair_bound(evidence: Evidence, a: EventId, b: EventId) {
-  require evidence.is_consistent()
+  require evidence.is_consistent(), not evidence.is_tracked
   claim evidence.late([a, b]) <= evidence.late([a]) + evidence.late([b])
 
   // Each of the three is a count over the failures, where they can be compared one at a time.
@@ -141,7 +141,7 @@ pub proof fn tally_is_within(evidence: Evidence, conditions: [Int], one: Int) {
 
   (events, event) = (evidence.events_of(conditions), evidence.events_of([one])[0])
   prove evidence.events_of([one]) == [event] and events.has(event)
-  bitmaps.scan_is_within(evidence.passing_side, events, event, evidence.check)
+  bitmaps.scan_is_within(evidence.passing_side.value, events, event, evidence.check)
   only_failures_count(evidence.lead_ups, evidence.total.failing, [event])
   if evidence.is_consistent() { what_is_consistent(evidence) }
 }
@@ -162,7 +162,7 @@ pub proof fn same_tallies(evidence: Evidence, a: [Int], b: [Int]) {
   (first, second) = (evidence.events_of(a), evidence.events_of(b))
   prove every event in first { second.has(event) }
   bitmaps.same_scans(evidence.lead_ups, first, second, none)
-  bitmaps.same_scans(evidence.passing_side, first, second, evidence.check)
+  bitmaps.same_scans(evidence.passing_side.value, first, second, evidence.check)
 }
 
 pub proof fn failing_is_scan(evidence: Evidence, events: [EventId]) {
