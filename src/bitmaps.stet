@@ -1,9 +1,10 @@
 // A set of playthroughs for each event, with a bit for each playthrough.
-part counts, proofs/bitmaps, proofs/counts
+part counts, opposites, proofs/bitmaps, proofs/counts
 
+import parallel
 import ./counting
-import ./blocks { Block, Place, Shelf }
-import ./events { EventId }
+import ./blocks { Block, Owner, Place, Shelf }
+import ./events { EventId, Opposites }
 import ./tiles { Tile, Transposed, empty_tile, tile_bits, tile_words }
 import ./worklist { Count, Worklist }
 

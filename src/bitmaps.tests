@@ -1,5 +1,5 @@
 import random
-import ./blocks { Owner, fewest_unpacked }
+import ./blocks { fewest_unpacked }
 
 const block_count = 4
 
@@ -109,4 +109,28 @@ test "empty tiles take no room, and equal ones are kept once" {
   bitmaps = bitmaps_of([[0, 4095, 16_383], [0, 4095]])
   expect bitmaps.pieces.size == 3
   expect bitmaps.shelves.map(shelf => shelf.spots.size) == [2, 0, 0, 1]
+}
+
+test "an opposite has just the positions that its event lacks, up to the size" (seed: u32) {
+  var rng = random.new(seed)
+  size = (block_count - 1) * tile_bits + [1, 63, 64, 65, tile_bits - 1, tile_bits][rng.below(6)]
+  everyone = List.filled_by(size, position => position)
+  [late, early] = List.filled_by(2, _ => random_positions(edit rng).filter(at => at < size))
+    else panic("there are two")
+
+  made = bitmaps_of([late, [], [], [], [], []]).with_opposites(
+    Opposites { lacked: [none, none, none, 0, 1, 2] },
+    bitmaps_of([early, everyone, [], [], [], []]),
+    size,
+  )
+
+  lacking = Set.of(everyone).difference(Set.of(early)).keys().sorted()
+  for event, expected in [late, [], [], lacking, [], everyone] {
+    var visited = List<Int>()
+    made.each_position(u32(event), none, position => visited.push(position))
+    expect visited == expected
+  }
+
+  // Twins wouldn't be merged if one of them had an empty tile.
+  expect made.are_equal(1, 4)
 }

@@ -12,6 +12,11 @@ pub fn Kind.of_sign(sign: u8) -> Kind? { Kind.all.first_where(kind => kind.sign 
 // An event's position in a Vocabulary.
 pub type EventId = u32
 
+// Some ids stand for the lack of an event, as `~ring` does for `+ring`, which is its opposite.
+pub data Opposites { lacked: List<EventId?> = [] }
+
+pub inline fn Opposites.of(self, event: EventId) -> EventId? { @lacked.get(event) else none }
+
 // Gives each distinct word of a log a number, in the order that they were first seen.
 //
 // A word is looked up whenever no lane guesses it, so the table is made for short words. It hashes

@@ -30,6 +30,19 @@ pub spec fn common(a: Tile, b: Tile) -> Int {
   range_list(0, tile_bits).count(offset => has(a, offset) and has(b, offset))
 }
 
+// Returns a tile that has just the offsets below `end`.
+pub inline fn with_first(end: Size) -> Tile {
+  claim every offset in 0..tile_bits { has(result, offset) == (offset < end) }
+
+  var tile = empty_tile
+  for k in 0..tile_words {
+    bits = (end - 64 * k).clamp(0, 64)
+    tile[k] = if bits == 64 { u64.max_value() } else { (u64(1) << bits) - 1 }
+  }
+
+  tile
+}
+
 pub inline fn count(tile: Tile) -> Size {
   claim result == size(tile)
 
