@@ -4,20 +4,21 @@ part proofs/archive
 import parallel
 import ./bitmaps { Bitmaps }
 import ./blocks { Block }
-import ./events { EventId, Kind, Vocabulary }
+import ./events { EventId, Kind, Opposites, Vocabulary, add_unset_flags }
 import ./overlaps { Overlaps }
 import ./playthroughs { Batch, Book, Playthroughs, Row }
 import ./shard { Shard }
 import ./tiles { tile_bits }
 import ./tiling { Tiler, stop_for }
-import ./timeline { Cut, comes_before }
+import ./timeline { Cut, comes_before, meets }
 
 // A core takes this many playthroughs at a time.
 const job_size = 16 * tile_bits
 
 // An event's bitmap has the playthroughs in which it happened, at any point. `bugs` has the checks
 // that failed, with the commonest first, and ties in order of name. `pass_of` has the pass of each
-// check that has one, by its name.
+// check that has one, by its name. Only a log that has passes gets unset flags, whose bitmaps here
+// are empty.
 pub type Archive {
   vocabulary: Vocabulary,
   pub readonly playthroughs: Playthroughs,
@@ -25,6 +26,7 @@ pub type Archive {
   pub readonly overlaps: Overlaps,
   pub readonly bugs: List<EventId>,
   pass_of: Map<List<u8>, EventId>,
+  opposites: Opposites,
 }
   claim @overlaps.agree_with(@bitmaps.value)
 
@@ -38,24 +40,34 @@ pub fn Archive.new(take shards: List<Shard>, take batches: List<Batch>) -> Archi
     blocks.append(more)
   }
 
-  (playthroughs, bitmaps) = parallel.both_complete(
-    () => Playthroughs.new(books.take(), batches.take()),
-    () => Bitmaps.of(blocks.take(), vocabulary.size()),
-  )
-
   var bugs = List<EventId>(), others = List<EventId>(), pass_of = Map<List<u8>, EventId>()
   for event in 0..u32(vocabulary.size()) {
     match vocabulary.kind(event) {
       :passage | :flag => others.push(event)
       :failed_check => bugs.push(event)
       :passed_check => pass_of.put(vocabulary.word(event)[1..], event)
+      :unset_flag => panic("the parser refuses an unset flag")
     }
   }
+
+  opposites = if pass_of.is_empty() { Opposites {} } else { add_unset_flags(edit vocabulary) }
+  (playthroughs, bitmaps) = parallel.both_complete(
+    () => Playthroughs.new(books.take(), batches.take()),
+    () => Bitmaps.of(blocks.take(), vocabulary.size()),
+  )
 
   bugs.sort_by(check => (-bitmaps.sizes[check], vocabulary.word(check)))
   others.sort_by_int(event => -bitmaps.sizes[event])
   overlaps = Overlaps.new(bitmaps, others, bugs)
-  Archive { vocabulary, playthroughs, bitmaps: Frozen.of(bitmaps), overlaps, bugs, pass_of }
+  Archive {
+    vocabulary,
+    playthroughs,
+    bitmaps: Frozen.of(bitmaps),
+    overlaps,
+    bugs,
+    pass_of,
+    opposites,
+  }
 }
 
 pub fn Archive.event_count(self) -> Size { @vocabulary.size() }
@@ -83,6 +95,11 @@ pub fn Archive.passes(self, check: EventId) -> Passes? {
   if rows.is_empty() { none } else { Passes { event, rows } }
 }
 
+// Only a tracked check has unset flags.
+pub fn Archive.opposites_for(self, passes: Passes?) -> Opposites {
+  if passes is none { Opposites {} } else { @opposites }
+}
+
 fn Archive.rows_with(self, check: EventId, excluded: EventId?) -> List<Row> {
   var rows = List<Row>(), row = Row { batch: 0, index: 0 }
   rows.reserve_exact(@bitmaps.sizes[check])
@@ -94,10 +111,45 @@ fn Archive.rows_with(self, check: EventId, excluded: EventId?) -> List<Row> {
   rows
 }
 
-// Returns bitmaps of what came before the cut, in which bit i is for rows[i]. Every failing count
-// comes from these, so they decide what can be blamed.
-pub fn Archive.lead_ups(self, cut: Cut, rows: [Row]) -> Bitmaps {
-  claim @are_lead_ups(result, cut, rows)
+// Returns bitmaps of the conditions that the rows meet, in which bit i is for rows[i]. Every
+// failing count comes from these, so they decide what can be blamed.
+pub fn Archive.conditions_met(self, cut: Cut, opposites: Opposites, rows: [Row]) -> Bitmaps {
+  require opposites.lacked.size <= @event_count()
+
+  claim @are_conditions_met(result, cut, opposites, rows)
+
+  before = @lead_ups(cut, rows)
+  if opposites.lacked.is_empty() { return before }
+  match cut {
+    :first(_) => before.with_opposites(opposites, before, rows.size)
+    :last(check) => before.with_opposites(opposites, @lead_ups(:first(check), rows), rows.size)
+  }
+}
+
+pub spec fn Archive.are_conditions_met(
+  self,
+  made: Bitmaps,
+  cut: Cut,
+  opposites: Opposites,
+  rows: [Row],
+) -> Bool {
+  every condition: EventId {
+    every index: Int {
+      made.has(condition, index)
+        == (rows.get(index) is some(row)
+          and meets(@playthroughs.recorded(row), cut, opposites, condition))
+    }
+  }
+}
+
+// Returns bitmaps of what came before the cut, in which bit i is for rows[i].
+fn Archive.lead_ups(self, cut: Cut, rows: [Row]) -> Bitmaps {
+  claim result.sizes.size == @event_count()
+  claim every event: EventId {
+    every index: Int {
+      result.has(event, index) == leads_up(@playthroughs, cut, rows, event, index)
+    }
+  }
 
   // An event that has a bit happened when the check had yet to come, or was to come again.
   claim every index, row in rows {
@@ -139,16 +191,8 @@ pub fn Archive.lead_ups(self, cut: Cut, rows: [Row]) -> Bitmaps {
   Bitmaps.of(all, @event_count())
 }
 
-pub spec fn Archive.are_lead_ups(self, made: Bitmaps, cut: Cut, rows: [Row]) -> Bool {
-  every event: EventId {
-    every index: Int {
-      made.has(event, index) == leads_up(@playthroughs, cut, rows, event, index)
-    }
-  }
-}
-
 // Whether rows[index] has the event before the cut.
-pub spec fn leads_up(all: Playthroughs, cut: Cut, rows: [Row], event: EventId, index: Int) -> Bool {
+spec fn leads_up(all: Playthroughs, cut: Cut, rows: [Row], event: EventId, index: Int) -> Bool {
   rows.get(index) is some(row) and comes_before(all.recorded(row), cut, event)
 }
 

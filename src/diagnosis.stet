@@ -3,14 +3,14 @@ part proofs/diagnosis
 
 import ./archive { Archive, Passes }
 import ./bitmaps
-import ./events { EventId }
+import ./events { EventId, Opposites }
 import ./evidence { Evidence, failing_is_scan }
 import ./findings { Finding, Width }
 import ./playthroughs { Playthrough, Row }
 import ./rounds
 import ./scoring { Score, Tally }
 import ./search
-import ./timeline { Candidates, beats, comes_before, shows }
+import ./timeline { Candidates, Cut, beats, comes_before, meets, shows }
 
 pub data Condition { event: EventId, twins: List<EventId> }
 
@@ -36,21 +36,29 @@ spec fn Explanation.events(self) -> [EventId] { @conditions.map(condition => con
 // One bug's playthroughs, to go through one at a time.
 spec data Scan { archive: Archive, check: EventId, rows: List<Row>, passes: Passes?, total: Tally }
 
-// A failing one counts if what was recorded of it has all of the events before the first failure.
+spec fn Scan.opposites(self) -> Opposites { @archive.opposites_for(@passes) }
+
+spec fn Scan.count(self, rows: [Row], cut: Cut, events: [EventId]) -> Int {
+  claim 0 <= result <= rows.size
+
+  rows.count(row => {
+    recorded = @archive.playthroughs.recorded(row)
+    every event in events { meets(recorded, cut, @opposites(), event) }
+  })
+}
+
+// A failing one counts if what was recorded of it meets all of the conditions at the first failure.
 spec fn Scan.failing(self, events: [EventId]) -> Int {
   claim 0 <= result <= @rows.size
 
-  @rows.count(row => shows(@archive.playthroughs.recorded(row), @check, events))
+  @count(@rows, :first(@check), events)
 }
 
-// A passing one counts if it has them before its last pass. If the check isn't tracked, it counts
+// A passing one counts if it meets them by its last pass. If the check isn't tracked, it counts
 // if it has all of their bits.
 spec fn Scan.passing(self, events: [EventId]) -> Int {
   passes = @passes else return @archive.bitmaps.scan_all(events, @check)
-  passes.rows.count(row => {
-    recorded = @archive.playthroughs.recorded(row)
-    events.all(event => comes_before(recorded, :last(passes.event), event))
-  })
+  @count(passes.rows, :last(passes.event), events)
 }
 
 spec fn Scan.has_totals(self) -> Bool {
@@ -75,13 +83,28 @@ spec fn Scan.bears_out(self, explanation: Explanation) -> Bool {
   explanation.tally.failing == @failing(events)
     and explanation.tally.passing == @passing(events)
     and explanation.score == @score(events)
-    // Rule 2: all that it blames came before some playthrough's first failure.
     and (every condition in explanation.conditions {
-      every blamed in [condition.event] + condition.twins { @failing([blamed]) > 0 }
+      every blamed in [condition.event] + condition.twins {
+        @is_fair_to_blame(blamed, explanation.example)
+      }
     })
     // Rule 3: leaving out any extra condition gives a lower score.
     and (events.size == 1
       or every at in 0..events.size { @score(events.without(at)) < explanation.score })
+}
+
+spec fn Scan.is_fair_to_blame(self, blamed: EventId, example: Playthrough) -> Bool {
+  // Rule 2: it held at some playthrough's first failure.
+  @failing([blamed]) > 0
+    // Rule 10: if it's an unset flag, a passing playthrough had set it in time and the example
+    // hadn't.
+    and if @opposites().of(blamed) is some(flag) {
+      not comes_before(example.events, :first(@check), flag)
+        and @passes is some(passes)
+        and any row in passes.rows {
+          comes_before(@archive.playthroughs.recorded(row), :first(passes.event), flag)
+        }
+    }
 }
 
 // Rules 4 and 5: it's one of the rows and shows the events, and no other that does so is shorter,
@@ -91,12 +114,13 @@ spec fn is_best_example(
   archive: Archive,
   rows: [Row],
   check: EventId,
+  opposites: Opposites,
   events: [EventId],
 ) -> Bool {
   all = archive.playthroughs
-  shows(example.events, check, events) and any row in rows {
+  shows(example.events, check, opposites, events) and any row in rows {
     example.is_from(all, row) and every other in rows {
-      if shows(all.recorded(other), check, events) { not beats(all, other, row) }
+      if shows(all.recorded(other), check, opposites, events) { not beats(all, other, row) }
     }
   }
 }
@@ -104,6 +128,7 @@ spec fn is_best_example(
 pub fn diagnose(archive: Archive, check: EventId, top: Width, width: Width) -> Diagnosis {
   spec rows = archive.failing(check)
   spec passes = archive.passes(check)
+  spec opposites = archive.opposites_for(passes)
   claim Scan { archive, check, rows, passes, total: result.total }.has_totals()
   claim match passes {
     some(found) => result.unreached == archive.playthroughs.size - rows.size - found.rows.size
@@ -111,12 +136,12 @@ pub fn diagnose(archive: Archive, check: EventId, top: Width, width: Width) -> D
   }
 
   claim every explanation in result.explanations {
-    is_best_example(explanation.example, archive, rows, check, explanation.events())
+    is_best_example(explanation.example, archive, rows, check, opposites, explanation.events())
   }
 
   claim match result.shortest {
-    some(example) =>
-      result.explanations.is_empty() and is_best_example(example, archive, rows, check, [])
+    some(example) => result.explanations.is_empty()
+      and is_best_example(example, archive, rows, check, opposites, [])
     none => not result.explanations.is_empty()
   }
 
@@ -145,7 +170,12 @@ pub fn diagnose(archive: Archive, check: EventId, top: Width, width: Width) -> D
     sound_finding_is_borne_out(scan, evidence, found[at], explanation)
   }
 
-  shortest = if explanations.is_empty() { example_of(archive, candidates, check, []) } else { none }
+  shortest = if explanations.is_empty() {
+    example_of(archive, evidence, candidates, [])
+  } else {
+    none
+  }
+
   total = evidence.total
   unreached: Size? = if evidence.is_tracked {
     archive.playthroughs.size - total.failing - total.passing
@@ -164,27 +194,35 @@ fn explain(
 ) -> Explanation {
   proved require candidates.are_from(archive.playthroughs)
   claim stands_for(result, finding, evidence)
-  claim is_best_example(result.example, archive, candidates.rows, evidence.check, result.events())
+  claim is_best_example(
+    result.example,
+    archive,
+    candidates.rows,
+    evidence.check,
+    evidence.opposites,
+    result.events(),
+  )
 
   conditions = finding.conditions.map(id => {
     Condition { event: evidence.suspects[id].event, twins: evidence.suspects[id].twins }
   })
 
-  example =
-    example_of(archive, candidates, evidence.check, conditions.map(condition => condition.event))
+  example = example_of(archive, evidence, candidates, conditions.map(condition => condition.event))
   Explanation { conditions, tally: finding.tally, score: finding.score, example }
 }
 
 fn example_of(
   archive: Archive,
+  evidence: Evidence,
   candidates: Candidates,
-  check: EventId,
   conditions: [EventId],
 ) -> Playthrough {
   proved require candidates.are_from(archive.playthroughs)
-  claim is_best_example(result, archive, candidates.rows, check, conditions)
+  claim is_best_example(
+    result, archive, candidates.rows, evidence.check, evidence.opposites, conditions,
+  )
 
-  row = candidates.shortest_example(check, conditions)
+  row = candidates.shortest_example(evidence.check, evidence.opposites, conditions)
     else panic("the bitmaps counted a failing playthrough that meets these conditions")
   archive.playthroughs.get(row)
 }

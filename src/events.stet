@@ -1,10 +1,12 @@
 // The things that can happen in a playthrough, and the numbers that stand for them.
 
-pub table Kind | sign: u8 | verb: Str | is_check: Bool {
-  passage      | '@'      | "visited" | false
-  flag         | '+'      | "set"     | false
-  failed_check | '!'      | "failed"  | true
-  passed_check | '='      | "passed"  | true
+// An unset flag is a condition that the report can name, and is never in a log.
+pub table Kind | sign: u8 | verb: Str     | is_check: Bool {
+  passage      | '@'      | "visited"     | false
+  flag         | '+'      | "set"         | false
+  failed_check | '!'      | "failed"      | true
+  passed_check | '='      | "passed"      | true
+  unset_flag   | '~'      | "did not set" | false
 }
 
 pub fn Kind.of_sign(sign: u8) -> Kind? { Kind.all.first_where(kind => kind.sign == sign) }
@@ -16,6 +18,19 @@ pub type EventId = u32
 pub data Opposites { lacked: List<EventId?> = [] }
 
 pub inline fn Opposites.of(self, event: EventId) -> EventId? { @lacked.get(event) else none }
+
+// Adds a word for the lack of each of the vocabulary's flags.
+pub fn add_unset_flags(edit vocabulary: Vocabulary) -> Opposites {
+  var lacked = List<EventId?>.filled(vocabulary.size(), none)
+  for event in 0..u32(lacked.size) {
+    if vocabulary.kind(event) is not :flag { continue }
+    unset = vocabulary.add(concat([[Kind.unset_flag.sign], vocabulary.word(event)[1..]]))
+    lacked.grow_to(vocabulary.size(), none)
+    lacked[unset] = event
+  }
+
+  Opposites { lacked }
+}
 
 // Gives each distinct word of a log a number, in the order that they were first seen.
 //

@@ -8,13 +8,13 @@ part proofs/evidence
 
 import ./archive { Archive, Passes }
 import ./bitmaps { Bitmaps, Group }
-import ./events { EventId }
+import ./events { EventId, Opposites }
 import ./overlaps { Overlaps }
 import ./playthroughs { Row }
 import ./scoring { Score, Tally }
 
-// A passage or a flag that came before the failure at least once. Its twins count in exactly the
-// same playthroughs, as the passages of a scene with no choices do, so no score could tell them
+// A passage, a flag or an unset flag that some failing playthrough meets. Its twins count in just
+// the same playthroughs, as the passages of a scene with no choices do, so no score could tell them
 // apart. Kept separately, they'd fill the search and the report with copies of one explanation.
 //
 // Of the `size` playthroughs that have it, `failing` have it before the failure, and from
@@ -32,13 +32,15 @@ pub type Suspect {
 // A suspect's position in Evidence.suspects.
 pub type SuspectId = Size
 
-// The suspects are in order of their words, so flags come before passages.
+// The suspects are in order of their words, so set flags come first, then passages, and then
+// unset flags.
 pub type Evidence {
   pub readonly check: EventId,
   pub readonly is_tracked: Bool,
   pub readonly passing_side: Frozen<Bitmaps>,
   overlaps: read Overlaps,
   pub readonly lead_ups: Bitmaps,
+  pub readonly opposites: Opposites,
   pub readonly total: Tally,
   pub readonly suspects: List<Suspect> = [],
 }
@@ -53,7 +55,14 @@ spec fn Evidence.bears_out(self, suspect: Suspect) -> Bool {
     and suspect.failing == @lead_ups.scan_all([suspect.event], none)
     and suspect.failing > 0
     and (not @is_consistent() or suspect.fewest_late <= late <= suspect.most_late)
-    and every twin in suspect.twins { @are_twins(suspect.event, twin) }
+    and @can_blame(suspect.event)
+    and every twin in suspect.twins { @are_twins(suspect.event, twin) and @can_blame(twin) }
+}
+
+// Some failing playthrough meets it. If it's an unset flag, some passing one doesn't.
+pub spec fn Evidence.can_blame(self, event: EventId) -> Bool {
+  @lead_ups.scan_all([event], none) > 0
+    and (@opposites.of(event) is none or @passing_side.scan_all([event], none) < @total.passing)
 }
 
 // They count in the same failing playthroughs, and in the same passing ones.
@@ -173,11 +182,12 @@ pub inline fn Evidence.passing_limit(self, failing: scoring.Count, needed: Int) 
 // Each side has just the bits of its playthroughs.
 pub spec fn Evidence.is_of(self, archive: Archive, failing: [Row], passes: Passes?) -> Bool {
   @total.failing == failing.size
-    and archive.are_lead_ups(@lead_ups, :first(@check), failing)
+    and @opposites == archive.opposites_for(passes)
+    and archive.are_conditions_met(@lead_ups, :first(@check), @opposites, failing)
     and @is_tracked == (passes is not none)
     and match passes {
       some(Passes { event, rows }) => @total.passing == rows.size
-        and archive.are_lead_ups(@passing_side.value, :last(event), rows)
+        and archive.are_conditions_met(@passing_side.value, :last(event), @opposites, rows)
       none => @total.passing == archive.playthroughs.size - failing.size
         and identical(@passing_side.value, archive.bitmaps.value)
     }
@@ -186,51 +196,60 @@ pub spec fn Evidence.is_of(self, archive: Archive, failing: [Row], passes: Passe
 pub fn Evidence.gather(archive: Archive, check: EventId, failing: [Row]) -> Evidence {
   claim result.check == check and result.is_of(archive, failing, archive.passes(check))
 
-  // Every passage or flag that came before a failure is a suspect, or the twin of one.
-  claim every event, size in result.lead_ups.sizes {
-    if size > 0 and not archive.kind(u32.wrap(event)).is_check { is_among(result.suspects, event) }
-  }
-
-  before = archive.lead_ups(:first(check), failing)
-  passes = archive.passes(check)
-  passing = passes?.rows.size else (archive.playthroughs.size - failing.size)
-  passing_side = match passes {
-    some(Passes { event, rows }) => Frozen.of(archive.lead_ups(:last(event), rows))
-    none => archive.bitmaps
-  }
-
-  var events = List<EventId>()
-  for event, size in before.sizes {
-    invariant every done in 0..event {
-      if before.sizes[done] > 0 and not archive.kind(u32.wrap(done)).is_check {
-        any each in events { each == done }
-      }
+  // Every condition that can be blamed is a suspect, or the twin of one.
+  claim every event in 0..result.lead_ups.sizes.size {
+    if not archive.kind(u32.wrap(event)).is_check and result.can_blame(u32.wrap(event)) {
+      is_among(result.suspects, event)
     }
-
-    if size > 0 and not archive.kind(u32(event)).is_check { events.push(u32(event)) }
   }
 
-  events.sort_by(event => archive.word_bytes(event))
+  passes = archive.passes(check)
+  opposites = archive.opposites_for(passes)
+  (passing, passing_side) = match passes {
+    some(Passes { event, rows }) =>
+      (rows.size, Frozen.of(archive.conditions_met(:last(event), opposites, rows)))
+    none => (archive.playthroughs.size - failing.size, archive.bitmaps)
+  }
 
   var evidence = Evidence {
     check,
     is_tracked: passes is not none,
     passing_side,
     overlaps: archive.overlaps,
-    lead_ups: before,
+    lead_ups: archive.conditions_met(:first(check), opposites, failing),
+    opposites,
     total: Tally { failing: failing.size, passing },
   }
 
+  var events = List<EventId>()
+  for event in 0..evidence.lead_ups.sizes.size {
+    invariant every done in 0..event {
+      if not archive.kind(u32.wrap(done)).is_check and evidence.can_blame(u32.wrap(done)) {
+        any each in events { each == done }
+      }
+    }
+
+    if evidence.is_suspect(u32(event)) and not archive.kind(u32(event)).is_check {
+      events.push(u32(event))
+    }
+  }
+
+  events.sort_by(event => archive.word_bytes(event))
   evidence.suspects = evidence.merge_twins(events)
   evidence
 }
 
+inline fn Evidence.is_suspect(self, event: EventId) -> Bool {
+  claim result == @can_blame(event)
+
+  proof bitmaps.size_is_scan(@lead_ups, event)
+  if @lead_ups.sizes[event] == 0 { return false }
+  @opposites.of(event) is none or @passing_side.sizes[event] < @total.passing
+}
+
 // Keeps the first of each set of twins. Only events that look alike have their bitmaps compared.
 fn Evidence.merge_twins(self, events: [EventId]) -> List<Suspect> {
-  proved require every event in events {
-    event < @lead_ups.sizes.size and @lead_ups.sizes[event] > 0
-  }
-
+  proved require every event in events { @can_blame(event) }
   claim every suspect in result { @bears_out(suspect) }
   claim every event in events { is_among(result, event) }
 
@@ -270,7 +289,7 @@ fn Evidence.count_alike(self, a: EventId, b: EventId) -> Bool {
 }
 
 fn Evidence.suspect_of(self, event: EventId) -> Suspect {
-  proved require event < @lead_ups.sizes.size and @lead_ups.sizes[event] > 0
+  proved require @can_blame(event)
   claim @bears_out(result)
 
   (size, failing) = (@passing_side.sizes[event], @lead_ups.sizes[event])

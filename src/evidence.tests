@@ -37,6 +37,19 @@ test "twins are merged under a flag if there's one, whatever follows the failure
   expect suspect.twins.map(twin => archive.word(twin)) == ["@a", "@b"]
 }
 
+test "a flag is unset unless it came before the first failure, or the first pass" {
+  log = "r1 !bug +x\nr2 +x !bug\nr3 +x =bug\nr4 =bug +x =bug\nr5 =bug +x\nr6 =bug\nr7 +x"
+  expect suspects_in(log) == ["+x 1 2", "~x 1 3"]
+}
+
+test "an unset flag is only a suspect if a passing playthrough had set it in time" {
+  expect suspects_in("r1 !bug\nr2 +x !bug\nr3 =bug +x\nr4 +x @a") == ["+x 1 0"]
+}
+
+test "a check that isn't tracked has no unset flags, though another one is" {
+  expect suspects_in("r1 @a =bug !bug\nr2 !bug !other\nr3 +x =other") == ["@a 1 0"]
+}
+
 test "equal counts from different playthroughs don't make twins" {
   expect suspects_in("r1 @a @b !bug\nr2 @a\nr3 @b") == ["@a 1 1", "@b 1 1"]
   expect suspects_in("r1 @a @b !bug\nr2 @a !bug\nr3 @b !bug") == ["@a 2 0", "@b 2 0"]
@@ -58,7 +71,7 @@ fn expect_plain_counts(log: Str) {
     evidence = evidence_for(archive, bug)
     expect_consistent(evidence)
     check = archive.word(bug)
-    words = evidence.suspects.map(suspect => archive.word(suspect.event))
+    words = evidence.suspects.map(suspect => copy archive.word(suspect.event))
     expect (evidence.total.failing, evidence.total.passing) == model.counts(runs, check, [])
     for id, suspect in evidence.suspects {
       tally = tally_of(evidence, [], id) else panic("a suspect has failed")

@@ -185,6 +185,104 @@ test "a tracked check's heading gives the unreached, even if there are none" wit
   })
 }
 
+test "a skipped step is blamed, though it's taken after the failure" with scenarios {
+  log = """
+    r1 @start @market +ring @chapel =no_ring @epilogue +happy
+    r2 @start @market @chapel !no_ring @jeweller +ring
+    r3 @start @attic +ring @chapel =no_ring @epilogue +happy
+    r4 @start @attic @garden @chapel !no_ring @tavern
+    r5 @start @cliff
+    r6 @start @market @ship
+    """
+  with_tool(() => {
+    expect run_command("", input: log) == report_of("""
+      6 playthroughs, 2 broken, 1 bug
+
+      no_ring: 2 failing, 2 passing, 2 never reached it
+
+        1. did not set ring
+           score 1.0000: 2 failing, 0 passing (100% fail, against 0% of the rest)
+           shortest example: r2 (line 2, 4 passages)
+             @start @market @chapel [~ring] !no_ring (and 2 later events)
+
+        2. visited garden
+           score 0.7071: 1 failing, 0 passing (100% fail, against 33.3% of the rest)
+           shortest example: r4 (line 4, 5 passages)
+             @start @attic [@garden] @chapel !no_ring (and 1 later event)
+      """)
+  })
+}
+
+test "with several passes, a playthrough may meet both a flag and its lack" with scenarios {
+  log = """
+    r1 @hub =gate +curse +pass @hub =gate +late
+    r2 @hub +pass =gate +curse
+    r3 @hub +pass +charm =gate @hub =gate
+    r4 @hub =gate +curse @hub !gate +pass @hub =gate
+    r5 @hub +curse +late !gate
+    """
+  with_tool(() => {
+    expect run_command("--top 5", input: log) == report_of("""
+      5 playthroughs, 2 broken, 1 bug
+
+      gate: 2 failing, 3 passing, 0 never reached it
+
+        1. set curse
+           score 0.8164: 2 failing, 1 passing (66.7% fail, against 0% of the rest)
+           +curse always comes with these, which are just as suspect:
+             ~pass
+           shortest example: r5 (line 5, 1 passage)
+             @hub [+curse] +late !gate
+
+        2. did not set charm
+           score 0.7071: 2 failing, 2 passing (50.0% fail, against 0% of the rest)
+           shortest example: r5 (line 5, 1 passage)
+             @hub +curse +late [~charm] !gate
+
+        3. set late
+           score 0.7071: 1 failing, 0 passing (100% fail, against 25.0% of the rest)
+           shortest example: r5 (line 5, 1 passage)
+             @hub +curse [+late] !gate
+      """)
+  })
+}
+
+test "unset flags come last, and only name a suspect if nothing else does" with scenarios {
+  log = """
+    r1 @start +rope @well =fall
+    r2 @start +torch +lit @well =fall
+    r3 @start @shed @yard @well !fall +rope
+    r4 @start @shed +rope @yard @well =fall
+    r5 @start @well !fall
+    r6 @start +rope +torch +lit @well =fall
+    a1 @inn +paid =bill
+    a2 @inn @window !bill
+    """
+  with_tool(() => {
+    expect run_command("--top 1", input: log) == report_of("""
+      8 playthroughs, 3 broken, 2 bugs
+
+      fall: 2 failing, 4 passing, 2 never reached it
+
+        1. did not set lit and did not set rope
+           score 1.0000: 2 failing, 0 passing (100% fail, against 0% of the rest)
+           ~lit always comes with these, which are just as suspect:
+             ~torch
+           shortest example: r5 (line 5, 2 passages)
+             @start @well [~lit] [~rope] !fall
+
+      bill: 1 failing, 1 passing, 6 never reached it
+
+        1. visited window
+           score 1.0000: 1 failing, 0 passing (100% fail, against 0% of the rest)
+           @window always comes with these, which are just as suspect:
+             ~paid
+           shortest example: a2 (line 8, 2 passages)
+             @inn [@window] !bill
+      """)
+  })
+}
+
 test "a pass needs a name" with scenarios {
   with_tool(() => {
     expect run_command("", input: "r1 @start =door\n# a comment\nr2 @start = !door\n")

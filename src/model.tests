@@ -30,18 +30,23 @@ fn counted_runs(runs: [Run], check: Str) -> List<Run> {
 }
 
 // Whether the run has all of the conditions, before it first fails the check if it does, or else
-// before it last passes it.
-pub fn Run.meets(self, check: Str, conditions: [Str]) -> Bool {
+// before it last passes it. `~name` needs the flag not to come before the first failure, or else
+// the first pass.
+pub fn Run.meets(self, check: Str, conditions: [Text]) -> Bool {
   counted = @words[..@words.find(check) else @last_pass(check) else @words.size]
-  conditions.all(condition => counted.has(condition))
+  conditions.all(condition => {
+    name = condition.strip_prefix("~") else return counted.has(condition)
+    deadline = @words.find(check) else @words.find("={check[1..]}") else panic("it was reached")
+    not @words[..deadline].has("+{name}")
+  })
 }
 
 // Returns how many of the runs that meet the conditions fail the check, and how many pass it.
-pub fn counts(runs: [Run], check: Str, conditions: [Str]) -> (Int, Int) {
+pub fn counts(runs: [Run], check: Str, conditions: [Text]) -> (Int, Int) {
   counts_among(counted_runs(runs, check), check, conditions)
 }
 
-fn counts_among(runs: [Run], check: Str, conditions: [Str]) -> (Int, Int) {
+fn counts_among(runs: [Run], check: Str, conditions: [Text]) -> (Int, Int) {
   var failing = 0, passing = 0
   for run in runs {
     if not run.meets(check, conditions) { continue }
@@ -51,10 +56,10 @@ fn counts_among(runs: [Run], check: Str, conditions: [Str]) -> (Int, Int) {
   (failing, passing)
 }
 
-pub data Row { words: List<Str>, failing: Int, passing: Int, score: Int }
+pub data Row { words: List<Text>, failing: Int, passing: Int, score: Int }
 
 // Finds the score by bisection, with no square root and no division of the counts.
-fn row_for(runs: [Run], check: Str, words: [Str]) -> Row {
+fn row_for(runs: [Run], check: Str, words: [Text]) -> Row {
   (all_failing, _) = counts_among(runs, check, [])
   (failing, passing) = counts_among(runs, check, words)
   var score = 0
@@ -85,9 +90,17 @@ fn beats_its_parts(runs: [Run], check: Str, row: Row) -> Bool {
 }
 
 // Of the words that count in the same runs, only the first is kept.
-fn suspects(runs: [Run], check: Str) -> List<Str> {
-  words = Set.of(runs.flat_map(run => run.words)).keys().sorted()
-  var kept = List<Str>()
+fn suspects(runs: [Run], check: Str) -> List<Text> {
+  logged = Set.of(runs.flat_map(run => run.words)).keys().sorted()
+  var words = logged.map(word => copy word), kept = List<Text>()
+  for word in logged {
+    if not (word.starts_with("+") and is_tracked(runs, check)) { continue }
+    unset = "~{word[1..]}"
+    if runs.any(run => not run.words.has(check) and not run.meets(check, [unset])) {
+      words.push(unset)
+    }
+  }
+
   for word in words {
     if word[0] is '!' | '=' or counts_among(runs, check, [word]).0 == 0 { continue }
     if not kept.any(
@@ -129,7 +142,7 @@ pub fn ranking(all: [Run], check: Str, width: Int) -> List<Row> {
   )
 }
 
-pub fn example_line(runs: [Run], check: Str, conditions: [Str]) -> Int? {
+pub fn example_line(runs: [Run], check: Str, conditions: [Text]) -> Int? {
   runs
     .filter(run => run.words.has(check) and run.meets(check, conditions))
     .min_by(run => (run.words.count(word => word.starts_with("@")), run.words.size, run.line))

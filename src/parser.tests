@@ -53,6 +53,8 @@ test "tabs, extra spaces and CR LF are all accepted" {
     == ["1 1 2 r1 @café !stuck", "3 0 1 ré +a"]
 }
 
+test "an id may begin with a tilde" { expect parsed("~r +a") == ["1 0 1 ~r +a"] }
+
 test "a bad line is refused, with its number and the word at fault" {
   expect parsed("r1 @a\n@a +b") fails InvalidLine { line: 2, problem: :missing_id, word: "@a" }
   expect parsed("r1 @a\nré\r") fails InvalidLine { line: 2, problem: :no_events, word: "ré" }
@@ -60,6 +62,7 @@ test "a bad line is refused, with its number and the word at fault" {
   expect parsed("# a\nr1 #b") fails InvalidLine { line: 2, problem: :unknown_event, word: "#b" }
   expect parsed("r1 @a !") fails InvalidLine { line: 1, problem: :missing_name, word: "!" }
   expect parsed("r1 @a =") fails InvalidLine { line: 1, problem: :missing_name, word: "=" }
+  expect parsed("r1 +a ~a") fails InvalidLine { line: 1, problem: :unknown_event, word: "~a" }
   expect parsed("=a @b") fails InvalidLine { line: 1, problem: :missing_id, word: "=a" }
   expect parsed("r1 @a\u{1b}[2J") fails InvalidLine { problem: :unprintable, .. }
   expect parsed("r1 @a @a\u{0}") fails InvalidLine { problem: :unprintable, .. }

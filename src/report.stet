@@ -43,9 +43,11 @@ fn explanation_text(archive: Archive, diagnosis: Diagnosis, explanation: Explana
   (met, total) = (explanation.tally, diagnosis.total)
   rest = Tally { failing: total.failing - met.failing, passing: total.passing - met.passing }
 
-  // The conditions read best in the order that the example meets them.
+  // The conditions read best in the order that the example meets them. Unset flags are met at the
+  // failure, and keep the order of their names.
   conditions = explanation.conditions.sorted_by(condition => {
-    example.events.find(condition.event) else panic("an example meets its conditions")
+    met_at = if is_unset(archive, condition.event) { diagnosis.check } else { condition.event }
+    example.events.find(met_at) else panic("an example meets its conditions")
   })
 
   events = conditions.map(condition => condition.event)
@@ -74,8 +76,12 @@ fn example_text(
     if conditions.has(event) { "[{archive.word(event)}]" } else { copy archive.word(event) }
   })
 
+  for event in conditions {
+    if is_unset(archive, event) { route.push("[{archive.word(event)}]") }
+  }
+
   route.push(archive.word(check))
-  later = example.event_count - route.size
+  later = example.event_count - before.size - 1
   if later > 0 { route.push("(and {counted(later, "later event")})") }
 
   "{indent}shortest example: {example.id} (line {example.line}, {counted(example.passage_count, "passage")})\n"
@@ -100,6 +106,8 @@ fn wrapped(items: [Text], margin: Str) -> Text {
 
   text + "\n"
 }
+
+fn is_unset(archive: Archive, event: EventId) -> Bool { archive.kind(event) is :unset_flag }
 
 fn phrase(archive: Archive, event: EventId) -> Text {
   "{archive.kind(event).verb} {archive.name(event)}"

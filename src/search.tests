@@ -8,7 +8,7 @@ import ./samples { archive_of, evidence_for, log_with_passes, random_log }
 fn rows_for(archive: Archive, bug: EventId, width: Width, top: Width = 9999) -> List<Row> {
   evidence = evidence_for(archive, bug)
   search(evidence, top, width).map(finding => Row {
-    words: finding.conditions.map(id => archive.word(evidence.suspects[id].event)),
+    words: finding.conditions.map(id => copy archive.word(evidence.suspects[id].event)),
     failing: finding.tally.failing,
     passing: finding.tally.passing,
     score: finding.score,

@@ -35,13 +35,15 @@ pub fn invalid_line(line: Int, problem: Problem, word: [u8]) -> InvalidLine {
   InvalidLine { line, problem, word: word.utf8_lossy().first_bytes(60) }
 }
 
+fn is_event_sign(sign: u8) -> Bool { Kind.of_sign(sign) is some(kind) and kind is not :unset_flag }
+
 pub fn id_problem(id: [u8]) -> Problem? {
-  if Kind.of_sign(id[0]) is not none { return :missing_id }
+  if is_event_sign(id[0]) { return :missing_id }
   if is_printable(id) { none } else { :unprintable }
 }
 
 pub fn event_problem(word: [u8]) -> Problem? {
-  if Kind.of_sign(word[0]) is none { return :unknown_event }
+  if not is_event_sign(word[0]) { return :unknown_event }
   if word.size == 1 { return :missing_name }
   if is_printable(word) { none } else { :unprintable }
 }

@@ -6,7 +6,7 @@ import ./events { EventId }
 import ./playthroughs { Book }
 import ./sheet { Sheet, no_slot }
 import ./tiles { page_bits, pages_per_tile, tile_bits }
-import ./timeline { Cut, comes_before, shows }
+import ./timeline { Cut, comes_before }
 
 // slot_of[phrase] is its slot in the sheet. Only the phrases that it has met take room there.
 pub type Tiler {
@@ -43,7 +43,11 @@ spec fn slots_follow(sheet: Sheet, slot_of: [u32], book: Book, check: EventId?) 
 
 // With a check, an event only counts if it came before the first of those.
 spec fn counts(event: EventId, events: [EventId], check: EventId?) -> Bool {
-  if check is some(failed) { shows(events, failed, [event]) } else { events.has(event) }
+  if check is some(failed) {
+    comes_before(events, :first(failed), event)
+  } else {
+    events.has(event)
+  }
 }
 
 pub fn Tiler.new() -> Tiler {

@@ -1,5 +1,5 @@
 // What came before a failure, and which playthrough shows it best.
-import ./events { EventId }
+import ./events { EventId, Opposites }
 import ./playthroughs { Length, Playthroughs, Row }
 
 // Returns the events before the check first failed. Only these can be blamed for it.
@@ -15,9 +15,18 @@ pub type Cut = first(EventId) | last(EventId)
 
 pub spec fn comes_before(events: [EventId], cut: Cut, event: EventId) -> Bool {
   match cut {
-    :first(check) => shows(events, check, [event])
+    :first(check) => events.find(check) is some(at) and events[..at].has(event)
     :last(check) =>
       events.find_last_where(each => each == check) is some(at) and events[..at].has(event)
+  }
+}
+
+// A passage or a flag has to come before the cut. A flag is unset unless it came before the check's
+// first appearance, wherever the cut is.
+pub spec fn meets(events: [EventId], cut: Cut, opposites: Opposites, condition: EventId) -> Bool {
+  flag = opposites.of(condition) else return comes_before(events, cut, condition)
+  match cut {
+    :first(check) | :last(check) => not comes_before(events, :first(check), flag)
   }
 }
 
@@ -53,19 +62,24 @@ pub fn Candidates.new(all: Playthroughs, rows: [Row]) -> Candidates {
 
 // Returns the shortest one that shows the conditions leading up to the failure, and the first in
 // the log of those that tie.
-pub fn Candidates.shortest_example(self, check: EventId, conditions: [EventId]) -> Row? {
+pub fn Candidates.shortest_example(
+  self,
+  check: EventId,
+  opposites: Opposites,
+  conditions: [EventId],
+) -> Row? {
   claim if result is some(best) {
-    @rows.has(best) and shows(@all.recorded(best), check, conditions)
+    @rows.has(best) and shows(@all.recorded(best), check, opposites, conditions)
   }
 
   claim every other in @rows {
-    if shows(@all.recorded(other), check, conditions) {
+    if shows(@all.recorded(other), check, opposites, conditions) {
       result is some(best) and not beats(@all, other, best)
     }
   }
 
-  found = shortest_among(@all, @short, check, conditions)
-    else return shortest_among(@all, @rows, check, conditions)
+  found = shortest_among(@all, @short, check, opposites, conditions)
+    else return shortest_among(@all, @rows, check, opposites, conditions)
 
   // Every candidate that was left out has more passages than this one.
   prove @all.passages(found) <= @few_passages
@@ -78,14 +92,15 @@ fn shortest_among(
   all: Playthroughs,
   candidates: [Row],
   check: EventId,
+  opposites: Opposites,
   conditions: [EventId],
 ) -> Row? {
   claim if result is some(best) {
-    candidates.has(best) and shows(all.recorded(best), check, conditions)
+    candidates.has(best) and shows(all.recorded(best), check, opposites, conditions)
   }
 
   claim every other in candidates {
-    if shows(all.recorded(other), check, conditions) {
+    if shows(all.recorded(other), check, opposites, conditions) {
       result is some(best) and not beats(all, other, best)
     }
   }
@@ -97,17 +112,27 @@ fn shortest_among(
       continue
     }
 
-    if has_before_failure(all.events(candidate), check, conditions) { shortest = candidate }
+    if meets_by_failure(all.events(candidate), check, opposites, conditions) {
+      shortest = candidate
+    }
   }
 
   shortest
 }
 
-fn has_before_failure(events: [EventId], check: EventId, conditions: [EventId]) -> Bool {
-  claim result == shows(events, check, conditions)
+fn meets_by_failure(
+  events: [EventId],
+  check: EventId,
+  opposites: Opposites,
+  conditions: [EventId],
+) -> Bool {
+  claim result == shows(events, check, opposites, conditions)
 
   before = lead_up(events, check)
-  conditions.all(condition => before.has(condition))
+  conditions.all(condition => match opposites.of(condition) {
+    some(flag) => not before.has(flag)
+    none => before.has(condition)
+  })
 }
 
 fn is_shorter(a: Length, b: Length) -> Bool {
@@ -125,8 +150,13 @@ pub spec fn beats(all: Playthroughs, a: Row, b: Row) -> Bool {
     or (all.passages(a) == all.passages(b) and is_shorter(all.length(a), all.length(b)))
 }
 
-// The playthrough fails the check, and each condition happened before it first did.
-pub spec fn shows(events: [EventId], check: EventId, conditions: [EventId]) -> Bool {
-  events.find(check) is some(failure)
-    and conditions.all(condition => events[..failure].has(condition))
+// The playthrough fails the check, and meets each condition when it first does.
+pub spec fn shows(
+  events: [EventId],
+  check: EventId,
+  opposites: Opposites,
+  conditions: [EventId],
+) -> Bool {
+  events.has(check)
+    and every condition in conditions { meets(events, :first(check), opposites, condition) }
 }

@@ -19,16 +19,9 @@ proof fn bits_count_as_rows(scan: Scan, evidence: Evidence, events: [EventId], e
   require scan.has_evidence(evidence), events.size > 0, 0 <= end <= scan.rows.size
   decreases end
   claim range_list(0, end).count(index => evidence.lead_ups.meets(events, none, index))
-    == scan.rows[..end].count(
-      row => shows(scan.archive.playthroughs.recorded(row), scan.check, events)
-    )
+    == scan.count(scan.rows[..end], :first(scan.check), events)
 
-  if end > 0 {
-    recorded = scan.archive.playthroughs.recorded(scan.rows[end - 1])
-
-    prove evidence.lead_ups.meets(events, none, end - 1) == shows(recorded, scan.check, events)
-    bits_count_as_rows(scan, evidence, events, end - 1)
-  }
+  if end > 0 { bits_count_as_rows(scan, evidence, events, end - 1) }
 }
 
 proof fn failing_counts_agree(scan: Scan, evidence: Evidence, events: [EventId]) {
