@@ -91,6 +91,11 @@ spec fn Scan.bears_out(self, explanation: Explanation) -> Bool {
     // Rule 3: leaving out any extra condition gives a lower score.
     and (events.size == 1
       or every at in 0..events.size { @score(events.without(at)) < explanation.score })
+    // Rule 11: an unset flag rules out a tenth of the passing ones that meet the other conditions.
+    and every at, event in events {
+      others = @passing(events.without(at))
+      @opposites().of(event) is none or 10 * (others - @passing(events)) >= others
+    }
 }
 
 spec fn Scan.is_fair_to_blame(self, blamed: EventId, example: Playthrough) -> Bool {

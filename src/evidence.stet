@@ -12,6 +12,7 @@ import ./events { EventId, Opposites }
 import ./overlaps { Overlaps }
 import ./playthroughs { Row }
 import ./scoring { Score, Tally }
+import ./worklist { Count }
 
 // A passage, a flag or an unset flag that some failing playthrough meets. Its twins count in just
 // the same playthroughs, as the passages of a scene with no choices do, so no score could tell them
@@ -141,6 +142,30 @@ pub spec fn Evidence.true_score(self, conditions: [Int]) -> Int { @rating(@tally
 pub spec fn Evidence.needs_all(self, conditions: [Int]) -> Bool {
   conditions.size == 1 or every at, id in conditions {
     max(@true_score(conditions.without(at)), @true_score([id])) < @true_score(conditions)
+  }
+}
+
+pub spec fn Evidence.names_unset(self, id: Int) -> Bool {
+  @suspects.get(id) is some(suspect) and @opposites.of(suspect.event) is not none
+}
+
+pub inline fn Evidence.is_unset(self, id: SuspectId) -> Bool {
+  claim result == @names_unset(id)
+
+  @opposites.of(@suspects[id].event) is not none
+}
+
+// Each unset flag rules out a tenth of the passing playthroughs that meet the other conditions, or
+// of all of them if it's alone.
+pub spec fn Evidence.rules_out_enough(self, conditions: [Int]) -> Bool {
+  every at, id in conditions {
+    others = if conditions.size == 1 {
+      @total.passing
+    } else {
+      @tally(conditions.without(at)).passing
+    }
+
+    not @names_unset(id) or 10 * (others - @tally(conditions).passing) >= others
   }
 }
 
@@ -336,4 +361,16 @@ pub inline fn Evidence.fewest_passing(self, a: SuspectId, b: SuspectId, failing:
   both = @overlaps.get(@suspects[a].event, @suspects[b].event) else return 0
   proof if @is_consistent() { pair_bound(self, @suspects[a].event, @suspects[b].event) }
   both - failing - @suspects[a].most_late - @suspects[b].most_late
+}
+
+// Returns how many passing playthroughs meet both the others and this suspect.
+pub fn Evidence.count_passing(self, others: [SuspectId], id: SuspectId) -> scoring.Count {
+  claim if @is_consistent() { result == @tally(others + [id]).passing }
+
+  if others.is_empty() and @at_best(id) == @at_worst(id) { return @at_best(id).passing }
+  var counts: List<Count> = [
+    Count { label: 0, group: 0, event: @suspects[id].event, limit: @total.passing },
+  ]
+  @passing_side.count([@group_of(others)], @check, 0, @passing_side.block_count(), edit counts)
+  counts.first()?.found else panic("no more playthroughs pass than there are")
 }

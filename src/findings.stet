@@ -1,6 +1,6 @@
 // Combinations of suspects, and the order that they're ranked in.
 import ./evidence { Evidence, SuspectId }
-import ./scoring { Score, Tally }
+import ./scoring { Score, Tally, raises_risk, rules_out_a_tenth }
 
 // How many findings of each size are kept, and then extended.
 pub type Width = Int where it >= 1
@@ -10,6 +10,26 @@ pub data Finding { conditions: List<SuspectId>, tally: Tally, score: Score }
 
 pub spec fn Finding.is_exact(self, evidence: Evidence) -> Bool {
   @tally == evidence.tally(@conditions) and @score == evidence.rating(@tally)
+}
+
+pub spec fn Finding.can_be_reported(self, evidence: Evidence) -> Bool {
+  raises_risk(@tally, evidence.total)
+    and not (@conditions is [only]
+      and evidence.names_unset(only)
+      and not rules_out_a_tenth(evidence.total.passing, @tally.passing))
+}
+
+// A lone unset flag that rules out too little is extended all the same, so it's only dropped here.
+pub fn Finding.is_reportable(self, evidence: Evidence) -> Bool {
+  claim result == @can_be_reported(evidence)
+
+  if @conditions is [only]
+      and evidence.is_unset(only)
+      and not rules_out_a_tenth(evidence.total.passing, @tally.passing) {
+    return false
+  }
+
+  raises_risk(@tally, evidence.total)
 }
 
 pub spec fn are_best_first(findings: [Finding]) -> Bool {

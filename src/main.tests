@@ -283,6 +283,49 @@ test "unset flags come last, and only name a suspect if nothing else does" with 
   })
 }
 
+// One passing playthrough has the funeral, of those in which the guest has died.
+fn funeral_log(dead_count: Int) -> Text {
+  List.filled_by(3, n => "f{n} @start +dead @chapel !ghost\n").join("")
+    + "p0 @start +dead +funeral @chapel =ghost\n"
+    + List.filled_by(dead_count - 1, n => "p{n + 1} @start +dead @chapel =ghost\n").join("")
+    + List.filled_by(11, n => "q{n} @start @chapel =ghost\n").join("")
+}
+
+test "an unset flag that rules out exactly a tenth is named" with scenarios {
+  with_tool(() => {
+    expect run_command("", input: funeral_log(10)) == report_of("""
+      24 playthroughs, 3 broken, 1 bug
+
+      ghost: 3 failing, 21 passing, 0 never reached it
+
+        1. set dead and did not set funeral
+           score 0.5000: 3 failing, 9 passing (25.0% fail, against 0% of the rest)
+           shortest example: f0 (line 1, 2 passages)
+             @start [+dead] @chapel [~funeral] !ghost
+
+        2. set dead
+           score 0.4803: 3 failing, 10 passing (23.1% fail, against 0% of the rest)
+           shortest example: f0 (line 1, 2 passages)
+             @start [+dead] @chapel !ghost
+      """)
+  })
+}
+
+test "an unset flag that rules out less than a tenth isn't" with scenarios {
+  with_tool(() => {
+    expect run_command("", input: funeral_log(11)) == report_of("""
+      25 playthroughs, 3 broken, 1 bug
+
+      ghost: 3 failing, 22 passing, 0 never reached it
+
+        1. set dead
+           score 0.4629: 3 failing, 11 passing (21.4% fail, against 0% of the rest)
+           shortest example: f0 (line 1, 2 passages)
+             @start [+dead] @chapel !ghost
+      """)
+  })
+}
+
 test "a pass needs a name" with scenarios {
   with_tool(() => {
     expect run_command("", input: "r1 @start =door\n# a comment\nr2 @start = !door\n")

@@ -89,6 +89,15 @@ fn beats_its_parts(runs: [Run], check: Str, row: Row) -> Bool {
   true
 }
 
+// Whether each unset flag rules out at least a tenth of the passing runs that meet the rest.
+fn rules_out_enough(runs: [Run], check: Str, row: Row) -> Bool {
+  row.words.all(word => {
+    if not word.starts_with("~") { return true }
+    (_, others) = counts_among(runs, check, row.words.filter(other => other != word))
+    others - row.passing >= others.ceil_div(10)
+  })
+}
+
 // Of the words that count in the same runs, only the first is kept.
 fn suspects(runs: [Run], check: Str) -> List<Text> {
   logged = Set.of(runs.flat_map(run => run.words)).keys().sorted()
@@ -127,7 +136,9 @@ pub fn ranking(all: [Run], check: Str, width: Int) -> List<Row> {
     for seed in strongest {
       for word in words.filter(word => not seed.words.has(word)) {
         row = row_for(runs, check, seed.words + [word])
-        if beats_its_parts(runs, check, row) { longer.push_unique(row) }
+        if beats_its_parts(runs, check, row) and rules_out_enough(runs, check, row) {
+          longer.push_unique(row)
+        }
       }
     }
 
@@ -135,6 +146,7 @@ pub fn ranking(all: [Run], check: Str, width: Int) -> List<Row> {
     rows.extend(strongest)
   }
 
+  rows.retain(row => rules_out_enough(runs, check, row))
   best_first(
     rows.filter(
       row => row.failing * (passing - row.passing) > (failing - row.failing) * row.passing

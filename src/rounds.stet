@@ -3,7 +3,7 @@ part proofs/rounds
 
 import ./evidence { Evidence, SuspectId, better_tally_rates_higher, same_tallies, tally_is_within }
 import ./findings { Finding, Shortlist, Width, accounts_for, are_best_first, cutoff }
-import ./scoring { Score, Tally }
+import ./scoring { Score, Tally, rules_out_a_tenth }
 import ./singles { Singles }
 import ./trials { Outcome, Plan, Trial, Trials, are_exact, deserves_outcome }
 
@@ -17,15 +17,22 @@ type Round { evidence: read Evidence, width: Width, singles: read Singles, pairs
 
 type Pairs = Map<SuspectId, Map<SuspectId, Score>>
 
-// The finding has the plain counts, and no needless condition.
+// The finding has the plain counts, and no needless condition. Unless it's alone, an unset flag in
+// it rules out enough.
 pub spec fn is_sound(finding: Finding, evidence: Evidence) -> Bool {
   finding.is_exact(evidence)
     and evidence.needs_all(finding.conditions)
     and 1 <= finding.conditions.size <= 3
+    and (finding.conditions.size == 1 or evidence.rules_out_enough(finding.conditions))
+}
+
+// The seed and the extra condition make a combination that may be kept.
+pub spec fn improves(evidence: Evidence, seed: [Int], extra: Int) -> Bool {
+  beats_its_parts(evidence, seed, extra) and evidence.rules_out_enough(seed + [extra])
 }
 
 // With the extra condition, the seed scores higher than every smaller part of the two.
-pub spec fn improves(evidence: Evidence, seed: [Int], extra: Int) -> Bool {
+spec fn beats_its_parts(evidence: Evidence, seed: [Int], extra: Int) -> Bool {
   score = evidence.true_score(seed + [extra])
   score > max(evidence.true_score(seed), evidence.true_score([extra]))
     and (seed.size == 1 or every half in seed { score > evidence.true_score([half] + [extra]) })
@@ -51,7 +58,7 @@ pub spec fn has_best_extensions(
   }
 }
 
-// No pair that has a seed, and beats both of its halves, was passed over for a weaker one.
+// No pair that has a seed, and may be kept, was passed over for a weaker one.
 spec fn has_best_pairs(
   best: [Finding],
   width: Width,
@@ -142,7 +149,7 @@ fn add_partner(edit all: Pairs, member: SuspectId, partner: SuspectId, score: Sc
 }
 
 // Returns the best combinations of a seed and one more condition, among those that score higher
-// than every smaller part of themselves.
+// than every smaller part of themselves, and whose unset flags rule out enough.
 fn Round.extend(self, seeds: [Finding]) -> List<Finding> {
   claim are_best_first(result)
   claim if @can_extend_all(seeds) {
@@ -273,8 +280,8 @@ inline fn Round.is_new(self, seed: Finding, extra: SuspectId) -> Bool {
 
 type Scored { trial: Trial, tally: Tally, score: Score }
 
-// Offers the outcomes that beat the rest of their parts too. The best go first, since those that
-// then can't get in needn't be looked at.
+// Offers the outcomes whose unset flags rule out enough, and that beat the rest of their parts too.
+// The best go first, since those that then can't get in needn't be looked at.
 fn Round.offer(self, seeds: [Finding], outcomes: [Outcome], edit shortlist: Shortlist) {
   spec is_ready = @can_extend_all(seeds) and @are_fit(old shortlist)
   proved require every outcome in outcomes { @is_fair(seeds, outcome.trial, outcome.tally) }
@@ -302,15 +309,37 @@ fn Round.offer(self, seeds: [Finding], outcomes: [Outcome], edit shortlist: Shor
 
     best = scored[start..].first_items(4 * bundle_size)
     lowest = shortlist.lowest_useful_score()
-    @offer_unmatched(seeds, best.filter(each => each.score >= lowest), edit shortlist)
+    useful = best.filter(each => each.score >= lowest and @rules_out_enough(seeds, each))
+    @offer_unmatched(seeds, useful, edit shortlist)
 
     start += best.size
   }
 }
 
+// The extra condition is judged first, since that takes no count.
+fn Round.rules_out_enough(self, seeds: [Finding], scored: Scored) -> Bool {
+  claim if @can_extend_all(seeds) and @is_fair(seeds, scored.trial, scored.tally) {
+    result == @has_enough(seeds, scored.trial)
+  }
+
+  (seed, extra, left) = (seeds[scored.trial.seed], scored.trial.extra, scored.tally.passing)
+  if @evidence.is_unset(extra) and not rules_out_a_tenth(seed.tally.passing, left) { return false }
+  for at, id in seed.conditions {
+    if not @evidence.is_unset(id) { continue }
+    others = seed.conditions[..at].list() + seed.conditions[at + 1..]
+    if not rules_out_a_tenth(@evidence.count_passing(others, extra), left) { return false }
+  }
+
+  true
+}
+
 fn Round.offer_unmatched(self, seeds: [Finding], scored: [Scored], edit shortlist: Shortlist) {
   spec is_ready = @can_extend_all(seeds) and @are_fit(old shortlist)
   proved require @are_fair(seeds, scored)
+  proved require if @can_extend_all(seeds) {
+    every each in scored { @has_enough(seeds, each.trial) }
+  }
+
   claim shortlist.grew_from(old shortlist)
   claim if is_ready {
     @are_fit(shortlist)
@@ -402,7 +431,8 @@ type Rival { triple: Size, half: SuspectId }
 
 // A pair that has one of the singles' seeds needs no count, since it was tried in the last round.
 // If it became a seed, the triple had to beat it. If not, it's no better than one of its own
-// halves, or else than any seed.
+// halves, or else than any seed. But one with an unset flag may have been dropped for ruling out
+// too little, and a triple still has to beat it.
 fn Round.rivals(self, seeds: [Finding], scored: [Scored]) -> List<Rival> {
   proved require @are_fair(seeds, scored)
   claim every rival in result { @is_rival(seeds, scored, rival) }
@@ -411,6 +441,7 @@ fn Round.rivals(self, seeds: [Finding], scored: [Scored]) -> List<Rival> {
   var rivals = List<Rival>()
   for triple, Scored { trial, .. } in scored {
     halves = seeds[trial.seed].conditions
+    if halves.size == 1 { continue }
     for done, half in halves {
       invariant every rival in rivals { @is_rival(seeds, scored, rival) }
       invariant @has_rivals(rivals, seeds, scored, triple)
@@ -418,7 +449,9 @@ fn Round.rivals(self, seeds: [Finding], scored: [Scored]) -> List<Rival> {
         @was_tried(halves[at], trial.extra) or rivals.has(Rival { triple, half: halves[at] })
       }
 
-      if min(@singles.ranks[half], @singles.ranks[trial.extra]) >= @singles.seed_count {
+      if min(@singles.ranks[half], @singles.ranks[trial.extra]) >= @singles.seed_count
+          or @evidence.is_unset(half)
+          or @evidence.is_unset(trial.extra) {
         rivals.push(Rival { triple, half })
       }
     }

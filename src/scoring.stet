@@ -94,6 +94,10 @@ pub fn raises_risk(met: Tally, total: Tally) -> Bool {
   i128(met.failing) * total.passing > i128(met.passing) * total.failing
 }
 
+// Whether a condition that leaves `left` of some passing playthroughs rules out a tenth of them.
+// Lacking a rare flag rules out a few by chance, and that's enough to lift a score.
+pub fn rules_out_a_tenth(passing: Count, left: Count) -> Bool { 10 * left <= 9 * passing }
+
 fn scaled_square(failing: Count) -> i128 { i128(failing) * failing * perfect * perfect }
 
 // Whether failing / sqrt(all failing * (failing + passing)) is at least level / 10,000.

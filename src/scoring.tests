@@ -36,3 +36,12 @@ test "a condition that's as common among the passing doesn't raise the risk" {
   expect raises_risk(tally(1, 23), tally(4, 96))
   expect not raises_risk(tally(2, 0), tally(4, 0))
 }
+
+test rules_out_a_tenth {
+  10, 9     => true
+  11, 10    => false
+  1000, 900 => true
+  1000, 901 => false
+  1, 0      => true
+  1, 1      => false
+}

@@ -68,6 +68,37 @@ test "a suspect that's on both lists takes a place on each" {
   expect findings_in(log, width: 1)[0] == "+cloak 7745"
 }
 
+test "a lone unset flag has to rule out a tenth of the passing playthroughs" {
+  expect findings_in("r !bug\nr +x =bug\n{"r =bug\n".repeat(9)}") == ["~x 3162"]
+  expect findings_in("r !bug\nr +x =bug\n{"r =bug\n".repeat(10)}").is_empty()
+}
+
+test "a lone unset flag that rules out too little keeps its place on the lists" {
+  // ~x is the strongest suspect, and none is in at most half of the passing playthroughs.
+  log = "r @a @b !bug\nr !bug\nr +x =bug\n"
+    + "r @a =bug\nr @b =bug\n".repeat(5)
+    + "r @a @b =bug\n".repeat(3)
+  expect findings_in(log, width: 1).is_empty()
+  expect findings_in(log, width: 2) == ["@a @b 3535"]
+}
+
+test "a triple has to beat a pair that was dropped for ruling out too little" {
+  // With @a, ~x rules out 9 of 100 and scores 3146. With both passages it would score 3099.
+  passing = [
+    ("@a @b", 44),
+    ("@a @b +x", 5),
+    ("@a", 47),
+    ("@a +x", 4),
+    ("@b", 15),
+    ("@b +x", 5),
+    ("", 100),
+  ]
+  log = "r @a @b !bug\n".repeat(7)
+    + "r @a !bug\n".repeat(3)
+    + passing.map(((words, count)) => "r {words} =bug\n".repeat(count)).join("")
+  expect findings_in(log) == ["@a 3015", "@b ~x 2724", "@b 2539"]
+}
+
 test "there are no findings if everyone fails, or if nothing came before the failure" {
   expect findings_in("r +a !bug\nr +b !bug").is_empty()
   expect findings_in("r !bug +a\nr +b").is_empty()
@@ -97,6 +128,28 @@ test "the ranking matches a plain search, for tracked checks" (
 ) {
   set_time_limit(120s)
   expect_plain_ranking(log_with_passes(seed, line_count % 64), 1 + width % 12)
+}
+
+// The flags are rare enough that lacking one rules out about a tenth, and are rarer in failures.
+fn log_with_rare_flags(seed: u32, line_count: Size) -> Text {
+  var rng = random.new(seed), log = ""
+  for _ in 0..line_count {
+    is_failing = rng.below(6) == 0
+    passages = ["@a", "@b", "@c"].filter(_ => rng.below(10) < if is_failing { 9 } else { 6 })
+    flags = ["+d", "+e", "+f", "+g"].filter(_ => rng.below(if is_failing { 50 } else { 10 }) == 0)
+    log.add("r {(passages + flags).join(" ")} {if is_failing { "!bug" } else { "=bug" }}\n")
+  }
+
+  log
+}
+
+test "the ranking matches a plain search, with flags that rule out about a tenth" (
+  seed: u32,
+  line_count: u8,
+  width: u8,
+) {
+  set_time_limit(120s)
+  expect_plain_ranking(log_with_rare_flags(seed, 20 + line_count % 40), 1 + width % 8)
 }
 
 // With one check, the overlap table has room for only some of these events. Any of them may come

@@ -3,7 +3,7 @@ part proofs/singles
 
 import ./evidence { Evidence, SuspectId, better_tally_rates_higher }
 import ./findings { Finding, Width, are_best_first, are_in_order, best_first }
-import ./scoring { Score, Tally, raises_risk }
+import ./scoring { Score, Tally }
 import ./trials { Plan, Trial, Trials }
 
 // `ranked` has a finding for each suspect, and ranks[id] is its place there. It begins with the
@@ -59,8 +59,8 @@ spec fn reaching(findings: [Finding], floor: Int) -> Int {
 }
 
 // How many of the findings could be reported, and reach the floor.
-pub spec fn reportable(findings: [Finding], total: Tally, floor: Int) -> Int {
-  findings.count(finding => raises_risk(finding.tally, total) and finding.score >= floor)
+pub spec fn reportable(findings: [Finding], evidence: Evidence, floor: Int) -> Int {
+  findings.count(finding => finding.can_be_reported(evidence) and finding.score >= floor)
 }
 
 pub fn Singles.seeds(self) -> [Finding] { @ranked.first_items(@seed_count) }
@@ -74,7 +74,7 @@ pub fn Singles.rank(evidence: Evidence, top: Width, width: Width) -> Singles {
   claim if evidence.is_consistent() {
     result.are_good_enough(evidence)
       and (every seed in result.seeds() { seed.score >= result.floor })
-      and (result.floor == 0 or reportable(result.ranked, evidence.total, result.floor) >= top)
+      and (result.floor == 0 or reportable(result.ranked, evidence, result.floor) >= top)
   }
 
   // Each suspect that's on either list is a seed.
@@ -86,12 +86,12 @@ pub fn Singles.rank(evidence: Evidence, top: Width, width: Width) -> Singles {
 
   var singles =
     List.filled_by(evidence.suspects.size, id => single_of(evidence, id, evidence.at_worst(id)))
-  risky = singles.filter(finding => raises_risk(finding.tally, evidence.total))
+  risky = singles.filter(finding => finding.is_reportable(evidence))
   uncommon = singles.filter(finding => is_uncommon(finding.tally, evidence.total))
 
   // A floor that fills the list of uncommon suspects also fills the list of all.
   floor = min(nth_best_score(uncommon, width), nth_best_score(risky, top))
-  prove reaching(risky, floor) == reportable(singles, evidence.total, floor)
+  prove reaching(risky, floor) == reportable(singles, evidence, floor)
   prove reaching(uncommon, floor) == uncommon_reaching(singles, evidence.total, floor)
   count_contenders(evidence, floor, edit singles)
 
@@ -151,7 +151,7 @@ fn count_contenders(evidence: Evidence, floor: Score, edit singles: [Finding]) {
   claim every id, single in singles { single.conditions == [id] }
   claim if evidence.is_consistent() {
     (every single in singles { is_good_enough(single, evidence, floor) })
-      and have_not_fallen(singles, old singles, evidence.total, floor)
+      and have_not_fallen(singles, old singles, evidence, floor)
   }
 
   plan = Plan { seeds: [[]], trials: contenders(evidence, floor, singles) }
@@ -168,9 +168,7 @@ fn count_contenders(evidence: Evidence, floor: Score, edit singles: [Finding]) {
       singles.get(earlier.trial.extra) is some(single) and single.is_exact(evidence)
     }
 
-    invariant if evidence.is_consistent() {
-      have_not_fallen(singles, old singles, evidence.total, floor)
-    }
+    invariant if evidence.is_consistent() { have_not_fallen(singles, old singles, evidence, floor) }
 
     id = outcome.trial.extra
     proof if evidence.is_consistent() and id < singles.size {
@@ -188,9 +186,15 @@ fn count_contenders(evidence: Evidence, floor: Score, edit singles: [Finding]) {
   }
 }
 
-spec fn have_not_fallen(singles: [Finding], earlier: [Finding], total: Tally, floor: Int) -> Bool {
-  uncommon_reaching(singles, total, floor) >= uncommon_reaching(earlier, total, floor)
-    and reportable(singles, total, floor) >= reportable(earlier, total, floor)
+spec fn have_not_fallen(
+  singles: [Finding],
+  earlier: [Finding],
+  evidence: Evidence,
+  floor: Int,
+) -> Bool {
+  uncommon_reaching(singles, evidence.total, floor)
+      >= uncommon_reaching(earlier, evidence.total, floor)
+    and reportable(singles, evidence, floor) >= reportable(earlier, evidence, floor)
 }
 
 // Returns a trial for each suspect whose bounds leave it in doubt.

@@ -22,9 +22,11 @@ spec fn lists_pairs(all: Pairs, pairs: [Finding]) -> Bool {
     }
 }
 
-// Whether one of the two was extended as a single.
+// Whether one of the two was extended as a single, and their pair was judged by its score alone.
 spec fn Round.was_tried(self, half: Int, extra: Int) -> Bool {
   min(@singles.ranks.get(half) else 0, @singles.ranks.get(extra) else 0) < @singles.seed_count
+    and not @evidence.names_unset(half)
+    and not @evidence.names_unset(extra)
 }
 
 spec fn Round.is_fit(self, finding: Finding) -> Bool {
@@ -118,6 +120,11 @@ spec fn Round.is_fair(self, seeds: [Finding], trial: Trial, tally: Tally) -> Boo
     and @evidence.rating(tally) > @best_known_part(seeds[trial.seed], trial.extra)
 }
 
+spec fn Round.has_enough(self, seeds: [Finding], trial: Trial) -> Bool {
+  seeds.get(trial.seed) is some(seed)
+    and @evidence.rules_out_enough(seed.conditions + [Int(trial.extra)])
+}
+
 spec fn Round.are_fair(self, seeds: [Finding], scored: [Scored]) -> Bool {
   every each in scored {
     @is_fair(seeds, each.trial, each.tally) and each.score == @evidence.rating(each.tally)
@@ -125,7 +132,7 @@ spec fn Round.are_fair(self, seeds: [Finding], scored: [Scored]) -> Bool {
 }
 
 spec fn Round.is_matched(self, seed: Finding, extra: Int) -> Bool {
-  any half in seed.conditions {
+  seed.conditions.size != 1 and any half in seed.conditions {
     not @was_tried(half, extra)
       and @evidence.true_score([Int(half)] + [extra])
         >= @evidence.true_score(seed.conditions + [extra])
@@ -139,6 +146,7 @@ spec fn Round.does_as_well(self, half: Int, triple: Scored) -> Bool {
 spec fn Round.is_rival(self, seeds: [Finding], scored: [Scored], rival: Rival) -> Bool {
   scored.get(rival.triple) is some(triple)
     and seeds.get(triple.trial.seed) is some(seed)
+    and seed.conditions.size != 1
     and seed.conditions.has(rival.half)
     and not @was_tried(rival.half, triple.trial.extra)
 }
@@ -151,7 +159,7 @@ spec fn Round.has_rivals(
   end: Int,
 ) -> Bool {
   every triple, each in scored {
-    if triple < end and seeds.get(each.trial.seed) is some(seed) {
+    if triple < end and seeds.get(each.trial.seed) is some(seed) and seed.conditions.size != 1 {
       every half in seed.conditions {
         @was_tried(half, each.trial.extra)
           or any rival in rivals { rival.triple == triple and rival.half == half }
@@ -213,7 +221,7 @@ proof fn trials_stay_weighed(round: Round, before: Shortlist, after: Shortlist, 
 
 proof fn improves_unless_matched(round: Round, seed: Finding, extra: Int) {
   require round.can_extend(seed), 0 <= extra < round.singles.ranks.size
-  claim improves(round.evidence, seed.conditions, extra)
+  claim beats_its_parts(round.evidence, seed.conditions, extra)
     == (round.evidence.true_score(seed.conditions + [extra]) > round.best_known_part(seed, extra)
       and not round.is_matched(seed, extra))
 }
@@ -384,7 +392,7 @@ proof fn tried_pair(round: Round, pairs: [Finding], strong: Int, weak: Int) {
   (evidence, ranks) = (round.evidence, round.singles.ranks)
 
   require has_second_round(round, pairs), 0 <= strong < ranks.size, 0 <= weak < ranks.size
-  require ranks[strong] < min(ranks[weak], round.singles.seed_count)
+  require ranks[strong] < ranks[weak], round.was_tried(strong, weak)
 
   claim (listed_score(round.pairs, strong, weak) is not none
       and listed_score(round.pairs, weak, strong) is not none)
