@@ -1,7 +1,8 @@
-"""Prints a studio's nightly log, for timing: python3 bench/nightly.py [PLAYTHROUGHS [SEED]]
+"""Prints a studio's nightly log, for timing: python3 bench/nightly.py [PLAYTHROUGHS [SEED [SHARE]]]
 
 The story has 48 choices among 2 to 60 scenes, some 2,000 passages and flags, and 40 checks. A
-million playthroughs take about 1.7 GB, and four in five of them are broken.
+million playthroughs take about 1.7 GB, and four in five of them are broken. SHARE is how much of
+the checks that don't fail are logged as passes. It's 0 by default, and 0.27 gives about eight a line.
 """
 import bisect
 import itertools
@@ -13,6 +14,8 @@ SYLLABLES = "an bel cor dun el fen gar hol is jor kel lum mir nor os pel _ _".sp
 
 count = int(sys.argv[1]) if len(sys.argv) > 1 else 1_000_000
 rng = random.Random(int(sys.argv[2]) if len(sys.argv) > 2 else 13)
+pass_share = float(sys.argv[3]) if len(sys.argv) > 3 else 0
+pass_rng = random.Random(0)
 names = set()
 
 
@@ -92,6 +95,8 @@ def main():
             for word, needed, unset, chance in due:
                 if needed <= seen and unset not in seen and rng.random() < chance:
                     words.append(word)
+                elif pass_share and pass_rng.random() < pass_share:
+                    words.append("=" + word[1:])
         print(" ".join(words))
 
 
