@@ -1,4 +1,6 @@
+import random
 import ./model
+import ./report
 import ./samples { archive_of, evidence_for, log_with_passes, random_log }
 
 fn expect_plain_examples(log: Str) {
@@ -33,4 +35,64 @@ test "each example is the first of the shortest that a plain scan finds" (
 
 test "so is each example of a tracked check" (seed: u32, line_count: u8) {
   expect_plain_examples(log_with_passes(seed, line_count))
+}
+
+// Makes sure that `gate` is tracked, and is a bug.
+const gate_lines = "r +key =gate\nr @a !gate\n"
+
+fn gate_diagnosis(archive: Archive) -> Diagnosis {
+  gate = archive.bugs.first_where(bug => archive.word(bug) == "!gate") else panic("it fails")
+  diagnose(archive, gate, 99, 8)
+}
+
+// Leaves out the examples, which go by the lengths and lines of whole playthroughs.
+fn gate_findings(log: Str) -> List<Text> {
+  archive = archive_of(log)
+  diagnosis = gate_diagnosis(archive)
+  ["{diagnosis.total}"] + diagnosis.explanations.map(explanation => {
+    events = explanation.conditions.flat_map(condition => [condition.event] + condition.twins)
+    "{events.map(event => archive.word(event)).join(" ")} {explanation.tally} {explanation.score}"
+  })
+}
+
+// Rule 9, without the model.
+test "neither what comes too late nor an unreached playthrough moves a tracked check" (
+  seed: u32,
+  line_count: u8,
+) {
+  var rng = random.new(seed), tampered = ""
+  log = gate_lines + log_with_passes(seed, line_count)
+  extras = ["@a", "+b", "+key", "+curse", "+rare", "+new", "@new", "=noise", "!noise"]
+  for line in log.lines() {
+    words = line.words().list()
+    end = words.find("!gate") else words.find_last_where(word => word == "=gate") else continue
+    var late = extras.filter(_ => rng.below(2) == 0)
+    if words[end] == "!gate" { late.push(["!gate", "=gate", "@a"][rng.below(3)]) }
+    tampered.add("{words[..end + 1].join(" ")} {late.join(" ")}\n")
+    tampered.add("r @start {extras.filter(_ => rng.below(2) == 0).join(" ")}\n")
+  }
+
+  expect gate_findings(tampered) == gate_findings(log)
+}
+
+// Rule 10, without the model, and as a writer reads it.
+test "a flag that's reported unset was set by a passing playthrough, and not by the example" (
+  seed: u32,
+  line_count: u8,
+) {
+  log = gate_lines + log_with_passes(seed, line_count)
+  archive = archive_of(log)
+  passed = log.lines()
+    .filter(line => line.contains("=gate") and not line.contains("!gate"))
+    .flat_map(line => line.cut_text("=gate").0.words().list())
+
+  for paragraph in report.section(archive, gate_diagnosis(archive)).split_text("\n\n") {
+    words = paragraph.words().map(word => word.trim_prefix("[").trim_suffix("]"))
+    route = paragraph.cut_text("shortest example").1 else continue
+    for word in words.filter(word => word.starts_with("~")) {
+      flag = "+{word[1..]}"
+      expect passed.has(flag)
+      expect not route.words().any(shown => shown == flag or shown == "[{flag}]")
+    }
+  }
 }

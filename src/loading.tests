@@ -1,5 +1,5 @@
 import system { FakeDisk }
-import ./samples { archive_of, evidence_for, expect_consistent, random_log }
+import ./samples { archive_of, evidence_for, expect_consistent, log_with_passes, random_log }
 import ./syntax { Problem }
 
 with Fs, Disk, FileInfo, FileControl = FakeDisk.new()
@@ -98,7 +98,7 @@ test "cores that share the workers load the whole log, or else fail" {
 }
 
 test "the records agree with the bitmaps, however the log is cut into chunks" {
-  io.save("log", random_log(2, 300))
+  io.save("log", each(random_log(2, 300), log_with_passes(2, 300)))
   archive = load("log", each(1, 64, 5000))
   expect archive.bugs.size == 2
   for bug in archive.bugs { expect_consistent(evidence_for(archive, bug)) }

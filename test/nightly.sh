@@ -3,14 +3,16 @@
 # mustn't show in the report, whether the log is a file, a redirected file or a pipe.
 set -eu
 
-python3 "$(dirname "$0")/../bench/nightly.py" 40000 > log
-cat log | STET_CORES=1 "$PROGRAM" > expected
-grep -q '^40,000 playthroughs, .* 40 bugs$' expected
+for pass_share in 0.27 0; do
+  python3 "$(dirname "$0")/../bench/nightly.py" 40000 13 "$pass_share" > log
+  cat log | STET_CORES=1 "$PROGRAM" > expected
+  grep -q '^40,000 playthroughs, .* 40 bugs$' expected
 
-"$PROGRAM" log > from_file
-"$PROGRAM" < log > from_redirect
-cat log | "$PROGRAM" > from_pipe
-for report in from_file from_redirect from_pipe; do cmp expected "$report"; done
+  "$PROGRAM" log > from_file
+  "$PROGRAM" < log > from_redirect
+  cat log | "$PROGRAM" > from_pipe
+  for report in from_file from_redirect from_pipe; do cmp expected "$report"; done
+done
 
 # The first invalid line is the one that's reported, though a later chunk may be parsed sooner.
 sed '30000s/$/ oops/; 30400s/$/ later/' log > bad

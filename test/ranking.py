@@ -2,7 +2,7 @@
 """Compares $PROGRAM's whole ranking with that of a search that counts every combination in full.
 
 The logs are past each size at which the search works differently. With --log, it only prints the
-widest of them.
+widest of them. With --tracked, it compares logs that have passes instead.
 """
 import itertools
 import math
@@ -49,6 +49,17 @@ def story_with_main_line(line_count, passage_count):
     return runs
 
 
+def with_passes(runs, check_count):
+    """Has about half of the runs pass each check but the last, up to twice and at any point."""
+    rng = random.Random(check_count)
+    runs = [list(words) for words in runs]
+    for words in runs:
+        for number in range(check_count - 1):
+            for _ in range(rng.choice((0, 0, 1, 2))):
+                words.insert(rng.randint(len(words) // 3, len(words)), f"=c{number}")
+    return runs
+
+
 def log_of(runs):
     return "".join(f"r {' '.join(words)}\n" for words in runs)
 
@@ -65,13 +76,25 @@ def bits_by_word(runs):
 class Bug:
     def __init__(self, runs, whole, check):
         lead_ups = [words[: words.index(check)] for words in runs if check in words]
-        self.failing, self.passing = len(lead_ups), len(runs) - len(lead_ups)
+        passed = "=" + check[1:]
+        passers = [words for words in runs if passed in words and check not in words]
+        self.failing, self.passing = len(lead_ups), len(passers) or len(runs) - len(lead_ups)
+
+        failing = bits_by_word(lead_ups)
+        if passers:
+            passing = bits_by_word([words[: -1 - words[::-1].index(passed)] for words in passers])
+            in_time = bits_by_word([words[: words.index(passed)] for words in passers])
+            for flag in (word for word in in_time if word[0] == "+"):
+                failing["~" + flag[1:]] = (1 << self.failing) - 1 & ~failing.get(flag, 0)
+                passing["~" + flag[1:]] = (1 << self.passing) - 1 & ~in_time[flag]
+        else:
+            passing = {word: whole[word] & ~whole[check] for word in failing}
 
         # Of the words that count in the same runs, only the first is a suspect.
         firsts = {}
-        for word, bits in sorted(bits_by_word(lead_ups).items()):
-            if word[0] != "!":
-                firsts.setdefault((bits, whole[word] & ~whole[check]), word)
+        for word, bits in sorted(failing.items()):
+            if bits and word[0] not in "!=":
+                firsts.setdefault((bits, passing.get(word, 0)), word)
         self.suspects = {word: bits for bits, word in firsts.items()}
 
     def row(self, words):
@@ -89,6 +112,14 @@ class Bug:
         parts = (part for n in range(1, len(words)) for part in itertools.combinations(words, n))
         return all(row[0] < self.row(part)[0] for part in parts)
 
+    def rules_out_enough(self, row):
+        for unset in (word for word in row[4] if word[0] == "~"):
+            others = [word for word in row[4] if word != unset]
+            passing = self.row(others)[3] if others else self.passing
+            if (passing - row[3]) * 10 < passing:
+                return False
+        return True
+
     def ranking(self, beam):
         rows = sorted(self.row((word,)) for word in self.suspects)
         seeds = rows[:beam] + [row for row in rows if row[3] <= self.passing / 2][:beam]
@@ -100,13 +131,20 @@ class Bug:
                 if word not in words
             }
             useful = filter(self.beats_its_parts, sorted(map(self.row, longer)))
+            useful = filter(self.rules_out_enough, useful)
             seeds = list(itertools.islice(useful, beam))
             rows += seeds
         return [
             (words, -score, -failing, passing)
-            for score, _, failing, passing, words in sorted(rows)
+            for score, _, failing, passing, words in sorted(filter(self.rules_out_enough, rows))
             if -failing * self.passing > passing * self.failing
         ]
+
+
+def words_of(explanation):
+    for verb, sign in ("did not set ", "~"), ("set ", "+"), ("visited ", "@"):
+        explanation = explanation.replace(verb, sign)
+    return explanation.split(" and ")
 
 
 def reported(beam, top):
@@ -117,7 +155,7 @@ def reported(beam, top):
         rows = re.findall(r"\d\. (.*)\n +score (\S+): (\S+) failing, (\S+) passing", section)
         rankings["!" + section.split(":")[0]] = [
             (
-                tuple(sorted(text.replace("visited ", "@").replace("set ", "+").split(" and "))),
+                tuple(sorted(words_of(text))),
                 *(int(re.sub("[.,]", "", number)) for number in numbers),
             )
             for text, *numbers in rows
@@ -158,8 +196,20 @@ def main(wide):
     assert bug.ranking(SEEDS_AT_ONCE)[0][0][:2] in [("+f0", "+f1"), ("+f2", "+f3"), ("+f4", "+f5")]
 
 
+def compare_tracked():
+    # All but one of these checks are tracked, and most of the flags are too rare to blame.
+    tracked = with_passes(story(12_000, 700, 8), 8)
+    bugs = compare(tracked, beam=3)
+    assert sum(any(word[0] == "~" for word in bug.suspects) for bug in bugs) == 7
+    compare(tracked, beam=SEEDS_AT_ONCE, every_nth_bug=3)
+    bugs = compare(with_passes(story(2 * LINES_PER_SAMPLED_BLOCK + 30_000, 30, 3), 3), beam=8)
+    assert all(bug.passing > LINES_PER_SAMPLED_BLOCK for bug in bugs)
+
+
 wide = story(9000, 700, 70)
 if sys.argv[1:] == ["--log"]:
     sys.stdout.write(log_of(wide))
+elif sys.argv[1:] == ["--tracked"]:
+    compare_tracked()
 else:
     main(wide)

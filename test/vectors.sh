@@ -8,11 +8,12 @@ project=$(cd "$(dirname "$0")/.." && pwd)
 stet build "$project/src/main.stet" -o widest
 stet build "$project/src/main.stet" -o no_avx512 --no-avx512
 
-# One log has scenes for the parser to learn, and the other has many sparse tiles.
+# Two logs have scenes for the parser to learn, one with passes. The third has many sparse tiles.
 python3 "$project/bench/nightly.py" 20000 > nightly
+python3 "$project/bench/nightly.py" 20000 13 0.27 > passes
 python3 "$project/test/ranking.py" --log > wide
 
-for log in nightly wide "$project/samples/wedding.log"; do
+for log in nightly passes wide "$project/samples/wedding.log"; do
   "$PROGRAM" "$log" --top 200 > expected
   grep -q ' score ' expected
   for build in widest no_avx512; do
