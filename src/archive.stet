@@ -114,8 +114,6 @@ fn Archive.rows_with(self, check: EventId, excluded: EventId?) -> List<Row> {
 // Returns bitmaps of the conditions that the rows meet, in which bit i is for rows[i]. Every
 // failing count comes from these, so they decide what can be blamed.
 pub fn Archive.conditions_met(self, cut: Cut, opposites: Opposites, rows: [Row]) -> Bitmaps {
-  require opposites.lacked.size <= @event_count()
-
   claim @are_conditions_met(result, cut, opposites, rows)
 
   before = @lead_ups(cut, rows)
@@ -144,7 +142,6 @@ pub spec fn Archive.are_conditions_met(
 
 // Returns bitmaps of what came before the cut, in which bit i is for rows[i].
 fn Archive.lead_ups(self, cut: Cut, rows: [Row]) -> Bitmaps {
-  claim result.sizes.size == @event_count()
   claim every event: EventId {
     every index: Int {
       result.has(event, index) == leads_up(@playthroughs, cut, rows, event, index)

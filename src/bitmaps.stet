@@ -32,7 +32,11 @@ pub type Bitmaps {
     holds_between(@pieces, @bounds[event], @bounds[event + 1], pieces_from(@blocks, event, 0))
   }
 
-  // An event's size is the number of its positions.
+  // Every event has a size, which is the number of its positions.
+  claim every block in @blocks {
+    every entry in block.entries { entry.event < @sizes.size }
+  }
+
   claim every event, size in @sizes { size == size_from(@blocks, event, 0) }
 
 // Whether an event's bit is set for the playthrough at a position.

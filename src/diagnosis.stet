@@ -2,9 +2,9 @@
 part proofs/diagnosis
 
 import ./archive { Archive, Passes }
-import ./bitmaps
+import ./bitmaps { Bitmaps }
 import ./events { EventId, Opposites }
-import ./evidence { Evidence, failing_is_scan }
+import ./evidence { Evidence, none_is_left_out, scan_ends_with_rows }
 import ./findings { Finding, Width }
 import ./playthroughs { Playthrough, Row }
 import ./rounds

@@ -32,7 +32,7 @@ pub fn search(evidence: Evidence, top: Width, width: Width) -> List<Finding> {
   // Nor is a pair or a triple that the beam kept.
   spec kept = combinations(evidence, Singles.rank(evidence, top, width), width)
   claim every finding in kept.0 + kept.1 {
-    if raises_risk(finding.tally, evidence.total) {
+    if finding.can_be_reported(evidence) {
       accounts_for(result, top, finding.conditions, finding.score)
     }
   }

@@ -15,41 +15,87 @@ spec fn Scan.has_evidence(self, evidence: Evidence) -> Bool {
   evidence.check == @check and evidence.total == @total and evidence.is_of(@archive, @rows, @passes)
 }
 
-proof fn bits_count_as_rows(scan: Scan, evidence: Evidence, events: [EventId], end: Int) {
-  require scan.has_evidence(evidence), events.size > 0, 0 <= end <= scan.rows.size
+proof fn bits_count_as_rows(
+  scan: Scan,
+  made: Bitmaps,
+  cut: Cut,
+  rows: [Row],
+  events: [EventId],
+  end: Int,
+) {
+  require scan.archive.are_conditions_met(made, cut, scan.opposites(), rows), 0 <= end <= rows.size
   decreases end
-  claim range_list(0, end).count(index => evidence.lead_ups.meets(events, none, index))
-    == scan.count(scan.rows[..end], :first(scan.check), events)
+  claim range_list(0, end).count(index => made.meets(events, none, index))
+    == scan.count(rows[..end], cut, events)
 
-  if end > 0 { bits_count_as_rows(scan, evidence, events, end - 1) }
+  if end > 0 { bits_count_as_rows(scan, made, cut, rows, events, end - 1) }
 }
 
-proof fn failing_counts_agree(scan: Scan, evidence: Evidence, events: [EventId]) {
-  require scan.has_evidence(evidence), events.size > 0
-  claim scan.failing(events) == evidence.lead_ups.scan_all(events, none)
+proof fn counts_agree(scan: Scan, made: Bitmaps, cut: Cut, rows: [Row], events: [EventId]) {
+  require scan.archive.are_conditions_met(made, cut, scan.opposites(), rows), events.size > 0
+  claim scan.count(rows, cut, events) == made.scan_all(events, none)
 
-  failing_is_scan(evidence, events)
-  bits_count_as_rows(scan, evidence, events, scan.rows.size)
+  scan_ends_with_rows(made, rows.size, events)
+  bits_count_as_rows(scan, made, cut, rows, events, rows.size)
+}
+
+proof fn tallies_agree(scan: Scan, evidence: Evidence, conditions: [Int]) {
+  require scan.has_evidence(evidence), evidence.is_consistent(), conditions.size > 0
+
+  events = evidence.events_of(conditions)
+  claim scan.failing(events) == evidence.tally(conditions).failing
+  claim scan.passing(events) == evidence.tally(conditions).passing
+
+  counts_agree(scan, evidence.lead_ups, :first(scan.check), scan.rows, events)
+  if scan.passes is some(passes) {
+    counts_agree(scan, evidence.passing_side.value, :last(passes.event), passes.rows, events)
+    none_is_left_out(evidence, events)
+  }
 }
 
 proof fn scores_agree(scan: Scan, evidence: Evidence, conditions: [Int]) {
-  require scan.has_evidence(evidence), conditions.size > 0
+  require scan.has_evidence(evidence), evidence.is_consistent(), conditions.size > 0
   claim scan.score(evidence.events_of(conditions)) == evidence.true_score(conditions)
 
-  failing_counts_agree(scan, evidence, evidence.events_of(conditions))
+  tallies_agree(scan, evidence, conditions)
 }
 
-proof fn suspect_came_first(scan: Scan, evidence: Evidence, id: Int, blamed: EventId) {
+// The row meets the suspect, and so meets its twins too.
+proof fn suspect_is_fair_to_blame(
+  scan: Scan,
+  evidence: Evidence,
+  id: Int,
+  blamed: EventId,
+  example: Playthrough,
+  row: Row,
+) {
   require scan.has_evidence(evidence), 0 <= id < evidence.suspects.size
 
   suspect = evidence.suspects[id]
 
   require blamed == suspect.event or suspect.twins.has(blamed)
+  require scan.rows.has(row), example.events == scan.archive.playthroughs.recorded(row)
+  require meets(example.events, :first(scan.check), scan.opposites(), suspect.event)
 
-  claim scan.failing([blamed]) > 0
+  claim scan.is_fair_to_blame(blamed, example)
 
-  failing_counts_agree(scan, evidence, [blamed])
-  bitmaps.same_scans(evidence.lead_ups, [blamed], [suspect.event], none)
+  index = scan.rows.find(row) else 0
+  prove evidence.can_blame(blamed)
+  prove evidence.lead_ups.has(suspect.event, index)
+  prove evidence.lead_ups.has(blamed, index)
+  counts_agree(scan, evidence.lead_ups, :first(scan.check), scan.rows, [blamed])
+  if scan.passes is some(passes) and scan.opposites().of(blamed) is some(flag) {
+    counts_agree(scan, evidence.passing_side.value, :last(passes.event), passes.rows, [blamed])
+    some_row_set_it(scan, passes, blamed, flag)
+  }
+}
+
+proof fn some_row_set_it(scan: Scan, passes: Passes, unset: EventId, flag: EventId) {
+  require scan.opposites().of(unset) == flag
+  require scan.count(passes.rows, :last(passes.event), [unset]) < passes.rows.size
+  claim any row in passes.rows {
+    comes_before(scan.archive.playthroughs.recorded(row), :first(passes.event), flag)
+  }
 }
 
 proof fn sound_finding_is_borne_out(
@@ -59,17 +105,31 @@ proof fn sound_finding_is_borne_out(
   explanation: Explanation,
 ) {
   require scan.has_evidence(evidence),
+    evidence.is_consistent(),
     rounds.is_sound(finding, evidence),
+    evidence.rules_out_enough(finding.conditions),
     stands_for(explanation, finding, evidence)
+  require is_best_example(
+    explanation.example,
+    scan.archive,
+    scan.rows,
+    scan.check,
+    scan.opposites(),
+    explanation.events(),
+  )
   claim scan.bears_out(explanation)
 
-  events = explanation.events()
+  (events, example) = (explanation.events(), explanation.example)
   prove events == evidence.events_of(finding.conditions)
-  failing_counts_agree(scan, evidence, events)
+  tallies_agree(scan, evidence, finding.conditions)
+  scores_agree(scan, evidence, finding.conditions)
+  row = scan.rows.first_where(each => example.events == scan.archive.playthroughs.recorded(each))
+    else Row { batch: 0, index: 0 }
   prove every at, condition in explanation.conditions {
-    every blamed in [condition.event] + condition.twins { scan.failing([blamed]) > 0 }
+    every blamed in [condition.event] + condition.twins { scan.is_fair_to_blame(blamed, example) }
   } by {
-    suspect_came_first(scan, evidence, finding.conditions[at], blamed)
+    prove events[at] == condition.event
+    suspect_is_fair_to_blame(scan, evidence, finding.conditions[at], blamed, example, row)
   }
 
   prove every at in 0..events.size {
@@ -77,5 +137,16 @@ proof fn sound_finding_is_borne_out(
   } by {
     prove events.without(at) == evidence.events_of(finding.conditions.without(at))
     scores_agree(scan, evidence, finding.conditions.without(at))
+  }
+
+  prove every at, event in events {
+    others = scan.passing(events.without(at))
+    scan.opposites().of(event) is none or 10 * (others - scan.passing(events)) >= others
+  } by {
+    prove evidence.names_unset(finding.conditions[at]) == (scan.opposites().of(event) is not none)
+    prove events.without(at) == evidence.events_of(finding.conditions.without(at))
+    if events.size > 1 {
+      tallies_agree(scan, evidence, finding.conditions.without(at))
+    }
   }
 }

@@ -165,10 +165,29 @@ pub proof fn same_tallies(evidence: Evidence, a: [Int], b: [Int]) {
   bitmaps.same_scans(evidence.passing_side.value, first, second, evidence.check)
 }
 
-pub proof fn failing_is_scan(evidence: Evidence, events: [EventId]) {
-  require events.size > 0
-  claim evidence.lead_ups.scan_all(events, none) == range_list(0, evidence.total.failing)
-    .count(index => evidence.lead_ups.meets(events, none, index))
+// A tracked check's bitmaps have no failures to leave out.
+pub proof fn none_is_left_out(evidence: Evidence, events: [EventId]) {
+  require evidence.is_consistent(), evidence.is_tracked
+  claim evidence.passing_side.scan_all(events, evidence.check)
+    == evidence.passing_side.scan_all(events, none)
 
-  only_failures_count(evidence.lead_ups, evidence.total.failing, events)
+  what_is_consistent(evidence)
+  passing_or_failing(
+    evidence.passing_side.value,
+    evidence.check,
+    events,
+    evidence.passing_side.position_count(),
+  )
+}
+
+pub proof fn scan_ends_with_rows(made: Bitmaps, row_count: Int, events: [EventId]) {
+  require 0 <= row_count, events.size > 0
+  require every event: EventId {
+    every index: Int { index < row_count or not made.has(event, index) }
+  }
+
+  claim made.scan_all(events, none)
+    == range_list(0, row_count).count(index => made.meets(events, none, index))
+
+  only_failures_count(made, row_count, events)
 }

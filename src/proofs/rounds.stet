@@ -280,13 +280,33 @@ proof fn improvement_is_fit(round: Round, seed: Finding, extra: Int, finding: Fi
 
   claim round.is_fit(finding)
 
-  improvement_needs_all(
-    evidence,
-    seed.conditions,
-    extra,
-    seed.conditions.count(id => id < extra),
-    finding.conditions,
-  )
+  place = seed.conditions.count(id => id < extra)
+  improvement_needs_all(evidence, seed.conditions, extra, place, finding.conditions)
+  rules_out_enough_anywhere(evidence, seed.conditions, extra, place, finding.conditions)
+}
+
+// It doesn't matter where the extra condition goes.
+proof fn rules_out_enough_anywhere(
+  evidence: Evidence,
+  seed: [Int],
+  extra: Int,
+  place: Int,
+  all: [Int],
+) {
+  require 1 <= seed.size <= 2, 0 <= place <= seed.size, evidence.rules_out_enough(seed + [extra])
+  require all == seed[..place] + [extra] + seed[place..]
+  claim evidence.rules_out_enough(all)
+
+  given = seed + [extra]
+  same_tallies(evidence, all, given)
+  prove every at, id in all {
+    others = evidence.tally(all.without(at)).passing
+    not evidence.names_unset(id) or 10 * (others - evidence.tally(all).passing) >= others
+  } by {
+    was_at = if at == place { seed.size } else if at < place { at } else { at - 1 }
+    prove given[was_at] == id
+    same_tallies(evidence, all.without(at), given.without(was_at))
+  }
 }
 
 proof fn improvement_needs_all(
@@ -371,6 +391,7 @@ proof fn no_pair_is_passed_over(round: Round, pairs: [Finding]) {
       prove singles.seeds()[rank].conditions == [a]
     } else {
       same_tallies(evidence, [a] + [b], [b] + [a])
+      rules_out_enough_anywhere(evidence, [a], b, 0, [b] + [a])
       prove singles.seeds()[singles.ranks[b]].conditions == [b] and is_new(singles, [b], a)
       prove with_extra([a], b) == with_extra([b], a)
     }

@@ -82,6 +82,23 @@ proof fn cut_at_phrase(book: Book, ids: [Int], at: Int, check: EventId?, event: 
   if check is some(failed) { spelled_events(book, ids, at, failed) }
 }
 
+// Stopping at the last phrase that has the check is the same as stopping at its last appearance.
+proof fn cut_at_last_phrase(book: Book, ids: [Int], at: Int, check: EventId) {
+  require 0 <= at < ids.size, book.phrase(ids[at]) == [check]
+  require every n in at + 1..ids.size { not book.phrase(ids[n]).has(check) }
+  claim every event: EventId {
+    comes_before(book.spell(ids), :last(check), event) == book.spell(ids[..at]).has(event)
+  }
+
+  (before, rest) = (book.spell(ids[..at]), ids[at + 1..])
+  spelled_events(book, rest, rest.size, check)
+  prove not book.spell(rest).has(check)
+  prove ids == ids[..at] + [ids[at]] + rest
+  prove book.spell(ids) == before + [check] + book.spell(rest)
+  prove book.spell(ids)[before.size] == check
+  prove book.spell(ids).find_last_where(each => each == check) == before.size
+}
+
 proof fn spelled_events(book: Book, ids: [Int], count: Int, event: EventId) {
   require 0 <= count <= ids.size
   decreases count
