@@ -269,7 +269,6 @@ inline fn Evidence.is_suspect(self, event: EventId) -> Bool {
 
   (failing, passing) = (@lead_ups.sizes[event], @passing_side.sizes[event])
   proof bitmaps.size_is_scan(@lead_ups, event)
-  proof bitmaps.size_is_scan(@passing_side.value, event)
   failing > 0 and (@opposites.of(event) is none or passing < @total.passing)
 }
 

@@ -87,7 +87,6 @@ simd fn Bitmaps.block_with(
       @with_tile(event, block, edit spare, tile => { made = tile })
     }
 
-    prove @is_tile_for(made, opposites, early, size, event, block)
     if tiles.are_equal(made, empty_tile) { continue }
     owners.push(Owner { event, tile: u32(all.size) })
     all.push(made)

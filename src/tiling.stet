@@ -124,7 +124,6 @@ pub inline fn Tiler.add_before<T>(
   }
 
   @add(book, phrases[..end], id_of, stop_for(cut))
-  prove phrases[..end].map(id_of) == phrases.map(id_of)[..end]
   proof if cut is :last(check) { cut_at_last_phrase(book, phrases.map(id_of), end, check) }
 }
 

@@ -80,10 +80,7 @@ proof fn suspect_is_fair_to_blame(
   claim scan.is_fair_to_blame(blamed, example)
 
   index = scan.rows.find(row) else 0
-  prove evidence.can_blame(blamed)
-  prove evidence.lead_ups.has(suspect.event, index)
   prove evidence.lead_ups.has(blamed, index)
-  counts_agree(scan, evidence.lead_ups, :first(scan.check), scan.rows, [blamed])
   if scan.passes is some(passes) and scan.opposites().of(blamed) is some(flag) {
     counts_agree(scan, evidence.passing_side.value, :last(passes.event), passes.rows, [blamed])
     some_row_set_it(scan, passes, blamed, flag)

@@ -143,7 +143,12 @@ pub proof fn tally_is_within(evidence: Evidence, conditions: [Int], one: Int) {
   prove evidence.events_of([one]) == [event] and events.has(event)
   bitmaps.scan_is_within(evidence.passing_side.value, events, event, evidence.check)
   only_failures_count(evidence.lead_ups, evidence.total.failing, [event])
-  if evidence.is_consistent() { what_is_consistent(evidence) }
+  if evidence.is_consistent() {
+    what_is_consistent(evidence)
+
+    // The one condition's bound is a bound for them all.
+    prove evidence.passing_side.scan_all([event], evidence.check) <= evidence.total.passing
+  }
 }
 
 pub proof fn better_tally_rates_higher(evidence: Evidence, tally: Tally, better: Tally) {

@@ -304,7 +304,6 @@ proof fn rules_out_enough_anywhere(
     not evidence.names_unset(id) or 10 * (others - evidence.tally(all).passing) >= others
   } by {
     was_at = if at == place { seed.size } else if at < place { at } else { at - 1 }
-    prove given[was_at] == id
     same_tallies(evidence, all.without(at), given.without(was_at))
   }
 }

@@ -90,13 +90,8 @@ proof fn cut_at_last_phrase(book: Book, ids: [Int], at: Int, check: EventId) {
     comes_before(book.spell(ids), :last(check), event) == book.spell(ids[..at]).has(event)
   }
 
-  (before, rest) = (book.spell(ids[..at]), ids[at + 1..])
-  spelled_events(book, rest, rest.size, check)
-  prove not book.spell(rest).has(check)
-  prove ids == ids[..at] + [ids[at]] + rest
-  prove book.spell(ids) == before + [check] + book.spell(rest)
-  prove book.spell(ids)[before.size] == check
-  prove book.spell(ids).find_last_where(each => each == check) == before.size
+  // The events split at the same place as the phrases do.
+  prove book.spell(ids) == book.spell(ids[..at]) + [check] + book.spell(ids[at + 1..])
 }
 
 proof fn spelled_events(book: Book, ids: [Int], count: Int, event: EventId) {
