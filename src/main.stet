@@ -13,10 +13,13 @@ import ./loading
 import ./report
 
 // Ranks the passages and flags most closely tied to each failed check in a log of playthroughs.
-// Each line of the log is an id, and then events in order: @passage, +flag or !failed_check.
-// With --beam N, a second condition is added to the N strongest suspects, and to the N strongest of
-// those that count in at most half of the bug's passing playthroughs. The N strongest of all those
-// pairs are kept, and a third condition is added to them.
+// Each line of the log is an id, and then events in order: @passage, +flag, !failed_check or
+// =passed_check. A check is tracked if some playthrough passes it and never fails it. Its failures
+// are then compared only with such playthroughs, up to their last pass, and those that never
+// reached it are left out. It can also be blamed on a flag that wasn't set, which is shown as
+// ~flag. With --beam N, a second condition is added to the N strongest suspects, and to the N
+// strongest of those that count in at most half of the bug's passing playthroughs. The N strongest
+// of all those pairs are kept, and a third condition is added to them.
 data Options {
   log: cli.FileOrDash?,  // the log to read, or else standard input
   top: Width = 3,        // show up to N explanations of each bug

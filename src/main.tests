@@ -443,6 +443,12 @@ test "--help gives the beam's rule" with scenarios {
   })
 }
 
+test "--help explains passes" with scenarios {
+  with_tool(() => {
+    expect run_command("--help").stdout.contains(each("=passed_check", "is tracked if", "~flag"))
+  })
+}
+
 test "a reader that goes away ends the tool with 141" with scenarios {
   with_tool(() => {
     write_file("log", "r1 @a\n")
