@@ -267,9 +267,9 @@ pub fn Evidence.gather(archive: Archive, check: EventId, failing: [Row]) -> Evid
 inline fn Evidence.is_suspect(self, event: EventId) -> Bool {
   claim result == @can_blame(event)
 
-  (failing, passing) = (@lead_ups.sizes[event], @passing_side.sizes[event])
+  failing = @lead_ups.sizes[event]
   proof bitmaps.size_is_scan(@lead_ups, event)
-  failing > 0 and (@opposites.of(event) is none or passing < @total.passing)
+  failing > 0 and (@opposites.of(event) is none or @passing_side.sizes[event] < @total.passing)
 }
 
 // Keeps the first of each set of twins. Only events that look alike have their bitmaps compared.
