@@ -23,18 +23,10 @@ There are none.
 
 ## Other rules
 The owner has decided these:
-- `=name` is a check that passed. It counts and shows in routes, but is never a suspect or a bug.
-- A check is tracked if some playthrough passes it and never fails it. Such a playthrough counts up
-  to its last pass, and one that neither passes nor fails the check is left out.
-- Only a tracked check has unset flags. A flag is unset unless it came before the first failure, or
-  in a passing playthrough the first pass. An unvisited passage is never a suspect.
 - A flag that was set stays set. To make a suspect of clearing one, log that as its own flag, such
   as `+lantern=off`.
-- A pair or a triple that breaks rule 11 takes no place in the beam. A lone unset flag that breaks
-  it keeps its place on the lists.
-- Among conditions that count in exactly the same playthroughs, set flags come first, then passages
-  and then unset flags, each by name. The first names the suspect.
-- Unset flags come last in an explanation, by name. They don't count as events of its example.
+- Unset flags come last in an explanation, by name. They don't count as events of its example, but
+  passes do.
 - A name may have commas. So `r1 @start,+ring,!bug` is one oddly named passage, and has no bug.
 - A lone condition needn't outscore having none, so rule 3 is about pairs and triples. A lone one is
   listed if it makes the failure likelier, even where "every playthrough" would score higher.
@@ -49,6 +41,8 @@ These are ours:
 - Bugs are listed with the commonest first, and ties by name.
 - Explanations with equal scores go by fewer conditions, more failing playthroughs, fewer passing
   ones, and then the bytes of their words. Examples of equal length go by line.
+- A triple has to beat each of its pairs, even one that was dropped by rule 11. Rule 11 doesn't
+  apply to an unset flag that's only listed as coming with another suspect.
 - A passage, a flag and a check may share a name, and are still different events.
 - An id is any word that doesn't begin with `#`, `@`, `+`, `!` or `=`, so it may begin with `~`. Ids
   needn't be unique, and each line is a playthrough of its own.

@@ -25,21 +25,58 @@ read, and 3 if the report couldn't be written, or 141 if it was piped to a progr
 
 ## The log
 Each line is a playthrough's id, and then its events in the order that they happened: `@name` for a
-passage visited, `+name` for a flag set, and `!name` for a check that failed. Names have no spaces.
-A playthrough needs at least one event, so a line that has commas for spaces is invalid. Blank
-lines, and those that begin with `#`, are skipped.
+passage visited, `+name` for a flag set, `!name` for a check that failed, and `=name` for one that
+was reached and passed. Names have no spaces. A playthrough needs at least one event, so a line that
+has commas for spaces is invalid. Blank lines, and those that begin with `#`, are skipped.
 
     run-5 @start @cliff @let_go +mira_dead @chapel !dead_guest +haunted
 
+## Passes and unset flags
+Log a check's passes, and playthroughs are compared at the moment that they reach it. That lets the
+report blame a step that was skipped.
+
+    r1 @start @market +ring @chapel =no_ring @epilogue
+    r2 @start @market @chapel !no_ring @jeweller +ring
+    r3 @start @cliff
+
+```text
+no_ring: 1 failing, 1 passing, 1 never reached it
+
+  1. did not set ring
+     score 1.0000: 1 failing, 0 passing (100% fail, against 0% of the rest)
+     shortest example: r2 (line 2, 4 passages)
+       @start @market @chapel [~ring] !no_ring (and 2 later events)
+```
+
+- **A check is tracked** if some playthrough passes it and never fails it. Those are its passing
+  playthroughs, and only their passages and flags before the last pass count. One that ever fails it
+  is failing. The others never reached it, and are left out of its counts, scores and rates. A check
+  that never fails is no bug.
+- **An unset flag,** such as `~ring`, is a condition that only a tracked check has, and is never
+  written in a log. A failing playthrough meets it unless the flag came before the first failure,
+  and a passing one unless the flag came before the first pass. It's a suspect if some failing
+  playthrough meets it and some passing one doesn't. An unvisited passage is never a suspect.
+- **It has to rule out a tenth** of the passing playthroughs that meet the explanation's other
+  conditions, or of all of them if it's alone, since lacking a rare flag can lift a score by chance.
+  A pair or a triple that falls short takes no place in the beam. A lone one isn't reported, but
+  keeps its place on the lists.
+
+Two things can mislead you:
+- **When a check passes several times, each condition is judged alone.** `=gate +ring =gate` meets
+  both `+ring` and `~ring`. So a passing playthrough may meet all of an explanation's conditions,
+  though they never held together at any one pass.
+- **A playthrough that was logged without passes looks unreached,** unless it fails. If you join an
+  older log to one with passes, its failures count and its successes don't, which skews the scores.
+
 ## Reading the report
-- **Counts.** A playthrough that fails the check counts only up to its first failure of it. Any
-  other one passes, and counts in full. Other failed checks are never suspects. An explanation's
-  conditions may be met in any order.
+- **Counts.** A playthrough that fails the check counts only up to its first failure of it. If the
+  check isn't tracked, any other one passes, and counts in full. Checks, failed or passed, are never
+  suspects. An explanation's conditions may be met in any order.
 - **The score** is `failing / sqrt(all failing × (failing + passing))`, the Ochiai coefficient,
   rounded down to four places. It's 1 if the explanation covers every failure and nothing else.
 - **The two rates** say how much the explanation matters. It's only listed if the first is higher,
   but if they're close, it's probably chance. So is one that covers only a failure or two.
-- **The search** scores every passage and flag. With `--beam N`, it adds a second condition to the
+- **The search** scores every suspect. With `--beam N`, it adds a second condition to the
   suspects on either of two lists: the N strongest, and the N strongest of those that count in at
   most half of the bug's passing playthroughs. So a main line that nearly everyone visits can't take
   every place. A suspect that's on both lists takes a place on each. The N strongest of all those
@@ -51,7 +88,8 @@ lines, and those that begin with `#`, are skipped.
   missed if none of its pairs is kept, and nothing longer is tried. So try a wider `--beam` if
   nothing convincing turns up.
 - **Events that always come together,** such as the passages of a scene with no choices, are one
-  suspect, and the report lists them all.
+  suspect, and the report lists them all: set flags, then passages, then unset flags, each by name.
+  The first of them names it.
 - **The example** has the fewest passages, and then the fewest events, of the failing playthroughs
   that meet the explanation.
 
@@ -59,12 +97,12 @@ lines, and those that begin with `#`, are skipped.
 - **Loading.** Each core reads its own chunks of the file, and learns the runs of words that keep
   coming together, such as a scene's. It recognizes one by a single vector compare, on 24 lines at
   once.
-- **Counting.** Each event has a bitmap of playthroughs, in tiles of 4,096 bits. Empty tiles are left
-  out, equal ones are kept once, and sparse ones are kept as lists. With AVX-512, 512 bits are
+- **Counting.** Each event has a bitmap of playthroughs, in tiles of 4,096 bits. Empty tiles are
+  left out, equal ones are kept once, and sparse ones are kept as lists. With AVX-512, 512 bits are
   counted by one vector instruction. Other x86 processors count them 64 at a time.
 
-These times are for playthroughs of about 120 events, in a file that's in the system's cache, on four
-shared cores with AVX-512. They vary by a third from run to run.
+These times are for playthroughs of about 120 events, in a file that's in the system's cache, on
+four shared cores with AVX-512. They vary by a third from run to run.
 
 | Log | Time | Memory |
 |-|-|-|
@@ -73,9 +111,14 @@ shared cores with AVX-512. They vary by a third from run to run.
 | The same, from a pipe | 1.1 s | 220 MB |
 | A million whose events form no scenes, with 4 bugs (from `test/million.py --log`) | 0.6 s | 275 MB |
 | 200,000 of those, with 1,000 more bugs that have no cause, so the search can rule out little | 9 s | 160 MB |
+| The first log with about eight passes a playthrough, so that all 40 checks are tracked (`bench/nightly.py 1000000 13 0.27`) | 3 s | 370 MB |
+| The same with all of its passes, 32 a playthrough | 10 s | 800 MB |
 
 Memory grows with the number of distinct events, by up to 130 KB each for a million playthroughs,
-and with the broken playthroughs, which are kept as far as their last failure.
+and with the playthroughs that fail or pass a check, which are kept as far as their last one.
+
+A tracked check has bitmaps of its own, with one for the lack of every flag. So a million
+playthroughs with 40 tracked checks, eight passes each and 10,000 rare flags take 30 s and 1.7 GB.
 
 Each bug also takes time for every distinct name in the log, so keep seeds, times and ids out of
 names. A million playthroughs that each set a flag of their own take 3 s with 1,000 bugs, and 22 s
@@ -83,18 +126,22 @@ with 9,000.
 
 ## What's proved, and what's tested
 The proofs about a report start from the loaded log, which is a bitmap for each event and a record
-of each failing playthrough. They end at a bug's explanations, before those are put into words.
-They cover the runs that finish. The main claims are on `diagnose`, in src/diagnosis.stet.
+of each playthrough that fails or passes a check. They end at a bug's explanations, before those are
+put into words. They cover the runs that finish. The main claims are on `diagnose`, in
+src/diagnosis.stet.
 
 ### Proved
 - **Nothing late counts.** A failing playthrough counts for an event just if its record has that
-  event before the first failure of the check. An example's route is cut at the same place.
+  event before the first failure of the check. An example's route is cut at the same place. A
+  tracked check's passing one counts for it just if it's before the last pass. Either counts for an
+  unset flag just if its record lacks the flag before the first failure, or the first pass.
 - **A bit count is exact,** whether a tile is whole, packed or transposed, and so is the table of
   the commonest events' overlaps. A count is only given up if it's over its limit.
 - **The bitmaps are well formed.** An event has one piece for each block that lists it, in order,
   and its size is the number of its bits. Tiling, sharing and packing neither lose nor add a bit.
 - **No suspect goes unlisted.** Each passage or flag that came before a failure is a suspect, or
-  goes with one that counts in exactly the same playthroughs.
+  goes with one that counts in exactly the same playthroughs. So is each unset flag that a failing
+  playthrough meets and a passing one doesn't.
 - **The example** meets every condition before its first failure, and none of the bug's failing
   playthroughs that does so is shorter. Of equals, it's the earliest.
 - **The score** is exactly the formula's, rounded down, and doesn't overflow for any count that the
@@ -107,20 +154,27 @@ They cover the runs that finish. The main claims are on `diagnose`, in src/diagn
 ### Proved, on one condition
 The search's shortcuts need the records and the bitmaps to be of the same playthroughs. That is,
 a check has a record for each of its bits, what a record has before the failure is in the bitmaps
-too, and no event has more passing playthroughs than the log does. This is `Evidence.is_consistent`,
-and **it's only tested.** Given that:
+too, and no event has more passing playthroughs than the check does. For a tracked check, no passing
+playthrough's record has its failure. This is `Evidence.is_consistent`, and **it's only tested.**
+Given that:
 - **Each explanation's counts are exact.** They're what you'd get by going through the failing
-  playthroughs' records, and the passing ones' bits, one at a time. Its score comes from those.
-- **All that it blames** came before the first failure in at least one playthrough.
+  playthroughs' records, and the passing ones' bits, one at a time. For a tracked check, it's the
+  passing ones' records, and no other playthrough comes into it. Its score comes from those.
+- **Each passage or set flag that it blames** came before the first failure in at least one
+  playthrough.
+- **A flag is only blamed for being unset** if a passing playthrough had set it before its first
+  pass, and the example hadn't before its first failure. One that the explanation names rules out
+  at least a tenth of the passing playthroughs that meet its other conditions.
 - **No condition is needless.** A pair or a triple scores higher than every smaller part of itself.
 - **The bounds lose no cause.** A suspect or a combination that's thrown out uncounted, or partly
   counted, couldn't have reached the score that it needed. No single suspect that makes the failure
   likelier is left out of the report for a lower score, or while there's room. Nor is such a pair or
-  triple, if the beam kept it. One that scores 0.0000 isn't covered.
+  triple, if the beam kept it. One that scores 0.0000 isn't covered, and nor is a lone unset flag
+  that rules out less than a tenth.
 - **The beam passes over no pair** for a weaker one, or while there's room, if it has a suspect from
-  either list and beats both of its parts. The claim works out the two lists from the exact counts,
-  ties included. The same goes for a triple that adds a condition to a kept pair, and beats all of
-  its own parts. A cause that's outside the beam can still be missed.
+  either list, beats both of its parts, and has no unset flag that rules out less than a tenth. The
+  claim works out the two lists from the exact counts, ties included. The same goes for such a
+  triple that adds a condition to a kept pair. A cause that's outside the beam can still be missed.
 
 ### Only tested
 - **Loading:** cutting the log into chunks, parsing it, finding its invalid lines (those with no
@@ -128,18 +182,23 @@ and **it's only tested.** Given that:
   joining the cores' shares. So is counting the playthroughs, listing those that fail a check, and
   finding their lengths and lines. Counts, scores and examples are compared with a plain scan of the
   text, on generated logs and on a million playthroughs.
+- **Which checks are tracked,** which playthroughs pass one and so which never reached it, and which
+  flag each `~name` stands for. These are compared with a plain scan too, on generated logs and on a
+  million playthroughs with 40 tracked checks. Another test changes what follows each failure and
+  last pass, adds unreached playthroughs, and expects the same counts and scores.
 - **The whole ranking,** including its ties, that it has no repeats, that only the suspects on the
   two lists are extended, and that all events which always come together are merged. It's compared
   with a search that has no shortcuts, on small generated logs, on one of 136,000 lines, on one of
   50,000 with a main line of 100 passages, and on one with 70 checks and over 512 suspects for each.
-  There all of the bugs are compared with a beam of 3, and a few with beams of 64 and 94.
+  There all of the bugs are compared with a beam of 3, and a few with beams of 64 and 94. Tracked
+  checks are compared on small generated logs, on one of 292,000 lines and on one with 700 events.
 - **Wording and printing the report,** the order of the bugs, and the exit codes.
 - **The machine code.** The proofs are about the source, and most tests run it with no vector
   instructions. test/vectors.sh makes the optimized builds with and without AVX-512, and checks that
-  both give the unoptimized one's reports on three logs. The AVX-512 code only runs there if the
+  both give the unoptimized one's reports on four logs. The AVX-512 code only runs there if the
   processor has it. No test checks the times above.
 
 ### Checked on every run
 The program stops with no report if no playthrough meets an explanation that the bitmaps found, if a
-failing playthrough's record lacks the check or has it in the middle of a learned run of words, or
-if two of a core's events get the same number.
+playthrough's record lacks the failure or the pass that it's cut at, or has it in the middle of a
+learned run of words, or if two of a core's events get the same number.
