@@ -223,7 +223,7 @@ pub fn Evidence.gather(archive: Archive, check: EventId, failing: [Row]) -> Evid
 
   // Every condition that can be blamed is a suspect, or the twin of one.
   claim every event in 0..result.lead_ups.sizes.size {
-    if not archive.kind(u32.wrap(event)).is_check and result.can_blame(u32.wrap(event)) {
+    if result.can_blame(u32.wrap(event)) and not archive.kind(u32.wrap(event)).is_check {
       is_among(result.suspects, event)
     }
   }
@@ -249,7 +249,7 @@ pub fn Evidence.gather(archive: Archive, check: EventId, failing: [Row]) -> Evid
   var events = List<EventId>()
   for event in 0..evidence.lead_ups.sizes.size {
     invariant every done in 0..event {
-      if not archive.kind(u32.wrap(done)).is_check and evidence.can_blame(u32.wrap(done)) {
+      if evidence.can_blame(u32.wrap(done)) and not archive.kind(u32.wrap(done)).is_check {
         any each in events { each == done }
       }
     }
