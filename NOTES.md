@@ -1,14 +1,17 @@
 # Notes
 
 ## Open questions
-There are none.
+- **Should `--without` set aside a playthrough that only has the event too late?** The ticket says
+  "playthroughs with that event", and none of its cases has a late one. Taken to mean at any point,
+  it would break rule 9, and would put a failure down to something that followed it, against rule 2.
+  So for now such a playthrough stays, as rule 12 says.
 
 ## Rules that must always hold
 1. Every passing and failing count is exactly what I'd get by reading the log line by line.
 2. Nothing that happened only after a failure is blamed for it.
 3. An explanation has no needless condition: leaving out any of them gives a lower score.
 4. The example fails the check, and meets every condition of its explanation before it does.
-5. No shorter recorded playthrough would do as the example.
+5. No shorter recorded playthrough would do as the example, unless it was set aside.
 6. A log that can't be read in full gives an error, and never a report on part of it.
 7. No pair that has a suspect from either of the beam's two lists, beats both of its parts and keeps
    rule 11, is passed over for a weaker one.
@@ -20,6 +23,13 @@ There are none.
     example hadn't.
 11. Each unset flag that an explanation names rules out at least a tenth of the passing playthroughs
     that meet its other conditions, or of all passing ones if it's alone.
+12. `--without` sets a playthrough aside for a bug just if one of its events counts there: before the
+    first failure, before the last pass of a tracked check, or anywhere in one that passes an
+    untracked check. The bug's counts, suspects, scores, rates and examples come from those left.
+13. The numbers in a bug's heading add up to the playthroughs in the log.
+14. A playthrough that's set aside for a bug is never that bug's example.
+15. `--without` changes neither the report's first line, the order of the bugs, line numbers, which
+    checks are tracked nor how many never reached one. Without it, nothing is set aside.
 
 ## Other rules
 The owner has decided these:
@@ -53,3 +63,6 @@ These are ours:
   its size and time, so it can't be seen through a pipe, on standard input that was partly read
   already, or while the writer is pausing.
 - A name or an id that isn't UTF-8, or has a control character, makes its line invalid.
+- The form of each `--without` event is checked before the log is read, and that it's in the log
+  only afterwards, so an invalid line is reported first. Only the first wrong event is named. One
+  that's in the log but sets nothing aside is no error.
