@@ -1,5 +1,5 @@
 // A set of playthroughs for each event, with a bit for each playthrough.
-part counts, opposites, proofs/bitmaps, proofs/counts
+part counts, opposites, remainder, proofs/bitmaps, proofs/counts
 
 import parallel
 import ./counting

@@ -134,3 +134,24 @@ test "an opposite has just the positions that its event lacks, up to the size" (
   // Twins wouldn't be merged if one of them had an empty tile.
   expect made.are_equal(1, 4)
 }
+
+test "a remainder has just the positions that lack all of some events" (seed: u32) {
+  var rng = random.new(seed)
+  lists = List.filled_by(4, _ => random_positions(edit rng))
+  events = List.filled_by(rng.below(4), _ => u32(rng.below(lists.size)))
+  unwanted = Set.of(events.flat_map(event => lists[event]))
+  bitmaps = bitmaps_of(lists)
+  expect bitmaps.count_any(events) == unwanted.size
+
+  made = bitmaps.without(events)
+  for event, positions in lists {
+    var visited = List<Int>()
+    made.each_position(u32(event), none, position => visited.push(position))
+    expect visited == positions.filter(position => not unwanted.has(position))
+  }
+}
+
+// Otherwise they wouldn't be merged as twins.
+test "bitmaps that differed only in what was taken out are equal" {
+  expect bitmaps_of([[1, 5000], [1, 2], [2, 5000]]).without([2]).are_equal(0, 1)
+}
