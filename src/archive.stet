@@ -19,6 +19,10 @@ const job_size = 16 * tile_bits
 // that failed, with the commonest first, and ties in order of name. `pass_of` has the pass of each
 // check that has one, by its name. Only a log that has passes gets unset flags, whose bitmaps here
 // are empty.
+//
+// A playthrough is set aside for a bug if an event in `without` counts in it. `remainder` has the
+// bits of those that have no such event at all, and so of all that are left to pass an untracked
+// check.
 pub type Archive {
   vocabulary: Vocabulary,
   pub readonly playthroughs: Playthroughs,
@@ -27,8 +31,16 @@ pub type Archive {
   pub readonly bugs: List<EventId>,
   pass_of: Map<List<u8>, EventId>,
   opposites: Opposites,
+  pub readonly without: List<EventId> = [],
+  is_without: List<Bool> = [],
+  pub readonly remainder: Frozen<Bitmaps>,
 }
   claim @overlaps.agree_with(@bitmaps.value)
+  claim every event, is_listed in @is_without {
+    is_listed == any each in @without { each == event }
+  }
+  claim @remainder.is_remainder(@bitmaps.value, @without)
+  claim if @without.is_empty() { identical(@remainder.value, @bitmaps.value) }
 
 // The shards are in order of their numbers.
 pub fn Archive.new(take shards: List<Shard>, take batches: List<Batch>) -> Archive {
@@ -59,15 +71,34 @@ pub fn Archive.new(take shards: List<Shard>, take batches: List<Batch>) -> Archi
   bugs.sort_by(check => (-bitmaps.sizes[check], vocabulary.word(check)))
   others.sort_by_int(event => -bitmaps.sizes[event])
   overlaps = Overlaps.new(bitmaps, others, bugs)
+  whole = Frozen.of(bitmaps)
   Archive {
     vocabulary,
     playthroughs,
-    bitmaps: Frozen.of(bitmaps),
+    bitmaps: whole,
     overlaps,
     bugs,
     pass_of,
     opposites,
+    remainder: whole,
   }
+}
+
+pub fn Archive.set_aside(edit self, events: [EventId]) {
+  claim @without == events
+
+  @without = events
+  @is_without = List.filled_by(@event_count(), event => events.has(u32(event)))
+  @remainder = if events.is_empty() { @bitmaps } else { Frozen.of(@bitmaps.without(events)) }
+}
+
+// Returns none if the word is nowhere in the log.
+pub fn Archive.find(self, word: [u8]) -> EventId? {
+  for event in 0..u32(@event_count()) {
+    if @word_bytes(event) == word { return event }
+  }
+
+  none
 }
 
 pub fn Archive.event_count(self) -> Size { @vocabulary.size() }
@@ -93,6 +124,36 @@ pub fn Archive.passes(self, check: EventId) -> Passes? {
   event = try @pass_of.get(@word_bytes(check)[1..])
   rows = @rows_with(event, check)
   if rows.is_empty() { none } else { Passes { event, rows } }
+}
+
+// An event that comes after the cut had no part in the outcome, so it sets nothing aside.
+pub spec fn Archive.is_set_aside(self, events: [EventId], cut: Cut) -> Bool {
+  any event in @without { comes_before(events, cut, event) }
+}
+
+pub fn Archive.rows_left(self, take rows: List<Row>, cut: Cut) -> List<Row> {
+  claim result == rows.filter(row => not @is_set_aside(@playthroughs.recorded(row), cut))
+
+  if @without.is_empty() { return rows }
+  rows.into_filtered(row => not @sets_aside(row, cut))
+}
+
+fn Archive.sets_aside(self, row: Row, cut: Cut) -> Bool {
+  claim result == @is_set_aside(@playthroughs.recorded(row), cut)
+
+  timeline.up_to(@playthroughs.events(row), cut).any(event => @is_without[event])
+}
+
+// A check stays tracked, even if none of its passing playthroughs is left.
+pub fn Archive.passes_left(self, take passes: Passes?) -> Passes? {
+  Passes { event, rows } = try take passes
+  Passes { event, rows: @rows_left(rows, :last(event)) }
+}
+
+// How many playthroughs pass an untracked check, given how many failing ones are left.
+pub fn Archive.passing_left(self, check: EventId, failing: Size) -> Int {
+  @playthroughs.size
+    - if @without.is_empty() { failing } else { @bitmaps.count_any(@without + [check]) }
 }
 
 // Only a tracked check has unset flags.

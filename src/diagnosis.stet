@@ -21,19 +21,21 @@ pub data Explanation {
   example: Playthrough,
 }
 
-// If there are no explanations, `shortest` shows the bug all the same. Only a tracked check has a
-// number of playthroughs that never reached it.
+// If there are no explanations, `shortest` shows the bug all the same, unless every failure was set
+// aside. Only a tracked check has a number of playthroughs that never reached it, and there's only
+// a number set aside if that was asked for.
 pub data Diagnosis {
   check: EventId,
   total: Tally,
   unreached: Size?,
+  set_aside: Size?,
   explanations: List<Explanation>,
   shortest: Playthrough?,
 }
 
 spec fn Explanation.events(self) -> [EventId] { @conditions.map(condition => condition.event) }
 
-// One bug's playthroughs, to go through one at a time.
+// The playthroughs that are left of one bug's, to go through one at a time.
 spec data Scan { archive: Archive, check: EventId, rows: List<Row>, passes: Passes?, total: Tally }
 
 spec fn Scan.opposites(self) -> Opposites { @archive.opposites_for(@passes) }
@@ -55,15 +57,15 @@ spec fn Scan.failing(self, events: [EventId]) -> Int {
 }
 
 // A passing one counts if it meets them by its last pass. If the check isn't tracked, it counts
-// if it has all of their bits.
+// if it has all of their bits, and none that sets it aside.
 spec fn Scan.passing(self, events: [EventId]) -> Int {
-  passes = @passes else return @archive.bitmaps.scan_all(events, @check)
+  passes = @passes else return @archive.bitmaps.scan_left(events, @check, @archive.without)
   @count(passes.rows, :last(passes.event), events)
 }
 
 spec fn Scan.has_totals(self) -> Bool {
   @total.failing == @rows.size
-    and @total.passing == (@passes?.rows.size else (@archive.playthroughs.size - @rows.size))
+    and @total.passing == (@passes?.rows.size else @archive.passing_left(@check, @rows.size))
 }
 
 spec fn Scan.score(self, events: [EventId]) -> Int {
@@ -131,13 +133,31 @@ spec fn is_best_example(
 }
 
 pub fn diagnose(archive: Archive, check: EventId, top: Width, width: Width) -> Diagnosis {
-  spec rows = archive.failing(check)
-  spec passes = archive.passes(check)
+  spec rows = archive.rows_left(archive.failing(check), :first(check))
+  spec passes = archive.passes_left(archive.passes(check))
   spec opposites = archive.opposites_for(passes)
   claim Scan { archive, check, rows, passes, total: result.total }.has_totals()
-  claim match passes {
-    some(found) => result.unreached == archive.playthroughs.size - rows.size - found.rows.size
+  claim match archive.passes(check) {
+    some(found) =>
+      result.unreached == archive.playthroughs.size - archive.failing(check).size - found.rows.size
     none => result.unreached is none
+  }
+
+  // Rule 13: the heading adds up.
+  claim (result.set_aside is none) == archive.without.is_empty()
+  claim result.total.failing
+      + result.total.passing
+      + (result.unreached else 0)
+      + (result.set_aside else 0)
+    == archive.playthroughs.size
+
+  // Rule 14: no example was set aside.
+  claim every explanation in result.explanations {
+    not archive.is_set_aside(explanation.example.events, :first(check))
+  }
+
+  claim if result.shortest is some(example) {
+    not archive.is_set_aside(example.events, :first(check))
   }
 
   claim every explanation in result.explanations {
@@ -147,11 +167,11 @@ pub fn diagnose(archive: Archive, check: EventId, top: Width, width: Width) -> D
   claim match result.shortest {
     some(example) => result.explanations.is_empty()
       and is_best_example(example, archive, rows, check, opposites, [])
-    none => not result.explanations.is_empty()
+    none => not result.explanations.is_empty() or rows.is_empty()
   }
 
   // The explanations are all of the search's findings, in order, so its claims cover them.
-  spec gathered = Evidence.gather(archive, check, rows)
+  spec gathered = Evidence.gather(archive, check, rows, passes)
   spec best = search.search(gathered, top, width)
   claim result.check == check and result.explanations.size == best.size
   claim every at, explanation in result.explanations { stands_for(explanation, best[at], gathered) }
@@ -162,8 +182,15 @@ pub fn diagnose(archive: Archive, check: EventId, top: Width, width: Width) -> D
     }
   }
 
-  failing = archive.failing(check)
-  evidence = Evidence.gather(archive, check, failing)
+  (all_failing, all_passes) = (archive.failing(check), archive.passes(check))
+  unreached: Size? = if all_passes is some(all) {
+    archive.playthroughs.size - all_failing.size - all.rows.size
+  } else {
+    none
+  }
+
+  failing = archive.rows_left(all_failing, :first(check))
+  evidence = Evidence.gather(archive, check, failing, archive.passes_left(all_passes))
   candidates = Candidates.new(archive.playthroughs, failing)
   found = search.search(evidence, top, width)
   explanations = found.map(finding => explain(archive, evidence, candidates, finding))
@@ -175,20 +202,20 @@ pub fn diagnose(archive: Archive, check: EventId, top: Width, width: Width) -> D
     sound_finding_is_borne_out(scan, evidence, found[at], explanation)
   }
 
-  shortest = if explanations.is_empty() {
+  shortest = if explanations.is_empty() and not failing.is_empty() {
     example_of(archive, evidence, candidates, [])
   } else {
     none
   }
 
   total = evidence.total
-  unreached: Size? = if evidence.is_tracked {
-    archive.playthroughs.size - total.failing - total.passing
-  } else {
+  set_aside: Size? = if archive.without.is_empty() {
     none
+  } else {
+    archive.playthroughs.size - total.failing - total.passing - (unreached else 0)
   }
 
-  Diagnosis { check, total, unreached, explanations, shortest }
+  Diagnosis { check, total, unreached, set_aside, explanations, shortest }
 }
 
 fn explain(

@@ -1,7 +1,9 @@
 import random
 import ./model
 import ./report
-import ./samples { archive_of, evidence_for, log_with_passes, random_log }
+import ./samples {
+  archive_of, archive_without, evidence_for, known_causes, log_with_passes, random_log,
+}
 
 fn expect_plain_examples(log: Str) {
   archive = archive_of(log)
@@ -35,6 +37,36 @@ test "each example is the first of the shortest that a plain scan finds" (
 
 test "so is each example of a tracked check" (seed: u32, line_count: u8) {
   expect_plain_examples(log_with_passes(seed, line_count))
+}
+
+fn expect_plain_remainder(log: Str, without: [Str]) {
+  archive = archive_without(log, without)
+  runs = model.runs_of(log)
+  for bug in archive.bugs {
+    check = archive.word(bug)
+    diagnosis = diagnose(archive, bug, 10, 8)
+    expect (diagnosis.total.failing, diagnosis.total.passing)
+      == model.counts(runs, check, [], without)
+    expect (diagnosis.unreached else 0, diagnosis.set_aside else 0)
+      == model.uncounted(runs, check, without)
+    if diagnosis.explanations.is_empty() {
+      expect diagnosis.shortest?.line == model.example_line(runs, check, [], without)
+    }
+
+    for explanation in diagnosis.explanations {
+      words = explanation.conditions.map(condition => copy archive.word(condition.event))
+      expect explanation.example.line == model.example_line(runs, check, words, without)
+    }
+  }
+}
+
+test "the heading and the examples of what's left match a plain scan" (
+  seed: u32,
+  line_count: u8,
+  choice: u32,
+) {
+  expect_plain_remainder(random_log(seed, line_count), known_causes(choice))
+  expect_plain_remainder(log_with_passes(seed, line_count), known_causes(choice))
 }
 
 // Makes sure that `gate` is tracked, and is a bug.

@@ -3,7 +3,8 @@
 // The two sides are counted from different bitmaps. A failing playthrough counts only up to its
 // failure, so each bug has bitmaps of its own, in which bit i stands for its i-th failing one. A
 // tracked check has the same for its passing ones, up to their last passes. For any other check,
-// every other playthrough passes and counts in full, so the archive's bitmaps serve.
+// every other playthrough passes and counts in full, so the archive's bitmaps serve, or their
+// remainder if playthroughs are being set aside.
 part proofs/evidence
 
 import ./archive { Archive, Passes }
@@ -19,8 +20,9 @@ import ./worklist { Count }
 // apart. Kept separately, they'd fill the search and the report with copies of one explanation.
 //
 // Of the `size` playthroughs that have it, `failing` have it before the failure, and from
-// `fewest_late` to `most_late` have it only after. The rest pass. A tracked check's bitmaps have
-// nothing late, so its sizes leave that out.
+// `fewest_late` to `most_late` have it only after. The rest pass. That's if the passing side
+// is the whole log's. Otherwise `size` adds the two sides together, and any failure that's on the
+// passing side is taken to be late. A tracked check has none there.
 pub type Suspect {
   pub readonly event: EventId,
   pub readonly twins: List<EventId> = [],
@@ -34,10 +36,11 @@ pub type Suspect {
 pub type SuspectId = Size
 
 // The suspects are in order of their words, so set flags come first, then passages, and then
-// unset flags.
+// unset flags. `is_whole` says that the passing side has every playthrough, as `overlaps` does.
 pub type Evidence {
   pub readonly check: EventId,
   pub readonly is_tracked: Bool,
+  pub readonly is_whole: Bool,
   pub readonly passing_side: Frozen<Bitmaps>,
   overlaps: read Overlaps,
   pub readonly lead_ups: Bitmaps,
@@ -45,13 +48,13 @@ pub type Evidence {
   pub readonly total: Tally,
   pub readonly suspects: List<Suspect> = [],
 }
-  claim (@is_tracked or @overlaps.agree_with(@passing_side.value))
+  claim (not @is_whole or @overlaps.agree_with(@passing_side.value))
     and ends_by(@lead_ups, @total.failing)
   claim every suspect in @suspects { @bears_out(suspect) }
 
 spec fn Evidence.bears_out(self, suspect: Suspect) -> Bool {
   late = suspect.size - suspect.failing - @passing_side.scan_all([suspect.event], @check)
-  apart = if @is_tracked { suspect.failing } else { 0 }
+  apart = if @is_whole { 0 } else { suspect.failing }
   suspect.size == @passing_side.scan_all([suspect.event], none) + apart
     and suspect.failing == @lead_ups.scan_all([suspect.event], none)
     and suspect.failing > 0
@@ -87,23 +90,26 @@ spec fn ends_by(lead_ups: Bitmaps, end: Int) -> Bool {
 // The bounds that spare a count rely on both sets of bitmaps being of the same playthroughs. That
 // depends on how the log was loaded, so it's only tested, and claims have it as a condition.
 pub spec fn Evidence.is_consistent(self) -> Bool {
-  are_consistent(@passing_side.value, @lead_ups, @check, @is_tracked, @total)
+  are_consistent(@passing_side.value, @lead_ups, @check, @is_tracked, @is_whole, @total)
 }
 
-// There's a lead-up for each position that has the check, with no event that the position lacks,
-// and no event is in more passing playthroughs than there are. No position has a tracked check.
+// In the whole log, there's a lead-up for each position that has the check, with no event that the
+// position lacks. No position has a tracked check, and no event is in more passing playthroughs
+// than there are.
 spec fn are_consistent(
   whole: Bitmaps,
   lead_ups: Bitmaps,
   check: EventId,
   is_tracked: Bool,
+  is_whole: Bool,
   total: Tally,
 ) -> Bool {
   opaque
 
   failures = positions_of(whole, check, whole.position_count())
-  failures.size == (if is_tracked { 0 } else { total.failing })
-    and (every index, position in failures {
+  (not is_tracked or failures.size == 0)
+    and (not is_whole or failures.size == total.failing)
+    and (not is_whole or every index, position in failures {
       every event: EventId {
         if lead_ups.has(event, index) { whole.has(event, position) }
       }
@@ -213,13 +219,20 @@ pub spec fn Evidence.is_of(self, archive: Archive, failing: [Row], passes: Passe
     and match passes {
       some(Passes { event, rows }) => @total.passing == rows.size
         and archive.are_conditions_met(@passing_side.value, :last(event), @opposites, rows)
-      none => @total.passing == archive.playthroughs.size - failing.size
-        and identical(@passing_side.value, archive.bitmaps.value)
+      none => @total.passing == archive.passing_left(@check, failing.size)
+        and @passing_side.is_remainder(archive.bitmaps.value, archive.without)
     }
 }
 
-pub fn Evidence.gather(archive: Archive, check: EventId, failing: [Row]) -> Evidence {
-  claim result.check == check and result.is_of(archive, failing, archive.passes(check))
+// It's given the failing playthroughs and the passes that are left.
+pub fn Evidence.gather(
+  archive: Archive,
+  check: EventId,
+  failing: [Row],
+  passes: Passes?,
+) -> Evidence {
+  from archive
+  claim result.check == check and result.is_of(archive, failing, passes)
 
   // Every condition that can be blamed is a suspect, or the twin of one.
   claim every event in 0..result.lead_ups.sizes.size {
@@ -228,17 +241,17 @@ pub fn Evidence.gather(archive: Archive, check: EventId, failing: [Row]) -> Evid
     }
   }
 
-  passes = archive.passes(check)
   opposites = archive.opposites_for(passes)
   (passing, passing_side) = match passes {
     some(Passes { event, rows }) =>
       (rows.size, Frozen.of(archive.conditions_met(:last(event), opposites, rows)))
-    none => (archive.playthroughs.size - failing.size, archive.bitmaps)
+    none => (archive.passing_left(check, failing.size), archive.remainder)
   }
 
   var evidence = Evidence {
     check,
     is_tracked: passes is not none,
+    is_whole: passes is none and archive.without.is_empty(),
     passing_side,
     overlaps: archive.overlaps,
     lead_ups: archive.conditions_met(:first(check), opposites, failing),
@@ -326,8 +339,9 @@ fn Evidence.suspect_of(self, event: EventId) -> Suspect {
 
   (size, failing) = (@passing_side.sizes[event], @lead_ups.sizes[event])
   proof bitmaps.size_is_scan(@passing_side.value, event)
-  if @is_tracked {
-    return Suspect { event, size: size + failing, failing, fewest_late: 0, most_late: 0 }
+  if not @is_whole {
+    most_late = min(size, @passing_side.sizes[@check])
+    return Suspect { event, size: size + failing, failing, fewest_late: 0, most_late }
   }
 
   with_check = @overlaps.get(event, @check)
@@ -364,7 +378,7 @@ pub inline fn Evidence.fewest_passing(self, a: SuspectId, b: SuspectId, failing:
     result <= @tally([a, b]).passing
   }
 
-  if @is_tracked { return 0 }
+  if not @is_whole { return 0 }
   both = @overlaps.get(@suspects[a].event, @suspects[b].event) else return 0
   proof if @is_consistent() { pair_bound(self, @suspects[a].event, @suspects[b].event) }
   both - failing - @suspects[a].most_late - @suspects[b].most_late

@@ -1,5 +1,8 @@
 import ./model
-import ./samples { archive_of, evidence_for, expect_consistent, log_with_passes, random_log }
+import ./samples {
+  archive_of, archive_without, evidence_for, expect_consistent, known_causes, log_with_passes,
+  random_log,
+}
 import ./trials { Plan, Trial, Trials }
 
 fn tally_of(evidence: Evidence, seed: [SuspectId], extra: SuspectId) -> Tally? {
@@ -64,23 +67,24 @@ test "the lead-ups are parts of the failing playthroughs, over several shards an
   for bug in archive.bugs { expect_consistent(evidence_for(archive, bug)) }
 }
 
-fn expect_plain_counts(log: Str) {
-  archive = archive_of(log)
+fn expect_plain_counts(log: Str, without: [Str] = []) {
+  archive = archive_without(log, without)
   runs = model.runs_of(log)
   for bug in archive.bugs {
     evidence = evidence_for(archive, bug)
     expect_consistent(evidence)
     check = archive.word(bug)
     words = evidence.suspects.map(suspect => copy archive.word(suspect.event))
-    expect (evidence.total.failing, evidence.total.passing) == model.counts(runs, check, [])
+    expect (evidence.total.failing, evidence.total.passing)
+      == model.counts(runs, check, [], without)
     for id, suspect in evidence.suspects {
       tally = tally_of(evidence, [], id) else panic("a suspect has failed")
-      expect (tally.failing, tally.passing) == model.counts(runs, check, [words[id]])
+      expect (tally.failing, tally.passing) == model.counts(runs, check, [words[id]], without)
       expect suspect.failing == tally.failing
       expect evidence.at_best(id).passing <= tally.passing <= evidence.at_worst(id).passing
 
       other = (id + 3) % words.size
-      (failing, passing) = model.counts(runs, check, [words[0], words[other], words[id]])
+      (failing, passing) = model.counts(runs, check, [words[0], words[other], words[id]], without)
       expect tally_of(evidence, [0, other], id)
         == if failing > 0 { Tally { failing, passing } } else { none }
     }
@@ -100,4 +104,9 @@ test "a tracked check's counts match a plain scan" (seed: u32, line_count: u8) {
 test "a tracked check's counts match a plain scan over several blocks" {
   set_time_limit(120s)
   expect_plain_counts(log_with_passes(1, 300) + "r +key =gate +b =gate\n".repeat(4096))
+}
+
+test "the counts of what's left match a plain scan" (seed: u32, line_count: u8, choice: u32) {
+  expect_plain_counts(random_log(seed, line_count), known_causes(choice))
+  expect_plain_counts(log_with_passes(seed, line_count), known_causes(choice))
 }

@@ -24,9 +24,23 @@ fn is_tracked(runs: [Run], check: Str) -> Bool {
 }
 
 // Leaves out the runs that never reached a tracked check.
-fn counted_runs(runs: [Run], check: Str) -> List<Run> {
+fn reached_runs(runs: [Run], check: Str) -> List<Run> {
   is_for_all = not is_tracked(runs, check)
   runs.filter(run => is_for_all or run.words.has(check) or run.last_pass(check) is not none)
+}
+
+fn Run.is_set_aside(self, check: Str, without: [Str]) -> Bool {
+  without.any(word => @meets(check, [copy word]))
+}
+
+fn counted_runs(runs: [Run], check: Str, without: [Str]) -> List<Run> {
+  reached_runs(runs, check).filter(run => not run.is_set_aside(check, without))
+}
+
+// Returns how many runs never reached the check, and how many are set aside.
+pub fn uncounted(runs: [Run], check: Str, without: [Str]) -> (Int, Int) {
+  reached = reached_runs(runs, check)
+  (runs.size - reached.size, reached.count(run => run.is_set_aside(check, without)))
 }
 
 // Whether the run has all of the conditions, before it first fails the check if it does, or else
@@ -42,8 +56,8 @@ pub fn Run.meets(self, check: Str, conditions: [Text]) -> Bool {
 }
 
 // Returns how many of the runs that meet the conditions fail the check, and how many pass it.
-pub fn counts(runs: [Run], check: Str, conditions: [Text]) -> (Int, Int) {
-  counts_among(counted_runs(runs, check), check, conditions)
+pub fn counts(runs: [Run], check: Str, conditions: [Text], without: [Str] = []) -> (Int, Int) {
+  counts_among(counted_runs(runs, check, without), check, conditions)
 }
 
 fn counts_among(runs: [Run], check: Str, conditions: [Text]) -> (Int, Int) {
@@ -124,8 +138,8 @@ fn suspects(runs: [Run], check: Str) -> List<Text> {
 
 // Scores every extension of the strongest `width` rows of each size, with no shortcuts. Singles
 // have a second list, of those that count in at most half of the passing runs.
-pub fn ranking(all: [Run], check: Str, width: Int) -> List<Row> {
-  runs = counted_runs(all, check)
+pub fn ranking(all: [Run], check: Str, width: Int, without: [Str] = []) -> List<Row> {
+  runs = counted_runs(all, check, without)
   words = suspects(runs, check)
   (failing, passing) = counts_among(runs, check, [])
   var rows = best_first(words.map(word => row_for(runs, check, [word])))
@@ -154,8 +168,8 @@ pub fn ranking(all: [Run], check: Str, width: Int) -> List<Row> {
   )
 }
 
-pub fn example_line(runs: [Run], check: Str, conditions: [Text]) -> Int? {
-  runs
+pub fn example_line(runs: [Run], check: Str, conditions: [Text], without: [Str] = []) -> Int? {
+  counted_runs(runs, check, without)
     .filter(run => run.words.has(check) and run.meets(check, conditions))
     .min_by(run => (run.words.count(word => word.starts_with("@")), run.words.size, run.line))
     .map(run => run.line)

@@ -39,6 +39,20 @@ pub spec fn Bitmaps.is_remainder(self, whole: Bitmaps, events: [EventId]) -> Boo
   }
 }
 
+// The plain count of the positions that meet some conditions, and have none of the unwanted events.
+pub spec fn Bitmaps.scan_left(
+  self,
+  events: [EventId],
+  excluded: EventId?,
+  unwanted: [EventId],
+) -> Int {
+  claim 0 <= result <= most_positions
+
+  range_list(0, @position_count()).count(position => {
+    @meets(events, excluded, position) and not @has_any(unwanted, position)
+  })
+}
+
 spec fn Bitmaps.keeps(self, events: [EventId], event: EventId, position: Int) -> Bool {
   @has(event, position) and not @has_any(events, position)
 }

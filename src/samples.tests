@@ -21,8 +21,23 @@ pub fn archive_of(log: Str) -> Archive {
   Archive.new(shards, batches)
 }
 
+// Leaves out any of the words that the log lacks, since those would set nothing aside.
+pub fn archive_without(log: Str, words: [Str]) -> Archive {
+  var archive = archive_of(log)
+  archive.set_aside(words.filter_map(word => archive.find(word)))
+  archive
+}
+
+// Returns one to three events that the random logs have, perhaps with repeats.
+pub fn known_causes(seed: u32) -> List<Str> {
+  var rng = random.new(seed)
+  words = ["@a", "+b", "@c", "+a", "+d", "+key", "+curse", "+rare"]
+  List.filled_by(1 + rng.below(3), _ => words[rng.below(words.size)])
+}
+
 pub fn evidence_for(archive: Archive, check: EventId) -> Evidence {
-  Evidence.gather(archive, check, archive.failing(check))
+  failing = archive.rows_left(archive.failing(check), :first(check))
+  Evidence.gather(archive, check, failing, archive.passes_left(archive.passes(check)))
 }
 
 fn positions_in(bitmaps: Bitmaps, event: EventId) -> List<Size> {
@@ -35,10 +50,11 @@ fn positions_in(bitmaps: Bitmaps, event: EventId) -> List<Size> {
 pub fn expect_consistent(evidence: Evidence) {
   failures = positions_in(evidence.passing_side.value, evidence.check)
   failure_set = Set.of(failures)
-  expect failures.size == if evidence.is_tracked { 0 } else { evidence.total.failing }
+  if evidence.is_tracked { expect failures.is_empty() }
+  if evidence.is_whole { expect failures.size == evidence.total.failing }
   for event in 0..u32(evidence.passing_side.sizes.size) {
     positions = Set.of(positions_in(evidence.passing_side.value, event))
-    expect evidence.is_tracked
+    expect not evidence.is_whole
       or positions_in(evidence.lead_ups, event).all(index => positions.has(failures[index]))
     expect positions.difference(failure_set).size <= evidence.total.passing
   }

@@ -3,7 +3,9 @@ import ./archive { Archive }
 import ./events { EventId }
 import ./model { Row }
 import ./rounds { bundle_size }
-import ./samples { archive_of, evidence_for, log_with_passes, random_log }
+import ./samples {
+  archive_of, archive_without, evidence_for, known_causes, log_with_passes, random_log,
+}
 
 fn rows_for(archive: Archive, bug: EventId, width: Width, top: Width = 9999) -> List<Row> {
   evidence = evidence_for(archive, bug)
@@ -104,11 +106,11 @@ test "there are no findings if everyone fails, or if nothing came before the fai
   expect findings_in("r !bug +a\nr +b").is_empty()
 }
 
-fn expect_plain_ranking(log: Str, width: Width) {
-  archive = archive_of(log)
+fn expect_plain_ranking(log: Str, width: Width, without: [Str] = []) {
+  archive = archive_without(log, without)
   runs = model.runs_of(log)
   for bug in archive.bugs {
-    ranking = model.ranking(runs, archive.word(bug), width)
+    ranking = model.ranking(runs, archive.word(bug), width, without)
     expect rows_for(archive, bug, width) == ranking
     for top in 1..=4 {
       expect rows_for(archive, bug, width, top) == ranking.first_items(top)
@@ -128,6 +130,17 @@ test "the ranking matches a plain search, for tracked checks" (
 ) {
   set_time_limit(120s)
   expect_plain_ranking(log_with_passes(seed, line_count % 64), 1 + width % 12)
+}
+
+test "the ranking of what's left matches a plain search" (
+  seed: u32,
+  line_count: u8,
+  width: u8,
+  choice: u32,
+) {
+  set_time_limit(120s)
+  expect_plain_ranking(random_log(seed, line_count % 64), 1 + width % 12, known_causes(choice))
+  expect_plain_ranking(log_with_passes(seed, line_count % 64), 1 + width % 12, known_causes(choice))
 }
 
 // The flags are rare enough that lacking one rules out about a tenth, and are rarer in failures.
