@@ -1,4 +1,4 @@
-// suspects [LOG] [--top N] [--beam N]
+// suspects [LOG] [--top N] [--beam N] [--without EVENT]...
 //
 // Reads a log of playthroughs, and prints the likeliest explanations of each check that failed.
 import cli
@@ -8,6 +8,7 @@ import parallel
 import system
 import ./syntax { InvalidLine }
 import ./diagnosis { diagnose }
+import ./events { EventId, Kind }
 import ./findings { Width }
 import ./loading
 import ./report
@@ -19,18 +20,28 @@ import ./report
 // reached it are left out. It can also be blamed on a flag that wasn't set, which is shown as
 // ~flag. With --beam N, a second condition is added to the N strongest suspects, and to the N
 // strongest of those that count in at most half of the bug's passing playthroughs. The N strongest
-// of all those pairs are kept, and a third condition is added to them.
+// of all those pairs are kept, and a third condition is added to them. To look past a known cause,
+// give --without +flag or --without @passage. Each bug is then explained from the playthroughs that
+// are left once those with that event are set aside. An event that only comes after the failure, or
+// after a tracked check's last pass, sets nothing aside.
 data Options {
-  log: cli.FileOrDash?,  // the log to read, or else standard input
-  top: Width = 3,        // show up to N explanations of each bug
-  beam: Width = 64,      // keep N on each list of suspects, pairs and triples
+  log: cli.FileOrDash?,        // the log to read, or else standard input
+  top: Width = 3,              // show up to N explanations of each bug
+  beam: Width = 64,            // keep N on each list of suspects, pairs and triples
+  without: List<cli.AnyText>,  // set aside the playthroughs with this @passage or +flag
 }
 
-Options is cli.Cli { log as "LOG", top as "-n --top N", beam as "--beam N" }
+Options is cli.Cli {
+  log as "LOG", top as "-n --top N", beam as "--beam N", without as "--without EVENT"
+}
 
 // Prints the message on standard error, with any control characters escaped, and returns the code.
 fn report_error(exit_code: u8, message: Str) -> u8 {
   io.report(exit_code, "suspects: {system.unquoted_line(message)}")
+}
+
+fn is_passage_or_flag(word: Str) -> Bool {
+  word.size > 1 and Kind.of_sign(word[0]) is some(:passage | :flag)
 }
 
 fn main() -> u8 {
@@ -38,14 +49,27 @@ fn main() -> u8 {
   claim before io.with_stdout(_) { loading.load returned _ }
 
   options = cli.read<Options>("suspects") catch e { return cli.report(e) }
+  without = options.without.map(word => word.text())
+  if without.first_where(word => not is_passage_or_flag(word)) is some(word) {
+    return report_error(2, "--without needs @ or + and then a name: \"{word}\"")
+  }
+
   cores.use_huge_pages()
-  archive = loading.load(options.log?.path()) catch e {
+  var archive = loading.load(options.log?.path()) catch e {
     return match e {
       InvalidLine(bad) => report_error(1, "line {bad.line}: {bad.problem.message}: {bad.word}")
       io.Error(failure) => report_error(2, "{failure}")
     }
   }
 
+  var causes = List<EventId>()
+  for word in without {
+    cause = archive.find(system.raw_name_bytes(word))
+      else return report_error(2, "--without names an event that's nowhere in the log: \"{word}\"")
+    causes.push(cause)
+  }
+
+  archive.set_aside(causes)
   diagnoses = parallel.map(archive.bugs, bug => diagnose(archive, bug, options.top, options.beam))
   io.with_stdout(print => {
     print(report.summary(archive))

@@ -18,7 +18,12 @@ pub fn summary(archive: Archive) -> Text {
 pub fn section(archive: Archive, diagnosis: Diagnosis) -> Text {
   var text = "\n{archive.name(diagnosis.check)}: {tally_text(diagnosis.total)}"
   if diagnosis.unreached is some(count) { text.add(", {count.with_commas()} never reached it") }
+  if diagnosis.set_aside is some(count) { text.add(", {count.with_commas()} set aside") }
   text.add("\n")
+  if diagnosis.total.failing == 0 {
+    text.add("\n{indent}No suspects: every failure was set aside.\n")
+  }
+
   for index, explanation in diagnosis.explanations {
     text.add("\n{"{index + 1}.".pad_start(indent.size - 1)} ")
     text.add(explanation_text(archive, diagnosis, explanation))
