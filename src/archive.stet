@@ -8,7 +8,7 @@ import ./events { EventId, Kind, Opposites, Vocabulary, add_unset_flags }
 import ./overlaps { Overlaps }
 import ./playthroughs { Batch, Book, Playthroughs, Row }
 import ./shard { Shard }
-import ./tiles { tile_bits }
+import ./tiles { empty_tile, tile_bits }
 import ./tiling { Tiler, stop_for }
 import ./timeline { Cut, comes_before, meets }
 
@@ -32,13 +32,9 @@ pub type Archive {
   pass_of: Map<List<u8>, EventId>,
   opposites: Opposites,
   pub readonly without: List<EventId> = [],
-  is_without: List<Bool> = [],
   pub readonly remainder: Frozen<Bitmaps>,
 }
   claim @overlaps.agree_with(@bitmaps.value)
-  claim every event, is_listed in @is_without {
-    is_listed == any each in @without { each == event }
-  }
   claim @remainder.is_remainder(@bitmaps.value, @without)
   claim if @without.is_empty() { identical(@remainder.value, @bitmaps.value) }
 
@@ -88,7 +84,6 @@ pub fn Archive.set_aside(edit self, events: [EventId]) {
   claim @without == events
 
   @without = events
-  @is_without = List.filled_by(@event_count(), event => events.has(u32(event)))
   @remainder = if events.is_empty() { @bitmaps } else { Frozen.of(@bitmaps.without(events)) }
 }
 
@@ -135,13 +130,20 @@ pub fn Archive.rows_left(self, take rows: List<Row>, cut: Cut) -> List<Row> {
   claim result == rows.filter(row => not @is_set_aside(@playthroughs.recorded(row), cut))
 
   if @without.is_empty() { return rows }
-  rows.into_filtered(row => not @sets_aside(row, cut))
-}
 
-fn Archive.sets_aside(self, row: Row, cut: Cut) -> Bool {
-  claim result == @is_set_aside(@playthroughs.recorded(row), cut)
+  // Making the bitmaps is quicker than spelling out each row's events.
+  before = @lead_ups(cut, rows)
+  var left = List<Row>(), aside = empty_tile
+  for index, row in rows {
+    invariant left
+      == rows[..index].filter(done => not @is_set_aside(@playthroughs.recorded(done), cut))
+    invariant index % tile_bits == 0 or before.is_union(aside, @without, index / tile_bits)
 
-  timeline.up_to(@playthroughs.events(row), cut).any(event => @is_without[event])
+    if index % tile_bits == 0 { aside = before.union_of(@without, index / tile_bits) }
+    if not tiles.is_set(aside, index % tile_bits) { left.push(row) }
+  }
+
+  left
 }
 
 // A check stays tracked, even if none of its passing playthroughs is left.

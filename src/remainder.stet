@@ -102,17 +102,21 @@ simd fn Bitmaps.block_without(self, events: [EventId], block: Size) -> Block {
   Block.of(owners, all)
 }
 
-inline fn Bitmaps.union_of(self, events: [EventId], block: Size) -> Tile {
-  proved require block < @block_count()
-  claim every offset in 0..tile_bits {
-    tiles.has(result, offset) == @has_any(events, block * tile_bits + offset)
+pub spec fn Bitmaps.is_union(self, tile: Tile, events: [EventId], block: Int) -> Bool {
+  every offset in 0..tile_bits {
+    tiles.has(tile, offset) == @has_any(events, block * tile_bits + offset)
   }
+}
+
+// Returns a tile of the block's positions that have any of the events.
+pub inline fn Bitmaps.union_of(self, events: [EventId], block: Size) -> Tile {
+  require block < @block_count()
+
+  claim @is_union(result, events, block)
 
   var union = empty_tile, spare = empty_tile
   for done, event in events {
-    invariant every offset in 0..tile_bits {
-      tiles.has(union, offset) == @has_any(events[..done], block * tile_bits + offset)
-    }
+    invariant @is_union(union, events[..done], block)
 
     @with_tile(event, block, edit spare, tile => tiles.add(edit union, tile))
   }

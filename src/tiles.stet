@@ -22,6 +22,12 @@ pub spec fn has(tile: Tile, offset: Int) -> Bool {
   0 <= offset < tile_bits and has_bit(tile[offset / 64], offset % 64)
 }
 
+pub inline fn is_set(tile: Tile, offset: Size) -> Bool {
+  claim result == has(tile, offset)
+
+  ((tile[offset / 64] >> (offset % 64)) & 1) != 0
+}
+
 pub spec fn size(tile: Tile) -> Int { range_list(0, tile_bits).count(offset => has(tile, offset)) }
 
 pub spec fn common(a: Tile, b: Tile) -> Int {

@@ -21,17 +21,6 @@ pub spec fn comes_before(events: [EventId], cut: Cut, event: EventId) -> Bool {
   }
 }
 
-// Returns the events that come before the cut. They have to have its check.
-pub fn up_to(events: [EventId], cut: Cut) -> [EventId] {
-  claim every event: EventId { result.has(event) == comes_before(events, cut, event) }
-
-  match cut {
-    :first(check) => lead_up(events, check)
-    :last(check) =>
-      events[..events.find_last_where(each => each == check) else panic("it passes the check")]
-  }
-}
-
 // A passage or a flag has to come before the cut. A flag is unset unless it came before the check's
 // first appearance, wherever the cut is.
 pub spec fn meets(events: [EventId], cut: Cut, opposites: Opposites, condition: EventId) -> Bool {
