@@ -78,8 +78,8 @@ fn gate_diagnosis(archive: Archive) -> Diagnosis {
 }
 
 // Leaves out the examples, which go by the lengths and lines of whole playthroughs.
-fn gate_findings(log: Str) -> List<Text> {
-  archive = archive_of(log)
+fn gate_findings(log: Str, without: [Str] = []) -> List<Text> {
+  archive = archive_without(log, without)
   diagnosis = gate_diagnosis(archive)
   ["{diagnosis.total}"] + diagnosis.explanations.map(explanation => {
     events = explanation.conditions.flat_map(condition => [condition.event] + condition.twins)
@@ -105,6 +105,7 @@ test "neither what comes too late nor an unreached playthrough moves a tracked c
   }
 
   expect gate_findings(tampered) == gate_findings(log)
+  expect gate_findings(tampered, known_causes(seed)) == gate_findings(log, known_causes(seed))
 }
 
 // Rule 10, without the model, and as a writer reads it.
@@ -126,5 +127,22 @@ test "a flag that's reported unset was set by a passing playthrough, and not by 
       expect passed.has(flag)
       expect not route.words().any(shown => shown == flag or shown == "[{flag}]")
     }
+  }
+}
+
+// Rules 13 and 14, without the model, and as a writer reads them.
+test "a heading accounts for every playthrough, and no route shows a known cause" (
+  seed: u32,
+  line_count: u8,
+  choice: u32,
+) {
+  log = random_log(seed, line_count / 2) + log_with_passes(seed, line_count / 2)
+  without = known_causes(choice)
+  archive = archive_without(log, without)
+  for bug in archive.bugs {
+    section = report.section(archive, diagnose(archive, bug, 99, 8))
+    expect section.lines()[1].words().filter_map(word => word.to_int()).sum()
+      == log.lines().count(line => not line.is_blank())
+    expect not section.words().any(word => without.has(word.trim_prefix("[").trim_suffix("]")))
   }
 }

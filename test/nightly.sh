@@ -12,6 +12,12 @@ for pass_share in 0.27 0; do
   "$PROGRAM" < log > from_redirect
   cat log | "$PROGRAM" > from_pipe
   for report in from_file from_redirect from_pipe; do cmp expected "$report"; done
+
+  known=$(grep -o ' +[^ ]*' log | head -n 1 | tr -d ' ')
+  cat log | STET_CORES=1 "$PROGRAM" --without "$known" > expected
+  grep -q ' set aside$' expected
+  "$PROGRAM" log --without "$known" > from_file
+  cmp expected from_file
 done
 
 # The first invalid line is the one that's reported, though a later chunk may be parsed sooner.

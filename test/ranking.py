@@ -2,7 +2,8 @@
 """Compares $PROGRAM's whole ranking with that of a search that counts every combination in full.
 
 The logs are past each size at which the search works differently. With --log, it only prints the
-widest of them. With --tracked, it compares logs that have passes instead.
+widest of them. With --tracked, it compares logs that have passes instead, and with --without, what's
+left of some logs.
 """
 import itertools
 import math
@@ -73,8 +74,24 @@ def bits_by_word(runs):
     return {word: int.from_bytes(row, "little") for word, row in rows.items()}
 
 
+def left_of(runs, check, without):
+    """Leaves out the runs in which any of the events counts."""
+    passed = "=" + check[1:]
+
+    def counted(words):
+        if check in words:
+            return words[: words.index(check)]
+        return words[: -1 - words[::-1].index(passed)] if passed in words else words
+
+    return [words for words in runs if without.isdisjoint(counted(words))]
+
+
 class Bug:
-    def __init__(self, runs, whole, check):
+    def __init__(self, runs, whole, check, without):
+        if without:
+            runs = left_of(runs, check, without)
+            whole = bits_by_word(runs)
+
         lead_ups = [words[: words.index(check)] for words in runs if check in words]
         passed = "=" + check[1:]
         passers = [words for words in runs if passed in words and check not in words]
@@ -147,9 +164,10 @@ def words_of(explanation):
     return explanation.split(" and ")
 
 
-def reported(beam, top):
+def reported(beam, top, without):
     """Returns each check's explanations, as (conditions, score, failing, passing)."""
     command = [os.environ["PROGRAM"], "log", "--beam", str(beam), "--top", str(top)]
+    command += [f"--without={word}" for word in sorted(without)]
     report, rankings = subprocess.check_output(command, text=True), {}
     for section in re.split(r"\n(?=\w+: )", report)[1:]:
         rows = re.findall(r"\d\. (.*)\n +score (\S+): (\S+) failing, (\S+) passing", section)
@@ -163,16 +181,16 @@ def reported(beam, top):
     return rankings
 
 
-def compare(runs, beam, every_nth_bug=1):
+def compare(runs, beam, every_nth_bug=1, without=frozenset()):
     """Returns the bugs that it compared, which begin with the rarest."""
     with open("log", "w") as log:
         log.write(log_of(runs))
 
     # A short report lets the search rule out more, and the longest shows all that it found.
-    reports = {top: reported(beam, top) for top in (1, 3, 9999)}
+    reports = {top: reported(beam, top, without) for top in (1, 3, 9999)}
     whole = bits_by_word(runs)
     checks = sorted((w for w in whole if w[0] == "!"), key=lambda w: (-whole[w].bit_count(), w))
-    bugs = {check: Bug(runs, whole, check) for check in checks[::-every_nth_bug]}
+    bugs = {check: Bug(runs, whole, check, without) for check in checks[::-every_nth_bug]}
     for check, bug in bugs.items():
         expected = bug.ranking(beam)
         for top, rankings in reports.items():
@@ -206,10 +224,21 @@ def compare_tracked():
     assert all(bug.passing > LINES_PER_SAMPLED_BLOCK for bug in bugs)
 
 
+def compare_left():
+    # Half of these checks are tracked. The known causes come too late in many of the failures.
+    mixed = with_passes(story(12_000, 700, 8), 5)
+    bugs = compare(mixed, beam=3, without={"@e40", "+e50"})
+    assert all(bug.failing and bug.passing for bug in bugs)
+    compare(mixed, beam=SEEDS_AT_ONCE, every_nth_bug=3, without={"+e35"})
+    compare(story(LINES_PER_SAMPLED_BLOCK + 5000, 60, 4), beam=8, without={"@e7"})
+
+
 wide = story(9000, 700, 70)
 if sys.argv[1:] == ["--log"]:
     sys.stdout.write(log_of(wide))
 elif sys.argv[1:] == ["--tracked"]:
     compare_tracked()
+elif sys.argv[1:] == ["--without"]:
+    compare_left()
 else:
     main(wide)

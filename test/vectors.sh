@@ -14,10 +14,13 @@ python3 "$project/bench/nightly.py" 20000 13 0.27 > passes
 python3 "$project/test/ranking.py" --log > wide
 
 for log in nightly passes wide "$project/samples/wedding.log"; do
-  "$PROGRAM" "$log" --top 200 > expected
-  grep -q ' score ' expected
-  for build in widest no_avx512; do
-    "./$build" "$log" --top 200 > "$build.report"
-    cmp expected "$build.report"
+  known=$(tail -n 1 "$log" | grep -o '@[^ ]*' | tail -n 1)
+  for options in "--top 200" "--without $known"; do
+    "$PROGRAM" "$log" $options > expected
+    grep -q ' score ' expected
+    for build in widest no_avx512; do
+      "./$build" "$log" $options > "$build.report"
+      cmp expected "$build.report"
+    done
   done
 done
