@@ -148,12 +148,25 @@ pub fn Archive.rows_left(self, take rows: List<Row>, cut: Cut) -> List<Row> {
 
 // A check stays tracked, even if none of its passing playthroughs is left.
 pub fn Archive.passes_left(self, take passes: Passes?) -> Passes? {
+  claim result?.event == passes?.event
+  claim if passes is some(all) and result is some(left) {
+    left.rows
+      == all.rows.filter(row => not @is_set_aside(@playthroughs.recorded(row), :last(all.event)))
+  }
+
   Passes { event, rows } = try take passes
   Passes { event, rows: @rows_left(rows, :last(event)) }
 }
 
 // How many playthroughs pass an untracked check, given how many failing ones are left.
+pub spec fn Archive.untracked_passing(self, check: EventId, failing: Int) -> Int {
+  if @without.is_empty() { return @playthroughs.size - failing }
+  @playthroughs.size - @bitmaps.scan_any(@without + [check], @bitmaps.block_count())
+}
+
 pub fn Archive.passing_left(self, check: EventId, failing: Size) -> Int {
+  claim result == @untracked_passing(check, failing)
+
   @playthroughs.size
     - if @without.is_empty() { failing } else { @bitmaps.count_any(@without + [check]) }
 }

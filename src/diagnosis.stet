@@ -65,7 +65,7 @@ spec fn Scan.passing(self, events: [EventId]) -> Int {
 
 spec fn Scan.has_totals(self) -> Bool {
   @total.failing == @rows.size
-    and @total.passing == (@passes?.rows.size else @archive.passing_left(@check, @rows.size))
+    and @total.passing == (@passes?.rows.size else @archive.untracked_passing(@check, @rows.size))
 }
 
 spec fn Scan.score(self, events: [EventId]) -> Int {

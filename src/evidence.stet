@@ -219,7 +219,7 @@ pub spec fn Evidence.is_of(self, archive: Archive, failing: [Row], passes: Passe
     and match passes {
       some(Passes { event, rows }) => @total.passing == rows.size
         and archive.are_conditions_met(@passing_side.value, :last(event), @opposites, rows)
-      none => @total.passing == archive.passing_left(@check, failing.size)
+      none => @total.passing == archive.untracked_passing(@check, failing.size)
         and @passing_side.is_remainder(archive.bitmaps.value, archive.without)
     }
 }
@@ -341,6 +341,7 @@ fn Evidence.suspect_of(self, event: EventId) -> Suspect {
   proof bitmaps.size_is_scan(@passing_side.value, event)
   if not @is_whole {
     most_late = min(size, @passing_side.sizes[@check])
+    proof few_are_left_out(@passing_side.value, @check, event)
     return Suspect { event, size: size + failing, failing, fewest_late: 0, most_late }
   }
 

@@ -17,7 +17,15 @@ pub simd fn Bitmaps.count_any(self, events: [EventId]) -> Size {
   for block in 0..@block_count() {
     invariant count == @scan_any(events, block)
 
-    count += tiles.count(@union_of(events, block))
+    union = @union_of(events, block)
+    proof counting.extend(
+      position => @has_any(events, position),
+      0,
+      block * tile_bits,
+      tile_bits,
+      offset => tiles.has(union, offset),
+    )
+    count += tiles.count(union)
   }
 
   count

@@ -119,6 +119,24 @@ pub proof fn same_scans(all: Bitmaps, a: [EventId], b: [EventId], excluded: Even
   claim all.scan_all(a, excluded) == all.scan_all(b, excluded)
 }
 
+pub proof fn remainder_scans(
+  left: Bitmaps,
+  whole: Bitmaps,
+  unwanted: [EventId],
+  events: [EventId],
+  excluded: EventId?,
+) {
+  require left.is_remainder(whole, unwanted), events.size > 0
+  claim left.scan_all(events, excluded) == whole.scan_left(events, excluded, unwanted)
+
+  prove every position: Int {
+    left.meets(events, excluded, position)
+      == (whole.meets(events, excluded, position) and not whole.has_any(unwanted, position))
+  } by {
+    prove left.has(events[0], position) == whole.keeps(unwanted, events[0], position)
+  }
+}
+
 pub proof fn size_is_scan(all: Bitmaps, event: EventId) {
   require event < all.sizes.size
   claim all.sizes[event] == all.scan_all([event], none)

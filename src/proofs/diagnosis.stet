@@ -50,6 +50,11 @@ proof fn tallies_agree(scan: Scan, evidence: Evidence, conditions: [Int]) {
   if scan.passes is some(passes) {
     counts_agree(scan, evidence.passing_side.value, :last(passes.event), passes.rows, events)
     none_is_left_out(evidence, events)
+  } else {
+    bitmaps.remainder_scans(
+      evidence.passing_side.value, scan.archive.bitmaps.value, scan.archive.without, events,
+      scan.check,
+    )
   }
 }
 

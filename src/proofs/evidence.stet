@@ -33,8 +33,9 @@ spec fn Evidence.failures(self) -> [Int] {
 
 proof fn what_is_consistent(evidence: Evidence) {
   require evidence.is_consistent()
-  claim evidence.failures().size == if evidence.is_tracked { 0 } else { evidence.total.failing }
-  claim every index, position in evidence.failures() {
+  claim if evidence.is_tracked { evidence.failures().size == 0 }
+  claim if evidence.is_whole { evidence.failures().size == evidence.total.failing }
+  claim not evidence.is_whole or every index, position in evidence.failures() {
     every event: EventId {
       if evidence.lead_ups.has(event, index) { evidence.passing_side.has(event, position) }
     }
@@ -76,7 +77,7 @@ proof fn only_failures_count(lead_ups: Bitmaps, end: Int, events: [EventId]) {
 }
 
 proof fn single_bounds(evidence: Evidence, event: EventId) {
-  require evidence.is_consistent(), not evidence.is_tracked
+  require evidence.is_consistent(), evidence.is_whole
 
   (whole, check) = (evidence.passing_side.value, evidence.check)
   with_check = whole.scan_all([event], none) - whole.scan_all([event], check)
@@ -88,6 +89,16 @@ proof fn single_bounds(evidence: Evidence, event: EventId) {
   with_or_without(whole, check, event, whole.position_count())
   only_failures_count(evidence.lead_ups, evidence.total.failing, [event])
   late_pairs(evidence, evidence.failures(), evidence.total.failing, event, event)
+}
+
+// No more of an event's positions are left out than the check has.
+proof fn few_are_left_out(whole: Bitmaps, check: EventId, event: EventId) {
+  require check < whole.sizes.size
+  claim 0 <= whole.scan_all([event], none) - whole.scan_all([event], check) <= whole.sizes[check]
+
+  with_or_without(whole, check, event, whole.position_count())
+  bitmaps.scan_is_within(whole, [event, check], check, none)
+  bitmaps.size_is_scan(whole, check)
 }
 
 proof fn with_or_without(whole: Bitmaps, check: EventId, event: EventId, end: Int) {
@@ -121,7 +132,7 @@ proof fn late_is_met_late(evidence: Evidence, events: [EventId]) {
 }
 
 proof fn pair_bound(evidence: Evidence, a: EventId, b: EventId) {
-  require evidence.is_consistent(), not evidence.is_tracked
+  require evidence.is_consistent(), evidence.is_whole
   claim evidence.late([a, b]) <= evidence.late([a]) + evidence.late([b])
 
   // Each of the three is a count over the failures, where they can be compared one at a time.
