@@ -15,17 +15,10 @@ pub simd fn Bitmaps.count_any(self, events: [EventId]) -> Size {
 
   var count: Size = 0
   for block in 0..@block_count() {
+    // The count so far is the plain one for the earlier blocks.
     invariant count == @scan_any(events, block)
 
-    union = @union_of(events, block)
-    proof counting.extend(
-      position => @has_any(events, position),
-      0,
-      block * tile_bits,
-      tile_bits,
-      offset => tiles.has(union, offset),
-    )
-    count += tiles.count(union)
+    count += tiles.count(@union_of(events, block))
   }
 
   count
