@@ -19,9 +19,10 @@ dead_guest: 3 failing, 5 passing
 ```
 
 With no file, or with `-`, it reads standard input. `--top N` shows up to N explanations of each bug
-(3 by default), and `--beam N` widens or narrows the search (64). It exits with 0 after a report,
-whether or not there are bugs, 1 for an invalid line, 2 for a wrong option or a log that can't be
-read, and 3 if the report couldn't be written, or 141 if it was piped to a program that has gone.
+(3 by default), `--beam N` widens or narrows the search (64), and `--without EVENT` sets aside a
+known cause. It exits with 0 after a report, whether or not there are bugs, 1 for an invalid line, 2
+for a wrong option or a log that can't be read, and 3 if the report couldn't be written, or 141 if
+it was piped to a program that has gone.
 
 ## The log
 Each line is a playthrough's id, and then its events in the order that they happened: `@name` for a
@@ -67,6 +68,39 @@ Two things can mislead you:
   though they never held together at any one pass.
 - **A playthrough that was logged without passes looks unreached,** unless it fails. If you join an
   older log to one with passes, its failures count and its successes don't, which skews the scores.
+
+## Setting aside a known cause
+A bug can have several causes, and the strongest fills its report. To look past it, give
+`--without +flag` or `--without @passage`. For each bug, the failing and passing playthroughs with
+that event are set aside, and its counts, suspects, scores, rates and examples come from those that
+are left. Give the option several times, and any of the events will do.
+
+    r1 @start +mira_dead @chapel !dead_guest
+    r2 @start +mira_dead @cliff
+    r3 @start @crypt @chapel !dead_guest +mira_dead
+    r4 @start @chapel
+
+With `--without +mira_dead --top 1`:
+
+```text
+dead_guest: 1 failing, 1 passing, 2 set aside
+
+  1. visited crypt
+     score 1.0000: 1 failing, 0 passing (100% fail, against 0% of the rest)
+     shortest example: r3 (line 3, 3 passages)
+       @start [@crypt] @chapel !dead_guest (and 1 later event)
+```
+
+- **The event has to come in time to count,** as a suspect does: before the first failure, or before
+  a tracked check's last pass. So r3 stays, since its failure has some other cause, and a
+  playthrough may be set aside for one bug and not for another. One that passes an untracked check
+  is set aside wherever it has the event.
+- **Every heading ends with how many were set aside,** even 0, and its numbers add up to the whole
+  log. Those that never reached a tracked check are still counted as that.
+- **The whole log still decides** the report's first line, the order of the bugs, line numbers and
+  which checks are tracked.
+- **A bug with no failure left** keeps its heading, says so, and has no example.
+- **It's a wrong option** if the event isn't `@` or `+` and then a name, or is nowhere in the log.
 
 ## Reading the report
 - **Counts.** A playthrough that fails the check counts only up to its first failure of it. If the
@@ -117,6 +151,9 @@ four shared cores with AVX-512. They vary by a third from run to run.
 Memory grows with the number of distinct events, by up to 130 KB each for a million playthroughs,
 and with the playthroughs that fail or pass a check, which are kept as far as their last one.
 
+With `--without`, the first log takes about half as long again and 60 MB more, for a second set of
+bitmaps. So does the one with eight passes a playthrough.
+
 A tracked check has bitmaps of its own, with one for the lack of every flag. So a million
 playthroughs with 40 tracked checks, eight passes each and 10,000 rare flags take 30 s and 1.7 GB.
 
@@ -128,13 +165,19 @@ with 9,000.
 The proofs about a report start from the loaded log, which is a bitmap for each event and a record
 of each playthrough that fails or passes a check. They end at a bug's explanations, before those are
 put into words. They cover the runs that finish. The main claims are on `diagnose`, in
-src/diagnosis.stet.
+src/diagnosis.stet. With `--without`, they're about the playthroughs that are left.
 
 ### Proved
 - **Nothing late counts.** A failing playthrough counts for an event just if its record has that
   event before the first failure of the check. An example's route is cut at the same place. A
   tracked check's passing one counts for it just if it's before the last pass. Either counts for an
   unset flag just if its record lacks the flag before the first failure, or the first pass.
+- **Nothing late sets a playthrough aside.** A failing one is set aside just if its record has one
+  of the `--without` events before the first failure, and a tracked check's passing one just if it
+  has one before the last pass. One that passes an untracked check is left out just if it has the
+  bit of one. No example was set aside for its bug, and a bug has an example if any failure is left.
+- **A heading's numbers add up** to the playthroughs in the log. The number set aside is worked out
+  as what the others leave, so that it matches the log is only tested.
 - **A bit count is exact,** whether a tile is whole, packed or transposed, and so is the table of
   the commonest events' overlaps. A count is only given up if it's over its limit.
 - **The bitmaps are well formed.** An event has one piece for each block that lists it, in order,
@@ -155,8 +198,8 @@ src/diagnosis.stet.
 The search's shortcuts need the records and the bitmaps to be of the same playthroughs. That is,
 a check has a record for each of its bits, what a record has before the failure is in the bitmaps
 too, and no event has more passing playthroughs than the check does. For a tracked check, no passing
-playthrough's record has its failure. This is `Evidence.is_consistent`, and **it's only tested.**
-Given that:
+playthrough's record has its failure. With `--without`, only those last two are needed. This is
+`Evidence.is_consistent`, and **it's only tested.** Given that:
 - **Each explanation's counts are exact.** They're what you'd get by going through the failing
   playthroughs' records, and the passing ones' bits, one at a time. For a tracked check, it's the
   passing ones' records, and no other playthrough comes into it. Its score comes from those.
@@ -186,6 +229,9 @@ Given that:
   flag each `~name` stands for. These are compared with a plain scan too, on generated logs and on a
   million playthroughs with 40 tracked checks. Another test changes what follows each failure and
   last pass, adds unreached playthroughs, and expects the same counts and scores.
+- **Which events `--without` names,** and refusing a wrong one. Headings, counts, examples and whole
+  rankings of what's left are compared with a plain scan on generated logs, and rankings on one of
+  136,000 lines too. test/causes.py peels three planted causes off a million playthroughs.
 - **The whole ranking,** including its ties, that it has no repeats, that only the suspects on the
   two lists are extended, and that all events which always come together are merged. It's compared
   with a search that has no shortcuts, on small generated logs, on one of 136,000 lines, on one of
