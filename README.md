@@ -162,62 +162,63 @@ names. A million playthroughs that each set a flag of their own take 3 s with 1,
 with 9,000.
 
 ## What's proved, and what's tested
-The proofs about a report start from the loaded log, which is a bitmap for each event and a record
-of each playthrough that fails or passes a check. They end at a bug's explanations, before those are
-put into words. They cover the runs that finish. The main claims are on `diagnose`, in
-src/diagnosis.stet. With `--without`, they're about the playthroughs that are left.
+The proofs start from the loaded log, which is a bitmap for each event and a record of each
+playthrough that fails or passes a check. They end at a bug's explanations, before those are put
+into words. So reading the log and printing the report are only tested. The proofs cover the runs
+that finish, and with `--without`, the playthroughs that are left. The main claims are on
+`diagnose`, in src/diagnosis.stet.
 
 ### Proved
-- **Nothing late counts.** A failing playthrough counts for an event just if its record has that
-  event before the first failure of the check. An example's route is cut at the same place. A
-  tracked check's passing one counts for it just if it's before the last pass. Either counts for an
-  unset flag just if its record lacks the flag before the first failure, or the first pass.
-- **Nothing late sets a playthrough aside.** A failing one is set aside just if its record has one
-  of the `--without` events before the first failure, and a tracked check's passing one just if it
-  has one before the last pass. One that passes an untracked check is left out just if it has the
-  bit of one. No example was set aside for its bug, and a bug has an example if any failure is left.
-- **A heading's numbers add up** to the playthroughs in the log. The number set aside is worked out
-  as what the others leave, so that it matches the log is only tested.
-- **A bit count is exact,** whether a tile is whole, packed or transposed, and so is the table of
-  the commonest events' overlaps. A count is only given up if it's over its limit.
-- **The bitmaps are well formed.** An event has one piece for each block that lists it, in order,
-  and its size is the number of its bits. Tiling, sharing and packing neither lose nor add a bit.
-- **No suspect goes unlisted.** Each passage or flag that came before a failure is a suspect, or
-  goes with one that counts in exactly the same playthroughs. So is each unset flag that a failing
-  playthrough meets and a passing one doesn't.
+- **Only what led up to a failure counts.** A failing playthrough counts for an event just if
+  the event came before its first failure of the check. An example's route is cut at the same place.
+- **A tracked check's passing playthrough** counts for an event just if it came before the last
+  pass.
+- **A flag counts as unset** just if it wasn't set before the first failure, or, in a passing
+  playthrough, before the first pass.
+- **`--without` sets aside just these playthroughs:** a failing one that has one of its events
+  before the first failure, one that passes a tracked check and has one before the last pass, and
+  one that passes an untracked check and has one anywhere. That doesn't make what's left a fair
+  comparison. A late event can remove passing playthroughs and keep failing ones, so that a harmless
+  choice which leads to it looks like a cause.
+- **No example was set aside** for its bug, and a bug has an example if any failure is left.
 - **The example** meets every condition before its first failure, and none of the bug's failing
   playthroughs that does so is shorter. Of equals, it's the earliest.
-- **The score** is exactly the formula's, rounded down, and doesn't overflow for any count that the
-  bitmaps can hold. It's 0 with no failing playthroughs, and 1 only if it has all of them and no
-  passing ones. The comparison of the two rates is exact too.
-- **There's no report unless the log has loaded,** and it doesn't load if a read fails, or if a
-  chunk in which the parser refused a line is added to it. That every chunk is added, and that a
-  file which changes meanwhile is refused, are only tested.
+- **A heading's numbers add up** to the playthroughs in the log. That's because its last number is
+  worked out as what the others leave, so whether that number matches the log is only tested.
+- **The search is given every suspect,** though the report shows only the best. That's each passage
+  or flag that came before a failure, and each unset flag that a failing playthrough meets and a
+  passing one doesn't. Two are only merged if they count in exactly the same playthroughs.
+- **The score** is exactly the formula's, rounded down, and never overflows. It's 0 with no failing
+  playthroughs, and 1 only with all of them and no passing ones. The comparison of the two rates is
+  exact too.
+- **Storing and counting bitmaps is exact.** No bit is lost or added, however a bitmap is stored,
+  and each count is what you'd get by looking at one bit at a time.
+- **There's no report after a failed read,** or once an invalid line's error has reached the loader.
+  That the error always reaches it, and that a file which changes meanwhile is refused, are only
+  tested.
 
 ### Proved, on one condition
-The search's shortcuts need the records and the bitmaps to be of the same playthroughs. That is,
-a check has a record for each of its bits, what a record has before the failure is in the bitmaps
-too, and no event has more passing playthroughs than the check does. For a tracked check, no passing
-playthrough's record has its failure. With `--without`, only those last two are needed. This is
-`Evidence.is_consistent`, and **it's only tested.** Given that:
-- **Each explanation's counts are exact.** They're what you'd get by going through the failing
-  playthroughs' records, and the passing ones' bits, one at a time. For a tracked check, it's the
-  passing ones' records, and no other playthrough comes into it. Its score comes from those.
+The search's shortcuts need the records and the bitmaps to agree about the same playthroughs. For
+example, what a record has before its failure must be in the bitmaps too. The condition is
+`Evidence.is_consistent`, in src/evidence.stet, and **it's only tested.** Given that:
+- **Each explanation's counts are exact.** They're what you'd get by going through the bug's failing
+  and passing playthroughs one at a time, and its score comes from them. One that never reached a
+  tracked check plays no part.
 - **Each passage or set flag that it blames** came before the first failure in at least one
   playthrough.
 - **A flag is only blamed for being unset** if a passing playthrough had set it before its first
-  pass, and the example hadn't before its first failure. One that the explanation names rules out
-  at least a tenth of the passing playthroughs that meet its other conditions.
+  pass, and the example hadn't before its first failure.
+- **An unset flag that it names rules out at least a tenth** of the passing playthroughs that meet
+  its other conditions.
 - **No condition is needless.** A pair or a triple scores higher than every smaller part of itself.
-- **The bounds lose no cause.** A suspect or a combination that's thrown out uncounted, or partly
-  counted, couldn't have reached the score that it needed. No single suspect that makes the failure
-  likelier is left out of the report for a lower score, or while there's room. Nor is such a pair or
-  triple, if the beam kept it. One that scores 0.0000 isn't covered, and nor is a lone unset flag
-  that rules out less than a tenth.
-- **The beam passes over no pair** for a weaker one, or while there's room, if it has a suspect from
-  either list, beats both of its parts, and has no unset flag that rules out less than a tenth. The
-  claim works out the two lists from the exact counts, ties included. The same goes for such a
-  triple that adds a condition to a kept pair. A cause that's outside the beam can still be missed.
+- **The beam keeps the strongest pairs and triples within its reach.** That's the pairs that have a
+  suspect from either list, and the triples that add a condition to a kept pair. A cause outside
+  that reach can still be missed.
+- **The report shows the strongest of what was found.** No single suspect, kept pair or kept triple
+  that makes the failure likelier is left out for a lower score, or while there's room.
+
+Those last two don't cover an explanation that scores 0.0000, has a needless condition, or names an
+unset flag that rules out less than a tenth.
 
 ### Only tested
 - **Loading:** cutting the log into chunks, parsing it, finding its invalid lines (those with no
@@ -238,7 +239,8 @@ playthrough's record has its failure. With `--without`, only those last two are 
   50,000 with a main line of 100 passages, and on one with 70 checks and over 512 suspects for each.
   There all of the bugs are compared with a beam of 3, and a few with beams of 64 and 94. Tracked
   checks are compared on small generated logs, on one of 292,000 lines and on one with 700 events.
-- **Wording and printing the report,** the order of the bugs, and the exit codes.
+- **Wording and printing the report,** its first line, that every bug is listed and in what order,
+  reading the options, and the exit codes.
 - **The machine code.** The proofs are about the source, and most tests run it with no vector
   instructions. test/vectors.sh makes the optimized builds with and without AVX-512, and checks that
   both give the unoptimized one's reports on four logs. The AVX-512 code only runs there if the
