@@ -146,3 +146,41 @@ test "a heading accounts for every playthrough, and no route shows a known cause
     expect not section.words().any(word => without.has(word.trim_prefix("[").trim_suffix("]")))
   }
 }
+
+test "a bug is warned of just if a plain scan says so" (seed: u32, line_count: u8, choice: u32) {
+  // In a long log, nearly every bug has a warning.
+  (size, without) = (line_count % 32, known_causes(choice))
+  for log in [random_log(seed, size), log_with_passes(seed, size)] {
+    archive = archive_without(log, without)
+    for bug in archive.bugs {
+      line = report.section(archive, diagnose(archive, bug, 1, 1)).lines()[2]
+      expect line == match model.warning(model.runs_of(log), archive.word(bug), without) {
+        some(count) => "  Warning: a --without event came after {count} of these failures,"
+          + " so the comparison may be unfair."
+        none => ""
+      }
+    }
+  }
+}
+
+// The harm, without the model. Every route fails one time in three, so nothing is to blame.
+test "--without never blames a harmless choice without a warning" (
+  seed: u32,
+  route_count: u8,
+  is_tracked: Bool,
+) {
+  var rng = random.new(seed), log = ""
+  for _ in 0..=route_count % 6 {
+    [before, after] = List.filled_by(2, _ => {
+      ["+a", "+b", "@c", "+dead"].filter(_ => rng.below(3) == 0).join(" ")
+    }) else panic("there are two")
+
+    pass = if is_tracked { "=gate" } else { "" }
+    log.add("r @start {before} !gate {after}\n")
+    log.add("r @start {before} {pass} {after} {pass}\n".repeat(2))
+  }
+
+  archive = archive_without(log, ["+dead"])
+  section = report.section(archive, gate_diagnosis(archive))
+  expect section.contains("No suspects") or section.contains("Warning")
+}

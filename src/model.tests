@@ -43,6 +43,23 @@ pub fn uncounted(runs: [Run], check: Str, without: [Str]) -> (Int, Int) {
   (runs.size - reached.size, reached.count(run => run.is_set_aside(check, without)))
 }
 
+// Returns the number that the bug's warning gives, or none if it has no warning.
+pub fn warning(runs: [Run], check: Str, without: [Str]) -> Int? {
+  late = counted_runs(runs, check, without).count(run => {
+    run.words.find(check) is some(at) and run.words[at..].any(word => without.has(word))
+  })
+
+  is_untracked = not is_tracked(runs, check)
+  has_lost_one = reached_runs(runs, check).any(run => {
+    before_first_pass = run.words[..run.words.find("={check[1..]}") else 0]
+    not run.words.has(check)
+      and run.is_set_aside(check, without)
+      and (is_untracked or not before_first_pass.any(word => without.has(word)))
+  })
+
+  if late > 0 and has_lost_one { late } else { none }
+}
+
 // Whether the run has all of the conditions, before it first fails the check if it does, or else
 // before it last passes it. `~name` needs the flag not to come before the first failure, or else
 // the first pass.
