@@ -1,10 +1,10 @@
 # Notes
 
 ## Open questions
-- **Should `--without` set aside a playthrough that only has the event too late?** The ticket says
-  "playthroughs with that event", and none of its cases has a late one. Taken to mean at any point,
-  it would break rule 9, and would put a failure down to something that followed it, against rule 2.
-  So for now such a playthrough stays, as rule 12 says.
+- **Should the warning also cover a failure that ends its playthrough?** It needs a failing
+  playthrough with a late `--without` event, as the ticket says. If the runner stops at a failure,
+  none has one, yet the passing ones that go on to the event are still set aside. So a harmless
+  choice can be blamed with no warning. README.md says so.
 
 ## Rules that must always hold
 1. Every passing and failing count is exactly what I'd get by reading the log line by line.
@@ -30,6 +30,9 @@
 14. A playthrough that's set aside for a bug is never that bug's example.
 15. `--without` changes neither the report's first line, the order of the bugs, line numbers, which
     checks are tracked nor how many never reached one. Without it, nothing is set aside.
+16. A bug gets a warning just if a failing playthrough that's left has a `--without` event after its
+    first failure, and a passing one was set aside that had none before its first pass. For an
+    untracked check, any passing one that was set aside will do.
 
 ## Other rules
 The owner has decided these:

@@ -102,6 +102,35 @@ dead_guest: 1 failing, 1 passing, 2 set aside
 - **A bug with no failure left** keeps its heading, says so, and has no example.
 - **It's a wrong option** if the event isn't `@` or `+` and then a name, or is nowhere in the log.
 
+### The warning
+An event that follows a check can set passing playthroughs aside while the failing ones stay. A
+harmless choice that leads to it then looks like a cause. Here a third fail, with or without
+`+promised`:
+
+    r1 +promised @chapel !bug +dead
+    r2 +promised @chapel +dead
+    r3 +promised @chapel +dead
+    r4 @chapel !bug
+    r5 @chapel
+    r6 @chapel
+
+`--without +dead` blames `set promised`, at "100% fail", but says this first:
+
+```text
+bug: 2 failing, 2 passing, 2 set aside
+  Warning: a --without event came after 1 of these failures, so the comparison may be unfair.
+```
+
+A bug gets the warning, with or without suspects, when both of these are true:
+- Some failing playthroughs that are left have a `--without` event after their first failure. The
+  warning counts them, once each.
+- Some passing playthrough was set aside, though it had none of the events before its first pass.
+  For an untracked check, any passing one that was set aside will do.
+
+Compare such a bug's suspects with those of the plain report before you trust them. A comparison can
+also be unfair with no warning, as when playthroughs stop at their failure and so never come to the
+event.
+
 ## Reading the report
 - **Counts.** A playthrough that fails the check counts only up to its first failure of it. If the
   check isn't tracked, any other one passes, and counts in full. Checks, failed or passed, are never
@@ -233,6 +262,8 @@ unset flag that rules out less than a tenth.
 - **Which events `--without` names,** and refusing a wrong one. Headings, counts, examples and whole
   rankings of what's left are compared with a plain scan on generated logs, and rankings on one of
   136,000 lines too. test/causes.py peels three planted causes off a million playthroughs.
+- **The warning and its number.** They're compared with a plain scan on generated logs. Another test
+  draws stories whose routes all fail equally often, and allows no suspect without a warning.
 - **The whole ranking,** including its ties, that it has no repeats, that only the suspects on the
   two lists are extended, and that all events which always come together are merged. It's compared
   with a search that has no shortcuts, on small generated logs, on one of 136,000 lines, on one of

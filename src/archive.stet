@@ -7,6 +7,7 @@ import ./blocks { Block }
 import ./events { EventId, Kind, Opposites, Vocabulary, add_unset_flags }
 import ./overlaps { Overlaps }
 import ./playthroughs { Batch, Book, Playthroughs, Row }
+import ./scoring { Tally }
 import ./shard { Shard }
 import ./tiles { empty_tile, tile_bits }
 import ./tiling { Tiler, stop_for }
@@ -111,8 +112,9 @@ pub fn Archive.kind(self, event: EventId) -> Kind { @vocabulary.kind(event) }
 
 pub fn Archive.failing(self, check: EventId) -> List<Row> { @rows_with(check, none) }
 
-// A tracked check's pass, and the playthroughs that have it and never fail the check.
-pub data Passes { event: EventId, rows: List<Row> }
+// A tracked check's pass, and the playthroughs that have it and never fail the check. Once
+// some are set aside, `repeaters` has those of them that pass more than once.
+pub data Passes { event: EventId, rows: List<Row>, repeaters: List<Row> = [] }
 
 // Returns none if the check isn't tracked.
 pub fn Archive.passes(self, check: EventId) -> Passes? {
@@ -129,21 +131,44 @@ pub spec fn Archive.is_set_aside(self, events: [EventId], cut: Cut) -> Bool {
 pub fn Archive.rows_left(self, take rows: List<Row>, cut: Cut) -> List<Row> {
   claim result == rows.filter(row => not @is_set_aside(@playthroughs.recorded(row), cut))
 
-  if @without.is_empty() { return rows }
+  @sift(rows, cut).0
+}
+
+// Returns the rows that are left, and those of the others that also have the check before the cut.
+fn Archive.sift(self, take rows: List<Row>, cut: Cut) -> (List<Row>, List<Row>) {
+  claim result.0 == rows.filter(row => not @is_set_aside(@playthroughs.recorded(row), cut))
+  claim result.1 == rows.filter(row => @is_repeater(@playthroughs.recorded(row), cut))
+
+  if @without.is_empty() { return (rows, []) }
 
   // Making the bitmaps is quicker than spelling out each row's events.
   before = @lead_ups(cut, rows)
-  var left = List<Row>(), aside = empty_tile
+  var left = List<Row>(), repeaters = List<Row>(), aside = empty_tile, repeats = empty_tile
   for index, row in rows {
     invariant left
       == rows[..index].filter(done => not @is_set_aside(@playthroughs.recorded(done), cut))
+    invariant repeaters
+      == rows[..index].filter(done => @is_repeater(@playthroughs.recorded(done), cut))
     invariant index % tile_bits == 0 or before.is_union(aside, @without, index / tile_bits)
+    invariant index % tile_bits == 0 or before.is_union(repeats, [cut.check()], index / tile_bits)
 
-    if index % tile_bits == 0 { aside = before.union_of(@without, index / tile_bits) }
-    if not tiles.is_set(aside, index % tile_bits) { left.push(row) }
+    if index % tile_bits == 0 {
+      aside = before.union_of(@without, index / tile_bits)
+      repeats = before.union_of([cut.check()], index / tile_bits)
+    }
+
+    if not tiles.is_set(aside, index % tile_bits) {
+      left.push(row)
+    } else if tiles.is_set(repeats, index % tile_bits) {
+      repeaters.push(row)
+    }
   }
 
-  left
+  (left, repeaters)
+}
+
+spec fn Archive.is_repeater(self, events: [EventId], cut: Cut) -> Bool {
+  @is_set_aside(events, cut) and comes_before(events, cut, cut.check())
 }
 
 // A check stays tracked, even if none of its passing playthroughs is left.
@@ -154,8 +179,34 @@ pub fn Archive.passes_left(self, take passes: Passes?) -> Passes? {
       == all.rows.filter(row => not @is_set_aside(@playthroughs.recorded(row), :last(all.event)))
   }
 
-  Passes { event, rows } = try take passes
-  Passes { event, rows: @rows_left(rows, :last(event)) }
+  // Any that was only set aside for what followed its first pass is among the repeaters.
+  claim if passes is some(all) and result is some(left) {
+    every row in all.rows {
+      events = @playthroughs.recorded(row)
+      if @is_set_aside(events, :last(all.event)) and not @is_set_aside(events, :first(all.event)) {
+        left.repeaters.has(row)
+      }
+    }
+  }
+
+  Passes { event, rows, .. } = try take passes
+  (left, repeaters) = @sift(rows, :last(event))
+  Passes { event, rows: left, repeaters }
+}
+
+// Returns the number for a bug's warning, which is how many of the failing playthroughs that are
+// left have an event in `without` too late. There's only a warning if some passing playthrough was
+// set aside for an event that may have been just as late. It's given what's left.
+pub fn Archive.late_failures(self, check: EventId, left: Tally, passes: Passes?) -> Size? {
+  // A record ends at its last check, so only the bitmaps have all that followed a failure.
+  late: Size = left.failing - @remainder.sizes[check]
+  if late == 0 { return none }
+  has_lost_a_pass = match passes {
+    some(Passes { event, repeaters, .. }) => not @rows_left(repeaters, :first(event)).is_empty()
+    none => left.passing < @playthroughs.size - @bitmaps.sizes[check]
+  }
+
+  if has_lost_a_pass { late } else { none }
 }
 
 // How many playthroughs pass an untracked check, given how many failing ones are left.

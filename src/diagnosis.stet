@@ -23,12 +23,13 @@ pub data Explanation {
 
 // If there are no explanations, `shortest` shows the bug all the same, unless every failure was set
 // aside. Only a tracked check has a number of playthroughs that never reached it, and there's only
-// a number set aside if that was asked for.
+// a number set aside if that was asked for. Only a bug that gets a warning has `late_failures`.
 pub data Diagnosis {
   check: EventId,
   total: Tally,
   unreached: Size?,
   set_aside: Size?,
+  late_failures: Size?,
   explanations: List<Explanation>,
   shortest: Playthrough?,
 }
@@ -190,7 +191,8 @@ pub fn diagnose(archive: Archive, check: EventId, top: Width, width: Width) -> D
   }
 
   failing = archive.rows_left(all_failing, :first(check))
-  evidence = Evidence.gather(archive, check, failing, archive.passes_left(all_passes))
+  passes_left = archive.passes_left(all_passes)
+  evidence = Evidence.gather(archive, check, failing, passes_left)
   candidates = Candidates.new(archive.playthroughs, failing)
   found = search.search(evidence, top, width)
   explanations = found.map(finding => explain(archive, evidence, candidates, finding))
@@ -215,7 +217,8 @@ pub fn diagnose(archive: Archive, check: EventId, top: Width, width: Width) -> D
     archive.playthroughs.size - total.failing - total.passing - (unreached else 0)
   }
 
-  Diagnosis { check, total, unreached, set_aside, explanations, shortest }
+  late_failures = archive.late_failures(check, total, passes_left)
+  Diagnosis { check, total, unreached, set_aside, late_failures, explanations, shortest }
 }
 
 fn explain(

@@ -217,7 +217,7 @@ pub spec fn Evidence.is_of(self, archive: Archive, failing: [Row], passes: Passe
     and archive.are_conditions_met(@lead_ups, :first(@check), @opposites, failing)
     and @is_tracked == (passes is not none)
     and match passes {
-      some(Passes { event, rows }) => @total.passing == rows.size
+      some(Passes { event, rows, .. }) => @total.passing == rows.size
         and archive.are_conditions_met(@passing_side.value, :last(event), @opposites, rows)
       none => @total.passing == archive.untracked_passing(@check, failing.size)
         and @passing_side.is_remainder(archive.bitmaps.value, archive.without)
@@ -243,7 +243,7 @@ pub fn Evidence.gather(
 
   opposites = archive.opposites_for(passes)
   (passing, passing_side) = match passes {
-    some(Passes { event, rows }) =>
+    some(Passes { event, rows, .. }) =>
       (rows.size, Frozen.of(archive.conditions_met(:last(event), opposites, rows)))
     none => (archive.passing_left(check, failing.size), archive.remainder)
   }

@@ -23,7 +23,8 @@ import ./report
 // of all those pairs are kept, and a third condition is added to them. To look past a known cause,
 // give --without +flag or --without @passage. Each bug is then explained from the playthroughs that
 // are left once those with that event are set aside. An event that only comes after the failure, or
-// after a tracked check's last pass, sets nothing aside.
+// after a tracked check's last pass, sets nothing aside. A bug gets a warning if that may have made
+// its comparison unfair.
 data Options {
   log: cli.FileOrDash?,        // the log to read, or else standard input
   top: Width = 3,              // show up to N explanations of each bug

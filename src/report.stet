@@ -20,6 +20,11 @@ pub fn section(archive: Archive, diagnosis: Diagnosis) -> Text {
   if diagnosis.unreached is some(count) { text.add(", {count.with_commas()} never reached it") }
   if diagnosis.set_aside is some(count) { text.add(", {count.with_commas()} set aside") }
   text.add("\n")
+  if diagnosis.late_failures is some(count) {
+    text.add("  Warning: a --without event came after {count.with_commas()} of these failures,")
+    text.add(" so the comparison may be unfair.\n")
+  }
+
   if diagnosis.total.failing == 0 {
     text.add("\n{indent}No suspects: every failure was set aside.\n")
   }

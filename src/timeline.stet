@@ -13,6 +13,12 @@ pub fn lead_up(events: [EventId], check: EventId) -> [EventId] {
 // Where a playthrough stops counting: at the first or the last time that it has this check.
 pub type Cut = first(EventId) | last(EventId)
 
+pub inline fn Cut.check(self) -> EventId {
+  match self {
+    :first(check) | :last(check) => check
+  }
+}
+
 pub spec fn comes_before(events: [EventId], cut: Cut, event: EventId) -> Bool {
   match cut {
     :first(check) => events.find(check) is some(at) and events[..at].has(event)
@@ -25,9 +31,7 @@ pub spec fn comes_before(events: [EventId], cut: Cut, event: EventId) -> Bool {
 // first appearance, wherever the cut is.
 pub spec fn meets(events: [EventId], cut: Cut, opposites: Opposites, condition: EventId) -> Bool {
   flag = opposites.of(condition) else return comes_before(events, cut, condition)
-  match cut {
-    :first(check) | :last(check) => not comes_before(events, :first(check), flag)
-  }
+  not comes_before(events, :first(cut.check()), flag)
 }
 
 // The playthroughs that fail a check. `short` has those of them with at most `few_passages`, among

@@ -58,7 +58,13 @@ def check_section(section, known, next_cause):
         heading += f", {PLAYTHROUGHS - total(reached):,} never reached it"
     if known:
         heading += f", {total(reached) - total(left):,} set aside"
-    assert section.startswith(heading + "\n"), section
+
+    # No route passes twice, so only the untracked check can have a warning.
+    late = total(n for n in sides[0] if any(word in routes[n] for word in known))
+    if check == "plain" and late and any("!plain" not in routes[n] for n in {*reached} - {*left}):
+        heading += f"\n  Warning: a --without event came after {late:,} of these failures,"
+        heading += " so the comparison may be unfair."
+    assert section.startswith(heading + "\n\n"), section
     if next_cause is None:
         assert section == f"{heading}\n\n     No suspects: every failure was set aside.\n", section
         return
