@@ -107,10 +107,23 @@ test "bugs are counted once for each playthrough, and the commonest comes first"
 
 test "a log with no failures has no bugs" with scenarios {
   with_tool(() => {
-    expect run_command("", input: "")
-      == CommandResult { stdout: "0 playthroughs, 0 broken, 0 bugs\n" }
     expect run_command("-", input: "r1 @a\n")
       == CommandResult { stdout: "1 playthrough, 0 broken, 0 bugs\n" }
+  })
+}
+
+const refused_as_empty = CommandResult {
+  exit_code: 1,
+  stderr: "suspects: the log has no playthroughs (lines that begin with # are comments)\n",
+}
+
+test "a log with no playthroughs is refused, before --without events are sought" with scenarios {
+  log = each("", "\u{feff}", "#nightly\n \t\n", "#1 @start +x !bug\n\n#2 @start\n")
+  options = each("", "--without +x")
+  with_tool(() => {
+    write_file("nightly.log", log)
+    expect run_command("nightly.log {options}") == refused_as_empty
+    expect run_command(options, input: log) == refused_as_empty
   })
 }
 
@@ -701,8 +714,6 @@ test "an id with only blanks after it is refused, among valid lines" with scenar
 
 test "one event of any kind is enough, and blank lines and comments need none" with scenarios {
   with_tool(() => {
-    expect run_command("", input: "#nightly\n \t\n")
-      == CommandResult { stdout: "0 playthroughs, 0 broken, 0 bugs\n" }
     expect run_command("", input: "#nightly\n \t\nr1 !bug\nr2 {each("+ring", "@a")}\n").stdout
         .lines()
       == [
