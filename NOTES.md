@@ -33,6 +33,7 @@
 16. A bug gets a warning just if a failing playthrough that's left has a `--without` event after its
     first failure, and a passing one was set aside that had none before its first pass. For an
     untracked check, any passing one that was set aside will do.
+17. A log with no playthroughs never gets a report.
 
 ## Other rules
 The owner has decided these:
@@ -67,5 +68,5 @@ These are ours:
   already, or while the writer is pausing.
 - A name or an id that isn't UTF-8, or has a control character, makes its line invalid.
 - The form of each `--without` event is checked before the log is read, and that it's in the log
-  only afterwards, so an invalid line is reported first. Only the first wrong event is named. One
-  that's in the log but sets nothing aside is no error.
+  only afterwards, so an invalid line or an empty log is reported first. Only the first wrong event
+  is named. One that's in the log but sets nothing aside is no error.

@@ -66,6 +66,10 @@ fn main() -> u8 {
     }
   }
 
+  if archive.playthroughs.size == 0 {
+    return report_error(1, "the log has no playthroughs (lines that begin with # are comments)")
+  }
+
   var causes = List<EventId>()
   for word in without {
     cause = archive.find(system.raw_name_bytes(word))

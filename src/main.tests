@@ -813,7 +813,11 @@ test "a report is never on a log that has changed since the tool began to read i
   with_tool(() => {
     write_file("log", changed)
     up_to_date = run_command("log")
-    expect up_to_date.exit_code == 0
+    expect if changed.is_empty() {
+      up_to_date == refused_as_empty
+    } else {
+      up_to_date.exit_code == 0
+    }
 
     var operation = 1
     while run_during_change(log, changed, operation) is some(outcome) {
