@@ -655,6 +655,40 @@ test "joined logs may each begin with a byte-order mark" with scenarios {
   })
 }
 
+test "a space that can't be seen is refused, with its line and its number" with scenarios {
+  (log, place) = each(
+    ("r1 @start\nr2 @start +x\u{a0}!bug\n", "line 2: U+00A0"),
+    ("r1 @start +x !bug\u{feff}r2 @start +x !bug\nr3 @start\n", "line 1: U+FEFF"),
+  )
+  with_tool(() => {
+    outcome = run_command("", input: log)
+    expect outcome.exit_code == 1 and outcome.stdout == ""
+    expect outcome.stderr.starts_with("suspects: {place}: an id or a name can't have this kind of")
+  })
+}
+
+test "a comment may have any space, and names are compared byte for byte" with scenarios {
+  astronaut = "\u{1f469}\u{200d}\u{1f680}"
+  log = """
+    \u{feff}# nightly\u{a0}run\u{3000}\u{feff}
+    r1 @start +{astronaut} @caf\u{e9} !bug
+    \u{feff}r2 @start +{astronaut} @cafe\u{301}
+    r3 @start @caf\u{e9}
+    """
+  with_tool(() => {
+    expect run_command("--top 1", input: log) == report_of("""
+      3 playthroughs, 1 broken, 1 bug
+
+      bug: 1 failing, 2 passing
+
+        1. set {astronaut} and visited caf\u{e9}
+           score 1.0000: 1 failing, 0 passing (100% fail, against 0% of the rest)
+           shortest example: r1 (line 2, 2 passages)
+             @start [+{astronaut}] [@caf\u{e9}] !bug
+      """)
+  })
+}
+
 table SampleLine | text: Str {
   passing        | "r1 @b"
   failing        | "r2 @a !bug"
