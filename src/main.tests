@@ -2,6 +2,7 @@
 import sim
 import tasks
 import server/scenarios { CommandResult, run_command, start_command, write_file }
+import ./syntax
 
 fn with_tool(scene: fn()) { scenarios.run(main, autostart: false, scene) }
 
@@ -665,6 +666,49 @@ test "a space that can't be seen is refused, with its line and its number" with 
     expect outcome.exit_code == 1 and outcome.stdout == ""
     expect outcome.stderr.starts_with("suspects: {place}: an id or a name can't have this kind of")
   })
+}
+
+const refused_spaces = "00A0 1680 2000 2001 2002 2003 2004 2005 2006 2007 2008 2009 200A 200B"
+  + " 2028 2029 202F 205F 3000 FEFF"
+
+fn char_numbered(digits: Str) -> Char? { Char.of(u32(try digits.parse_digits(16))) }
+
+// The other lines let the lanes learn the route first. A long word is read in another way.
+test "each such space is refused anywhere in a playthrough" (
+  choice: u8,
+  place: u8,
+  earlier: u8,
+  is_long: Bool,
+) with scenarios {
+  numbers = refused_spaces.words().list()
+  number = numbers[choice % numbers.size]
+  space = char_numbered(number) else panic("it's a character")
+  stem = "x".repeat(if is_long { 70 } else { 1 })
+  line = "r{stem} @start +{stem} =door !bug"
+  at = place % (line.size + 1)
+  valid = "{line}\n".repeat(earlier)
+  with_tool(() => {
+    outcome = run_command("", input: "{valid}{line[..at]}{space}{line[at..]}\n{valid}")
+    if number == "FEFF" and at == 0 {
+      expect outcome == run_command("", input: "{valid}{line}\n{valid}")
+    } else {
+      expect outcome.exit_code == 1 and outcome.stdout == ""
+      expect outcome.stderr.starts_with("suspects: line {Int(earlier) + 1}: U+{number}: ")
+    }
+  })
+}
+
+test "just those spaces are refused, of the characters that are safe to print" {
+  refused = refused_spaces.words().filter_map(char_numbered)
+  for number in 0x21..=0xffff {
+    char = Char.of(u32(number)) else continue
+    is_allowed = not refused.has(char) and not char.is_unsafe_to_print()
+    expect (syntax.id_problem("r{char}") is none) == is_allowed
+    expect (syntax.event_problem("@{char}") is none) == is_allowed
+
+    // The harm, without the list: nothing that Unicode calls a space can join two events.
+    expect not (is_allowed and char.is_space())
+  }
 }
 
 test "a comment may have any space, and names are compared byte for byte" with scenarios {
