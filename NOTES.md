@@ -5,6 +5,9 @@
   playthrough with a late `--without` event, as the ticket says. If the runner stops at a failure,
   none has one, yet the passing ones that go on to the event are still set aside. So a harmless
   choice can be blamed with no warning. README.md says so.
+- **Should a second byte-order mark at the start of a line be refused?** The ticket says that one is
+  still skipped, and nothing of more. Joining an empty log that has a mark leaves two, and they hide
+  nothing there. So for now all marks before a line's id or `#` are skipped.
 
 ## Rules that must always hold
 1. Every passing and failing count is exactly what I'd get by reading the log line by line.
@@ -34,6 +37,8 @@
     first failure, and a passing one was set aside that had none before its first pass. For an
     untracked check, any passing one that was set aside will do.
 17. A log with no playthroughs never gets a report.
+18. Nor does one with U+00A0, U+1680, U+2000 to U+200B, U+2028, U+2029, U+202F, U+205F, U+3000 or
+    U+FEFF in an id or an event.
 
 ## Other rules
 The owner has decided these:
@@ -66,7 +71,8 @@ These are ours:
   2. One that's renamed, or has another renamed over it, is read to its end as it was. That goes by
   its size and time, so it can't be seen through a pipe, on standard input that was partly read
   already, or while the writer is pausing.
-- A name or an id that isn't UTF-8, or has a control character, makes its line invalid.
+- A name or an id that isn't UTF-8, or has a control character, makes its line invalid. Only a
+  line's first wrong word is named, and if that has one of rule 18's spaces, that's the reason given.
 - The form of each `--without` event is checked before the log is read, and that it's in the log
   only afterwards, so an invalid line or an empty log is reported first. Only the first wrong event
   is named. One that's in the log but sets nothing aside is no error.

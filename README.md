@@ -33,6 +33,15 @@ that has nothing else is refused.
 
     run-5 @start @cliff @let_go +mira_dead @chapel !dead_guest +haunted
 
+A space that can't be told from an ordinary one, or can't be seen, would run two events together. So
+a line is invalid if its id or an event has U+00A0, U+1680, U+2000 to U+200B, U+2028, U+2029, U+202F,
+U+205F, U+3000 or U+FEFF, and the message says which. A byte-order mark (U+FEFF) at the start of a
+line is skipped, and a comment may hold anything. There are two limits:
+- **A log must end with a line break before another is joined to it.** Otherwise two lines run
+  together, and the tool can't always tell.
+- **Names are compared byte for byte.** So `é` has two spellings, as one character or as `e` and an
+  accent, and they make two different events.
+
 ## Passes and unset flags
 Log a check's passes, and playthroughs are compared at the moment that they reach it. That lets the
 report blame a step that was skipped.
@@ -253,7 +262,7 @@ unset flag that rules out less than a tenth.
 
 ### Only tested
 - **Loading:** cutting the log into chunks, parsing it, finding its invalid lines (those with no
-  events too), numbering its events, handing each playthrough to the bitmaps and the records, and
+  events or a refused space too), numbering its events, handing each playthrough to the bitmaps and the records, and
   joining the cores' shares. So is counting the playthroughs, listing those that fail a check, and
   finding their lengths and lines. Counts, scores and examples are compared with a plain scan of the
   text, on generated logs and on a million playthroughs.

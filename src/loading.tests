@@ -48,7 +48,7 @@ table SampleLine | text: Str                                | problem: Problem? 
   comment        | "#nightly"                               | none
   commas         | "r,@a,+b,!bug"                           | :no_events
   json           | `{"id":"r","events":["@a","+b","!bug"]}` | :no_events
-  no_break_space | "r\u{a0}@a\u{a0}!bug"                    | :no_events
+  no_break_space | "r\u{a0}@a\u{a0}!bug"                    | :odd_space('\u{a0}')
   bare_id        | "r"                                      | :no_events
   padded_id      | "\u{feff} r \t\r"                        | :no_events
   no_id          | "!bug"                                   | :missing_id

@@ -61,7 +61,7 @@ fn main() -> u8 {
   cores.use_huge_pages()
   var archive = loading.load(options.log?.path()) catch e {
     return match e {
-      InvalidLine(bad) => report_error(1, "line {bad.line}: {bad.problem.message}: {bad.word}")
+      InvalidLine(bad) => report_error(1, "line {bad.line}: {bad.problem.message()}: {bad.word}")
       io.Error(failure) => report_error(2, "{failure}")
     }
   }

@@ -21,12 +21,24 @@ pub inline fn margin_size(line: [u8]) -> Size {
   }
 }
 
-pub table Problem | message: Str {
-  missing_id      | "a line has to begin with the playthrough's id"
-  no_events       | "the line has no events (spaces have to separate them)"
-  unknown_event   | "an event has to begin with @, +, ! or ="
-  missing_name    | "an event needs a name after its sign"
-  unprintable     | "a name has to be UTF-8, with no control characters"
+pub type Problem =
+  | missing_id
+  | no_events
+  | unknown_event
+  | missing_name
+  | unprintable
+  | odd_space(Char)
+
+pub fn Problem.message(self) -> Text {
+  match self {
+    :missing_id => "a line has to begin with the playthrough's id"
+    :no_events => "the line has no events (spaces have to separate them)"
+    :unknown_event => "an event has to begin with @, +, ! or ="
+    :missing_name => "an event needs a name after its sign"
+    :unprintable => "a name has to be UTF-8, with no control characters"
+    :odd_space(space) =>
+      "U+{Int(space).hex(4).upper_ascii()}: an id or a name can't have this kind of space"
+  }
 }
 
 pub data InvalidLine { line: Int, problem: Problem, word: Text }
@@ -38,14 +50,31 @@ pub fn invalid_line(line: Int, problem: Problem, word: [u8]) -> InvalidLine {
 fn is_event_sign(sign: u8) -> Bool { Kind.of_sign(sign) is some(kind) and kind is not :unset_flag }
 
 pub fn id_problem(id: [u8]) -> Problem? {
+  if odd_space_in(id) is some(space) { return :odd_space(space) }
   if is_event_sign(id[0]) { return :missing_id }
   if is_printable(id) { none } else { :unprintable }
 }
 
 pub fn event_problem(word: [u8]) -> Problem? {
+  if odd_space_in(word) is some(space) { return :odd_space(space) }
   if not is_event_sign(word[0]) { return :unknown_event }
   if word.size == 1 { return :missing_name }
   if is_printable(word) { none } else { :unprintable }
+}
+
+// These look like a blank or like nothing, so a word that has one may be two that were run
+// together.
+fn odd_space_in(word: [u8]) -> Char? {
+  if word.is_ascii() { return none }
+  for char in word.utf8_lossy().chars {
+    match Int(char) {
+      0xa0 | 0x1680 | 0x2000..=0x200b | 0x2028 | 0x2029 => return char
+      0x202f | 0x205f | 0x3000 | 0xfeff => return char
+      else => {}
+    }
+  }
+
+  none
 }
 
 // Names go into the report as they are, so they mustn't be able to command a terminal.
