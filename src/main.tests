@@ -882,6 +882,13 @@ test "a log that's overwritten midway gives an error, and no report on a mix" wi
   })
 }
 
+test "a line that's finished during the read isn't called invalid" with scenarios {
+  with_tool(() => {
+    log = "r1 @start +x !bug\n".repeat(30_000) + "r2"
+    expect run_during_change(log, "{log} @start", operation: 6) == refused_as_changed
+  })
+}
+
 // The larger log is read by several cores, and the smaller one in order.
 test "a report is never on a log that has changed since the tool began to read it" with scenarios {
   set_time_limit(120s)
