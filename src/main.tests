@@ -914,3 +914,37 @@ test "a report is never on a log that has changed since the tool began to read i
     expect operation > 4
   })
 }
+
+table Draft | text: Str {
+  valid     | "r @a !bug\n"
+  other     | "r @b !bug\n"
+  unended   | "r"
+  invalid   | "r oops\n"
+  odd_space | "r @a\u{a0}!bug\n"
+  comment   | "# nothing yet\n"
+  empty     | ""
+}
+
+// Any answer but that the log has changed has to be the answer for the log as it ends up.
+test "whatever a changing log held, it's only judged as it is now" (
+  before: (Draft, Draft),
+  after: (Draft, Draft),
+  is_large: Bool,
+  is_cut_short: Bool,
+) with scenarios {
+  set_time_limit(120s)
+  comments = "# {"-".repeat(997)}\n".repeat(if is_large { 600 } else { 0 })
+  log = "{before.0.text}{comments}{before.1.text}"
+  changed = "{after.0.text}{if is_cut_short { "" } else { comments[..] }}{after.1.text}"
+  with_tool(() => {
+    write_file("log", changed)
+    up_to_date = run_command("log")
+    var operation = 1
+    while run_during_change(log, changed, operation) is some(outcome) {
+      expect outcome == up_to_date or outcome == refused_as_changed
+      operation += 1
+    }
+
+    expect operation > 4
+  })
+}
