@@ -39,6 +39,7 @@
 17. A log with no playthroughs never gets a report.
 18. Nor does one with U+00A0, U+1680, U+2000 to U+200B, U+2028, U+2029, U+202F, U+205F, U+3000 or
     U+FEFF in an id or an event.
+19. A file that's seen to have changed during the read is never called invalid or empty.
 
 ## Other rules
 The owner has decided these:
@@ -67,10 +68,11 @@ These are ours:
   needn't be unique, and each line is a playthrough of its own.
 - Spaces, tabs and CRs separate words. A byte-order mark is skipped at the start of any line, so
   logs can be joined with `cat`. The last line needs no line break.
-- A log file that's overwritten, added to or cut short while it's read is an error, with exit code
-  2. One that's renamed, or has another renamed over it, is read to its end as it was. That goes by
-  its size and time, so it can't be seen through a pipe, on standard input that was partly read
-  already, or while the writer is pausing.
+- A log file that's overwritten, added to or cut short while it's read is an error, with exit code 2
+  and `it has changed since it was read`, whatever was read from it. One that's renamed, or has
+  another renamed over it, is read to its end as it was. That goes by its size and time, so it can't
+  be seen through a pipe, on standard input that was partly read already, or while the writer is
+  pausing.
 - A name or an id that isn't UTF-8, or has a control character, makes its line invalid. Only a
   line's first wrong word is named, and if that has one of rule 18's spaces, that's the reason given.
 - The form of each `--without` event is checked before the log is read, and that it's in the log

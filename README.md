@@ -21,8 +21,8 @@ dead_guest: 3 failing, 5 passing
 With no file, or with `-`, it reads standard input. `--top N` shows up to N explanations of each bug
 (3 by default), `--beam N` widens or narrows the search (64), and `--without EVENT` sets aside a
 known cause. It exits with 0 after a report, whether or not there are bugs, 1 for an invalid line or
-a log with no playthroughs, 2 for a wrong option or a log that can't be read, and 3 if the report
-couldn't be written, or 141 if it was piped to a program that has gone.
+a log with no playthroughs, 2 for a wrong option or a log that can't be read or changes meanwhile,
+and 3 if the report couldn't be written, or 141 if it was piped to a program that has gone.
 
 ## The log
 Each line is a playthrough's id, and then its events in the order that they happened: `@name` for a
@@ -234,8 +234,8 @@ that finish, and with `--without`, the playthroughs that are left. The main clai
   and each count is what you'd get by looking at one bit at a time.
 - **There's no report if no playthrough was loaded.**
 - **There's no report after a failed read,** or once an invalid line's error has reached the loader.
-  That the error always reaches it, and that a file which changes meanwhile is refused, are only
-  tested.
+  That the error always reaches it, and that a file which changes meanwhile is refused as that,
+  whatever was read from it, are only tested.
 
 ### Proved, on one condition
 The search's shortcuts need the records and the bitmaps to agree about the same playthroughs. For

@@ -21,14 +21,36 @@ pub fn load(path: Path?, chunk_bytes: Size = usual_chunk_bytes) -> Archive {
   opened = if path is some(named) { io.open(named) } else { io.open_stdin() }
   with Workers = Pool {} {
     log = match opened {
-      some(file) if file.stat().kind is :file => {
-        file.fail_if_changed(() => read_file(file, chunk_bytes))
-      }
+      some(file) if file.stat().kind is :file => read_unchanged(file, chunk_bytes)
       some(pipe) => read_stream(pipe.reader(), chunk_bytes)
       none => read_stream(io.stdin(), chunk_bytes)
     }
 
     Archive.new(Workers.take_shards(), take log.batches)
+  }
+}
+
+type Attempt = whole(ParsedLog) | invalid(InvalidLine) | unreadable(io.Error)
+
+// A change can make a line invalid or a read short, so it outranks those failures. They're held
+// back because fail_if_changed only looks at the file again if its closure succeeds.
+fn read_unchanged(file: io.File, chunk_bytes: Size) -> ParsedLog {
+  claim if succeeds { io.File.read_at never failed and io.Reader.fill never failed }
+  claim if succeeds { ParsedLog.add never failed }
+
+  attempt = file.fail_if_changed(() => {
+    Attempt.whole(read_file(file, chunk_bytes) catch e {
+      return match e {
+        InvalidLine(bad) => Attempt.invalid(bad)
+        io.Error(failure) => Attempt.unreadable(failure)
+      }
+    })
+  })
+
+  match take attempt {
+    :whole(log) => log
+    :invalid(bad) => fail bad
+    :unreadable(failure) => fail failure
   }
 }
 

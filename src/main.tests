@@ -872,9 +872,6 @@ const refused_as_changed = CommandResult {
   stderr: "suspects: \"log\": it has changed since it was read\n",
 }
 
-// A read that finds the file shorter says this.
-const refused_as_busy = CommandResult { exit_code: 2, stderr: "suspects: \"log\": it's busy\n" }
-
 test "a log that's overwritten midway gives an error, and no report on a mix" with scenarios {
   with_tool(() => {
     (first, second) = ("r @a !old\n".repeat(30_000), "r @a !new\n".repeat(30_000))
@@ -906,8 +903,7 @@ test "a report is never on a log that has changed since the tool began to read i
 
     var operation = 1
     while run_during_change(log, changed, operation) is some(outcome) {
-      is_cut_short = changed.size < log.size and outcome == refused_as_busy
-      expect outcome == up_to_date or outcome == refused_as_changed or is_cut_short
+      expect outcome == up_to_date or outcome == refused_as_changed
       operation += 1
     }
 
