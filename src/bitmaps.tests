@@ -135,6 +135,27 @@ test "an opposite has just the positions that its event lacks, up to the size" (
   expect made.are_equal(1, 4)
 }
 
+fn Bitmaps.stored_bytes(self) -> Int {
+  8 * @pieces.size + @shelves.sum(shelf => tile_bits / 8 * shelf.whole.size + 2 * shelf.spots.size)
+}
+
+// The events that follow the flags are their opposites, in the same order.
+fn flags_and_opposites(late: [List<Int>], early: [List<Int>], size: Size) -> Bitmaps {
+  unused = List.filled(late.size, List<Int>())
+  lacked = List<EventId?>.filled_by(2 * late.size, n => if n < late.size {
+    none
+  } else {
+    u32(n - late.size)
+  })
+
+  bitmaps_of(late + unused).with_opposites(Opposites { lacked }, bitmaps_of(early + unused), size)
+}
+
+test "the lack of a rare flag takes a few bytes, and not a bit for every playthrough" {
+  flags = List<List<Int>>.filled_by(100, n => [n, 5000 + n, 10_000 + n, 15_000 + n])
+  expect flags_and_opposites(flags, flags, block_count * tile_bits).stored_bytes() <= 100 * 100
+}
+
 test "a remainder has just the positions that lack all of some events" (seed: u32) {
   var rng = random.new(seed)
   lists = List.filled_by(4, _ => random_positions(edit rng))
