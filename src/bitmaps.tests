@@ -156,6 +156,66 @@ test "the lack of a rare flag takes a few bytes, and not a bit for every playthr
   expect flags_and_opposites(flags, flags, block_count * tile_bits).stored_bytes() <= 100 * 100
 }
 
+// The last block may be full or not, and a flag may be set anywhere from never to always.
+fn random_flags(edit rng: random.Rng, count: Size, size: Size) -> List<List<Int>> {
+  List.filled_by(count, _ => {
+    few = random_positions(edit rng).filter(position => position < size)
+    if rng.below(4) == 0 { all_but(few, size) } else { few }
+  })
+}
+
+fn all_but(positions: [Int], size: Size) -> List<Int> {
+  unwanted = Set.of(positions)
+  List.filled_by(size, position => position).filter(position => not unwanted.has(position))
+}
+
+fn random_size(edit rng: random.Rng) -> Size { block_count * tile_bits - [0, 1, 200][rng.below(3)] }
+
+test "opposites never take more room than the bitmaps that they're made from" (seed: u32) {
+  var rng = random.new(seed)
+  size = random_size(edit rng)
+  (late, early) = (random_flags(edit rng, 2, size), random_flags(edit rng, 2, size))
+  expect flags_and_opposites(late, early, size).stored_bytes()
+    <= bitmaps_of(late).stored_bytes() + bitmaps_of(early).stored_bytes()
+}
+
+// Otherwise twins would be missed, or made up.
+test "an opposite equals another bitmap just if their positions do" (seed: u32) {
+  var rng = random.new(seed)
+  size = random_size(edit rng)
+  [a, b] = random_flags(edit rng, 2, size) else panic("there are two")
+  (not_a, not_b) = (all_but(a, size), all_but(b, size))
+  made = flags_and_opposites([not_a, b, a], [a, b, a], size)
+  lists = [not_a, b, a, not_a, not_b, not_a]
+  for i, first in lists {
+    for j, second in lists {
+      expect made.are_equal(u32(i), u32(j)) == (first == second)
+      expect first != second or made.fingerprint(u32(i)) == made.fingerprint(u32(j))
+    }
+  }
+}
+
+test "opposites are counted as their positions would be, a few at once or many" {
+  set_time_limit(120s)
+  var rng = random.new(each(1, 2))
+  (size, group_count) = (block_count * tile_bits - each(0, 200), each(3, 64))
+  (late, early) = (random_flags(edit rng, 10, size), random_flags(edit rng, 10, size))
+  made = flags_and_opposites(late, early, size)
+  plain = bitmaps_of(late + early.map(positions => all_but(positions, size)))
+  groups = List<Group>.filled_by(group_count, n => if n % 9 == 0 { [] } else { [u32(7 * n % 20)] })
+  var found = List.filled_by(20 * group_count, n => Count {
+    label: u32(n),
+    group: u32(n % group_count),
+    event: u32(n / group_count),
+    limit: size,
+  })
+
+  var expected = copy found
+  made.count(groups, none, 0, block_count, edit found)
+  plain.count(groups, none, 0, block_count, edit expected)
+  expect found == expected and made.sizes == plain.sizes
+}
+
 test "a remainder has just the positions that lack all of some events" (seed: u32) {
   var rng = random.new(seed)
   lists = List.filled_by(4, _ => random_positions(edit rng))
