@@ -107,8 +107,8 @@ test "bitmaps are equal just if their positions are" (seed: u32, flipped: u16) {
 
 test "empty tiles take no room, and equal ones are kept once" {
   bitmaps = bitmaps_of([[0, 4095, 16_383], [0, 4095]])
-  expect bitmaps.pieces.size == 3
-  expect bitmaps.shelves.map(shelf => shelf.spots.size) == [2, 0, 0, 1]
+  expect bitmaps.own.pieces.size == 3
+  expect bitmaps.own.shelves.map(shelf => shelf.spots.size) == [2, 0, 0, 1]
 }
 
 test "an opposite has just the positions that its event lacks, up to the size" (seed: u32) {
@@ -136,7 +136,8 @@ test "an opposite has just the positions that its event lacks, up to the size" (
 }
 
 fn Bitmaps.stored_bytes(self) -> Int {
-  8 * @pieces.size + @shelves.sum(shelf => tile_bits / 8 * shelf.whole.size + 2 * shelf.spots.size)
+  8 * @own.pieces.size
+    + @own.shelves.sum(shelf => tile_bits / 8 * shelf.whole.size + 2 * shelf.spots.size)
 }
 
 // The events that follow the flags are their opposites, in the same order.

@@ -87,7 +87,7 @@ inline fn Bitmaps.find_members(
   edit members: [Tile],
   edit spare: Tile,
 ) {
-  proved require block < @shelves.size and members.size == groups.size
+  proved require block < @block_count() and members.size == groups.size
   claim are_members(self, groups, excluded, block, work, members, groups.size)
 
   var allowed: Tile = [u64.max_value(); tile_words]
@@ -119,7 +119,7 @@ inline fn Bitmaps.add_block(
   edit transposed: Transposed,
   edit spare: Tile,
 ) {
-  proved require block < @shelves.size
+  proved require block < @block_count()
   proved require every count: Count {
     if work.has(count) { count.group < members.size and count.found <= count.limit }
   }
@@ -148,14 +148,14 @@ inline fn Bitmaps.add_block(
     event = work.runs[number].event
     gains: ProofOnly<List<Int>> = proof_only(gains_of(self, event, members, block))
     @prefetch(event, block + 1)
-    place = @place_of(event, block) else continue
+    place = @own.place_of(event, block) else continue
     if is_transposed and place % 2 == 1 {
-      found = transposed.count(@shelves[block].spots_at(place))
+      found = transposed.count(@own.shelves[block].spots_at(place))
       prove every group, gain in gains { found[group] == gain }
       work.add(number, group => Int(found[group]), gains)
     } else {
       @with_tile(event, block, edit spare, tile => {
-        prove tile == @blocks[block].tile_of(event)
+        prove tile == @tile_of(event, block)
         work.add(number, group => tiles.count_common(tile, members[group]), gains)
       })
     }
@@ -225,11 +225,11 @@ pub simd fn Bitmaps.count_overlaps(
       }
 
       invariant every column in 0..min(row, column_count) {
-        columns[column] == @blocks[block].tile_of(events[column])
+        columns[column] == @tile_of(events[column], block)
       }
 
       @prefetch(events[(row + 1) % events.size], block + (row + 1) / events.size)
-      spec own = @blocks[block].tile_of(event)
+      spec own = @tile_of(event, block)
       @with_tile(event, block, edit spare, tile => {
         prove tile == own
         if row < column_count { columns[row] = tile }

@@ -81,7 +81,7 @@ simd fn Bitmaps.block_with(
     if opposites.of(event) is some(lacked) {
       made = everyone
       early.with_tile(lacked, block, edit spare, tile => tiles.remove(edit made, tile))
-    } else if @place_of(event, block) is none {
+    } else if @own.place_of(event, block) is none {
       continue
     } else {
       @with_tile(event, block, edit spare, tile => { made = tile })

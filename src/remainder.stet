@@ -92,7 +92,7 @@ simd fn Bitmaps.block_without(self, events: [EventId], block: Size) -> Block {
         or @is_tile_left(empty_tile, events, done, block)
     }
 
-    if @place_of(event, block) is none { continue }
+    if @own.place_of(event, block) is none { continue }
     @with_tile(event, block, edit spare, tile => { made = tile })
     tiles.remove(edit made, unwanted)
     if tiles.are_equal(made, empty_tile) { continue }

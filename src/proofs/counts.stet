@@ -32,15 +32,15 @@ spec fn are_members(
 
 // How many of the block's positions an event shares with each of the tiles.
 spec fn gains_of(all: Bitmaps, event: EventId, members: [Tile], block: Int) -> [Int] {
-  require 0 <= block < all.blocks.size
+  require 0 <= block < all.block_count()
 
-  own = all.blocks[block].tile_of(event)
+  own = all.tile_of(event, block)
   members.map(member => tiles.common(own, member))
 }
 
 // What a count was before the block, if it's one that could be left after it.
 spec fn before_block(all: Bitmaps, count: Count, members: [Tile], block: Int) -> Count? {
-  require 0 <= block < all.blocks.size
+  require 0 <= block < all.block_count()
 
   worklist.before_gain(count, gains_of(all, count.event, members, block))
 }
@@ -70,9 +70,9 @@ proof fn scan_one_more_block(
   member: Tile,
   block: Int,
 ) {
-  require 0 <= block < all.blocks.size, is_tile_of(all, member, group, excluded, block)
+  require 0 <= block < all.block_count(), is_tile_of(all, member, group, excluded, block)
 
-  require own == all.blocks[block].tile_of(event)
+  require own == all.tile_of(event, block)
 
   events = group + [event]
   claim all.scan(events, excluded, block + 1)
@@ -125,7 +125,7 @@ proof fn one_block_further(
   members: [Tile],
   block: Int,
 ) {
-  require 0 <= block < all.blocks.size, has_reached(all, groups, excluded, given, before, block)
+  require 0 <= block < all.block_count(), has_reached(all, groups, excluded, given, before, block)
   require are_members(all, groups, excluded, block, before, members, groups.size)
   require every count: Count {
     after.has(count) == (before_block(all, count, members, block) is some(was) and before.has(was))
@@ -142,7 +142,7 @@ proof fn one_block_further(
       prove before.has(earlier(all, groups, excluded, count, block, block + 1))
     }
 
-    own = all.blocks[block].tile_of(count.event)
+    own = all.tile_of(count.event, block)
     scan_one_more_block(
       all,
       groups[count.group],
