@@ -5,20 +5,42 @@ import parallel
 import ./counting
 import ./blocks { Block, Owner, Place, Shelf }
 import ./events { EventId, Opposites }
-import ./tiles { Tile, Transposed, empty_tile, tile_bits, tile_words }
+import ./tiles { Spot, Tile, Transposed, empty_tile, tile_bits, tile_words }
 import ./worklist { Count, Worklist }
 
 // A piece has 32 bits for its block's number.
 const most_blocks = 1 << 32
 pub const most_positions = most_blocks * tile_bits
 
-pub type Bitmaps { own: Frozen<Store>, pub readonly sizes: List<Size> }
+// An event that has an opposite gets the positions before `end` which that lacks in `early`. They
+// aren't stored, since the lack of each rare flag would take a bit for every playthrough. Any other
+// event's positions are in `own`.
+pub type Bitmaps {
+  own: Frozen<Store>,
+  early: Frozen<Store>,
+  opposites: Opposites = Opposites {},
+  end: Size,
+  pub readonly sizes: List<Size>,
+}
+  claim @own.blocks.size == @end.ceil_div(tile_bits) and @early.blocks.size == @own.blocks.size
+  claim @early.ends_by(@end)
+
   // Every event has a size, which is the number of its positions.
-  claim @own.bounds.size == @sizes.size + 1
-  claim every event, size in @sizes { size == size_from(@own.blocks, event, 0) }
+  claim @own.bounds.size == @sizes.size + 1 and @opposites.lacked.size <= @sizes.size
+  claim every event, size in @sizes {
+    size == match @opposites.lacked.get(event) else none {
+      some(lacked) => @end - size_from(@early.blocks, lacked, 0)
+      none => size_from(@own.blocks, event, 0)
+    }
+  }
 
 // Whether an event's bit is set for the playthrough at a position.
-pub spec fn Bitmaps.has(self, event: Int, position: Int) -> Bool { @own.has(event, position) }
+pub spec fn Bitmaps.has(self, event: Int, position: Int) -> Bool {
+  match @opposites.lacked.get(event) else none {
+    some(lacked) => 0 <= position < @end and not @early.has(lacked, position)
+    none => @own.has(event, position)
+  }
+}
 
 pub spec fn Bitmaps.position_count(self) -> Int {
   claim result <= most_positions
@@ -38,7 +60,8 @@ pub fn Bitmaps.of(take all: List<Block>, event_count: Size) -> Bitmaps {
   }
 
   (piece_counts, sizes) = add_up_entries(all, event_count)
-  Bitmaps { own: Frozen.of(Store.of(all, piece_counts)), sizes }
+  own = Frozen.of(Store.of(all, piece_counts))
+  Bitmaps { own, early: own, end: own.shelves.size * tile_bits, sizes }
 }
 
 // Returns how many pieces each event has, and how many positions.
@@ -82,26 +105,46 @@ pub fn Bitmaps.are_equal(self, a: EventId, b: EventId) -> Bool {
     every position: Int { @has(a, position) == @has(b, position) }
   }
 
-  @own.are_equal(a, b)
+  match (@opposites.of(a), @opposites.of(b)) {
+    (none, none) => @own.are_equal(a, b)
+    (some(first), some(second)) => @early.are_equal(first, second)
+    else => @are_equal_without(a, b, none)
+  }
 }
 
 // Equal bitmaps have the same fingerprint, and others seldom do.
-pub fn Bitmaps.fingerprint(self, event: EventId) -> u64 { @own.fingerprint(event) }
+pub simd fn Bitmaps.fingerprint(self, event: EventId) -> u64 {
+  if not @has_opposites() { return @own.fingerprint(event) }
+
+  // One flag may be set just where another isn't, which only their bits can show.
+  var hash: u64 = 0, spare = empty_tile
+  for block in 0..@block_count() {
+    @with_tile(event, block, edit spare, tile => {
+      hash = hash.rotate_left(11) +% tiles.hash(tile)
+    })
+  }
+
+  hash
+}
 
 // Whether two events have the same positions, apart from those that have `excluded`.
-pub simd fn Bitmaps.are_equal_without(self, a: EventId, b: EventId, excluded: EventId) -> Bool {
+pub simd fn Bitmaps.are_equal_without(self, a: EventId, b: EventId, excluded: EventId?) -> Bool {
   claim if result {
     every position: Int { @agree_at(position, a, b, excluded) }
   }
 
+  are_stored = @opposites.of(a) is none and @opposites.of(b) is none
   var odd = empty_tile, spare = empty_tile
   for block in 0..@block_count() {
     invariant every position in 0..block * tile_bits { @agree_at(position, a, b, excluded) }
 
-    if @own.place_of(a, block) == @own.place_of(b, block) { continue }
+    if are_stored and @own.place_of(a, block) == @own.place_of(b, block) { continue }
     @with_tile(a, block, edit spare, tile => { odd = tile })
     @with_tile(b, block, edit spare, tile => tiles.toggle(edit odd, tile))
-    @with_tile(excluded, block, edit spare, tile => tiles.remove(edit odd, tile))
+    if excluded is some(other) {
+      @with_tile(other, block, edit spare, tile => tiles.remove(edit odd, tile))
+    }
+
     if tiles.count(odd) > 0 { return false }
     prove every offset in 0..tile_bits { not tiles.has(odd, offset) }
   }
@@ -114,13 +157,15 @@ pub spec fn Bitmaps.agree_at(
   position: Int,
   a: EventId,
   b: EventId,
-  excluded: EventId,
+  excluded: EventId?,
 ) -> Bool {
-  @has(a, position) == @has(b, position) or @has(excluded, position)
+  @has(a, position) == @has(b, position) or (excluded is some(other) and @has(other, position))
 }
 
 // The fingerprint that goes with are_equal_without. It hashes the first tile that has any left.
 pub simd fn Bitmaps.fingerprint_without(self, event: EventId, excluded: EventId) -> u64 {
+  require not @has_opposites()
+
   var others = empty_tile, spare = empty_tile
   for piece in @own.pieces_of(event) {
     @with_tile(event, piece.block, edit spare, tile => { others = tile })
@@ -134,26 +179,44 @@ pub simd fn Bitmaps.fingerprint_without(self, event: EventId, excluded: EventId)
 spec fn Bitmaps.tile_of(self, event: EventId, block: Int) -> Tile {
   require 0 <= block < @block_count()
 
-  @own.blocks[block].tile_of(event)
+  match @opposites.of(event) {
+    some(lacked) => tiles.lacking(@early.blocks[block].tile_of(lacked), @end - block * tile_bits)
+    none => @own.blocks[block].tile_of(event)
+  }
 }
 
+// Passes an event's tile to `visit`, by way of `spare` if it isn't kept whole.
 inline fn Bitmaps.with_tile(self, event: EventId, block: Size, edit spare: Tile, visit: fn(Tile)) {
-  @own.with_tile(event, block, edit spare, visit)
+  lacked = @opposites.of(event) else return @own.with_tile(event, block, edit spare, visit)
+  @early.with_tile(lacked, block, edit spare, tile => {
+    visit(tiles.lacking(tile, @end - block * tile_bits))
+  })
 }
 
-inline fn Bitmaps.prefetch(self, event: EventId, block: Size) { @own.prefetch(event, block) }
+// If so, the event has none of the block's positions.
+inline fn Bitmaps.has_no_tile(self, event: EventId, block: Size) -> Bool {
+  @opposites.of(event) is none and @own.place_of(event, block) is none
+}
+
+inline fn Bitmaps.prefetch(self, event: EventId, block: Size) {
+  match @opposites.of(event) {
+    some(lacked) => @early.prefetch(lacked, block)
+    none => @own.prefetch(event, block)
+  }
+}
 
 // Visits an event's positions in rising order, leaving out those that have `excluded`.
 pub simd fn Bitmaps.each_position(self, event: EventId, excluded: EventId?, visit: fn(Size)) {
   var left = empty_tile, spare = empty_tile
-  for piece in @own.pieces_of(event) {
-    @prefetch(event, piece.block + 1)
-    @with_tile(event, piece.block, edit spare, tile => { left = tile })
+  for block in 0..@block_count() {
+    if @has_no_tile(event, block) { continue }
+    @prefetch(event, block + 1)
+    @with_tile(event, block, edit spare, tile => { left = tile })
     if excluded is some(other) {
-      @with_tile(other, piece.block, edit spare, tile => tiles.remove(edit left, tile))
+      @with_tile(other, block, edit spare, tile => tiles.remove(edit left, tile))
     }
 
-    tiles.each_position(left, position => visit(Int(piece.block) * tile_bits + position))
+    tiles.each_position(left, position => visit(block * tile_bits + position))
   }
 }
 

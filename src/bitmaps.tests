@@ -135,9 +135,12 @@ test "an opposite has just the positions that its event lacks, up to the size" (
   expect made.are_equal(1, 4)
 }
 
+fn Store.bytes(self) -> Int {
+  8 * @pieces.size + @shelves.sum(shelf => tile_bits / 8 * shelf.whole.size + 2 * shelf.spots.size)
+}
+
 fn Bitmaps.stored_bytes(self) -> Int {
-  8 * @own.pieces.size
-    + @own.shelves.sum(shelf => tile_bits / 8 * shelf.whole.size + 2 * shelf.spots.size)
+  @own.bytes() + if @has_opposites() { @early.bytes() } else { 0 }
 }
 
 // The events that follow the flags are their opposites, in the same order.

@@ -131,6 +131,12 @@ inline fn Bitmaps.add_block(
 
   is_transposed = members.size <= tiles.most_transposed and work.size() >= fewest_for_transposing
   if is_transposed { transposed.fill(members) }
+  member_sizes = if is_transposed and @has_opposites() {
+    @sizes_before_end(members, block)
+  } else {
+    []
+  }
+
   for number in 0..work.runs.size {
     invariant work.runs.size == (old work).runs.size
     invariant every other in 0..work.runs.size {
@@ -148,11 +154,15 @@ inline fn Bitmaps.add_block(
     event = work.runs[number].event
     gains: ProofOnly<List<Int>> = proof_only(gains_of(self, event, members, block))
     @prefetch(event, block + 1)
-    place = @own.place_of(event, block) else continue
-    if is_transposed and place % 2 == 1 {
-      found = transposed.count(@own.shelves[block].spots_at(place))
-      prove every group, gain in gains { found[group] == gain }
-      work.add(number, group => Int(found[group]), gains)
+    if @has_no_tile(event, block) { continue }
+    if is_transposed and @packed_spots(event, block) is some(spots) {
+      found = transposed.count(spots)
+      if @opposites.of(event) is none {
+        prove every group, gain in gains { found[group] == gain }
+        work.add(number, group => Int(found[group]), gains)
+      } else {
+        work.add(number, group => member_sizes[group] - found[group], gains)
+      }
     } else {
       @with_tile(event, block, edit spare, tile => {
         prove tile == @tile_of(event, block)
@@ -162,6 +172,19 @@ inline fn Bitmaps.add_block(
   }
 
   work.drop_empty_runs()
+}
+
+inline fn Bitmaps.sizes_before_end(self, members: [Tile], block: Size) -> List<Size> {
+  everyone = tiles.with_first(@end - block * tile_bits)
+  members.map(member => tiles.count_common(everyone, member))
+}
+
+// Returns the spots of an event's tile, or of its opposite's, unless that's kept whole.
+inline fn Bitmaps.packed_spots(self, event: EventId, block: Size) -> [Spot]? {
+  match @opposites.of(event) {
+    some(lacked) => @early.packed_spots(lacked, block)
+    none => @own.packed_spots(event, block)
+  }
 }
 
 // A table has a row for each event, with a cell for each column up to the row. The cell has the

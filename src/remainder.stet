@@ -92,7 +92,7 @@ simd fn Bitmaps.block_without(self, events: [EventId], block: Size) -> Block {
         or @is_tile_left(empty_tile, events, done, block)
     }
 
-    if @own.place_of(event, block) is none { continue }
+    if @has_no_tile(event, block) { continue }
     @with_tile(event, block, edit spare, tile => { made = tile })
     tiles.remove(edit made, unwanted)
     if tiles.are_equal(made, empty_tile) { continue }

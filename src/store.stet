@@ -26,6 +26,12 @@ type Store {
 
 spec fn Store.has(self, event: Int, position: Int) -> Bool { blocks.has(@blocks, event, position) }
 
+spec fn Store.ends_by(self, end: Int) -> Bool {
+  every event: EventId {
+    every position: Int { position < end or not @has(event, position) }
+  }
+}
+
 fn Store.of(take all: List<Block>, piece_counts: [Size]) -> Store {
   proved require all.size <= most_blocks
   proved require every event, count in piece_counts { count == pieces_from(all, event, 0).size }
@@ -147,6 +153,11 @@ inline fn Store.with_tile(self, event: EventId, block: Size, edit spare: Tile, v
     some(even) if even % 2 == 0 => @shelves[block].whole[even / 2]
     else => spare
   })
+}
+
+inline fn Store.packed_spots(self, event: EventId, block: Size) -> [Spot]? {
+  place = @place_of(event, block) else return []
+  if place % 2 == 1 { @shelves[block].spots_at(place) } else { none }
 }
 
 inline fn Store.prefetch(self, event: EventId, block: Size) {

@@ -49,6 +49,17 @@ pub inline fn with_first(end: Size) -> Tile {
   tile
 }
 
+// Returns a tile of the offsets below `end` that this one lacks.
+pub inline fn lacking(tile: Tile, end: Size) -> Tile {
+  claim every offset in 0..tile_bits {
+    has(result, offset) == (offset < end and not has(tile, offset))
+  }
+
+  var others = with_first(end)
+  remove(edit others, tile)
+  others
+}
+
 pub inline fn count(tile: Tile) -> Size {
   claim result == size(tile)
 
