@@ -245,10 +245,10 @@ pub fn Archive.conditions_met(self, cut: Cut, opposites: Opposites, rows: [Row])
 
   before = @lead_ups(cut, rows)
   if opposites.lacked.is_empty() { return before }
-  match cut {
-    :first(_) => before.with_opposites(opposites, before, rows.size)
-    :last(check) => before.with_opposites(opposites, @lead_ups(:first(check), rows), rows.size)
-  }
+
+  // Unless some row has the check before the cut, its first check is where it was cut.
+  if before.sizes[cut.check()] == 0 { return before.with_opposites(opposites, before, rows.size) }
+  before.with_opposites(opposites, @lead_ups(:first(cut.check()), rows), rows.size)
 }
 
 pub spec fn Archive.are_conditions_met(
