@@ -139,7 +139,10 @@ inline fn Store.place_of(self, event: EventId, block: Size) -> Place? {
   proof pieces_rise(@blocks, event, 0)
   proof if block < @blocks.size { piece_for_block(@blocks, event, 0, block) }
   if pieces.size == @shelves.size { return (try pieces.get(block)).place }
-  piece = try pieces.get(pieces.partition_point(earlier => earlier.block < block))
+
+  // A piece comes before its block's number by at most the number of blocks that have none.
+  near = pieces.first_items(block + 1).last_items(@shelves.size - pieces.size + 1)
+  piece = try near.get(near.partition_point(earlier => earlier.block < block))
   if piece.block == block { piece.place } else { none }
 }
 
