@@ -157,8 +157,18 @@ inline fn Bitmaps.add_block(
     if @has_no_tile(event, block) { continue }
     if is_transposed and @packed_spots(event, block) is some(spots) {
       found = transposed.count(spots)
+      prove every group, gain in gains {
+        gain
+          == if @opposites.of(event) is none {
+            found[group]
+          } else {
+            member_sizes[group] - found[group]
+          }
+      } by {
+        gain_from_spots(self, event, members, block, transposed, group, found[group])
+      }
+
       if @opposites.of(event) is none {
-        prove every group, gain in gains { found[group] == gain }
         work.add(number, group => Int(found[group]), gains)
       } else {
         work.add(number, group => member_sizes[group] - found[group], gains)
@@ -181,6 +191,9 @@ inline fn Bitmaps.sizes_before_end(self, members: [Tile], block: Size) -> List<S
 
 // Returns the spots of an event's tile, or of its opposite's, unless that's kept whole.
 inline fn Bitmaps.packed_spots(self, event: EventId, block: Size) -> [Spot]? {
+  proved require block < @block_count()
+  claim if result is some(spots) { tiles.is_packed(spots, @stored_tile(event, block)) }
+
   match @opposites.of(event) {
     some(lacked) => @early.packed_spots(lacked, block)
     none => @own.packed_spots(event, block)

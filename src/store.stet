@@ -159,6 +159,10 @@ inline fn Store.with_tile(self, event: EventId, block: Size, edit spare: Tile, v
 }
 
 inline fn Store.packed_spots(self, event: EventId, block: Size) -> [Spot]? {
+  claim if result is some(spots) and @blocks.get(block) is some(made_of) {
+    tiles.is_packed(spots, made_of.tile_of(event))
+  }
+
   place = @place_of(event, block) else return []
   if place % 2 == 1 { @shelves[block].spots_at(place) } else { none }
 }

@@ -144,6 +144,17 @@ pub proof fn size_is_scan(all: Bitmaps, event: EventId) {
   prove every position: Int {
     all.meets([event], none, position) == all.has(event, position)
   }
+
+  if all.opposites.of(event) is some(lacked) {
+    counting.split(
+      position => position < all.end,
+      position => all.meets([event], none, position),
+      position => blocks.has(all.early.blocks, lacked, position),
+      all.position_count(),
+    )
+    range_list_join(0, all.end, all.position_count())
+    prove range_list(0, all.position_count()).count(position => position < all.end) == all.end
+  }
 }
 
 pub proof fn scan_is_within(all: Bitmaps, events: [EventId], one: EventId, excluded: EventId?) {

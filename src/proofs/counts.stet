@@ -38,6 +38,47 @@ spec fn gains_of(all: Bitmaps, event: EventId, members: [Tile], block: Int) -> [
   members.map(member => tiles.common(own, member))
 }
 
+// The tile that's kept for an event, which is its opposite's if it has one.
+spec fn Bitmaps.stored_tile(self, event: EventId, block: Int) -> Tile {
+  require 0 <= block < @block_count()
+
+  match @opposites.of(event) {
+    some(lacked) => @early.blocks[block].tile_of(lacked)
+    none => @own.blocks[block].tile_of(event)
+  }
+}
+
+// An event that has an opposite gains the rest of a member's positions.
+proof fn gain_from_spots(
+  all: Bitmaps,
+  event: EventId,
+  members: [Tile],
+  block: Int,
+  transposed: Transposed,
+  group: Int,
+  found: Int,
+) {
+  require 0 <= block < all.block_count(), 0 <= group < members.size, transposed.holds(members)
+
+  (stored, member) = (all.stored_tile(event, block), members[group])
+
+  require found == range_list(0, tile_bits)
+    .count(offset => tiles.has(stored, offset) and transposed.has(group, offset))
+
+  (everyone, own) = (tiles.with_first(all.end - block * tile_bits), all.tile_of(event, block))
+  claim tiles.common(own, member)
+    == if all.opposites.of(event) is none { found } else { tiles.common(everyone, member) - found }
+
+  prove found == tiles.common(stored, member)
+  if all.opposites.of(event) is some(lacked) {
+    prove every offset in 0..tile_bits {
+      tiles.has(stored, offset) == all.early.has(lacked, block * tile_bits + offset)
+    }
+
+    tiles.rest_shares_the_rest(everyone, stored, own, member)
+  }
+}
+
 // What a count was before the block, if it's one that could be left after it.
 spec fn before_block(all: Bitmaps, count: Count, members: [Tile], block: Int) -> Count? {
   require 0 <= block < all.block_count()

@@ -158,3 +158,19 @@ proof fn same_bits_are_equal(a: u64, b: u64) {
   require every bit in 0..64 { has_bit(a, bit) == has_bit(b, bit) }
   claim a == b
 }
+
+// What a tile shares with the whole, it shares with either the part or the rest.
+pub proof fn rest_shares_the_rest(whole: Tile, part: Tile, rest: Tile, other: Tile) {
+  require every offset in 0..tile_bits {
+    Int(has(whole, offset)) == Int(has(part, offset)) + Int(has(rest, offset))
+  }
+
+  claim common(rest, other) == common(whole, other) - common(part, other)
+
+  counting.split(
+    offset => has(whole, offset) and has(other, offset),
+    offset => has(part, offset) and has(other, offset),
+    offset => has(rest, offset) and has(other, offset),
+    tile_bits,
+  )
+}
