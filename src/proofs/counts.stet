@@ -69,7 +69,6 @@ proof fn gain_from_spots(
   claim tiles.common(own, member)
     == if all.opposites.of(event) is none { found } else { tiles.common(everyone, member) - found }
 
-  prove found == tiles.common(stored, member)
   if all.opposites.of(event) is some(lacked) {
     prove every offset in 0..tile_bits {
       tiles.has(stored, offset) == all.early.has(lacked, block * tile_bits + offset)

@@ -166,11 +166,4 @@ pub proof fn rest_shares_the_rest(whole: Tile, part: Tile, rest: Tile, other: Ti
   }
 
   claim common(rest, other) == common(whole, other) - common(part, other)
-
-  counting.split(
-    offset => has(whole, offset) and has(other, offset),
-    offset => has(part, offset) and has(other, offset),
-    offset => has(rest, offset) and has(other, offset),
-    tile_bits,
-  )
 }
