@@ -184,6 +184,7 @@ inline fn Bitmaps.add_block(
   work.drop_empty_runs()
 }
 
+// An opposite has all of these positions but those that its event has.
 inline fn Bitmaps.sizes_before_end(self, members: [Tile], block: Size) -> List<Size> {
   everyone = tiles.with_first(@end - block * tile_bits)
   members.map(member => tiles.count_common(everyone, member))

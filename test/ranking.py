@@ -50,6 +50,19 @@ def story_with_main_line(line_count, passage_count):
     return runs
 
 
+def story_with_rare_flags(line_count, flag_count):
+    """Everyone reaches the check once. It fails by chance, or for want of +f0 after +f1."""
+    rng = random.Random(flag_count)
+    flags = [f"+f{n}" for n in range(flag_count)]
+    runs = []
+    for _ in range(line_count):
+        words = rng.sample(flags, 5)
+        words += ["+f0"] * ("+f1" in words and rng.random() < 0.5)
+        is_broken = rng.random() < 0.05 or ("+f1" in words and "+f0" not in words)
+        runs.append(["@start", *words, "!bug" if is_broken else "=bug"])
+    return runs
+
+
 def with_passes(runs, check_count):
     """Has about half of the runs pass each check but the last, up to twice and at any point."""
     rng = random.Random(check_count)
@@ -222,6 +235,10 @@ def compare_tracked():
     compare(tracked, beam=SEEDS_AT_ONCE, every_nth_bug=3)
     bugs = compare(with_passes(story(2 * LINES_PER_SAMPLED_BLOCK + 30_000, 30, 3), 3), beam=8)
     assert all(bug.passing > LINES_PER_SAMPLED_BLOCK for bug in bugs)
+
+    # Every tile of these flags is sparse, so the lack of each is counted from its list of bits.
+    (bug,) = compare(story_with_rare_flags(20_000, 300), beam=SEEDS_AT_ONCE)
+    assert any(row[0] == ("+f1", "~f0") for row in bug.ranking(SEEDS_AT_ONCE))
 
 
 def compare_left():
