@@ -171,11 +171,13 @@ event.
   coming together, such as a scene's. It recognizes one by a single vector compare, on 24 lines at
   once.
 - **Counting.** Each event has a bitmap of playthroughs, in tiles of 4,096 bits. Empty tiles are
-  left out, equal ones are kept once, and sparse ones are kept as lists. With AVX-512, 512 bits are
-  counted by one vector instruction. Other x86 processors count them 64 at a time.
+  left out, equal ones are kept once, and sparse ones are kept as lists. An unset flag is counted
+  from the flag's own bitmap. With AVX-512, 512 bits are counted by one vector instruction. Other
+  x86 processors count them 64 at a time.
 
-These times are for playthroughs of about 120 events, in a file that's in the system's cache, on
-four shared cores with AVX-512. They vary by a third from run to run.
+These times are for playthroughs of about 120 events, or up to 90 in the logs with rare flags, in a
+file that's in the system's cache, on four shared cores with AVX-512. They vary by a third from run
+to run.
 
 | Log | Time | Memory |
 |-|-|-|
@@ -184,17 +186,25 @@ four shared cores with AVX-512. They vary by a third from run to run.
 | The same, from a pipe | 1.1 s | 220 MB |
 | A million whose events form no scenes, with 4 bugs (from `test/million.py --log`) | 0.6 s | 275 MB |
 | 200,000 of those, with 1,000 more bugs that have no cause, so the search can rule out little | 9 s | 160 MB |
-| The first log with about eight passes a playthrough, so that all 40 checks are tracked (`bench/nightly.py 1000000 13 0.27`) | 3 s | 370 MB |
-| The same with all of its passes, 32 a playthrough | 10 s | 800 MB |
+| The first log with about eight passes a playthrough, so that all 40 checks are tracked (`bench/nightly.py 1000000 13 0.27`) | 2 s | 300 MB |
+| The same with all of its passes, 32 a playthrough | 6 s | 480 MB |
+| A million that each set ten of 10,000 rare flags, and then reach all of 40 tracked checks (274 MB, from `slow/rare_flags.py`) | 26 s | 600 MB |
+| The same, with each pass logged twice | 40 s | 930 MB |
+| The same, with no passes logged | 4.5 s | 250 MB |
+| The same, with one pass of only four checks | 3.5 s | 460 MB |
+| That with 50,000 flags | 17 s | 1 GB |
 
 Memory grows with the number of distinct events, by up to 130 KB each for a million playthroughs,
 and with the playthroughs that fail or pass a check, which are kept as far as their last one.
 
 With `--without`, the first log takes about half as long again and 60 MB more, for a second set of
-bitmaps. So does the one with eight passes a playthrough.
+bitmaps. So do the ones with eight passes a playthrough and with rare flags.
 
-A tracked check has bitmaps of its own, with one for the lack of every flag. So a million
-playthroughs with 40 tracked checks, eight passes each and 10,000 rare flags take 30 s and 1.7 GB.
+Memory also grows with the cores, since each explains one bug at a time, and a tracked check has
+bitmaps of its own. With 10,000 rare flags that's about 90 MB for each core, up to the number of
+bugs, and twice that if a check passes more than once in a playthrough. So the log with four checks
+takes 220 MB on one core, 320 MB on two and 460 MB on four. The one with 40 takes 310 MB and 80 s on
+one core. Set `STET_CORES` to use fewer.
 
 Each bug also takes time for every distinct name in the log, so keep seeds, times and ids out of
 names. A million playthroughs that each set a flag of their own take 3 s with 1,000 bugs, and 22 s
@@ -280,13 +290,15 @@ unset flag that rules out less than a tenth.
   with a search that has no shortcuts, on small generated logs, on one of 136,000 lines, on one of
   50,000 with a main line of 100 passages, and on one with 70 checks and over 512 suspects for each.
   There all of the bugs are compared with a beam of 3, and a few with beams of 64 and 94. Tracked
-  checks are compared on small generated logs, on one of 292,000 lines and on one with 700 events.
+  checks are compared on small generated logs, on one of 292,000 lines, on one with 700 events and
+  on one with 300 rare flags.
 - **Wording and printing the report,** its first line, that every bug is listed and in what order,
   reading the options, and the exit codes.
 - **The machine code.** The proofs are about the source, and most tests run it with no vector
   instructions. test/vectors.sh makes the optimized builds with and without AVX-512, and checks that
   both give the unoptimized one's reports on four logs. The AVX-512 code only runs there if the
-  processor has it. No test checks the times above.
+  processor has it. No test checks the times or the memory above, apart from one that unset flags
+  add no tiles to the bitmaps.
 
 ### Checked on every run
 The program stops with no report if no playthrough meets an explanation that the bitmaps found, if a
