@@ -35,8 +35,8 @@ that has nothing else is refused.
 
 A space that can't be told from an ordinary one, or can't be seen, would run two events together. So
 a line is invalid if its id or an event has U+00A0, U+1680, U+2000 to U+200B, U+2028, U+2029,
-U+202F, U+205F, U+3000 or U+FEFF, and the message says which. A byte-order mark (U+FEFF) at the
-start of a line is skipped, and a comment may hold anything. There are two limits:
+U+202F, U+205F, U+3000 or U+FEFF, and the message says which. Any number of byte-order marks
+(U+FEFF) at the start of a line are skipped, and a comment may hold anything. There are two limits:
 - **A log must end with a line break before another is joined to it.** Otherwise two lines run
   together, and the tool can't always tell.
 - **Names are compared byte for byte.** So `é` has two spellings, as one character or as `e` and an

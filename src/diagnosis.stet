@@ -94,7 +94,7 @@ spec fn Scan.bears_out(self, explanation: Explanation) -> Bool {
     // Rule 3: leaving out any extra condition gives a lower score.
     and (events.size == 1
       or every at in 0..events.size { @score(events.without(at)) < explanation.score })
-    // Rule 11: an unset flag rules out a tenth of the passing ones that meet the other conditions.
+    // Rule 9: an unset flag rules out a tenth of the passing ones that meet the other conditions.
     and every at, event in events {
       others = @passing(events.without(at))
       @opposites().of(event) is none or 10 * (others - @passing(events)) >= others
@@ -104,7 +104,7 @@ spec fn Scan.bears_out(self, explanation: Explanation) -> Bool {
 spec fn Scan.is_fair_to_blame(self, blamed: EventId, example: Playthrough) -> Bool {
   // Rule 2: it held at some playthrough's first failure.
   @failing([blamed]) > 0
-    // Rule 10: if it's an unset flag, a passing playthrough had set it in time and the example
+    // Rule 8: if it's an unset flag, a passing playthrough had set it in time and the example
     // hadn't.
     and if @opposites().of(blamed) is some(flag) {
       not comes_before(example.events, :first(@check), flag)
@@ -115,8 +115,8 @@ spec fn Scan.is_fair_to_blame(self, blamed: EventId, example: Playthrough) -> Bo
     }
 }
 
-// Rules 4 and 5: it's one of the rows and shows the events, and no other that does so is shorter,
-// or as short and earlier.
+// Rule 4: it's one of the rows and shows the events, and no other that does so is shorter, or
+// as short and earlier.
 spec fn is_best_example(
   example: Playthrough,
   archive: Archive,
@@ -144,7 +144,7 @@ pub fn diagnose(archive: Archive, check: EventId, top: Width, width: Width) -> D
     none => result.unreached is none
   }
 
-  // Rule 13: the heading adds up.
+  // Rule 11: the heading adds up.
   claim (result.set_aside is none) == archive.without.is_empty()
   claim result.total.failing
       + result.total.passing
@@ -152,7 +152,7 @@ pub fn diagnose(archive: Archive, check: EventId, top: Width, width: Width) -> D
       + (result.set_aside else 0)
     == archive.playthroughs.size
 
-  // Rule 14: no example was set aside.
+  // Rule 4: no example was set aside.
   claim every explanation in result.explanations {
     not archive.is_set_aside(explanation.example.events, :first(check))
   }

@@ -87,7 +87,7 @@ fn gate_findings(log: Str, without: [Str] = []) -> List<Text> {
   })
 }
 
-// Rule 9, without the model.
+// Rule 2, without the model.
 test "neither what comes too late nor an unreached playthrough moves a tracked check" (
   seed: u32,
   line_count: u8,
@@ -108,7 +108,7 @@ test "neither what comes too late nor an unreached playthrough moves a tracked c
   expect gate_findings(tampered, known_causes(seed)) == gate_findings(log, known_causes(seed))
 }
 
-// Rule 10, without the model, and as a writer reads it.
+// Rule 8, without the model, and as a writer reads it.
 test "a flag that's reported unset was set by a passing playthrough, and not by the example" (
   seed: u32,
   line_count: u8,
@@ -130,7 +130,7 @@ test "a flag that's reported unset was set by a passing playthrough, and not by 
   }
 }
 
-// Rules 13 and 14, without the model, and as a writer reads them.
+// Rules 4 and 11, without the model, and as a writer reads them.
 test "a heading accounts for every playthrough, and no route shows a known cause" (
   seed: u32,
   line_count: u8,

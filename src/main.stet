@@ -46,10 +46,10 @@ fn is_passage_or_flag(word: Str) -> Bool {
 }
 
 fn main() -> u8 {
-  // Rule 6: there's no report unless the log has loaded, with no failed read and no invalid line.
+  // Rule 5: there's no report unless the log has loaded, with no failed read and no invalid line.
   claim before io.with_stdout(_) { loading.load returned _ }
 
-  // Rule 17: there's no report on a log that has no playthroughs.
+  // Nor is there one on a log that has no playthroughs.
   claim before report.summary(reported) { reported.playthroughs.size > 0 }
 
   options = cli.read<Options>("suspects") catch e { return cli.report(e) }

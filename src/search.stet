@@ -38,7 +38,7 @@ pub fn search(evidence: Evidence, top: Width, width: Width) -> List<Finding> {
   }
 
   // Rule 7: the beam passes over no pair that has a listed suspect, beats both of its parts and
-  // keeps rule 11.
+  // keeps rule 9.
   claim if evidence.is_consistent() {
     every a in 0..evidence.suspects.size {
       every b in 0..evidence.suspects.size {
