@@ -1,14 +1,7 @@
 import ./model
 import ./parser { padding }
-import ./samples { random_log }
+import ./samples { one_shard_archive, random_log }
 import ./tiles { page_bits }
-
-// With one shard, the positions are in the log's order.
-fn archive_of(log: Str) -> Archive {
-  var shard = Shard.new(0)
-  batch = shard.add("{log}\n{" ".repeat(padding)}")
-  Archive.new([shard], [batch])
-}
 
 fn expect_positions(archive: Archive, bitmaps: Bitmaps, runs: [List<Str>]) {
   for event in 0..u32(archive.event_count()) {
@@ -20,7 +13,7 @@ fn expect_positions(archive: Archive, bitmaps: Bitmaps, runs: [List<Str>]) {
 }
 
 fn expect_plain_bitmaps(log: Str) {
-  archive = archive_of(log)
+  archive = one_shard_archive(log)
   runs = model.runs_of(log).map(run => run.words)
   expect_positions(archive, archive.bitmaps.value, runs)
   for check in archive.bugs {
@@ -53,7 +46,7 @@ test "a phrase may go out of use for some blocks, and then come back" {
 }
 
 test "phrases with wide numbers are marked like any others" {
-  archive = archive_of("r @a +b !bug @c")
+  archive = one_shard_archive("r @a +b !bug @c")
   batch = archive.playthroughs.batches[0]
   ids = List<Size>.filled_by(batch.phrases.count(), at => batch.phrases.at(at))
   all = Playthroughs.new(archive.playthroughs.books, [Batch { ..batch, phrases: :wide(ids) }])
@@ -64,20 +57,20 @@ test "phrases with wide numbers are marked like any others" {
 }
 
 test "only a playthrough with a check has its id kept, with its phrases up to the last failure" {
-  all = archive_of("r1 @a\nr2 @a !x @b !y @c +d\nr3 @b").playthroughs
+  all = one_shard_archive("r1 @a\nr2 @a !x @b !y @c +d\nr3 @b").playthroughs
   expect all.batches[0].ids == "r2".bytes and all.batches[0].phrases.count() == 4
   run = all.get(Row { batch: 0, index: 0 })
   expect (run.line, run.passage_count, run.event_count, run.events.size) == (2, 3, 6, 4)
 }
 
 test "a playthrough that passes a check is kept up to its last check, and isn't broken" {
-  all = archive_of("r1 @a =x @b\nr2 @a\nr3 !x @b =y +c").playthroughs
+  all = one_shard_archive("r1 @a =x @b\nr2 @a\nr3 !x @b =y +c").playthroughs
   expect all.batches[0].ids == "r1r3".bytes and all.broken_count() == 1
   expect [0, 1].map(index => all.events(Row { batch: 0, index: u32(index) }).size) == [2, 3]
 }
 
 test "a lead-up ends at the first failure, though the tiler has met all that follows it" {
-  archive = archive_of("r @a +b !other !bug\nr !bug @a +b !other !bug")
+  archive = one_shard_archive("r @a +b !other !bug\nr !bug @a +b !other !bug")
   check = archive.bugs[0]
   expect archive.word(check) == "!bug"
   lead_ups = archive.lead_ups(:first(check), archive.failing(check))
@@ -105,7 +98,7 @@ test "a block has no entry for a phrase that was only used in earlier ones" {
 test "the rows that are left are found in every block" {
   size = each(1, tile_bits, 2 * tile_bits + 1)
   lines = ["r +x !bug", "r !bug +x", "r @y !bug", "r @a !bug", "r +x @y !bug"]
-  var archive = archive_of(List.filled_by(size, line => lines[line % 5]).join("\n"))
+  var archive = one_shard_archive(List.filled_by(size, line => lines[line % 5]).join("\n"))
   archive.set_aside(["+x", "@y"].filter_map(word => archive.find(word)))
   check = archive.bugs[0]
   expect archive.rows_left(archive.failing(check), :first(check)).map(row => Int(row.index))

@@ -19,22 +19,17 @@ test "--top limits the explanations, and --beam the search" with scenarios {
   })
 }
 
-test "--help gives the beam's rule" with scenarios {
-  with_tool(() => {
-    expect run_command("--help").stdout.contains("at most half of the bug's passing playthroughs")
-  })
-}
-
-test "--help explains passes" with scenarios {
-  with_tool(() => {
-    expect run_command("--help").stdout.contains(each("=passed_check", "is tracked if", "~flag"))
-  })
-}
-
-test "--help explains --without" with scenarios {
-  with_tool(() => {
-    expect run_command("--help").stdout.contains(each("--without EVENT", "sets nothing aside"))
-  })
+test "--help gives the usage, and explains the beam, passes and --without" with scenarios {
+  phrase = each(
+    "usage",
+    "at most half of the bug's passing playthroughs",
+    "=passed_check",
+    "is tracked if",
+    "~flag",
+    "--without EVENT",
+    "sets nothing aside",
+  )
+  with_tool(() => { expect run_command("--help").stdout.contains(phrase) })
 }
 
 test "a missing file or a wrong option exits with 2" with scenarios {
@@ -42,7 +37,6 @@ test "a missing file or a wrong option exits with 2" with scenarios {
     expect run_command("x")
       == CommandResult { exit_code: 2, stderr: "suspects: \"x\": no such file or folder\n" }
     expect run_command("--nonsense").exit_code == 2
-    expect run_command("--help").stdout.contains("usage")
   })
 }
 

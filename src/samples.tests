@@ -21,6 +21,13 @@ pub fn archive_of(log: Str) -> Archive {
   Archive.new(shards, batches)
 }
 
+// With one shard, the positions are in the log's order.
+pub fn one_shard_archive(log: Str) -> Archive {
+  var shard = Shard.new(0)
+  batch = shard.add("{log}\n{" ".repeat(padding)}")
+  Archive.new([shard], [batch])
+}
+
 // Leaves out any of the words that the log lacks, since those would set nothing aside.
 pub fn archive_without(log: Str, words: [Str]) -> Archive {
   var archive = archive_of(log)

@@ -41,6 +41,21 @@ test "a line that's finished during the read isn't called invalid" with scenario
   })
 }
 
+// Changes the log before each of the tool's file operations in turn. Any answer but that the log
+// has changed has to be the answer for the log as it ends up, which this returns.
+fn expect_no_stale_answer(log: Str, changed: Str) -> CommandResult {
+  write_file("log", changed)
+  up_to_date = run_command("log")
+  var operation = 1
+  while run_during_change(log, changed, operation) is some(outcome) {
+    expect outcome == up_to_date or outcome == refused_as_changed
+    operation += 1
+  }
+
+  expect operation > 4
+  up_to_date
+}
+
 // The larger log is read by several cores, and the smaller one in order.
 test "a report is never on a log that has changed since the tool began to read it" with scenarios {
   set_time_limit(120s)
@@ -48,38 +63,24 @@ test "a report is never on a log that has changed since the tool began to read i
   log = "r @a !old\n{comments}r @b !old"
   changed = each(log.replace("!old", "!new"), "{log}er\nr @c\n", log.first_bytes(5000), "")
   with_tool(() => {
-    write_file("log", changed)
-    up_to_date = run_command("log")
-    expect if changed.is_empty() {
-      up_to_date == refused_as_empty
-    } else {
-      up_to_date.exit_code == 0
-    }
-
-    var operation = 1
-    while run_during_change(log, changed, operation) is some(outcome) {
-      expect outcome == up_to_date or outcome == refused_as_changed
-      operation += 1
-    }
-
-    expect operation > 4
+    answer = expect_no_stale_answer(log, changed)
+    expect if changed.is_empty() { answer == refused_as_empty } else { answer.exit_code == 0 }
   })
 }
 
-table Draft | text: Str {
-  valid     | "r @a !bug\n"
-  other     | "r @b !bug\n"
-  unended   | "r"
-  invalid   | "r oops\n"
-  odd_space | "r @a\u{a0}!bug\n"
-  comment   | "# nothing yet\n"
-  empty     | ""
+table Fragment | text: Str {
+  valid        | "r @a !bug\n"
+  other        | "r @b !bug\n"
+  unended      | "r"
+  invalid      | "r oops\n"
+  odd_space    | "r @a\u{a0}!bug\n"
+  comment      | "# nothing yet\n"
+  empty        | ""
 }
 
-// Any answer but that the log has changed has to be the answer for the log as it ends up.
 test "whatever a changing log held, it's only judged as it is now" (
-  before: (Draft, Draft),
-  after: (Draft, Draft),
+  before: (Fragment, Fragment),
+  after: (Fragment, Fragment),
   is_large: Bool,
   is_cut_short: Bool,
 ) with scenarios {
@@ -87,15 +88,5 @@ test "whatever a changing log held, it's only judged as it is now" (
   comments = "# {"-".repeat(997)}\n".repeat(if is_large { 600 } else { 0 })
   log = "{before.0.text}{comments}{before.1.text}"
   changed = "{after.0.text}{if is_cut_short { "" } else { comments[..] }}{after.1.text}"
-  with_tool(() => {
-    write_file("log", changed)
-    up_to_date = run_command("log")
-    var operation = 1
-    while run_during_change(log, changed, operation) is some(outcome) {
-      expect outcome == up_to_date or outcome == refused_as_changed
-      operation += 1
-    }
-
-    expect operation > 4
-  })
+  with_tool(() => { _ = expect_no_stale_answer(log, changed) })
 }

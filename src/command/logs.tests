@@ -57,18 +57,18 @@ test "a comment may have any space, and names are compared byte for byte" with s
   })
 }
 
-table SampleLine | text: Str {
-  passing        | "r1 @b"
-  failing        | "r2 @a !bug"
-  indented       | " \tr3 @a +c"
-  wide_id        | "\u{ff52}4 +c !bug"
-  blank          | ""
-  short_comment  | "#nightly"
-  long_comment   | "# nightly run"
-  without_an_id  | "@a !bug"
+table SavedLine | text: Str {
+  passing       | "r1 @b"
+  failing       | "r2 @a !bug"
+  indented      | " \tr3 @a +c"
+  wide_id       | "\u{ff52}4 +c !bug"
+  blank         | ""
+  short_comment | "#nightly"
+  long_comment  | "# nightly run"
+  without_an_id | "@a !bug"
 }
 
-data SavedLog { lines: List<SampleLine>, has_mark: Bool, has_crs: Bool }
+data SavedLog { lines: List<SavedLine>, has_mark: Bool, has_crs: Bool }
 
 test "how each of some joined logs was saved has no effect" (logs: List<SavedLog>) with scenarios {
   var plain = "", as_saved = ""
