@@ -84,3 +84,20 @@ test "how each of some joined logs was saved has no effect" (logs: List<SavedLog
     expect run_command("", input: as_saved) == run_command("", input: plain)
   })
 }
+
+test "any number of byte-order marks at the start of a line are skipped" with scenarios {
+  marks = "\u{feff}".repeat(each(2, 20))
+  log = "{marks}r1\t@start  +wet\t!slip\r\n{marks}# second log\r\n~r2 @start\r\n"
+  with_tool(() => {
+    expect run_command("- -n 1", input: log) == report_of("""
+      2 playthroughs, 1 broken, 1 bug
+
+      slip: 1 failing, 1 passing
+
+        1. set wet
+           score 1.0000: 1 failing, 0 passing (100% fail, against 0% of the rest)
+           shortest example: r1 (line 1, 1 passage)
+             @start [+wet] !slip
+      """)
+  })
+}

@@ -213,3 +213,22 @@ test "an unset flag that rules out less than a tenth isn't" with scenarios {
       """)
   })
 }
+
+test "an earlier pass hides a flag that wasn't set later" with scenarios {
+  log = """
+    r1 @gate =door +key @vault =door
+    r2 @gate =door +key @vault =door
+    r3 @gate =door @vault !door
+    """
+  with_tool(() => {
+    expect run_command("", input: log) == report_of("""
+      3 playthroughs, 1 broken, 1 bug
+
+      door: 1 failing, 2 passing, 0 never reached it
+
+           No suspects: nothing was found that makes this failure likelier.
+           shortest example: r3 (line 3, 2 passages)
+             @gate =door @vault !door
+      """)
+  })
+}

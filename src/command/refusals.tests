@@ -28,6 +28,16 @@ test "the first bad line is reported, with no report on the rest" with scenarios
   })
 }
 
+test "an invalid line is reported before --without events are sought" with scenarios {
+  with_tool(() => {
+    expect run_command("--without +nowhere", input: "r1 @start !bug\nr2 @start oops\n")
+      == CommandResult {
+        exit_code: 1,
+        stderr: "suspects: line 2: an event has to begin with @, +, ! or =: oops\n",
+      }
+  })
+}
+
 test "a pass needs a name" with scenarios {
   with_tool(() => {
     expect run_command("", input: "r1 @start =door\n# a comment\nr2 @start = !door\n")

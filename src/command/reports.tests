@@ -1,6 +1,6 @@
 // What the report says about a log that has no passes.
 import server/scenarios { CommandResult, run_command, write_file }
-import ../main { wedding_log, with_tool }
+import ../main { report_of, wedding_log, with_tool }
 
 const wedding_report: [u8] = embed "../../samples/wedding.report"
 
@@ -92,5 +92,41 @@ test "a log with no failures has no bugs" with scenarios {
   with_tool(() => {
     expect run_command("-", input: "r1 @a\n")
       == CommandResult { stdout: "1 playthrough, 0 broken, 0 bugs\n" }
+  })
+}
+
+test "a flag that passing playthroughs set after the check can't be told apart" with scenarios {
+  with_tool(() => {
+    expect run_command("", input: "r1 +dead @chapel !bug\nr2 @chapel +dead\n") == report_of("""
+      2 playthroughs, 1 broken, 1 bug
+
+      bug: 1 failing, 1 passing
+
+           No suspects: nothing was found that makes this failure likelier.
+           shortest example: r1 (line 1, 1 passage)
+             +dead @chapel !bug
+      """)
+  })
+}
+
+test "a rate is never rounded to 0% or 100%" with scenarios {
+  log = "{"r @a !bug\n".repeat(2500)}r @a\nr @b !bug\n{"r @b\n".repeat(2500)}"
+  with_tool(() => {
+    expect explanations_in(run_command("--top 1", input: log).stdout) == [
+      "1. visited a, score 0.9996: 2,500 failing, 1 passing"
+        + " (over 99.9% fail, against under 0.1% of the rest)",
+    ]
+  })
+}
+
+test "equal explanations go by their bytes, and the tenth lines up with the rest" with scenarios {
+  log = List.filled_by(11, n => "r{n + 1} @s{n + 1} !bug\n").join("") + "r12 @home\n"
+  with_tool(() => {
+    expect run_command("--top 10", input: log).stdout.lines().filter(line => line.contains(". "))
+      == [
+        "  1. visited s1", "  2. visited s10", "  3. visited s11", "  4. visited s2",
+        "  5. visited s3", "  6. visited s4", "  7. visited s5", "  8. visited s6",
+        "  9. visited s7", " 10. visited s8",
+      ]
   })
 }

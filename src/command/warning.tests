@@ -90,3 +90,26 @@ test "the warning's number has commas" with scenarios {
       .contains(" after 1,000 of these failures")
   })
 }
+
+test "a runner that stops at its failure brings no warning" with scenarios {
+  log = """
+    r1 +promised @chapel !bug
+    r2 +promised @chapel +dead
+    r3 +promised @chapel +dead
+    r4 @chapel !bug
+    r5 @chapel
+    r6 @chapel
+    """
+  with_tool(() => {
+    expect run_command("--without +dead", input: log) == report_of("""
+      6 playthroughs, 2 broken, 1 bug
+
+      bug: 2 failing, 2 passing, 2 set aside
+
+        1. set promised
+           score 0.7071: 1 failing, 0 passing (100% fail, against 33.3% of the rest)
+           shortest example: r1 (line 1, 1 passage)
+             [+promised] @chapel !bug
+      """)
+  })
+}

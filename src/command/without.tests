@@ -195,3 +195,27 @@ test "only a passage or a set flag can be set aside" with scenarios {
     }
   })
 }
+
+test "a flag and an unset one come together, if they do in those that are left" with scenarios {
+  log = """
+    r1 @start +rude @inn !bill
+    r2 @start +polite @inn =bill
+    r3 @start +rude @inn !bill
+    r4 @start +rude +polite @cellar @inn =bill
+    r5 @start +polite @market @inn =bill
+    """
+  with_tool(() => {
+    expect run_command("--without @cellar", input: log) == report_of("""
+      5 playthroughs, 2 broken, 1 bug
+
+      bill: 2 failing, 2 passing, 0 never reached it, 1 set aside
+
+        1. set rude
+           score 1.0000: 2 failing, 0 passing (100% fail, against 0% of the rest)
+           +rude always comes with these, which are just as suspect:
+             ~polite
+           shortest example: r1 (line 1, 2 passages)
+             @start [+rude] @inn !bill
+      """)
+  })
+}
