@@ -42,6 +42,12 @@ pub spec fn Bitmaps.has(self, event: Int, position: Int) -> Bool {
   }
 }
 
+pub spec fn Bitmaps.ends_by(self, end: Int) -> Bool {
+  every event: EventId {
+    every position: Int { position < end or not @has(event, position) }
+  }
+}
+
 pub spec fn Bitmaps.position_count(self) -> Int {
   claim result <= most_positions
 

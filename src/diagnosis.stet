@@ -4,7 +4,7 @@ part proofs/diagnosis
 import ./archive { Archive, Passes }
 import ./bitmaps { Bitmaps }
 import ./events { EventId, Opposites }
-import ./evidence { Evidence, none_is_left_out, scan_ends_with_rows }
+import ./evidence { Evidence, none_is_left_out }
 import ./findings { Finding, Width }
 import ./playthroughs { Playthrough, Row }
 import ./rounds
@@ -234,7 +234,7 @@ fn explain(
     archive,
     candidates.rows,
     evidence.check,
-    evidence.opposites,
+    evidence.opposites(),
     result.events(),
   )
 
@@ -254,10 +254,15 @@ fn example_of(
 ) -> Playthrough {
   proved require candidates.are_from(archive.playthroughs)
   claim is_best_example(
-    result, archive, candidates.rows, evidence.check, evidence.opposites, conditions,
+    result,
+    archive,
+    candidates.rows,
+    evidence.check,
+    evidence.opposites(),
+    conditions,
   )
 
-  row = candidates.shortest_example(evidence.check, evidence.opposites, conditions)
+  row = candidates.shortest_example(evidence.check, evidence.opposites(), conditions)
     else panic("the bitmaps counted a failing playthrough that meets these conditions")
   archive.playthroughs.get(row)
 }

@@ -1,10 +1,8 @@
 // One bug's view of the archive: its suspects, and the bitmaps that they're counted from.
 //
 // The two sides are counted from different bitmaps. A failing playthrough counts only up to its
-// failure, so each bug has bitmaps of its own, in which bit i stands for its i-th failing one. A
-// tracked check has the same for its passing ones, up to their last passes. For any other check,
-// every other playthrough passes and counts in full, so the archive's bitmaps serve, or their
-// remainder if playthroughs are being set aside.
+// failure, so each bug has a failing side of its own, in which bit i stands for its i-th failing
+// one. What the passing side is depends on the bug's Baseline.
 part proofs/evidence
 
 import ./archive { Archive, Passes }
@@ -19,59 +17,66 @@ import ./worklist { Count }
 // the same playthroughs, as the passages of a scene with no choices do, so no score could tell them
 // apart. Kept separately, they'd fill the search and the report with copies of one explanation.
 //
-// Of the `size` playthroughs that have it, `failing` have it before the failure, and from
-// `fewest_late` to `most_late` have it only after. The rest pass. That's if the passing side
-// is the whole log's. Otherwise `size` adds the two sides together, and any failure that's on the
-// passing side is taken to be late. A tracked check has none there.
+// Its passing playthroughs haven't been counted yet, but their number is between the two bounds.
 pub type Suspect {
   pub readonly event: EventId,
   pub readonly twins: List<EventId> = [],
-  size: Size,
   pub readonly failing: Size,
-  fewest_late: Size,
-  most_late: Size,
+  fewest_passing: Size,
+  most_passing: Size,
 }
 
 // A suspect's position in Evidence.suspects.
 pub type SuspectId = Size
 
+// What a bug's failures are compared with.
+pub type Baseline =
+  // Every other playthrough passes and counts in full, so the archive's bitmaps and overlaps serve.
+  // Those have the failing playthroughs too, which each count leaves out.
+  | whole_log(read Overlaps)
+  // The same, but some playthroughs are set aside, so the overlaps don't apply.
+  | remainder
+  // The check has a passing side of its own, up to each last pass. Only it has unset flags.
+  | tracked(Opposites)
+
 // The suspects are in order of their words, so set flags come first, then passages, and then
-// unset flags. `is_whole` says that the passing side has every playthrough, as `overlaps` does.
+// unset flags.
 pub type Evidence {
   pub readonly check: EventId,
-  pub readonly is_tracked: Bool,
-  pub readonly is_whole: Bool,
+  pub readonly baseline: Baseline,
+  pub readonly failing_side: Bitmaps,
   pub readonly passing_side: Frozen<Bitmaps>,
-  overlaps: read Overlaps,
-  pub readonly lead_ups: Bitmaps,
-  pub readonly opposites: Opposites,
   pub readonly total: Tally,
   pub readonly suspects: List<Suspect> = [],
 }
-  claim (not @is_whole or @overlaps.agree_with(@passing_side.value))
-    and ends_by(@lead_ups, @total.failing)
+  claim if @baseline is :whole_log(overlaps) { overlaps.agree_with(@passing_side.value) }
+  claim @failing_side.ends_by(@total.failing)
   claim every suspect in @suspects { @bears_out(suspect) }
 
+const no_opposites = Opposites {}
+
+pub inline fn Evidence.opposites(self) -> read Opposites {
+  if @baseline is :tracked(opposites) { opposites } else { no_opposites }
+}
+
 spec fn Evidence.bears_out(self, suspect: Suspect) -> Bool {
-  late = suspect.size - suspect.failing - @passing_side.scan_all([suspect.event], @check)
-  apart = if @is_whole { 0 } else { suspect.failing }
-  suspect.size == @passing_side.scan_all([suspect.event], none) + apart
-    and suspect.failing == @lead_ups.scan_all([suspect.event], none)
+  passing = @passing_side.scan_all([suspect.event], @check)
+  suspect.failing == @failing_side.scan_all([suspect.event], none)
     and suspect.failing > 0
-    and (not @is_consistent() or suspect.fewest_late <= late <= suspect.most_late)
+    and (not @is_consistent() or suspect.fewest_passing <= passing <= suspect.most_passing)
     and @can_blame(suspect.event)
     and every twin in suspect.twins { @are_twins(suspect.event, twin) and @can_blame(twin) }
 }
 
 // Some failing playthrough meets it. If it's an unset flag, some passing one doesn't.
 pub spec fn Evidence.can_blame(self, event: EventId) -> Bool {
-  @lead_ups.scan_all([event], none) > 0
-    and (@opposites.of(event) is none or @passing_side.scan_all([event], none) < @total.passing)
+  @failing_side.scan_all([event], none) > 0
+    and (@opposites().of(event) is none or @passing_side.scan_all([event], none) < @total.passing)
 }
 
 // They count in the same failing playthroughs, and in the same passing ones.
 spec fn Evidence.are_twins(self, a: EventId, b: EventId) -> Bool {
-  (every index: Int { @lead_ups.has(a, index) == @lead_ups.has(b, index) })
+  (every index: Int { @failing_side.has(a, index) == @failing_side.has(b, index) })
     and every position: Int { @passing_side.agree_at(position, a, b, @check) }
 }
 
@@ -81,44 +86,39 @@ spec fn is_among(suspects: [Suspect], event: Int) -> Bool {
   }
 }
 
-spec fn ends_by(lead_ups: Bitmaps, end: Int) -> Bool {
-  every event: EventId {
-    every index: Int { index < end or not lead_ups.has(event, index) }
-  }
-}
-
 // The bounds that spare a count rely on both sets of bitmaps being of the same playthroughs. That
 // depends on how the log was loaded, so it's only tested, and claims have it as a condition.
 pub spec fn Evidence.is_consistent(self) -> Bool {
-  are_consistent(@passing_side.value, @lead_ups, @check, @is_tracked, @is_whole, @total)
+  are_consistent(@failing_side, @passing_side.value, @baseline, @check, @total)
 }
 
-// In the whole log, there's a lead-up for each position that has the check, with no event that the
-// position lacks. No position has a tracked check, and no event is in more passing playthroughs
-// than there are.
+// In the whole log, each position that has the check is on the failing side too, with no event
+// there that the position lacks. No position has a tracked check, and no event is in more passing
+// playthroughs than there are.
 spec fn are_consistent(
-  whole: Bitmaps,
-  lead_ups: Bitmaps,
+  failing_side: Bitmaps,
+  passing_side: Bitmaps,
+  baseline: Baseline,
   check: EventId,
-  is_tracked: Bool,
-  is_whole: Bool,
   total: Tally,
 ) -> Bool {
   opaque
 
-  failures = positions_of(whole, check, whole.position_count())
-  (not is_tracked or failures.size == 0)
-    and (not is_whole or failures.size == total.failing)
-    and (not is_whole or every index, position in failures {
-      every event: EventId {
-        if lead_ups.has(event, index) { whole.has(event, position) }
+  failures = positions_of(passing_side, check, passing_side.position_count())
+  (every event: EventId { passing_side.scan_all([event], check) <= total.passing })
+    and match baseline {
+      :whole_log(_) => failures.size == total.failing and every index, position in failures {
+        every event: EventId {
+          if failing_side.has(event, index) { passing_side.has(event, position) }
+        }
       }
-    })
-    and every event: EventId { whole.scan_all([event], check) <= total.passing }
+      :remainder => true
+      :tracked(_) => failures.size == 0
+    }
 }
 
-spec fn positions_of(whole: Bitmaps, event: EventId, end: Int) -> [Int] {
-  range_list(0, end).filter(position => whole.has(event, position))
+spec fn positions_of(side: Bitmaps, event: EventId, end: Int) -> [Int] {
+  range_list(0, end).filter(position => side.has(event, position))
 }
 
 pub spec fn Evidence.events_of(self, conditions: [Int]) -> [EventId] {
@@ -136,7 +136,7 @@ pub fn Evidence.group_of(self, conditions: [SuspectId]) -> Group {
 pub spec fn Evidence.tally(self, conditions: [Int]) -> Tally {
   events = @events_of(conditions)
   Tally {
-    failing: @lead_ups.scan_all(events, none),
+    failing: @failing_side.scan_all(events, none),
     passing: @passing_side.scan_all(events, @check),
   }
 }
@@ -152,13 +152,13 @@ pub spec fn Evidence.needs_all(self, conditions: [Int]) -> Bool {
 }
 
 pub spec fn Evidence.names_unset(self, id: Int) -> Bool {
-  @suspects.get(id) is some(suspect) and @opposites.of(suspect.event) is not none
+  @suspects.get(id) is some(suspect) and @opposites().of(suspect.event) is not none
 }
 
 pub inline fn Evidence.is_unset(self, id: SuspectId) -> Bool {
   claim result == @names_unset(id)
 
-  @opposites.of(@suspects[id].event) is not none
+  @opposites().of(@suspects[id].event) is not none
 }
 
 // Each unset flag rules out a tenth of the passing playthroughs that meet the other conditions, or
@@ -213,12 +213,12 @@ pub inline fn Evidence.passing_limit(self, failing: scoring.Count, needed: Int) 
 // Each side has just the bits of its playthroughs.
 pub spec fn Evidence.is_of(self, archive: Archive, failing: [Row], passes: Passes?) -> Bool {
   @total.failing == failing.size
-    and @opposites == archive.opposites_for(passes)
-    and archive.are_conditions_met(@lead_ups, :first(@check), @opposites, failing)
-    and @is_tracked == (passes is not none)
+    and @opposites() == archive.opposites_for(passes)
+    and archive.are_conditions_met(@failing_side, :first(@check), @opposites(), failing)
+    and (@baseline is :tracked(_)) == (passes is not none)
     and match passes {
       some(Passes { event, rows, .. }) => @total.passing == rows.size
-        and archive.are_conditions_met(@passing_side.value, :last(event), @opposites, rows)
+        and archive.are_conditions_met(@passing_side.value, :last(event), @opposites(), rows)
       none => @total.passing == archive.untracked_passing(@check, failing.size)
         and @passing_side.is_remainder(archive.bitmaps.value, archive.without)
     }
@@ -235,32 +235,36 @@ pub fn Evidence.gather(
   claim result.check == check and result.is_of(archive, failing, passes)
 
   // Every condition that can be blamed is a suspect, or the twin of one.
-  claim every event in 0..result.lead_ups.sizes.size {
+  claim every event in 0..result.failing_side.sizes.size {
     if result.can_blame(u32.wrap(event)) and not archive.kind(u32.wrap(event)).is_check {
       is_among(result.suspects, event)
     }
   }
 
   opposites = archive.opposites_for(passes)
-  (passing, passing_side) = match passes {
-    some(Passes { event, rows, .. }) =>
-      (rows.size, Frozen.of(archive.conditions_met(:last(event), opposites, rows)))
-    none => (archive.passing_left(check, failing.size), archive.remainder)
+  (baseline, passing, passing_side) = match passes {
+    some(Passes { event, rows, .. }) => (
+      Baseline.tracked(opposites),
+      rows.size,
+      Frozen.of(archive.conditions_met(:last(event), opposites, rows)),
+    )
+    none => (
+      if archive.without.is_empty() { Baseline.whole_log(archive.overlaps) } else { :remainder },
+      archive.passing_left(check, failing.size),
+      archive.remainder,
+    )
   }
 
   var evidence = Evidence {
     check,
-    is_tracked: passes is not none,
-    is_whole: passes is none and archive.without.is_empty(),
+    baseline,
+    failing_side: archive.conditions_met(:first(check), opposites, failing),
     passing_side,
-    overlaps: archive.overlaps,
-    lead_ups: archive.conditions_met(:first(check), opposites, failing),
-    opposites,
     total: Tally { failing: failing.size, passing },
   }
 
   var events = List<EventId>()
-  for event in 0..evidence.lead_ups.sizes.size {
+  for event in 0..evidence.failing_side.sizes.size {
     invariant every done in 0..event {
       if evidence.can_blame(u32.wrap(done)) and not archive.kind(u32.wrap(done)).is_check {
         any each in events { each == done }
@@ -280,9 +284,9 @@ pub fn Evidence.gather(
 inline fn Evidence.is_suspect(self, event: EventId) -> Bool {
   claim result == @can_blame(event)
 
-  failing = @lead_ups.sizes[event]
-  proof bitmaps.size_is_scan(@lead_ups, event)
-  failing > 0 and (@opposites.of(event) is none or @passing_side.sizes[event] < @total.passing)
+  failing = @failing_side.sizes[event]
+  proof bitmaps.size_is_scan(@failing_side, event)
+  failing > 0 and (@opposites().of(event) is none or @passing_side.sizes[event] < @total.passing)
 }
 
 // Keeps the first of each set of twins. Only events that look alike have their bitmaps compared.
@@ -291,8 +295,9 @@ fn Evidence.merge_twins(self, events: [EventId]) -> List<Suspect> {
   claim every suspect in result { @bears_out(suspect) }
   claim every event in events { is_among(result, event) }
 
-  // Events with the same lead-ups mostly have the very same bitmaps, and need no closer look.
-  fingerprints = events.map(event => @lead_ups.fingerprint(event))
+  // Events that are equal on the failing side mostly are on the passing side too, and need no
+  // closer look.
+  fingerprints = events.map(event => @failing_side.fingerprint(event))
   var firsts = Map<u64, EventId>(), mixed = Set<u64>()
   for index, event in events {
     first = firsts.get_or_insert(fingerprints[index], event)
@@ -322,14 +327,14 @@ fn Evidence.merge_twins(self, events: [EventId]) -> List<Suspect> {
 // A tracked check's bitmaps have no failures to leave out. One tile wouldn't do for them, since all
 // of the rare flags are unset in most tiles.
 fn Evidence.passing_fingerprint(self, event: EventId) -> u64 {
-  if @is_tracked { return @passing_side.fingerprint(event) }
+  if @baseline is :tracked(_) { return @passing_side.fingerprint(event) }
   @passing_side.fingerprint_without(event, @check)
 }
 
 fn Evidence.count_alike(self, a: EventId, b: EventId) -> Bool {
   claim if result { @are_twins(a, b) }
 
-  @lead_ups.are_equal(a, b)
+  @failing_side.are_equal(a, b)
     and (@passing_side.are_equal(a, b) or @passing_side.are_equal_without(a, b, @check))
 }
 
@@ -337,23 +342,21 @@ fn Evidence.suspect_of(self, event: EventId) -> Suspect {
   proved require @can_blame(event)
   claim @bears_out(result)
 
-  (size, failing) = (@passing_side.sizes[event], @lead_ups.sizes[event])
+  // Of the `size` playthroughs that have it on the passing side, any that have the check don't
+  // pass.
+  (size, failing) = (@passing_side.sizes[event], @failing_side.sizes[event])
   proof bitmaps.size_is_scan(@passing_side.value, event)
-  if not @is_whole {
-    most_late = min(size, @passing_side.sizes[@check])
-    proof few_are_left_out(@passing_side.value, @check, event)
-    return Suspect { event, size: size + failing, failing, fewest_late: 0, most_late }
+  proof few_are_left_out(@passing_side.value, @check, event)
+  proof if @baseline is :whole_log(_) and @is_consistent() { single_bounds(self, event) }
+  (fewest_failed, most_failed) = match @baseline {
+    :whole_log(overlaps) => match overlaps.get(event, @check) {
+      some(known) => (known, known)
+      none => (failing, min(size, @total.failing))
+    }
+    :remainder | :tracked(_) => (0, min(size, @passing_side.sizes[@check]))
   }
 
-  with_check = @overlaps.get(event, @check)
-  proof if @is_consistent() { single_bounds(self, event) }
-  Suspect {
-    event,
-    size,
-    failing,
-    fewest_late: (with_check else failing) - failing,
-    most_late: (with_check else min(size, @total.failing)) - failing,
-  }
+  Suspect { event, failing, fewest_passing: size - most_failed, most_passing: size - fewest_failed }
 }
 
 // A suspect's true tally is between this one and `at_best`, which take no counting.
@@ -362,7 +365,7 @@ pub fn Evidence.at_worst(self, id: SuspectId) -> Tally {
   claim if @is_consistent() { result.passing >= @tally([id]).passing }
 
   suspect = @suspects[id]
-  Tally { failing: suspect.failing, passing: suspect.size - suspect.failing - suspect.fewest_late }
+  Tally { failing: suspect.failing, passing: suspect.most_passing }
 }
 
 pub fn Evidence.at_best(self, id: SuspectId) -> Tally {
@@ -370,7 +373,7 @@ pub fn Evidence.at_best(self, id: SuspectId) -> Tally {
   claim if @is_consistent() { result.passing <= @tally([id]).passing }
 
   suspect = @suspects[id]
-  Tally { failing: suspect.failing, passing: suspect.size - suspect.failing - suspect.most_late }
+  Tally { failing: suspect.failing, passing: suspect.fewest_passing }
 }
 
 // At least this many passing playthroughs have both suspects, given how many failing ones do.
@@ -379,10 +382,20 @@ pub inline fn Evidence.fewest_passing(self, a: SuspectId, b: SuspectId, failing:
     result <= @tally([a, b]).passing
   }
 
-  if not @is_whole { return 0 }
-  both = @overlaps.get(@suspects[a].event, @suspects[b].event) else return 0
+  :whole_log(overlaps) = @baseline else return 0
+  both = overlaps.get(@suspects[a].event, @suspects[b].event) else return 0
   proof if @is_consistent() { pair_bound(self, @suspects[a].event, @suspects[b].event) }
-  both - failing - @suspects[a].most_late - @suspects[b].most_late
+  both - failing - @most_late(@suspects[a]) - @most_late(@suspects[b])
+}
+
+// In the whole log, at most this many playthroughs have the suspect only after their failure.
+inline fn Evidence.most_late(self, suspect: Suspect) -> Int {
+  claim result
+    == @passing_side.scan_all([suspect.event], none) - suspect.failing - suspect.fewest_passing
+
+  size = @passing_side.sizes[suspect.event]
+  proof bitmaps.size_is_scan(@passing_side.value, suspect.event)
+  size - suspect.failing - suspect.fewest_passing
 }
 
 // Returns how many passing playthroughs meet both the others and this suspect.

@@ -57,12 +57,16 @@ fn positions_in(bitmaps: Bitmaps, event: EventId) -> List<Size> {
 pub fn expect_consistent(evidence: Evidence) {
   failures = positions_in(evidence.passing_side.value, evidence.check)
   failure_set = Set.of(failures)
-  if evidence.is_tracked { expect failures.is_empty() }
-  if evidence.is_whole { expect failures.size == evidence.total.failing }
+  match evidence.baseline {
+    :whole_log(_) => expect failures.size == evidence.total.failing
+    :remainder => {}
+    :tracked(_) => expect failures.is_empty()
+  }
+
   for event in 0..u32(evidence.passing_side.sizes.size) {
     positions = Set.of(positions_in(evidence.passing_side.value, event))
-    expect not evidence.is_whole
-      or positions_in(evidence.lead_ups, event).all(index => positions.has(failures[index]))
+    expect evidence.baseline is not :whole_log(_)
+      or positions_in(evidence.failing_side, event).all(index => positions.has(failures[index]))
     expect positions.difference(failure_set).size <= evidence.total.passing
   }
 }

@@ -136,7 +136,7 @@ fn count_failing(
     tally_is_within(evidence, plan.conditions(trial), trial.extra)
   }
 
-  evidence.lead_ups.count(groups, none, 0, evidence.lead_ups.block_count(), edit counts)
+  evidence.failing_side.count(groups, none, 0, evidence.failing_side.block_count(), edit counts)
   spec counted = counts
   var failing = List<scoring.Count>.filled(plan.trials.size, 0)
   for index in 0..counts.size {

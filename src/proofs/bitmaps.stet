@@ -165,3 +165,17 @@ pub proof fn scan_is_within(all: Bitmaps, events: [EventId], one: EventId, exclu
     if all.meets(events, excluded, position) { all.meets([one], excluded, position) }
   }
 }
+
+// Bitmaps that are of `end` playthroughs needn't be scanned any further.
+pub proof fn scan_stops_at_end(all: Bitmaps, end: Int, events: [EventId]) {
+  require 0 <= end, all.ends_by(end), events.size > 0
+  claim all.scan_all(events, none)
+    == range_list(0, end).count(position => all.meets(events, none, position))
+
+  (low, high) = (min(end, all.position_count()), max(end, all.position_count()))
+  prove every position in low..high {
+    not all.has(events[0], position) and not all.meets(events, none, position)
+  }
+
+  range_list_join(0, low, high)
+}

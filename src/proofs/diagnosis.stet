@@ -35,7 +35,7 @@ proof fn counts_agree(scan: Scan, made: Bitmaps, cut: Cut, rows: [Row], events: 
   require scan.archive.are_conditions_met(made, cut, scan.opposites(), rows), events.size > 0
   claim scan.count(rows, cut, events) == made.scan_all(events, none)
 
-  scan_ends_with_rows(made, rows.size, events)
+  bitmaps.scan_stops_at_end(made, rows.size, events)
   bits_count_as_rows(scan, made, cut, rows, events, rows.size)
 }
 
@@ -46,7 +46,7 @@ proof fn tallies_agree(scan: Scan, evidence: Evidence, conditions: [Int]) {
   claim scan.failing(events) == evidence.tally(conditions).failing
   claim scan.passing(events) == evidence.tally(conditions).passing
 
-  counts_agree(scan, evidence.lead_ups, :first(scan.check), scan.rows, events)
+  counts_agree(scan, evidence.failing_side, :first(scan.check), scan.rows, events)
   if scan.passes is some(passes) {
     counts_agree(scan, evidence.passing_side.value, :last(passes.event), passes.rows, events)
     none_is_left_out(evidence, events)
@@ -85,7 +85,7 @@ proof fn suspect_is_fair_to_blame(
   claim scan.is_fair_to_blame(blamed, example)
 
   index = scan.rows.find(row) else 0
-  prove evidence.lead_ups.has(blamed, index)
+  prove evidence.failing_side.has(blamed, index)
   if scan.passes is some(passes) and scan.opposites().of(blamed) is some(flag) {
     counts_agree(scan, evidence.passing_side.value, :last(passes.event), passes.rows, [blamed])
     some_row_set_it(scan, passes, blamed, flag)
