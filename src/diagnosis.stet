@@ -6,6 +6,7 @@ import ./bitmaps { Bitmaps }
 import ./events { EventId, Opposites }
 import ./evidence { Evidence, none_is_left_out }
 import ./findings { Finding, Width }
+import ./lead_ups { are_conditions_met }
 import ./playthroughs { Playthrough, Row }
 import ./rounds
 import ./scoring { Score, Tally }

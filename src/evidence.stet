@@ -8,6 +8,7 @@ part proofs/evidence
 import ./archive { Archive, Passes }
 import ./bitmaps { Bitmaps, Group }
 import ./events { EventId, Opposites }
+import ./lead_ups { are_conditions_met, conditions_met }
 import ./overlaps { Overlaps }
 import ./playthroughs { Row }
 import ./scoring { Score, Tally }
@@ -214,11 +215,11 @@ pub inline fn Evidence.passing_limit(self, failing: scoring.Count, needed: Int) 
 pub spec fn Evidence.is_of(self, archive: Archive, failing: [Row], passes: Passes?) -> Bool {
   @total.failing == failing.size
     and @opposites() == archive.opposites_for(passes)
-    and archive.are_conditions_met(@failing_side, :first(@check), @opposites(), failing)
+    and are_conditions_met(archive, @failing_side, :first(@check), @opposites(), failing)
     and (@baseline is :tracked(_)) == (passes is not none)
     and match passes {
       some(Passes { event, rows, .. }) => @total.passing == rows.size
-        and archive.are_conditions_met(@passing_side.value, :last(event), @opposites(), rows)
+        and are_conditions_met(archive, @passing_side.value, :last(event), @opposites(), rows)
       none => @total.passing == archive.untracked_passing(@check, failing.size)
         and @passing_side.is_remainder(archive.bitmaps.value, archive.without)
     }
@@ -246,7 +247,7 @@ pub fn Evidence.gather(
     some(Passes { event, rows, .. }) => (
       Baseline.tracked(opposites),
       rows.size,
-      Frozen.of(archive.conditions_met(:last(event), opposites, rows)),
+      Frozen.of(conditions_met(archive, :last(event), opposites, rows)),
     )
     none => (
       if archive.without.is_empty() { Baseline.whole_log(archive.overlaps) } else { :remainder },
@@ -258,7 +259,7 @@ pub fn Evidence.gather(
   var evidence = Evidence {
     check,
     baseline,
-    failing_side: archive.conditions_met(:first(check), opposites, failing),
+    failing_side: conditions_met(archive, :first(check), opposites, failing),
     passing_side,
     total: Tally { failing: failing.size, passing },
   }

@@ -23,7 +23,7 @@ proof fn bits_count_as_rows(
   events: [EventId],
   end: Int,
 ) {
-  require scan.archive.are_conditions_met(made, cut, scan.opposites(), rows), 0 <= end <= rows.size
+  require are_conditions_met(scan.archive, made, cut, scan.opposites(), rows), 0 <= end <= rows.size
   decreases end
   claim range_list(0, end).count(index => made.meets(events, none, index))
     == scan.count(rows[..end], cut, events)
@@ -32,7 +32,7 @@ proof fn bits_count_as_rows(
 }
 
 proof fn counts_agree(scan: Scan, made: Bitmaps, cut: Cut, rows: [Row], events: [EventId]) {
-  require scan.archive.are_conditions_met(made, cut, scan.opposites(), rows), events.size > 0
+  require are_conditions_met(scan.archive, made, cut, scan.opposites(), rows), events.size > 0
   claim scan.count(rows, cut, events) == made.scan_all(events, none)
 
   bitmaps.scan_stops_at_end(made, rows.size, events)

@@ -1,4 +1,4 @@
-part of archive
+part of lead_ups
 
 spec fn are_lead_up_blocks(made: [Block], all: Playthroughs, cut: Cut, rows: [Row]) -> Bool {
   made.size == rows.size.ceil_div(tile_bits) and every event: EventId {
