@@ -1,5 +1,6 @@
 import ./parser { padding }
 import ./samples { one_shard_archive }
+import ./tiles { tile_bits }
 
 test "only a playthrough with a check has its id kept, with its phrases up to the last failure" {
   all = one_shard_archive("r1 @a\nr2 @a !x @b !y @c +d\nr3 @b").playthroughs
@@ -30,14 +31,4 @@ test "a block has no entry for a phrase that was only used in earlier ones" {
   lines = List.filled_by(tile_bits + 1, line => "r @{line % 8}\n")
   _ = shard.add("{lines.join("")}{" ".repeat(padding)}")
   expect shard.finish(edit vocabulary).1.map(block => block.entries.size) == [8, 1]
-}
-
-test "the rows that are left are found in every block" {
-  size = each(1, tile_bits, 2 * tile_bits + 1)
-  lines = ["r +x !bug", "r !bug +x", "r @y !bug", "r @a !bug", "r +x @y !bug"]
-  var archive = one_shard_archive(List.filled_by(size, line => lines[line % 5]).join("\n"))
-  archive.set_aside(["+x", "@y"].filter_map(word => archive.find(word)))
-  check = archive.bugs[0]
-  expect archive.rows_left(archive.failing(check), :first(check)).map(row => Int(row.index))
-    == List.filled_by(size, line => line).filter(line => line % 5 is 1 | 3)
 }

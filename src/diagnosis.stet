@@ -1,7 +1,7 @@
 // Joins a bug's best findings to their examples.
 part proofs/diagnosis
 
-import ./archive { Archive, Passes }
+import ./archive { Archive }
 import ./bitmaps { Bitmaps }
 import ./events { EventId, Opposites }
 import ./evidence { Evidence, none_is_left_out }
@@ -11,6 +11,7 @@ import ./playthroughs { Playthrough, Row }
 import ./rounds
 import ./scoring { Score, Tally }
 import ./search
+import ./sieve { Heading, Sides, Sieve }
 import ./timeline { Candidates, Cut, beats, comes_before, meets, shows }
 
 pub data Condition { event: EventId, twins: List<EventId> }
@@ -23,14 +24,10 @@ pub data Explanation {
 }
 
 // If there are no explanations, `shortest` shows the bug all the same, unless every failure was set
-// aside. Only a tracked check has a number of playthroughs that never reached it, and there's only
-// a number set aside if that was asked for. Only a bug that gets a warning has `late_failures`.
+// aside.
 pub data Diagnosis {
   check: EventId,
-  total: Tally,
-  unreached: Size?,
-  set_aside: Size?,
-  late_failures: Size?,
+  heading: Heading,
   explanations: List<Explanation>,
   shortest: Playthrough?,
 }
@@ -38,48 +35,50 @@ pub data Diagnosis {
 spec fn Explanation.events(self) -> [EventId] { @conditions.map(condition => condition.event) }
 
 // The playthroughs that are left of one bug's, to go through one at a time.
-spec data Scan { archive: Archive, check: EventId, rows: List<Row>, passes: Passes?, total: Tally }
+spec data Scan { sieve: Sieve, sides: Sides }
 
-spec fn Scan.opposites(self) -> Opposites { @archive.opposites_for(@passes) }
+spec fn Scan.recorded(self, row: Row) -> [EventId] { @sieve.archive.playthroughs.recorded(row) }
+
+// Only a tracked check has unset flags.
+spec fn Scan.opposites(self) -> Opposites {
+  if @sides.passing is :untracked { Opposites {} } else { @sieve.archive.opposites }
+}
 
 spec fn Scan.count(self, rows: [Row], cut: Cut, events: [EventId]) -> Int {
   claim 0 <= result <= rows.size
 
-  rows.count(row => {
-    recorded = @archive.playthroughs.recorded(row)
-    every event in events { meets(recorded, cut, @opposites(), event) }
-  })
+  rows.count(row => every event in events { meets(@recorded(row), cut, @opposites(), event) })
 }
 
 // A failing one counts if what was recorded of it meets all of the conditions at the first failure.
 spec fn Scan.failing(self, events: [EventId]) -> Int {
-  claim 0 <= result <= @rows.size
+  claim 0 <= result <= @sides.failing.size
 
-  @count(@rows, :first(@check), events)
+  @count(@sides.failing, :first(@sides.check), events)
 }
 
 // A passing one counts if it meets them by its last pass. If the check isn't tracked, it counts
 // if it has all of their bits, and none that sets it aside.
 spec fn Scan.passing(self, events: [EventId]) -> Int {
-  passes = @passes else return @archive.bitmaps.scan_left(events, @check, @archive.without)
-  @count(passes.rows, :last(passes.event), events)
-}
-
-spec fn Scan.has_totals(self) -> Bool {
-  @total.failing == @rows.size
-    and @total.passing == (@passes?.rows.size else @archive.untracked_passing(@check, @rows.size))
+  match @sides.passing {
+    :tracked(pass, rows) => @count(rows, :last(pass), events)
+    :untracked => @sieve.archive.bitmaps.scan_left(events, @sides.check, @sieve.without)
+  }
 }
 
 spec fn Scan.score(self, events: [EventId]) -> Int {
   opaque
 
-  require @has_totals()
+  require @sieve.has_totals(@sides)
 
-  scoring.score(Tally { failing: @failing(events), passing: @passing(events) }, @total)
+  scoring.score(
+    Tally { failing: @failing(events), passing: @passing(events) },
+    @sides.heading.total,
+  )
 }
 
 spec fn Scan.bears_out(self, explanation: Explanation) -> Bool {
-  require @has_totals()
+  require @sieve.has_totals(@sides)
 
   events = explanation.events()
 
@@ -108,11 +107,9 @@ spec fn Scan.is_fair_to_blame(self, blamed: EventId, example: Playthrough) -> Bo
     // Rule 8: if it's an unset flag, a passing playthrough had set it in time and the example
     // hadn't.
     and if @opposites().of(blamed) is some(flag) {
-      not comes_before(example.events, :first(@check), flag)
-        and @passes is some(passes)
-        and any row in passes.rows {
-          comes_before(@archive.playthroughs.recorded(row), :first(passes.event), flag)
-        }
+      not comes_before(example.events, :first(@sides.check), flag)
+        and @sides.passing is :tracked(pass, rows)
+        and any row in rows { comes_before(@recorded(row), :first(pass), flag) }
     }
 }
 
@@ -134,92 +131,62 @@ spec fn is_best_example(
   }
 }
 
-pub fn diagnose(archive: Archive, check: EventId, top: Width, width: Width) -> Diagnosis {
-  spec rows = archive.rows_left(archive.failing(check), :first(check))
-  spec passes = archive.passes_left(archive.passes(check))
-  spec opposites = archive.opposites_for(passes)
-  claim Scan { archive, check, rows, passes, total: result.total }.has_totals()
-  claim match archive.passes(check) {
-    some(found) =>
-      result.unreached == archive.playthroughs.size - archive.failing(check).size - found.rows.size
-    none => result.unreached is none
-  }
+spec fn Scan.has_best_example(self, example: Playthrough, events: [EventId]) -> Bool {
+  is_best_example(example, @sieve.archive, @sides.failing, @sides.check, @opposites(), events)
+}
 
-  // Rule 11: the heading adds up.
-  claim (result.set_aside is none) == archive.without.is_empty()
-  claim result.total.failing
-      + result.total.passing
-      + (result.unreached else 0)
-      + (result.set_aside else 0)
-    == archive.playthroughs.size
+pub fn diagnose(sieve: Sieve, check: EventId, top: Width, width: Width) -> Diagnosis {
+  // The playthroughs and the heading are the sieve's, so its claims cover them.
+  spec left = sieve.sides(check)
+  spec scan = Scan { sieve, sides: left }
+  claim result.check == check and result.heading == left.heading
 
   // Rule 4: no example was set aside.
   claim every explanation in result.explanations {
-    not archive.is_set_aside(explanation.example.events, :first(check))
+    not sieve.is_set_aside(explanation.example.events, :first(check))
   }
 
   claim if result.shortest is some(example) {
-    not archive.is_set_aside(example.events, :first(check))
+    not sieve.is_set_aside(example.events, :first(check))
   }
 
   claim every explanation in result.explanations {
-    is_best_example(explanation.example, archive, rows, check, opposites, explanation.events())
+    scan.has_best_example(explanation.example, explanation.events())
   }
 
   claim match result.shortest {
-    some(example) => result.explanations.is_empty()
-      and is_best_example(example, archive, rows, check, opposites, [])
-    none => not result.explanations.is_empty() or rows.is_empty()
+    some(example) => result.explanations.is_empty() and scan.has_best_example(example, [])
+    none => not result.explanations.is_empty() or left.failing.is_empty()
   }
 
   // The explanations are all of the search's findings, in order, so its claims cover them.
-  spec gathered = Evidence.gather(archive, check, rows, passes)
+  spec gathered = Evidence.gather(sieve, left)
   spec best = search.search(gathered, top, width)
-  claim result.check == check and result.explanations.size == best.size
+  claim result.explanations.size == best.size
   claim every at, explanation in result.explanations { stands_for(explanation, best[at], gathered) }
 
   claim if gathered.is_consistent() {
-    every explanation in result.explanations {
-      Scan { archive, check, rows, passes, total: result.total }.bears_out(explanation)
-    }
+    every explanation in result.explanations { scan.bears_out(explanation) }
   }
 
-  (all_failing, all_passes) = (archive.failing(check), archive.passes(check))
-  unreached: Size? = if all_passes is some(all) {
-    archive.playthroughs.size - all_failing.size - all.rows.size
-  } else {
-    none
-  }
-
-  failing = archive.rows_left(all_failing, :first(check))
-  passes_left = archive.passes_left(all_passes)
-  evidence = Evidence.gather(archive, check, failing, passes_left)
-  candidates = Candidates.new(archive.playthroughs, failing)
+  (archive, sides) = (sieve.archive, sieve.sides(check))
+  evidence = Evidence.gather(sieve, sides)
+  candidates = Candidates.new(archive.playthroughs, sides.failing)
   found = search.search(evidence, top, width)
   explanations = found.map(finding => explain(archive, evidence, candidates, finding))
-
-  spec scan = Scan { archive, check, rows: failing, passes, total: evidence.total }
   prove every at, explanation in explanations {
     if evidence.is_consistent() { scan.bears_out(explanation) }
   } by {
     sound_finding_is_borne_out(scan, evidence, found[at], explanation)
   }
 
-  shortest = if explanations.is_empty() and not failing.is_empty() {
+  shortest = if explanations.is_empty() and not sides.failing.is_empty() {
     example_of(archive, evidence, candidates, [])
   } else {
     none
   }
 
-  total = evidence.total
-  set_aside: Size? = if archive.without.is_empty() {
-    none
-  } else {
-    archive.playthroughs.size - total.failing - total.passing - (unreached else 0)
-  }
-
-  late_failures = archive.late_failures(check, total, passes_left)
-  Diagnosis { check, total, unreached, set_aside, late_failures, explanations, shortest }
+  Diagnosis { check, heading: sides.heading, explanations, shortest }
 }
 
 fn explain(
@@ -235,7 +202,7 @@ fn explain(
     archive,
     candidates.rows,
     evidence.check,
-    evidence.opposites(),
+    evidence.baseline.opposites(),
     result.events(),
   )
 
@@ -259,11 +226,11 @@ fn example_of(
     archive,
     candidates.rows,
     evidence.check,
-    evidence.opposites(),
+    evidence.baseline.opposites(),
     conditions,
   )
 
-  row = candidates.shortest_example(evidence.check, evidence.opposites(), conditions)
+  row = candidates.shortest_example(evidence.check, evidence.baseline.opposites(), conditions)
     else panic("the bitmaps counted a failing playthrough that meets these conditions")
   archive.playthroughs.get(row)
 }

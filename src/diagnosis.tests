@@ -1,9 +1,7 @@
 import random
 import ./model
 import ./report
-import ./samples {
-  archive_of, archive_without, evidence_for, known_causes, log_with_passes, random_log,
-}
+import ./samples { archive_of, evidence_for, known_causes, log_with_passes, random_log, sieve_of }
 
 fn expect_plain_examples(log: Str) {
   archive = archive_of(log)
@@ -11,9 +9,9 @@ fn expect_plain_examples(log: Str) {
   for bug in archive.bugs {
     check = archive.word(bug)
     failing = archive.failing(bug)
-    diagnosis = diagnose(archive, bug, 10, 8)
+    diagnosis = diagnose(sieve_of(archive), bug, 10, 8)
     candidates = Candidates.new(archive.playthroughs, failing)
-    expect example_of(archive, evidence_for(archive, bug), candidates, []).line
+    expect example_of(archive, evidence_for(sieve_of(archive), bug), candidates, []).line
       == model.example_line(runs, check, [])
     for explanation in diagnosis.explanations {
       words = explanation.conditions.map(condition => copy archive.word(condition.event))
@@ -40,14 +38,15 @@ test "so is each example of a tracked check" (seed: u32, line_count: u8) {
 }
 
 fn expect_plain_remainder(log: Str, without: [Str]) {
-  archive = archive_without(log, without)
+  archive = archive_of(log)
+  sieve = sieve_of(archive, without)
   runs = model.runs_of(log)
   for bug in archive.bugs {
     check = archive.word(bug)
-    diagnosis = diagnose(archive, bug, 10, 8)
-    expect (diagnosis.total.failing, diagnosis.total.passing)
+    diagnosis = diagnose(sieve, bug, 10, 8)
+    expect (diagnosis.heading.total.failing, diagnosis.heading.total.passing)
       == model.counts(runs, check, [], without)
-    expect (diagnosis.unreached else 0, diagnosis.set_aside else 0)
+    expect (diagnosis.heading.unreached else 0, diagnosis.heading.set_aside else 0)
       == model.uncounted(runs, check, without)
     if diagnosis.explanations.is_empty() {
       expect diagnosis.shortest?.line == model.example_line(runs, check, [], without)
@@ -72,16 +71,18 @@ test "the heading and the examples of what's left match a plain scan" (
 // Makes sure that `gate` is tracked, and is a bug.
 const gate_lines = "r +key =gate\nr @a !gate\n"
 
-fn gate_diagnosis(archive: Archive) -> Diagnosis {
+fn gate_diagnosis(sieve: Sieve) -> Diagnosis {
+  archive = sieve.archive
   gate = archive.bugs.first_where(bug => archive.word(bug) == "!gate") else panic("it fails")
-  diagnose(archive, gate, 99, 8)
+  diagnose(sieve, gate, 99, 8)
 }
 
 // Leaves out the examples, which go by the lengths and lines of whole playthroughs.
 fn gate_findings(log: Str, without: [Str] = []) -> List<Text> {
-  archive = archive_without(log, without)
-  diagnosis = gate_diagnosis(archive)
-  ["{diagnosis.total}"] + diagnosis.explanations.map(explanation => {
+  archive = archive_of(log)
+  sieve = sieve_of(archive, without)
+  diagnosis = gate_diagnosis(sieve)
+  ["{diagnosis.heading.total}"] + diagnosis.explanations.map(explanation => {
     events = explanation.conditions.flat_map(condition => [condition.event] + condition.twins)
     "{events.map(event => archive.word(event)).join(" ")} {explanation.tally} {explanation.score}"
   })
@@ -119,7 +120,7 @@ test "a flag that's reported unset was set by a passing playthrough, and not by 
     .filter(line => line.contains("=gate") and not line.contains("!gate"))
     .flat_map(line => line.cut_text("=gate").0.words().list())
 
-  for paragraph in report.section(archive, gate_diagnosis(archive)).split_text("\n\n") {
+  for paragraph in report.section(archive, gate_diagnosis(sieve_of(archive))).split_text("\n\n") {
     words = paragraph.words().map(word => word.trim_prefix("[").trim_suffix("]"))
     route = paragraph.cut_text("shortest example").1 else continue
     for word in words.filter(word => word.starts_with("~")) {
@@ -138,9 +139,10 @@ test "a heading accounts for every playthrough, and no route shows a known cause
 ) {
   log = random_log(seed, line_count / 2) + log_with_passes(seed, line_count / 2)
   without = known_causes(choice)
-  archive = archive_without(log, without)
+  archive = archive_of(log)
+  sieve = sieve_of(archive, without)
   for bug in archive.bugs {
-    section = report.section(archive, diagnose(archive, bug, 99, 8))
+    section = report.section(archive, diagnose(sieve, bug, 99, 8))
     expect section.lines()[1].words().filter_map(word => word.to_int()).sum()
       == log.lines().count(line => not line.is_blank())
     expect not section.words().any(word => without.has(word.trim_prefix("[").trim_suffix("]")))
@@ -151,9 +153,10 @@ test "a bug is warned of just if a plain scan says so" (seed: u32, line_count: u
   // In a long log, nearly every bug has a warning.
   (size, without) = (line_count % 32, known_causes(choice))
   for log in [random_log(seed, size), log_with_passes(seed, size)] {
-    archive = archive_without(log, without)
+    archive = archive_of(log)
+    sieve = sieve_of(archive, without)
     for bug in archive.bugs {
-      line = report.section(archive, diagnose(archive, bug, 1, 1)).lines()[2]
+      line = report.section(archive, diagnose(sieve, bug, 1, 1)).lines()[2]
       expect line == match model.warning(model.runs_of(log), archive.word(bug), without) {
         some(count) => "  Warning: a --without event came after {count} of these failures,"
           + " so the comparison may be unfair."
@@ -180,7 +183,8 @@ test "--without never blames a harmless choice without a warning" (
     log.add("r @start {before} {pass} {after} {pass}\n".repeat(2))
   }
 
-  archive = archive_without(log, ["+dead"])
-  section = report.section(archive, gate_diagnosis(archive))
+  archive = archive_of(log)
+  sieve = sieve_of(archive, ["+dead"])
+  section = report.section(archive, gate_diagnosis(sieve))
   expect section.contains("No suspects") or section.contains("Warning")
 }

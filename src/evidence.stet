@@ -1,17 +1,16 @@
-// One bug's view of the archive: its suspects, and the bitmaps that they're counted from.
+// One bug's view of the log: its suspects, and the bitmaps that they're counted from.
 //
 // The two sides are counted from different bitmaps. A failing playthrough counts only up to its
 // failure, so each bug has a failing side of its own, in which bit i stands for its i-th failing
 // one. What the passing side is depends on the bug's Baseline.
 part proofs/evidence
 
-import ./archive { Archive, Passes }
 import ./bitmaps { Bitmaps, Group }
 import ./events { EventId, Opposites }
 import ./lead_ups { are_conditions_met, conditions_met }
 import ./overlaps { Overlaps }
-import ./playthroughs { Row }
 import ./scoring { Score, Tally }
+import ./sieve { Sides, Sieve }
 import ./worklist { Count }
 
 // A passage, a flag or an unset flag that some failing playthrough meets. Its twins count in just
@@ -38,7 +37,13 @@ pub type Baseline =
   // The same, but some playthroughs are set aside, so the overlaps don't apply.
   | remainder
   // The check has a passing side of its own, up to each last pass. Only it has unset flags.
-  | tracked(Opposites)
+  | tracked(read Opposites)
+
+const no_opposites = Opposites {}
+
+pub inline fn Baseline.opposites(self) -> read Opposites {
+  if self is :tracked(opposites) { opposites } else { no_opposites }
+}
 
 // The suspects are in order of their words, so set flags come first, then passages, and then
 // unset flags.
@@ -54,12 +59,6 @@ pub type Evidence {
   claim @failing_side.ends_by(@total.failing)
   claim every suspect in @suspects { @bears_out(suspect) }
 
-const no_opposites = Opposites {}
-
-pub inline fn Evidence.opposites(self) -> read Opposites {
-  if @baseline is :tracked(opposites) { opposites } else { no_opposites }
-}
-
 spec fn Evidence.bears_out(self, suspect: Suspect) -> Bool {
   passing = @passing_side.scan_all([suspect.event], @check)
   suspect.failing == @failing_side.scan_all([suspect.event], none)
@@ -72,7 +71,8 @@ spec fn Evidence.bears_out(self, suspect: Suspect) -> Bool {
 // Some failing playthrough meets it. If it's an unset flag, some passing one doesn't.
 pub spec fn Evidence.can_blame(self, event: EventId) -> Bool {
   @failing_side.scan_all([event], none) > 0
-    and (@opposites().of(event) is none or @passing_side.scan_all([event], none) < @total.passing)
+    and (@baseline.opposites().of(event) is none
+      or @passing_side.scan_all([event], none) < @total.passing)
 }
 
 // They count in the same failing playthroughs, and in the same passing ones.
@@ -153,13 +153,13 @@ pub spec fn Evidence.needs_all(self, conditions: [Int]) -> Bool {
 }
 
 pub spec fn Evidence.names_unset(self, id: Int) -> Bool {
-  @suspects.get(id) is some(suspect) and @opposites().of(suspect.event) is not none
+  @suspects.get(id) is some(suspect) and @baseline.opposites().of(suspect.event) is not none
 }
 
 pub inline fn Evidence.is_unset(self, id: SuspectId) -> Bool {
   claim result == @names_unset(id)
 
-  @opposites().of(@suspects[id].event) is not none
+  @baseline.opposites().of(@suspects[id].event) is not none
 }
 
 // Each unset flag rules out a tenth of the passing playthroughs that meet the other conditions, or
@@ -212,56 +212,56 @@ pub inline fn Evidence.passing_limit(self, failing: scoring.Count, needed: Int) 
 }
 
 // Each side has just the bits of its playthroughs.
-pub spec fn Evidence.is_of(self, archive: Archive, failing: [Row], passes: Passes?) -> Bool {
-  @total.failing == failing.size
-    and @opposites() == archive.opposites_for(passes)
-    and are_conditions_met(archive, @failing_side, :first(@check), @opposites(), failing)
-    and (@baseline is :tracked(_)) == (passes is not none)
-    and match passes {
-      some(Passes { event, rows, .. }) => @total.passing == rows.size
-        and are_conditions_met(archive, @passing_side.value, :last(event), @opposites(), rows)
-      none => @total.passing == archive.untracked_passing(@check, failing.size)
-        and @passing_side.is_remainder(archive.bitmaps.value, archive.without)
+pub spec fn Evidence.is_of(self, sieve: Sieve, sides: Sides) -> Bool {
+  archive = sieve.archive
+  @check == sides.check
+    and @total == sides.heading.total
+    and are_conditions_met(
+      archive,
+      @failing_side,
+      :first(@check),
+      @baseline.opposites(),
+      sides.failing,
+    )
+    and match sides.passing {
+      :tracked(pass, rows) => @baseline is :tracked(opposites)
+        and opposites == archive.opposites
+        and are_conditions_met(archive, @passing_side.value, :last(pass), opposites, rows)
+      :untracked => @baseline is not :tracked(_)
+        and @passing_side.is_remainder(archive.bitmaps.value, sieve.without)
     }
 }
 
-// It's given the failing playthroughs and the passes that are left.
-pub fn Evidence.gather(
-  archive: Archive,
-  check: EventId,
-  failing: [Row],
-  passes: Passes?,
-) -> Evidence {
-  from archive
-  claim result.check == check and result.is_of(archive, failing, passes)
+pub fn Evidence.gather(sieve: Sieve, sides: Sides) -> Evidence {
+  from sieve
+  proved require sieve.has_totals(sides)
+  claim result.is_of(sieve, sides)
 
   // Every condition that can be blamed is a suspect, or the twin of one.
   claim every event in 0..result.failing_side.sizes.size {
-    if result.can_blame(u32.wrap(event)) and not archive.kind(u32.wrap(event)).is_check {
+    if result.can_blame(u32.wrap(event)) and not sieve.archive.kind(u32.wrap(event)).is_check {
       is_among(result.suspects, event)
     }
   }
 
-  opposites = archive.opposites_for(passes)
-  (baseline, passing, passing_side) = match passes {
-    some(Passes { event, rows, .. }) => (
-      Baseline.tracked(opposites),
-      rows.size,
-      Frozen.of(conditions_met(archive, :last(event), opposites, rows)),
+  (archive, check) = (sieve.archive, sides.check)
+  (baseline, passing_side) = match sides.passing {
+    :tracked(pass, rows) => (
+      Baseline.tracked(archive.opposites),
+      Frozen.of(conditions_met(archive, :last(pass), archive.opposites, rows)),
     )
-    none => (
-      if archive.without.is_empty() { Baseline.whole_log(archive.overlaps) } else { :remainder },
-      archive.passing_left(check, failing.size),
-      archive.remainder,
-    )
+    :untracked if sieve.without.is_empty() =>
+      (Baseline.whole_log(archive.overlaps), archive.bitmaps)
+    :untracked => (Baseline.remainder, sieve.remainder)
   }
 
+  failing_side = conditions_met(archive, :first(check), baseline.opposites(), sides.failing)
   var evidence = Evidence {
     check,
     baseline,
-    failing_side: conditions_met(archive, :first(check), opposites, failing),
+    failing_side,
     passing_side,
-    total: Tally { failing: failing.size, passing },
+    total: sides.heading.total,
   }
 
   var events = List<EventId>()
@@ -287,7 +287,8 @@ inline fn Evidence.is_suspect(self, event: EventId) -> Bool {
 
   failing = @failing_side.sizes[event]
   proof bitmaps.size_is_scan(@failing_side, event)
-  failing > 0 and (@opposites().of(event) is none or @passing_side.sizes[event] < @total.passing)
+  failing > 0
+    and (@baseline.opposites().of(event) is none or @passing_side.sizes[event] < @total.passing)
 }
 
 // Keeps the first of each set of twins. Only events that look alike have their bitmaps compared.

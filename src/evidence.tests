@@ -1,7 +1,6 @@
 import ./model
 import ./samples {
-  archive_of, archive_without, evidence_for, expect_consistent, known_causes, log_with_passes,
-  random_log,
+  archive_of, evidence_for, expect_consistent, known_causes, log_with_passes, random_log, sieve_of,
 }
 import ./trials { Plan, Trial, Trials }
 
@@ -14,7 +13,7 @@ fn tally_of(evidence: Evidence, seed: [SuspectId], extra: SuspectId) -> Tally? {
 // Describes the suspects for the log's commonest bug.
 fn suspects_in(log: Str) -> List<Text> {
   archive = archive_of(log)
-  evidence = evidence_for(archive, archive.bugs[0])
+  evidence = evidence_for(sieve_of(archive), archive.bugs[0])
   List.filled_by(evidence.suspects.size, id => {
     tally = tally_of(evidence, [], id) else panic("a suspect has failed")
     "{archive.word(evidence.suspects[id].event)} {tally.failing} {tally.passing}"
@@ -35,7 +34,7 @@ test "another check isn't a suspect, and failing it neither breaks nor cuts a pa
 
 test "twins are merged under a flag if there's one, whatever follows the failure" {
   archive = archive_of("r1 @b @a +z !bug\nr2 !bug @a\nr3 @a @b +z\nr4 @idle")
-  [suspect] = evidence_for(archive, archive.bugs[0]).suspects else panic("one suspect")
+  [suspect] = evidence_for(sieve_of(archive), archive.bugs[0]).suspects else panic("one suspect")
   expect archive.word(suspect.event) == "+z"
   expect suspect.twins.map(twin => archive.word(twin)) == ["@a", "@b"]
 }
@@ -64,14 +63,15 @@ test "equal counts from different playthroughs don't make twins" {
 
 test "the lead-ups are parts of the failing playthroughs, over several shards and blocks" {
   archive = archive_of(random_log(4, each(1, 64, 200, 14_000)))
-  for bug in archive.bugs { expect_consistent(evidence_for(archive, bug)) }
+  for bug in archive.bugs { expect_consistent(evidence_for(sieve_of(archive), bug)) }
 }
 
 fn expect_plain_counts(log: Str, without: [Str] = []) {
-  archive = archive_without(log, without)
+  archive = archive_of(log)
+  sieve = sieve_of(archive, without)
   runs = model.runs_of(log)
   for bug in archive.bugs {
-    evidence = evidence_for(archive, bug)
+    evidence = evidence_for(sieve, bug)
     expect_consistent(evidence)
     check = archive.word(bug)
     words = evidence.suspects.map(suspect => copy archive.word(suspect.event))

@@ -1,5 +1,7 @@
 import system { FakeDisk }
-import ./samples { archive_of, evidence_for, expect_consistent, log_with_passes, random_log }
+import ./samples {
+  archive_of, evidence_for, expect_consistent, log_with_passes, random_log, sieve_of,
+}
 import ./syntax { Problem }
 
 with Fs, Disk, FileInfo, FileControl = FakeDisk.new()
@@ -101,7 +103,7 @@ test "the records agree with the bitmaps, however the log is cut into chunks" {
   io.save("log", each(random_log(2, 300), log_with_passes(2, 300)))
   archive = load("log", each(1, 64, 5000))
   expect archive.bugs.size == 2
-  for bug in archive.bugs { expect_consistent(evidence_for(archive, bug)) }
+  for bug in archive.bugs { expect_consistent(evidence_for(sieve_of(archive), bug)) }
 }
 
 test "a file that has become shorter is an error" {

@@ -12,6 +12,7 @@ import ./events { EventId, Kind }
 import ./findings { Width }
 import ./loading
 import ./report
+import ./sieve { Sieve }
 
 // Ranks the passages and flags most closely tied to each failed check in a log of playthroughs.
 // Each line of the log is an id, and then events in order: @passage, +flag, !failed_check or
@@ -59,7 +60,7 @@ fn main() -> u8 {
   }
 
   cores.use_huge_pages()
-  var archive = loading.load(options.log?.path()) catch e {
+  archive = loading.load(options.log?.path()) catch e {
     return match e {
       InvalidLine(bad) => report_error(1, "line {bad.line}: {bad.problem.message()}: {bad.word}")
       io.Error(failure) => report_error(2, "{failure}")
@@ -77,8 +78,8 @@ fn main() -> u8 {
     causes.push(cause)
   }
 
-  archive.set_aside(causes)
-  diagnoses = parallel.map(archive.bugs, bug => diagnose(archive, bug, options.top, options.beam))
+  sieve = Sieve.new(archive, causes)
+  diagnoses = parallel.map(archive.bugs, bug => diagnose(sieve, bug, options.top, options.beam))
   io.with_stdout(print => {
     print(report.summary(archive))
     for diagnosis in diagnoses { print(report.section(archive, diagnosis)) }

@@ -16,16 +16,17 @@ pub fn summary(archive: Archive) -> Text {
 }
 
 pub fn section(archive: Archive, diagnosis: Diagnosis) -> Text {
-  var text = "\n{archive.name(diagnosis.check)}: {tally_text(diagnosis.total)}"
-  if diagnosis.unreached is some(count) { text.add(", {count.with_commas()} never reached it") }
-  if diagnosis.set_aside is some(count) { text.add(", {count.with_commas()} set aside") }
+  heading = diagnosis.heading
+  var text = "\n{archive.name(diagnosis.check)}: {tally_text(heading.total)}"
+  if heading.unreached is some(count) { text.add(", {count.with_commas()} never reached it") }
+  if heading.set_aside is some(count) { text.add(", {count.with_commas()} set aside") }
   text.add("\n")
-  if diagnosis.late_failures is some(count) {
+  if heading.late_failures is some(count) {
     text.add("  Warning: a --without event came after {count.with_commas()} of these failures,")
     text.add(" so the comparison may be unfair.\n")
   }
 
-  if diagnosis.total.failing == 0 {
+  if heading.total.failing == 0 {
     text.add("\n{indent}No suspects: every failure was set aside.\n")
   }
 
@@ -35,7 +36,7 @@ pub fn section(archive: Archive, diagnosis: Diagnosis) -> Text {
   }
 
   if diagnosis.shortest is some(shortest) {
-    reason = if diagnosis.total.passing == 0 {
+    reason = if heading.total.passing == 0 {
       "every playthrough fails, so there are none to compare with"
     } else {
       "nothing was found that makes this failure likelier"
@@ -50,7 +51,7 @@ pub fn section(archive: Archive, diagnosis: Diagnosis) -> Text {
 
 fn explanation_text(archive: Archive, diagnosis: Diagnosis, explanation: Explanation) -> Text {
   example = explanation.example
-  (met, total) = (explanation.tally, diagnosis.total)
+  (met, total) = (explanation.tally, diagnosis.heading.total)
   rest = Tally { failing: total.failing - met.failing, passing: total.passing - met.passing }
 
   // The conditions read best in the order that the example meets them. Unset flags are met at the

@@ -7,6 +7,7 @@ import ./events { EventId }
 import ./parser { padding }
 import ./playthroughs { Batch }
 import ./shard { Shard }
+import ./sieve { Sieve }
 
 // Two shards take turns, as they would on two cores.
 pub fn archive_of(log: Str) -> Archive {
@@ -29,10 +30,10 @@ pub fn one_shard_archive(log: Str) -> Archive {
 }
 
 // Leaves out any of the words that the log lacks, since those would set nothing aside.
-pub fn archive_without(log: Str, words: [Str]) -> Archive {
-  var archive = archive_of(log)
-  archive.set_aside(words.filter_map(word => archive.find(word)))
-  archive
+pub fn sieve_of(archive: Archive, without: [Str] = []) -> Sieve {
+  from archive
+
+  Sieve.new(archive, without.filter_map(word => archive.find(word)))
 }
 
 // Returns one to three events that the random logs have, perhaps with repeats.
@@ -42,9 +43,8 @@ pub fn known_causes(seed: u32) -> List<Str> {
   List.filled_by(1 + rng.below(3), _ => words[rng.below(words.size)])
 }
 
-pub fn evidence_for(archive: Archive, check: EventId) -> Evidence {
-  failing = archive.rows_left(archive.failing(check), :first(check))
-  Evidence.gather(archive, check, failing, archive.passes_left(archive.passes(check)))
+pub fn evidence_for(sieve: Sieve, check: EventId) -> Evidence {
+  Evidence.gather(sieve, sieve.sides(check))
 }
 
 fn positions_in(bitmaps: Bitmaps, event: EventId) -> List<Size> {

@@ -1,16 +1,14 @@
 import random
-import ./archive { Archive }
 import ./events { EventId }
 import ./model { Row }
 import ./rounds { bundle_size }
-import ./samples {
-  archive_of, archive_without, evidence_for, known_causes, log_with_passes, random_log,
-}
+import ./samples { archive_of, evidence_for, known_causes, log_with_passes, random_log, sieve_of }
+import ./sieve { Sieve }
 
-fn rows_for(archive: Archive, bug: EventId, width: Width, top: Width = 9999) -> List<Row> {
-  evidence = evidence_for(archive, bug)
+fn rows_for(sieve: Sieve, bug: EventId, width: Width, top: Width = 9999) -> List<Row> {
+  evidence = evidence_for(sieve, bug)
   search(evidence, top, width).map(finding => Row {
-    words: finding.conditions.map(id => copy archive.word(evidence.suspects[id].event)),
+    words: finding.conditions.map(id => copy sieve.archive.word(evidence.suspects[id].event)),
     failing: finding.tally.failing,
     passing: finding.tally.passing,
     score: finding.score,
@@ -20,7 +18,8 @@ fn rows_for(archive: Archive, bug: EventId, width: Width, top: Width = 9999) -> 
 // Describes the findings for the log's commonest bug.
 fn findings_in(log: Str, width: Width = 64) -> List<Text> {
   archive = archive_of(log)
-  rows_for(archive, archive.bugs[0], width).map(row => "{row.words.join(" ")} {row.score}")
+  rows_for(sieve_of(archive), archive.bugs[0], width)
+    .map(row => "{row.words.join(" ")} {row.score}")
 }
 
 test "a pair is found when neither half is enough" {
@@ -107,13 +106,14 @@ test "there are no findings if everyone fails, or if nothing came before the fai
 }
 
 fn expect_plain_ranking(log: Str, width: Width, without: [Str] = []) {
-  archive = archive_without(log, without)
+  archive = archive_of(log)
+  sieve = sieve_of(archive, without)
   runs = model.runs_of(log)
   for bug in archive.bugs {
     ranking = model.ranking(runs, archive.word(bug), width, without)
-    expect rows_for(archive, bug, width) == ranking
+    expect rows_for(sieve, bug, width) == ranking
     for top in 1..=4 {
-      expect rows_for(archive, bug, width, top) == ranking.first_items(top)
+      expect rows_for(sieve, bug, width, top) == ranking.first_items(top)
     }
   }
 }
@@ -255,7 +255,7 @@ fn planted_rows(log: Str) -> List<Text> {
   archive = archive_of(log)
   bug = archive.bugs.first_where(each => archive.word(each) == "!planted")
     else panic("it's planted")
-  rows_for(archive, bug, 8).map(row => "{row}")
+  rows_for(sieve_of(archive), bug, 8).map(row => "{row}")
 }
 
 // Every pair and triple beats its parts here, so the leaders are finished ahead of the rest.

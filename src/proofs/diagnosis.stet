@@ -12,7 +12,7 @@ spec fn stands_for(explanation: Explanation, finding: Finding, evidence: Evidenc
 }
 
 spec fn Scan.has_evidence(self, evidence: Evidence) -> Bool {
-  evidence.check == @check and evidence.total == @total and evidence.is_of(@archive, @rows, @passes)
+  @sieve.has_totals(@sides) and evidence.is_of(@sieve, @sides)
 }
 
 proof fn bits_count_as_rows(
@@ -23,7 +23,8 @@ proof fn bits_count_as_rows(
   events: [EventId],
   end: Int,
 ) {
-  require are_conditions_met(scan.archive, made, cut, scan.opposites(), rows), 0 <= end <= rows.size
+  require are_conditions_met(scan.sieve.archive, made, cut, scan.opposites(), rows),
+    0 <= end <= rows.size
   decreases end
   claim range_list(0, end).count(index => made.meets(events, none, index))
     == scan.count(rows[..end], cut, events)
@@ -32,7 +33,7 @@ proof fn bits_count_as_rows(
 }
 
 proof fn counts_agree(scan: Scan, made: Bitmaps, cut: Cut, rows: [Row], events: [EventId]) {
-  require are_conditions_met(scan.archive, made, cut, scan.opposites(), rows), events.size > 0
+  require are_conditions_met(scan.sieve.archive, made, cut, scan.opposites(), rows), events.size > 0
   claim scan.count(rows, cut, events) == made.scan_all(events, none)
 
   bitmaps.scan_stops_at_end(made, rows.size, events)
@@ -46,14 +47,14 @@ proof fn tallies_agree(scan: Scan, evidence: Evidence, conditions: [Int]) {
   claim scan.failing(events) == evidence.tally(conditions).failing
   claim scan.passing(events) == evidence.tally(conditions).passing
 
-  counts_agree(scan, evidence.failing_side, :first(scan.check), scan.rows, events)
-  if scan.passes is some(passes) {
-    counts_agree(scan, evidence.passing_side.value, :last(passes.event), passes.rows, events)
+  counts_agree(scan, evidence.failing_side, :first(scan.sides.check), scan.sides.failing, events)
+  if scan.sides.passing is :tracked(pass, rows) {
+    counts_agree(scan, evidence.passing_side.value, :last(pass), rows, events)
     none_is_left_out(evidence, events)
   } else {
     bitmaps.remainder_scans(
-      evidence.passing_side.value, scan.archive.bitmaps.value, scan.archive.without, events,
-      scan.check,
+      evidence.passing_side.value, scan.sieve.archive.bitmaps.value, scan.sieve.without, events,
+      scan.sides.check,
     )
   }
 }
@@ -79,25 +80,23 @@ proof fn suspect_is_fair_to_blame(
   suspect = evidence.suspects[id]
 
   require blamed == suspect.event or suspect.twins.has(blamed)
-  require scan.rows.has(row), example.events == scan.archive.playthroughs.recorded(row)
-  require meets(example.events, :first(scan.check), scan.opposites(), suspect.event)
+  require scan.sides.failing.has(row), example.events == scan.recorded(row)
+  require meets(example.events, :first(scan.sides.check), scan.opposites(), suspect.event)
 
   claim scan.is_fair_to_blame(blamed, example)
 
-  index = scan.rows.find(row) else 0
+  index = scan.sides.failing.find(row) else 0
   prove evidence.failing_side.has(blamed, index)
-  if scan.passes is some(passes) and scan.opposites().of(blamed) is some(flag) {
-    counts_agree(scan, evidence.passing_side.value, :last(passes.event), passes.rows, [blamed])
-    some_row_set_it(scan, passes, blamed, flag)
+  if scan.sides.passing is :tracked(pass, rows) and scan.opposites().of(blamed) is some(flag) {
+    counts_agree(scan, evidence.passing_side.value, :last(pass), rows, [blamed])
+    some_row_set_it(scan, pass, rows, blamed, flag)
   }
 }
 
-proof fn some_row_set_it(scan: Scan, passes: Passes, unset: EventId, flag: EventId) {
+proof fn some_row_set_it(scan: Scan, pass: EventId, rows: [Row], unset: EventId, flag: EventId) {
   require scan.opposites().of(unset) == flag
-  require scan.count(passes.rows, :last(passes.event), [unset]) < passes.rows.size
-  claim any row in passes.rows {
-    comes_before(scan.archive.playthroughs.recorded(row), :first(passes.event), flag)
-  }
+  require scan.count(rows, :last(pass), [unset]) < rows.size
+  claim any row in rows { comes_before(scan.recorded(row), :first(pass), flag) }
 }
 
 proof fn sound_finding_is_borne_out(
@@ -111,21 +110,14 @@ proof fn sound_finding_is_borne_out(
     rounds.is_sound(finding, evidence),
     evidence.rules_out_enough(finding.conditions),
     stands_for(explanation, finding, evidence)
-  require is_best_example(
-    explanation.example,
-    scan.archive,
-    scan.rows,
-    scan.check,
-    scan.opposites(),
-    explanation.events(),
-  )
+  require scan.has_best_example(explanation.example, explanation.events())
   claim scan.bears_out(explanation)
 
   (events, example) = (explanation.events(), explanation.example)
   prove events == evidence.events_of(finding.conditions)
   tallies_agree(scan, evidence, finding.conditions)
   scores_agree(scan, evidence, finding.conditions)
-  row = scan.rows.first_where(each => example.events == scan.archive.playthroughs.recorded(each))
+  row = scan.sides.failing.first_where(each => example.events == scan.recorded(each))
     else Row { batch: 0, index: 0 }
   prove every at, condition in explanation.conditions {
     every blamed in [condition.event] + condition.twins { scan.is_fair_to_blame(blamed, example) }
