@@ -2,7 +2,7 @@
 import parallel
 import ./bitmaps { Bitmaps }
 import ./blocks { Block }
-import ./events { EventId, Kind, Opposites, Vocabulary, add_unset_flags }
+import ./events { EventId, Kind, UnsetFlags, Vocabulary, add_unset_flags }
 import ./overlaps { Overlaps }
 import ./playthroughs { Batch, Book, Playthroughs, Row }
 import ./shard { Shard }
@@ -18,7 +18,7 @@ pub type Archive {
   pub readonly overlaps: Overlaps,
   pub readonly bugs: List<EventId>,
   pass_of: Map<List<u8>, EventId>,
-  pub readonly opposites: Opposites,
+  pub readonly unset_flags: UnsetFlags,
 }
   claim @overlaps.agree_with(@bitmaps.value)
 
@@ -42,7 +42,7 @@ pub fn Archive.new(take shards: List<Shard>, take batches: List<Batch>) -> Archi
     }
   }
 
-  opposites = if pass_of.is_empty() { Opposites {} } else { add_unset_flags(edit vocabulary) }
+  unset_flags = if pass_of.is_empty() { UnsetFlags {} } else { add_unset_flags(edit vocabulary) }
   (playthroughs, bitmaps) = parallel.both_complete(
     () => Playthroughs.new(books.take(), batches.take()),
     () => Bitmaps.of(blocks.take(), vocabulary.size()),
@@ -58,7 +58,7 @@ pub fn Archive.new(take shards: List<Shard>, take batches: List<Batch>) -> Archi
     overlaps,
     bugs,
     pass_of,
-    opposites,
+    unset_flags,
   }
 }
 

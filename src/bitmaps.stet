@@ -1,10 +1,10 @@
 // A set of playthroughs for each event, with a bit for each playthrough.
-part counts, opposites, remainder, store, proofs/bitmaps, proofs/counts
+part counts, remainder, store, unset, proofs/bitmaps, proofs/counts
 
 import parallel
 import ./counting
 import ./blocks { Block, Owner, Place, Shelf }
-import ./events { EventId, Opposites }
+import ./events { EventId, UnsetFlags }
 import ./tiles { Spot, Tile, Transposed, empty_tile, tile_bits, tile_words }
 import ./worklist { Count, Worklist }
 
@@ -12,13 +12,13 @@ import ./worklist { Count, Worklist }
 const most_blocks = 1 << 32
 pub const most_positions = most_blocks * tile_bits
 
-// An event that has an opposite gets the positions before `end` which that lacks in `early`. They
-// aren't stored, since the lack of each rare flag would take a bit for every playthrough. Any other
+// An unset flag gets the positions before `end` which its flag lacks in `early`. They aren't
+// stored, since each rare flag would take a bit for every playthrough. Any other
 // event's positions are in `own`.
 pub type Bitmaps {
   own: Frozen<Store>,
   early: Frozen<Store>,
-  opposites: Opposites = Opposites {},
+  unset_flags: UnsetFlags = UnsetFlags {},
   end: Size,
   pub readonly sizes: List<Size>,
 }
@@ -26,18 +26,18 @@ pub type Bitmaps {
   claim @early.ends_by(@end)
 
   // Every event has a size, which is the number of its positions.
-  claim @own.bounds.size == @sizes.size + 1 and @opposites.lacked.size <= @sizes.size
+  claim @own.bounds.size == @sizes.size + 1 and @unset_flags.flags.size <= @sizes.size
   claim every event, size in @sizes {
-    size == match @opposites.lacked.get(event) else none {
-      some(lacked) => @end - size_from(@early.blocks, lacked, 0)
+    size == match @unset_flags.flags.get(event) else none {
+      some(flag) => @end - size_from(@early.blocks, flag, 0)
       none => size_from(@own.blocks, event, 0)
     }
   }
 
 // Whether an event's bit is set for the playthrough at a position.
 pub spec fn Bitmaps.has(self, event: Int, position: Int) -> Bool {
-  match @opposites.lacked.get(event) else none {
-    some(lacked) => 0 <= position < @end and not @early.has(lacked, position)
+  match @unset_flags.flags.get(event) else none {
+    some(flag) => 0 <= position < @end and not @early.has(flag, position)
     none => @own.has(event, position)
   }
 }
@@ -111,7 +111,7 @@ pub fn Bitmaps.are_equal(self, a: EventId, b: EventId) -> Bool {
     every position: Int { @has(a, position) == @has(b, position) }
   }
 
-  match (@opposites.of(a), @opposites.of(b)) {
+  match (@unset_flags.flag_of(a), @unset_flags.flag_of(b)) {
     (none, none) => @own.are_equal(a, b)
     (some(first), some(second)) => @early.are_equal(first, second)
     else => @are_equal_without(a, b, none)
@@ -120,7 +120,7 @@ pub fn Bitmaps.are_equal(self, a: EventId, b: EventId) -> Bool {
 
 // Equal bitmaps have the same fingerprint, and others seldom do.
 pub simd fn Bitmaps.fingerprint(self, event: EventId) -> u64 {
-  if not @has_opposites() { return @own.fingerprint(event) }
+  if not @has_unset_flags() { return @own.fingerprint(event) }
 
   // One flag may be set just where another isn't, which only their bits can show.
   var hash: u64 = 0, spare = empty_tile
@@ -139,7 +139,7 @@ pub simd fn Bitmaps.are_equal_without(self, a: EventId, b: EventId, excluded: Ev
     every position: Int { @agree_at(position, a, b, excluded) }
   }
 
-  are_stored = @opposites.of(a) is none and @opposites.of(b) is none
+  are_stored = @unset_flags.flag_of(a) is none and @unset_flags.flag_of(b) is none
   var odd = empty_tile, spare = empty_tile
   for block in 0..@block_count() {
     invariant every position in 0..block * tile_bits { @agree_at(position, a, b, excluded) }
@@ -170,7 +170,7 @@ pub spec fn Bitmaps.agree_at(
 
 // The fingerprint that goes with are_equal_without. It hashes the first tile that has any left.
 pub simd fn Bitmaps.fingerprint_without(self, event: EventId, excluded: EventId) -> u64 {
-  require not @has_opposites()
+  require not @has_unset_flags()
 
   var others = empty_tile, spare = empty_tile
   for piece in @own.pieces_of(event) {
@@ -185,28 +185,28 @@ pub simd fn Bitmaps.fingerprint_without(self, event: EventId, excluded: EventId)
 spec fn Bitmaps.tile_of(self, event: EventId, block: Int) -> Tile {
   require 0 <= block < @block_count()
 
-  match @opposites.of(event) {
-    some(lacked) => tiles.lacking(@early.blocks[block].tile_of(lacked), @end - block * tile_bits)
+  match @unset_flags.flag_of(event) {
+    some(flag) => tiles.lacking(@early.blocks[block].tile_of(flag), @end - block * tile_bits)
     none => @own.blocks[block].tile_of(event)
   }
 }
 
 // Passes an event's tile to `visit`, by way of `spare` if it isn't kept whole.
 inline fn Bitmaps.with_tile(self, event: EventId, block: Size, edit spare: Tile, visit: fn(Tile)) {
-  lacked = @opposites.of(event) else return @own.with_tile(event, block, edit spare, visit)
-  @early.with_tile(lacked, block, edit spare, tile => {
+  flag = @unset_flags.flag_of(event) else return @own.with_tile(event, block, edit spare, visit)
+  @early.with_tile(flag, block, edit spare, tile => {
     visit(tiles.lacking(tile, @end - block * tile_bits))
   })
 }
 
 // If so, the event has none of the block's positions.
 inline fn Bitmaps.has_no_tile(self, event: EventId, block: Size) -> Bool {
-  @opposites.of(event) is none and @own.place_of(event, block) is none
+  @unset_flags.flag_of(event) is none and @own.place_of(event, block) is none
 }
 
 inline fn Bitmaps.prefetch(self, event: EventId, block: Size) {
-  match @opposites.of(event) {
-    some(lacked) => @early.prefetch(lacked, block)
+  match @unset_flags.flag_of(event) {
+    some(flag) => @early.prefetch(flag, block)
     none => @own.prefetch(event, block)
   }
 }

@@ -111,15 +111,15 @@ test "empty tiles take no room, and equal ones are kept once" {
   expect bitmaps.own.shelves.map(shelf => shelf.spots.size) == [2, 0, 0, 1]
 }
 
-test "an opposite has just the positions that its event lacks, up to the size" (seed: u32) {
+test "an unset flag has just the positions that its flag lacks, up to the size" (seed: u32) {
   var rng = random.new(seed)
   size = (block_count - 1) * tile_bits + [1, 63, 64, 65, tile_bits - 1, tile_bits][rng.below(6)]
   everyone = List.filled_by(size, position => position)
   [late, early] = List.filled_by(2, _ => random_positions(edit rng).filter(at => at < size))
     else panic("there are two")
 
-  made = bitmaps_of([late, [], [], [], [], []]).with_opposites(
-    Opposites { lacked: [none, none, none, 0, 1, 2] },
+  made = bitmaps_of([late, [], [], [], [], []]).with_unset_flags(
+    UnsetFlags { flags: [none, none, none, 0, 1, 2] },
     bitmaps_of([early, everyone, [], [], [], []]),
     size,
   )
@@ -140,24 +140,24 @@ fn Store.bytes(self) -> Int {
 }
 
 fn Bitmaps.stored_bytes(self) -> Int {
-  @own.bytes() + if @has_opposites() { @early.bytes() } else { 0 }
+  @own.bytes() + if @has_unset_flags() { @early.bytes() } else { 0 }
 }
 
-// The events that follow the flags are their opposites, in the same order.
-fn flags_and_opposites(late: [List<Int>], early: [List<Int>], size: Size) -> Bitmaps {
+// The events that follow the flags are their unset flags, in the same order.
+fn set_and_unset_flags(late: [List<Int>], early: [List<Int>], size: Size) -> Bitmaps {
   unused = List.filled(late.size, List<Int>())
-  lacked = List<EventId?>.filled_by(2 * late.size, n => if n < late.size {
+  flags = List<EventId?>.filled_by(2 * late.size, n => if n < late.size {
     none
   } else {
     u32(n - late.size)
   })
 
-  bitmaps_of(late + unused).with_opposites(Opposites { lacked }, bitmaps_of(early + unused), size)
+  bitmaps_of(late + unused).with_unset_flags(UnsetFlags { flags }, bitmaps_of(early + unused), size)
 }
 
-test "the lack of a rare flag takes a few bytes, and not a bit for every playthrough" {
+test "leaving a rare flag unset takes a few bytes, and not a bit for every playthrough" {
   flags = List<List<Int>>.filled_by(100, n => [n, 5000 + n, 10_000 + n, 15_000 + n])
-  expect flags_and_opposites(flags, flags, block_count * tile_bits).stored_bytes() <= 100 * 100
+  expect set_and_unset_flags(flags, flags, block_count * tile_bits).stored_bytes() <= 100 * 100
 }
 
 // The last block may be full or not, and a flag may be set anywhere from never to always.
@@ -175,21 +175,21 @@ fn all_but(positions: [Int], size: Size) -> List<Int> {
 
 fn random_size(edit rng: random.Rng) -> Size { block_count * tile_bits - [0, 1, 200][rng.below(3)] }
 
-test "opposites never take more room than the bitmaps that they're made from" (seed: u32) {
+test "unset flags never take more room than the bitmaps that they're made from" (seed: u32) {
   var rng = random.new(seed)
   size = random_size(edit rng)
   (late, early) = (random_flags(edit rng, 2, size), random_flags(edit rng, 2, size))
-  expect flags_and_opposites(late, early, size).stored_bytes()
+  expect set_and_unset_flags(late, early, size).stored_bytes()
     <= bitmaps_of(late).stored_bytes() + bitmaps_of(early).stored_bytes()
 }
 
 // Otherwise twins would be missed, or made up.
-test "an opposite equals another bitmap just if their positions do" (seed: u32) {
+test "an unset flag equals another bitmap just if their positions do" (seed: u32) {
   var rng = random.new(seed)
   size = random_size(edit rng)
   [a, b] = random_flags(edit rng, 2, size) else panic("there are two")
   (not_a, not_b) = (all_but(a, size), all_but(b, size))
-  made = flags_and_opposites([not_a, b, a], [a, b, a], size)
+  made = set_and_unset_flags([not_a, b, a], [a, b, a], size)
   lists = [not_a, b, a, not_a, not_b, not_a]
   for i, first in lists {
     for j, second in lists {
@@ -199,12 +199,12 @@ test "an opposite equals another bitmap just if their positions do" (seed: u32) 
   }
 }
 
-test "opposites are counted as their positions would be, a few at once or many" {
+test "unset flags are counted as their positions would be, a few at once or many" {
   set_time_limit(120s)
   var rng = random.new(each(1, 2))
   (size, group_count) = (block_count * tile_bits - each(0, 200), each(3, 64))
   (late, early) = (random_flags(edit rng, 10, size), random_flags(edit rng, 10, size))
-  made = flags_and_opposites(late, early, size)
+  made = set_and_unset_flags(late, early, size)
   plain = bitmaps_of(late + early.map(positions => all_but(positions, size)))
   groups = List<Group>.filled_by(group_count, n => if n % 9 == 0 { [] } else { [u32(7 * n % 20)] })
   var found = List.filled_by(20 * group_count, n => Count {

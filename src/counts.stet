@@ -131,7 +131,7 @@ inline fn Bitmaps.add_block(
 
   is_transposed = members.size <= tiles.most_transposed and work.size() >= fewest_for_transposing
   if is_transposed { transposed.fill(members) }
-  member_sizes = if is_transposed and @has_opposites() {
+  member_sizes = if is_transposed and @has_unset_flags() {
     @sizes_before_end(members, block)
   } else {
     []
@@ -159,7 +159,7 @@ inline fn Bitmaps.add_block(
       found = transposed.count(spots)
       prove every group, gain in gains {
         gain
-          == if @opposites.of(event) is none {
+          == if @unset_flags.flag_of(event) is none {
             found[group]
           } else {
             member_sizes[group] - found[group]
@@ -168,7 +168,7 @@ inline fn Bitmaps.add_block(
         gain_from_spots(self, event, members, block, transposed, group, found[group])
       }
 
-      if @opposites.of(event) is none {
+      if @unset_flags.flag_of(event) is none {
         work.add(number, group => Int(found[group]), gains)
       } else {
         work.add(number, group => member_sizes[group] - found[group], gains)
@@ -184,19 +184,20 @@ inline fn Bitmaps.add_block(
   work.drop_empty_runs()
 }
 
-// An opposite has all of these positions but those that its event has.
+// An unset flag has all of these positions but those that its flag has.
 inline fn Bitmaps.sizes_before_end(self, members: [Tile], block: Size) -> List<Size> {
   everyone = tiles.with_first(@end - block * tile_bits)
   members.map(member => tiles.count_common(everyone, member))
 }
 
-// Returns the spots of an event's tile, or of its opposite's, unless that's kept whole.
+// Returns the spots of an event's tile, or of its flag's if it's an unset flag, unless that's kept
+// whole.
 inline fn Bitmaps.packed_spots(self, event: EventId, block: Size) -> [Spot]? {
   proved require block < @block_count()
   claim if result is some(spots) { tiles.is_packed(spots, @stored_tile(event, block)) }
 
-  match @opposites.of(event) {
-    some(lacked) => @early.packed_spots(lacked, block)
+  match @unset_flags.flag_of(event) {
+    some(flag) => @early.packed_spots(flag, block)
     none => @own.packed_spots(event, block)
   }
 }

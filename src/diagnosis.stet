@@ -3,7 +3,7 @@ part proofs/diagnosis
 
 import ./archive { Archive }
 import ./bitmaps { Bitmaps }
-import ./events { EventId, Opposites }
+import ./events { EventId, UnsetFlags }
 import ./evidence { Evidence, none_is_left_out }
 import ./findings { Finding, Width }
 import ./lead_ups { are_conditions_met }
@@ -40,14 +40,14 @@ spec data Scan { sieve: Sieve, sides: Sides }
 spec fn Scan.recorded(self, row: Row) -> [EventId] { @sieve.archive.playthroughs.recorded(row) }
 
 // Only a tracked check has unset flags.
-spec fn Scan.opposites(self) -> Opposites {
-  if @sides.passing is :untracked { Opposites {} } else { @sieve.archive.opposites }
+spec fn Scan.unset_flags(self) -> UnsetFlags {
+  if @sides.passing is :untracked { UnsetFlags {} } else { @sieve.archive.unset_flags }
 }
 
 spec fn Scan.count(self, rows: [Row], cut: Cut, events: [EventId]) -> Int {
   claim 0 <= result <= rows.size
 
-  rows.count(row => every event in events { meets(@recorded(row), cut, @opposites(), event) })
+  rows.count(row => every event in events { meets(@recorded(row), cut, @unset_flags(), event) })
 }
 
 // A failing one counts if what was recorded of it meets all of the conditions at the first failure.
@@ -97,7 +97,7 @@ spec fn Scan.bears_out(self, explanation: Explanation) -> Bool {
     // Rule 9: an unset flag rules out a tenth of the passing ones that meet the other conditions.
     and every at, event in events {
       others = @passing(events.without(at))
-      @opposites().of(event) is none or 10 * (others - @passing(events)) >= others
+      @unset_flags().flag_of(event) is none or 10 * (others - @passing(events)) >= others
     }
 }
 
@@ -106,7 +106,7 @@ spec fn Scan.is_fair_to_blame(self, blamed: EventId, example: Playthrough) -> Bo
   @failing([blamed]) > 0
     // Rule 8: if it's an unset flag, a passing playthrough had set it in time and the example
     // hadn't.
-    and if @opposites().of(blamed) is some(flag) {
+    and if @unset_flags().flag_of(blamed) is some(flag) {
       not comes_before(example.events, :first(@sides.check), flag)
         and @sides.passing is :tracked(pass, rows)
         and any row in rows { comes_before(@recorded(row), :first(pass), flag) }
@@ -120,19 +120,19 @@ spec fn is_best_example(
   archive: Archive,
   rows: [Row],
   check: EventId,
-  opposites: Opposites,
+  unset_flags: UnsetFlags,
   events: [EventId],
 ) -> Bool {
   all = archive.playthroughs
-  shows(example.events, check, opposites, events) and any row in rows {
+  shows(example.events, check, unset_flags, events) and any row in rows {
     example.is_from(all, row) and every other in rows {
-      if shows(all.recorded(other), check, opposites, events) { not beats(all, other, row) }
+      if shows(all.recorded(other), check, unset_flags, events) { not beats(all, other, row) }
     }
   }
 }
 
 spec fn Scan.has_best_example(self, example: Playthrough, events: [EventId]) -> Bool {
-  is_best_example(example, @sieve.archive, @sides.failing, @sides.check, @opposites(), events)
+  is_best_example(example, @sieve.archive, @sides.failing, @sides.check, @unset_flags(), events)
 }
 
 pub fn diagnose(sieve: Sieve, check: EventId, top: Width, width: Width) -> Diagnosis {
@@ -202,7 +202,7 @@ fn explain(
     archive,
     candidates.rows,
     evidence.check,
-    evidence.baseline.opposites(),
+    evidence.baseline.unset_flags(),
     result.events(),
   )
 
@@ -226,11 +226,11 @@ fn example_of(
     archive,
     candidates.rows,
     evidence.check,
-    evidence.baseline.opposites(),
+    evidence.baseline.unset_flags(),
     conditions,
   )
 
-  row = candidates.shortest_example(evidence.check, evidence.baseline.opposites(), conditions)
+  row = candidates.shortest_example(evidence.check, evidence.baseline.unset_flags(), conditions)
     else panic("the bitmaps counted a failing playthrough that meets these conditions")
   archive.playthroughs.get(row)
 }

@@ -14,22 +14,23 @@ pub fn Kind.of_sign(sign: u8) -> Kind? { Kind.all.first_where(kind => kind.sign 
 // An event's position in a Vocabulary.
 pub type EventId = u32
 
-// Some ids stand for the lack of an event, as `~ring` does for `+ring`, which is its opposite.
-pub data Opposites { lacked: List<EventId?> = [] }
+// Says which flag each unset flag is about, as `~ring` is about `+ring`.
+pub data UnsetFlags { flags: List<EventId?> = [] }
 
-pub inline fn Opposites.of(self, event: EventId) -> EventId? { @lacked.get(event) else none }
+// Returns none if the event isn't an unset flag.
+pub inline fn UnsetFlags.flag_of(self, event: Int) -> EventId? { @flags.get(event) else none }
 
-// Adds a word for the lack of each of the vocabulary's flags.
-pub fn add_unset_flags(edit vocabulary: Vocabulary) -> Opposites {
-  var lacked = List<EventId?>.filled(vocabulary.size(), none)
-  for event in 0..u32(lacked.size) {
+// Adds an unset flag for each of the vocabulary's flags.
+pub fn add_unset_flags(edit vocabulary: Vocabulary) -> UnsetFlags {
+  var flags = List<EventId?>.filled(vocabulary.size(), none)
+  for event in 0..u32(flags.size) {
     if vocabulary.kind(event) is not :flag { continue }
     unset = vocabulary.add(concat([[Kind.unset_flag.sign], vocabulary.word(event)[1..]]))
-    lacked.grow_to(vocabulary.size(), none)
-    lacked[unset] = event
+    flags.grow_to(vocabulary.size(), none)
+    flags[unset] = event
   }
 
-  Opposites { lacked }
+  UnsetFlags { flags }
 }
 
 // Gives each distinct word of a log a number, in the order that they were first seen.

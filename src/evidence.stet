@@ -6,7 +6,7 @@
 part proofs/evidence
 
 import ./bitmaps { Bitmaps, Group }
-import ./events { EventId, Opposites }
+import ./events { EventId, UnsetFlags }
 import ./lead_ups { are_conditions_met, conditions_met }
 import ./overlaps { Overlaps }
 import ./scoring { Score, Tally }
@@ -37,12 +37,12 @@ pub type Baseline =
   // The same, but some playthroughs are set aside, so the overlaps don't apply.
   | remainder
   // The check has a passing side of its own, up to each last pass. Only it has unset flags.
-  | tracked(read Opposites)
+  | tracked(read UnsetFlags)
 
-const no_opposites = Opposites {}
+const no_unset_flags = UnsetFlags {}
 
-pub inline fn Baseline.opposites(self) -> read Opposites {
-  if self is :tracked(opposites) { opposites } else { no_opposites }
+pub inline fn Baseline.unset_flags(self) -> read UnsetFlags {
+  if self is :tracked(unset_flags) { unset_flags } else { no_unset_flags }
 }
 
 // The suspects are in order of their words, so set flags come first, then passages, and then
@@ -71,7 +71,7 @@ spec fn Evidence.bears_out(self, suspect: Suspect) -> Bool {
 // Some failing playthrough meets it. If it's an unset flag, some passing one doesn't.
 pub spec fn Evidence.can_blame(self, event: EventId) -> Bool {
   @failing_side.scan_all([event], none) > 0
-    and (@baseline.opposites().of(event) is none
+    and (@baseline.unset_flags().flag_of(event) is none
       or @passing_side.scan_all([event], none) < @total.passing)
 }
 
@@ -153,13 +153,13 @@ pub spec fn Evidence.needs_all(self, conditions: [Int]) -> Bool {
 }
 
 pub spec fn Evidence.names_unset(self, id: Int) -> Bool {
-  @suspects.get(id) is some(suspect) and @baseline.opposites().of(suspect.event) is not none
+  @suspects.get(id) is some(suspect) and @baseline.unset_flags().flag_of(suspect.event) is not none
 }
 
 pub inline fn Evidence.is_unset(self, id: SuspectId) -> Bool {
   claim result == @names_unset(id)
 
-  @baseline.opposites().of(@suspects[id].event) is not none
+  @baseline.unset_flags().flag_of(@suspects[id].event) is not none
 }
 
 // Each unset flag rules out a tenth of the passing playthroughs that meet the other conditions, or
@@ -220,13 +220,13 @@ pub spec fn Evidence.is_of(self, sieve: Sieve, sides: Sides) -> Bool {
       archive,
       @failing_side,
       :first(@check),
-      @baseline.opposites(),
+      @baseline.unset_flags(),
       sides.failing,
     )
     and match sides.passing {
-      :tracked(pass, rows) => @baseline is :tracked(opposites)
-        and opposites == archive.opposites
-        and are_conditions_met(archive, @passing_side.value, :last(pass), opposites, rows)
+      :tracked(pass, rows) => @baseline is :tracked(unset_flags)
+        and unset_flags == archive.unset_flags
+        and are_conditions_met(archive, @passing_side.value, :last(pass), unset_flags, rows)
       :untracked => @baseline is not :tracked(_)
         and @passing_side.is_remainder(archive.bitmaps.value, sieve.without)
     }
@@ -247,15 +247,15 @@ pub fn Evidence.gather(sieve: Sieve, sides: Sides) -> Evidence {
   (archive, check) = (sieve.archive, sides.check)
   (baseline, passing_side) = match sides.passing {
     :tracked(pass, rows) => (
-      Baseline.tracked(archive.opposites),
-      Frozen.of(conditions_met(archive, :last(pass), archive.opposites, rows)),
+      Baseline.tracked(archive.unset_flags),
+      Frozen.of(conditions_met(archive, :last(pass), archive.unset_flags, rows)),
     )
     :untracked if sieve.without.is_empty() =>
       (Baseline.whole_log(archive.overlaps), archive.bitmaps)
     :untracked => (Baseline.remainder, sieve.remainder)
   }
 
-  failing_side = conditions_met(archive, :first(check), baseline.opposites(), sides.failing)
+  failing_side = conditions_met(archive, :first(check), baseline.unset_flags(), sides.failing)
   var evidence = Evidence {
     check,
     baseline,
@@ -288,7 +288,8 @@ inline fn Evidence.is_suspect(self, event: EventId) -> Bool {
   failing = @failing_side.sizes[event]
   proof bitmaps.size_is_scan(@failing_side, event)
   failing > 0
-    and (@baseline.opposites().of(event) is none or @passing_side.sizes[event] < @total.passing)
+    and (@baseline.unset_flags().flag_of(event) is none
+      or @passing_side.sizes[event] < @total.passing)
 }
 
 // Keeps the first of each set of twins. Only events that look alike have their bitmaps compared.

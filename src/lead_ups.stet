@@ -5,7 +5,7 @@ import parallel
 import ./archive { Archive }
 import ./bitmaps { Bitmaps }
 import ./blocks { Block }
-import ./events { EventId, Opposites }
+import ./events { EventId, UnsetFlags }
 import ./playthroughs { Playthroughs, Row }
 import ./tiles { tile_bits }
 import ./tiling { Tiler, stop_for }
@@ -16,29 +16,32 @@ const job_size = 16 * tile_bits
 
 // Returns bitmaps of the conditions that the rows meet, in which bit i is for rows[i]. Every
 // failing count comes from these, so they decide what can be blamed.
-pub fn conditions_met(archive: Archive, cut: Cut, opposites: Opposites, rows: [Row]) -> Bitmaps {
-  claim are_conditions_met(archive, result, cut, opposites, rows)
+pub fn conditions_met(archive: Archive, cut: Cut, unset_flags: UnsetFlags, rows: [Row]) -> Bitmaps {
+  claim are_conditions_met(archive, result, cut, unset_flags, rows)
 
   before = before_cut(archive, cut, rows)
-  if opposites.lacked.is_empty() { return before }
+  if unset_flags.flags.is_empty() { return before }
 
   // Unless some row has the check before the cut, its first check is where it was cut.
-  if before.sizes[cut.check()] == 0 { return before.with_opposites(opposites, before, rows.size) }
-  before.with_opposites(opposites, before_cut(archive, :first(cut.check()), rows), rows.size)
+  if before.sizes[cut.check()] == 0 {
+    return before.with_unset_flags(unset_flags, before, rows.size)
+  }
+
+  before.with_unset_flags(unset_flags, before_cut(archive, :first(cut.check()), rows), rows.size)
 }
 
 pub spec fn are_conditions_met(
   archive: Archive,
   made: Bitmaps,
   cut: Cut,
-  opposites: Opposites,
+  unset_flags: UnsetFlags,
   rows: [Row],
 ) -> Bool {
   every condition: EventId {
     every index: Int {
       made.has(condition, index)
         == (rows.get(index) is some(row)
-          and meets(archive.playthroughs.recorded(row), cut, opposites, condition))
+          and meets(archive.playthroughs.recorded(row), cut, unset_flags, condition))
     }
   }
 }

@@ -1,5 +1,5 @@
 // What came before a failure, and which playthrough shows it best.
-import ./events { EventId, Opposites }
+import ./events { EventId, UnsetFlags }
 import ./playthroughs { Length, Playthroughs, Row }
 
 // Returns the events before the check first failed. Only these can be blamed for it.
@@ -29,8 +29,13 @@ pub spec fn comes_before(events: [EventId], cut: Cut, event: EventId) -> Bool {
 
 // A passage or a flag has to come before the cut. A flag is unset unless it came before the check's
 // first appearance, wherever the cut is.
-pub spec fn meets(events: [EventId], cut: Cut, opposites: Opposites, condition: EventId) -> Bool {
-  flag = opposites.of(condition) else return comes_before(events, cut, condition)
+pub spec fn meets(
+  events: [EventId],
+  cut: Cut,
+  unset_flags: UnsetFlags,
+  condition: EventId,
+) -> Bool {
+  flag = unset_flags.flag_of(condition) else return comes_before(events, cut, condition)
   not comes_before(events, :first(cut.check()), flag)
 }
 
@@ -69,21 +74,21 @@ pub fn Candidates.new(all: Playthroughs, rows: [Row]) -> Candidates {
 pub fn Candidates.shortest_example(
   self,
   check: EventId,
-  opposites: Opposites,
+  unset_flags: UnsetFlags,
   conditions: [EventId],
 ) -> Row? {
   claim if result is some(best) {
-    @rows.has(best) and shows(@all.recorded(best), check, opposites, conditions)
+    @rows.has(best) and shows(@all.recorded(best), check, unset_flags, conditions)
   }
 
   claim every other in @rows {
-    if shows(@all.recorded(other), check, opposites, conditions) {
+    if shows(@all.recorded(other), check, unset_flags, conditions) {
       result is some(best) and not beats(@all, other, best)
     }
   }
 
-  found = shortest_among(@all, @short, check, opposites, conditions)
-    else return shortest_among(@all, @rows, check, opposites, conditions)
+  found = shortest_among(@all, @short, check, unset_flags, conditions)
+    else return shortest_among(@all, @rows, check, unset_flags, conditions)
 
   // Every candidate that was left out has more passages than this one.
   prove @all.passages(found) <= @few_passages
@@ -96,15 +101,15 @@ fn shortest_among(
   all: Playthroughs,
   candidates: [Row],
   check: EventId,
-  opposites: Opposites,
+  unset_flags: UnsetFlags,
   conditions: [EventId],
 ) -> Row? {
   claim if result is some(best) {
-    candidates.has(best) and shows(all.recorded(best), check, opposites, conditions)
+    candidates.has(best) and shows(all.recorded(best), check, unset_flags, conditions)
   }
 
   claim every other in candidates {
-    if shows(all.recorded(other), check, opposites, conditions) {
+    if shows(all.recorded(other), check, unset_flags, conditions) {
       result is some(best) and not beats(all, other, best)
     }
   }
@@ -116,7 +121,7 @@ fn shortest_among(
       continue
     }
 
-    if meets_by_failure(all.events(candidate), check, opposites, conditions) {
+    if meets_by_failure(all.events(candidate), check, unset_flags, conditions) {
       shortest = candidate
     }
   }
@@ -127,13 +132,13 @@ fn shortest_among(
 fn meets_by_failure(
   events: [EventId],
   check: EventId,
-  opposites: Opposites,
+  unset_flags: UnsetFlags,
   conditions: [EventId],
 ) -> Bool {
-  claim result == shows(events, check, opposites, conditions)
+  claim result == shows(events, check, unset_flags, conditions)
 
   before = lead_up(events, check)
-  conditions.all(condition => match opposites.of(condition) {
+  conditions.all(condition => match unset_flags.flag_of(condition) {
     some(flag) => not before.has(flag)
     none => before.has(condition)
   })
@@ -158,9 +163,9 @@ pub spec fn beats(all: Playthroughs, a: Row, b: Row) -> Bool {
 pub spec fn shows(
   events: [EventId],
   check: EventId,
-  opposites: Opposites,
+  unset_flags: UnsetFlags,
   conditions: [EventId],
 ) -> Bool {
   events.has(check)
-    and every condition in conditions { meets(events, :first(check), opposites, condition) }
+    and every condition in conditions { meets(events, :first(check), unset_flags, condition) }
 }

@@ -6,7 +6,7 @@ fn example_in(log: Str) -> Text? {
   bug = archive.bugs[0]
   failing = archive.failing(bug)
   Candidates.new(archive.playthroughs, failing)
-    .shortest_example(bug, Opposites {}, [0])
+    .shortest_example(bug, UnsetFlags {}, [0])
     .map(row => archive.playthroughs.get(row).id)
 }
 

@@ -145,11 +145,11 @@ pub proof fn size_is_scan(all: Bitmaps, event: EventId) {
     all.meets([event], none, position) == all.has(event, position)
   }
 
-  if all.opposites.of(event) is some(lacked) {
+  if all.unset_flags.flag_of(event) is some(flag) {
     counting.split(
       position => position < all.end,
       position => all.meets([event], none, position),
-      position => blocks.has(all.early.blocks, lacked, position),
+      position => blocks.has(all.early.blocks, flag, position),
       all.position_count(),
     )
     range_list_join(0, all.end, all.position_count())

@@ -38,17 +38,17 @@ spec fn gains_of(all: Bitmaps, event: EventId, members: [Tile], block: Int) -> [
   members.map(member => tiles.common(own, member))
 }
 
-// The tile that's kept for an event, which is its opposite's if it has one.
+// The tile that's kept for an event, which is its flag's if it's an unset flag.
 spec fn Bitmaps.stored_tile(self, event: EventId, block: Int) -> Tile {
   require 0 <= block < @block_count()
 
-  match @opposites.of(event) {
-    some(lacked) => @early.blocks[block].tile_of(lacked)
+  match @unset_flags.flag_of(event) {
+    some(flag) => @early.blocks[block].tile_of(flag)
     none => @own.blocks[block].tile_of(event)
   }
 }
 
-// An event that has an opposite gains the rest of a member's positions.
+// An unset flag gains the rest of a member's positions.
 proof fn gain_from_spots(
   all: Bitmaps,
   event: EventId,
@@ -67,11 +67,15 @@ proof fn gain_from_spots(
 
   (everyone, own) = (tiles.with_first(all.end - block * tile_bits), all.tile_of(event, block))
   claim tiles.common(own, member)
-    == if all.opposites.of(event) is none { found } else { tiles.common(everyone, member) - found }
+    == if all.unset_flags.flag_of(event) is none {
+      found
+    } else {
+      tiles.common(everyone, member) - found
+    }
 
-  if all.opposites.of(event) is some(lacked) {
+  if all.unset_flags.flag_of(event) is some(flag) {
     prove every offset in 0..tile_bits {
-      tiles.has(stored, offset) == all.early.has(lacked, block * tile_bits + offset)
+      tiles.has(stored, offset) == all.early.has(flag, block * tile_bits + offset)
     }
 
     tiles.rest_shares_the_rest(everyone, stored, own, member)

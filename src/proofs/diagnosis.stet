@@ -23,7 +23,7 @@ proof fn bits_count_as_rows(
   events: [EventId],
   end: Int,
 ) {
-  require are_conditions_met(scan.sieve.archive, made, cut, scan.opposites(), rows),
+  require are_conditions_met(scan.sieve.archive, made, cut, scan.unset_flags(), rows),
     0 <= end <= rows.size
   decreases end
   claim range_list(0, end).count(index => made.meets(events, none, index))
@@ -33,7 +33,8 @@ proof fn bits_count_as_rows(
 }
 
 proof fn counts_agree(scan: Scan, made: Bitmaps, cut: Cut, rows: [Row], events: [EventId]) {
-  require are_conditions_met(scan.sieve.archive, made, cut, scan.opposites(), rows), events.size > 0
+  require are_conditions_met(scan.sieve.archive, made, cut, scan.unset_flags(), rows),
+    events.size > 0
   claim scan.count(rows, cut, events) == made.scan_all(events, none)
 
   bitmaps.scan_stops_at_end(made, rows.size, events)
@@ -81,20 +82,21 @@ proof fn suspect_is_fair_to_blame(
 
   require blamed == suspect.event or suspect.twins.has(blamed)
   require scan.sides.failing.has(row), example.events == scan.recorded(row)
-  require meets(example.events, :first(scan.sides.check), scan.opposites(), suspect.event)
+  require meets(example.events, :first(scan.sides.check), scan.unset_flags(), suspect.event)
 
   claim scan.is_fair_to_blame(blamed, example)
 
   index = scan.sides.failing.find(row) else 0
   prove evidence.failing_side.has(blamed, index)
-  if scan.sides.passing is :tracked(pass, rows) and scan.opposites().of(blamed) is some(flag) {
+  if scan.sides.passing is :tracked(pass, rows)
+      and scan.unset_flags().flag_of(blamed) is some(flag) {
     counts_agree(scan, evidence.passing_side.value, :last(pass), rows, [blamed])
     some_row_set_it(scan, pass, rows, blamed, flag)
   }
 }
 
 proof fn some_row_set_it(scan: Scan, pass: EventId, rows: [Row], unset: EventId, flag: EventId) {
-  require scan.opposites().of(unset) == flag
+  require scan.unset_flags().flag_of(unset) == flag
   require scan.count(rows, :last(pass), [unset]) < rows.size
   claim any row in rows { comes_before(scan.recorded(row), :first(pass), flag) }
 }
@@ -135,9 +137,10 @@ proof fn sound_finding_is_borne_out(
 
   prove every at, event in events {
     others = scan.passing(events.without(at))
-    scan.opposites().of(event) is none or 10 * (others - scan.passing(events)) >= others
+    scan.unset_flags().flag_of(event) is none or 10 * (others - scan.passing(events)) >= others
   } by {
-    prove evidence.names_unset(finding.conditions[at]) == (scan.opposites().of(event) is not none)
+    prove evidence.names_unset(finding.conditions[at])
+      == (scan.unset_flags().flag_of(event) is not none)
     prove events.without(at) == evidence.events_of(finding.conditions.without(at))
     if events.size > 1 {
       tallies_agree(scan, evidence, finding.conditions.without(at))
