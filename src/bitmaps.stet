@@ -12,32 +12,29 @@ import ./worklist { Count, Worklist }
 const most_blocks = 1 << 32
 pub const most_positions = most_blocks * tile_bits
 
-// An unset flag gets the positions before `end` which its flag lacks in `early`. They aren't
-// stored, since each rare flag would take a bit for every playthrough. Any other
-// event's positions are in `own`.
-pub type Bitmaps {
-  own: Frozen<Store>,
-  early: Frozen<Store>,
-  unset_flags: UnsetFlags = UnsetFlags {},
-  end: Size,
-  pub readonly sizes: List<Size>,
-}
-  claim @own.blocks.size == @end.ceil_div(tile_bits) and @early.blocks.size == @own.blocks.size
-  claim @early.ends_by(@end)
+// An event's positions are in `own`, unless it's an unset flag. Only a tracked check's bitmaps have
+// those.
+pub type Bitmaps { own: Frozen<Store>, unset: Unset? = none, pub readonly sizes: List<Size> }
+  claim if @unset is some(unset) {
+    unset.set_in_time.blocks.size == @own.blocks.size
+      and unset.unset_flags.flags.size <= @sizes.size
+  }
 
   // Every event has a size, which is the number of its positions.
-  claim @own.bounds.size == @sizes.size + 1 and @unset_flags.flags.size <= @sizes.size
+  claim @own.bounds.size == @sizes.size + 1
   claim every event, size in @sizes {
-    size == match @unset_flags.flags.get(event) else none {
-      some(flag) => @end - size_from(@early.blocks, flag, 0)
-      none => size_from(@own.blocks, event, 0)
-    }
+    size
+      == if @unset is some(unset) and unset.unset_flags.flag_of(event) is some(flag) {
+        unset.end - size_from(unset.set_in_time.blocks, flag, 0)
+      } else {
+        size_from(@own.blocks, event, 0)
+      }
   }
 
 // Whether an event's bit is set for the playthrough at a position.
 pub spec fn Bitmaps.has(self, event: Int, position: Int) -> Bool {
-  match @unset_flags.flags.get(event) else none {
-    some(flag) => 0 <= position < @end and not @early.has(flag, position)
+  match @as_unset(event) {
+    some((unset, flag)) => unset.has(flag, position)
     none => @own.has(event, position)
   }
 }
@@ -66,8 +63,7 @@ pub fn Bitmaps.of(take all: List<Block>, event_count: Size) -> Bitmaps {
   }
 
   (piece_counts, sizes) = add_up_entries(all, event_count)
-  own = Frozen.of(Store.of(all, piece_counts))
-  Bitmaps { own, early: own, end: own.shelves.size * tile_bits, sizes }
+  Bitmaps { own: Frozen.of(Store.of(all, piece_counts)), sizes }
 }
 
 // Returns how many pieces each event has, and how many positions.
@@ -111,16 +107,16 @@ pub fn Bitmaps.are_equal(self, a: EventId, b: EventId) -> Bool {
     every position: Int { @has(a, position) == @has(b, position) }
   }
 
-  match (@unset_flags.flag_of(a), @unset_flags.flag_of(b)) {
+  match (@as_unset(a), @as_unset(b)) {
     (none, none) => @own.are_equal(a, b)
-    (some(first), some(second)) => @early.are_equal(first, second)
+    (some((unset, first)), some((_, second))) => unset.set_in_time.are_equal(first, second)
     else => @are_equal_without(a, b, none)
   }
 }
 
 // Equal bitmaps have the same fingerprint, and others seldom do.
 pub simd fn Bitmaps.fingerprint(self, event: EventId) -> u64 {
-  if not @has_unset_flags() { return @own.fingerprint(event) }
+  if @unset is none { return @own.fingerprint(event) }
 
   // One flag may be set just where another isn't, which only their bits can show.
   var hash: u64 = 0, spare = empty_tile
@@ -139,7 +135,7 @@ pub simd fn Bitmaps.are_equal_without(self, a: EventId, b: EventId, excluded: Ev
     every position: Int { @agree_at(position, a, b, excluded) }
   }
 
-  are_stored = @unset_flags.flag_of(a) is none and @unset_flags.flag_of(b) is none
+  are_stored = @as_unset(a) is none and @as_unset(b) is none
   var odd = empty_tile, spare = empty_tile
   for block in 0..@block_count() {
     invariant every position in 0..block * tile_bits { @agree_at(position, a, b, excluded) }
@@ -170,7 +166,7 @@ pub spec fn Bitmaps.agree_at(
 
 // The fingerprint that goes with are_equal_without. It hashes the first tile that has any left.
 pub simd fn Bitmaps.fingerprint_without(self, event: EventId, excluded: EventId) -> u64 {
-  require not @has_unset_flags()
+  require @unset is none
 
   var others = empty_tile, spare = empty_tile
   for piece in @own.pieces_of(event) {
@@ -185,28 +181,28 @@ pub simd fn Bitmaps.fingerprint_without(self, event: EventId, excluded: EventId)
 spec fn Bitmaps.tile_of(self, event: EventId, block: Int) -> Tile {
   require 0 <= block < @block_count()
 
-  match @unset_flags.flag_of(event) {
-    some(flag) => tiles.lacking(@early.blocks[block].tile_of(flag), @end - block * tile_bits)
+  match @as_unset(event) {
+    some((unset, flag)) => unset.tile_of(flag, block)
     none => @own.blocks[block].tile_of(event)
   }
 }
 
 // Passes an event's tile to `visit`, by way of `spare` if it isn't kept whole.
 inline fn Bitmaps.with_tile(self, event: EventId, block: Size, edit spare: Tile, visit: fn(Tile)) {
-  flag = @unset_flags.flag_of(event) else return @own.with_tile(event, block, edit spare, visit)
-  @early.with_tile(flag, block, edit spare, tile => {
-    visit(tiles.lacking(tile, @end - block * tile_bits))
-  })
+  match @as_unset(event) {
+    some((unset, flag)) => unset.with_tile(flag, block, edit spare, visit)
+    none => @own.with_tile(event, block, edit spare, visit)
+  }
 }
 
 // If so, the event has none of the block's positions.
 inline fn Bitmaps.has_no_tile(self, event: EventId, block: Size) -> Bool {
-  @unset_flags.flag_of(event) is none and @own.place_of(event, block) is none
+  @as_unset(event) is none and @own.place_of(event, block) is none
 }
 
 inline fn Bitmaps.prefetch(self, event: EventId, block: Size) {
-  match @unset_flags.flag_of(event) {
-    some(flag) => @early.prefetch(flag, block)
+  match @as_unset(event) {
+    some((unset, flag)) => unset.set_in_time.prefetch(flag, block)
     none => @own.prefetch(event, block)
   }
 }

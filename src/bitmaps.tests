@@ -115,17 +115,17 @@ test "an unset flag has just the positions that its flag lacks, up to the size" 
   var rng = random.new(seed)
   size = (block_count - 1) * tile_bits + [1, 63, 64, 65, tile_bits - 1, tile_bits][rng.below(6)]
   everyone = List.filled_by(size, position => position)
-  [late, early] = List.filled_by(2, _ => random_positions(edit rng).filter(at => at < size))
+  [ever, in_time] = List.filled_by(2, _ => random_positions(edit rng).filter(at => at < size))
     else panic("there are two")
 
-  made = bitmaps_of([late, [], [], [], [], []]).with_unset_flags(
+  made = bitmaps_of([ever, [], [], [], [], []]).with_unset_flags(
     UnsetFlags { flags: [none, none, none, 0, 1, 2] },
-    bitmaps_of([early, everyone, [], [], [], []]),
+    bitmaps_of([in_time, everyone, [], [], [], []]),
     size,
   )
 
-  lacking = Set.of(everyone).difference(Set.of(early)).keys().sorted()
-  for event, expected in [late, [], [], lacking, [], everyone] {
+  lacking = Set.of(everyone).difference(Set.of(in_time)).keys().sorted()
+  for event, expected in [ever, [], [], lacking, [], everyone] {
     var visited = List<Int>()
     made.each_position(u32(event), none, position => visited.push(position))
     expect visited == expected
@@ -140,19 +140,20 @@ fn Store.bytes(self) -> Int {
 }
 
 fn Bitmaps.stored_bytes(self) -> Int {
-  @own.bytes() + if @has_unset_flags() { @early.bytes() } else { 0 }
+  @own.bytes() + (@unset.map(unset => unset.set_in_time.bytes()) else 0)
 }
 
 // The events that follow the flags are their unset flags, in the same order.
-fn set_and_unset_flags(late: [List<Int>], early: [List<Int>], size: Size) -> Bitmaps {
-  unused = List.filled(late.size, List<Int>())
-  flags = List<EventId?>.filled_by(2 * late.size, n => if n < late.size {
+fn set_and_unset_flags(ever: [List<Int>], in_time: [List<Int>], size: Size) -> Bitmaps {
+  unused = List.filled(ever.size, List<Int>())
+  flags = List<EventId?>.filled_by(2 * ever.size, n => if n < ever.size {
     none
   } else {
-    u32(n - late.size)
+    u32(n - ever.size)
   })
 
-  bitmaps_of(late + unused).with_unset_flags(UnsetFlags { flags }, bitmaps_of(early + unused), size)
+  bitmaps_of(ever + unused)
+    .with_unset_flags(UnsetFlags { flags }, bitmaps_of(in_time + unused), size)
 }
 
 test "leaving a rare flag unset takes a few bytes, and not a bit for every playthrough" {
@@ -178,9 +179,9 @@ fn random_size(edit rng: random.Rng) -> Size { block_count * tile_bits - [0, 1, 
 test "unset flags never take more room than the bitmaps that they're made from" (seed: u32) {
   var rng = random.new(seed)
   size = random_size(edit rng)
-  (late, early) = (random_flags(edit rng, 2, size), random_flags(edit rng, 2, size))
-  expect set_and_unset_flags(late, early, size).stored_bytes()
-    <= bitmaps_of(late).stored_bytes() + bitmaps_of(early).stored_bytes()
+  (ever, in_time) = (random_flags(edit rng, 2, size), random_flags(edit rng, 2, size))
+  expect set_and_unset_flags(ever, in_time, size).stored_bytes()
+    <= bitmaps_of(ever).stored_bytes() + bitmaps_of(in_time).stored_bytes()
 }
 
 // Otherwise twins would be missed, or made up.
@@ -203,9 +204,9 @@ test "unset flags are counted as their positions would be, a few at once or many
   set_time_limit(120s)
   var rng = random.new(each(1, 2))
   (size, group_count) = (block_count * tile_bits - each(0, 200), each(3, 64))
-  (late, early) = (random_flags(edit rng, 10, size), random_flags(edit rng, 10, size))
-  made = set_and_unset_flags(late, early, size)
-  plain = bitmaps_of(late + early.map(positions => all_but(positions, size)))
+  (ever, in_time) = (random_flags(edit rng, 10, size), random_flags(edit rng, 10, size))
+  made = set_and_unset_flags(ever, in_time, size)
+  plain = bitmaps_of(ever + in_time.map(positions => all_but(positions, size)))
   groups = List<Group>.filled_by(group_count, n => if n % 9 == 0 { [] } else { [u32(7 * n % 20)] })
   var found = List.filled_by(20 * group_count, n => Count {
     label: u32(n),

@@ -131,75 +131,31 @@ inline fn Bitmaps.add_block(
 
   is_transposed = members.size <= tiles.most_transposed and work.size() >= fewest_for_transposing
   if is_transposed { transposed.fill(members) }
-  member_sizes = if is_transposed and @has_unset_flags() {
-    @sizes_before_end(members, block)
-  } else {
-    []
-  }
-
   for number in 0..work.runs.size {
-    invariant work.runs.size == (old work).runs.size
-    invariant every other in 0..work.runs.size {
-      every count: Count {
-        work.run_has(other, count)
-          == if other < number {
-            before_block(self, count, members, block) is some(was)
-              and (old work).run_has(other, was)
-          } else {
-            (old work).run_has(other, count)
-          }
-      }
-    }
+    invariant have_gained(self, old work, work, members, block, number, false)
 
     event = work.runs[number].event
     gains: ProofOnly<List<Int>> = proof_only(gains_of(self, event, members, block))
-    @prefetch(event, block + 1)
-    if @has_no_tile(event, block) { continue }
-    if is_transposed and @packed_spots(event, block) is some(spots) {
+    if @as_unset(event) is not none { continue }
+    @own.prefetch(event, block + 1)
+    if @own.place_of(event, block) is none { continue }
+    if is_transposed and @own.packed_spots(event, block) is some(spots) {
       found = transposed.count(spots)
-      prove every group, gain in gains {
-        gain
-          == if @unset_flags.flag_of(event) is none {
-            found[group]
-          } else {
-            member_sizes[group] - found[group]
-          }
-      } by {
-        gain_from_spots(self, event, members, block, transposed, group, found[group])
+      prove every group, gain in gains { gain == found[group] } by {
+        spots_are_common(@tile_of(event, block), members, transposed, group, found[group])
       }
 
-      if @unset_flags.flag_of(event) is none {
-        work.add(number, group => Int(found[group]), gains)
-      } else {
-        work.add(number, group => member_sizes[group] - found[group], gains)
-      }
+      work.add(number, group => Int(found[group]), gains)
     } else {
-      @with_tile(event, block, edit spare, tile => {
+      @own.with_tile(event, block, edit spare, tile => {
         prove tile == @tile_of(event, block)
         work.add(number, group => tiles.count_common(tile, members[group]), gains)
       })
     }
   }
 
+  @add_unset_flags(block, members, is_transposed, transposed, edit work, edit spare)
   work.drop_empty_runs()
-}
-
-// An unset flag has all of these positions but those that its flag has.
-inline fn Bitmaps.sizes_before_end(self, members: [Tile], block: Size) -> List<Size> {
-  everyone = tiles.with_first(@end - block * tile_bits)
-  members.map(member => tiles.count_common(everyone, member))
-}
-
-// Returns the spots of an event's tile, or of its flag's if it's an unset flag, unless that's kept
-// whole.
-inline fn Bitmaps.packed_spots(self, event: EventId, block: Size) -> [Spot]? {
-  proved require block < @block_count()
-  claim if result is some(spots) { tiles.is_packed(spots, @stored_tile(event, block)) }
-
-  match @unset_flags.flag_of(event) {
-    some(flag) => @early.packed_spots(flag, block)
-    none => @own.packed_spots(event, block)
-  }
 }
 
 // A table has a row for each event, with a cell for each column up to the row. The cell has the

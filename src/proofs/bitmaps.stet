@@ -145,15 +145,15 @@ pub proof fn size_is_scan(all: Bitmaps, event: EventId) {
     all.meets([event], none, position) == all.has(event, position)
   }
 
-  if all.unset_flags.flag_of(event) is some(flag) {
+  if all.as_unset(event) is some((unset, flag)) {
     counting.split(
-      position => position < all.end,
+      position => position < unset.end,
       position => all.meets([event], none, position),
-      position => blocks.has(all.early.blocks, flag, position),
+      position => blocks.has(unset.set_in_time.blocks, flag, position),
       all.position_count(),
     )
-    range_list_join(0, all.end, all.position_count())
-    prove range_list(0, all.position_count()).count(position => position < all.end) == all.end
+    range_list_join(0, unset.end, all.position_count())
+    prove range_list(0, all.position_count()).count(position => position < unset.end) == unset.end
   }
 }
 

@@ -38,48 +38,33 @@ spec fn gains_of(all: Bitmaps, event: EventId, members: [Tile], block: Int) -> [
   members.map(member => tiles.common(own, member))
 }
 
-// The tile that's kept for an event, which is its flag's if it's an unset flag.
-spec fn Bitmaps.stored_tile(self, event: EventId, block: Int) -> Tile {
-  require 0 <= block < @block_count()
-
-  match @unset_flags.flag_of(event) {
-    some(flag) => @early.blocks[block].tile_of(flag)
-    none => @own.blocks[block].tile_of(event)
-  }
-}
-
-// An unset flag gains the rest of a member's positions.
-proof fn gain_from_spots(
-  all: Bitmaps,
-  event: EventId,
+proof fn spots_are_common(
+  tile: Tile,
   members: [Tile],
-  block: Int,
   transposed: Transposed,
   group: Int,
   found: Int,
 ) {
-  require 0 <= block < all.block_count(), 0 <= group < members.size, transposed.holds(members)
-
-  (stored, member) = (all.stored_tile(event, block), members[group])
-
+  require 0 <= group < members.size, transposed.holds(members)
   require found == range_list(0, tile_bits)
-    .count(offset => tiles.has(stored, offset) and transposed.has(group, offset))
+    .count(offset => tiles.has(tile, offset) and transposed.has(group, offset))
+  claim tiles.common(tile, members[group]) == found
+}
 
-  (everyone, own) = (tiles.with_first(all.end - block * tile_bits), all.tile_of(event, block))
-  claim tiles.common(own, member)
-    == if all.unset_flags.flag_of(event) is none {
-      found
-    } else {
-      tiles.common(everyone, member) - found
-    }
+// An unset flag shares with a member all of the playthroughs that its flag doesn't.
+proof fn unset_has_the_rest(unset: Unset, flag: EventId, block: Int, member: Tile) {
+  require 0 <= block < unset.set_in_time.blocks.size
 
-  if all.unset_flags.flag_of(event) is some(flag) {
-    prove every offset in 0..tile_bits {
-      tiles.has(stored, offset) == all.early.has(flag, block * tile_bits + offset)
-    }
+  everyone = tiles.with_first(unset.end - block * tile_bits)
+  set_tile = unset.set_in_time.blocks[block].tile_of(flag)
+  claim tiles.common(unset.tile_of(flag, block), member)
+    == tiles.common(everyone, member) - tiles.common(set_tile, member)
 
-    tiles.rest_shares_the_rest(everyone, stored, own, member)
+  prove every offset in 0..tile_bits {
+    tiles.has(set_tile, offset) == unset.set_in_time.has(flag, block * tile_bits + offset)
   }
+
+  tiles.rest_shares_the_rest(everyone, set_tile, unset.tile_of(flag, block), member)
 }
 
 // What a count was before the block, if it's one that could be left after it.
@@ -87,6 +72,31 @@ spec fn before_block(all: Bitmaps, count: Count, members: [Tile], block: Int) ->
   require 0 <= block < all.block_count()
 
   worklist.before_gain(count, gains_of(all, count.event, members, block))
+}
+
+// In the first `end` runs, the block has been added to the counts of unset flags, or else to those
+// of all other events. The rest are as they were.
+spec fn have_gained(
+  all: Bitmaps,
+  before: Worklist,
+  after: Worklist,
+  members: [Tile],
+  block: Int,
+  end: Int,
+  is_for_unset: Bool,
+) -> Bool {
+  require 0 <= block < all.block_count()
+
+  after.runs.size == before.runs.size and every number in 0..after.runs.size {
+    every count: Count {
+      after.run_has(number, count)
+        == if number < end and (all.as_unset(count.event) is not none) == is_for_unset {
+          before_block(all, count, members, block) is some(was) and before.run_has(number, was)
+        } else {
+          before.run_has(number, count)
+        }
+    }
+  }
 }
 
 // The worklist has just those of the given counts that are within their limits at this block.
