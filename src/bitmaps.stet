@@ -114,21 +114,6 @@ pub fn Bitmaps.are_equal(self, a: EventId, b: EventId) -> Bool {
   }
 }
 
-// Equal bitmaps have the same fingerprint, and others seldom do.
-pub simd fn Bitmaps.fingerprint(self, event: EventId) -> u64 {
-  if @unset is none { return @own.fingerprint(event) }
-
-  // One flag may be set just where another isn't, which only their bits can show.
-  var hash: u64 = 0, spare = empty_tile
-  for block in 0..@block_count() {
-    @with_tile(event, block, edit spare, tile => {
-      hash = hash.rotate_left(11) +% tiles.hash(tile)
-    })
-  }
-
-  hash
-}
-
 // Whether two events have the same positions, apart from those that have `excluded`.
 pub simd fn Bitmaps.are_equal_without(self, a: EventId, b: EventId, excluded: EventId?) -> Bool {
   claim if result {
@@ -164,15 +149,36 @@ pub spec fn Bitmaps.agree_at(
   @has(a, position) == @has(b, position) or (excluded is some(other) and @has(other, position))
 }
 
-// The fingerprint that goes with are_equal_without. It hashes the first tile that has any left.
-pub simd fn Bitmaps.fingerprint_without(self, event: EventId, excluded: EventId) -> u64 {
-  require @unset is none
+// Events that have the same positions, apart from those that have `excluded`, have the same
+// fingerprint, and others seldom do.
+pub simd fn Bitmaps.fingerprint(self, event: EventId, excluded: EventId?) -> u64 {
+  // One flag may be set just where another isn't, which only their bits can show. One tile wouldn't
+  // do, since all of the rare flags are unset in most tiles.
+  if @unset is not none { return @hash_every_tile(event, excluded) }
+  if excluded is some(other) { @hash_first_tile(event, other) } else { @own.fingerprint(event) }
+}
 
-  var others = empty_tile, spare = empty_tile
+inline fn Bitmaps.hash_every_tile(self, event: EventId, excluded: EventId?) -> u64 {
+  var hash: u64 = 0, left = empty_tile, spare = empty_tile
+  for block in 0..@block_count() {
+    hash = hash.rotate_left(11)
+    if excluded is some(other) and not @has_no_tile(other, block) {
+      @copy_tile(event, other, block, edit left, edit spare)
+      hash +%= tiles.hash(left)
+    } else {
+      @with_tile(event, block, edit spare, tile => { hash +%= tiles.hash(tile) })
+    }
+  }
+
+  hash
+}
+
+// Hashes the first of a stored event's tiles that has any position left.
+inline fn Bitmaps.hash_first_tile(self, event: EventId, excluded: EventId) -> u64 {
+  var left = empty_tile, spare = empty_tile
   for piece in @own.pieces_of(event) {
-    @with_tile(event, piece.block, edit spare, tile => { others = tile })
-    @with_tile(excluded, piece.block, edit spare, tile => tiles.remove(edit others, tile))
-    if tiles.count(others) > 0 { return tiles.hash(others) +% u64(piece.block) }
+    @copy_tile(event, excluded, piece.block, edit left, edit spare)
+    if tiles.count(left) > 0 { return tiles.hash(left) +% u64(piece.block) }
   }
 
   0
@@ -195,6 +201,21 @@ inline fn Bitmaps.with_tile(self, event: EventId, block: Size, edit spare: Tile,
   }
 }
 
+// Copies an event's tile, leaving out the positions that have `excluded`.
+inline fn Bitmaps.copy_tile(
+  self,
+  event: EventId,
+  excluded: EventId?,
+  block: Size,
+  edit into: Tile,
+  edit spare: Tile,
+) {
+  @with_tile(event, block, edit spare, tile => { into = tile })
+  if excluded is some(other) {
+    @with_tile(other, block, edit spare, tile => tiles.remove(edit into, tile))
+  }
+}
+
 // If so, the event has none of the block's positions.
 inline fn Bitmaps.has_no_tile(self, event: EventId, block: Size) -> Bool {
   @as_unset(event) is none and @own.place_of(event, block) is none
@@ -213,11 +234,7 @@ pub simd fn Bitmaps.each_position(self, event: EventId, excluded: EventId?, visi
   for block in 0..@block_count() {
     if @has_no_tile(event, block) { continue }
     @prefetch(event, block + 1)
-    @with_tile(event, block, edit spare, tile => { left = tile })
-    if excluded is some(other) {
-      @with_tile(other, block, edit spare, tile => tiles.remove(edit left, tile))
-    }
-
+    @copy_tile(event, excluded, block, edit left, edit spare)
     tiles.each_position(left, position => visit(block * tile_bits + position))
   }
 }

@@ -101,7 +101,7 @@ test "bitmaps are equal just if their positions are" (seed: u32, flipped: u16) {
   positions = random_positions(edit rng)
   odd = flipped % (block_count * tile_bits)
   bitmaps = bitmaps_of([positions, positions + [odd], positions])
-  expect bitmaps.are_equal(0, 2) and bitmaps.fingerprint(0) == bitmaps.fingerprint(2)
+  expect bitmaps.are_equal(0, 2) and bitmaps.fingerprint(0, none) == bitmaps.fingerprint(2, none)
   expect bitmaps.are_equal(0, 1) == positions.has(odd)
 }
 
@@ -195,9 +195,27 @@ test "an unset flag equals another bitmap just if their positions do" (seed: u32
   for i, first in lists {
     for j, second in lists {
       expect made.are_equal(u32(i), u32(j)) == (first == second)
-      expect first != second or made.fingerprint(u32(i)) == made.fingerprint(u32(j))
+      expect first != second or made.fingerprint(u32(i), none) == made.fingerprint(u32(j), none)
     }
   }
+}
+
+test "a fingerprint ignores the excluded positions, with or without unset flags" (
+  seed: u32,
+  has_unset_flags: Bool,
+) {
+  var rng = random.new(seed)
+  size = random_size(edit rng)
+  [a, excluded] = random_flags(edit rng, 2, size) else panic("there are two")
+  lists = [a, a + excluded, excluded]
+  made = if has_unset_flags {
+    set_and_unset_flags(lists, [all_but(a, size), [], []], size)
+  } else {
+    bitmaps_of(lists)
+  }
+
+  expect made.fingerprint(0, 2) == made.fingerprint(1, 2)
+  if has_unset_flags { expect made.fingerprint(0, 2) == made.fingerprint(3, 2) }
 }
 
 test "unset flags are counted as their positions would be, a few at once or many" {

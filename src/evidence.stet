@@ -300,7 +300,7 @@ fn Evidence.merge_twins(self, events: [EventId]) -> List<Suspect> {
 
   // Events that are equal on the failing side mostly are on the passing side too, and need no
   // closer look.
-  fingerprints = events.map(event => @failing_side.fingerprint(event))
+  fingerprints = events.map(event => @failing_side.fingerprint(event, none))
   var firsts = Map<u64, EventId>(), mixed = Set<u64>()
   for index, event in events {
     first = firsts.get_or_insert(fingerprints[index], event)
@@ -314,7 +314,7 @@ fn Evidence.merge_twins(self, events: [EventId]) -> List<Suspect> {
     invariant every done in 0..index { is_among(suspects, events[done]) }
 
     is_mixed = mixed.has(fingerprints[index])
-    passing = if is_mixed { @passing_fingerprint(event) } else { 0 }
+    passing = if is_mixed { @passing_side.fingerprint(event, @check) } else { 0 }
     edit ids = lookalikes.get_or_insert((fingerprints[index], passing), [])
     if ids.first_where(each => @count_alike(suspects[each].event, event)) is some(id) {
       suspects[id].twins.push(event)
@@ -325,13 +325,6 @@ fn Evidence.merge_twins(self, events: [EventId]) -> List<Suspect> {
   }
 
   suspects
-}
-
-// A tracked check's bitmaps have no failures to leave out. One tile wouldn't do for them, since all
-// of the rare flags are unset in most tiles.
-fn Evidence.passing_fingerprint(self, event: EventId) -> u64 {
-  if @baseline is :tracked(_) { return @passing_side.fingerprint(event) }
-  @passing_side.fingerprint_without(event, @check)
 }
 
 fn Evidence.count_alike(self, a: EventId, b: EventId) -> Bool {
