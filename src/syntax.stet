@@ -43,36 +43,46 @@ pub fn Problem.message(self) -> Text {
 
 pub data InvalidLine { line: Int, problem: Problem, word: Text }
 
-// An odd space is given as the reason for whatever is wrong with its word, since it can't be seen.
-pub fn invalid_line(line: Int, problem: Problem, word: [u8]) -> InvalidLine {
-  text = word.utf8_lossy()
-  space = text.chars.first_where(is_odd_space)
-  reason = if space is some(char) { Problem.odd_space(char) } else { problem }
-  InvalidLine { line, problem: reason, word: text.first_bytes(60) }
+fn invalid_line(line: Int, problem: Problem, word: [u8]) -> InvalidLine {
+  InvalidLine { line, problem, word: word.utf8_lossy().first_bytes(60) }
 }
 
 fn is_event_sign(sign: u8) -> Bool { Kind.of_sign(sign) is some(kind) and kind is not :unset_flag }
 
 pub fn id_problem(id: [u8]) -> Problem? {
-  if is_event_sign(id[0]) { return :missing_id }
-  if is_printable(id) { none } else { :unprintable }
+  word_problem(id, if is_event_sign(id[0]) { :missing_id } else { none })
 }
 
 pub fn event_problem(word: [u8]) -> Problem? {
-  if not is_event_sign(word[0]) { return :unknown_event }
-  if word.size == 1 { return :missing_name }
-  if is_printable(word) { none } else { :unprintable }
+  if not is_event_sign(word[0]) { return word_problem(word, :unknown_event) }
+  word_problem(word, if word.size == 1 { :missing_name } else { none })
+}
+
+// An odd space is the first reason to give, since it can't be seen. Next is any problem with the
+// word's form. Names go into the report as they are, so they mustn't be able to command a terminal.
+//
+// Every id that isn't plain ASCII comes here, and a second pass over it would slow loading by a
+// tenth.
+fn word_problem(word: [u8], form_problem: Problem?) -> Problem? {
+  var is_printable = true, at: Size = 0
+  while at < word.size {
+    (char, size) = word.decode_char(at) else {
+      is_printable = false
+      at += 1
+      continue
+    }
+
+    if is_odd_space(char) { return :odd_space(char) }
+    if char.is_unsafe_to_print() { is_printable = false }
+    at += size
+  }
+
+  form_problem else if is_printable { none } else { :unprintable }
 }
 
 // These look like a blank or like nothing, so a word that has one may be two that ran together.
 fn is_odd_space(char: Char) -> Bool {
   Int(char) is 0xa0 | 0x1680 | 0x2000..=0x200b | 0x2028 | 0x2029 | 0x202f | 0x205f | 0x3000 | 0xfeff
-}
-
-// Names go into the report as they are, so they mustn't be able to command a terminal.
-fn is_printable(word: [u8]) -> Bool {
-  word.utf8() is some(text)
-    and not text.chars.any(char => char.is_unsafe_to_print() or is_odd_space(char))
 }
 
 // Counts lines from 1.
