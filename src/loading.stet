@@ -30,7 +30,25 @@ pub fn load(path: Path?, chunk_bytes: Size = usual_chunk_bytes) -> Archive {
   }
 }
 
-type Attempt = whole(ParsedLog) | invalid(InvalidLine) | unreadable(io.Error)
+// A result, or a failure that's held back until it's known how to report it.
+type Attempt<T> = done(T) | invalid(InvalidLine) | unreadable(io.Error)
+
+fn attempt<T: Owned>(step: fn() -> T fails InvalidLine | io.Error) -> Attempt<T> {
+  :done(step() catch e {
+    return match e {
+      InvalidLine(bad) => :invalid(bad)
+      io.Error(failure) => :unreadable(failure)
+    }
+  })
+}
+
+fn Attempt.value_or_fail(take self) -> T {
+  match take self {
+    :done(value) => value
+    :invalid(bad) => fail bad
+    :unreadable(failure) => fail failure
+  }
+}
 
 // A change can make a line invalid or a read short, so it outranks those failures. They're held
 // back because fail_if_changed only looks at the file again if its closure succeeds.
@@ -38,20 +56,7 @@ fn read_unchanged(file: io.File, chunk_bytes: Size) -> ParsedLog {
   claim if succeeds { io.File.read_at never failed and io.Reader.fill never failed }
   claim if succeeds { ParsedLog.add never failed }
 
-  attempt = file.fail_if_changed(() => {
-    Attempt.whole(read_file(file, chunk_bytes) catch e {
-      return match e {
-        InvalidLine(bad) => Attempt.invalid(bad)
-        io.Error(failure) => Attempt.unreadable(failure)
-      }
-    })
-  })
-
-  match take attempt {
-    :whole(log) => log
-    :invalid(bad) => fail bad
-    :unreadable(failure) => fail failure
-  }
+  file.fail_if_changed(() => attempt(() => read_file(file, chunk_bytes))).value_or_fail()
 }
 
 // Each core reads its own chunks, since copying them takes as long as parsing them does.
@@ -110,9 +115,10 @@ fn read_lines(
 // padding.
 fn read_into(file: io.File, offset: Size, from: Size, to: Size, edit buffer: List<u8>) {
   buffer.grow_to(to + 1 + padding, 0)
-  if file.read_at(offset + from, edit buffer[from..to]) < to - from {
-    fail file.error(:busy)  // The file has become shorter.
-  }
+
+  // A short read means that the file has shrunk, so read_unchanged replaces this failure with
+  // :changed. It's only reported as it is if the file's size and time show no change by then.
+  if file.read_at(offset + from, edit buffer[from..to]) < to - from { fail file.error(:busy) }
 }
 
 type Stream { reader: io.Reader, chunk_bytes: Size }
@@ -157,28 +163,25 @@ fn Stream.next(edit self) -> List<u8>? {
   text
 }
 
-// A chunk doesn't know its first line's number, so it can't fail by itself.
-type Parsed = valid(Batch) | invalid(InvalidLine)
+// A chunk doesn't know its first line's number, so its failure is held back for ParsedLog.add.
+fn parse(edit shard: Shard, text: [u8]) -> Attempt<Batch> {
+  claim if result is :done(_) { parser.Parser.read_lines never failed }
 
-fn parse(edit shard: Shard, text: [u8]) -> Parsed {
-  claim if result is :valid(_) { parser.Parser.read_lines never failed }
-
-  :valid(shard.add(text) catch bad { return :invalid(bad) })
+  attempt(() => shard.add(text))
 }
 
 type ParsedLog { batches: List<Batch> = [], line_count: Size = 0 }
 
-fn ParsedLog.add(edit self, take parsed: Parsed) {
-  claim fails == (parsed is :invalid(_))
+fn ParsedLog.add(edit self, take parsed: Attempt<Batch>) {
+  claim fails == (parsed is not :done(_))
 
-  match take parsed {
-    :valid(batch) => {
-      first_line = @line_count + 1
-      @line_count += batch.line_count
-      @batches.push(Batch { ..batch, first_line })
-    }
-    :invalid(bad) => fail InvalidLine { ..bad, line: @line_count + bad.line }
+  batch = parsed.value_or_fail() catch InvalidLine(bad) {
+    fail InvalidLine { ..bad, line: @line_count + bad.line }
   }
+
+  first_line = @line_count + 1
+  @line_count += batch.line_count
+  @batches.push(Batch { ..batch, first_line })
 }
 
 // What a core keeps from one chunk to the next.
