@@ -61,11 +61,16 @@ pub fn event_problem(word: [u8]) -> Problem? {
 // An odd space is the first reason to give, since it can't be seen. Next is any problem with the
 // word's form. Names go into the report as they are, so they mustn't be able to command a terminal.
 //
-// Every id that isn't plain ASCII comes here, and a second pass over it would slow loading by a
-// tenth.
+// Every id of a log may come here, so it takes one pass and doesn't decode ASCII. A second pass
+// made such a log a tenth slower to load.
 fn word_problem(word: [u8], form_problem: Problem?) -> Problem? {
   var is_printable = true, at: Size = 0
   while at < word.size {
+    if word[at] is '!'..='~' {
+      at += 1
+      continue
+    }
+
     (char, size) = word.decode_char(at) else {
       is_printable = false
       at += 1
