@@ -342,7 +342,6 @@ fn Evidence.suspect_of(self, event: EventId) -> Suspect {
   // pass.
   (size, failing) = (@passing_side.sizes[event], @failing_side.sizes[event])
   proof bitmaps.size_is_scan(@passing_side.value, event)
-  proof few_are_left_out(@passing_side.value, @check, event)
   proof if @baseline is :whole_log(_) and @is_consistent() { single_bounds(self, event) }
   (fewest_failed, most_failed) = match @baseline {
     :whole_log(overlaps) => match overlaps.get(event, @check) {
@@ -352,6 +351,7 @@ fn Evidence.suspect_of(self, event: EventId) -> Suspect {
     :remainder | :tracked(_) => (0, min(size, @passing_side.sizes[@check]))
   }
 
+  proof if @baseline is not :whole_log(_) { few_are_left_out(@passing_side.value, @check, event) }
   Suspect { event, failing, fewest_passing: size - most_failed, most_passing: size - fewest_failed }
 }
 
