@@ -7,12 +7,14 @@ Every playthrough reaches every check, and passes it PASSES times unless it fail
 match a plain scan. This prints the time and the memory, to compare with README.md's by hand.
 """
 import collections
-import math
+import pathlib
 import random
-import re
 import subprocess
 import sys
 import tempfile
+
+sys.path.insert(0, str(pathlib.Path(__file__).resolve().parent.parent / "test"))
+from common.reports import plain_score, read_report
 
 PLAYTHROUGHS = 1_000_000
 program, *sizes = sys.argv[1:]
@@ -33,21 +35,16 @@ with tempfile.NamedTemporaryFile("w") as log:
     log.flush()
     report = subprocess.check_output(["time", "-f", "%e s, %M KB", program, log.name], text=True)
 
-_, *sections = re.split(r"\n(?=\S)", report)
+_, sections = read_report(report)
 assert len(sections) == check_count, report
 for section in sections:
-    check = section.split(":")[0]
-    failing = set(lines_with[check])
-    assert section.startswith(
-        f"{check}: {len(failing):,} failing, {PLAYTHROUGHS - len(failing):,} passing, 0 never"
-    ), section
-
-    rows = re.findall(r"\d\. (.*)\n +score (\S+): (\S+) failing, (\S+) passing", section)
-    assert len(rows) == 3, section
-    for text, *reported in rows:
-        # No flag is common enough for its lack to rule out a tenth.
-        assert "did not set" not in text, section
-        met = set.intersection(*(set(lines_with[flag]) for flag in re.findall(r"set (\w+)", text)))
-        tally = [len(met & failing), len(met - failing)]
-        score = math.isqrt(10**8 * tally[0] ** 2 // (len(failing) * len(met)))
-        assert [int(re.sub("[.,]", "", n)) for n in reported] == [score, *tally], (check, text)
+    failing = set(lines_with[section.check])
+    counts = f"{len(failing):,} failing, {PLAYTHROUGHS - len(failing):,} passing"
+    assert section.heading == f"{section.check}: {counts}, 0 never reached it", section.text
+    assert len(section.rows) == 3, section.text
+    for row in section.rows:
+        # No flag is common enough for leaving it unset to rule out a tenth.
+        assert all(word[0] == "+" for word in row.conditions), section.text
+        met = set.intersection(*(set(lines_with[word[1:]]) for word in row.conditions))
+        tally = (len(met & failing), len(met - failing))
+        assert row[1:4] == (plain_score(*tally, len(failing)), *tally), (section.check, row)

@@ -2,13 +2,12 @@
 """Gives $PROGRAM a million playthroughs with three causes behind a check, and peels them off.
 
 One check is tracked and one isn't. Each cause has to come first once the stronger ones are set
-aside, and the report has to match a plain scan. The lines are drawn from a few thousand routes.
+aside, and the report has to match a plain scan.
 """
-import math
-import os
 import random
-import re
-import subprocess
+
+from common.reports import report_on_log
+from common.routes import check_rows, meets, total, write_log
 
 PLAYTHROUGHS, ROUTES = 1_000_000, 4000
 CAUSES = {"+mira_dead": 0.2, "@crypt": 0.05, "+exiled": 0.01}
@@ -30,66 +29,42 @@ def route():
     return words
 
 
-def counted(words, check):
-    return next((words[: words.index(end)] for end in ("!" + check, "=" + check) if end in words), words)
-
-
-routes = [route() for _ in range(ROUTES)]
-texts = [f"r {' '.join(words)}\n" for words in routes]
-counts, first_lines = [0] * ROUTES, {}
-with open("log", "w") as log:
-    for line, number in enumerate(rng.choices(range(ROUTES), k=PLAYTHROUGHS), 1):
-        log.write(texts[number])
-        counts[number] += 1
-        first_lines.setdefault(number, line)
-
-
-def total(numbers):
-    return sum(counts[n] for n in numbers)
+routes = write_log(rng, [route() for _ in range(ROUTES)], PLAYTHROUGHS)
 
 
 def check_section(section, known, next_cause):
-    check = section.split(":")[0]
-    reached = [n for n in first_lines if check == "plain" or check in texts[n]]
-    left = [n for n in reached if not any(word in counted(routes[n], check) for word in known)]
-    sides = [[n for n in left if ("!" + check in routes[n]) == fails] for fails in (True, False)]
-    heading = f"{check}: {total(sides[0]):,} failing, {total(sides[1]):,} passing"
+    check = section.check
+    reached = [r for r in routes if check == "plain" or check in r.text]
+    left = [r for r in reached if not any(meets(r.words, check, word) for word in known)]
+    failing = [r for r in left if "!" + check in r.words]
+    passing = [r for r in left if "!" + check not in r.words]
+    heading = f"{check}: {total(failing):,} failing, {total(passing):,} passing"
     if check == "tracked":
         heading += f", {PLAYTHROUGHS - total(reached):,} never reached it"
     if known:
         heading += f", {total(reached) - total(left):,} set aside"
 
     # No route passes twice, so only the untracked check can have a warning.
-    late = total(n for n in sides[0] if any(word in routes[n] for word in known))
-    if check == "plain" and late and any("!plain" not in routes[n] for n in {*reached} - {*left}):
+    late = total(r for r in failing if any(word in r.words for word in known))
+    if check == "plain" and late and any("!plain" not in r.words for r in {*reached} - {*left}):
         heading += f"\n  Warning: a --without event came after {late:,} of these failures,"
         heading += " so the comparison may be unfair."
-    assert section.startswith(heading + "\n\n"), section
+    assert section.heading == heading, section.text
     if next_cause is None:
-        assert section == f"{heading}\n\n     No suspects: every failure was set aside.\n", section
+        reason = "No suspects: every failure was set aside."
+        assert section.text == f"{heading}\n\n     {reason}\n", section.text
         return
 
-    rows = re.findall(
-        r"\d\. (.*)\n +score (\S+): (\S+) failing, (\S+) passing (?s:.*?)\(line (\d+),", section
-    )
-    assert len(rows) == 3 and next_cause[1:] in rows[0][0], section
-    for text, *reported in rows:
-        conditions = set(text.replace("set ", "+").replace("visited ", "@").split(" and "))
-        met = [[n for n in side if conditions <= set(counted(routes[n], check))] for side in sides]
-        tally = [total(side) for side in met]
-        score = math.isqrt(10**8 * tally[0] ** 2 // (total(sides[0]) * sum(tally)))
-        example = min((texts[n].count("@"), len(routes[n]), first_lines[n]) for n in met[0])
-        assert [int(re.sub("[.,]", "", n)) for n in reported] == [score, *tally, example[2]], text
+    assert len(section.rows) == 3 and next_cause in section.rows[0].conditions, section.text
+    check_rows(section, failing, passing)
 
 
 outlines = set()
 for count, next_cause in enumerate([*CAUSES, None]):
     known = list(CAUSES)[:count]
-    options = [f"--without={word}" for word in known]
-    report = subprocess.check_output([os.environ["PROGRAM"], "log", *options], text=True)
-    summary, *sections = re.split(r"\n(?=\S)", report)
-    outlines.add((summary, *(section.split(":")[0] for section in sections)))
-    assert len(sections) == 2, report
+    summary, sections = report_on_log(*(f"--without={word}" for word in known))
+    outlines.add((summary, *(section.check for section in sections)))
+    assert len(sections) == 2, sections
     for section in sections:
         check_section(section, known, next_cause)
 

@@ -6,10 +6,11 @@ With --log, it only prints the log, which is useful for timing.
 import math
 import os
 import random
-import re
 import subprocess
 import sys
 import time
+
+from common.reports import plain_score, read_report
 
 PLAYTHROUGHS = 1_000_000
 
@@ -52,23 +53,6 @@ def playthroughs():
         yield f"run-{number} {' '.join(parts)} \n"
 
 
-def read_report(report):
-    """Returns each check's explanations, as (conditions, score, failing, passing, example line)."""
-    explanations = {}
-    for section in re.split(r"\n(?=\S)", report)[1:]:
-        rows = re.findall(
-            r"\d\. (.*)\n +score (\S+): (\S+) failing, (\S+) passing (?s:.*?)\(line (\d+),", section
-        )
-        explanations[section.split(":")[0]] = [
-            (
-                text.replace("visited ", "@").replace("set ", "+").split(" and "),
-                *(int(re.sub("[.,]", "", number)) for number in numbers),
-            )
-            for text, *numbers in rows
-        ]
-    return explanations
-
-
 class Scan:
     """Counts the lines that meet some conditions, and finds the shortest that fails."""
 
@@ -99,15 +83,16 @@ def main():
     assert program.returncode == 0
     print(f"generated and analyzed in {time.monotonic() - start:.1f} s")
 
-    explanations = read_report(report)
-    assert report.startswith("1,000,000 playthroughs"), report
-    assert set(explanations) == {*CAUSES, "noise"}, report
+    summary, sections = read_report(report)
+    bugs = {section.check: section for section in sections}
+    assert summary.startswith("1,000,000 playthroughs"), report
+    assert set(bugs) == {*CAUSES, "noise"}, report
     for check, cause in CAUSES.items():
-        assert set(explanations[check][0][0]) == cause, report
-    assert all("+haunted" not in row[0] for row in explanations["dead_guest"]), report
+        assert set(bugs[check].rows[0].conditions) == cause, report
+    assert all("+haunted" not in row.conditions for row in bugs["dead_guest"].rows), report
 
     # Each check's first scan has no conditions, and so finds its totals.
-    scans = {check: [Scan([])] + [Scan(row[0]) for row in rows] for check, rows in explanations.items()}
+    scans = {bug.check: [Scan([]), *(Scan(row.conditions) for row in bug.rows)] for bug in sections}
     for line_number, line in enumerate(playthroughs(), 1):
         for check, check_scans in scans.items():
             failure = line.find(f" !{check} ")
@@ -115,11 +100,10 @@ def main():
                 scan.add(line, line_number, failure)
 
     for check, (total, *row_scans) in scans.items():
-        assert f"\n{check}: {total.failing:,} failing, {total.passing:,} passing\n" in report, check
-        assert len(row_scans) == 3, report
-        for row, scan in zip(explanations[check], row_scans):
-            met = scan.failing + scan.passing
-            score = math.isqrt(10**8 * scan.failing**2 // (total.failing * met))
+        heading = f"{check}: {total.failing:,} failing, {total.passing:,} passing"
+        assert bugs[check].heading == heading and len(row_scans) == 3, report
+        for row, scan in zip(bugs[check].rows, row_scans):
+            score = plain_score(scan.failing, scan.passing, total.failing)
             assert row[1:] == (score, scan.failing, scan.passing, scan.shortest[2]), (check, row)
 
 

@@ -1,14 +1,12 @@
 #!/usr/bin/env python3
 """Gives $PROGRAM a million playthroughs with 40 tracked checks, and about eight passes each.
 
-Each check fails when a step was skipped. The report has to blame that, and match a plain scan. The
-lines are drawn from a few thousand routes, so the scan only reads each route once.
+Each check fails when a step was skipped. The report has to blame that, and match a plain scan.
 """
-import math
-import os
 import random
-import re
-import subprocess
+
+from common.reports import report_on_log
+from common.routes import check_rows, total, write_log
 
 PLAYTHROUGHS, ROUTES, CHECKS = 1_000_000, 4000, 40
 rng = random.Random(1)
@@ -27,56 +25,21 @@ def route():
     return words
 
 
-def meets(words, check, condition):
-    failure, passed = "!" + check, "=" + check
-    passes = [at for at, word in enumerate(words) if word == passed]
-    ends = [words.index(failure)] if failure in words else passes
-    if condition[0] == "~":
-        return "+" + condition[1:] not in words[: ends[0]]
-    return condition in words[: ends[-1]]
-
-
-def numbers(*texts):
-    return [int(re.sub("[.,]", "", text)) for text in texts]
-
-
-routes = [route() for _ in range(ROUTES)]
-texts = [f"r {' '.join(words)}\n" for words in routes]
-counts, first_lines = [0] * ROUTES, {}
-with open("log", "w") as log:
-    for line, number in enumerate(rng.choices(range(ROUTES), k=PLAYTHROUGHS), 1):
-        log.write(texts[number])
-        counts[number] += 1
-        first_lines.setdefault(number, line)
-
-report = subprocess.check_output([os.environ["PROGRAM"], "log"], text=True)
-summary, *sections = re.split(r"\n(?=\S)", report)
-broken = sum(count for count, text in zip(counts, texts) if "!" in text)
-assert summary == f"1,000,000 playthroughs, {broken:,} broken, {CHECKS} bugs\n", summary
-assert 7.5 < sum(count * text.count("=") for count, text in zip(counts, texts)) / PLAYTHROUGHS < 8.5
+routes = write_log(rng, [route() for _ in range(ROUTES)], PLAYTHROUGHS)
+summary, sections = report_on_log()
+broken = total(r for r in routes if "!" in r.text)
+assert summary == f"1,000,000 playthroughs, {broken:,} broken, {CHECKS} bugs", summary
+assert 7.5 < sum(r.count * r.text.count("=") for r in routes) / PLAYTHROUGHS < 8.5
 
 for section in sections:
-    check = section.split(":")[0]
-    failing = [n for n in first_lines if "!" + check in routes[n]]
-    passing = [n for n in first_lines if "=" + check in routes[n] and "!" + check not in routes[n]]
-    totals = [sum(counts[n] for n in side) for side in (failing, passing)]
-    unreached = PLAYTHROUGHS - sum(totals)
-    assert section.startswith(
-        f"{check}: {totals[0]:,} failing, {totals[1]:,} passing, {unreached:,} never reached it\n"
-    ), section
+    check = section.check
+    failing = [r for r in routes if "!" + check in r.words]
+    passing = [r for r in routes if "=" + check in r.words and "!" + check not in r.words]
+    unreached = PLAYTHROUGHS - total(failing) - total(passing)
+    counts = f"{total(failing):,} failing, {total(passing):,} passing"
+    assert section.heading == f"{check}: {counts}, {unreached:,} never reached it", section.text
 
-    rows = re.findall(
-        r"\d\. (.*)\n +score (\S+): (\S+) failing, (\S+) passing (?s:.*?)\(line (\d+),", section
-    )
-    assert len(rows) == 3 and rows[0][:2] == (f"did not set step{check[1:]}", "1.0000"), section
-    for text, *reported in rows:
-        signed = text.replace("did not set ", "~").replace("set ", "+").replace("visited ", "@")
-        conditions = signed.split(" and ")
-        met = [
-            [n for n in side if all(meets(routes[n], check, word) for word in conditions)]
-            for side in (failing, passing)
-        ]
-        tally = [sum(counts[n] for n in side) for side in met]
-        score = math.isqrt(10**8 * tally[0] ** 2 // (totals[0] * sum(tally)))
-        example = min((texts[n].count("@"), len(routes[n]), first_lines[n]) for n in met[0])
-        assert numbers(*reported) == [score, *tally, example[2]], (check, text)
+    assert len(section.rows) == 3, section.text
+    best = section.rows[0]
+    assert (best.conditions, best.score) == ([f"~step{check[1:]}"], 10_000), section.text
+    check_rows(section, failing, passing)

@@ -11,7 +11,7 @@ stet build "$project/src/main.stet" -o no_avx512 --no-avx512
 # Two logs have scenes for the parser to learn, one with passes. The third has many sparse tiles.
 python3 "$project/bench/nightly.py" 20000 > nightly
 python3 "$project/bench/nightly.py" 20000 13 0.27 > passes
-python3 "$project/test/ranking.py" --log > wide
+python3 "$project/test/common/stories.py" > wide
 
 for log in nightly passes wide "$project/samples/wedding.log"; do
   known=$(tail -n 1 "$log" | grep -o '@[^ ]*' | tail -n 1)
