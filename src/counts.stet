@@ -204,6 +204,7 @@ pub simd fn Bitmaps.count_overlaps(
   var cells = List.filled_by(events.size, row => List<Size>.filled(min(row + 1, column_count), 0))
   var columns = List.filled(column_count, empty_tile), spare = empty_tile
   for block in first_block..end_block {
+    // The cells are exact for the earlier blocks.
     invariant @are_overlaps(cells, events, column_count, first_block, block)
 
     for row, event in events {

@@ -171,16 +171,11 @@ pub fn diagnose(sieve: Sieve, check: EventId, top: Width, width: Width) -> Diagn
 
   (archive, sides) = (sieve.archive, sieve.sides(check))
   evidence = Evidence.gather(sieve, sides)
-  prove identical(sides, left)
-  prove identical(evidence, gathered)
   prove scan.has_evidence(evidence)
   prove evidence.baseline.unset_flags() == scan.unset_flags()
   candidates = Candidates.new(archive.playthroughs, sides.failing)
   found = search.search(evidence, top, width)
   explanations = found.map(finding => explain(archive, evidence, candidates, finding))
-  prove explanations.size == found.size
-  prove found == best
-  prove every at, explanation in explanations { stands_for(explanation, found[at], evidence) }
   prove every explanation in explanations {
     scan.has_best_example(explanation.example, explanation.events())
   }

@@ -444,7 +444,6 @@ fn Round.rivals(self, seeds: [Finding], scored: [Scored]) -> List<Rival> {
     if halves.size == 1 { continue }
     for done, half in halves {
       invariant every rival in rivals { @is_rival(seeds, scored, rival) }
-      invariant @has_rivals(rivals, seeds, scored, triple)
       invariant every at in 0..done {
         @was_tried(halves[at], trial.extra) or rivals.has(Rival { triple, half: halves[at] })
       }

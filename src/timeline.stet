@@ -90,8 +90,10 @@ pub fn Candidates.shortest_example(
   found = shortest_among(@all, @short, check, unset_flags, conditions)
     else return shortest_among(@all, @rows, check, unset_flags, conditions)
 
-  // Every candidate that was left out has more passages than this one.
+  // This one is among the short ones.
   prove @all.passages(found) <= @few_passages
+
+  // So every candidate that was left out has more passages.
   prove every other in @rows { @short.has(other) or @all.passages(other) > @few_passages }
 
   found

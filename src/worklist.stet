@@ -158,11 +158,7 @@ inline fn add_to_counts(
       users[counts[index].group] -= 1
       left -= 1
       counts[index] = counts[left]
-      prove is_permutation(counts[index..left], kept) by {
-        if index < left {
-          prove counts[index..left] == [kept[kept.size - 1]] + kept[..kept.size - 1]
-        }
-      }
+      prove is_permutation(counts[index..left], kept)
     }
   }
 

@@ -132,8 +132,6 @@ pub proof fn remainder_scans(
   prove every position: Int {
     left.meets(events, excluded, position)
       == (whole.meets(events, excluded, position) and not whole.has_any(unwanted, position))
-  } by {
-    prove left.has(events[0], position) == whole.keeps(unwanted, events[0], position)
   }
 }
 
@@ -160,10 +158,6 @@ pub proof fn size_is_scan(all: Bitmaps, event: EventId) {
 pub proof fn scan_is_within(all: Bitmaps, events: [EventId], one: EventId, excluded: EventId?) {
   require events.has(one)
   claim all.scan_all(events, excluded) <= all.scan_all([one], excluded)
-
-  prove every position: Int {
-    if all.meets(events, excluded, position) { all.meets([one], excluded, position) }
-  }
 }
 
 // Bitmaps that are of `end` playthroughs needn't be scanned any further.

@@ -123,9 +123,9 @@ proof fn pair_bound(evidence: Evidence, a: EventId, b: EventId) {
   claim evidence.late([a, b]) <= evidence.late([a]) + evidence.late([b])
 
   // Each of the three is a count over the failures, where they can be compared one at a time.
+  late_is_met_late(evidence, [a, b])
   late_is_met_late(evidence, [a])
   late_is_met_late(evidence, [b])
-  late_is_met_late(evidence, [a, b])
   late_pairs(evidence, evidence.failures(), evidence.total.failing, a, b)
 }
 
@@ -138,7 +138,6 @@ pub proof fn tally_is_within(evidence: Evidence, conditions: [Int], one: Int) {
   claim if evidence.is_consistent() { tally.passing <= evidence.total.passing }
 
   (events, event) = (evidence.events_of(conditions), evidence.events_of([one])[0])
-  prove evidence.events_of([one]) == [event] and events.has(event)
   bitmaps.scan_is_within(evidence.passing_side.value, events, event, evidence.check)
   bitmaps.scan_stops_at_end(evidence.failing_side, evidence.total.failing, [event])
   if evidence.is_consistent() {
@@ -163,7 +162,6 @@ pub proof fn same_tallies(evidence: Evidence, a: [Int], b: [Int]) {
   claim evidence.tally(a) == evidence.tally(b)
 
   (first, second) = (evidence.events_of(a), evidence.events_of(b))
-  prove every event in first { second.has(event) }
   bitmaps.same_scans(evidence.failing_side, first, second, none)
   bitmaps.same_scans(evidence.passing_side.value, first, second, evidence.check)
 }
